@@ -1,0 +1,22 @@
+# Notes
+
+## Open questions about the spec
+- **What is it to lose to the baseline?** The spec names two measures of error, and many lead times.
+  Here a method is judged on a group's totals over all lead times. It needs less absolute error than
+  the baseline, and no more squared error. So a recommended method can still lose at a single lead
+  time, and the report says at which.
+- **Is a prediction that's issued on the day itself after the fact?** The files have no time of day,
+  so it's rejected, as is one that's issued during its week or month.
+- **Does a date with no row of sales mean that nothing sold?** Here it means unknown, and it isn't
+  scored. An export that leaves out its zeros has to have them put back.
+- **May a forecast be a fraction of a unit?** Here it may, and it's kept to a thousandth.
+
+## Rules that must always hold
+1. I'm never told to use a method that loses to repeating last season's figures.
+2. Methods, and the baseline, are compared only on the same products, dates and lead times.
+3. Nobody gets credit for hindsight. A prediction issued after the fact is never scored, and the
+   baseline only repeats sales that were known when the prediction was made.
+4. The error totals are exactly what plain arithmetic gives.
+5. An override is only blamed if it was further from the sales than the figure that it replaced.
+6. No prediction vanishes. It's compared, or the report counts it as left out, or the run stops and
+   says what's wrong.
