@@ -1,0 +1,55 @@
+// Numbers the days, weeks or months that sales are counted in, and says what could be known when.
+import time { Date }
+
+// `season` is a year. For days that's 52 weeks, so that the baseline repeats the same weekday.
+pub table Unit | season: Season {
+  day          | 364
+  week         | 52
+  month        | 12
+}
+
+// A period's number, which is one more than that of the period before it.
+pub type Period = Int where -1 << 22 < it < 1 << 22
+
+// How many periods ahead a prediction was made. It's 1 for one issued in the period before.
+pub type Lead = Int where 1 <= it < 1 << 23
+
+pub type Season = Int where 1 <= it < 1 << 22  // A longer one would reach back before the year 0.
+
+// Weeks begin on the weekday of `anchor`, which is the date of one of the sales.
+pub data Calendar { unit: Unit, anchor: time.DayNumber }
+
+pub fn Calendar.period_of(self, date: Date) -> Period {
+  match @unit {
+    :day => date.day_number()
+    :week => (date.day_number() - @anchor).floor_div(7)
+    :month => date.year * 12 + date.month
+  }
+}
+
+pub fn Calendar.starts_period(self, date: Date) -> Bool {
+  match @unit {
+    :day => true
+    :week => (date.day_number() - @anchor).floor_mod(7) == 0
+    :month => date.day == 1
+  }
+}
+
+// Returns none for a prediction that was issued after the fact, when its period had already begun.
+pub fn Calendar.lead(self, issued: Date, start: Date) -> Lead? {
+  require @starts_period(start)
+  claim (result is not none) == (time.epoch_day(issued) < time.epoch_day(start))
+  claim if result is some(lead) { @period_of(start) - lead == @period_of(issued) }
+
+  Lead.of(@period_of(start) - @period_of(issued))
+}
+
+// Returns the period whose sales the baseline repeats. That's one season back, or more if those
+// sales weren't all in when the prediction was issued.
+pub fn last_season(period: Period, lead: Lead, season: Season) -> Int {
+  claim result < period - lead  // It ended before the period of issue began.
+  claim (period - result) % season == 0
+  claim result + season >= period - lead  // No later one would do.
+
+  period - (lead / season + 1) * season
+}
