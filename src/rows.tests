@@ -1,0 +1,44 @@
+import system { FakeDisk }
+
+with Fs, Disk, FileInfo, FileControl = FakeDisk.new()
+
+fn table_of(bytes: [u8], piece_bytes: Size = 1000) -> Table {
+  io.save("in.csv", bytes)
+  Table.new(io.reader("in.csv"), piece_bytes)
+}
+
+fn rows_of(bytes: [u8], piece_bytes: Size) -> List<(Int, List<Text>)> {
+  var table = table_of(bytes, piece_bytes), found = List<(Int, List<Text>)>()
+  while table.next() is some(piece) {
+    piece.each_row((line, cells) => found.push((line, cells.map(cell => "{cell}"))))
+  }
+
+  found
+}
+
+test "rows and their line numbers are the same wherever the pieces end" {
+  text = "a,b\r\n\n\"c\n,\"\"\",d\né,\nlast"
+  expect rows_of(text, each(0..30))
+    == [(1, ["a", "b"]), (3, ["c\n,\"", "d"]), (5, ["é", ""]), (6, ["last"])]
+}
+
+test "damage is reported with its line" {
+  size = each(0, 5, 1000)
+  expect rows_of("a\nb\n\"c\nd\n", size) fails BadInput { line: some(3), .. }
+  expect rows_of("a\nb\n12\" pizza\nd\n", size) fails BadInput { line: some(3), .. }
+  expect rows_of(['a', '\n', 0xff, '\n'], size) fails BadInput { line: some(2), .. }
+}
+
+test "columns are found by name, in any case" {
+  var table = table_of("\u{feff}\nUnits, Product ,note,note\n")
+  header = table.read_header()
+  expect header.column("product") == 1 and header.column("units") == 0 and header.width() == 4
+  expect header.optional_column("override") is none
+  expect header.column("date") fails BadInput { line: some(2), .. }
+  expect header.column("note") fails BadInput { line: some(2), .. }
+}
+
+test "a file needs a header" {
+  var table = table_of(each("", "\n\r\n"))
+  expect table.read_header() fails BadInput { line: none, .. }
+}
