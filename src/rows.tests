@@ -1,11 +1,7 @@
 import system { FakeDisk }
+import ./helpers { table_of }
 
 with Fs, Disk, FileInfo, FileControl = FakeDisk.new()
-
-fn table_of(bytes: [u8], piece_bytes: Size = 1000) -> Table {
-  io.save("in.csv", bytes)
-  Table.new(io.reader("in.csv"), piece_bytes)
-}
 
 fn rows_of(bytes: [u8], piece_bytes: Size) -> List<(Int, List<Text>)> {
   var table = table_of(bytes, piece_bytes), found = List<(Int, List<Text>)>()

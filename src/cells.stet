@@ -1,0 +1,45 @@
+// Reads the cells that both kinds of file have, and words what's wrong with one.
+import time { Date }
+import ./calendar { Calendar }
+import ./quantity { Quantity }
+import ./rows { bad_line }
+
+pub type Row { pub readonly line: Int, cells: [Str] }
+
+pub fn Row.new(line: Int, cells: [Str], width: Size) -> Row {
+  if cells.size != width {
+    fail bad_line(line, "the row has {cells.size.with_noun("cell")}, but the header has {width}")
+  }
+
+  Row { line, cells }
+}
+
+pub fn Row.is_empty(self, column: Size) -> Bool { @cells[column].is_empty() }
+
+pub fn Row.name(self, column: Size, title: Str) -> Str {
+  from self
+
+  if @is_empty(column) { fail bad_line(@line, "{title} is empty") }
+  @cells[column]
+}
+
+pub fn Row.date(self, column: Size, title: Str) -> Date {
+  cell = @cells[column]
+  Date.parse(cell) else fail bad_line(@line, "{title} \"{cell}\" isn't a date such as 2026-01-31")
+}
+
+pub fn Row.quantity(self, column: Size, title: Str) -> Quantity {
+  cell = @cells[column]
+  quantity.parse(cell) else fail bad_line(
+    @line,
+    "{title} \"{cell}\" isn't a number such as 12 or 0.25, between minus and plus a billion",
+  )
+}
+
+pub fn Row.check_start(self, date: Date, calendar: Calendar) {
+  claim succeeds == calendar.starts_period(date)
+
+  if calendar.starts_period(date) { return }
+  hint = if calendar.unit is :week { ", going by the first date in the sales" } else { "" }
+  fail bad_line(@line, "date {date} isn't the first day of a {calendar.unit.name}{hint}")
+}
