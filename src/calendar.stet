@@ -35,6 +35,15 @@ pub fn Calendar.starts_period(self, date: Date) -> Bool {
   }
 }
 
+// `period` has to be that of some date that starts one.
+pub fn Calendar.first_day(self, period: Period) -> Date {
+  match @unit {
+    :day => Date.from_day_number(period)
+    :week => Date.from_day_number(@anchor + 7 * period)
+    :month => Date { year: (period - 1) / 12, month: (period - 1) % 12 + 1, day: 1 }
+  }
+}
+
 // Returns none for a prediction that was issued after the fact, when its period had already begun.
 pub fn Calendar.lead(self, issued: Date, start: Date) -> Lead? {
   require @starts_period(start)

@@ -26,6 +26,11 @@ test "a period is named by its first day" {
   expect not calendar(:month).starts_period(date("2026-01-05"))
 }
 
+test "a period's first day is found again" (day: Date, unit: Unit) {
+  periods = calendar(unit)
+  if periods.starts_period(day) { expect periods.first_day(periods.period_of(day)) == day }
+}
+
 test "the baseline goes back another season when the last one wasn't known yet" {
   expect last_season(100, 6, 7) == 93
   expect last_season(100, 7, 7) == 86
