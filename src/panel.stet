@@ -6,13 +6,15 @@ import ./sales { SaleId, Sales }
 import ./series { Series }
 
 // Item i of every column is about the sale `cases[i]`.
-pub data Panel {
-  cases: List<SaleId>,
-  sold: List<Quantity>,
-  baseline: List<Quantity>,
-  forecasts: List<List<Quantity>>,  // a column for each method
-  without_baseline: Int,  // cases that every method predicted, but that have no last season
+pub type Panel {
+  pub readonly cases: List<SaleId>,
+  pub readonly sold: List<Quantity>,
+  pub readonly baseline: List<Quantity>,
+  pub readonly forecasts: List<List<Quantity>>,  // a column for each method
+  pub readonly without_baseline: Int,  // cases that every method predicted, with no last season
 }
+  claim @sold.size == @cases.size and @baseline.size == @cases.size
+  claim every forecast in @forecasts { forecast.size == @cases.size }
 
 // Says that `column` has the method's own figure for each of the cases, and nothing else.
 pub spec fn is_aligned(column: [Quantity], cases: [SaleId], predictions: [Prediction]) -> Bool {
@@ -23,7 +25,6 @@ pub spec fn is_aligned(column: [Quantity], cases: [SaleId], predictions: [Predic
 
 pub fn align(rivals: [Series], lead: Lead, season: Season, sales: Sales) -> Panel {
   require rivals.size > 0
-  claim result.sold.size == result.cases.size and result.baseline.size == result.cases.size
   claim every i in 0..result.cases.size { result.sold[i] == sales.all[result.cases[i]].units }
   claim every i in 0..result.cases.size {
     baseline_for(result.cases[i], lead, season, sales) is some(repeated)

@@ -1,0 +1,39 @@
+import system { FakeDisk }
+import ./helpers { load }
+
+with Fs, Disk, FileInfo, FileControl = FakeDisk.new()
+
+const sale_lines = """
+  tea,drinks,2026-01-01,10
+  tea,drinks,2026-01-04,14
+  tea,drinks,2026-01-05,9
+  bun,bakery,2026-01-01,3
+  bun,bakery,2026-01-04,5
+  mop,tools,2026-01-01,1
+  """
+
+const forecast_lines = """
+  b,tea,2026-01-03,2026-01-04,15,
+  a,tea,2026-01-03,2026-01-04,14,
+  b,tea,2026-01-02,2026-01-04,19,
+  a,tea,2026-01-02,2026-01-04,24,
+  a,tea,2026-01-01,2026-01-04,14,
+  a,tea,2026-01-04,2026-01-05,9,
+  b,tea,2026-01-04,2026-01-05,9,
+  a,bun,2026-01-03,2026-01-04,9,
+  """
+
+test "each group is scored among its own rivals" {
+  (sold, settled) = load(sale_lines, forecast_lines)
+  [bakery, drinks, tools] = score(settled.series, 3, sold) else panic("there are three groups")
+
+  expect bakery.methods == ["a"] and bakery.overall().winner() is none
+  expect tools.methods.is_empty() and tools.overall().cases == 0
+
+  // Only a has a prediction at lead 3, so that one doesn't count for it.
+  expect drinks.by_lead.map(each => each.lead) == [1, 2]
+  expect drinks.overall().methods.map(each => each.absolute) == [10_000, 6000]
+  expect drinks.overall().baseline.absolute == 8000 and drinks.overall().winner() == 1
+  expect drinks.losing_leads(1) == [2]
+  expect (drinks.compared(), drinks.unmatched(), drinks.without_baseline) == (4, 1, 2)
+}
