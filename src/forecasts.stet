@@ -9,7 +9,7 @@ import ./rows { Header, Piece, Table, bad_line }
 import ./sales { SaleId, Sales }
 
 // What the output calls the baseline, so no method can have this name.
-pub const baseline_name = "(last season)"
+pub const baseline_name = "last-season"
 
 // `units` is the method's own figure, and `override` is what a planner changed it to.
 pub data Prediction { sale: SaleId, issued: i32, units: Quantity, override: Quantity? }
@@ -73,6 +73,18 @@ pub fn Forecasts.merge(edit self, take other: Forecasts) {
   for slot, predictions in take other.filed {
     @filed.get_or_insert(Slot { ..slot, method: renumbered[slot.method] }, []).append(predictions)
   }
+}
+
+// Drops a method's filed predictions and counts them. Returns none if no row named that method.
+pub fn Forecasts.exclude(edit self, name: Str) -> Int? {
+  method = try @methods.get(name)
+  var dropped = 0
+  for slot, predictions in @filed {
+    if slot.method == method { dropped += predictions.size }
+  }
+
+  @filed.retain((slot, _) => slot.method != method)
+  dropped
 }
 
 type Columns {

@@ -29,7 +29,7 @@ test "each prediction is filed or counted, wherever the pieces end" {
 
 test "the first mistake in the file is the one reported" {
   bad = each(
-    "(last season),p,1970-01-01,1970-01-08,4,",
+    "last-season,p,1970-01-01,1970-01-08,4,",
     "a,p,1970-01-01,1970-01-09,4,",
     "a,p,yesterday,1970-01-08,4,",
     "a,p,1970-01-01,1970-01-08,,4",

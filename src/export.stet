@@ -1,0 +1,57 @@
+// Writes the exact totals as CSV.
+import csv
+import ./forecasts { baseline_name }
+import ./scorecard { GroupCard }
+import ./scores { Scores }
+import ./totals { Totals }
+
+pub fn csv_text(cards: [GroupCard]) -> Text {
+  // `for_people` would put quotes on every row with a negative bias, so `inert` guards the names.
+  var out = csv.Writer.for_programs(',', line_ending: :lf)
+  out.write_row(["group", "lead", "method", "cases", "absolute", "squared", "bias", "recommended"])
+  for card in cards {
+    overall = card.overall()
+    if overall.cases == 0 { continue }
+
+    for each in card.by_lead {
+      write_scores(edit out, card, "{each.lead}", each.scores, none)
+    }
+
+    write_scores(edit out, card, "all", overall, overall.winner())
+  }
+
+  out.take_text()
+}
+
+fn write_scores(edit out: csv.Writer, card: GroupCard, lead: Str, scores: Scores, winner: Size?) {
+  out.write_row(row(card.name, lead, baseline_name, scores.cases, scores.baseline, false))
+  for m, method in card.methods {
+    out.write_row(row(card.name, lead, method, scores.cases, scores.methods[m], winner == m))
+  }
+}
+
+fn row(group: Str, lead: Str, method: Str, cases: Int, sum: Totals, is_winner: Bool) -> List<Text> {
+  (absolute, squared, bias) = (exact(sum.absolute, 3), exact(sum.squared, 6), exact(sum.bias, 3))
+  recommended = if is_winner { "yes" } else { "" }
+  [inert(group), lead, inert(method), "{cases}", absolute, squared, bias, recommended]
+}
+
+// Marks a name that a spreadsheet would run as a formula.
+fn inert(name: Str) -> Text {
+  if name.get(0) is some('=' | '+' | '-' | '@' | '\t' | '\r' | '\n') { "'{name}" } else { name }
+}
+
+// Moves the decimal point left by `places`, and leaves off the zeros that would trail it.
+fn exact(scaled: i128, places: Int) -> Text {
+  scale = Int(10).pow(places)
+  whole = "{if scaled < 0 { "-" } else { "" }}{scaled.abs() / scale}"
+  var fraction = Int(scaled.abs() % scale), digits = places
+  if fraction == 0 { return whole }
+
+  while fraction % 10 == 0 { (fraction, digits) = (fraction / 10, digits - 1) }
+  "{whole}.{fraction.zero_pad(digits)}"
+}
+
+expect exact(0, 3) == "0" and exact(120_000, 3) == "120" and exact(-50, 3) == "-0.05"
+expect exact(1_000_001, 6) == "1.000001"
+expect exact(i128(1 << 62) * 1_000_000_000, 6) == "4611686018427387904000"

@@ -1,0 +1,35 @@
+// Accounts for every prediction that was read: how many were compared, and why the rest weren't.
+import printf { replace_control_chars }
+import ./scorecard { GroupCard }
+
+pub data LateFile { name: Text, count: Int, first_line: Int }
+
+// The predictions that were dropped before any group was scored.
+pub data LeftOut {
+  late: List<LateFile> = [],
+  without_sales: Int = 0,
+  excluded: Int = 0,
+  superseded: Int = 0,
+}
+
+pub fn LeftOut.text(self, cards: [GroupCard]) -> Text {
+  var reasons = @late.map(file => {
+    place = "{replace_control_chars(file.name)} (first on line {file.first_line})"
+    (file.count, "rejected as issued after the fact, in {place}")
+  })
+
+  reasons.push((@without_sales, "with no sales for the product and date"))
+  reasons.push((@excluded, "from an excluded method"))
+  reasons.push((@superseded, "replaced by a later one at the same lead time"))
+  reasons.push((cards.sum(card => card.unmatched()), "not matched by every method in the group"))
+  reasons.push((cards.sum(card => card.without_baseline), "with no sales from last season"))
+
+  compared = cards.sum(card => card.compared())
+  total = compared + reasons.sum(reason => reason.0)
+  var text = "Compared {compared.with_commas()} of {total.with_noun("prediction")}.\n"
+  for (count, reason) in reasons {
+    if count > 0 { text.add("  {count.with_commas()} {reason}\n") }
+  }
+
+  text
+}
