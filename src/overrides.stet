@@ -1,0 +1,86 @@
+// Finds where planners' overrides took a forecast further from what sold. An override is only set
+// against the figure that it replaced, so it needs neither rival methods nor a last season.
+import ./calendar { Lead }
+import ./quantity { Quantity }
+import ./sales { Sales }
+import ./series { Series }
+
+// `before` and `after` are total absolute errors, in thousandths of a unit.
+pub data Effect {
+  count: Int = 0,
+  worse: Int = 0,
+  better: Int = 0,
+  before: i128 = 0,
+  after: i128 = 0,
+}
+
+pub fn Effect.of(original: Quantity, override: Quantity, sold: Quantity) -> Effect {
+  claim result.count == 1
+  claim result.before == (original - sold).abs() and result.after == (override - sold).abs()
+  claim result.worse == if result.after > result.before { 1 } else { 0 }
+  claim result.better == if result.after < result.before { 1 } else { 0 }
+
+  // A planner who moved the figure toward the sales, and didn't overshoot, is never blamed.
+  claim if original <= override <= sold or sold <= override <= original { result.worse == 0 }
+
+  (before, after) = ((original - sold).abs(), (override - sold).abs())
+  Effect { count: 1, worse: Int(after > before), better: Int(after < before), before, after }
+}
+
+pub fn Effect.add(edit self, other: Effect) {
+  @count += other.count
+  @worse += other.worse
+  @better += other.better
+  @before += other.before
+  @after += other.after
+}
+
+pub fn Effect.added_error(self) -> i128 { @after - @before }
+
+// `harmful_leads` are the lead times at which these overrides added error on balance.
+pub data OnMethod { group: Text, method: Text, effect: Effect, harmful_leads: List<Lead> }
+pub data OnProduct { product: Text, group: Text, effect: Effect }
+
+// Both lists start with the most added error.
+pub data Review { total: Effect, by_method: List<OnMethod>, harmed_products: List<OnProduct> }
+
+// `series` is as `settle` left it.
+pub fn review(series: [Series], sales: Sales) -> Review {
+  var by_product = List.filled(sales.products.size, Effect {})
+  var on_methods = Map<(Text, Text), OnMethod>(), total = Effect {}
+  for each in series {
+    var at_lead = Effect {}
+    for prediction in each.predictions {
+      override = prediction.override else continue
+      sale = sales.all[prediction.sale]
+      effect = Effect.of(prediction.units, override, sale.units)
+      at_lead.add(effect)
+      by_product[sale.product].add(effect)
+    }
+
+    if at_lead.count == 0 { continue }
+    group = sales.groups[each.group]
+    empty = OnMethod { group, method: each.method, effect: Effect {}, harmful_leads: [] }
+    edit on_method = on_methods.get_or_insert((group, each.method), empty)
+    on_method.effect.add(at_lead)
+    if at_lead.added_error() > 0 { on_method.harmful_leads.push(each.lead) }
+    total.add(at_lead)
+  }
+
+  var by_method = on_methods.values()
+  by_method.sort_by(each => (-each.effect.added_error(), each.group[..], each.method[..]))
+  Review { total, by_method, harmed_products: harmed(by_product, sales) }
+}
+
+fn harmed(by_product: [Effect], sales: Sales) -> List<OnProduct> {
+  var found = List<OnProduct>()
+  for i, product in sales.products {
+    effect = by_product[i]
+    if effect.added_error() > 0 {
+      found.push(OnProduct { product: product.name, group: sales.groups[product.group], effect })
+    }
+  }
+
+  found.sort_by(each => (-each.effect.added_error(), each.product[..]))
+  found
+}
