@@ -8,10 +8,12 @@ import ./calendar { Season, Unit }
 import ./export
 import ./forecasts { Forecasts }
 import ./left_out { LateFile, LeftOut }
+import ./overrides
+import ./report
 import ./rows { BadInput, Table }
-import ./sales
+import ./sales { Sales }
 import ./scorecard
-import ./series
+import ./series { Series }
 
 // Scores demand forecasts against what sold, by lead time, and recommends a method for each product
 // group if one beats repeating last season's figures.
@@ -19,8 +21,11 @@ data Options {
   sales: cli.File,      // a CSV file with the columns product, group, date and units
   forecasts: Files,     // CSV files with method, product, issued, date, units and perhaps override
   period: Unit = :day,  // what one row of sales covers, starting on its date
-  season: Season?,      // periods in a season (default: 364 days, 52 weeks or 12 months)
+  season: Season?,      // periods in a season, if not 364 days, 52 weeks or 12 months
   exclude: List<Text>,  // leave this method out
+  by_group: Bool,       // give each group a table of lead times of its own
+  top: Size = 10,       // list this many of the products that overrides harmed
+  csv: Bool,            // print the exact totals as CSV, in place of the report
 }
 
 type Files = List<cli.File> where it.size > 0
@@ -49,7 +54,7 @@ fn read_table<T>(file: cli.File, read: fn(take Table) -> T fails BadInput | io.E
   }
 }
 
-fn run(options: Options) {
+fn load(options: Options) -> (Sales, List<Series>, LeftOut) {
   sold = read_table(options.sales, (take table) => sales.read(table, options.period))
 
   var all = Forecasts(), left = LeftOut {}
@@ -70,13 +75,36 @@ fn run(options: Options) {
 
   settled = series.settle(all, sold) catch e { fail Stop { exit_code: 1, message: e.message } }
   left.superseded = settled.superseded
-  cards = scorecard.score(settled.series, options.season else options.period.season, sold)
+  (sold, take settled.series, left)
+}
 
-  io.with_stdout(add => add(export.csv_text(cards))) catch e {
+fn print(text: Str) {
+  io.with_stdout(add => add(text)) catch e {
     fail Stop { exit_code: 3, message: "the output is incomplete: {e.text()}" }
   }
+}
 
-  io.print_error(left.text(cards).trim_end())
+fn run(options: Options) {
+  (sold, predicted, left) = load(options)
+  season = options.season else options.period.season
+  cards = scorecard.score(predicted, season, sold)
+  if options.csv {
+    print(export.csv_text(cards))
+    io.print_error(left.text(cards).trim_end())
+    return
+  }
+
+  baseline =
+    "The baseline is last season's sales. A season is {season.with_noun(options.period.name)}.\n"
+  var sections: List<Text> = [baseline + left.text(cards), report.recommendations(cards)]
+  for together in cards.chunks(if options.by_group { 1 } else { cards.size }) {
+    for pool in scorecard.pools(together) {
+      sections.push(report.lead_table(pool, options.period, cards.size))
+    }
+  }
+
+  sections.push(report.override_tables(overrides.review(predicted, sold), options.top))
+  print(sections.join("\n"))
 }
 
 fn main() -> u8 {

@@ -65,13 +65,74 @@ test "the totals of a worked example" with scenarios {
 
     """
   with_tool(() => {
-    expect run_command(monthly) == CommandResult { stdout, stderr: accounts }
+    expect run_command("{monthly} --csv") == CommandResult { stdout, stderr: accounts }
+  })
+}
+
+test "the report of a worked example" with scenarios {
+  rest = """
+    Recommendations
+    Group   Use          Cases   MAE  vs baseline  Note
+    bakery  last-season      1  2.00               no method beats it
+    drinks  model            2  3.25       -18.8%  loses at lead 2
+
+    By lead time in months, for bakery
+    Lead  Cases  Method        MAE  RMSE   Bias  vs baseline
+       1      1  last-season  2.00  2.00  -2.00
+                 model        3.00  3.00  +3.00       +50.0%  loses
+     all      1  last-season  2.00  2.00  -2.00
+                 model        3.00  3.00  +3.00       +50.0%  loses
+
+    By lead time in months, for drinks
+    Lead  Cases  Method        MAE  RMSE   Bias  vs baseline
+       1      1  last-season  4.00  4.00  -4.00
+                 model        1.50  1.50  -1.50       -62.5%  beats
+                 vendor       6.00  6.00  +6.00       +50.0%  loses
+       2      1  last-season  4.00  4.00  -4.00
+                 model        5.00  5.00  +5.00       +25.0%  loses
+                 vendor       4.00  4.00  +4.00         same  ties
+     all      2  last-season  4.00  4.00  -4.00
+                 model        3.25  3.69  +1.75       -18.8%  beats
+                 vendor       5.00  5.10  +5.00       +25.0%  loses
+
+    Overrides
+    2 of 3 made matters worse, and 1 better. Their MAE is 3.67, against 3.17 without them.
+
+    Group   Method  Overrides  Worse  Better  Added error  Change  Worse at lead
+    bakery  model           1      1       0         1.00  +33.3%  1
+    drinks  model           2      1       1         0.50   +7.7%  1
+
+    Products that overrides harmed most (1 of 2)
+    Product  Group   Overrides  Worse  Better  Added error  Change
+    bun      bakery          1      1       0         1.00  +33.3%
+
+    """
+  stdout = "The baseline is last season's sales. A season is 12 months.\n{accounts}\n{rest}"
+  with_tool(() => {
+    expect run_command("{monthly} --top 1") == CommandResult { stdout }
+  })
+}
+
+test "groups with the same rivals share a table, unless each is asked for" with scenarios {
+  with_tool(() => {
+    expect run_command("{monthly} --exclude vendor").stdout.contains("months, for all groups\n")
+    expect run_command("{monthly} --exclude vendor --by-group").stdout.count("By lead time") == 2
+  })
+}
+
+test "the report says why a group has nothing to compare" with scenarios {
+  with_tool(() => {
+    expect run_command("{monthly} --season 5").stdout.contains("no sales from last season\n")
+    expect run_command("{monthly} --exclude model").stdout.contains("no predictions to score\n")
+
+    write_file("stray.csv", "method,product,issued,date,units\nstray,tea,2025-03-01,2026-03-01,14")
+    expect run_command("{monthly} stray.csv").stdout.contains("unmatched, and stray has fewest\n")
   })
 }
 
 test "an excluded method no longer narrows the comparison" with scenarios {
   with_tool(() => {
-    result = run_command("{monthly} --exclude model")
+    result = run_command("{monthly} --csv --exclude model")
     expect result.stdout.contains("drinks,all,vendor,3,10,52,10,")
     expect result.stderr.contains("5 from an excluded method")
   })
@@ -80,7 +141,7 @@ test "an excluded method no longer narrows the comparison" with scenarios {
 test "a name can't run as a formula in a spreadsheet" with scenarios {
   with_tool(() => {
     write_file("sales.csv", sales_file.replace("bakery", "=cmd()"))
-    expect run_command(monthly).stdout.contains("\n'=cmd(),all,model,1,3,9,3,\n")
+    expect run_command("{monthly} --csv").stdout.contains("\n'=cmd(),all,model,1,3,9,3,\n")
   })
 }
 

@@ -4,7 +4,7 @@ import ./calendar { Lead, Season }
 import ./panel
 import ./sales { Sales }
 import ./scores { Scores, loses }
-import ./series { Series, prediction_count }
+import ./series { Series }
 
 pub data AtLead { lead: Lead, scores: Scores }
 
@@ -12,21 +12,23 @@ pub data AtLead { lead: Lead, scores: Scores }
 pub data GroupCard {
   name: Text,
   methods: List<Text>,
-  by_lead: List<AtLead>,  // in order, and only where some case was compared
-  predictions: Int,
-  without_baseline: Int,  // predictions that every rival matched, but that have no last season
+  by_lead: List<AtLead>,   // in order, and only where some case was compared
+  predictions: List<Int>,  // how many each method has
+  without_baseline: Int,   // predictions that every rival matched, but that have no last season
 }
 
-pub fn GroupCard.overall(self) -> Scores {
-  var sum = Scores.empty(@methods.size)
-  for each in @by_lead { sum.add(each.scores) }
+fn sum_over(by_lead: [AtLead], method_count: Size) -> Scores {
+  var sum = Scores.empty(method_count)
+  for each in by_lead { sum.add(each.scores) }
   sum
 }
+
+pub fn GroupCard.overall(self) -> Scores { sum_over(@by_lead, @methods.size) }
 
 pub fn GroupCard.compared(self) -> Int { @by_lead.sum(each => each.scores.cases) * @methods.size }
 
 // Counts the predictions that some rival didn't match.
-pub fn GroupCard.unmatched(self) -> Int { @predictions - @compared() - @without_baseline }
+pub fn GroupCard.unmatched(self) -> Int { @predictions.sum() - @compared() - @without_baseline }
 
 pub fn GroupCard.losing_leads(self, method: Size) -> List<Lead> {
   @by_lead
@@ -58,8 +60,34 @@ fn score_group(name: Str, series: [Series], season: Season, sales: Sales) -> Gro
   GroupCard {
     name,
     by_lead: results.map(each => each.0).filter(each => each.scores.cases > 0),
-    predictions: prediction_count(series),
+    predictions: methods.map(method => {
+      series.sum(each => if each.method == method { each.predictions.size } else { 0 })
+    }),
     without_baseline: results.sum(each => each.1) * methods.size,
     methods,
   }
+}
+
+// The scores of some groups together.
+pub data Pool { groups: List<Text>, methods: List<Text>, by_lead: List<AtLead> }
+
+pub fn Pool.overall(self) -> Scores { sum_over(@by_lead, @methods.size) }
+
+// Only groups with the same rivals are pooled, or methods would be compared on different products.
+// Groups with no cases are left out.
+pub fn pools(cards: [GroupCard]) -> List<Pool> {
+  var found = List<Pool>()
+  for methods, alike in cards.filter(card => card.compared() > 0).group_by(card => card.methods) {
+    var sums = Map<Lead, Scores>()
+    for card in alike {
+      for each in card.by_lead {
+        sums.get_or_insert(each.lead, Scores.empty(methods.size)).add(each.scores)
+      }
+    }
+
+    by_lead = sums.map((lead, scores) => AtLead { lead, scores }).sorted_by(each => each.lead)
+    found.push(Pool { groups: alike.map(card => card.name), methods, by_lead })
+  }
+
+  found
 }

@@ -37,3 +37,12 @@ test "each group is scored among its own rivals" {
   expect drinks.losing_leads(1) == [2]
   expect (drinks.compared(), drinks.unmatched(), drinks.without_baseline) == (4, 1, 2)
 }
+
+test "only groups with the same rivals are pooled" {
+  (sold, settled) =
+    load("{sale_lines}\nmop,tools,2026-01-04,2", "{forecast_lines}\na,mop,2026-01-03,2026-01-04,9,")
+  found = pools(score(settled.series, 3, sold))
+  expect found.map(pool => pool.groups) == [["bakery", "tools"], ["drinks"]]
+  expect found[0].by_lead.size == 1 and found[0].overall().cases == 2
+  expect found[0].overall().methods[0].absolute == 11_000
+}

@@ -30,7 +30,7 @@ pub fn settle(take forecasts: Forecasts, sales: Sales) -> Settled {
   Settled { superseded: before - prediction_count(series), series }
 }
 
-pub fn prediction_count(series: [Series]) -> Int { series.sum(each => each.predictions.size) }
+fn prediction_count(series: [Series]) -> Int { series.sum(each => each.predictions.size) }
 
 // A weekly forecast that's reissued daily has seven predictions at each lead time.
 fn Series.keep_latest(edit self, sales: Sales) {

@@ -20,7 +20,7 @@ expect_text() {
 
 printf 'product,group,date,units\ntea,drinks,2025-03-01,10\ntea,drinks,2026-03-01,14\n' > sales.csv
 printf 'method,product,issued,date,units\nmodel,tea,2026-02-20,2026-03-01,13\n' > forecasts.csv
-expect_exit 0 "$PROGRAM" sales.csv forecasts.csv --period month
+expect_exit 0 "$PROGRAM" sales.csv forecasts.csv --period month --csv
 expect_text out 'drinks,all,model,1,1,1,-1,yes'
 
 expect_exit 1 "$PROGRAM" forecasts.csv sales.csv

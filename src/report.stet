@@ -1,0 +1,170 @@
+// The report that a planner reads. Its averages are rounded for show, and decide nothing.
+import printf { replace_control_chars }
+import unicode { Align, format_table }
+import ./calendar { Lead, Unit }
+import ./forecasts { baseline_name }
+import ./overrides { Effect, Review }
+import ./quantity { per_unit }
+import ./scorecard { GroupCard, Pool }
+import ./scores { Scores, beats, loses }
+import ./totals { Totals }
+
+pub fn recommendations(cards: [GroupCard]) -> Text {
+  var rows: List<List<Text>> = [["Group", "Use", "Cases", "MAE", "vs baseline", "Note"]]
+  for card in cards { rows.push(advice(card)) }
+  "Recommendations\n{format_table(rows, [:left, :left, :right, :right, :right])}"
+}
+
+fn advice(card: GroupCard) -> List<Text> {
+  overall = card.overall()
+  cases = overall.cases.with_commas()
+  note = notes(card).join("; ")
+  if overall.cases == 0 { return [card.name, "-", cases, "", "", note] }
+
+  baseline = overall.baseline.absolute
+  winner = overall.winner()
+    else return [card.name, baseline_name, cases, mean(baseline, overall.cases), "", note]
+  absolute = overall.methods[winner].absolute
+  error = mean(absolute, overall.cases)
+  [card.name, card.methods[winner], cases, error, change(baseline, absolute), note]
+}
+
+fn notes(card: GroupCard) -> List<Text> {
+  sparsest = card.predictions.find_min_by(count => count) else return ["no predictions to score"]
+
+  var found = List<Text>()
+  if card.overall().winner() is some(winner) {
+    losing = card.losing_leads(winner)
+    if not losing.is_empty() { found.push("loses at lead {lead_ranges(losing)}") }
+  } else if card.compared() > 0 {
+    found.push("no method beats it")
+  } else if card.without_baseline > 0 {
+    found.push("no sales from last season")
+  }
+
+  // One sparse method can shrink the comparison until it says little about the others.
+  if card.unmatched() > card.compared() + card.without_baseline {
+    found.push("most predictions are unmatched, and {card.methods[sparsest]} has fewest")
+  }
+
+  found
+}
+
+pub fn lead_table(pool: Pool, unit: Unit, group_count: Size) -> Text {
+  var rows: List<List<Text>> = [["Lead", "Cases", "Method", "MAE", "RMSE", "Bias", "vs baseline"]]
+  for each in pool.by_lead {
+    rows.append(score_rows("{each.lead}", each.scores, pool.methods))
+  }
+
+  rows.append(score_rows("all", pool.overall(), pool.methods))
+
+  is_everything = pool.groups.size == group_count and group_count > 1
+  groups = if is_everything { "all groups" } else { replace_control_chars(pool.groups.join(", ")) }
+  alignments: List<Align> = [:right, :right, :left, :right, :right, :right, :right]
+  "By lead time in {unit.name}s, for {groups}\n{format_table(rows, alignments)}"
+}
+
+fn score_rows(lead: Str, scores: Scores, methods: [Text]) -> List<List<Text>> {
+  Scores { cases, baseline, .. } = scores
+  var rows: List<List<Text>> = [[lead, cases.with_commas(), baseline_name] + means(baseline, cases)]
+  for m, sum in scores.methods {
+    verdict = if beats(sum, baseline) {
+      "beats"
+    } else if loses(sum, baseline) {
+      "loses"
+    } else {
+      "ties"
+    }
+
+    var row: List<Text> = ["", "", methods[m]]
+    row.append(means(sum, cases))
+    row.append([change(baseline.absolute, sum.absolute), verdict])
+    rows.push(row)
+  }
+
+  rows
+}
+
+fn means(sum: Totals, cases: Int) -> List<Text> {
+  root_mean_square = (F64(sum.squared) / F64(cases)).sqrt() / F64(per_unit)
+  bias = "{if sum.bias > 0 { "+" } else { "" }}{mean(sum.bias, cases)}"
+  [mean(sum.absolute, cases), root_mean_square.to_fixed(2), bias]
+}
+
+// Lists the `top` products that overrides harmed most.
+pub fn override_tables(review: Review, top: Size) -> Text {
+  total = review.total
+  if total.count == 0 { return "Overrides\nThere are none to score.\n" }
+
+  var text = "Overrides\n{total.worse.with_commas()} of {total.count.with_commas()} made matters "
+  text.add("worse, and {total.better.with_commas()} better. Their MAE is ")
+  text.add(
+    "{mean(total.after, total.count)}, against {mean(total.before, total.count)} without them.\n"
+  )
+
+  titles: List<Text> = ["Overrides", "Worse", "Better", "Added error", "Change"]
+  alignments: List<Align> = [:left, :left, :right, :right, :right, :right, :right]
+  var rows: List<List<Text>> = [["Group", "Method"] + titles + ["Worse at lead"]]
+  for each in review.by_method {
+    rows.push(
+      [each.group, each.method] + effect_cells(each.effect) + [lead_ranges(each.harmful_leads)]
+    )
+  }
+
+  text.add("\n{format_table(rows, alignments)}")
+
+  shown = review.harmed_products.first_items(top)
+  if shown.is_empty() { return text }
+  rows = [["Product", "Group"] + titles]
+  for each in shown {
+    rows.push([each.product, each.group] + effect_cells(each.effect))
+  }
+
+  counts = "{shown.size.with_commas()} of {review.harmed_products.size.with_commas()}"
+  "{text}\nProducts that overrides harmed most ({counts})\n{format_table(rows, alignments)}"
+}
+
+fn effect_cells(effect: Effect) -> List<Text> {
+  [
+    effect.count.with_commas(),
+    effect.worse.with_commas(),
+    effect.better.with_commas(),
+    mean(effect.added_error(), 1).with_commas(),
+    change(effect.before, effect.after),
+  ]
+}
+
+// In units, to two places.
+fn mean(thousandths: i128, count: Int) -> Text {
+  hundredths = thousandths.abs().div_round(10 * count, :half_up) else panic("there's a case")
+  "{if thousandths < 0 { "-" } else { "" }}{hundredths / 100}.{Int(hundredths % 100).zero_pad(2)}"
+}
+
+// How much more or less error `after` is. A rise from none at all has no percentage.
+fn change(before: i128, after: i128) -> Text {
+  if after == before { return "same" }
+  if before == 0 { return "more" }
+  percent = 100.0 * F64((after - before).abs()) / F64(before)
+  "{if after > before { "+" } else { "-" }}{percent.to_fixed(1)}%"
+}
+
+// Writes rising numbers as in "1-3, 7".
+fn lead_ranges(leads: [Lead]) -> Text {
+  var text = ""
+  for i, lead in leads {
+    follows = i > 0 and leads[i - 1] == lead - 1
+    is_followed = leads.get(i + 1) is some(next) and next == lead + 1
+    if not follows {
+      text.add(if i > 0 { ", {lead}" } else { "{lead}" })
+    } else if not is_followed {
+      text.add("-{lead}")
+    }
+  }
+
+  text
+}
+
+expect lead_ranges([]) == "" and lead_ranges([1, 2, 3, 7, 9, 10]) == "1-3, 7, 9-10"
+expect mean(1005, 1) == "1.01" and mean(-1005, 1) == "-1.01" and mean(10_000, 3) == "3.33"
+expect change(8, 6) == "-25.0%" and change(8, 20) == "+150.0%"
+expect change(0, 0) == "same" and change(0, 1) == "more"
