@@ -1,5 +1,6 @@
 // These tests run the real main on a simulated machine.
 import server/scenarios { CommandResult, run_command, start_command, write_file }
+import ./model
 
 const sales_file = """
   product,group,date,units
@@ -127,6 +128,19 @@ test "the report says why a group has nothing to compare" with scenarios {
 
     write_file("stray.csv", "method,product,issued,date,units\nstray,tea,2025-03-01,2026-03-01,14")
     expect run_command("{monthly} stray.csv").stdout.contains("unmatched, and stray has fewest\n")
+  })
+}
+
+test "the command agrees with a plain model" (period: Unit) with scenarios {
+  world = model.any_world(period.name)
+  (totals, summary) = world.expected()
+  with_tool(() => {
+    write_file("s.csv", world.sales_file())
+    write_file("f.csv", world.forecast_file())
+    command = "s.csv f.csv --period {period.name} --season {world.season}"
+    result = run_command("{command} --csv")
+    expect result.stdout == totals and result.stderr.starts_with(summary)
+    expect run_command(command).stdout.contains(world.expected_overrides())
   })
 }
 

@@ -1,0 +1,170 @@
+// A slow, plain version of the whole command, for small made-up files. It's written from README.md,
+// works with dates and whole units, and shares no code with the real one.
+import sim
+import time { Date }
+
+pub data Sold { product: Text, group: Text, date: Date, units: Int }
+pub data Guess { method: Text, product: Text, issued: Date, date: Date, units: Int, override: Int? }
+
+// `starts` has the first day of each period.
+pub data World { starts: List<Date>, season: Int, sales: List<Sold>, guesses: List<Guess> }
+
+const products: List<(Text, Text)> = [("tea", "drinks"), ("bun", "bakery"), ("cola", "drinks")]
+const methods: List<Text> = ["ets", "arima", "vendor"]
+
+fn after(date: Date, periods: Int, period: Str) -> Date {
+  later = match period {
+    "month" => date.plus_months(periods)
+    "week" => date.plus_days(7 * periods)
+    else => date.plus_days(periods)
+  }
+
+  later else panic("that's a date")
+}
+
+// Units are few, so that ties are common. Rows are missing here and there, and are in no order.
+pub fn any_world(period: Str) -> World {
+  first = Date.of(sim.one_of([1969, 2023]), 12, 1) else panic("that's a date")
+  starts = List.filled_by(8, i => after(first, i, period))
+  var world = World { starts, season: 1 + Sim.below(3), sales: [], guesses: [] }
+  for (product, group) in products {
+    for i, date in starts {
+      if i == 0 or Sim.below(8) < 7 {
+        sold = Sold { product, group, date, units: Sim.below(8) - 1 }
+        world.sales.insert(Sim.below(world.sales.size + 1), sold)
+      }
+    }
+
+    for method in methods {
+      if Sim.below(8) < 7 { world.add_guesses(method, product) }
+    }
+  }
+
+  world
+}
+
+fn World.add_guesses(edit self, method: Str, product: Str) {
+  for i in 4..@starts.size {
+    for start in @starts[i - 2..i + 1] {
+      for days in [0, 3] {
+        issued = after(start, days, "day")
+        date = @starts[i]
+        is_repeat = @guesses.any(g => {
+          g.method == method and g.product == product and g.issued == issued and g.date == date
+        })
+
+        if is_repeat or Sim.below(4) == 3 { continue }
+        override = if Sim.below(4) == 3 { some(Sim.below(8)) } else { none }
+        guess = Guess { method, product, issued, date, units: Sim.below(6), override }
+        @guesses.insert(Sim.below(@guesses.size + 1), guess)
+      }
+    }
+  }
+}
+
+pub fn World.sales_file(self) -> Text {
+  "product,group,date,units\n"
+    + @sales.map(s => "{s.product},{s.group},{s.date},{s.units}\n").join("")
+}
+
+pub fn World.forecast_file(self) -> Text {
+  var text = "method,product,issued,date,units,override\n"
+  for g in @guesses {
+    override = if g.override is some(units) { "{units}" } else { "" }
+    text.add("{g.method},{g.product},{g.issued},{g.date},{g.units},{override}\n")
+  }
+
+  text
+}
+
+fn World.sale(self, product: Str, date: Date) -> Sold? {
+  try @sales.first_where(s => s.product == product and s.date == date)
+}
+
+fn World.lead(self, g: Guess) -> Int { @starts.count(start => g.issued < start <= g.date) }
+
+fn World.is_rival_of(self, a: Guess, b: Guess) -> Bool {
+  a.product == b.product and a.date == b.date and @lead(a) == @lead(b)
+}
+
+// The guesses that were in time, have a sale and weren't replaced.
+fn World.standing(self) -> List<Guess> {
+  valid = @guesses.filter(g => g.issued < g.date and @sale(g.product, g.date) is not none)
+  valid.filter(g => {
+    not valid.any(other => {
+      other.method == g.method and other.issued > g.issued and @is_rival_of(g, other)
+    })
+  })
+}
+
+fn World.error(self, g: Guess, units: Int) -> Int {
+  units - (@sale(g.product, g.date) else panic("it has a sale")).units
+}
+
+// Steps back a season at a time, to a period that was over by the day of issue.
+fn World.baseline(self, g: Guess) -> Int? {
+  var i = (try @starts.find(g.date)) - @season
+  while i >= 0 and @starts[i + 1] > g.issued { i -= @season }
+  (try @sale(g.product, try @starts.get(i))).units
+}
+
+fn absolute(errors: [Int]) -> Int { errors.sum(e => e.abs()) }
+fn squared(errors: [Int]) -> Int { errors.sum(e => e * e) }
+
+fn World.rows(self, group: Str, lead: Str, rivals: [Text], cases: [Guess]) -> Text {
+  if cases.is_empty() { return "" }
+
+  base = cases
+    .filter(g => g.method == rivals[0])
+    .map(g => @error(g, @baseline(g) else panic("it has a baseline")))
+  scored = rivals.map(name => {
+    (name, cases.filter(g => g.method == name).map(g => @error(g, g.units)))
+  })
+
+  ranked = scored
+    .filter(s => absolute(s.1) < absolute(base) and squared(s.1) <= squared(base))
+    .sorted_by(s => (absolute(s.1), squared(s.1), s.0[..]))
+
+  var text = "{group},{lead},last-season,{totals(base)},\n"
+  for (name, errors) in scored {
+    is_best = lead == "all" and ranked.size > 0 and ranked[0].0 == name
+    text.add("{group},{lead},{name},{totals(errors)},{if is_best { "yes" } else { "" }}\n")
+  }
+
+  text
+}
+
+fn totals(errors: [Int]) -> Text {
+  "{errors.size},{absolute(errors)},{squared(errors)},{errors.sum()}"
+}
+
+// Returns what --csv prints, and the first line of its summary.
+pub fn World.expected(self) -> (Text, Text) {
+  var text = "group,lead,method,cases,absolute,squared,bias,recommended\n", compared = 0
+  standing = @standing()
+  for group in ["bakery", "drinks"] {
+    here = standing.filter(g => products.any(p => p.0 == g.product and p.1 == group))
+    rivals = methods.filter(name => here.any(g => g.method == name)).sorted()
+    cases = here.filter(g => {
+      @baseline(g) is not none and here.count(other => @is_rival_of(g, other)) == rivals.size
+    })
+
+    for lead in 1..@starts.size {
+      text.add(@rows(group, "{lead}", rivals, cases.filter(g => @lead(g) == lead)))
+    }
+
+    text.add(@rows(group, "all", rivals, cases))
+    compared += cases.size
+  }
+
+  (text, "Compared {compared} of {@guesses.size} prediction")
+}
+
+// Returns how the report's section on overrides begins.
+pub fn World.expected_overrides(self) -> Text {
+  added = @standing().filter_map(g => @error(g, try g.override).abs() - @error(g, g.units).abs())
+  if added.is_empty() { return "Overrides\nThere are none" }
+
+  (worse, better) = (added.count(n => n > 0), added.count(n => n < 0))
+  "Overrides\n{worse} of {added.size} made matters worse, and {better} better."
+}
