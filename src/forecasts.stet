@@ -11,8 +11,8 @@ import ./sales { SaleId, Sales }
 // What the output calls the baseline, so no method can have this name.
 pub const baseline_name = "last-season"
 
-// `units` is the method's own figure, and `override` is what a planner changed it to.
-pub data Prediction { sale: SaleId, issued: i32, units: Quantity, override: Quantity? }
+// `units` is the method's own figure, and `final` is the same unless a planner overrode it.
+pub data Prediction { sale: SaleId, issued: i32, units: Quantity, final: Quantity }
 
 // `method` is a position in `Forecasts.methods`.
 pub data Slot { group: u32, lead: Lead, method: u32 }
@@ -30,14 +30,7 @@ pub fn Forecasts.new() -> Forecasts { Forecasts {} }
 pub fn Forecasts.into_filed(take self) -> Map<Slot, List<Prediction>> { take @filed }
 
 // One row of a file.
-data Entry {
-  method: Str,
-  product: Str,
-  issued: Date,
-  date: Date,
-  units: Quantity,
-  override: Quantity?,
-}
+data Entry { method: Str, product: Str, issued: Date, date: Date, units: Quantity, final: Quantity }
 
 fn Forecasts.method_number(edit self, name: Str) -> u32 {
   @methods.get_or_insert(name, u32(@methods.size))
@@ -59,7 +52,7 @@ fn Forecasts.add(edit self, entry: Entry, sales: Sales) {
       and sales.find(product, sales.calendar.period_of(entry.date)) is some(sale) {
     slot = Slot { group: sales.products[product].group, lead, method }
     issued = i32(entry.issued.day_number())
-    prediction = Prediction { sale, issued, units: entry.units, override: entry.override }
+    prediction = Prediction { sale, issued, units: entry.units, final: entry.final }
     @filed.get_or_insert(slot, []).push(prediction)
   } else {
     @without_sales += 1
@@ -115,18 +108,16 @@ fn Columns.entry(self, row: Row) -> Entry {
   method = row.name(@method, "method")
   if method == baseline_name { fail bad_line(row.line, "{method} is the baseline's name") }
 
-  Entry {
-    method,
-    product: row.name(@product, "product"),
-    issued: row.date(@issued, "issued"),
-    date: row.date(@date, "date"),
-    units: row.quantity(@units, "units"),
-    override: if @override is some(at) and not row.is_empty(at) {
-      row.quantity(at, "override")
-    } else {
-      none
-    },
+  product = row.name(@product, "product")
+  (issued, date) = (row.date(@issued, "issued"), row.date(@date, "date"))
+  units = row.quantity(@units, "units")
+  final = if @override is some(at) and not row.is_empty(at) {
+    row.quantity(at, "override")
+  } else {
+    units
   }
+
+  Entry { method, product, issued, date, units, final }
 }
 
 // The predictions in one file, or in a piece of it.

@@ -24,7 +24,7 @@ test "each prediction is filed or counted, wherever the pieces end" {
   expect forecasts.methods.keys() == ["b", "a"] and forecasts.filed.size == 2
   expect forecasts.filed[Slot { group: 0, lead: 1, method: 0 }].map(each => each.issued) == [0, 6]
   expect forecasts.filed[Slot { group: 0, lead: 2, method: 1 }]
-    == [Prediction { sale: 0, issued: -1, units: 6000, override: 7500 }]
+    == [Prediction { sale: 0, issued: -1, units: 6000, final: 7500 }]
 }
 
 test "the first mistake in the file is the one reported" {

@@ -162,7 +162,8 @@ pub fn World.expected(self) -> (Text, Text) {
 
 // Returns how the report's section on overrides begins.
 pub fn World.expected_overrides(self) -> Text {
-  added = @standing().filter_map(g => @error(g, try g.override).abs() - @error(g, g.units).abs())
+  changed = @standing().filter(g => g.override != g.units)
+  added = changed.filter_map(g => @error(g, try g.override).abs() - @error(g, g.units).abs())
   if added.is_empty() { return "Overrides\nThere are none" }
 
   (worse, better) = (added.count(n => n > 0), added.count(n => n < 0))

@@ -51,9 +51,9 @@ pub fn review(series: [Series], sales: Sales) -> Review {
   for each in series {
     var at_lead = Effect {}
     for prediction in each.predictions {
-      override = prediction.override else continue
+      if prediction.final == prediction.units { continue }
       sale = sales.all[prediction.sale]
-      effect = Effect.of(prediction.units, override, sale.units)
+      effect = Effect.of(prediction.units, prediction.final, sale.units)
       at_lead.add(effect)
       by_product[sale.product].add(effect)
     }

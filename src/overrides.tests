@@ -16,7 +16,7 @@ test "overrides are totaled by method and by product, worst first" {
     a,cola,2026-01-07,2026-01-09,10,16
     a,tea,2026-01-07,2026-01-09,50,
     a,tea,2026-01-09,2026-01-09,50,10
-    b,tea,2026-01-07,2026-01-09,50,
+    b,tea,2026-01-07,2026-01-09,50,50
     """
   (sold, settled) = load(sale_lines, forecast_lines)
   found = review(settled.series, sold)

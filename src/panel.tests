@@ -28,7 +28,7 @@ test "only the cases that every method and the baseline have are kept" {
 test "the shared cases are the intersection" (mine: Set<u8>, theirs: Set<u8>) {
   var cases = mine.keys().sorted().map(id => u32(id))
   predictions =
-    theirs.keys().sorted().map(sale => { Prediction { sale, issued: 0, units: 0, override: none } })
+    theirs.keys().sorted().map(sale => { Prediction { sale, issued: 0, units: 0, final: 0 } })
 
   keep_predicted(edit cases, predictions)
   expect cases == mine.intersection(theirs).keys().sorted().map(id => u32(id))
