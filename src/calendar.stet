@@ -16,22 +16,28 @@ pub type Lead = Int where 1 <= it < 1 << 23
 
 pub type Season = Int where 1 <= it < 1 << 22  // A longer one would reach back before the year 0.
 
+// A date with its number, which is too slow to work out again at each use.
+pub type Day { pub readonly date: Date, pub readonly number: time.DayNumber }
+  claim @number == time.epoch_day(@date)
+
+pub inline fn Day.new(date: Date) -> Day { Day { date, number: date.day_number() } }
+
 // Weeks begin on the weekday of `anchor`, which is the date of one of the sales.
 pub data Calendar { unit: Unit, anchor: time.DayNumber }
 
-pub fn Calendar.period_of(self, date: Date) -> Period {
+pub fn Calendar.period_of(self, day: Day) -> Period {
   match @unit {
-    :day => date.day_number()
-    :week => (date.day_number() - @anchor).floor_div(7)
-    :month => date.year * 12 + date.month
+    :day => day.number
+    :week => (day.number - @anchor).floor_div(7)
+    :month => day.date.year * 12 + day.date.month
   }
 }
 
-pub fn Calendar.starts_period(self, date: Date) -> Bool {
+pub fn Calendar.starts_period(self, day: Day) -> Bool {
   match @unit {
     :day => true
-    :week => (date.day_number() - @anchor).floor_mod(7) == 0
-    :month => date.day == 1
+    :week => (day.number - @anchor).floor_mod(7) == 0
+    :month => day.date.day == 1
   }
 }
 
@@ -45,9 +51,9 @@ pub fn Calendar.first_day(self, period: Period) -> Date {
 }
 
 // Returns none for a prediction that was issued after the fact, when its period had already begun.
-pub fn Calendar.lead(self, issued: Date, start: Date) -> Lead? {
+pub fn Calendar.lead(self, issued: Day, start: Day) -> Lead? {
   require @starts_period(start)
-  claim (result is not none) == (time.epoch_day(issued) < time.epoch_day(start))
+  claim (result is not none) == (time.epoch_day(issued.date) < time.epoch_day(start.date))
   claim if result is some(lead) { @period_of(start) - lead == @period_of(issued) }
 
   Lead.of(@period_of(start) - @period_of(issued))

@@ -1,9 +1,9 @@
-fn date(text: Str) -> Date { Date.parse(text) else panic("that's a date") }
+fn day(text: Str) -> Day { Day(Date.parse(text) else panic("that's a date")) }
 
-fn calendar(unit: Unit) -> Calendar { Calendar { unit, anchor: date("2026-01-05").day_number() } }
+fn calendar(unit: Unit) -> Calendar { Calendar { unit, anchor: day("2026-01-05").number } }
 
 fn lead(unit: Unit, issued: Str, start: Str) -> Lead? {
-  calendar(unit).lead(date(issued), date(start))
+  calendar(unit).lead(day(issued), day(start))
 }
 
 test "a lead time counts the periods that begin after the day of issue" {
@@ -21,14 +21,16 @@ test "a prediction from the first day of its period, or later, has no lead time"
 }
 
 test "a period is named by its first day" {
-  expect calendar(:week).starts_period(date("1969-12-29"))
-  expect not calendar(:week).starts_period(date("2026-01-06"))
-  expect not calendar(:month).starts_period(date("2026-01-05"))
+  expect calendar(:week).starts_period(day("1969-12-29"))
+  expect not calendar(:week).starts_period(day("2026-01-06"))
+  expect not calendar(:month).starts_period(day("2026-01-05"))
 }
 
-test "a period's first day is found again" (day: Date, unit: Unit) {
+test "a period's first day is found again" (date: Date, unit: Unit) {
   periods = calendar(unit)
-  if periods.starts_period(day) { expect periods.first_day(periods.period_of(day)) == day }
+  if periods.starts_period(Day(date)) {
+    expect periods.first_day(periods.period_of(Day(date))) == date
+  }
 }
 
 test "the baseline goes back another season when the last one wasn't known yet" {

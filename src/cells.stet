@@ -1,12 +1,12 @@
 // Reads the cells that both kinds of file have, and words what's wrong with one.
 import time { Date }
-import ./calendar { Calendar }
+import ./calendar { Calendar, Day }
 import ./quantity { Quantity }
 import ./rows { bad_line }
 
-pub type Row { pub readonly line: Int, cells: [Str] }
+pub type Row { pub readonly line: Int, cells: [Text] }
 
-pub fn Row.new(line: Int, cells: [Str], width: Size) -> Row {
+pub fn Row.new(line: Int, cells: [Text], width: Size) -> Row {
   if cells.size != width {
     fail bad_line(line, "the row has {cells.size.with_noun("cell")}, but the header has {width}")
   }
@@ -23,9 +23,11 @@ pub fn Row.name(self, column: Size, title: Str) -> Str {
   @cells[column]
 }
 
-pub fn Row.date(self, column: Size, title: Str) -> Date {
+pub fn Row.day(self, column: Size, title: Str) -> Day {
   cell = @cells[column]
-  Date.parse(cell) else fail bad_line(@line, "{title} \"{cell}\" isn't a date such as 2026-01-31")
+  date =
+    Date.parse(cell) else fail bad_line(@line, "{title} \"{cell}\" isn't a date such as 2026-01-31")
+  Day(date)
 }
 
 pub fn Row.quantity(self, column: Size, title: Str) -> Quantity {
@@ -36,10 +38,10 @@ pub fn Row.quantity(self, column: Size, title: Str) -> Quantity {
   )
 }
 
-pub fn Row.check_start(self, date: Date, calendar: Calendar) {
-  claim succeeds == calendar.starts_period(date)
+pub fn Row.check_start(self, day: Day, calendar: Calendar) {
+  claim succeeds == calendar.starts_period(day)
 
-  if calendar.starts_period(date) { return }
+  if calendar.starts_period(day) { return }
   hint = if calendar.unit is :week { ", going by the first date in the sales" } else { "" }
-  fail bad_line(@line, "date {date} isn't the first day of a {calendar.unit.name}{hint}")
+  fail bad_line(@line, "date {day.date} isn't the first day of a {calendar.unit.name}{hint}")
 }

@@ -1,8 +1,7 @@
 // Reads predictions on all cores, matches each with its sale, and files it by group, lead time and
 // method.
 import cores
-import time { Date }
-import ./calendar { Lead }
+import ./calendar { Day, Lead }
 import ./cells { Row }
 import ./quantity { Quantity }
 import ./rows { Header, Piece, Table, bad_line }
@@ -30,7 +29,7 @@ pub fn Forecasts.new() -> Forecasts { Forecasts {} }
 pub fn Forecasts.into_filed(take self) -> Map<Slot, List<Prediction>> { take @filed }
 
 // One row of a file.
-data Entry { method: Str, product: Str, issued: Date, date: Date, units: Quantity, final: Quantity }
+data Entry { method: Str, product: Str, issued: Day, date: Day, units: Quantity, final: Quantity }
 
 fn Forecasts.method_number(edit self, name: Str) -> u32 {
   @methods.get_or_insert(name, u32(@methods.size))
@@ -38,7 +37,7 @@ fn Forecasts.method_number(edit self, name: Str) -> u32 {
 
 fn Forecasts.add(edit self, entry: Entry, sales: Sales) {
   require sales.calendar.starts_period(entry.date)
-  spec is_late = time.epoch_day(entry.issued) >= time.epoch_day(entry.date)
+  spec is_late = entry.issued.number >= entry.date.number
   claim @late == old @late + if is_late { 1 } else { 0 }
   claim if is_late { identical(@filed, old @filed) }
 
@@ -51,7 +50,7 @@ fn Forecasts.add(edit self, entry: Entry, sales: Sales) {
   if sales.find_product(entry.product) is some(product)
       and sales.find(product, sales.calendar.period_of(entry.date)) is some(sale) {
     slot = Slot { group: sales.products[product].group, lead, method }
-    issued = i32(entry.issued.day_number())
+    issued = i32(entry.issued.number)
     prediction = Prediction { sale, issued, units: entry.units, final: entry.final }
     @filed.get_or_insert(slot, []).push(prediction)
   } else {
@@ -109,7 +108,7 @@ fn Columns.entry(self, row: Row) -> Entry {
   if method == baseline_name { fail bad_line(row.line, "{method} is the baseline's name") }
 
   product = row.name(@product, "product")
-  (issued, date) = (row.date(@issued, "issued"), row.date(@date, "date"))
+  (issued, date) = (row.day(@issued, "issued"), row.day(@date, "date"))
   units = row.quantity(@units, "units")
   final = if @override is some(at) and not row.is_empty(at) {
     row.quantity(at, "override")

@@ -78,7 +78,7 @@ fn Table.read_piece(edit self, size: Size) -> Piece? {
 simd fn occurrences(bytes: [u8], wanted: u8) -> Int { bytes.count(byte => byte == wanted) }
 
 // Calls `visit` with each row's line number and cells. Blank lines are skipped.
-pub fn Piece.each_row(self, visit: fn(Int, [Str]) fails BadInput) {
+pub fn Piece.each_row(self, visit: fn(Int, [Text]) fails BadInput) {
   text = @bytes.utf8() else {
     at = @bytes.find_invalid_utf8() else panic("some byte is invalid")
     fail bad_line(@first_line + occurrences(@bytes[..at], '\n'), "the text isn't UTF-8")
@@ -91,6 +91,6 @@ pub fn Piece.each_row(self, visit: fn(Int, [Str]) fails BadInput) {
     }
 
     if not has_row { return }
-    visit(@first_line + reader.line - 1, reader.row.map(cell => cell[..]))
+    visit(@first_line + reader.line - 1, reader.row)
   }
 }

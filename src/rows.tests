@@ -5,9 +5,7 @@ with Fs, Disk, FileInfo, FileControl = FakeDisk.new()
 
 fn rows_of(bytes: [u8], piece_bytes: Size) -> List<(Int, List<Text>)> {
   var table = table_of(bytes, piece_bytes), found = List<(Int, List<Text>)>()
-  while table.next() is some(piece) {
-    piece.each_row((line, cells) => found.push((line, cells.map(cell => "{cell}"))))
-  }
+  while table.next() is some(piece) { piece.each_row((line, cells) => found.push((line, cells))) }
 
   found
 }

@@ -50,8 +50,8 @@ pub fn read(take table: Table, unit: Unit) -> Sales {
     piece.each_row((line, cells) => {
       row = Row(line, cells, header.width())
       (product, group) = (row.name(product_at, "product"), row.name(group_at, "group"))
-      date = row.date(date_at, "date")
-      calendar = first_calendar else Calendar { unit, anchor: date.day_number() }
+      date = row.day(date_at, "date")
+      calendar = first_calendar else Calendar { unit, anchor: date.number }
       first_calendar = calendar
       row.check_start(date, calendar)
 
