@@ -20,3 +20,23 @@
 5. An override is only blamed if it was further from the sales than the figure that it replaced.
 6. No prediction vanishes. It's compared, or the report counts it as left out, or the run stops and
    says what's wrong.
+
+## Other rules
+- Weeks begin on the weekday of the first date in the sales file. A `date` that doesn't begin a
+  period is a mistake, in either kind of file.
+- A malformed row stops the run, and no scores are printed. So does a product in two groups, or with
+  two rows of sales for one date. Rejected and unmatched predictions are only counted.
+- If a method has several predictions for a case, the latest issued counts, along with its override.
+  Two from the same day stop the run, unless they're left out as late, excluded or without sales.
+- A group's methods are those with at least one prediction in it that's in time and has sales. Only
+  groups with the same methods share a table of lead times.
+- A tie with the baseline isn't a win. A tie between methods goes to the smaller squared error, and
+  then to the first name.
+- An override counts as issued on its row's date of issue. It's scored even where the methods can't
+  be compared, and isn't counted if it equals the method's figure.
+- Names of products, groups and methods have to match exactly. Column names may be in any case. No
+  method may be named `last-season`.
+- A number with more than three places is rounded, with a half going away from zero.
+- `--exclude` has to name a method that's in the files.
+- With `--csv`, the count of what was left out goes to standard error, a group with no cases has no
+  rows, and a name that starts like a spreadsheet formula gets a `'` before it.

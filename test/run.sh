@@ -18,10 +18,15 @@ expect_text() {
   grep -qF -- "$2" "$1" || { echo "expected '$2' in $1, but got: $(cat "$1")"; exit 1; }
 }
 
-printf 'product,group,date,units\ntea,drinks,2025-03-01,10\ntea,drinks,2026-03-01,14\n' > sales.csv
-printf 'method,product,issued,date,units\nmodel,tea,2026-02-20,2026-03-01,13\n' > forecasts.csv
+# This is the example in README.md.
+cp "$(dirname "$0")"/../example/*.csv .
+expect_exit 0 "$PROGRAM" sales.csv forecasts.csv --period month
+expect_text out 'Compared 48 of 49 predictions.'
+expect_text out 'clothes  last-season      8   6.50               no method beats it'
+expect_text out 'drinks   smoothing       16  11.69       -71.4%'
+
 expect_exit 0 "$PROGRAM" sales.csv forecasts.csv --period month --csv
-expect_text out 'drinks,all,model,1,1,1,-1,yes'
+expect_text out 'drinks,all,smoothing,16,187,'
 
 expect_exit 1 "$PROGRAM" forecasts.csv sales.csv
 expect_text err 'no column named group'
