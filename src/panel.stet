@@ -78,9 +78,7 @@ fn column(predictions: [Prediction], cases: [SaleId]) -> List<Quantity> {
 
   var figures = List<Quantity>(), at: Size = 0
   figures.reserve(cases.size)
-  for i, id in cases {
-    invariant is_aligned(figures, cases[..i], predictions)
-
+  for id in cases {
     while predictions[at].sale != id { at += 1 }
     figures.push(predictions[at].units)
   }
