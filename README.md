@@ -80,14 +80,14 @@ Proved:
   more squared error. If any method has, one is picked, and none of them has less absolute error.
 - A prediction is rejected just when it was issued on its `date` or later, and is then kept out of
   the scoring.
-- The baseline only repeats sales from before the period in which the prediction was issued.
+- At a given lead time, the baseline only repeats sales from before the period of issue.
 - At each lead time, a group's methods and its baseline are scored on one list of cases, and each
   method's figure for a case is one that it gave for that case. That it gave one is checked on every
   run.
 - An override counts as worse just when it's further from the sales than the figure it replaced.
 
-Only tested: reading the files, matching a prediction with its sale and its baseline, choosing the
-latest prediction, that no shared case is missed, adding up over lead times, groups and overrides,
-the counts of what was left out, and all that's printed. The tests compare the whole command with a
-plain model on generated files (src/model.tests), and with Python's exact integers on 5,000 products
-(test/large.py).
+Only tested: reading the files, matching a prediction with its sale, its lead time and its baseline,
+choosing the latest prediction, that no shared case is missed, adding up over lead times, groups and
+overrides, the counts of what was left out, and all that's printed. The tests compare the whole
+command with a plain model on generated files (src/model.tests), and with Python's exact integers on
+5,000 products (test/large.py).
