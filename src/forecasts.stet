@@ -29,7 +29,14 @@ pub fn Forecasts.new() -> Forecasts { Forecasts {} }
 pub fn Forecasts.into_filed(take self) -> Map<Slot, List<Prediction>> { take @filed }
 
 // One row of a file.
-data Entry { method: Str, product: Str, issued: Day, date: Day, units: Quantity, final: Quantity }
+pub data Entry {
+  method: Str,
+  product: Str,
+  issued: Day,
+  date: Day,
+  units: Quantity,
+  final: Quantity,
+}
 
 fn Forecasts.method_number(edit self, name: Str) -> u32 {
   @methods.get_or_insert(name, u32(@methods.size))
@@ -79,7 +86,7 @@ pub fn Forecasts.exclude(edit self, name: Str) -> Int? {
   dropped
 }
 
-type Columns {
+pub data Columns {
   width: Size,
   method: Size,
   product: Size,
@@ -89,7 +96,7 @@ type Columns {
   override: Size?,
 }
 
-fn Columns.of(header: Header) -> Columns {
+pub fn Columns.of(header: Header) -> Columns {
   Columns {
     width: header.width(),
     method: header.column("method"),
@@ -101,7 +108,7 @@ fn Columns.of(header: Header) -> Columns {
   }
 }
 
-fn Columns.entry(self, row: Row) -> Entry {
+pub fn Columns.entry(self, row: Row) -> Entry {
   from row
 
   method = row.name(@method, "method")

@@ -1,19 +1,14 @@
 // scorecard SALES FORECASTS...
 //
-// Only this module opens files and prints. README.md describes the files and the output.
+// Only this module prints. README.md describes the files and the output.
 import cli
 import io
 import system
 import ./calendar { Season, Unit }
 import ./export
-import ./forecasts { Forecasts }
-import ./left_out { LateFile, LeftOut }
-import ./overrides
+import ./findings { Findings, Rules, Stop }
 import ./report
-import ./rows { BadInput, Table }
-import ./sales { Sales }
 import ./scorecard
-import ./series { Series }
 
 // Scores demand forecasts against what sold, by lead time, and recommends a method for each product
 // group if one beats repeating last season's figures.
@@ -38,46 +33,6 @@ Options is cli.Cli {
   exclude as "--exclude METHOD"
 }
 
-data Stop { exit_code: u8, message: Text }
-
-fn located(problem: BadInput, file: Str) -> Stop {
-  place = if problem.line is some(line) { "{file}: line {line}" } else { "{file}" }
-  Stop { exit_code: 1, message: "{place}: {problem.message}" }
-}
-
-fn read_table<T>(file: cli.File, read: fn(take Table) -> T fails BadInput | io.Error) -> T {
-  read(Table.new(io.reader(file.path()))) catch e {
-    match e {
-      BadInput(problem) => fail located(problem, "{file.path()}")
-      io.Error(reason) => fail Stop { exit_code: 2, message: "{reason.unquoted()}" }
-    }
-  }
-}
-
-fn load(options: Options) -> (Sales, List<Series>, LeftOut) {
-  sold = read_table(options.sales, (take table) => sales.read(table, options.period))
-
-  var all = Forecasts(), left = LeftOut {}
-  for file in options.forecasts {
-    batch = read_table(file, (take table) => forecasts.read(table, sold))
-    if batch.first_late_line is some(first_line) {
-      left.late.push(LateFile { name: "{file.path()}", count: batch.forecasts.late, first_line })
-    }
-
-    all.merge(take batch.forecasts)
-  }
-
-  left.without_sales = all.without_sales
-  for method in options.exclude {
-    left.excluded += all.exclude(method)
-      else fail Stop { exit_code: 2, message: "--exclude: no method is named \"{method}\"" }
-  }
-
-  settled = series.settle(all, sold) catch e { fail Stop { exit_code: 1, message: e.message } }
-  left.superseded = settled.superseded
-  (sold, take settled.series, left)
-}
-
 fn print(text: Str) {
   io.with_stdout(add => add(text)) catch e {
     fail Stop { exit_code: 3, message: "the output is incomplete: {e.text()}" }
@@ -85,9 +40,10 @@ fn print(text: Str) {
 }
 
 fn run(options: Options) {
-  (sold, predicted, left) = load(options)
   season = options.season else options.period.season
-  cards = scorecard.score(predicted, season, sold)
+  rules = Rules { unit: options.period, season, exclude: options.exclude }
+  Findings { cards, review, left } =
+    findings.of(options.sales.path(), options.forecasts.map(file => file.path()), rules)
   if options.csv {
     print(export.csv_text(cards))
     io.print_error(left.text(cards).trim_end())
@@ -103,7 +59,7 @@ fn run(options: Options) {
     }
   }
 
-  sections.push(report.override_tables(overrides.review(predicted, sold), options.top))
+  sections.push(report.override_tables(review, options.top))
   print(sections.join("\n"))
 }
 
