@@ -1,0 +1,86 @@
+// Lists of quantities at four bytes each, which are read a vector at a time.
+import hint
+import masks
+import ./quantity { Quantity }
+
+pub const lane_count = 16
+pub type Lane = Int where 0 <= it < lane_count
+
+// A set of lanes, with a bit for each.
+pub type Lanes = u16
+
+// The lanes `first..end`.
+pub inline fn lanes_between(first: Int, end: Int) -> Lanes {
+  require 0 <= first <= end <= lane_count
+
+  u16((1 << end) - (1 << first))
+}
+
+pub inline fn each_lane<E>(lanes: Lanes, visit: fn(Lane) fails E) {
+  var rest = u64(lanes)
+  while rest != 0 {
+    visit(masks.first_set_bit(rest))
+    rest = masks.clear_first_set_bit(rest)
+  }
+}
+
+// A code is the quantity itself if that's under `large` either way, which is about a million units.
+// The difference of two codes fits an i32.
+pub type Code = i32 where -(1 << 30) < it < 1 << 30
+pub const large: Code = (1 << 30) - 1
+pub const unknown: Code = -large
+
+// Consecutive figures, one in each lane.
+pub type Tile = [Code; lane_count]
+
+pub inline fn known_lanes(tile: Tile) -> Lanes { masks.bitmask_x16(k => tile[k] != unknown) }
+
+// `exact` has the position and quantity of each figure whose code is `large`, in order.
+pub type Figures { codes: List<Code> = [], exact: List<(Size, Quantity)> = [] }
+
+pub fn Figures.new() -> Figures { Figures {} }
+
+pub fn Figures.size(self) -> Size { @codes.size }
+
+pub inline fn Figures.push(edit self, units: Quantity) {
+  if units.abs() < large {
+    @codes.push(i32(units))
+  } else {
+    @exact.push((@codes.size, units))
+    @codes.push(large)
+  }
+}
+
+pub fn Figures.append(edit self, other: Figures) {
+  for (at, units) in other.exact { @exact.push((@codes.size + at, units)) }
+  @codes.extend(other.codes)
+}
+
+// Returns none for an unknown figure, or outside the list.
+pub inline fn Figures.get(self, at: Int) -> Quantity? {
+  code = try @codes.get(at)
+  if code == unknown { return none }
+  if code != large { return Int(code) }
+
+  hint.cold_path()
+  @exact[@exact.partition_point(each => each.0 < at)].1
+}
+
+// Returns the figures from `at` on. Those outside the list are unknown.
+pub inline fn Figures.tile(self, at: Int) -> Tile {
+  var tile: Tile = [unknown; lane_count]
+  if 0 <= at <= @codes.size - lane_count {
+    for k in 0..lane_count { tile[k] = @codes[at + k] }
+  } else if -lane_count < at < @codes.size {
+    for k in 0..lane_count {
+      if 0 <= at + k < @codes.size { tile[k] = @codes[at + k] }
+    }
+  }
+
+  tile
+}
+
+pub fn code_of(units: Quantity?) -> Code {
+  known = units else return unknown
+  if known.abs() < large { i32(known) } else { large }
+}
