@@ -1,13 +1,15 @@
 // Works out from the files all that the command has to say.
+import cores
 import io
 import ./calendar { Season, Unit }
-import ./forecasts { Forecasts }
+import ./forecasts { BandSize, Forecasts }
 import ./left_out { LateFile, LeftOut }
 import ./overrides { Review }
+import ./results { Results }
 import ./rows { BadInput, Table }
-import ./sales
+import ./sales { Sales }
 import ./scorecard { GroupCard }
-import ./series
+import ./tally { Tally }
 
 pub data Rules { unit: Unit, season: Season, exclude: List<Text> = [] }
 pub data Findings { cards: List<GroupCard>, review: Review, left: LeftOut }
@@ -27,30 +29,64 @@ pub fn read_table<T>(path: Path, read: fn(take Table) -> T fails BadInput | io.E
   }
 }
 
-pub fn of(sales_file: Path, forecast_files: [Path], rules: Rules) -> Findings {
+// How the work is cut up, which doesn't change the findings. Tests make these small.
+pub data Sizes { band: BandSize = 512 }
+
+pub fn of(
+  sales_file: Path,
+  forecast_files: [Path],
+  rules: Rules,
+  sizes: Sizes = Sizes {},
+) -> Findings {
   sold = read_table(sales_file, (take table) => sales.read(table, rules.unit))
 
-  var all = Forecasts(), left = LeftOut {}
+  var all = Forecasts(sizes.band), late = List<LateFile>()
   for path in forecast_files {
-    batch = read_table(path, (take table) => forecasts.read(table, sold))
-    if batch.first_late_line is some(first_line) {
-      left.late.push(LateFile { name: "{path}", count: batch.forecasts.late, first_line })
+    late_before = all.late
+    pile = read_table(path, (take table) => {
+      forecasts.read(table, replace(edit all, Forecasts(sizes.band)), sold)
+    })
+
+    all = take pile.forecasts
+    if pile.first_late_line is some(first_line) {
+      late.push(LateFile { name: "{path}", count: all.late - late_before, first_line })
     }
-
-    all.merge(take batch.forecasts)
   }
 
-  left.without_sales = all.without_sales
   for method in rules.exclude {
-    left.excluded += all.exclude(method)
-      else fail Stop { exit_code: 2, message: "--exclude: no method is named \"{method}\"" }
+    if not all.methods.has(method) {
+      fail Stop { exit_code: 2, message: "--exclude: no method is named \"{method}\"" }
+    }
   }
 
-  settled = series.settle(all, sold) catch e { fail Stop { exit_code: 1, message: e.message } }
-  left.superseded = settled.superseded
+  results = score(all, rules, sold)
+  if results.repeat is some(repeat) { fail Stop { exit_code: 1, message: repeat.message(sold) } }
   Findings {
-    cards: scorecard.score(settled.series, rules.season, sold),
-    review: overrides.review(settled.series, sold),
-    left,
+    cards: results.all_cards(sold),
+    review: overrides.review(results.on_leads, results.on_products, sold),
+    left: LeftOut {
+      late,
+      without_sales: all.unknown_products + results.without_sales,
+      excluded: results.excluded,
+      superseded: results.superseded,
+    },
   }
+}
+
+const scoring_jobs = 16
+
+fn score(all: Forecasts, rules: Rules, sold: Sales) -> Results {
+  slots = all.filed.keys()
+  cores.fold(
+    slots.chunks(slots.size / scoring_jobs + 1).list(),
+    :any_order,
+    Results {},
+    some_slots => {
+      var tally = Tally(rules.season, rules.exclude, sold)
+      tally.name_methods(all.methods)
+      for slot in some_slots { tally.add(all.filed[slot], slot.issue, sold) }
+      tally.into_results(sold)
+    },
+    (edit whole, take part) => whole.merge(part),
+  )
 }

@@ -1,32 +1,28 @@
-// Reads predictions on all cores, matches each with its sale, and files it by group, lead time and
-// method.
+// Reads predictions on all cores, and files them in batches.
 import cores
-import ./calendar { Day, Lead }
+import ./batches { Batch, Prediction, Slot }
+import ./calendar { Day }
 import ./cells { Row }
 import ./quantity { Quantity }
 import ./rows { Header, Piece, Table, bad_line }
-import ./sales { SaleId, Sales }
+import ./sales { Sales }
 
 // What the output calls the baseline, so no method can have this name.
 pub const baseline_name = "last-season"
 
-// `units` is the method's own figure, and `final` is the same unless a planner overrode it.
-pub data Prediction { sale: SaleId, issued: i32, units: Quantity, final: Quantity }
-
-// `method` is a position in `Forecasts.methods`.
-pub data Slot { group: u32, lead: Lead, method: u32 }
-
-// Each prediction is in `filed`, or else it's counted in `late` or `without_sales`.
+// Each prediction is in `filed`, or else it's counted in `late` or `unknown_products`.
 pub type Forecasts {
+  pub readonly band_size: BandSize,
   pub readonly methods: Map<Text, u32> = Map(),
-  pub readonly filed: Map<Slot, List<Prediction>> = Map(),
+  pub readonly filed: Map<Slot, Batch> = Map(),
   pub readonly late: Int = 0,
-  pub readonly without_sales: Int = 0,
+  pub readonly unknown_products: Int = 0,
 }
 
-pub fn Forecasts.new() -> Forecasts { Forecasts {} }
+// How many products share a batch.
+pub type BandSize = u32 where it > 0
 
-pub fn Forecasts.into_filed(take self) -> Map<Slot, List<Prediction>> { take @filed }
+pub fn Forecasts.new(band_size: BandSize) -> Forecasts { Forecasts { band_size } }
 
 // One row of a file.
 pub data Entry {
@@ -35,7 +31,7 @@ pub data Entry {
   issued: Day,
   date: Day,
   units: Quantity,
-  final: Quantity,
+  override: Quantity?,
 }
 
 fn Forecasts.method_number(edit self, name: Str) -> u32 {
@@ -54,36 +50,24 @@ fn Forecasts.add(edit self, entry: Entry, sales: Sales) {
     return
   }
 
-  if sales.find_product(entry.product) is some(product)
-      and sales.find(product, sales.calendar.period_of(entry.date)) is some(sale) {
-    slot = Slot { group: sales.products[product].group, lead, method }
-    issued = i32(entry.issued.number)
-    prediction = Prediction { sale, issued, units: entry.units, final: entry.final }
-    @filed.get_or_insert(slot, []).push(prediction)
-  } else {
-    @without_sales += 1
+  product = sales.find_product(entry.product) else {
+    @unknown_products += 1
+    return
   }
+
+  slot = Slot { issue: sales.calendar.period_of(entry.issued), band: product / @band_size }
+  (issued, units, override) = (i32(entry.issued.number), entry.units, entry.override)
+  @filed.get_or_insert(slot, Batch {})
+    .add(Prediction { product, method, issued, lead, units, override })
 }
 
-pub fn Forecasts.merge(edit self, take other: Forecasts) {
+pub fn Forecasts.merge(edit self, other: Forecasts) {
   renumbered = other.methods.keys().map(name => @method_number(name))
   @late += other.late
-  @without_sales += other.without_sales
-  for slot, predictions in take other.filed {
-    @filed.get_or_insert(Slot { ..slot, method: renumbered[slot.method] }, []).append(predictions)
+  @unknown_products += other.unknown_products
+  for slot, batch in other.filed {
+    @filed.get_or_insert(slot, Batch {}).append(batch, renumbered)
   }
-}
-
-// Drops a method's filed predictions and counts them. Returns none if no row named that method.
-pub fn Forecasts.exclude(edit self, name: Str) -> Int? {
-  method = try @methods.get(name)
-  var dropped = 0
-  for slot, predictions in @filed {
-    if slot.method == method { dropped += predictions.size }
-  }
-
-  @filed.retain((slot, _) => slot.method != method)
-  dropped
 }
 
 pub data Columns {
@@ -117,42 +101,40 @@ pub fn Columns.entry(self, row: Row) -> Entry {
   product = row.name(@product, "product")
   (issued, date) = (row.day(@issued, "issued"), row.day(@date, "date"))
   units = row.quantity(@units, "units")
-  final = if @override is some(at) and not row.is_empty(at) {
-    row.quantity(at, "override")
-  } else {
-    units
-  }
-
-  Entry { method, product, issued, date, units, final }
+  var override: Quantity? = none
+  if @override is some(at) and not row.is_empty(at) { override = row.quantity(at, "override") }
+  Entry { method, product, issued, date, units, override }
 }
 
-// The predictions in one file, or in a piece of it.
-pub data Batch { forecasts: Forecasts, first_late_line: Int? = none }
+// The predictions in some files, or in a piece of one. `first_late_line` is in the last of them.
+pub data Pile { forecasts: Forecasts, first_late_line: Int? = none }
 
-fn read_piece(piece: Piece, columns: Columns, sales: Sales) -> Batch {
-  var batch = Batch { forecasts: Forecasts() }
+fn read_piece(piece: Piece, columns: Columns, band_size: BandSize, sales: Sales) -> Pile {
+  var pile = Pile { forecasts: Forecasts(band_size) }
   piece.each_row((line, cells) => {
     row = Row(line, cells, columns.width)
     entry = columns.entry(row)
     row.check_start(entry.date, sales.calendar)
-    batch.forecasts.add(entry, sales)
-    if batch.forecasts.late > 0 and batch.first_late_line is none { batch.first_late_line = line }
+    pile.forecasts.add(entry, sales)
+    if pile.forecasts.late > 0 and pile.first_late_line is none { pile.first_late_line = line }
   })
 
-  batch
+  pile
 }
 
-pub fn read(take table: Table, sales: Sales) -> Batch {
+// Adds a file's predictions to those of the files before it.
+pub fn read(take table: Table, take earlier: Forecasts, sales: Sales) -> Pile {
   columns = Columns.of(table.read_header())
+  band_size = earlier.band_size
   (whole, _) = cores.fold_stream(
     table,
     Table.next,
     :in_order,
-    Batch { forecasts: Forecasts() },
-    piece => read_piece(piece, columns, sales),
+    Pile { forecasts: earlier },
+    piece => read_piece(piece, columns, band_size, sales),
     (edit whole, take part) => {
       whole.first_late_line = whole.first_late_line else part.first_late_line
-      whole.forecasts.merge(take part.forecasts)
+      whole.forecasts.merge(part.forecasts)
     },
   )
 

@@ -1,12 +1,17 @@
 import system { FakeDisk }
+import ./batches { Run }
 import ./helpers { table_of }
 import ./rows { BadInput }
 
 with Fs, Disk, FileInfo, FileControl = FakeDisk.new()
 
-fn batch_of(lines: Str, piece_bytes: Size = 1000) -> Batch {
+fn pile_of(lines: Str, piece_bytes: Size = 1000) -> Pile {
   sold = sales.read(table_of("product,group,date,units\np,g,1970-01-08,5\n"), :week)
-  read(table_of("method,product,issued,date,units,override\n{lines}", piece_bytes), sold)
+  read(
+    table_of("method,product,issued,date,units,override\n{lines}", piece_bytes),
+    Forecasts(9),
+    sold,
+  )
 }
 
 test "each prediction is filed or counted, wherever the pieces end" {
@@ -19,12 +24,17 @@ test "each prediction is filed or counted, wherever the pieces end" {
     b,unknown,1970-01-01,1970-01-08,5,
     b,p,1970-01-07,1970-01-08,3,
     """
-  Batch { forecasts, first_late_line } = batch_of(lines, each(0, 40, 1000))
-  expect forecasts.late == 2 and first_late_line == 3 and forecasts.without_sales == 2
+  Pile { forecasts, first_late_line } = pile_of(lines, each(0, 40, 1000))
+  expect forecasts.late == 2 and first_late_line == 3 and forecasts.unknown_products == 1
   expect forecasts.methods.keys() == ["b", "a"] and forecasts.filed.size == 2
-  expect forecasts.filed[Slot { group: 0, lead: 1, method: 0 }].map(each => each.issued) == [0, 6]
-  expect forecasts.filed[Slot { group: 0, lead: 2, method: 1 }]
-    == [Prediction { sale: 0, issued: -1, units: 6000, final: 7500 }]
+  expect forecasts.filed[Slot { issue: -1, band: 0 }].runs.map(
+    run => "{run.method} {run.issued} {run.lanes}"
+  ) == ["0 0 1", "1 0 2", "0 6 1"]
+
+  batch = forecasts.filed[Slot { issue: -2, band: 0 }]
+  expect batch.runs
+    == [Run { product: 0, method: 1, issued: -1, block: 0, lanes: 2, overridden: 2 }]
+  expect batch.units.get(0) == 6000 and batch.overrides.get(0) == 7500
 }
 
 test "the first mistake in the file is the one reported" {
@@ -36,7 +46,7 @@ test "the first mistake in the file is the one reported" {
     "a,p,1970-01-01,1970-01-08,4,more",
     "a,p,1970-01-01,1970-01-08,4",
   )
-  expect batch_of("a,p,1970-01-01,1970-01-08,4,\n{bad}\nworse\n", each(0, 1000)) fails BadInput {
+  expect pile_of("a,p,1970-01-01,1970-01-08,4,\n{bad}\nworse\n", each(0, 1000)) fails BadInput {
     line: some(3),
     ..,
   }

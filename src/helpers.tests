@@ -1,9 +1,7 @@
 import io
-import ./calendar { Unit }
-import ./forecasts
+import ./calendar { Season, Unit }
+import ./findings { Findings, Rules }
 import ./rows { Table }
-import ./sales { Sales }
-import ./series { Settled }
 
 // The test has to provide a fake disk.
 pub fn table_of(bytes: [u8], piece_bytes: Size = 1000) -> Table {
@@ -12,9 +10,13 @@ pub fn table_of(bytes: [u8], piece_bytes: Size = 1000) -> Table {
 }
 
 // The headers are added here. The forecasts' columns are method,product,issued,date,units,override.
-pub fn load(sale_lines: Str, forecast_lines: Str, unit: Unit = :day) -> (Sales, Settled) {
-  sold = sales.read(table_of("product,group,date,units\n{sale_lines}"), unit)
-  table = table_of("method,product,issued,date,units,override\n{forecast_lines}")
-  settled = series.settle(forecasts.read(table, sold).forecasts, sold)
-  (sold, settled)
+pub fn findings_of(
+  sale_lines: Str,
+  forecast_lines: Str,
+  season: Season,
+  unit: Unit = :day,
+) -> Findings {
+  io.save("sales.csv", "product,group,date,units\n{sale_lines}")
+  io.save("forecasts.csv", "method,product,issued,date,units,override\n{forecast_lines}")
+  findings.of("sales.csv", ["forecasts.csv"], Rules { unit, season })
 }

@@ -3,7 +3,6 @@
 import ./calendar { Lead }
 import ./quantity { Quantity }
 import ./sales { Sales }
-import ./series { Series }
 
 // `before` and `after` are total absolute errors, in thousandths of a unit.
 pub data Effect {
@@ -44,38 +43,33 @@ pub data OnProduct { product: Text, group: Text, effect: Effect }
 // Both lists start with the most added error.
 pub data Review { total: Effect, by_method: List<OnMethod>, harmed_products: List<OnProduct> }
 
-// `series` is as `settle` left it.
-pub fn review(series: [Series], sales: Sales) -> Review {
-  var by_product = List.filled(sales.products.size, Effect {})
-  var on_methods = Map<(Text, Text), OnMethod>(), total = Effect {}
-  for each in series {
-    var at_lead = Effect {}
-    for prediction in each.predictions {
-      if prediction.final == prediction.units { continue }
-      sale = sales.all[prediction.sale]
-      effect = Effect.of(prediction.units, prediction.final, sale.units)
-      at_lead.add(effect)
-      by_product[sale.product].add(effect)
-    }
+// `on_leads` is by group, method and lead time. `on_products` is by product, or empty.
+pub fn review(
+  on_leads: Map<(u32, Text, Lead), Effect>,
+  on_products: [Effect],
+  sales: Sales,
+) -> Review {
+  var on_methods = Map<(u32, Text), OnMethod>(), total = Effect {}
+  for (group, method, lead), at_lead in on_leads {
+    edit on_method = on_methods.get_or_insert_by((group, method), () => {
+      OnMethod { group: sales.groups[group], method, effect: Effect {}, harmful_leads: [] }
+    })
 
-    if at_lead.count == 0 { continue }
-    group = sales.groups[each.group]
-    empty = OnMethod { group, method: each.method, effect: Effect {}, harmful_leads: [] }
-    edit on_method = on_methods.get_or_insert((group, each.method), empty)
     on_method.effect.add(at_lead)
-    if at_lead.added_error() > 0 { on_method.harmful_leads.push(each.lead) }
+    if at_lead.added_error() > 0 { on_method.harmful_leads.push(lead) }
     total.add(at_lead)
   }
 
   var by_method = on_methods.values()
+  for edit each in by_method { each.harmful_leads.sort() }
   by_method.sort_by(each => (-each.effect.added_error(), each.group[..], each.method[..]))
-  Review { total, by_method, harmed_products: harmed(by_product, sales) }
+  Review { total, by_method, harmed_products: harmed(on_products, sales) }
 }
 
 fn harmed(by_product: [Effect], sales: Sales) -> List<OnProduct> {
   var found = List<OnProduct>()
-  for i, product in sales.products {
-    effect = by_product[i]
+  for i, effect in by_product {
+    product = sales.products[i]
     if effect.added_error() > 0 {
       found.push(OnProduct { product: product.name, group: sales.groups[product.group], effect })
     }

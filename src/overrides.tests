@@ -1,5 +1,5 @@
 import system { FakeDisk }
-import ./helpers { load }
+import ./helpers { findings_of }
 
 with Fs, Disk, FileInfo, FileControl = FakeDisk.new()
 
@@ -18,8 +18,7 @@ test "overrides are totaled by method and by product, worst first" {
     a,tea,2026-01-09,2026-01-09,50,10
     b,tea,2026-01-07,2026-01-09,50,50
     """
-  (sold, settled) = load(sale_lines, forecast_lines)
-  found = review(settled.series, sold)
+  found = findings_of(sale_lines, forecast_lines, 3).review
 
   expect found.total == Effect { count: 4, worse: 3, better: 1, before: 5000, after: 9000 }
   expect found.by_method.map(

@@ -106,7 +106,7 @@ fn Pile.read(edit self, take table: Table, name: Str, sales: Sales) {
       if sales.products.find_where(each => each.name == entry.product) is some(product)
           and sales.units.get((product, period)) is some(sold) {
         (group, issued) = (sales.products[product].group, entry.issued.number)
-        (method, units, final) = (entry.method, entry.units, entry.final)
+        (method, units, final) = (entry.method, entry.units, entry.override else entry.units)
         @predictions.push(Prediction {
           group,
           lead,

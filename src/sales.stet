@@ -1,6 +1,7 @@
 // What actually sold, arranged so that a product's sales in a period are quick to find.
 import ./calendar { Calendar, Period, Unit }
 import ./cells { Row }
+import ./figures { Tile, code_of, lane_count, unknown }
 import ./quantity { Quantity }
 import ./rows { BadInput, Table, bad_line }
 
@@ -34,6 +35,17 @@ pub fn Sales.find(self, product: u32, period: Int) -> SaleId? {
 
   at = first + @all[first..end].partition_point(sale => sale.period < period)
   if at < end and @all[at].period == period { u32(at) } else { none }
+}
+
+pub fn Sales.units(self, product: u32, period: Int) -> Quantity? {
+  @all[try @find(product, period)].units
+}
+
+// Returns the product's sales from the period `first` on.
+pub fn Sales.tile(self, product: u32, first: Int) -> Tile {
+  var tile: Tile = [unknown; lane_count]
+  for lane in 0..lane_count { tile[lane] = code_of(@units(product, first + lane)) }
+  tile
 }
 
 // One product's rows, in the file's order.

@@ -1,20 +1,16 @@
-// Scores each product group at each lead time, on all cores.
-import parallel
-import ./calendar { Lead, Season }
-import ./panel
-import ./sales { Sales }
+// The scores of a product group at each lead time, and of several groups together.
+import ./calendar { Lead }
 import ./scores { Scores, loses }
-import ./series { Series }
 
 pub data AtLead { lead: Lead, scores: Scores }
 
 // A group's rivals are the methods that predicted any of its sales in time, in order of name.
 pub data GroupCard {
   name: Text,
-  methods: List<Text>,
-  by_lead: List<AtLead>,   // in order, and only where some case was compared
-  predictions: List<Int>,  // how many each method has
-  without_baseline: Int,   // predictions that every rival matched, but that have no last season
+  methods: List<Text> = [],
+  by_lead: List<AtLead> = [],  // in order, and only where some case was compared
+  predictions: List<Int> = [],  // how many each method has
+  without_baseline: Int = 0,  // predictions that every rival matched, but that have no last season
 }
 
 fn sum_over(by_lead: [AtLead], method_count: Size) -> Scores {
@@ -36,36 +32,29 @@ pub fn GroupCard.losing_leads(self, method: Size) -> List<Lead> {
     .map(each => each.lead)
 }
 
-// Returns a card for every group in the sales, in order of name. `series` is as `settle` left it.
-pub fn score(series: [Series], season: Season, sales: Sales) -> List<GroupCard> {
-  var cards = parallel.filled_by(sales.groups.size, group => {
-    first = series.partition_point(each => each.group < group)
-    end = series.partition_point(each => each.group <= group)
-    score_group(sales.groups[group], series[first..end], season, sales)
-  })
+// Adds what came of the group's other cases. A case needs every rival, so a card's scores are
+// dropped if the other has a method that it lacks.
+pub fn GroupCard.merge(edit self, other: GroupCard) {
+  methods = Set.of(@methods + other.methods).keys().sorted()
+  predictions = methods.map(method => @predictions_of(method) + other.predictions_of(method))
+  if @methods != methods { (@by_lead, @without_baseline) = ([], 0) }
+  (@methods, @predictions) = (methods, predictions)
+  if other.methods != @methods { return }
 
-  cards.sort_by(card => card.name[..])
-  cards
+  @without_baseline += other.without_baseline
+  for each in other.by_lead {
+    at = @by_lead.partition_point(known => known.lead < each.lead)
+    if at < @by_lead.size and @by_lead[at].lead == each.lead {
+      @by_lead[at].scores.add(each.scores)
+    } else {
+      @by_lead.insert(at, each)
+    }
+  }
 }
 
-fn score_group(name: Str, series: [Series], season: Season, sales: Sales) -> GroupCard {
-  methods = Set.of(series.map(each => each.method)).keys().sorted()
-  contests = series.chunks_by(each => each.lead).filter(rivals => rivals.size == methods.size)
-  results = parallel.map(contests, rivals => {
-    lead = rivals[0].lead
-    aligned = panel.align(rivals, lead, season, sales)
-    (AtLead { lead, scores: Scores.of(aligned) }, aligned.without_baseline)
-  })
-
-  GroupCard {
-    name,
-    by_lead: results.map(each => each.0).filter(each => each.scores.cases > 0),
-    predictions: methods.map(method => {
-      series.sum(each => if each.method == method { each.predictions.size } else { 0 })
-    }),
-    without_baseline: results.sum(each => each.1) * methods.size,
-    methods,
-  }
+fn GroupCard.predictions_of(self, method: Str) -> Int {
+  at = @methods.partition_point(name => name < method)
+  if at < @methods.size and @methods[at] == method { @predictions[at] } else { 0 }
 }
 
 // The scores of some groups together.

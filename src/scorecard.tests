@@ -1,5 +1,5 @@
 import system { FakeDisk }
-import ./helpers { load }
+import ./helpers { findings_of }
 
 with Fs, Disk, FileInfo, FileControl = FakeDisk.new()
 
@@ -24,8 +24,8 @@ const forecast_lines = """
   """
 
 test "each group is scored among its own rivals" {
-  (sold, settled) = load(sale_lines, forecast_lines)
-  [bakery, drinks, tools] = score(settled.series, 3, sold) else panic("there are three groups")
+  cards = findings_of(sale_lines, forecast_lines, 3).cards
+  [bakery, drinks, tools] = cards else panic("there are three groups")
 
   expect bakery.methods == ["a"] and bakery.overall().winner() is none
   expect tools.methods.is_empty() and tools.overall().cases == 0
@@ -39,9 +39,8 @@ test "each group is scored among its own rivals" {
 }
 
 test "only groups with the same rivals are pooled" {
-  (sold, settled) =
-    load("{sale_lines}\nmop,tools,2026-01-04,2", "{forecast_lines}\na,mop,2026-01-03,2026-01-04,9,")
-  found = pools(score(settled.series, 3, sold))
+  more_forecasts = "{forecast_lines}\na,mop,2026-01-03,2026-01-04,9,"
+  found = pools(findings_of("{sale_lines}\nmop,tools,2026-01-04,2", more_forecasts, 3).cards)
   expect found.map(pool => pool.groups) == [["bakery", "tools"], ["drinks"]]
   expect found[0].by_lead.size == 1 and found[0].overall().cases == 2
   expect found[0].overall().methods[0].absolute == 11_000

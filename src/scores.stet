@@ -1,26 +1,11 @@
 // The error totals of rival methods and the baseline on the same cases, and who deserves trust.
-import ./panel { Panel }
-import ./totals { Totals, plain_errors }
+import ./totals { Totals }
 
 // `methods` is in order of name.
 pub data Scores { cases: Int, baseline: Totals, methods: List<Totals> }
 
 pub fn Scores.empty(method_count: Size) -> Scores {
   Scores { cases: 0, baseline: Totals {}, methods: List.filled(method_count, Totals {}) }
-}
-
-pub fn Scores.of(panel: Panel) -> Scores {
-  claim if plain_errors(panel.baseline, panel.sold) returns exact { result.baseline == exact }
-  claim result.methods.size == panel.forecasts.size
-  claim every m in 0..panel.forecasts.size {
-    if plain_errors(panel.forecasts[m], panel.sold) returns exact { result.methods[m] == exact }
-  }
-
-  Scores {
-    cases: panel.cases.size,
-    baseline: totals.errors(panel.baseline, panel.sold),
-    methods: panel.forecasts.map(forecast => totals.errors(forecast, panel.sold)),
-  }
 }
 
 // Both have to be about the same methods.

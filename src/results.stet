@@ -1,0 +1,57 @@
+// What came of scoring some batches, in a form that adds up with what came of others.
+import time { Date }
+import ./calendar { Lead, Period }
+import ./overrides { Effect }
+import ./sales { Sales }
+import ./scorecard { GroupCard }
+
+// A second prediction for a case, from the same method and day.
+pub data Repeat { group: u32, lead: Lead, method: Text, product: u32, period: Period, issued: i32 }
+
+Repeat is Ordered
+
+pub fn Repeat.message(self, sales: Sales) -> Text {
+  what = "\"{sales.products[@product].name}\" on {sales.calendar.first_day(@period)}"
+  "\"{@method}\" has two predictions for {what}, issued {Date.from_day_number(@issued)}"
+}
+
+pub data Results {
+  cards: Map<u32, GroupCard> = Map(),                // for each group that has a rival
+  on_leads: Map<(u32, Text, Lead), Effect> = Map(),  // by group, method and lead time
+  on_products: List<Effect> = [],                    // empty, or one for each product
+  without_sales: Int = 0,
+  excluded: Int = 0,
+  superseded: Int = 0,
+  repeat: Repeat? = none,
+}
+
+// Keeps the least one, so that the order of scoring doesn't show.
+pub fn Results.add_repeat(edit self, repeat: Repeat) {
+  if @repeat is some(least) and least < repeat { return }
+  @repeat = repeat
+}
+
+pub fn Results.merge(edit self, take other: Results) {
+  for group, card in other.cards {
+    if edit @cards.get(group) is some(known) { known.merge(card) } else { @cards[group] = card }
+  }
+
+  for key, effect in other.on_leads { @on_leads.get_or_insert(key, Effect {}).add(effect) }
+  @on_products.grow_to(other.on_products.size, Effect {})
+  for product, effect in other.on_products { @on_products[product].add(effect) }
+
+  @without_sales += other.without_sales
+  @excluded += other.excluded
+  @superseded += other.superseded
+  if other.repeat is some(repeat) { @add_repeat(repeat) }
+}
+
+// Returns a card for every group in the sales, in order of name.
+pub fn Results.all_cards(self, sales: Sales) -> List<GroupCard> {
+  var all = List.filled_by(sales.groups.size, group => {
+    @cards.get(u32(group)) else GroupCard { name: sales.groups[group] }
+  })
+
+  all.sort_by(card => card.name[..])
+  all
+}

@@ -1,0 +1,308 @@
+// Scores batches of predictions: settles which ones count, lines them up with the sales and the
+// baseline, and keeps running totals. It works on a product's block of lead times at once.
+import hint
+import ./batches { Batch, Placed, Run, lead_at }
+import ./calendar { Period, Season, last_season }
+import ./figures { Lane, Lanes, Tile, code_of, each_lane, known_lanes, lane_count, unknown }
+import ./overrides { Effect }
+import ./quantity { Quantity }
+import ./results { Repeat, Results }
+import ./sales { Sales }
+import ./scorecard { AtLead, GroupCard }
+import ./scores { Scores }
+import ./totals { LaneTotals }
+
+// A method that has predicted one of a group's sales in time.
+type Rival { method: u32, predictions: Int = 0 }
+
+// `effects` is empty, or has one for each lane.
+type Column { totals: LaneTotals = LaneTotals(), effects: List<Effect> = [] }
+
+// A group's totals at one block of lead times, with a column for each rival.
+type Sheet {
+  block: i32,
+  cases: [Int; lane_count] = [0; lane_count],
+  baseline: LaneTotals = LaneTotals(),
+  columns: List<Column>,
+}
+
+// The rivals are in order of number, and the sheets in order of block.
+type Group { rivals: List<Rival> = [], sheets: List<Sheet> = [], cases_without_baseline: Int = 0 }
+
+// The new rival has none of the cases so far, so they no longer count.
+fn Group.add_rival(edit self, at: Size, method: u32) {
+  @rivals.insert(at, Rival { method })
+  @cases_without_baseline = 0
+  for edit sheet in @sheets {
+    sheet.columns.insert(at, Column {})
+    (sheet.cases, sheet.baseline) = ([0; lane_count], LaneTotals())
+    for edit column in sheet.columns { column.totals = LaneTotals() }
+  }
+}
+
+// Returns the method's position, which is `from` or later.
+inline fn Group.rival_at(edit self, method: u32, from: Size) -> Size {
+  if @rivals.get(from) is some(rival) and rival.method == method { return from }
+
+  at = @rivals.partition_point(each => each.method < method)
+  if at == @rivals.size or @rivals[at].method != method { @add_rival(at, method) }
+  at
+}
+
+inline fn Group.sheet_at(edit self, block: i32) -> Size {
+  if @sheets.first() is some(sheet) and sheet.block == block { return 0 }
+
+  at = @sheets.partition_point(each => each.block < block)
+  if at == @sheets.size or @sheets[at].block != block {
+    @sheets.insert(at, Sheet { block, columns: List.filled(@rivals.size, Column {}) })
+  }
+
+  at
+}
+
+pub type Tally {
+  season: Season,
+  exclude: List<Text>,
+  methods: List<Text> = [],
+  is_excluded: List<Bool> = [],
+  groups: List<Group>,
+  results: Results = Results {},  // all but what's in `groups`
+  sorted: List<Placed> = [],      // scratch space
+  standing: List<Standing> = [],  // scratch space
+}
+
+// The lanes in which a run counts, and its method's position among the group's rivals.
+type Standing { lanes: Lanes = 0, rival: Size = 0 }
+
+pub fn Tally.new(season: Season, exclude: [Text], sales: Sales) -> Tally {
+  Tally { season, exclude, groups: List.filled(sales.groups.size, Group {}) }
+}
+
+// Call this before `add`, whenever more methods have been numbered.
+pub fn Tally.name_methods(edit self, numbers: Map<Text, u32>) {
+  if numbers.size == @methods.size { return }
+  @methods = numbers.keys()
+  @is_excluded = @methods.map(name => @exclude.has(name))
+}
+
+// A product's runs are scored by block and then by method, starting with the latest.
+inline fn rank(run: Run) -> (i32, u32, Int) { (run.block, run.method, -Int(run.issued)) }
+
+// The batch has to have every prediction that was issued in that period for its products.
+pub simd fn Tally.add(edit self, batch: Batch, issue: Period, sales: Sales) {
+  var sorted = @sorted.take()
+  batch.sort_into(edit sorted)
+
+  var first: Size = 0
+  while first < sorted.size {
+    product = sorted[first].run.product
+    var end = first + 1, is_ranked = true
+    while end < sorted.size and sorted[end].run.product == product {
+      is_ranked &= rank(sorted[end - 1].run) <= rank(sorted[end].run)
+      end += 1
+    }
+
+    if not is_ranked { sorted[first..end].sort_by(placed => rank(placed.run)) }
+    while first < end {
+      block = sorted[first].run.block
+      var next = end
+      while sorted[next - 1].run.block != block { next -= 1 }
+      @add_block(Place { product, issue, block }, sorted[first..next], batch, sales)
+      first = next
+    }
+  }
+
+  @sorted = sorted
+}
+
+// One product's block of lead times, in one period of issue. Each lane is a case.
+type Place { product: u32, issue: Period, block: i32 }
+
+inline fn Place.period(self, lane: Lane) -> Int { @issue + lead_at(@block, lane) }
+
+// The period whose sales the baseline repeats.
+inline fn Place.repeated(self, lane: Lane, season: Season) -> Int {
+  last_season(@period(lane), lead_at(@block, lane), season)
+}
+
+inline fn Place.baseline(self, season: Season, sales: Sales) -> Tile {
+  // Unless the lead times reach a whole number of seasons, the periods are consecutive.
+  first = @repeated(0, season)
+  if first + lane_count <= @issue { return sales.tile(@product, first) }
+
+  var tile: Tile = [unknown; lane_count]
+  for lane in 0..lane_count {
+    tile[lane] = code_of(sales.units(@product, @repeated(lane, season)))
+  }
+
+  tile
+}
+
+inline fn Place.sales_in(self, period: Int, sales: Sales) -> Quantity {
+  sales.units(@product, period) else panic("the lane is known")
+}
+
+inline fn Tally.add_block(edit self, place: Place, runs: [Placed], batch: Batch, sales: Sales) {
+  sold = sales.tile(place.product, place.period(0))
+  group_number = sales.products[place.product].group
+  shared = @settle(place, runs, known_lanes(sold), group_number, sales) else return
+
+  edit group = @groups[group_number]
+  sheet_at = group.sheet_at(place.block)
+  edit sheet = group.sheets[sheet_at]
+  for i, placed in runs {
+    Standing { lanes, rival } = @standing[i]
+    each_lane(lanes & placed.run.overridden, lane => {
+      (original, override) = (batch.figure(placed, lane), batch.override(placed, lane))
+      if override == original { return }
+
+      effect = Effect.of(original, override, place.sales_in(place.period(lane), sales))
+      sheet.columns[rival].effects.grow_to(lane_count, Effect {})
+      sheet.columns[rival].effects[lane].add(effect)
+      @results.on_products.grow_to(sales.products.size, Effect {})
+      @results.on_products[place.product].add(effect)
+    })
+  }
+
+  baseline = place.baseline(@season, sales)
+  cases = shared & known_lanes(baseline)
+  group.cases_without_baseline += (shared & ~cases).count_ones()
+  if cases == 0 { return }
+
+  for k in 0..lane_count { sheet.cases[k] += Int((cases >> k) & 1) }
+  sheet.baseline.add(baseline, sold, cases, lane => {
+    (
+      place.sales_in(place.repeated(lane, @season), sales),
+      place.sales_in(place.period(lane), sales),
+    )
+  })
+
+  for i, placed in runs {
+    Standing { lanes, rival } = @standing[i]
+    if lanes == 0 { continue }
+    sheet.columns[rival].totals.add(
+      batch.units.tile(placed.tile_at()),
+      sold,
+      cases & lanes,
+      lane => {
+        (batch.figure(placed, lane), place.sales_in(place.period(lane), sales))
+      },
+    )
+  }
+}
+
+// Works out where each run stands, and counts the predictions that are left out. Returns the lanes
+// that every rival in the group has predicted, or none if no prediction stands.
+inline fn Tally.settle(
+  edit self,
+  place: Place,
+  runs: [Placed],
+  with_sales: Lanes,
+  group_number: u32,
+  sales: Sales,
+) -> Lanes? {
+  @standing.grow_to(runs.size, Standing {})
+  edit group = @groups[group_number]
+
+  // `covered` is the lanes that the latest method has predicted so far.
+  var shared = with_sales, covered = with_sales, method_count = 0, rival: Size = 0
+  for i, placed in runs {
+    run = placed.run
+    lanes = run.lanes & with_sales
+    @results.without_sales += (run.lanes & ~with_sales).count_ones()
+    if lanes == 0 or @is_excluded[run.method] {
+      @results.excluded += lanes.count_ones()
+      @standing[i].lanes = 0
+      continue
+    }
+
+    if method_count == 0 or group.rivals[rival].method != run.method {
+      rival = group.rival_at(run.method, method_count)
+      (shared, covered) = (shared & covered, 0)
+      method_count += 1
+    }
+
+    if lanes & covered != 0 {
+      hint.cold_path()
+      @results.superseded += (lanes & covered).count_ones()
+      if find_repeat(place, runs[..i + 1], lanes, @methods, sales) is some(repeat) {
+        @results.add_repeat(repeat)
+      }
+    }
+
+    @standing[i] = Standing { lanes: lanes & ~covered, rival }
+    group.rivals[rival].predictions += (lanes & ~covered).count_ones()
+    covered |= lanes
+  }
+
+  if method_count == 0 { return none }
+  if method_count == group.rivals.size { shared & covered } else { 0 }
+}
+
+// Looks for a run from the same method and day as the last one, with one of these lanes too.
+fn find_repeat(
+  place: Place,
+  runs: [Placed],
+  lanes: Lanes,
+  methods: [Text],
+  sales: Sales,
+) -> Repeat? {
+  run = runs[runs.size - 1].run
+  var repeated: Lanes = 0
+  for earlier in reverse runs[..runs.size - 1] {
+    if rank(earlier.run) != rank(run) or repeated & lanes == lanes { break }
+    repeated |= earlier.run.lanes
+  }
+
+  if repeated & lanes == 0 { return none }
+  lane = (repeated & lanes).trailing_zeros()
+  Repeat {
+    group: sales.products[place.product].group,
+    lead: lead_at(place.block, lane),
+    method: methods[run.method],
+    product: place.product,
+    period: place.period(lane),
+    issued: run.issued,
+  }
+}
+
+pub fn Tally.into_results(take self, sales: Sales) -> Results {
+  var results = take @results
+  for number, group in @groups {
+    if group.rivals.is_empty() { continue }
+    names = group.rivals.map(rival => @methods[rival.method])
+    results.cards[u32(number)] = group.card(sales.groups[number], names)
+    for sheet in group.sheets {
+      for rival, column in sheet.columns {
+        for lane, effect in column.effects {
+          lead = lead_at(sheet.block, lane)
+          if effect.count > 0 { results.on_leads[(u32(number), names[rival], lead)] = effect }
+        }
+      }
+    }
+  }
+
+  results
+}
+
+// `names` has each rival's.
+fn Group.card(self, name: Str, names: [Text]) -> GroupCard {
+  order = names.sorted_indexes((a, b) => a < b)
+  var by_lead = List<AtLead>()
+  for sheet in @sheets {
+    for lane in 0..lane_count {
+      if sheet.cases[lane] == 0 { continue }
+      methods = order.map(rival => sheet.columns[rival].totals.total(lane))
+      scores = Scores { cases: sheet.cases[lane], baseline: sheet.baseline.total(lane), methods }
+      by_lead.push(AtLead { lead: lead_at(sheet.block, lane), scores })
+    }
+  }
+
+  GroupCard {
+    name,
+    methods: order.map(rival => names[rival]),
+    by_lead,
+    predictions: order.map(rival => @rivals[rival].predictions),
+    without_baseline: @cases_without_baseline * names.size,
+  }
+}
