@@ -51,6 +51,14 @@ pub inline fn Figures.push(edit self, units: Quantity) {
   }
 }
 
+// Adds this many unknown figures.
+pub fn Figures.skip(edit self, count: Size) { @codes.grow_by(count, unknown) }
+
+pub fn Figures.clear(edit self) {
+  @codes.clear()
+  @exact.clear()
+}
+
 pub fn Figures.append(edit self, other: Figures) {
   for (at, units) in other.exact { @exact.push((@codes.size + at, units)) }
   @codes.extend(other.codes)

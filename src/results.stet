@@ -5,8 +5,16 @@ import ./overrides { Effect }
 import ./sales { Sales }
 import ./scorecard { GroupCard }
 
-// A second prediction for a case, from the same method and day.
-pub data Repeat { group: u32, lead: Lead, method: Text, product: u32, period: Period, issued: i32 }
+// A second prediction for a case, from the same method and day. `position` is the product's.
+pub data Repeat {
+  group: u32,
+  lead: Lead,
+  method: Text,
+  position: u32,
+  product: u32,
+  period: Period,
+  issued: i32,
+}
 
 Repeat is Ordered
 

@@ -1,55 +1,37 @@
 // What actually sold, arranged so that a product's sales in a period are quick to find.
 import ./calendar { Calendar, Period, Unit }
 import ./cells { Row }
-import ./figures { Tile, code_of, lane_count, unknown }
+import ./figures { Figures }
+import ./history { History }
 import ./quantity { Quantity }
 import ./rows { BadInput, Table, bad_line }
 
-// A position in `Sales.all`. It stands for one product in one period.
-pub type SaleId = u32
+// `position` is its place in the order that the file first names the products.
+pub data Product { name: Text, group: u32, position: u32, history: History }
 
-pub data Sale { product: u32, period: i32, units: Quantity }
-
-// A product's sales are `all[first..end]`, in order of period. It has at least one.
-pub data Product { name: Text, group: u32, first: Size, end: Size }
-
+// The products are numbered in order of name, and the groups as the file first names them.
 pub type Sales {
   pub readonly calendar: Calendar,
-  pub readonly groups: List<Text> = [],
-  pub readonly products: List<Product> = [],
-  pub readonly all: List<Sale> = [],
-  product_numbers: Map<Text, u32> = Map(),
+  pub readonly groups: List<Text>,
+  pub readonly products: List<Product>,
+  product_numbers: Map<Text, u32>,
+}
+
+pub fn Sales.new(
+  calendar: Calendar,
+  take groups: List<Text>,
+  take products: List<Product>,
+) -> Sales {
+  products.sort_by(product => product.name[..])
+  var product_numbers = Map<Text, u32>()
+  for number, product in products { product_numbers[product.name] = u32(number) }
+  Sales { calendar, groups, products, product_numbers }
 }
 
 pub fn Sales.find_product(self, name: Str) -> u32? { try @product_numbers.get(name) }
 
-pub fn Sales.find(self, product: u32, period: Int) -> SaleId? {
-  claim if result is some(id) { @all[id].period == period }
-
-  Product { first, end, .. } = @products[product]
-
-  // A history with no gaps needs no search.
-  guess = first + period - @all[first].period
-  if guess < first { return none }
-  if guess < end and @all[guess].period == period { return u32(guess) }
-
-  at = first + @all[first..end].partition_point(sale => sale.period < period)
-  if at < end and @all[at].period == period { u32(at) } else { none }
-}
-
-pub fn Sales.units(self, product: u32, period: Int) -> Quantity? {
-  @all[try @find(product, period)].units
-}
-
-// Returns the product's sales from the period `first` on.
-pub fn Sales.tile(self, product: u32, first: Int) -> Tile {
-  var tile: Tile = [unknown; lane_count]
-  for lane in 0..lane_count { tile[lane] = code_of(@units(product, first + lane)) }
-  tile
-}
-
 // One product's rows, in the file's order.
-type History { group: Text, entries: List<Entry> = [] }
+type Rows { group: Text, entries: List<Entry> = [] }
 type Entry { period: Period, units: Quantity, line: Int }
 
 pub fn read(take table: Table, unit: Unit) -> Sales {
@@ -57,7 +39,7 @@ pub fn read(take table: Table, unit: Unit) -> Sales {
   (product_at, group_at) = (header.column("product"), header.column("group"))
   (date_at, units_at) = (header.column("date"), header.column("units"))
 
-  var histories = Map<Text, History>(), first_calendar: Calendar? = none
+  var by_product = Map<Text, Rows>(), first_calendar: Calendar? = none
   while table.next() is some(piece) {
     piece.each_row((line, cells) => {
       row = Row(line, cells, header.width())
@@ -67,36 +49,35 @@ pub fn read(take table: Table, unit: Unit) -> Sales {
       first_calendar = calendar
       row.check_start(date, calendar)
 
-      edit history = histories.get_or_insert_by(product, () => History { group })
-      if history.group != group {
-        fail bad_line(line, "\"{product}\" is already in the group \"{history.group}\"")
+      edit its = by_product.get_or_insert_by(product, () => Rows { group })
+      if its.group != group {
+        fail bad_line(line, "\"{product}\" is already in the group \"{its.group}\"")
       }
 
       units = row.quantity(units_at, "units")
-      history.entries.push(Entry { period: calendar.period_of(date), units, line })
+      its.entries.push(Entry { period: calendar.period_of(date), units, line })
     })
   }
 
   calendar = first_calendar else fail BadInput { line: none, message: "there are no sales" }
-  arrange(histories, calendar)
+  arrange(by_product, calendar)
 }
 
-fn arrange(take histories: Map<Text, History>, calendar: Calendar) -> Sales {
-  var sales = Sales { calendar }, group_numbers = Map<Text, u32>()
-  for name, history in take histories {
-    product = u32(sales.products.size)
-    first = sales.all.size
-    for entry in in_order(name, take history.entries) {
-      sales.all.push(Sale { product, period: i32(entry.period), units: entry.units })
+fn arrange(take by_product: Map<Text, Rows>, calendar: Calendar) -> Sales {
+  var products = List<Product>(), group_numbers = Map<Text, u32>(), figures = Figures()
+  for name, its in take by_product {
+    var history = History()
+    for entry in in_order(name, take its.entries) {
+      figures.clear()
+      figures.push(entry.units)
+      history.add(entry.period, figures)
     }
 
-    group = group_numbers.get_or_insert(history.group, u32(group_numbers.size))
-    sales.product_numbers[name] = product
-    sales.products.push(Product { name, group, first, end: sales.all.size })
+    group = group_numbers.get_or_insert(its.group, u32(group_numbers.size))
+    products.push(Product { name, group, position: u32(products.size), history })
   }
 
-  sales.groups = group_numbers.keys()
-  sales
+  Sales(calendar, group_numbers.keys(), products)
 }
 
 // Fails if a period has two rows, since they could be parts to add up or the same sale twice.

@@ -27,7 +27,7 @@ test "every sale is found and nothing else, in any order and with any gaps" (day
   expect sales.groups[sales.products[product].group] == "h"
   for day in -2..15 {
     is_sold = Day.of(day) is some(known) and days.has(known)
-    found = sales.find(product, day).map(id => Int(sales.all[id].units))
+    found = sales.products[product].history.units(day).map(units => Int(units))
     expect found == if is_sold { some(day * 1000) } else { none }
   }
 }

@@ -128,22 +128,22 @@ inline fn Place.repeated(self, lane: Lane, season: Season) -> Int {
 inline fn Place.baseline(self, season: Season, sales: Sales) -> Tile {
   // Unless the lead times reach a whole number of seasons, the periods are consecutive.
   first = @repeated(0, season)
-  if first + lane_count <= @issue { return sales.tile(@product, first) }
+  if first + lane_count <= @issue { return sales.products[@product].history.tile(first) }
 
   var tile: Tile = [unknown; lane_count]
   for lane in 0..lane_count {
-    tile[lane] = code_of(sales.units(@product, @repeated(lane, season)))
+    tile[lane] = code_of(sales.products[@product].history.units(@repeated(lane, season)))
   }
 
   tile
 }
 
 inline fn Place.sales_in(self, period: Int, sales: Sales) -> Quantity {
-  sales.units(@product, period) else panic("the lane is known")
+  sales.products[@product].history.units(period) else panic("the lane is known")
 }
 
 inline fn Tally.add_block(edit self, place: Place, runs: [Placed], batch: Batch, sales: Sales) {
-  sold = sales.tile(place.product, place.period(0))
+  sold = sales.products[place.product].history.tile(place.period(0))
   group_number = sales.products[place.product].group
   shared = @settle(place, runs, known_lanes(sold), group_number, sales) else return
 
@@ -260,6 +260,7 @@ fn find_repeat(
     group: sales.products[place.product].group,
     lead: lead_at(place.block, lane),
     method: methods[run.method],
+    position: sales.products[place.product].position,
     product: place.product,
     period: place.period(lane),
     issued: run.issued,
