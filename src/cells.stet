@@ -4,6 +4,10 @@ import ./calendar { Calendar, Day }
 import ./quantity { Quantity }
 import ./rows { bad_line }
 
+// The quick readers give up on anything that's wrong or out of the ordinary. The CSV library then
+// reads those rows, and any message comes from there.
+pub data Declined {}
+
 pub type Row { pub readonly line: Int, cells: [Text] }
 
 pub fn Row.new(line: Int, cells: [Text], width: Size) -> Row {

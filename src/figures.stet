@@ -51,6 +51,20 @@ pub inline fn Figures.push(edit self, units: Quantity) {
   }
 }
 
+// Adds the tile's first `count` figures, none of which may be large.
+pub inline fn Figures.push_tile(edit self, tile: Tile, count: Size) {
+  size = @codes.size
+  @codes.extend(tile)
+  @codes.truncate(size + count)
+}
+
+// Sets the figure that's this far from the end. Neither it nor any later one may be large yet.
+pub fn Figures.correct(edit self, from_end: Size, units: Quantity) {
+  at = @codes.size - from_end
+  @codes[at] = code_of(units)
+  if @codes[at] == large { @exact.push((at, units)) }
+}
+
 // Adds this many unknown figures.
 pub fn Figures.skip(edit self, count: Size) { @codes.grow_by(count, unknown) }
 
