@@ -3,42 +3,44 @@ import time { Date }
 import ./calendar { Calendar, Day }
 import ./quantity { Quantity }
 import ./rows { bad_line }
+import ./split { Cells }
 
-// The quick readers give up on anything that's wrong or out of the ordinary. The CSV library then
-// reads those rows, and any message comes from there.
-pub data Declined {}
+pub type Row { pub readonly line: Int, cells: read Cells }
 
-pub type Row { pub readonly line: Int, cells: [Text] }
-
-pub fn Row.new(line: Int, cells: [Text], width: Size) -> Row {
-  if cells.size != width {
-    fail bad_line(line, "the row has {cells.size.with_noun("cell")}, but the header has {width}")
+pub inline fn Row.new(line: Int, cells: read Cells, width: Size) -> Row {
+  count = cells.spans.size
+  if count != width {
+    fail bad_line(line, "the row has {count.with_noun("cell")}, but the header has {width}")
   }
 
   Row { line, cells }
 }
 
-pub fn Row.is_empty(self, column: Size) -> Bool { @cells[column].is_empty() }
+pub inline fn Row.is_empty(self, column: Size) -> Bool { @cells.cell(column).is_empty() }
 
-pub fn Row.name(self, column: Size, title: Str) -> Str {
+inline fn Row.text(self, column: Size) -> Str {
+  from self
+
+  @cells.cell(column).utf8() else panic("the row was UTF-8")
+}
+
+pub inline fn Row.name(self, column: Size, title: Str) -> Str {
   from self
 
   if @is_empty(column) { fail bad_line(@line, "{title} is empty") }
-  @cells[column]
+  @text(column)
 }
 
 pub fn Row.day(self, column: Size, title: Str) -> Day {
-  cell = @cells[column]
-  date =
-    Date.parse(cell) else fail bad_line(@line, "{title} \"{cell}\" isn't a date such as 2026-01-31")
+  date = Date.parse(@cells.cell(column))
+    else fail bad_line(@line, "{title} \"{@text(column)}\" isn't a date such as 2026-01-31")
   Day(date)
 }
 
 pub fn Row.quantity(self, column: Size, title: Str) -> Quantity {
-  cell = @cells[column]
-  quantity.parse(cell) else fail bad_line(
+  quantity.parse(@cells.cell(column)) else fail bad_line(
     @line,
-    "{title} \"{cell}\" isn't a number such as 12 or 0.25, between minus and plus a billion",
+    "{title} \"{@text(column)}\" isn't a number such as 12 or 0.25, between minus and plus a billion",
   )
 }
 

@@ -1,9 +1,9 @@
 // Parses short numbers with vector instructions, sixteen at a time.
 import hint
 import masks
-import ./cells { Declined }
 import ./figures { Figures, Tile, each_lane, lane_count, lanes_between }
 import ./quantity { Quantity }
+import ./split { Declined }
 
 // A cell of up to eight bytes, none of them zero. It's little-endian and ends in the top byte, so
 // zeros come before it.

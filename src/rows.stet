@@ -2,6 +2,7 @@
 // is never all in memory.
 import csv
 import io
+import ./split { Cells, margin }
 
 // A mistake in a file. `line` is none if no one line is to blame.
 pub data BadInput { line: Int?, message: Text }
@@ -24,7 +25,7 @@ pub fn Header.column(self, name: Str) -> Size {
   @optional_column(name) else fail bad_line(@line, "there's no column named {name}")
 }
 
-// Whole rows, ending in a line feed.
+// Whole rows, ending in a line feed, and then the quick readers' margin.
 pub data Piece { bytes: List<u8>, first_line: Int }
 
 pub type Table { reader: io.Reader, piece_bytes: Size, next_line: Int = 1 }
@@ -37,7 +38,7 @@ pub fn Table.new(take reader: io.Reader, piece_bytes: Size = 1 << 20) -> Table {
 pub fn Table.read_header(edit self) -> Header {
   while @read_piece(0) is some(piece) {
     var header: Header? = none
-    piece.each_row((line, cells) => {
+    piece.each_record((line, cells) => {
       header = Header { names: cells.map(cell => cell.trim().lower_ascii()), line }
     })
 
@@ -72,14 +73,23 @@ fn Table.read_piece(edit self, size: Size) -> Piece? {
   if bytes.last() != '\n' { bytes.push('\n') }
   first_line = @next_line
   @next_line += occurrences(bytes, '\n')
+  bytes.grow_by(margin, 0)
   Piece { bytes, first_line }
 }
 
 simd fn occurrences(bytes: [u8], wanted: u8) -> Int { bytes.count(byte => byte == wanted) }
 
 // Calls `visit` with each row's line number and cells. Blank lines are skipped.
-pub fn Piece.each_row(self, visit: fn(Int, [Text]) fails BadInput) {
-  text = @bytes.utf8() else {
+pub fn Piece.each_row(self, visit: fn(Int, Cells) fails BadInput) {
+  var cells = Cells()
+  @each_record((line, texts) => {
+    cells.set(texts)
+    visit(line, cells)
+  })
+}
+
+fn Piece.each_record(self, visit: fn(Int, [Text]) fails BadInput) {
+  text = @bytes[..@bytes.size - margin].utf8() else {
     at = @bytes.find_invalid_utf8() else panic("some byte is invalid")
     fail bad_line(@first_line + occurrences(@bytes[..at], '\n'), "the text isn't UTF-8")
   }

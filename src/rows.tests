@@ -5,7 +5,9 @@ with Fs, Disk, FileInfo, FileControl = FakeDisk.new()
 
 fn rows_of(bytes: [u8], piece_bytes: Size) -> List<(Int, List<Text>)> {
   var table = table_of(bytes, piece_bytes), found = List<(Int, List<Text>)>()
-  while table.next() is some(piece) { piece.each_row((line, cells) => found.push((line, cells))) }
+  while table.next() is some(piece) {
+    piece.each_record((line, cells) => found.push((line, cells)))
+  }
 
   found
 }

@@ -1,0 +1,89 @@
+// Splits a row into cells. Ordinary rows are split here, which is quicker than the CSV library and
+// says where in the row each cell is.
+import masks
+
+// The quick readers give up on anything that's wrong or out of the ordinary. The CSV library then
+// reads those rows, and any message comes from there.
+pub data Declined {}
+
+// The quick readers take whole rows that end in a line feed, and then this many bytes of any kind,
+// so that they can load a vector anywhere in a row.
+pub const margin = 128
+
+// A cell's place in its row, inside any quotes.
+pub data Span { start: Size, end: Size }
+
+// A row, without its line ending. A blank line has no cells.
+pub type Cells { pub readonly text: List<u8> = [], pub readonly spans: List<Span> = [] }
+
+pub fn Cells.new() -> Cells { Cells {} }
+
+pub inline fn Cells.cell(self, column: Size) -> [u8] {
+  Span { start, end } = @spans[column]
+  @text[start..end]
+}
+
+// Takes a row that the CSV library has split.
+pub fn Cells.set(edit self, cells: [Text]) {
+  @text.clear()
+  @spans.clear()
+  for cell in cells {
+    @spans.push(Span { start: @text.size, end: @text.size + cell.size })
+    @text.extend(cell)
+  }
+}
+
+// Splits the row that starts at `at`, and returns where the next one starts. It declines a cell
+// that has a quote or a line break in it, as well as anything that the library would refuse.
+pub inline fn Cells.split(edit self, bytes: [u8], at: Size) -> Size {
+  require at + margin < bytes.size
+
+  @text.clear()
+  @spans.clear()
+
+  // These are quotes, line endings and the bytes that aren't ASCII.
+  special = masks.bitmask_x64(k => (bytes[at + k] == '"') | (i8.wrap(bytes[at + k]) <= 13))
+  size = special.trailing_zeros()
+  next = at + size + if bytes[at + size] == '\r' { 2 } else { 1 }
+  if bytes[next - 1] != '\n' { return @split_any(bytes, at) }
+  if size == 0 { return next }
+
+  @text.extend(bytes[at..at + size])
+  var commas = masks.bitmask_x64(k => bytes[at + k] == ',') & (special ^ (special -% 1))
+  var start: Size = 0
+  while commas != 0 {
+    end = masks.first_set_bit(commas)
+    @spans.push(Span { start, end })
+    (start, commas) = (end + 1, masks.clear_first_set_bit(commas))
+  }
+
+  @spans.push(Span { start, end: size })
+  next
+}
+
+// The library skips this at the start of a piece, so only it may read a row that starts so.
+const byte_order_mark = "\u{feff}"
+
+fn Cells.split_any(edit self, bytes: [u8], at: Size) -> Size {
+  whole = bytes[at..at + bytes[at..].find_or_end('\n')]
+  line = whole.strip_suffix("\r") else whole
+  if line.has('\r') or line.starts_with(byte_order_mark) or line.utf8() is none { fail Declined {} }
+
+  @text.extend(line)
+  var start: Size = 0
+  while start <= line.size {
+    is_quoted = line.get(start) is some('"')
+    if is_quoted { start += 1 }
+    end = start + line[start..].find_in_or_end(if is_quoted { quote } else { quote_or_comma })
+    @spans.push(Span { start, end })
+
+    start = end + Int(is_quoted)
+    if start > line.size or (start < line.size and line[start] != ',') { fail Declined {} }
+    start += 1
+  }
+
+  at + whole.size + 1
+}
+
+const quote = ascii_set("\"")
+const quote_or_comma = ascii_set("\",")
