@@ -4,7 +4,7 @@
 // So a batch, which has all those of one such period for a band of products, can be scored by
 // itself.
 import ./calendar { Lead, Period }
-import ./figures { Figures, Lane, Lanes, lane_count }
+import ./figures { Figures, Lane, Lanes, lane_count, lanes_between }
 import ./quantity { Quantity }
 
 pub data Slot { issue: Period, band: Size }
@@ -44,6 +44,26 @@ pub inline fn Batch.add(edit self, prediction: Prediction) {
     last.overridden |= overridden
   } else {
     @runs.push(Run { product, method, issued, block, lanes, overridden })
+  }
+}
+
+// Adds the runs for `count` consecutive lead times, whose figures the caller adds. `overridden` has
+// a bit for each, and `like` has the product, method and day.
+pub inline fn Batch.add_runs(edit self, like: Run, first_lead: Int, count: Size, overridden: u64) {
+  var done: Size = 0
+  while done < count {
+    lane = lane_of(first_lead + done)
+    end = min(lane + count - done, lane_count)
+    lanes = lanes_between(lane, end)
+    block = i32(block_of(first_lead + done))
+    @runs.push(Run {
+      ..like,
+      block,
+      lanes,
+      overridden: u16.wrap((overridden >> done) <<% lane) & lanes,
+    })
+
+    done += end - lane
   }
 }
 

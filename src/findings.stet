@@ -5,6 +5,7 @@ import ./calendar { Season, Unit }
 import ./forecasts { BandSize, Forecasts }
 import ./left_out { LateFile, LeftOut }
 import ./overrides { Review }
+import ./pile
 import ./results { Results }
 import ./rows { BadInput, Table }
 import ./sales { Sales }
@@ -43,12 +44,12 @@ pub fn of(
   var all = Forecasts(sizes.band), late = List<LateFile>()
   for path in forecast_files {
     late_before = all.late
-    pile = read_table(path, (take table) => {
-      forecasts.read(table, replace(edit all, Forecasts(sizes.band)), sold)
+    read = read_table(path, (take table) => {
+      pile.read(table, replace(edit all, Forecasts(sizes.band)), sold)
     })
 
-    all = take pile.forecasts
-    if pile.first_late_line is some(first_line) {
+    all = take read.forecasts
+    if read.first_late_line is some(first_line) {
       late.push(LateFile { name: "{path}", count: all.late - late_before, first_line })
     }
   }

@@ -1,10 +1,9 @@
-// Reads predictions on all cores, and files them in batches.
-import cores
+// Checks a row of forecasts, and files its prediction in a batch.
 import ./batches { Batch, Prediction, Slot }
-import ./calendar { Day }
+import ./calendar { Calendar, Day }
 import ./cells { Row }
 import ./quantity { Quantity }
-import ./rows { Header, Piece, Table, bad_line }
+import ./rows { Header, bad_line }
 import ./sales { Sales }
 
 // What the output calls the baseline, so no method can have this name.
@@ -34,11 +33,28 @@ pub data Entry {
   override: Quantity?,
 }
 
-fn Forecasts.method_number(edit self, name: Str) -> u32 {
+pub fn Forecasts.method_number(edit self, name: Str) -> u32 {
   @methods.get_or_insert(name, u32(@methods.size))
 }
 
-fn Forecasts.add(edit self, entry: Entry, sales: Sales) {
+pub inline fn Forecasts.slot_of(self, entry: Entry, product: u32, sales: Sales) -> Slot {
+  Slot { issue: sales.calendar.period_of(entry.issued), band: product / @band_size }
+}
+
+// The first product in this one's band, and the first after it.
+pub fn Forecasts.band_of(self, product: u32, sales: Sales) -> (u32, u32) {
+  first = product.round_down(@band_size)
+  (first, u32(min(Int(first) + @band_size, sales.products.size)))
+}
+
+pub fn Forecasts.batch_at(edit self, slot: Slot) -> edit Batch {
+  @filed.get_or_insert_by(slot, () => Batch {})
+}
+
+pub fn Forecasts.count_unknown(edit self, count: Size) { @unknown_products += count }
+
+// `known` is the entry's product, or none if the sales don't have it.
+pub inline fn Forecasts.add(edit self, entry: Entry, known: u32?, sales: Sales) {
   require sales.calendar.starts_period(entry.date)
   spec is_late = entry.issued.number >= entry.date.number
   claim @late == old @late + if is_late { 1 } else { 0 }
@@ -50,24 +66,21 @@ fn Forecasts.add(edit self, entry: Entry, sales: Sales) {
     return
   }
 
-  product = sales.find_product(entry.product) else {
+  product = known else {
     @unknown_products += 1
     return
   }
 
-  slot = Slot { issue: sales.calendar.period_of(entry.issued), band: product / @band_size }
+  slot = @slot_of(entry, product, sales)
   (issued, units, override) = (i32(entry.issued.number), entry.units, entry.override)
-  @filed.get_or_insert(slot, Batch {})
-    .add(Prediction { product, method, issued, lead, units, override })
+  @batch_at(slot).add(Prediction { product, method, issued, lead, units, override })
 }
 
 pub fn Forecasts.merge(edit self, other: Forecasts) {
   renumbered = other.methods.keys().map(name => @method_number(name))
   @late += other.late
   @unknown_products += other.unknown_products
-  for slot, batch in other.filed {
-    @filed.get_or_insert(slot, Batch {}).append(batch, renumbered)
-  }
+  for slot, batch in other.filed { @batch_at(slot).append(batch, renumbered) }
 }
 
 pub data Columns {
@@ -92,7 +105,7 @@ pub fn Columns.of(header: Header) -> Columns {
   }
 }
 
-pub fn Columns.entry(self, row: Row) -> Entry {
+pub inline fn Columns.entry(self, row: Row) -> Entry {
   from row
 
   method = row.name(@method, "method")
@@ -106,37 +119,11 @@ pub fn Columns.entry(self, row: Row) -> Entry {
   Entry { method, product, issued, date, units, override }
 }
 
-// The predictions in some files, or in a piece of one. `first_late_line` is in the last of them.
-pub data Pile { forecasts: Forecasts, first_late_line: Int? = none }
+pub inline fn Columns.checked_entry(self, row: Row, calendar: Calendar) -> Entry {
+  from row
+  claim if succeeds { calendar.starts_period(result.date) }
 
-fn read_piece(piece: Piece, columns: Columns, band_size: BandSize, sales: Sales) -> Pile {
-  var pile = Pile { forecasts: Forecasts(band_size) }
-  piece.each_row((line, cells) => {
-    row = Row(line, cells, columns.width)
-    entry = columns.entry(row)
-    row.check_start(entry.date, sales.calendar)
-    pile.forecasts.add(entry, sales)
-    if pile.forecasts.late > 0 and pile.first_late_line is none { pile.first_late_line = line }
-  })
-
-  pile
-}
-
-// Adds a file's predictions to those of the files before it.
-pub fn read(take table: Table, take earlier: Forecasts, sales: Sales) -> Pile {
-  columns = Columns.of(table.read_header())
-  band_size = earlier.band_size
-  (whole, _) = cores.fold_stream(
-    table,
-    Table.next,
-    :in_order,
-    Pile { forecasts: earlier },
-    piece => read_piece(piece, columns, band_size, sales),
-    (edit whole, take part) => {
-      whole.first_late_line = whole.first_late_line else part.first_late_line
-      whole.forecasts.merge(part.forecasts)
-    },
-  )
-
-  whole
+  entry = @entry(row)
+  row.check_start(entry.date, calendar)
+  entry
 }

@@ -73,6 +73,21 @@ pub type Numbers { words: [Word; capacity] = [0; capacity], pub readonly count: 
 
 pub fn Numbers.new() -> Numbers { Numbers {} }
 
+pub inline fn Numbers.has_room(self, more: Size) -> Bool { @count + more <= capacity }
+
+// Puts a word this far past the last one. It only counts after `advance`.
+pub inline fn Numbers.put_ahead(edit self, ahead: Size, word: Word) {
+  require @count + ahead < capacity
+
+  @words[@count + ahead] = word
+}
+
+pub inline fn Numbers.advance(edit self, more: Size) {
+  require @has_room(more)
+
+  @count += more
+}
+
 pub inline fn Numbers.push(edit self, word: Word) {
   require @count < capacity
 

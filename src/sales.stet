@@ -4,6 +4,7 @@ import ./cells { Row }
 import ./figures { Figures }
 import ./history { History }
 import ./quantity { Quantity }
+import ./split { is_plain }
 import ./rows { BadInput, Table, bad_line }
 
 // `position` is its place in the order that the file first names the products.
@@ -15,6 +16,7 @@ pub type Sales {
   pub readonly groups: List<Text>,
   pub readonly products: List<Product>,
   product_numbers: Map<Text, u32>,
+  is_plain: List<Bool>,
 }
 
 pub fn Sales.new(
@@ -25,10 +27,27 @@ pub fn Sales.new(
   products.sort_by(product => product.name[..])
   var product_numbers = Map<Text, u32>()
   for number, product in products { product_numbers[product.name] = u32(number) }
-  Sales { calendar, groups, products, product_numbers }
+  Sales {
+    calendar,
+    groups,
+    is_plain: products.map(product => is_plain(product.name)),
+    products,
+    product_numbers,
+  }
 }
 
 pub fn Sales.find_product(self, name: Str) -> u32? { try @product_numbers.get(name) }
+
+// Finds a product whose name needs no quotes. It's quicker if `guess` is right.
+pub inline fn Sales.find_plain_product(self, name: [u8], guess: u32) -> u32? {
+  product = if guess < @products.size and @products[guess].name.bytes == name {
+    guess
+  } else {
+    try @find_product(try name.utf8())
+  }
+
+  if @is_plain[product] { product } else { none }
+}
 
 // One product's rows, in the file's order.
 type Rows { group: Text, entries: List<Entry> = [] }

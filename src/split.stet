@@ -87,3 +87,9 @@ fn Cells.split_any(edit self, bytes: [u8], at: Size) -> Size {
 
 const quote = ascii_set("\"")
 const quote_or_comma = ascii_set("\",")
+const needs_quotes = ascii_set("\",\r\n")
+
+// Whether this text is read as itself in any column, with quotes or without.
+pub fn is_plain(cell: Str) -> Bool {
+  cell.find_in(needs_quotes) is none and not cell.starts_with(byte_order_mark)
+}

@@ -1,7 +1,8 @@
 import system { FakeDisk }
-import ./batches { Run }
+import ./batches { Run, Slot }
 import ./helpers { table_of }
 import ./rows { BadInput }
+import ./sales
 
 with Fs, Disk, FileInfo, FileControl = FakeDisk.new()
 

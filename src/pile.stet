@@ -1,0 +1,53 @@
+// Reads a file of forecasts from start to end, and keeps all of its predictions. This works for
+// rows in any order and for pipes, and it's what reports a mistake.
+import cores
+import ./cells { Row }
+import ./forecasts { BandSize, Columns, Forecasts }
+import ./rows { Piece, Table }
+import ./sales { Sales }
+import ./scanner { Scanner }
+
+// The predictions in some files, or in a piece of one. `first_late_line` is in the last of them.
+pub data Pile { forecasts: Forecasts, first_late_line: Int? = none }
+
+fn read_piece(piece: Piece, columns: Columns, band_size: BandSize, sales: Sales) -> Pile {
+  var forecasts = Forecasts(band_size), scanner = Scanner(columns, sales)
+  _ = scanner.scan(piece.bytes, 0, edit forecasts, sales, _ => true) catch _ {
+    return read_by_library(piece, columns, band_size, sales)
+  }
+
+  Pile {
+    forecasts,
+    first_late_line: scanner.progress.first_late.map(line => piece.first_line + line),
+  }
+}
+
+fn read_by_library(piece: Piece, columns: Columns, band_size: BandSize, sales: Sales) -> Pile {
+  var pile = Pile { forecasts: Forecasts(band_size) }
+  piece.each_row((line, cells) => {
+    entry = columns.checked_entry(Row(line, cells, columns.width), sales.calendar)
+    pile.forecasts.add(entry, sales.find_product(entry.product), sales)
+    if pile.forecasts.late > 0 and pile.first_late_line is none { pile.first_late_line = line }
+  })
+
+  pile
+}
+
+// Adds a file's predictions to those of the files before it.
+pub fn read(take table: Table, take earlier: Forecasts, sales: Sales) -> Pile {
+  columns = Columns.of(table.read_header())
+  band_size = earlier.band_size
+  (whole, _) = cores.fold_stream(
+    table,
+    Table.next,
+    :in_order,
+    Pile { forecasts: earlier },
+    piece => read_piece(piece, columns, band_size, sales),
+    (edit whole, take part) => {
+      whole.first_late_line = whole.first_late_line else part.first_late_line
+      whole.forecasts.merge(part.forecasts)
+    },
+  )
+
+  whole
+}
