@@ -67,6 +67,12 @@ pub inline fn Batch.add_runs(edit self, like: Run, first_lead: Int, count: Size,
   }
 }
 
+pub fn Batch.clear(edit self) {
+  @runs.clear()
+  @units.clear()
+  @overrides.clear()
+}
+
 // `methods` has this batch's number for each of the other's methods.
 pub fn Batch.append(edit self, other: Batch, methods: [u32]) {
   for run in other.runs { @runs.push(Run { ..run, method: methods[run.method] }) }

@@ -1,8 +1,6 @@
 // Works out from the files all that the command has to say.
-import cores
 import io
-import ./calendar { Season, Unit }
-import ./forecasts { BandSize, Forecasts }
+import ./forecasts { Forecasts }
 import ./left_out { LateFile, LeftOut }
 import ./overrides { Review }
 import ./pile
@@ -10,9 +8,9 @@ import ./results { Results }
 import ./rows { BadInput, Table }
 import ./sales { Sales }
 import ./scorecard { GroupCard }
-import ./tally { Tally }
+import ./settings { Rules, Sizes }
+import ./in_order
 
-pub data Rules { unit: Unit, season: Season, exclude: List<Text> = [] }
 pub data Findings { cards: List<GroupCard>, review: Review, left: LeftOut }
 pub data Stop { exit_code: u8, message: Text }
 
@@ -30,9 +28,6 @@ pub fn read_table<T>(path: Path, read: fn(take Table) -> T fails BadInput | io.E
   }
 }
 
-// How the work is cut up, which doesn't change the findings. Tests make these small.
-pub data Sizes { band: BandSize = 512 }
-
 pub fn of(
   sales_file: Path,
   forecast_files: [Path],
@@ -41,53 +36,46 @@ pub fn of(
 ) -> Findings {
   sold = read_table(sales_file, (take table) => sales.read(table, rules.unit))
 
-  var all = Forecasts(sizes.band), late = List<LateFile>()
-  for path in forecast_files {
-    late_before = all.late
-    read = read_table(path, (take table) => {
-      pile.read(table, replace(edit all, Forecasts(sizes.band)), sold)
-    })
-
-    all = take read.forecasts
-    if read.first_late_line is some(first_line) {
-      late.push(LateFile { name: "{path}", count: all.late - late_before, first_line })
-    }
+  results = in_order.score(forecast_files, sold, rules, sizes) catch _ {
+    score_any(forecast_files, sold, rules, sizes)
   }
 
   for method in rules.exclude {
-    if not all.methods.has(method) {
+    if not results.methods.has(method) {
       fail Stop { exit_code: 2, message: "--exclude: no method is named \"{method}\"" }
     }
   }
 
-  results = score(all, rules, sold)
   if results.repeat is some(repeat) { fail Stop { exit_code: 1, message: repeat.message(sold) } }
   Findings {
     cards: results.all_cards(sold),
     review: overrides.review(results.on_leads, results.on_products, sold),
     left: LeftOut {
-      late,
-      without_sales: all.unknown_products + results.without_sales,
+      late: results.late,
+      without_sales: results.without_sales,
       excluded: results.excluded,
       superseded: results.superseded,
     },
   }
 }
 
-const scoring_jobs = 16
+// Scores any files, or says what's wrong with the first one that has a mistake.
+fn score_any(paths: [Path], sold: Sales, rules: Rules, sizes: Sizes) -> Results {
+  var all = Forecasts(sizes.band), late = List<LateFile>()
+  for path in paths {
+    late_before = all.late
+    read = read_table(
+      path,
+      (take table) => pile.read(table, replace(edit all, Forecasts(sizes.band)), sold),
+    )
+    all = take read.forecasts
+    if read.first_late_line is some(first_line) {
+      late.push(LateFile { name: "{path}", count: all.late - late_before, first_line })
+    }
+  }
 
-fn score(all: Forecasts, rules: Rules, sold: Sales) -> Results {
-  slots = all.filed.keys()
-  cores.fold(
-    slots.chunks(slots.size / scoring_jobs + 1).list(),
-    :any_order,
-    Results {},
-    some_slots => {
-      var tally = Tally(rules.season, rules.exclude, sold)
-      tally.name_methods(all.methods)
-      for slot in some_slots { tally.add(all.filed[slot], slot.issue, sold) }
-      tally.into_results(sold)
-    },
-    (edit whole, take part) => whole.merge(part),
-  )
+  var results = pile.score(all, rules, sold)
+  results.add_rows(all)
+  results.late = late
+  results
 }

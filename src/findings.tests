@@ -4,7 +4,7 @@ import ./samples { Sample, sample }
 
 with Fs, Disk, FileInfo, FileControl = FakeDisk.new()
 
-const small = Sizes { band: 2 }
+const small = Sizes { band: 2, chunk_bytes: 700, job_bytes: 1500 }
 
 type Outcome = found(Findings) | stopped(Stop)
 
@@ -35,4 +35,12 @@ test "the example gives the plain version's findings" {
     Sample { rules, sales: example_sales, forecasts: [example_forecasts] },
     each(small, Sizes {}),
   )
+}
+
+test "files in order are scored as they're read, with what keeping them all gives" (seed: u32) {
+  files = sample(seed, true)
+  (paths, sold) =
+    (files.save(), read_table("sales.csv", (take table) => sales.read(table, files.rules.unit)))
+  streamed = in_order.score(paths, sold, files.rules, Sizes { ..small, job_bytes: 1 << 14 })
+  expect streamed.all_cards(sold) == score_any(paths, sold, files.rules, small).all_cards(sold)
 }

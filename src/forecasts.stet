@@ -5,6 +5,7 @@ import ./cells { Row }
 import ./quantity { Quantity }
 import ./rows { Header, bad_line }
 import ./sales { Sales }
+import ./settings { BandSize }
 
 // What the output calls the baseline, so no method can have this name.
 pub const baseline_name = "last-season"
@@ -16,10 +17,8 @@ pub type Forecasts {
   pub readonly filed: Map<Slot, Batch> = Map(),
   pub readonly late: Int = 0,
   pub readonly unknown_products: Int = 0,
+  spare: List<Batch> = [],  // empty ones, whose memory can be used again
 }
-
-// How many products share a batch.
-pub type BandSize = u32 where it > 0
 
 pub fn Forecasts.new(band_size: BandSize) -> Forecasts { Forecasts { band_size } }
 
@@ -48,7 +47,16 @@ pub fn Forecasts.band_of(self, product: u32, sales: Sales) -> (u32, u32) {
 }
 
 pub fn Forecasts.batch_at(edit self, slot: Slot) -> edit Batch {
-  @filed.get_or_insert_by(slot, () => Batch {})
+  @filed.get_or_insert_by(slot, () => @spare.pop() else Batch {})
+}
+
+// Call this once the batches have been scored.
+pub fn Forecasts.clear_batches(edit self) {
+  for _, batch in take replace(edit @filed, Map()) {
+    var emptied = batch
+    emptied.clear()
+    @spare.push(emptied)
+  }
 }
 
 pub fn Forecasts.count_unknown(edit self, count: Size) { @unknown_products += count }

@@ -1,7 +1,8 @@
 import io
 import ./calendar { Season, Unit }
-import ./findings { Findings, Rules }
+import ./findings { Findings }
 import ./rows { Table }
+import ./settings { Rules }
 
 // The test has to provide a fake disk.
 pub fn table_of(bytes: [u8], piece_bytes: Size = 1000) -> Table {

@@ -6,9 +6,10 @@ import io
 import system
 import ./calendar { Season, Unit }
 import ./export
-import ./findings { Findings, Rules, Stop }
+import ./findings { Findings, Stop }
 import ./report
 import ./scorecard
+import ./settings { Rules }
 
 // Scores demand forecasts against what sold, by lead time, and recommends a method for each product
 // group if one beats repeating last season's figures.

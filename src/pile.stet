@@ -2,10 +2,13 @@
 // rows in any order and for pipes, and it's what reports a mistake.
 import cores
 import ./cells { Row }
-import ./forecasts { BandSize, Columns, Forecasts }
+import ./forecasts { Columns, Forecasts }
+import ./results { Results }
 import ./rows { Piece, Table }
 import ./sales { Sales }
 import ./scanner { Scanner }
+import ./settings { BandSize, Rules }
+import ./tally { Tally }
 
 // The predictions in some files, or in a piece of one. `first_late_line` is in the last of them.
 pub data Pile { forecasts: Forecasts, first_late_line: Int? = none }
@@ -50,4 +53,22 @@ pub fn read(take table: Table, take earlier: Forecasts, sales: Sales) -> Pile {
   )
 
   whole
+}
+
+const scoring_jobs = 16
+
+pub fn score(all: Forecasts, rules: Rules, sold: Sales) -> Results {
+  slots = all.filed.keys()
+  cores.fold(
+    slots.chunks(slots.size / scoring_jobs + 1).list(),
+    :any_order,
+    Results {},
+    some_slots => {
+      var tally = Tally(rules, sold)
+      tally.name_methods(all.methods)
+      for slot in some_slots { tally.add(all.filed[slot], slot.issue, sold) }
+      tally.into_results(sold)
+    },
+    (edit whole, take part) => whole.merge(part),
+  )
 }

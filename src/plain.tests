@@ -3,7 +3,7 @@
 import time { Date }
 import ./calendar { Calendar, Lead, Period, Unit, last_season }
 import ./cells { Row }
-import ./findings { Findings, Rules, Stop, read_table }
+import ./findings { Findings, Stop, read_table }
 import ./forecasts { Columns }
 import ./left_out { LateFile, LeftOut }
 import ./overrides { Effect, OnMethod, OnProduct, Review }
@@ -11,6 +11,7 @@ import ./quantity { Quantity }
 import ./rows { BadInput, Table, bad_line }
 import ./scorecard { AtLead, GroupCard }
 import ./scores { Scores }
+import ./settings { Rules }
 import ./totals { plain_errors }
 
 // Products and groups are numbered in the order that the file first names them.

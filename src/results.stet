@@ -1,6 +1,8 @@
 // What came of scoring some batches, in a form that adds up with what came of others.
 import time { Date }
 import ./calendar { Lead, Period }
+import ./forecasts { Forecasts }
+import ./left_out { LateFile }
 import ./overrides { Effect }
 import ./sales { Sales }
 import ./scorecard { GroupCard }
@@ -27,6 +29,8 @@ pub data Results {
   cards: Map<u32, GroupCard> = Map(),                // for each group that has a rival
   on_leads: Map<(u32, Text, Lead), Effect> = Map(),  // by group, method and lead time
   on_products: List<Effect> = [],                    // empty, or one for each product
+  methods: Set<Text> = Set(),                        // all that any row named
+  late: List<LateFile> = [],
   without_sales: Int = 0,
   excluded: Int = 0,
   superseded: Int = 0,
@@ -39,7 +43,13 @@ pub fn Results.add_repeat(edit self, repeat: Repeat) {
   @repeat = repeat
 }
 
-pub fn Results.merge(edit self, take other: Results) {
+// Accounts for what was read but isn't in any batch, apart from late predictions.
+pub fn Results.add_rows(edit self, read: Forecasts) {
+  @methods.extend(read.methods.keys())
+  @without_sales += read.unknown_products
+}
+
+pub fn Results.merge(edit self, other: Results) {
   for group, card in other.cards {
     if edit @cards.get(group) is some(known) { known.merge(card) } else { @cards[group] = card }
   }
@@ -48,6 +58,8 @@ pub fn Results.merge(edit self, take other: Results) {
   @on_products.grow_to(other.on_products.size, Effect {})
   for product, effect in other.on_products { @on_products[product].add(effect) }
 
+  @methods.add_all(other.methods)
+  @late.extend(other.late)
   @without_sales += other.without_sales
   @excluded += other.excluded
   @superseded += other.superseded

@@ -28,7 +28,7 @@ pub fn Header.column(self, name: Str) -> Size {
 // Whole rows, ending in a line feed, and then the quick readers' margin.
 pub data Piece { bytes: List<u8>, first_line: Int }
 
-pub type Table { reader: io.Reader, piece_bytes: Size, next_line: Int = 1 }
+pub type Table { reader: io.Reader, piece_bytes: Size, pub readonly next_line: Int = 1 }
 
 pub fn Table.new(take reader: io.Reader, piece_bytes: Size = 1 << 20) -> Table {
   Table { reader, piece_bytes }
@@ -47,6 +47,9 @@ pub fn Table.read_header(edit self) -> Header {
 
   fail BadInput { line: none, message: "the file is empty" }
 }
+
+// How many bytes have been read.
+pub fn Table.position(self) -> Size { @reader.position() }
 
 pub fn Table.next(edit self) -> Piece? { @read_piece(@piece_bytes) }
 

@@ -4,7 +4,7 @@ import io
 import random { Rng }
 import time { Date }
 import ./calendar { Unit }
-import ./findings { Rules }
+import ./settings { Rules }
 
 pub data Sample { rules: Rules, sales: List<u8>, forecasts: List<List<u8>> }
 

@@ -10,6 +10,7 @@ import ./results { Repeat, Results }
 import ./sales { Sales }
 import ./scorecard { AtLead, GroupCard }
 import ./scores { Scores }
+import ./settings { Rules }
 import ./totals { LaneTotals }
 
 // A method that has predicted one of a group's sales in time.
@@ -74,8 +75,12 @@ pub type Tally {
 // The lanes in which a run counts, and its method's position among the group's rivals.
 type Standing { lanes: Lanes = 0, rival: Size = 0 }
 
-pub fn Tally.new(season: Season, exclude: [Text], sales: Sales) -> Tally {
-  Tally { season, exclude, groups: List.filled(sales.groups.size, Group {}) }
+pub fn Tally.new(rules: Rules, sales: Sales) -> Tally {
+  Tally {
+    season: rules.season,
+    exclude: rules.exclude,
+    groups: List.filled(sales.groups.size, Group {}),
+  }
 }
 
 // Call this before `add`, whenever more methods have been numbered.
