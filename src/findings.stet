@@ -1,6 +1,7 @@
 // Works out from the files all that the command has to say.
 import io
 import ./forecasts { Forecasts }
+import ./ledger
 import ./left_out { LateFile, LeftOut }
 import ./overrides { Review }
 import ./pile
@@ -34,7 +35,9 @@ pub fn of(
   rules: Rules,
   sizes: Sizes = Sizes {},
 ) -> Findings {
-  sold = read_table(sales_file, (take table) => sales.read(table, rules.unit))
+  sold = ledger.read(sales_file, rules.unit, sizes) catch _ {
+    read_table(sales_file, (take table) => sales.read(table, rules.unit))
+  }
 
   results = in_order.score(forecast_files, sold, rules, sizes) catch _ {
     score_any(forecast_files, sold, rules, sizes)

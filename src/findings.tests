@@ -37,10 +37,10 @@ test "the example gives the plain version's findings" {
   )
 }
 
-test "files in order are scored as they're read, with what keeping them all gives" (seed: u32) {
+test "the quick readers don't decline ordinary files" (seed: u32) {
   files = sample(seed, true)
-  (paths, sold) =
-    (files.save(), read_table("sales.csv", (take table) => sales.read(table, files.rules.unit)))
+  paths = files.save()
+  sold = ledger.read("sales.csv", files.rules.unit, small)
   streamed = in_order.score(paths, sold, files.rules, Sizes { ..small, job_bytes: 1 << 14 })
-  expect streamed.all_cards(sold) == score_any(paths, sold, files.rules, small).all_cards(sold)
+  expect streamed.all_cards(sold) == plain.findings_of("sales.csv", paths, files.rules).cards
 }

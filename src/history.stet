@@ -34,6 +34,19 @@ pub fn History.add(edit self, first: Int, figures: Figures) {
   @latest.figures.append(figures)
 }
 
+// Adds the other's sales, or returns false if they aren't all later than these.
+pub fn History.append(edit self, take later: History) -> Bool {
+  if @latest.figures.size() == 0 {
+    self = later
+    return true
+  }
+
+  if not @is_before((later.earlier.first() else later.latest).first) { return false }
+  for stretch in later.earlier { @add(stretch.first, stretch.figures) }
+  @add(later.latest.first, later.latest.figures)
+  true
+}
+
 // Returns the last stretch that starts before `end`, if any does.
 inline fn History.stretch_before(self, end: Int) -> read Stretch {
   if @earlier.is_empty() or @latest.first < end { return @latest }

@@ -5,7 +5,7 @@ import ./figures { Figures }
 import ./history { History }
 import ./quantity { Quantity }
 import ./split { is_plain }
-import ./rows { BadInput, Table, bad_line }
+import ./rows { BadInput, Header, Table, bad_line }
 
 // `position` is its place in the order that the file first names the products.
 pub data Product { name: Text, group: u32, position: u32, history: History }
@@ -53,17 +53,27 @@ pub inline fn Sales.find_plain_product(self, name: [u8], guess: u32) -> u32? {
 type Rows { group: Text, entries: List<Entry> = [] }
 type Entry { period: Period, units: Quantity, line: Int }
 
-pub fn read(take table: Table, unit: Unit) -> Sales {
-  header = table.read_header()
-  (product_at, group_at) = (header.column("product"), header.column("group"))
-  (date_at, units_at) = (header.column("date"), header.column("units"))
+pub data Columns { width: Size, product: Size, group: Size, date: Size, units: Size }
 
+pub fn Columns.of(header: Header) -> Columns {
+  Columns {
+    width: header.width(),
+    product: header.column("product"),
+    group: header.column("group"),
+    date: header.column("date"),
+    units: header.column("units"),
+  }
+}
+
+// Reads any file of sales, or says what's wrong with it.
+pub fn read(take table: Table, unit: Unit) -> Sales {
+  columns = Columns.of(table.read_header())
   var by_product = Map<Text, Rows>(), first_calendar: Calendar? = none
   while table.next() is some(piece) {
     piece.each_row((line, cells) => {
-      row = Row(line, cells, header.width())
-      (product, group) = (row.name(product_at, "product"), row.name(group_at, "group"))
-      date = row.day(date_at, "date")
+      row = Row(line, cells, columns.width)
+      (product, group) = (row.name(columns.product, "product"), row.name(columns.group, "group"))
+      date = row.day(columns.date, "date")
       calendar = first_calendar else Calendar { unit, anchor: date.number }
       first_calendar = calendar
       row.check_start(date, calendar)
@@ -73,7 +83,7 @@ pub fn read(take table: Table, unit: Unit) -> Sales {
         fail bad_line(line, "\"{product}\" is already in the group \"{its.group}\"")
       }
 
-      units = row.quantity(units_at, "units")
+      units = row.quantity(columns.units, "units")
       its.entries.push(Entry { period: calendar.period_of(date), units, line })
     })
   }
