@@ -47,23 +47,19 @@ pub inline fn Batch.add(edit self, prediction: Prediction) {
   }
 }
 
-// Adds the runs for `count` consecutive lead times, whose figures the caller adds. `overridden` has
-// a bit for each, and `like` has the product, method and day.
-pub inline fn Batch.add_runs(edit self, like: Run, first_lead: Int, count: Size, overridden: u64) {
-  var done: Size = 0
-  while done < count {
-    lane = lane_of(first_lead + done)
-    end = min(lane + count - done, lane_count)
-    lanes = lanes_between(lane, end)
-    block = i32(block_of(first_lead + done))
-    @runs.push(Run {
-      ..like,
-      block,
-      lanes,
-      overridden: u16.wrap((overridden >> done) <<% lane) & lanes,
-    })
+// Adds the runs for `count` consecutive lead times, whose figures the caller adds. They start at
+// this lane of `like`'s block, and `overridden` has a bit for each.
+pub inline fn Batch.add_runs(edit self, like: Run, lane: Lane, count: Size, overridden: u64) {
+  require count > 0
 
-    done += end - lane
+  lanes = lanes_between(lane, min(lane + count, lane_count))
+  @runs.push(Run { ..like, lanes, overridden: u16.wrap(overridden <<% lane) })
+
+  var block = like.block
+  for done in lane_count - lane..count by lane_count {
+    block += 1
+    more = lanes_between(0, min(count - done, lane_count))
+    @runs.push(Run { ..like, block, lanes: more, overridden: u16.wrap(overridden >> done) })
   }
 }
 

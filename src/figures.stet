@@ -93,13 +93,33 @@ pub inline fn Figures.tile(self, at: Int) -> Tile {
   var tile: Tile = [unknown; lane_count]
   if 0 <= at <= @codes.size - lane_count {
     for k in 0..lane_count { tile[k] = @codes[at + k] }
-  } else if -lane_count < at < @codes.size {
+  } else if @codes.size >= lane_count and -lane_count < at < @codes.size {
+    // The nearest whole vector is loaded, and shifted.
+    start = at.clamp(0, @codes.size - lane_count)
+    shift = i32(at - start)
+    var nearest: Tile = [unknown; lane_count]
+    for k in 0..lane_count { nearest[k] = @codes[start + k] }
     for k in 0..lane_count {
-      if 0 <= at + k < @codes.size { tile[k] = @codes[at + k] }
+      from = i32(k) + shift
+      tile[k] = if (from >= 0) & (from < lane_count) { nearest[Int(from & 15)] } else { unknown }
     }
+  } else {
+    return @short_tile(at)
   }
 
   tile
+}
+
+fn Figures.short_tile(self, at: Int) -> Tile {
+  hint.no_inline()
+  var tile: Tile = [unknown; lane_count]
+  for k in max(-at, 0)..min(@codes.size - at, lane_count) { tile[k] = @codes[at + k] }
+  tile
+}
+
+pub inline fn Figures.prefetch(self, at: Int) {
+  @codes.prefetch(at)
+  @codes.prefetch(at + lane_count - 1)
 }
 
 pub fn code_of(units: Quantity?) -> Code {

@@ -58,6 +58,9 @@ pub inline fn History.units(self, period: Int) -> Quantity? {
   stretch.figures.get(period - stretch.first)
 }
 
+// Starts to fetch what `tile` would read.
+pub inline fn History.prefetch(self, first: Int) { @latest.figures.prefetch(first - @latest.first) }
+
 // Returns the sales from the period `first` on.
 pub inline fn History.tile(self, first: Int) -> Tile {
   stretch = @stretch_before(first + lane_count)

@@ -1,4 +1,5 @@
 // What actually sold, arranged so that a product's sales in a period are quick to find.
+import hint
 import ./calendar { Calendar, Period, Unit }
 import ./cells { Row }
 import ./figures { Figures }
@@ -16,7 +17,7 @@ pub type Sales {
   pub readonly groups: List<Text>,
   pub readonly products: List<Product>,
   product_numbers: Map<Text, u32>,
-  is_plain: List<Bool>,
+  short_names: List<ShortName>,
 }
 
 pub fn Sales.new(
@@ -27,26 +28,56 @@ pub fn Sales.new(
   products.sort_by(product => product.name[..])
   var product_numbers = Map<Text, u32>()
   for number, product in products { product_numbers[product.name] = u32(number) }
-  Sales {
-    calendar,
-    groups,
-    is_plain: products.map(product => is_plain(product.name)),
-    products,
-    product_numbers,
-  }
+  short_names = products.map(product => {
+    var padded = [u8(0); 16]
+    if product.name.size > max_short_name or not is_plain(product.name) { return ShortName {} }
+    padded[..product.name.size].copy_from(product.name.bytes)
+    ShortName.of(padded, 0, product.name.size)
+  })
+
+  Sales { calendar, groups, products, product_numbers, short_names }
 }
 
 pub fn Sales.find_product(self, name: Str) -> u32? { try @product_numbers.get(name) }
 
-// Finds a product whose name needs no quotes. It's quicker if `guess` is right.
-pub inline fn Sales.find_plain_product(self, name: [u8], guess: u32) -> u32? {
-  product = if guess < @products.size and @products[guess].name.bytes == name {
-    guess
-  } else {
-    try @find_product(try name.utf8())
+// A name and its size in two numbers. No name has the default.
+type ShortName { start: u64 = 0, rest: u64 = 0 }
+const max_short_name = 15
+
+inline fn ShortName.of(bytes: [u8], at: Size, size: Size) -> ShortName {
+  require size <= max_short_name
+
+  ShortName {
+    start: bytes.load_le64(at) & low_bytes[min(size, 8)],
+    rest: (bytes.load_le64(at + 8) & low_bytes[max(size - 8, 0)]) | (u64(size) << 56),
+  }
+}
+
+const low_bytes: List<u64> = List.filled_by(9, count => u64((i128(1) << (8 * count)) - 1))
+
+// Finds the product with the name of this size at `at`, if it needs no quotes. That's quickest if
+// it comes soon after `previous`. `bytes` has to have 16 more from there.
+pub inline fn Sales.find_plain_product(
+  self,
+  bytes: [u8],
+  at: Size,
+  size: Size,
+  previous: u32,
+) -> u32? {
+  if size <= max_short_name {
+    name = ShortName.of(bytes, at, size)
+    for guess in Int(previous) + 1..min(Int(previous) + 5, @short_names.size) {
+      if @short_names[guess] == name { return u32(guess) }
+    }
   }
 
-  if @is_plain[product] { product } else { none }
+  @look_up_plain_product(bytes[at..at + size])
+}
+
+fn Sales.look_up_plain_product(self, name: [u8]) -> u32? {
+  hint.no_inline()
+  text = try name.utf8()
+  if is_plain(text) { @find_product(text) } else { none }
 }
 
 // One product's rows, in the file's order.

@@ -1,7 +1,8 @@
 // The quick reader of forecasts. It checks a row in full, and then follows its pattern through the
 // dates of that product and of the products after it.
-import ./batches { Batch, Run, Slot }
+import ./batches { Batch, Run, Slot, block_of, lane_of }
 import ./cells { Row }
+import ./figures { Lane }
 import ./forecasts { Columns, Forecasts }
 import ./numbers { Numbers }
 import ./pattern { DateCache, Layout, Pattern, max_rows }
@@ -85,7 +86,7 @@ pub simd fn Scanner.scan(
           product: known,
           method,
           issued: i32(entry.issued.number),
-          block: 0,
+          block: i32(block_of(first_lead)),
           lanes: 0,
           overridden: 0,
         }
@@ -98,7 +99,7 @@ pub simd fn Scanner.scan(
           pattern,
           dates,
           run,
-          first_lead,
+          lane_of(first_lead),
           band,
           sales,
           edit @pending,
@@ -142,7 +143,7 @@ simd fn follow_products(
   first_pattern: Pattern,
   dates: [u64],
   first: Run,
-  lead: Int,
+  lane: Lane,
   band: (u32, u32),
   sales: Sales,
   edit pending: Pending,
@@ -152,11 +153,17 @@ simd fn follow_products(
   loop {
     if not pending.units.has_room(max_rows) { pending.drain(edit batch) }
     followed = pattern.follow(bytes, at, dates, edit pending.units, edit pending.overrides)
-    batch.add_runs(Run { ..first, product }, lead, followed.count, followed.overridden)
+    if followed.count == 0 { break }
+    batch.add_runs(Run { ..first, product }, lane, followed.count, followed.overridden)
     (at, rows) = (followed.end, rows + followed.count)
-    if followed.count == 0 or not pattern.matches_but_for_product(bytes, at) { break }
+    if not pattern.matches_but_for_product(bytes, at) { break }
 
-    product = sales.find_plain_product(pattern.product_in(bytes, at), product + 1) else break
+    product = sales.find_plain_product(
+      bytes,
+      pattern.product_start(at),
+      pattern.product_size,
+      product,
+    ) else break
     if product < band.0 or product >= band.1 { break }
     pattern.switch_product(bytes, at)
   }

@@ -3,11 +3,11 @@
 import hint
 import ./batches { Batch, Placed, Run, lead_at }
 import ./calendar { Period, Season, last_season }
-import ./figures { Lane, Lanes, Tile, code_of, each_lane, known_lanes, lane_count, unknown }
+import ./figures { Lane, Lanes, Tile, code_of, each_lane, known_lanes, lane_count, large, unknown }
 import ./overrides { Effect }
 import ./quantity { Quantity }
 import ./results { Repeat, Results }
-import ./sales { Sales }
+import ./sales { Product, Sales }
 import ./scorecard { AtLead, GroupCard }
 import ./scores { Scores }
 import ./settings { Rules }
@@ -100,24 +100,90 @@ pub simd fn Tally.add(edit self, batch: Batch, issue: Period, sales: Sales) {
 
   var first: Size = 0
   while first < sorted.size {
-    product = sorted[first].run.product
-    var end = first + 1, is_ranked = true
-    while end < sorted.size and sorted[end].run.product == product {
-      is_ranked &= rank(sorted[end - 1].run) <= rank(sorted[end].run)
-      end += 1
+    place = Place { product: sorted[first].run.product, issue, block: 0 }
+    if sales.products.get(place.product + prefetch_distance) is some(later) {
+      later.history.prefetch(place.period(0))
+      later.history.prefetch(place.period(0) - @season)
     }
 
-    if not is_ranked { sorted[first..end].sort_by(placed => rank(placed.run)) }
-    while first < end {
-      block = sorted[first].run.block
-      var next = end
-      while sorted[next - 1].run.block != block { next -= 1 }
-      @add_block(Place { product, issue, block }, sorted[first..next], batch, sales)
-      first = next
-    }
+    usual = @add_usual(place, sorted[first..], batch, sales)
+    first += if usual > 0 { usual } else { @add_any(issue, edit sorted[first..], batch, sales) }
   }
 
   @sorted = sorted
+}
+
+const prefetch_distance = 6
+
+// Scores the product that `rest` starts with, and returns how many runs it has. Returns 0 and does
+// nothing, unless it has just one run from each of its group's rivals, all in the place's block.
+inline fn Tally.add_usual(
+  edit self,
+  place: Place,
+  rest: [Placed],
+  batch: Batch,
+  sales: Sales,
+) -> Size {
+  product = sales.products[place.product]
+  edit group = @groups[product.group]
+  count = group.rivals.size
+  if count == 0 or count > rest.size { return 0 }
+  if count < rest.size and rest[count].run.product == place.product { return 0 }
+
+  runs = rest[..count]
+  if runs[count - 1].run.product != place.product { return 0 }
+  for i in 0..count {
+    if runs[i].run.method != group.rivals[i].method or runs[i].run.block != place.block { return 0 }
+  }
+
+  sold = product.history.tile(place.period(0))
+  with_sales = known_lanes(sold)
+  var shared = with_sales, without_sales = 0
+  for i in 0..count {
+    lanes = runs[i].run.lanes
+    group.rivals[i].predictions += (lanes & with_sales).count_ones()
+    without_sales += (lanes & ~with_sales).count_ones()
+    shared &= lanes
+  }
+
+  @results.without_sales += without_sales
+  contest = Contest { place, product, runs, batch, sold, shared }
+  group.add(contest, @season, edit @results.on_products, i => Standing {
+    lanes: with_sales,
+    rival: i,
+  })
+
+  count
+}
+
+// Scores the product that `rest` starts with, and returns how many runs it has.
+simd fn Tally.add_any(
+  edit self,
+  issue: Period,
+  edit rest: [Placed],
+  batch: Batch,
+  sales: Sales,
+) -> Size {
+  hint.no_inline()
+  number = rest[0].run.product
+  product = sales.products[number]
+  count = rest.find_where(placed => placed.run.product != number) else rest.size
+  rest[..count].sort_by(placed => rank(placed.run))
+
+  var first: Size = 0
+  while first < count {
+    place = Place { product: number, issue, block: rest[first].run.block }
+    size = rest[first..count].partition_point(placed => placed.run.block == place.block)
+    runs = rest[first..first + size]
+    first += size
+
+    sold = product.history.tile(place.period(0))
+    shared = @settle(place, runs, known_lanes(sold), product.group, sales) else continue
+    contest = Contest { place, product, runs, batch, sold, shared }
+    @groups[product.group].add(contest, @season, edit @results.on_products, i => @standing[i])
+  }
+
+  count
 }
 
 // One product's block of lead times, in one period of issue. Each lane is a case.
@@ -130,69 +196,78 @@ inline fn Place.repeated(self, lane: Lane, season: Season) -> Int {
   last_season(@period(lane), lead_at(@block, lane), season)
 }
 
-inline fn Place.baseline(self, season: Season, sales: Sales) -> Tile {
+// A place's runs and sales. `shared` is the lanes that have sales and a prediction from every
+// rival.
+type Contest {
+  place: Place,
+  product: read Product,
+  runs: [Placed],
+  batch: read Batch,
+  sold: Tile,
+  shared: Lanes,
+}
+
+inline fn Contest.baseline(self, season: Season) -> Tile {
   // Unless the lead times reach a whole number of seasons, the periods are consecutive.
-  first = @repeated(0, season)
-  if first + lane_count <= @issue { return sales.products[@product].history.tile(first) }
+  first = @place.repeated(0, season)
+  if first + lane_count <= @place.issue { return @product.history.tile(first) }
 
   var tile: Tile = [unknown; lane_count]
   for lane in 0..lane_count {
-    tile[lane] = code_of(sales.products[@product].history.units(@repeated(lane, season)))
+    tile[lane] = code_of(@product.history.units(@place.repeated(lane, season)))
   }
 
   tile
 }
 
-inline fn Place.sales_in(self, period: Int, sales: Sales) -> Quantity {
-  sales.products[@product].history.units(period) else panic("the lane is known")
+fn sales_in(product: Product, period: Int) -> Quantity {
+  product.history.units(period) else panic("the lane is known")
 }
 
-inline fn Tally.add_block(edit self, place: Place, runs: [Placed], batch: Batch, sales: Sales) {
-  sold = sales.products[place.product].history.tile(place.period(0))
-  group_number = sales.products[place.product].group
-  shared = @settle(place, runs, known_lanes(sold), group_number, sales) else return
+inline fn Contest.sold_in(self, lane: Lane) -> Quantity {
+  if @sold[lane] != large { Int(@sold[lane]) } else { sales_in(@product, @place.period(lane)) }
+}
 
-  edit group = @groups[group_number]
-  sheet_at = group.sheet_at(place.block)
-  edit sheet = group.sheets[sheet_at]
-  for i, placed in runs {
-    Standing { lanes, rival } = @standing[i]
-    each_lane(lanes & placed.run.overridden, lane => {
-      (original, override) = (batch.figure(placed, lane), batch.override(placed, lane))
-      if override == original { return }
+// `standing` says where each run counts.
+inline fn Group.add(
+  edit self,
+  contest: Contest,
+  season: Season,
+  edit on_products: List<Effect>,
+  standing: fn(Size) -> Standing,
+) {
+  Contest { place, product, runs, batch, sold, shared } = contest
+  sheet_at = @sheet_at(place.block)
+  edit sheet = @sheets[sheet_at]
 
-      effect = Effect.of(original, override, place.sales_in(place.period(lane), sales))
-      sheet.columns[rival].effects.grow_to(lane_count, Effect {})
-      sheet.columns[rival].effects[lane].add(effect)
-      @results.on_products.grow_to(sales.products.size, Effect {})
-      @results.on_products[place.product].add(effect)
-    })
-  }
-
-  baseline = place.baseline(@season, sales)
+  baseline = contest.baseline(season)
   cases = shared & known_lanes(baseline)
-  group.cases_without_baseline += (shared & ~cases).count_ones()
-  if cases == 0 { return }
-
+  @cases_without_baseline += (shared & ~cases).count_ones()
   for k in 0..lane_count { sheet.cases[k] += Int((cases >> k) & 1) }
   sheet.baseline.add(baseline, sold, cases, lane => {
-    (
-      place.sales_in(place.repeated(lane, @season), sales),
-      place.sales_in(place.period(lane), sales),
-    )
+    (sales_in(product, place.repeated(lane, season)), sales_in(product, place.period(lane)))
   })
 
   for i, placed in runs {
-    Standing { lanes, rival } = @standing[i]
-    if lanes == 0 { continue }
-    sheet.columns[rival].totals.add(
-      batch.units.tile(placed.tile_at()),
-      sold,
-      cases & lanes,
-      lane => {
-        (batch.figure(placed, lane), place.sales_in(place.period(lane), sales))
-      },
-    )
+    Standing { lanes, rival } = standing(i)
+    edit column = sheet.columns[rival]
+    column.totals.add(batch.units.tile(placed.tile_at()), sold, cases & lanes, lane => {
+      (batch.figure(placed, lane), sales_in(product, place.period(lane)))
+    })
+
+    overridden = lanes & placed.run.overridden
+    if overridden == 0 { continue }
+    column.effects.grow_to(lane_count, Effect {})
+    on_products.grow_to(place.product + 1, Effect {})
+    edit on_product = on_products[place.product]
+    each_lane(overridden, lane => {
+      (original, override) = (batch.figure(placed, lane), batch.override(placed, lane))
+      if override == original { return }
+
+      effect = Effect.of(original, override, contest.sold_in(lane))
+      column.effects[lane].add(effect)
+      on_product.add(effect)
+    })
   }
 }
 
@@ -217,7 +292,7 @@ inline fn Tally.settle(
     @results.without_sales += (run.lanes & ~with_sales).count_ones()
     if lanes == 0 or @is_excluded[run.method] {
       @results.excluded += lanes.count_ones()
-      @standing[i].lanes = 0
+      @standing[i] = Standing {}
       continue
     }
 

@@ -1,6 +1,5 @@
 // Totals a forecast's errors with vector instructions, exactly.
 import hint
-import masks
 import ./figures { Lane, Lanes, Tile, each_lane, lane_count, large }
 import ./quantity { Quantity }
 
@@ -32,22 +31,60 @@ pub fn plain_errors(forecast: [Quantity], sold: [Quantity]) -> Totals {
 // A vector adds up errors that are under this size, which is about 16,000 units, and only so many
 // of them that a lane can't overflow.
 const small_error = 1 << 24
-const max_pending = 127
+const max_count = 127
+type SmallError = i32 where -small_error < it < small_error
 
-// A separate total in each lane. It's what is pending in the vectors, plus what has been carried.
-pub type LaneTotals {
+type SmallSums {
   absolute: [u32; lane_count] = [0; lane_count],
   bias: [i32; lane_count] = [0; lane_count],
   squared: [u64; lane_count] = [0; lane_count],
-  pending: Size = 0,
-  carried: List<Totals> = [],  // empty, or one for each lane
+  count: Int where 0 <= it <= max_count = 0,
 }
+  where every k in 0..lane_count { absolute[k] <= count * small_error },
+    every k in 0..lane_count { -count * small_error <= bias[k] <= count * small_error },
+    every k in 0..lane_count { squared[k] <= count * (small_error * small_error) }
+
+inline fn SmallSums.add(edit self, errors: [SmallError; lane_count]) {
+  require @count < max_count
+
+  for k in 0..lane_count {
+    invariant every j in 0..lane_count { @absolute[j] <= (@count + Int(j < k)) * small_error }
+
+    @absolute[k] += errors[k].abs()
+  }
+
+  for k in 0..lane_count {
+    invariant every j in 0..lane_count {
+      -(@count + Int(j < k)) * small_error <= @bias[j] <= (@count + Int(j < k)) * small_error
+    }
+
+    @bias[k] += errors[k]
+  }
+
+  for k in 0..lane_count {
+    invariant every j in 0..lane_count {
+      @squared[j] <= (@count + Int(j < k)) * (small_error * small_error)
+    }
+
+    @squared[k] += u64(Int(errors[k]) * Int(errors[k]))
+  }
+
+  @count += 1
+}
+
+// A separate total in each lane. `carried` is empty, or has the rest of each lane's total.
+pub type LaneTotals { small: SmallSums = SmallSums {}, carried: List<Totals> = [] }
 
 pub fn LaneTotals.new() -> LaneTotals { LaneTotals {} }
 
 pub fn LaneTotals.total(self, lane: Lane) -> Totals {
   var sum = if @carried.is_empty() { Totals {} } else { @carried[lane] }
-  sum.add(Totals { absolute: @absolute[lane], squared: @squared[lane], bias: @bias[lane] })
+  sum.add(Totals {
+    absolute: @small.absolute[lane],
+    squared: @small.squared[lane],
+    bias: @small.bias[lane],
+  })
+
   sum
 }
 
@@ -60,22 +97,22 @@ pub inline fn LaneTotals.add(
   cases: Lanes,
   exact: fn(Lane) -> (Quantity, Quantity),
 ) {
-  if @pending == max_pending { @carry() }
-
-  var errors = [i32(0); lane_count]
-  for k in 0..lane_count { errors[k] = forecast[k] - sold[k] }
-  small =
-    masks.bitmask_x16(k => (errors[k].abs() < small_error) & (max(forecast[k], sold[k]) != large))
-  for k in 0..lane_count {
-    errors[k] = if ((cases & small) >> k) & 1 == 1 { errors[k] } else { 0 }
+  if @small.count == max_count {
+    hint.cold_path()
+    @carry()
   }
 
-  for k in 0..lane_count { @absolute[k] += errors[k].abs() }
-  for k in 0..lane_count { @bias[k] += errors[k] }
-  for k in 0..lane_count { @squared[k] += u64(Int(errors[k]) * Int(errors[k])) }
-  @pending += 1
+  var errors: [SmallError; lane_count] = [0; lane_count], others: Lanes = 0
+  for k in 0..lane_count {
+    error = forecast[k] - sold[k]
+    is_case = (cases >> k) & 1 == 1
+    is_small = (error.abs() < small_error) & (sold[k] < large - small_error)
+    errors[k] = if is_case & is_small { error } else { 0 }
+    others |= if is_small { 0 } else { u16(1) << k }
+  }
 
-  each_lane(cases & ~small, lane => {
+  @small.add(errors)
+  each_lane(cases & others, lane => {
     hint.cold_path()
     (predicted, actual) = exact(lane)
     @add_exactly(lane, predicted, actual)
@@ -83,13 +120,16 @@ pub inline fn LaneTotals.add(
 }
 
 fn LaneTotals.add_exactly(edit self, lane: Lane, forecast: Quantity, sold: Quantity) {
+  hint.no_inline()
   @carried.grow_to(lane_count, Totals {})
   @carried[lane].add(plain_errors([forecast], [sold]))
 }
 
 fn LaneTotals.carry(edit self) {
+  claim @small.count == 0
+
   hint.no_inline()
   @carried.grow_to(lane_count, Totals {})
   for lane in 0..lane_count { @carried[lane] = @total(lane) }
-  (@absolute, @bias, @squared, @pending) = ([0; lane_count], [0; lane_count], [0; lane_count], 0)
+  @small = SmallSums {}
 }

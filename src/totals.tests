@@ -28,7 +28,7 @@ test "each lane's totals are the plain ones" (pairs: List<(Quantity, Quantity)>,
 }
 
 test "a lane's largest errors are exact, across a carry" {
-  count = each(max_pending, max_pending + 1, 2 * max_pending + 3)
+  count = each(max_count, max_count + 1, 2 * max_count + 3)
   (low, high) = each(
     (0, small_error - 1),
     (0, small_error),
