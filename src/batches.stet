@@ -9,6 +9,9 @@ import ./quantity { Quantity }
 
 pub data Slot { issue: Period, band: Size }
 
+// The products `first..end`.
+pub data Band { first: u32, end: u32 }
+
 // Lead times are cut into blocks, with one in each lane. Block 0 has the lead times 1 to 16.
 pub inline fn block_of(lead: Int) -> Int { (lead - 1).floor_div(lane_count) }
 pub inline fn lane_of(lead: Int) -> Lane { (lead - 1).floor_mod(lane_count) }
@@ -91,20 +94,17 @@ pub inline fn Batch.override(self, placed: Placed, lane: Lane) -> Quantity {
   @overrides.get(placed.overrides_at + earlier) else panic("this lane is overridden")
 }
 
-// Fills `sorted` with the runs in order of product. The products are those of one band.
-pub fn Batch.sort_into(self, edit sorted: List<Placed>) {
-  sorted.clear()
-  first = @runs.first() else return
-  var low = first.product, high = first.product
-  for run in @runs {
-    (low, high) = (min(low, run.product), max(high, run.product))
-  }
-
-  var starts = List<u32>.filled(high - low + 2, 0)
+// Fills the start of `sorted` with the runs, in order of product.
+pub fn Batch.sort_into(self, band: Band, edit sorted: List<Placed>) {
+  low = band.first
+  var starts = List<u32>.filled(band.end - low + 1, 0)
   for run in @runs { starts[run.product - low + 1] += 1 }
   for i in 1..starts.size { starts[i] += starts[i - 1] }
 
-  sorted.grow_to(@runs.size, Placed { run: first, units_at: 0, overrides_at: 0 })
+  if @runs.first() is some(run) {
+    sorted.grow_to(@runs.size, Placed { run, units_at: 0, overrides_at: 0 })
+  }
+
   var units_at: u32 = 0, overrides_at: u32 = 0
   for run in @runs {
     edit start = starts[run.product - low]

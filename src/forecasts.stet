@@ -1,5 +1,5 @@
 // Checks a row of forecasts, and files its prediction in a batch.
-import ./batches { Batch, Prediction, Slot }
+import ./batches { Band, Batch, Prediction, Slot }
 import ./calendar { Calendar, Day }
 import ./cells { Row }
 import ./quantity { Quantity }
@@ -40,10 +40,9 @@ pub inline fn Forecasts.slot_of(self, entry: Entry, product: u32, sales: Sales) 
   Slot { issue: sales.calendar.period_of(entry.issued), band: product / @band_size }
 }
 
-// The first product in this one's band, and the first after it.
-pub fn Forecasts.band_of(self, product: u32, sales: Sales) -> (u32, u32) {
-  first = product.round_down(@band_size)
-  (first, u32(min(Int(first) + @band_size, sales.products.size)))
+pub fn Forecasts.products_in(self, slot: Slot, sales: Sales) -> Band {
+  first = slot.band * @band_size
+  Band { first: u32(first), end: u32(min(first + @band_size, sales.products.size)) }
 }
 
 pub fn Forecasts.batch_at(edit self, slot: Slot) -> edit Batch {

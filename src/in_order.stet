@@ -103,87 +103,99 @@ fn Plan.jobs(self) -> List<Job> {
 }
 
 // A job's place in one file. `key` is that of the next row, or less.
-type Cursor {
-  file: Size,
-  chunks: Chunks,
-  scanner: Scanner,
-  at: Size? = none,
-  key: Int = Int.min_value(),
-}
+type Cursor { file: Size, chunks: Chunks, scanner: Scanner, key: Int = Int.min_value() }
 
-// Reads the rows that have this key. It's only sure to find out the next row's.
+// Reads the rows that have this key, and finds out the next one.
 fn Cursor.read(edit self, key: Int, edit forecasts: Forecasts, plan: Plan) {
-  loop {
-    if @at is some(start) {
-      var next = key
-      @at = @scanner.scan(@chunks.bytes(), start, edit forecasts, plan.sales, slot => {
+  var next = key
+  while next == key {
+    if not @chunks.fill(plan.files[@file].source) {
+      next = past_all_keys
+      break
+    }
+
+    @chunks.at = @scanner.scan(
+      @chunks.bytes(),
+      @chunks.at,
+      @chunks.stop,
+      edit forecasts,
+      plan.sales,
+      slot => {
         next = plan.order.key(slot)
         next == key
-      })
-
-      if next < key { fail OutOfOrder {} }
-      if next > key {
-        @key = next
-        return
-      }
-    }
-
-    if not @chunks.advance(plan.files[@file].source) {
-      @key = past_all_keys
-      return
-    }
-
-    @at = 0
+      },
+    )
   }
+
+  if next < key { fail OutOfOrder {} }
+  @key = next
 }
 
-// `progress` is by file and job.
-type Done { results: Results = Results {}, progress: Map<(Size, Size), Progress> = Map() }
+// What one core keeps from job to job. `progress` is by file and job.
+type Worker { forecasts: Forecasts, tally: Tally, progress: Map<(Size, Size), Progress> = Map() }
 
-fn Plan.run(self, job: Job) -> Done {
+fn Worker.run(edit self, job: Job, plan: Plan) {
   var cursors = List<Cursor>()
-  for number, file in @files {
-    (start, end) = (@search(file, job.first), @search(file, job.end))
+  for number, file in plan.files {
+    (start, end) = (plan.search(file, job.first), plan.search(file, job.end))
     if start > end { fail OutOfOrder {} }
     if start == end { continue }
-    chunks = Chunks(start, end, @sizes.chunk_bytes)
-    cursors.push(Cursor { file: number, chunks, scanner: Scanner(file.columns, @sales) })
+    chunks = Chunks(start, end, plan.sizes.chunk_bytes)
+    cursors.push(Cursor { file: number, chunks, scanner: Scanner(file.columns, plan.sales) })
   }
 
-  var forecasts = Forecasts(@sizes.band), tally = Tally(@rules, @sales)
-  for edit cursor in cursors { cursor.read(Int.min_value(), edit forecasts, self) }
+  for edit cursor in cursors { cursor.read(Int.min_value(), edit @forecasts, plan) }
   while cursors.map(cursor => cursor.key).min() is some(key) and key != past_all_keys {
     if key < (job.first else key) or key >= job.end { fail OutOfOrder {} }
     for edit cursor in cursors {
-      if cursor.key == key { cursor.read(key, edit forecasts, self) }
+      if cursor.key == key { cursor.read(key, edit @forecasts, plan) }
     }
 
-    tally.name_methods(forecasts.methods)
-    for slot, batch in forecasts.filed { tally.add(batch, slot.issue, @sales) }
-    forecasts.clear_batches()
+    for slot, _ in @forecasts.filed { @tally.add(@forecasts, slot, plan.sales) }
+    @forecasts.clear_batches()
   }
 
-  var done = Done { results: tally.into_results(@sales) }
-  done.results.add_rows(forecasts)
   for cursor in cursors {
-    done.progress[(cursor.file, job.number)] = cursor.scanner.progress
+    @progress[(cursor.file, job.number)] = cursor.scanner.progress
   }
-
-  done
 }
 
-fn Plan.run_all(self) -> Results {
+// Hands each job to one core.
+locked port Turns = Counter { next }
+type Counter { count: Size = 0 }
+
+fn Counter.next(edit self) -> Size {
+  @count += 1
+  @count - 1
+}
+
+type Done { results: Results = Results {}, progress: Map<(Size, Size), Progress> = Map() }
+
+fn Plan.work(self, jobs: [Job]) -> Done {
+  var worker = Worker { forecasts: Forecasts(@sizes.band), tally: Tally(@rules, @sales) }
+  while jobs.get(Turns.next()) is some(job) { worker.run(job, self) }
+
+  Worker { forecasts, tally, progress } = take worker
+  var results = tally.into_results(@sales)
+  results.add_rows(forecasts)
+  Done { results, progress }
+}
+
+fn Plan.run(self) -> Results {
   jobs = @jobs()
-  Done { results, progress } = cores.fold(
-    jobs,
-    :any_order,
-    Done {},
-    job => @run(job),
-    (edit all, take one) => {
-      all.results.merge(one.results)
-      for place, lines in one.progress { all.progress[place] = lines }
-    },
-  )
+  workers = List.filled_by(min(jobs.size, max(cores.count(), 2)), i => i)
+  Done { results, progress } = with Turns = Counter {} {
+    cores.fold(
+      workers,
+      :any_order,
+      Done {},
+      _ => @work(jobs),
+      (edit all, take one) => {
+        all.results.merge(take one.results)
+        for place, lines in one.progress { all.progress[place] = lines }
+      },
+    )
+  }
 
   var all = results
   for number, file in @files {
@@ -212,7 +224,7 @@ pub fn score(paths: [Path], sales: Sales, rules: Rules, sizes: Sizes) -> Results
   })
 
   for order in Order.all {
-    return Plan { order, files, sales, rules, sizes }.run_all() catch OutOfOrder(_) { continue }
+    return Plan { order, files, sales, rules, sizes }.run() catch OutOfOrder(_) { continue }
   }
 
   fail Declined {}

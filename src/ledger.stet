@@ -77,11 +77,12 @@ type Reader {
   ledger: Ledger = Ledger {},
 }
 
-simd fn Reader.scan(edit self, bytes: [u8]) {
+// Reads the rows from `first` on, and returns where they end.
+simd fn Reader.scan(edit self, bytes: [u8], first: Size) -> Size {
   Columns { width, product: product_at, group, date: date_at, units } = @columns
   layout = Layout { product: product_at, date: date_at, units, has_override: false }
 
-  var at: Size = 0
+  var at = first
   while at < bytes.size - margin {
     start = at
     at = @cells.split(bytes, start)
@@ -112,12 +113,14 @@ simd fn Reader.scan(edit self, bytes: [u8]) {
 
     @streak.figures.push(row.quantity(units, "units"))
   }
+
+  at
 }
 
 fn read_part(source: Source, take chunks: Chunks, columns: Columns, calendar: Calendar) -> Ledger {
   var reader = Reader { columns, calendar, dates: DateCache(calendar.unit) }
-  while chunks.advance(source) {
-    reader.scan(chunks.bytes()) catch _ { fail Declined {} }
+  while chunks.fill(source) {
+    chunks.at = reader.scan(chunks.bytes(), chunks.at) catch _ { fail Declined {} }
   }
 
   reader.streak.flush(edit reader.ledger)

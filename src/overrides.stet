@@ -43,7 +43,7 @@ pub data OnProduct { product: Text, group: Text, effect: Effect }
 // Both lists start with the most added error.
 pub data Review { total: Effect, by_method: List<OnMethod>, harmed_products: List<OnProduct> }
 
-// `on_leads` is by group, method and lead time. `on_products` is by product, or empty.
+// `on_leads` is by group, method and lead time. `on_products` is by product, up to some last one.
 pub fn review(
   on_leads: Map<(u32, Text, Lead), Effect>,
   on_products: [Effect],

@@ -8,6 +8,7 @@ import ./rows { Piece, Table }
 import ./sales { Sales }
 import ./scanner { Scanner }
 import ./settings { BandSize, Rules }
+import ./split { margin }
 import ./tally { Tally }
 
 // The predictions in some files, or in a piece of one. `first_late_line` is in the last of them.
@@ -15,7 +16,14 @@ pub data Pile { forecasts: Forecasts, first_late_line: Int? = none }
 
 fn read_piece(piece: Piece, columns: Columns, band_size: BandSize, sales: Sales) -> Pile {
   var forecasts = Forecasts(band_size), scanner = Scanner(columns, sales)
-  _ = scanner.scan(piece.bytes, 0, edit forecasts, sales, _ => true) catch _ {
+  _ = scanner.scan(
+    piece.bytes,
+    0,
+    piece.bytes.size - margin,
+    edit forecasts,
+    sales,
+    _ => true,
+  ) catch _ {
     return read_by_library(piece, columns, band_size, sales)
   }
 
@@ -65,10 +73,9 @@ pub fn score(all: Forecasts, rules: Rules, sold: Sales) -> Results {
     Results {},
     some_slots => {
       var tally = Tally(rules, sold)
-      tally.name_methods(all.methods)
-      for slot in some_slots { tally.add(all.filed[slot], slot.issue, sold) }
+      for slot in some_slots { tally.add(all, slot, sold) }
       tally.into_results(sold)
     },
-    (edit whole, take part) => whole.merge(part),
+    (edit whole, take part) => whole.merge(take part),
   )
 }

@@ -28,7 +28,7 @@ pub fn Repeat.message(self, sales: Sales) -> Text {
 pub data Results {
   cards: Map<u32, GroupCard> = Map(),                // for each group that has a rival
   on_leads: Map<(u32, Text, Lead), Effect> = Map(),  // by group, method and lead time
-  on_products: List<Effect> = [],                    // empty, or one for each product
+  on_products: List<Effect> = [],                    // by product, up to some last one
   methods: Set<Text> = Set(),                        // all that any row named
   late: List<LateFile> = [],
   without_sales: Int = 0,
@@ -49,13 +49,13 @@ pub fn Results.add_rows(edit self, read: Forecasts) {
   @without_sales += read.unknown_products
 }
 
-pub fn Results.merge(edit self, other: Results) {
+pub fn Results.merge(edit self, take other: Results) {
   for group, card in other.cards {
     if edit @cards.get(group) is some(known) { known.merge(card) } else { @cards[group] = card }
   }
 
   for key, effect in other.on_leads { @on_leads.get_or_insert(key, Effect {}).add(effect) }
-  @on_products.grow_to(other.on_products.size, Effect {})
+  if @on_products.size < other.on_products.size { swap(edit @on_products, edit other.on_products) }
   for product, effect in other.on_products { @on_products[product].add(effect) }
 
   @methods.add_all(other.methods)

@@ -1,14 +1,13 @@
 // The quick reader of forecasts. It checks a row in full, and then follows its pattern through the
 // dates of that product and of the products after it.
-import ./batches { Batch, Run, Slot, block_of, lane_of }
+import ./batches { Band, Batch, Run, Slot, block_of, lane_of }
+import ./calendar { Lead }
 import ./cells { Row }
-import ./figures { Lane }
-import ./forecasts { Columns, Forecasts }
+import ./forecasts { Columns, Entry, Forecasts }
 import ./numbers { Numbers }
 import ./pattern { DateCache, Layout, Pattern, max_rows }
-import ./rows { BadInput }
 import ./sales { Sales }
-import ./split { Cells, Declined, margin }
+import ./split { Cells, Declined }
 
 // What some of a file's lines came to. `first_late` counts from 0 at the first of them.
 pub data Progress { lines: Int = 0, late: Int = 0, first_late: Int? = none }
@@ -44,18 +43,20 @@ pub fn Scanner.new(columns: Columns, sales: Sales) -> Scanner {
   Scanner { columns, layout, dates: DateCache(sales.calendar.unit) }
 }
 
-// Reads rows from `start` into `forecasts`, up to the first whose slot isn't wanted, and returns
-// where it stopped. If it declines, `forecasts` is no longer of any use.
+// Reads rows from `start` into `forecasts`, and returns where it stopped. That's at the first whose
+// slot isn't wanted, or else soon after `stop`. If it declines, `forecasts` is no longer of any
+// use.
 pub simd fn Scanner.scan(
   edit self,
   bytes: [u8],
   start: Size,
+  stop: Size,
   edit forecasts: Forecasts,
   sales: Sales,
   is_wanted: fn(Slot) -> Bool,
 ) -> Size {
   var at = start
-  while at < bytes.size - margin {
+  while at < stop {
     next = @cells.split(bytes, at)
     if @cells.spans.is_empty() {
       @progress.lines += 1
@@ -63,13 +64,8 @@ pub simd fn Scanner.scan(
       continue
     }
 
-    entry = @columns.checked_entry(
-      Row(0, @cells, @columns.width),
-      sales.calendar,
-    ) catch BadInput(_) {
-      fail Declined {}
-    }
-
+    row = Row(0, @cells, @columns.width) catch _ { fail Declined {} }
+    entry = @columns.checked_entry(row, sales.calendar) catch _ { fail Declined {} }
     product = sales.find_product(entry.product)
     if product is some(known) and not is_wanted(forecasts.slot_of(entry, known, sales)) { break }
 
@@ -78,41 +74,16 @@ pub simd fn Scanner.scan(
         and @layout is some(layout)
         and Pattern.of(bytes, at, @cells, layout) is some(pattern)
         and pattern.matches_but_for_product(bytes, next) {
-      dates = @dates.starting(entry.date)
-      method = forecasts.method_number(entry.method)
-      var read = Read { end: at }
-      if product is some(known) {
-        run = Run {
-          product: known,
-          method,
-          issued: i32(entry.issued.number),
-          block: i32(block_of(first_lead)),
-          lanes: 0,
-          overridden: 0,
-        }
-
-        band = forecasts.band_of(known, sales)
-        edit batch = forecasts.batch_at(forecasts.slot_of(entry, known, sales))
-        read = follow_products(
-          bytes,
-          at,
-          pattern,
-          dates,
-          run,
-          lane_of(first_lead),
-          band,
-          sales,
-          edit @pending,
-          edit batch,
-        )
-      } else {
-        followed = pattern.follow(bytes, at, dates, edit @pending.units, edit @pending.overrides)
-        var unused = Batch {}
-        @pending.drain(edit unused)
-        forecasts.count_unknown(followed.count)
-        read = Read { end: followed.end, rows: followed.count }
+      trail = Trail {
+        bytes,
+        start: at,
+        stop,
+        pattern,
+        dates: @dates.starting(entry.date),
+        lead: first_lead,
       }
 
+      read = trail.read(entry, product, sales, edit @pending, edit forecasts)
       if read.rows > 0 {
         @progress.lines += read.rows
         at = read.end
@@ -121,51 +92,72 @@ pub simd fn Scanner.scan(
     }
 
     forecasts.add(entry, product, sales)
-    is_late = lead is none
-    @progress.add(Progress {
-      lines: 1,
-      late: Int(is_late),
-      first_late: if is_late { 0 } else { none },
-    })
-
+    @progress.add(
+      if lead is none {
+        Progress { lines: 1, late: 1, first_late: 0 }
+      } else {
+        Progress { lines: 1 }
+      }
+    )
     at = next
   }
 
   at
 }
 
-type Read { end: Size, rows: Size = 0 }
+// The rows from `start` on that are like the one there, which has this lead time.
+type Trail { bytes: [u8], start: Size, stop: Size, pattern: Pattern, dates: [u64], lead: Lead }
+
+type Read { end: Size, rows: Size }
+
+// `entry` is the first row, and `known` is its product if the sales have it.
+inline fn Trail.read(
+  self,
+  entry: Entry,
+  known: u32?,
+  sales: Sales,
+  edit pending: Pending,
+  edit forecasts: Forecasts,
+) -> Read {
+  method = forecasts.method_number(entry.method)
+  product = known else {
+    followed = @pattern.follow(@bytes, @start, @dates, edit pending.units, edit pending.overrides)
+    var unused = Batch {}
+    pending.drain(edit unused)  // The numbers still have to be checked.
+    forecasts.count_unknown(followed.count)
+    return Read { end: followed.end, rows: followed.count }
+  }
+
+  (issued, block) = (i32(entry.issued.number), i32(block_of(@lead)))
+  first = Run { product, method, issued, block, lanes: 0, overridden: 0 }
+  slot = forecasts.slot_of(entry, product, sales)
+  band = forecasts.products_in(slot, sales)
+  @read_products(first, band, sales, edit pending, edit forecasts.batch_at(slot))
+}
 
 // Follows the rows of `first`'s product, and then those of any others in its band.
-simd fn follow_products(
-  bytes: [u8],
-  start: Size,
-  first_pattern: Pattern,
-  dates: [u64],
+simd fn Trail.read_products(
+  self,
   first: Run,
-  lane: Lane,
-  band: (u32, u32),
+  band: Band,
   sales: Sales,
   edit pending: Pending,
   edit batch: Batch,
 ) -> Read {
-  var pattern = first_pattern, product = first.product, at = start, rows: Size = 0
+  lane = lane_of(@lead)
+  var pattern = @pattern, product = first.product, at = @start, rows: Size = 0
   loop {
     if not pending.units.has_room(max_rows) { pending.drain(edit batch) }
-    followed = pattern.follow(bytes, at, dates, edit pending.units, edit pending.overrides)
+    followed = pattern.follow(@bytes, at, @dates, edit pending.units, edit pending.overrides)
     if followed.count == 0 { break }
     batch.add_runs(Run { ..first, product }, lane, followed.count, followed.overridden)
     (at, rows) = (followed.end, rows + followed.count)
-    if not pattern.matches_but_for_product(bytes, at) { break }
+    if at >= @stop or not pattern.matches_but_for_product(@bytes, at) { break }
 
-    product = sales.find_plain_product(
-      bytes,
-      pattern.product_start(at),
-      pattern.product_size,
-      product,
-    ) else break
-    if product < band.0 or product >= band.1 { break }
-    pattern.switch_product(bytes, at)
+    name_at = pattern.product_start(at)
+    product = sales.find_plain_product(@bytes, name_at, pattern.product_size, product) else break
+    if product < band.first or product >= band.end { break }
+    pattern.switch_product(@bytes, at)
   }
 
   pending.drain(edit batch)

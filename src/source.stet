@@ -29,43 +29,60 @@ pub fn Source.open(path: Path) -> Source {
   }
 }
 
-// Goes through the bytes `at..end` of a source, a chunk of whole rows at a time.
+// A buffer's first row has this much before it, since a pattern looks back from a row's start.
+const front = 8
+
+// Goes through the rows in some bytes of a source, a chunk at a time. The chunk's rows are
+// `buffer[front..size]`, and they start at `offset` in the file.
 pub type Chunks {
-  pub readonly at: Size,
+  offset: Size,
   end: Size,
   chunk_bytes: Size,
   buffer: List<u8> = [],
-  size: Size = 0,
+  size: Size = front,
+
+  // Where the next row starts. The caller moves it on.
+  pub at: Size = front,
+
+  // A row that starts here or later can wait for the next chunk, but doesn't have to. That lets a
+  // reader finish a product in one chunk.
+  pub readonly stop: Size = front,
 }
 
-pub fn Chunks.new(at: Size, end: Size, chunk_bytes: Size) -> Chunks {
+pub fn Chunks.new(start: Size, end: Size, chunk_bytes: Size) -> Chunks {
   require chunk_bytes > 0
 
-  Chunks { at, end, chunk_bytes }
+  Chunks { offset: start, end, chunk_bytes }
 }
 
-// The chunk that starts at `at`, and then the margin.
+// The chunk, which ends with the margin.
 pub fn Chunks.bytes(self) -> [u8] { @buffer[..@size + margin] }
 
-// Moves to the next chunk, or returns false if there's none.
-pub fn Chunks.advance(edit self, source: Source) -> Bool {
-  (@at, @size) = (@at + @size, 0)
-  if @at >= @end { return false }
+// Where `at` is in the file.
+fn Chunks.position(self) -> Size { min(@offset + @at - front, @end) }
+
+// Sees to it that `at` is before `stop`, or returns false if there are no more rows.
+pub fn Chunks.fill(edit self, source: Source) -> Bool {
+  if @at < @stop { return true }
+  (@offset, @at, @size, @stop) = (@position(), front, front, front)
+  if @offset >= @end { return false }
 
   loop {
-    wanted = min(@chunk_bytes, @end - @at)
-    @buffer.grow_to(wanted + 1 + margin, 0)
-    count = source.file.read_at(@at, edit @buffer[..wanted]) catch _ { fail Declined {} }
+    wanted = min(@chunk_bytes, @end - @offset)
+    @buffer.grow_to(front + wanted + 1 + margin, 0)
+    edit room = @buffer[front..]
+    count = source.file.read_at(@offset, edit room[..wanted]) catch _ { fail Declined {} }
     if count < wanted { fail Declined {} }
 
-    if @buffer[..count].find_last('\n') is some(last) {
-      @size = last + 1
+    if @offset + count == @end {
+      room[count] = '\n'
+      @size = front + count + Int(room[count - 1] != '\n')
+      @stop = @size
       return true
     }
 
-    if @at + count == @end {
-      @buffer[count] = '\n'
-      @size = count + 1
+    if room[..count].find_last('\n') is some(last) {
+      (@size, @stop) = (front + last + 1, front + last + 1 - last / 64)
       return true
     }
 
@@ -75,27 +92,24 @@ pub fn Chunks.advance(edit self, source: Source) -> Bool {
 
 const probe_bytes = 192
 
-// Returns the start of the first line at or after `at`, or the end of the source.
-pub fn Source.line_start(self, at: Size) -> Size {
-  if at <= @start { return @start }
-  var chunks = Chunks(at - 1, @end, probe_bytes)
-  if not chunks.advance(self) { return @end }
-  min(at + chunks.bytes().find_or_end('\n'), @end)
+// Goes through the lines that start at or after `at`. It may be wrong about one that starts inside
+// quotes, but whoever reads the line before that one declines it.
+fn Source.lines_from(self, at: Size) -> Chunks {
+  var chunks = Chunks(max(at, @start) - 1, @end, probe_bytes)
+  if chunks.fill(self) { chunks.at += chunks.bytes()[front..].find_or_end('\n') + 1 }
+  chunks
 }
 
-// Splits the first row that starts at or after `at`, and returns where that is. It may be wrong
-// about a line that starts inside quotes, but whoever reads the line before that one declines it.
+// Returns the start of the first line at or after `at`, or the end of the source.
+pub fn Source.line_start(self, at: Size) -> Size { @lines_from(at).position() }
+
+// Splits the first row that starts at or after `at`, and returns where that is.
 pub fn Source.row_from(self, at: Size, edit cells: Cells) -> Size? {
-  var chunks = Chunks(max(at, @start) - 1, @end, probe_bytes), is_first = true
-  while chunks.advance(self) {
-    bytes = chunks.bytes()
-    var row = if is_first { bytes.find_or_end('\n') + 1 } else { 0 }
-    is_first = false
-    while row < bytes.size - margin {
-      next = cells.split(bytes, row)
-      if not cells.spans.is_empty() { return chunks.at + row }
-      row = next
-    }
+  var chunks = @lines_from(at)
+  while chunks.fill(self) {
+    start = chunks.position()
+    chunks.at = cells.split(chunks.bytes(), chunks.at)
+    if not cells.spans.is_empty() { return start }
   }
 
   none

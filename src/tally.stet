@@ -1,9 +1,10 @@
 // Scores batches of predictions: settles which ones count, lines them up with the sales and the
 // baseline, and keeps running totals. It works on a product's block of lead times at once.
 import hint
-import ./batches { Batch, Placed, Run, lead_at }
+import ./batches { Batch, Placed, Run, Slot, lead_at }
 import ./calendar { Period, Season, last_season }
 import ./figures { Lane, Lanes, Tile, code_of, each_lane, known_lanes, lane_count, large, unknown }
+import ./forecasts { Forecasts }
 import ./overrides { Effect }
 import ./quantity { Quantity }
 import ./results { Repeat, Results }
@@ -83,21 +84,30 @@ pub fn Tally.new(rules: Rules, sales: Sales) -> Tally {
   }
 }
 
-// Call this before `add`, whenever more methods have been numbered.
-pub fn Tally.name_methods(edit self, numbers: Map<Text, u32>) {
-  if numbers.size == @methods.size { return }
-  @methods = numbers.keys()
-  @is_excluded = @methods.map(name => @exclude.has(name))
-}
-
 // A product's runs are scored by block and then by method, starting with the latest.
 inline fn rank(run: Run) -> (i32, u32, Int) { (run.block, run.method, -Int(run.issued)) }
 
-// The batch has to have every prediction that was issued in that period for its products.
-pub simd fn Tally.add(edit self, batch: Batch, issue: Period, sales: Sales) {
-  var sorted = @sorted.take()
-  batch.sort_into(edit sorted)
+// Scores a batch, which has to have every prediction of its slot.
+pub fn Tally.add(edit self, forecasts: Forecasts, slot: Slot, sales: Sales) {
+  if forecasts.methods.size != @methods.size {
+    @methods = forecasts.methods.keys()
+    @is_excluded = @methods.map(name => @exclude.has(name))
+  }
 
+  batch = forecasts.filed[slot]
+  var sorted = @sorted.take()
+  batch.sort_into(forecasts.products_in(slot, sales), edit sorted)
+  @add_sorted(edit sorted[..batch.runs.size], batch, slot.issue, sales)
+  @sorted = sorted
+}
+
+simd fn Tally.add_sorted(
+  edit self,
+  edit sorted: [Placed],
+  batch: Batch,
+  issue: Period,
+  sales: Sales,
+) {
   var first: Size = 0
   while first < sorted.size {
     place = Place { product: sorted[first].run.product, issue, block: 0 }
@@ -109,8 +119,6 @@ pub simd fn Tally.add(edit self, batch: Batch, issue: Period, sales: Sales) {
     usual = @add_usual(place, sorted[first..], batch, sales)
     first += if usual > 0 { usual } else { @add_any(issue, edit sorted[first..], batch, sales) }
   }
-
-  @sorted = sorted
 }
 
 const prefetch_distance = 6
