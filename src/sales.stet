@@ -55,26 +55,20 @@ inline fn ShortName.of(bytes: [u8], at: Size, size: Size) -> ShortName {
 
 const low_bytes: List<u64> = List.filled_by(9, count => u64((i128(1) << (8 * count)) - 1))
 
-// Finds the product with the name of this size at `at`, if it needs no quotes. That's quickest if
-// it comes soon after `previous`. `bytes` has to have 16 more from there.
-pub inline fn Sales.find_plain_product(
-  self,
-  bytes: [u8],
-  at: Size,
-  size: Size,
-  previous: u32,
-) -> u32? {
-  if size <= max_short_name {
-    name = ShortName.of(bytes, at, size)
-    for guess in Int(previous) + 1..min(Int(previous) + 5, @short_names.size) {
-      if @short_names[guess] == name { return u32(guess) }
-    }
+// Finds the product whose name has this size and is at `at`, if it's `first` or comes soon after,
+// and the name is short and needs no quotes. `bytes` has to have 16 more from there.
+pub inline fn Sales.guess_product(self, bytes: [u8], at: Size, size: Size, first: u32) -> u32? {
+  if size > max_short_name { return none }
+  name = ShortName.of(bytes, at, size)
+  for guess in Int(first)..min(Int(first) + 5, @short_names.size) {
+    if @short_names[guess] == name { return u32(guess) }
   }
 
-  @look_up_plain_product(bytes[at..at + size])
+  none
 }
 
-fn Sales.look_up_plain_product(self, name: [u8]) -> u32? {
+// Finds a product whose name needs no quotes.
+pub fn Sales.find_plain_product(self, name: [u8]) -> u32? {
   hint.no_inline()
   text = try name.utf8()
   if is_plain(text) { @find_product(text) } else { none }

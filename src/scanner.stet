@@ -25,6 +25,7 @@ pub type Scanner {
   dates: DateCache,
   cells: Cells = Cells(),
   pending: Pending = Pending {},
+  last_product: u32 = 0,
   pub readonly progress: Progress = Progress {},
 }
 
@@ -66,7 +67,10 @@ pub simd fn Scanner.scan(
 
     row = Row(0, @cells, @columns.width) catch _ { fail Declined {} }
     entry = @columns.checked_entry(row, sales.calendar) catch _ { fail Declined {} }
-    product = sales.find_product(entry.product)
+    name_at = at + @cells.spans[@columns.product].start
+    product = sales.guess_product(bytes, name_at, entry.product.size, @last_product)
+      else sales.find_product(entry.product)
+    @last_product = product else @last_product
     if product is some(known) and not is_wanted(forecasts.slot_of(entry, known, sales)) { break }
 
     lead = sales.calendar.lead(entry.issued, entry.date)
@@ -86,7 +90,7 @@ pub simd fn Scanner.scan(
       read = trail.read(entry, product, sales, edit @pending, edit forecasts)
       if read.rows > 0 {
         @progress.lines += read.rows
-        at = read.end
+        (at, @last_product) = (read.end, read.last_product else @last_product)
         continue
       }
     }
@@ -108,7 +112,7 @@ pub simd fn Scanner.scan(
 // The rows from `start` on that are like the one there, which has this lead time.
 type Trail { bytes: [u8], start: Size, stop: Size, pattern: Pattern, dates: [u64], lead: Lead }
 
-type Read { end: Size, rows: Size }
+type Read { end: Size, rows: Size, last_product: u32? = none }
 
 // `entry` is the first row, and `known` is its product if the sales have it.
 inline fn Trail.read(
@@ -154,12 +158,14 @@ simd fn Trail.read_products(
     (at, rows) = (followed.end, rows + followed.count)
     if at >= @stop or not pattern.matches_but_for_product(@bytes, at) { break }
 
-    name_at = pattern.product_start(at)
-    product = sales.find_plain_product(@bytes, name_at, pattern.product_size, product) else break
+    (name_at, size) = (pattern.product_start(at), pattern.product_size)
+    product = sales.guess_product(@bytes, name_at, size, product + 1)
+      else sales.find_plain_product(@bytes[name_at..name_at + size])
+      else break
     if product < band.first or product >= band.end { break }
     pattern.switch_product(@bytes, at)
   }
 
   pending.drain(edit batch)
-  Read { end: at, rows }
+  Read { end: at, rows, last_product: product }
 }
