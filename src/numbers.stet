@@ -1,7 +1,7 @@
 // Parses short numbers with vector instructions, sixteen at a time.
 import hint
 import masks
-import ./figures { Figures, Tile, each_lane, lane_count, lanes_between }
+import ./figures { Figures, Lanes, Tile, each_lane, lane_count, lanes_between }
 import ./quantity { Quantity }
 import ./split { Declined }
 
@@ -29,39 +29,64 @@ inline fn four_digits(digits: u32) -> u32 {
   ((((digits *% (10 * 256 + 1)) >> 8) & 0x00ff_00ff) *% (100 * 65_536 + 1)) >> 16
 }
 
-// Returns the word's thousandths, or -1 unless it has up to five digits and up to three places.
-inline fn quick_parse(word: Word) -> i32 {
+// A number's characters, lined up as the digits of 12345.678 are. `first` has 1234, `last` has
+// 5678, and `lost` has any that don't fit.
+type Digits { first: u32, last: u32, lost: u32 = 0 }
+
+type Places = Int where 0 <= it <= 3
+
+inline fn has_point(word: Word, places: Places) -> Bool {
+  (u32.wrap(word >> 32) >> (8 * (3 - places))) & 0xff == '.'
+}
+
+inline fn line_up(word: Word, places: Places) -> Digits {
   (low, high) = (u32.wrap(word), u32.wrap(word >> 32))
-  has_one_place = high & 0x00ff_0000 == 0x002e_0000
-  has_two_places = high & 0x0000_ff00 == 0x0000_2e00
-  has_three_places = high & 0x0000_00ff == 0x0000_002e
-
-  // The digits are lined up as 12345.678 is, without the point. `first` has 1234, `last` has 5678,
-  // and `lost` has any that don't fit.
-  var first = (low >> 24) | (high <<% 8), last = high >> 24, lost = low & 0x00ff_ffff
-  if has_one_place {
-    (first, last) = ((low >> 8) | (high <<% 24), ((high >> 8) & 0xff) | ((high >> 16) & 0xff00))
-    lost = low & 0xff
+  match places {
+    0 => Digits { first: (low >> 24) | (high <<% 8), last: high >> 24, lost: low & 0x00ff_ffff }
+    1 => Digits {
+      first: (low >> 8) | (high <<% 24),
+      last: ((high >> 8) & 0xff) | ((high >> 16) & 0xff00),
+      lost: low & 0xff,
+    }
+    2 => Digits { first: low, last: (high & 0xff) | ((high >> 8) & 0x00ff_ff00) }
+    else => Digits { first: low <<% 8, last: (low >> 24) | (high & 0xffff_ff00) }
   }
+}
 
-  if has_two_places {
-    (first, last, lost) = (low, (high & 0xff) | ((high >> 8) & 0x00ff_ff00), 0)
-  }
+// A word has no byte from 1 to ',', so only a digit or the padding comes to less than 10 here.
+inline fn digit_values(characters: u32) -> u32 { characters & 0xcfcf_cfcf }
 
-  if has_three_places {
-    (first, last, lost) = (low <<% 8, (low >> 24) | (high & 0xffff_ff00), 0)
-  }
+// Returns 0 if every byte is under 10.
+inline fn over_nine(values: u32) -> u32 { (values | (values +% 0x0606_0606)) & 0xf0f0_f0f0 }
 
-  // A word has no byte from 1 to ',', so only a digit or the padding comes to less than 10 here.
-  (first_digits, last_digits) = (first & 0xcfcf_cfcf, last & 0xcfcf_cfcf)
-  over_nine =
-    first_digits | (first_digits +% 0x0606_0606) | last_digits | (last_digits +% 0x0606_0606)
-  is_number = ((over_nine & 0xf0f0_f0f0) | lost | (~last & 0x10)) == 0
-  if is_number {
-    i32.wrap(four_digits(first_digits) *% 10_000 +% four_digits(last_digits))
-  } else {
-    -1
-  }
+// Returns -1 unless they're all digits, with one at least before the point.
+inline fn Digits.thousandths(self) -> i32 {
+  (first, last) = (digit_values(@first), digit_values(@last))
+  is_number = (over_nine(first) | over_nine(last) | @lost | (~@last & 0x10)) == 0
+  if is_number { i32.wrap(four_digits(first) *% 10_000 +% four_digits(last)) } else { -1 }
+}
+
+// These three return a word's thousandths, or -1 if it isn't their kind of number.
+
+// Up to four digits.
+inline fn parse_whole(word: Word) -> i32 {
+  values = digit_values(u32.wrap(word >> 32))
+  if over_nine(values) | u32.wrap(word) == 0 { i32.wrap(four_digits(values) *% 1000) } else { -1 }
+}
+
+// Up to five digits, and then two places.
+inline fn parse_two_places(word: Word) -> i32 {
+  units = line_up(word, 2).thousandths()
+  if has_point(word, 2) { units } else { -1 }
+}
+
+// Up to five digits, and up to three places.
+inline fn parse_any(word: Word) -> i32 {
+  var digits = line_up(word, 0)
+  if has_point(word, 1) { digits = line_up(word, 1) }
+  if has_point(word, 2) { digits = line_up(word, 2) }
+  if has_point(word, 3) { digits = line_up(word, 3) }
+  digits.thousandths()
 }
 
 // The most words that can be put in before a `drain`.
@@ -98,17 +123,59 @@ pub inline fn Numbers.push(edit self, word: Word) {
 // Moves the numbers to the end of `figures`. Fails if a word isn't a quantity.
 pub simd fn Numbers.drain(edit self, edit figures: Figures) {
   count = replace(edit @count, 0)
-  for block in 0..count.ceil_div(lane_count) {
-    at = block * lane_count
-    size = min(count - at, lane_count)
-    var tile: Tile = [0; lane_count]
-    for k in 0..lane_count { tile[k] = quick_parse(@words[at + k]) }
+  if count == 0 { return }
 
-    odd = masks.bitmask_x16(k => tile[k] < 0) & lanes_between(0, size)
+  // A file's numbers are usually all of one kind, which takes less work than any kind.
+  var block = if has_point(@words[0], 2) {
+    @drain_while(count, edit figures, parse_two_places)
+  } else {
+    @drain_while(count, edit figures, parse_whole)
+  }
+
+  while block * lane_count < count {
+    size = min(count - block * lane_count, lane_count)
+    (tile, odd) = @parse_block(block, size, parse_any)
     figures.push_tile(tile, size)
     each_lane(odd, lane => {
       hint.cold_path()
-      figures.correct(size - lane, parse_word(@words[at + lane]) else fail Declined {})
+      figures.correct(
+        size - lane,
+        parse_word(@words[block * lane_count + lane]) else fail Declined {},
+      )
     })
+
+    block += 1
   }
+}
+
+// Returns the first block that `parse` can't do all of.
+inline fn Numbers.drain_while(
+  self,
+  count: Size,
+  edit figures: Figures,
+  parse: fn(Word) -> i32,
+) -> Size {
+  blocks = count.ceil_div(lane_count)
+  for block in 0..blocks {
+    size = min(count - block * lane_count, lane_count)
+    (tile, odd) = @parse_block(block, size, parse)
+    if odd != 0 { return block }
+    figures.push_tile(tile, size)
+  }
+
+  blocks
+}
+
+// Also returns which of the first `size` lanes weren't parsed.
+inline fn Numbers.parse_block(
+  self,
+  block: Size,
+  size: Size,
+  parse: fn(Word) -> i32,
+) -> (Tile, Lanes) {
+  require block < capacity / lane_count
+
+  var tile: Tile = [0; lane_count]
+  for k in 0..lane_count { tile[k] = parse(@words[block * lane_count + k]) }
+  (tile, masks.bitmask_x16(k => tile[k] < 0) & lanes_between(0, size))
 }

@@ -149,6 +149,9 @@ pub inline fn Pattern.switch_product(edit self, bytes: [u8], at: Size) {
   for k in 0..window_size { @window[k] ^= (@window[k] ^ row[k]) & @product_bytes[k] }
 }
 
+// A chunk is too large for the nearest cache, and a row can only be found from the one before it.
+const prefetch_bytes = 768
+
 // `overridden` has a bit for each row.
 pub data Followed { end: Size, count: Size, overridden: u64 }
 
@@ -171,6 +174,7 @@ pub inline fn Pattern.follow(
     // A row's ending is checked along with the next one's head.
     var size: Size = 0
     loop {
+      bytes.prefetch(window + prefetch_bytes)
       cell = window + @size
       found = word_of(bytes.load_le64(cell))
       units.put_ahead(count, found.0)

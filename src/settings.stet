@@ -8,7 +8,7 @@ pub type BandSize = u32 where it > 0
 
 // How the work is cut up, which doesn't change the findings. Tests make these small.
 pub data Sizes {
-  band: BandSize = 512,
-  chunk_bytes: Size where it > 0 = 1 << 16,  // read at once, and small enough to stay in the cache
+  band: BandSize = 256,
+  chunk_bytes: Size where it > 0 = 1 << 17,  // read at once, and small enough to stay in the cache
   job_bytes: Size where it > 0 = 1 << 20,    // the least that's worth another core's while
 }
