@@ -36,7 +36,7 @@ pub type Tile = [Code; lane_count]
 pub inline fn known_lanes(tile: Tile) -> Lanes { masks.bitmask_x16(k => tile[k] != unknown) }
 
 // `exact` has the position and quantity of each figure whose code is `large`, in order.
-pub type Figures { codes: List<Code> = [], exact: List<(Size, Quantity)> = [] }
+pub type Figures { pub readonly codes: List<Code> = [], exact: List<(Size, Quantity)> = [] }
 
 pub fn Figures.new() -> Figures { Figures {} }
 
@@ -89,37 +89,35 @@ pub inline fn Figures.get(self, at: Int) -> Quantity? {
 }
 
 // Returns the figures from `at` on. Those outside the list are unknown.
-pub inline fn Figures.tile(self, at: Int) -> Tile {
-  var tile: Tile = [unknown; lane_count]
-  if 0 <= at <= @codes.size - lane_count {
-    for k in 0..lane_count { tile[k] = @codes[at + k] }
-  } else if @codes.size >= lane_count and -lane_count < at < @codes.size {
+pub inline fn Figures.tile(self, at: Int) -> Tile { vector_at<Code>(@codes, at, unknown) }
+
+// Returns the items from `at` on, with `outside` in each lane that has none.
+pub inline fn vector_at<T: Plain>(items: [T], at: Int, outside: T) -> [T; lane_count] {
+  var vector = [outside; lane_count]
+  if 0 <= at <= items.size - lane_count {
+    for k in 0..lane_count { vector[k] = items[at + k] }
+  } else if items.size >= lane_count and -lane_count < at < items.size {
     // The nearest whole vector is loaded, and shifted.
-    start = at.clamp(0, @codes.size - lane_count)
-    shift = i32(at - start)
-    var nearest: Tile = [unknown; lane_count]
-    for k in 0..lane_count { nearest[k] = @codes[start + k] }
+    start = at.clamp(0, items.size - lane_count)
+    shift = i16(at - start)
+    var nearest = [outside; lane_count]
+    for k in 0..lane_count { nearest[k] = items[start + k] }
     for k in 0..lane_count {
-      from = i32(k) + shift
-      tile[k] = if (from >= 0) & (from < lane_count) { nearest[Int(from & 15)] } else { unknown }
+      from = i16(k) + shift
+      vector[k] = if (from >= 0) & (from < lane_count) { nearest[Int(from & 15)] } else { outside }
     }
   } else {
-    return @short_tile(at)
+    return short_vector_at(items, at, outside)
   }
 
-  tile
+  vector
 }
 
-fn Figures.short_tile(self, at: Int) -> Tile {
+fn short_vector_at<T: Plain>(items: [T], at: Int, outside: T) -> [T; lane_count] {
   hint.no_inline()
-  var tile: Tile = [unknown; lane_count]
-  for k in max(-at, 0)..min(@codes.size - at, lane_count) { tile[k] = @codes[at + k] }
-  tile
-}
-
-pub inline fn Figures.prefetch(self, at: Int) {
-  @codes.prefetch(at)
-  @codes.prefetch(at + lane_count - 1)
+  var vector = [outside; lane_count]
+  for k in max(-at, 0)..min(items.size - at, lane_count) { vector[k] = items[at + k] }
+  vector
 }
 
 pub fn code_of(units: Quantity?) -> Code {

@@ -1,12 +1,14 @@
 // The quick reader of sales, which gives each core a part of the file. It declines unless each
 // product's rows are in order of date.
 import cores
-import ./calendar { Calendar, Unit }
+import time { Date }
+import ./calendar { Calendar, Day, Unit }
 import ./cells { Row }
 import ./figures { Figures }
 import ./history { History }
 import ./numbers { Numbers }
 import ./pattern { DateCache, Layout, Pattern }
+import ./quantity
 import ./rows { BadInput }
 import ./sales { Columns, Product, Sales }
 import ./settings { Sizes }
@@ -16,47 +18,71 @@ import ./split { Cells, Declined, margin }
 // Some rows of sales. Products and groups are numbered as the rows first name them.
 type Ledger {
   products: List<Product> = [],
-  product_numbers: Map<Text, u32> = Map(),
   groups: List<Text> = [],
   group_numbers: Map<Text, u32> = Map(),
+
+  // The product that was entered last, and the one with the last name in order.
+  latest: Size = 0,
+  greatest: Size = 0,
+
+  // This only catches up with `products` when it's needed, which is never if they come in order.
+  product_numbers: Map<Text, u32> = Map(),
 }
 
-// Returns the product's number, which is found quickly if it's the one after `last`.
-inline fn Ledger.enter(edit self, name: Str, group: Str, last: u32) -> u32 {
-  product = if @products.get(last + 1) is some(next) and next.name == name {
-    last + 1
-  } else if @product_numbers.get(name) is some(known) {
-    known
-  } else {
-    return @add_product(name, group)
+inline fn Ledger.find(edit self, name: [u8]) -> Size? {
+  if @products.is_empty() { return none }
+  if @products.get(@latest + 1) is some(next) and next.name.bytes == name { return @latest + 1 }
+  if @products[@latest].name.bytes == name { return @latest }
+  if @products[@greatest].name.bytes.less(name) { return none }
+
+  for product in @products[@product_numbers.size..] {
+    @product_numbers[product.name] = product.position
   }
 
-  if @groups[@products[product].group] != group { fail Declined {} }
-  product
+  try @product_numbers.get(try name.utf8())
 }
 
-fn Ledger.add_product(edit self, name: Str, group_name: Str) -> u32 {
+// Returns the product's number, and adds it if it's new.
+inline fn Ledger.enter(edit self, name: [u8], group: [u8]) -> Size {
+  if @find(name) is some(known) {
+    if @groups[@products[known].group].bytes != group { fail Declined {} }
+    @latest = known
+  } else {
+    @add_product(text_of(name), text_of(group), History())
+  }
+
+  @latest
+}
+
+fn text_of(cell: [u8]) -> Str {
+  if cell.is_empty() { fail Declined {} }
+  cell.utf8() else panic("the row was UTF-8")
+}
+
+fn Ledger.add_product(edit self, take name: Text, group_name: Str, take history: History) {
   group = @group_numbers.get_or_insert(group_name, u32(@groups.size))
   if group == @groups.size { @groups.push(group_name) }
 
-  position = u32(@products.size)
-  @product_numbers[name] = position
-  @products.push(Product { name, group, position, history: History() })
-  position
+  @latest = @products.size
+  if @products.is_empty() or @products[@greatest].name < name { @greatest = @latest }
+  @products.push(Product { name, group, position: u32(@latest), history })
 }
 
 // Adds the rows that come next in the file.
 fn Ledger.append(edit self, take later: Ledger) {
-  var product: u32 = 0
   for each in take later.products {
     Product { name, group, history, .. } = take each
-    product = @enter(name, later.groups[group], product)
-    if not @products[product].history.append(history) { fail Declined {} }
+    if @find(name) is none {
+      @add_product(name, later.groups[group], history)
+    } else {
+      product = @enter(name, later.groups[group])
+      if not @products[product].history.append(history) { fail Declined {} }
+    }
   }
 }
 
 // The latest sales that were read, which are one product's in consecutive periods.
-type Streak { product: u32 = 0, first: Int = 0, figures: Figures = Figures() }
+type Streak { product: Size = 0, first: Int = 0, figures: Figures = Figures() }
 
 inline fn Streak.flush(edit self, edit ledger: Ledger) {
   if @figures.size() == 0 { return }
@@ -70,11 +96,21 @@ type Reader {
   columns: Columns,
   calendar: Calendar,
   dates: DateCache,
+  date: Day,  // that of the latest row
+  date_text: List<u8>,
   cells: Cells = Cells(),
   units: Numbers = Numbers(),
   no_overrides: Numbers = Numbers(),
   streak: Streak = Streak {},
   ledger: Ledger = Ledger {},
+}
+
+fn Reader.set_date(edit self) {
+  row = Row(0, @cells, @columns.width)
+  @date = row.day(@columns.date, "date")
+  row.check_start(@date, @calendar)
+  @date_text.clear()
+  @date_text.extend(@cells.cell(@columns.date))
 }
 
 // Reads the rows from `first` on, and returns where they end.
@@ -88,22 +124,20 @@ simd fn Reader.scan(edit self, bytes: [u8], first: Size) -> Size {
     at = @cells.split(bytes, start)
     if @cells.spans.is_empty() { continue }
 
-    row = Row(0, @cells, width)
-    date = row.day(date_at, "date")
-    row.check_start(date, @calendar)
-    period = @calendar.period_of(date)
-    product =
-      @ledger.enter(row.name(product_at, "product"), row.name(group, "group"), @streak.product)
-    if product != @streak.product or period != @streak.first + @streak.figures.size() {
-      @streak.flush(edit @ledger)
-      (@streak.product, @streak.first) = (product, period)
-    }
+    if @cells.spans.size != width { fail Declined {} }
+    if @cells.cell(date_at) != @date_text { @set_date() }
+    period = @calendar.period_of(@date)
+    product = @ledger.enter(@cells.cell(product_at), @cells.cell(group))
+    is_in_streak = product == @streak.product and period == @streak.first + @streak.figures.size()
+    if not is_in_streak { @streak.flush(edit @ledger) }
 
+    // In a file that's in order of date, the next row is another product's.
     if units == width - 1
-        and Pattern.of(bytes, start, @cells, layout) is some(pattern)
-        and pattern.matches(bytes, at) {
+        and @cells.is_repeated_at(bytes, at, product_at)
+        and Pattern.of(bytes, start, @cells, layout) is some(pattern) {
+      if not is_in_streak { (@streak.product, @streak.first) = (product, period) }
       followed =
-        pattern.follow(bytes, start, @dates.starting(date), edit @units, edit @no_overrides)
+        pattern.follow(bytes, start, @dates.starting(@date), edit @units, edit @no_overrides)
       @units.drain(edit @streak.figures)
       if followed.count > 0 {
         at = followed.end
@@ -111,14 +145,29 @@ simd fn Reader.scan(edit self, bytes: [u8], first: Size) -> Size {
       }
     }
 
-    @streak.figures.push(row.quantity(units, "units"))
+    amount = quantity.parse(@cells.cell(units)) else fail Declined {}
+    if @streak.figures.size() > 0 {
+      @streak.figures.push(amount)
+    } else {
+      edit history = @ledger.products[product].history
+      if not history.is_before(period) { fail Declined {} }
+      history.push(period, amount)
+    }
   }
 
   at
 }
 
 fn read_part(source: Source, take chunks: Chunks, columns: Columns, calendar: Calendar) -> Ledger {
-  var reader = Reader { columns, calendar, dates: DateCache(calendar.unit) }
+  date = Day(Date.from_day_number(calendar.anchor))
+  var reader = Reader {
+    columns,
+    calendar,
+    dates: DateCache(calendar.unit),
+    date,
+    date_text: copy "{date.date}".bytes,
+  }
+
   while chunks.fill(source) {
     chunks.at = reader.scan(chunks.bytes(), chunks.at) catch _ { fail Declined {} }
   }

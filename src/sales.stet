@@ -2,7 +2,6 @@
 import hint
 import ./calendar { Calendar, Period, Unit }
 import ./cells { Row }
-import ./figures { Figures }
 import ./history { History }
 import ./quantity { Quantity }
 import ./split { is_plain }
@@ -25,8 +24,12 @@ pub fn Sales.new(
   take groups: List<Text>,
   take products: List<Product>,
 ) -> Sales {
-  products.sort_by(product => product.name[..])
+  if not products.is_sorted_by(product => product.name[..]) {
+    products.sort_by(product => product.name[..])
+  }
+
   var product_numbers = Map<Text, u32>()
+  product_numbers.reserve(products.size)
   for number, product in products { product_numbers[product.name] = u32(number) }
   short_names = products.map(product => {
     var padded = [u8(0); 16]
@@ -118,14 +121,10 @@ pub fn read(take table: Table, unit: Unit) -> Sales {
 }
 
 fn arrange(take by_product: Map<Text, Rows>, calendar: Calendar) -> Sales {
-  var products = List<Product>(), group_numbers = Map<Text, u32>(), figures = Figures()
+  var products = List<Product>(), group_numbers = Map<Text, u32>()
   for name, its in take by_product {
     var history = History()
-    for entry in in_order(name, take its.entries) {
-      figures.clear()
-      figures.push(entry.units)
-      history.add(entry.period, figures)
-    }
+    for entry in in_order(name, take its.entries) { history.push(entry.period, entry.units) }
 
     group = group_numbers.get_or_insert(its.group, u32(group_numbers.size))
     products.push(Product { name, group, position: u32(products.size), history })

@@ -23,6 +23,12 @@ pub inline fn Cells.cell(self, column: Size) -> [u8] {
   @text[start..end]
 }
 
+// Whether the row at `at` may have the same cell in this column. It's only a quick guess.
+pub inline fn Cells.is_repeated_at(self, bytes: [u8], at: Size, column: Size) -> Bool {
+  Span { start, end } = @spans[column]
+  start < end and bytes.get(at + end - 1) is some(last) and last == @text[end - 1]
+}
+
 // Takes a row that the CSV library has split.
 pub fn Cells.set(edit self, cells: [Text]) {
   @text.clear()
