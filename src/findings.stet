@@ -52,7 +52,7 @@ pub fn of(
   if results.repeat is some(repeat) { fail Stop { exit_code: 1, message: repeat.message(sold) } }
   Findings {
     cards: results.all_cards(sold),
-    review: overrides.review(results.on_leads, results.on_products, sold),
+    review: overrides.review(results.on_leads, results.on_products, rules.top, sold),
     left: LeftOut {
       late: results.late,
       without_sales: results.without_sales,

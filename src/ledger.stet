@@ -193,13 +193,10 @@ pub fn read(path: Path, unit: Unit, sizes: Sizes) -> Sales {
   count = min(size.ceil_div(sizes.job_bytes), max(cores.count(), 2))
   starts = List.filled_by(count + 1, i => source.line_start(source.start + size * i / count))
   parts = List.filled_by(count, i => Chunks(starts[i], starts[i + 1], sizes.chunk_bytes))
-  whole = cores.fold(
-    parts,
-    :in_order,
-    Ledger {},
-    chunks => read_part(source, chunks, columns, calendar),
-    (edit all, take part) => if all.products.is_empty() { all = part } else { all.append(part) },
-  )
+  ledgers = cores.map(parts, chunks => read_part(source, chunks, columns, calendar))
 
+  var whole = Ledger {}
+  whole.products.reserve_exact(ledgers.sum(each => each.products.size))
+  for each in take ledgers { whole.append(each) }
   Sales(calendar, take whole.groups, take whole.products)
 }

@@ -42,7 +42,7 @@ fn print(text: Str) {
 
 fn run(options: Options) {
   season = options.season else options.period.season
-  rules = Rules { unit: options.period, season, exclude: options.exclude }
+  rules = Rules { unit: options.period, season, exclude: options.exclude, top: options.top }
   Findings { cards, review, left } =
     findings.of(options.sales.path(), options.forecasts.map(file => file.path()), rules)
   if options.csv {
@@ -60,7 +60,7 @@ fn run(options: Options) {
     }
   }
 
-  sections.push(report.override_tables(review, options.top))
+  sections.push(report.override_tables(review))
   print(sections.join("\n"))
 }
 

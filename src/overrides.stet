@@ -40,13 +40,19 @@ pub fn Effect.added_error(self) -> i128 { @after - @before }
 pub data OnMethod { group: Text, method: Text, effect: Effect, harmful_leads: List<Lead> }
 pub data OnProduct { product: Text, group: Text, effect: Effect }
 
-// Both lists start with the most added error.
-pub data Review { total: Effect, by_method: List<OnMethod>, harmed_products: List<OnProduct> }
+// Both lists start with the most added error. `harmed_products` has only as many as were asked for.
+pub data Review {
+  total: Effect,
+  by_method: List<OnMethod>,
+  harmed_count: Size,
+  harmed_products: List<OnProduct>,
+}
 
-// `on_leads` is by group, method and lead time. `on_products` is by product, up to some last one.
+// `on_leads` is by group, method and lead time. `on_products` is by product, or empty.
 pub fn review(
   on_leads: Map<(u32, Text, Lead), Effect>,
   on_products: [Effect],
+  top: Size,
   sales: Sales,
 ) -> Review {
   var on_methods = Map<(u32, Text), OnMethod>(), total = Effect {}
@@ -63,18 +69,32 @@ pub fn review(
   var by_method = on_methods.values()
   for edit each in by_method { each.harmful_leads.sort() }
   by_method.sort_by(each => (-each.effect.added_error(), each.group[..], each.method[..]))
-  Review { total, by_method, harmed_products: harmed(on_products, sales) }
+  harmed_count = on_products.count(effect => effect.added_error() > 0)
+  Review { total, by_method, harmed_count, harmed_products: most_harmed(on_products, top, sales) }
 }
 
-fn harmed(by_product: [Effect], sales: Sales) -> List<OnProduct> {
-  var found = List<OnProduct>()
-  for i, effect in by_product {
-    product = sales.products[i]
-    if effect.added_error() > 0 {
-      found.push(OnProduct { product: product.name, group: sales.groups[product.group], effect })
+// Returns the `top` products with the most added error. Ties go to the first name, which is the
+// lowest number.
+fn most_harmed(by_product: [Effect], top: Size, sales: Sales) -> List<OnProduct> {
+  if top == 0 { return [] }
+
+  // Only a product with more added error than `floor` can still be among them.
+  var found = List<Size>(), floor: i128 = 0
+  for number, effect in by_product {
+    if effect.added_error() > floor { found.push(number) }
+    if found.size == 2 * top or number == by_product.size - 1 {
+      found.sort_by(each => -by_product[each].added_error())
+      found.truncate(top)
+      if found.size == top { floor = by_product[found[top - 1]].added_error() }
     }
   }
 
-  found.sort_by(each => (-each.effect.added_error(), each.product[..]))
-  found
+  found.map(number => {
+    product = sales.products[number]
+    OnProduct {
+      product: product.name,
+      group: sales.groups[product.group],
+      effect: by_product[number],
+    }
+  })
 }

@@ -1,5 +1,7 @@
 import system { FakeDisk }
+import ./findings
 import ./helpers { findings_of }
+import ./settings { Rules }
 
 with Fs, Disk, FileInfo, FileControl = FakeDisk.new()
 
@@ -26,4 +28,18 @@ test "overrides are totaled by method and by product, worst first" {
   ) == ["drinks 3000 [2]", "bakery 1000 [1]"]
   expect found.harmed_products.map(each => "{each.product} {each.effect.added_error()}")
     == ["cola 7000", "bun 1000"]
+}
+
+test "products that were harmed alike are listed by name, however many are asked for" {
+  var sale_lines = "", forecast_lines = ""
+  for i, name in ["g", "c", "f", "a", "e", "b", "d"] {
+    sale_lines.add("{name},all,2026-01-09,0\n")
+    forecast_lines.add("m,{name},2026-01-08,2026-01-09,0,{i % 3}\n")
+  }
+
+  _ = findings_of(sale_lines, forecast_lines, 3)
+  top = each(0..6)
+  found = findings.of("sales.csv", ["forecasts.csv"], Rules { unit: :day, season: 3, top }).review
+  expect found.harmed_count == 4
+  expect found.harmed_products.map(each => each.product).join("") == "bfce".first_bytes(top)
 }

@@ -185,7 +185,7 @@ fn effect_of(overridden: [Prediction]) -> Effect {
   total
 }
 
-fn review(overridden: [Prediction], sales: Sales) -> Review {
+fn review(overridden: [Prediction], top: Size, sales: Sales) -> Review {
   by_method = overridden
     .group_by(each => (each.group, each.method))
     .map(((group, method), theirs) => {
@@ -199,14 +199,16 @@ fn review(overridden: [Prediction], sales: Sales) -> Review {
     OnProduct { product: name, group: sales.groups[group], effect: effect_of(theirs) }
   })
 
+  harmed = by_product
+    .filter(each => each.effect.added_error() > 0)
+    .sorted_by(each => (-each.effect.added_error(), each.product[..]))
   Review {
     total: effect_of(overridden),
     by_method: by_method.sorted_by(
       each => (-each.effect.added_error(), each.group[..], each.method[..])
     ),
-    harmed_products: by_product
-      .filter(each => each.effect.added_error() > 0)
-      .sorted_by(each => (-each.effect.added_error(), each.product[..])),
+    harmed_count: harmed.size,
+    harmed_products: harmed.first_items(top),
   }
 }
 
@@ -232,7 +234,7 @@ pub fn findings_of(sales_file: Path, forecast_files: [Path], rules: Rules) -> Fi
 
   Findings {
     cards: cards.sorted_by(each => each.name[..]),
-    review: review(standing.filter(each => each.final != each.units), sales),
+    review: review(standing.filter(each => each.final != each.units), rules.top, sales),
     left: LeftOut { ..pile.left, excluded, superseded: included.size - standing.size },
   }
 }

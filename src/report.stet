@@ -91,8 +91,7 @@ fn means(sum: Totals, cases: Int) -> List<Text> {
   [mean(sum.absolute, cases), root_mean_square.to_fixed(2), bias]
 }
 
-// Lists the `top` products that overrides harmed most.
-pub fn override_tables(review: Review, top: Size) -> Text {
+pub fn override_tables(review: Review) -> Text {
   total = review.total
   if total.count == 0 { return "Overrides\nThere are none to score.\n" }
 
@@ -113,14 +112,14 @@ pub fn override_tables(review: Review, top: Size) -> Text {
 
   text.add("\n{format_table(rows, alignments)}")
 
-  shown = review.harmed_products.first_items(top)
+  shown = review.harmed_products
   if shown.is_empty() { return text }
   rows = [["Product", "Group"] + titles]
   for each in shown {
     rows.push([each.product, each.group] + effect_cells(each.effect))
   }
 
-  counts = "{shown.size.with_commas()} of {review.harmed_products.size.with_commas()}"
+  counts = "{shown.size.with_commas()} of {review.harmed_count.with_commas()}"
   "{text}\nProducts that overrides harmed most ({counts})\n{format_table(rows, alignments)}"
 }
 

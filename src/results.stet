@@ -28,7 +28,7 @@ pub fn Repeat.message(self, sales: Sales) -> Text {
 pub data Results {
   cards: Map<u32, GroupCard> = Map(),                // for each group that has a rival
   on_leads: Map<(u32, Text, Lead), Effect> = Map(),  // by group, method and lead time
-  on_products: List<Effect> = [],                    // by product, up to some last one
+  on_products: List<Effect> = [],                    // empty, or one for each product
   methods: Set<Text> = Set(),                        // all that any row named
   late: List<LateFile> = [],
   without_sales: Int = 0,

@@ -186,7 +186,12 @@ pub fn sample(seed: Int, is_tidy: Bool) -> Sample {
   unit = Unit.all[rng.below(3)]
   first = Date.of([1969, 1999, 2023][rng.below(3)], 12, 1) else panic("that's a date")
   var maker = Maker { rng, unit, first, is_tidy }
-  var rules = Rules { unit, season: maker.pick([1, 4, 12, 17, 17, 84]) }
+  var rules = Rules {
+    unit,
+    season: maker.pick([1, 4, 12, 17, 17, 84]),
+    top: maker.pick([0, 1, 2, 10]),
+  }
+
   if maker.rarely(6) { rules.exclude.push(maker.pick(["vendor", "vendor", "ets"])) }
 
   products = maker.products()

@@ -1,7 +1,8 @@
 // What a run is asked to do, and how it goes about it.
 import ./calendar { Season, Unit }
 
-pub data Rules { unit: Unit, season: Season, exclude: List<Text> = [] }
+// `top` is how many of the products that overrides harmed are listed.
+pub data Rules { unit: Unit, season: Season, exclude: List<Text> = [], top: Size = 10 }
 
 // How many products share a batch.
 pub type BandSize = u32 where it > 0

@@ -95,6 +95,7 @@ pub fn Tally.add(edit self, forecasts: Forecasts, slot: Slot, sales: Sales) {
   }
 
   batch = forecasts.filed[slot]
+  if batch.overrides.size() > 0 { @results.on_products.grow_to(sales.products.size, Effect {}) }
   var sorted = @sorted.take()
   batch.sort_into(forecasts.products_in(slot, sales), edit sorted)
   @add_sorted(edit sorted[..batch.runs.size], batch, slot.issue, sales)
@@ -114,6 +115,7 @@ simd fn Tally.add_sorted(
     if sales.products.get(place.product + prefetch_distance) is some(later) {
       later.history.prefetch(place.period(0))
       later.history.prefetch(place.period(0) - @season)
+      @results.on_products.prefetch(place.product + prefetch_distance)
     }
 
     usual = @add_usual(place, sorted[first..], batch, sales)
@@ -241,7 +243,7 @@ inline fn Group.add(
   edit self,
   contest: Contest,
   season: Season,
-  edit on_products: List<Effect>,
+  edit on_products: [Effect],
   standing: fn(Size) -> Standing,
 ) {
   Contest { place, product, runs, batch, sold, shared } = contest
@@ -266,7 +268,6 @@ inline fn Group.add(
     overridden = lanes & placed.run.overridden
     if overridden == 0 { continue }
     column.effects.grow_to(lane_count, Effect {})
-    on_products.grow_to(place.product + 1, Effect {})
     edit on_product = on_products[place.product]
     each_lane(overridden, lane => {
       (original, override) = (batch.figure(placed, lane), batch.override(placed, lane))
