@@ -10,13 +10,13 @@ import ./settings { BandSize }
 // What the output calls the baseline, so no method can have this name.
 pub const baseline_name = "last-season"
 
-// Each prediction is in `filed`, or else it's counted in `late` or `unknown_products`.
+// Each prediction is in `filed`, or else it's counted in `late` or `without_sales`.
 pub type Forecasts {
   pub readonly band_size: BandSize,
   pub readonly methods: Map<Text, u32> = Map(),
   pub readonly filed: Map<Slot, Batch> = Map(),
   pub readonly late: Int = 0,
-  pub readonly unknown_products: Int = 0,
+  pub readonly without_sales: Int = 0,
   spare: List<Batch> = [],  // empty ones, whose memory can be used again
 }
 
@@ -58,7 +58,7 @@ pub fn Forecasts.clear_batches(edit self) {
   }
 }
 
-pub fn Forecasts.count_unknown(edit self, count: Size) { @unknown_products += count }
+pub fn Forecasts.count_without_sales(edit self, count: Size) { @without_sales += count }
 
 // `known` is the entry's product, or none if the sales don't have it.
 pub inline fn Forecasts.add(edit self, entry: Entry, known: u32?, sales: Sales) {
@@ -73,8 +73,10 @@ pub inline fn Forecasts.add(edit self, entry: Entry, known: u32?, sales: Sales) 
     return
   }
 
-  product = known else {
-    @unknown_products += 1
+  // The tally finds any others that have no sales, but these needn't be kept until then.
+  is_covered = sales.calendar.period_of(entry.date) < sales.end
+  (some(product), true) = (known, is_covered) else {
+    @without_sales += 1
     return
   }
 
@@ -86,7 +88,7 @@ pub inline fn Forecasts.add(edit self, entry: Entry, known: u32?, sales: Sales) 
 pub fn Forecasts.merge(edit self, other: Forecasts) {
   renumbered = other.methods.keys().map(name => @method_number(name))
   @late += other.late
-  @unknown_products += other.unknown_products
+  @without_sales += other.without_sales
   for slot, batch in other.filed { @batch_at(slot).append(batch, renumbered) }
 }
 

@@ -27,7 +27,7 @@ pub type History { first: Int = 0, whole: List<i16> = [], stretches: List<Stretc
 pub fn History.new() -> History { History {} }
 
 // The period after the last sale.
-inline fn History.end(self) -> Int? {
+pub inline fn History.end(self) -> Int? {
   if @stretches.last() is some(last) { return last.first + last.figures.size() }
   if @whole.is_empty() { none } else { @first + @whole.size }
 }

@@ -26,11 +26,11 @@ test "each prediction is filed or counted, wherever the pieces end" {
     b,p,1970-01-07,1970-01-08,3,
     """
   Pile { forecasts, first_late_line } = pile_of(lines, each(0, 40, 1000))
-  expect forecasts.late == 2 and first_late_line == 3 and forecasts.unknown_products == 1
+  expect forecasts.late == 2 and first_late_line == 3 and forecasts.without_sales == 2
   expect forecasts.methods.keys() == ["b", "a"] and forecasts.filed.size == 2
   expect forecasts.filed[Slot { issue: -1, band: 0 }].runs.map(
     run => "{run.method} {run.issued} {run.lanes}"
-  ) == ["0 0 1", "1 0 2", "0 6 1"]
+  ) == ["0 0 1", "0 6 1"]
 
   batch = forecasts.filed[Slot { issue: -2, band: 0 }]
   expect batch.runs

@@ -46,7 +46,7 @@ pub fn Results.add_repeat(edit self, repeat: Repeat) {
 // Accounts for what was read but isn't in any batch, apart from late predictions.
 pub fn Results.add_rows(edit self, read: Forecasts) {
   @methods.extend(read.methods.keys())
-  @without_sales += read.unknown_products
+  @without_sales += read.without_sales
 }
 
 pub fn Results.merge(edit self, take other: Results) {

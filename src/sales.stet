@@ -15,6 +15,7 @@ pub type Sales {
   pub readonly calendar: Calendar,
   pub readonly groups: List<Text>,
   pub readonly products: List<Product>,
+  pub readonly end: Int,  // the period after the last sale of all
   product_numbers: Map<Text, u32>,
   short_names: List<ShortName>,
 }
@@ -38,7 +39,8 @@ pub fn Sales.new(
     ShortName.of(padded, 0, product.name.size)
   })
 
-  Sales { calendar, groups, products, product_numbers, short_names }
+  end = products.filter_map(product => product.history.end()).max() else 0
+  Sales { calendar, groups, products, end, product_numbers, short_names }
 }
 
 pub fn Sales.find_product(self, name: Str) -> u32? { try @product_numbers.get(name) }

@@ -128,7 +128,7 @@ inline fn Trail.read(
     followed = @pattern.follow(@bytes, @start, @dates, edit pending.units, edit pending.overrides)
     var unused = Batch {}
     pending.drain(edit unused)  // The numbers still have to be checked.
-    forecasts.count_unknown(followed.count)
+    forecasts.count_without_sales(followed.count)
     return Read { end: followed.end, rows: followed.count }
   }
 
