@@ -44,3 +44,98 @@ test "the quick readers don't decline ordinary files" (seed: u32) {
   streamed = in_order.score(paths, sold, files.rules, Sizes { ..small, job_bytes: 1 << 14 })
   expect streamed.all_cards(sold) == plain.findings_of("sales.csv", paths, files.rules).cards
 }
+
+test "cores that take jobs at the same time find what one would" {
+  files = sample(each(1..4), true)
+  paths = files.save()
+  expected = plain.findings_of("sales.csv", paths, files.rules)
+  simulate(() => {
+    // A read that fails may stop the run, but mustn't change what's found.
+    match outcome(() => of("sales.csv", paths, files.rules, small)) {
+      :found(found) => expect found == expected
+      :stopped(stop) => expect stop.exit_code == 2
+    }
+  })
+}
+
+// Twenty days of sales, and rows that go on with the pattern of the ones before them.
+fn expect_plain_outcome_after_pattern(rows: Str) {
+  var sales = "product,group,date,units\n"
+  var forecasts = "method,product,issued,date,units,override\n"
+  for product in ["a-1", "a-2", "a-3", "\"a,4\""] {
+    for day in 10..30 { sales.add("{product},g,1999-12-{day},{day}\n") }
+  }
+
+  for product in ["a-1", "a-2"] {
+    for day in 21..24 {
+      forecasts.add("m,{product},1999-12-20,1999-12-{day},{day},\n")
+    }
+  }
+
+  rules = Rules { unit: :day, season: 7 }
+  files = Sample { rules, sales: copy sales.bytes, forecasts: [concat([forecasts, rows])] }
+  expect_plain_outcome(files, Sizes {})
+}
+
+test "a row that nearly fits the pattern is read as the plain version reads it" {
+  head = each(
+    "m,a-2,1999-12-20,1999-12-24,",
+    "m,a-2,1999-12-20,2099-12-24,",
+    "m,a-2,1999-12-20,1999-12-23,",
+    "m,a-3,1999-12-20,1999-12-21,",
+    "m,a-3,1999-12-21,1999-12-21,",
+    "m,a-1,1999-12-20,1999-12-21,",
+    "m,a-9,1999-12-20,1999-12-21,",
+    "m,a,4,1999-12-20,1999-12-21,",
+    "n,a-2,1999-12-20,1999-12-24,",
+  )
+  rest = each(
+    "5,",
+    "5",
+    "5,,",
+    ",",
+    ",5",
+    "5,6",
+    "5,6,",
+    "5,\r",
+    "5\r,",
+    "5,x",
+    "5,\"\"",
+    ".5,",
+    "-5,-6",
+    "12345678,87654321",
+    "123456789,",
+    "5,1234.56789",
+    "5 ,",
+  )
+  expect_plain_outcome_after_pattern("{head}{rest}\nm,a-3,1999-12-20,1999-12-25,1,\n")
+}
+
+test "many products in one chunk, and a row that's longer than a chunk" {
+  var sales = "product,group,date,units\n", forecasts = "method,product,issued,date,units\n"
+  for product in List.filled_by(50, i => "p{i.zero_pad(2)}") + ["z".repeat(1500)] {
+    for day in 10..30 { sales.add("{product},g,2026-01-{day},{day}\n") }
+    for day in 18..31 {
+      forecasts.add("m,{product},2026-01-17,2026-01-{day},{product.size}.{day}\n")
+    }
+  }
+
+  rules = Rules { unit: :day, season: 7 }
+  files = Sample { rules, sales: copy sales.bytes, forecasts: [copy forecasts.bytes] }
+  expect_plain_outcome(files, each(small, Sizes {}))
+}
+
+test "sales that clash with those in another core's part of the file" {
+  var sales = "product,group,date,units\n"
+  for product in 0..9 {
+    for day in 10..30 { sales.add("p{product},g,2026-01-{day},{day}\n") }
+  }
+
+  sales.add(each("p0,g,2026-01-29,1", "p0,g,2026-01-09,1", "p0,h,2026-01-30,1", ",g,2026-01-30,1"))
+  forecasts = "method,product,issued,date,units\nm,p0,2026-01-15,2026-01-16,4"
+  rules = Rules { unit: :day, season: 7 }
+  expect_plain_outcome(
+    Sample { rules, sales: copy sales.bytes, forecasts: [copy forecasts.bytes] },
+    small,
+  )
+}

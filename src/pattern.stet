@@ -131,11 +131,7 @@ inline fn Pattern.differences(self, bytes: [u8], start: Size) -> u64 {
   masks.bitmask_x64(k => bytes[start + k] != @window[k])
 }
 
-// Whether the row at `at` has this head, with any date of the century.
-pub inline fn Pattern.matches(self, bytes: [u8], at: Size) -> Bool {
-  @differences(bytes, at - @ending.size) & @fixed_head == 0
-}
-
+// Whether the row at `at` has this head, with any product of its size and any date of the century.
 pub inline fn Pattern.matches_but_for_product(self, bytes: [u8], at: Size) -> Bool {
   @differences(bytes, at - @ending.size) & @fixed_head & ~@product_mask == 0
 }

@@ -42,14 +42,10 @@ pub fn GroupCard.merge(edit self, other: GroupCard) {
   if other.methods != @methods { return }
 
   @without_baseline += other.without_baseline
-  for each in other.by_lead {
-    at = @by_lead.partition_point(known => known.lead < each.lead)
-    if at < @by_lead.size and @by_lead[at].lead == each.lead {
-      @by_lead[at].scores.add(each.scores)
-    } else {
-      @by_lead.insert(at, each)
-    }
-  }
+  both = (@by_lead + other.by_lead).sorted_by(each => each.lead)
+  @by_lead = both
+    .chunks_by(each => each.lead)
+    .map(same => AtLead { lead: same[0].lead, scores: sum_over(same, @methods.size) })
 }
 
 fn GroupCard.predictions_of(self, method: Str) -> Int {
