@@ -69,25 +69,47 @@ output was lost.
   that have less than the baseline and no more squared error.
 - **An override** is set against the figure that it replaced. Methods are scored on their own figures.
 
-On four cores, 27 million predictions for 5,000 products (1.2 GB) take under 2 seconds and 0.7 GB of
-memory, or 3 seconds if the rows are shuffled. The vector loop is in src/totals.stet, beside its
-plain version.
+## Speed
+It's quickest if every forecast file is in order of `issued`, `product` and `date`, and ends its rows
+with `units`, or with `units` and `override`. Such files are scored as they're read, side by side.
+These times are for 26 million predictions of 10,000 products (1.2 GB, already in the system's cache)
+on four cores. The findings are the same in every case.
+
+| The forecast files | Time | Memory |
+|-|-|-|
+| In order of issue, product and date | 0.15 s | 16 MB |
+| In order of product, issue and date | 0.3 s | 37 MB |
+| With a quote or a line break inside a name | 0.7 s | 180 MB |
+| With `units` in another column, long numbers, or the methods' rows interleaved | 1 to 1.5 s | 16 MB |
+| Shuffled | 2.5 to 3 s | 720 MB |
+
+Pipes, and files that are in no one order, are kept in memory as well.
+
+| In src/ | What it does |
+|-|-|
+| ledger, in_order | The quick readers of sales and of forecasts. They decline what's wrong or unusual |
+| sales, pile | The readers that take anything, and report mistakes |
+| scanner, pattern, numbers | Check one row in full, and match the rows after it by vector comparisons |
+| batches, tally, totals | Pack predictions, and score them with a lead time in each lane of a vector |
 
 ## What's proved, and what isn't
 Proved:
-- The vector loop's totals of absolute error, squared error and bias are exactly the plain loop's.
+- Given a vector of errors, each under about 16,000 units, the vector code adds exactly their sizes,
+  squares and signed values to its running sums. Any other error's three totals are the plain loop's.
 - Given a group's totals, the method that's picked has less absolute error than the baseline and no
   more squared error. If any method has, one is picked, and none of them has less absolute error.
-- A prediction is rejected just when it was issued on its `date` or later, and is then kept out of
-  the scoring.
-- At a given lead time, the baseline only repeats sales from before the period of issue.
-- At each lead time, a group's methods and its baseline are scored on one list of cases, and each
-  method's figure for a case is one that it gave for that case. That it gave one is checked on every
-  run.
+- A prediction whose row is checked in full is rejected just when it was issued on its `date` or
+  later, and is then kept out of the scoring.
+- The period that's worked out for the baseline to repeat is before the period of issue.
 - An override counts as worse just when it's further from the sales than the figure it replaced.
 
-Only tested: reading the files, matching a prediction with its sale, its lead time and its baseline,
-choosing the latest prediction, that no shared case is missed, adding up over lead times, groups and
-overrides, the counts of what was left out, and all that's printed. The tests compare the whole
-command with a plain model on generated files (src/model.tests), and with Python's exact integers on
-5,000 products (test/large.py).
+Only tested: reading the files, that a row which matches the pattern of an earlier one is in time,
+matching a prediction with its sale, its lead time and its baseline's sales, choosing the latest
+prediction, that the methods and the baseline are scored on the same cases and none is missed, working
+out the vectors of errors and carrying their sums into the totals, adding up over cores, lead times,
+groups and overrides, the counts of what was left out, and all that's printed.
+
+The tests compare the findings with a plain version's on generated files of many orders and layouts,
+with mistakes (src/plain.tests), and the whole command with a model (src/model.tests). They check the
+built tool's totals against Python's exact integers on 5,000 products (test/large.py) and on a yearly
+review (test/review.py). `PROGRAM=$PWD/tmp/scorecard slow/review.sh` runs that review at full size.

@@ -201,8 +201,10 @@ type Place { product: u32, issue: Period, block: i32 }
 
 inline fn Place.period(self, lane: Lane) -> Int { @issue + lead_at(@block, lane) }
 
-// The period whose sales the baseline repeats.
+// The period whose sales the baseline repeats, which was over before the period of issue.
 inline fn Place.repeated(self, lane: Lane, season: Season) -> Int {
+  claim result < @issue
+
   last_season(@period(lane), lead_at(@block, lane), season)
 }
 

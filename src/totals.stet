@@ -46,6 +46,11 @@ type SmallSums {
 
 inline fn SmallSums.add(edit self, errors: [SmallError; lane_count]) {
   require @count < max_count
+  claim every k in 0..lane_count { @absolute[k] == old @absolute[k] + errors[k].abs() }
+  claim every k in 0..lane_count { @bias[k] == old @bias[k] + errors[k] }
+  claim every k in 0..lane_count {
+    @squared[k] == old @squared[k] + Int(errors[k]) * Int(errors[k])
+  }
 
   for k in 0..lane_count {
     invariant every j in 0..lane_count { @absolute[j] <= (@count + Int(j < k)) * small_error }
@@ -122,7 +127,14 @@ pub inline fn LaneTotals.add(
 fn LaneTotals.add_exactly(edit self, lane: Lane, forecast: Quantity, sold: Quantity) {
   hint.no_inline()
   @carried.grow_to(lane_count, Totals {})
-  @carried[lane].add(plain_errors([forecast], [sold]))
+  @carried[lane].add(one_error(forecast, sold))
+}
+
+fn one_error(forecast: Quantity, sold: Quantity) -> Totals {
+  claim if plain_errors([forecast], [sold]) returns exact { result == exact }
+
+  error = i128(forecast - sold)
+  Totals { absolute: error.abs(), squared: error * error, bias: error }
 }
 
 fn LaneTotals.carry(edit self) {
