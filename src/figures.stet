@@ -1,5 +1,4 @@
 // Lists of quantities at four bytes each, which are read a vector at a time.
-import hint
 import masks
 import ./quantity { Quantity }
 
@@ -84,7 +83,6 @@ pub inline fn Figures.get(self, at: Int) -> Quantity? {
   if code == unknown { return none }
   if code != large { return Int(code) }
 
-  hint.cold_path()
   @exact[@exact.partition_point(each => each.0 < at)].1
 }
 
@@ -114,7 +112,6 @@ pub inline fn vector_at<T: Plain>(items: [T], at: Int, outside: T) -> [T; lane_c
 }
 
 fn short_vector_at<T: Plain>(items: [T], at: Int, outside: T) -> [T; lane_count] {
-  hint.no_inline()
   var vector = [outside; lane_count]
   for k in max(-at, 0)..min(items.size - at, lane_count) { vector[k] = items[at + k] }
   vector

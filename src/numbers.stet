@@ -1,5 +1,4 @@
 // Parses short numbers with vector instructions, sixteen at a time.
-import hint
 import masks
 import ./figures { Figures, Lanes, Tile, each_lane, lane_count, lanes_between }
 import ./quantity { Quantity }
@@ -137,7 +136,6 @@ pub simd fn Numbers.drain(edit self, edit figures: Figures) {
     (tile, odd) = @parse_block(block, size, parse_any)
     figures.push_tile(tile, size)
     each_lane(odd, lane => {
-      hint.cold_path()
       figures.correct(
         size - lane,
         parse_word(@words[block * lane_count + lane]) else fail Declined {},

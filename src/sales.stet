@@ -1,5 +1,4 @@
 // What actually sold, arranged so that a product's sales in a period are quick to find.
-import hint
 import ./calendar { Calendar, Period, Unit }
 import ./cells { Row }
 import ./history { History }
@@ -74,7 +73,6 @@ pub inline fn Sales.guess_product(self, bytes: [u8], at: Size, size: Size, first
 
 // Finds a product whose name needs no quotes.
 pub fn Sales.find_plain_product(self, name: [u8]) -> u32? {
-  hint.no_inline()
   text = try name.utf8()
   if is_plain(text) { @find_product(text) } else { none }
 }

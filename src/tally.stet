@@ -1,6 +1,5 @@
 // Scores batches of predictions: settles which ones count, lines them up with the sales and the
 // baseline, and keeps running totals. It works on a product's block of lead times at once.
-import hint
 import ./batches { Batch, Placed, Run, Slot, lead_at }
 import ./calendar { Period, Season, last_season }
 import ./figures { Lane, Lanes, Tile, code_of, each_lane, known_lanes, lane_count, large, unknown }
@@ -174,7 +173,6 @@ simd fn Tally.add_any(
   batch: Batch,
   sales: Sales,
 ) -> Size {
-  hint.no_inline()
   number = rest[0].run.product
   product = sales.products[number]
   count = rest.find_where(placed => placed.run.product != number) else rest.size
@@ -314,7 +312,6 @@ inline fn Tally.settle(
     }
 
     if lanes & covered != 0 {
-      hint.cold_path()
       @results.superseded += (lanes & covered).count_ones()
       if find_repeat(place, runs[..i + 1], lanes, @methods, sales) is some(repeat) {
         @results.add_repeat(repeat)

@@ -1,5 +1,4 @@
 // Totals a forecast's errors with vector instructions, exactly.
-import hint
 import ./figures { Lane, Lanes, Tile, each_lane, lane_count, large }
 import ./quantity { Quantity }
 
@@ -102,10 +101,7 @@ pub inline fn LaneTotals.add(
   cases: Lanes,
   exact: fn(Lane) -> (Quantity, Quantity),
 ) {
-  if @small.count == max_count {
-    hint.cold_path()
-    @carry()
-  }
+  if @small.count == max_count { @carry() }
 
   var errors: [SmallError; lane_count] = [0; lane_count], others: Lanes = 0
   for k in 0..lane_count {
@@ -118,14 +114,12 @@ pub inline fn LaneTotals.add(
 
   @small.add(errors)
   each_lane(cases & others, lane => {
-    hint.cold_path()
     (predicted, actual) = exact(lane)
     @add_exactly(lane, predicted, actual)
   })
 }
 
 fn LaneTotals.add_exactly(edit self, lane: Lane, forecast: Quantity, sold: Quantity) {
-  hint.no_inline()
   @carried.grow_to(lane_count, Totals {})
   @carried[lane].add(one_error(forecast, sold))
 }
@@ -140,7 +134,6 @@ fn one_error(forecast: Quantity, sold: Quantity) -> Totals {
 fn LaneTotals.carry(edit self) {
   claim @small.count == 0
 
-  hint.no_inline()
   @carried.grow_to(lane_count, Totals {})
   for lane in 0..lane_count { @carried[lane] = @total(lane) }
   @small = SmallSums {}
