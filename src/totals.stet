@@ -51,28 +51,9 @@ inline fn SmallSums.add(edit self, errors: [SmallError; lane_count]) {
     @squared[k] == old @squared[k] + Int(errors[k]) * Int(errors[k])
   }
 
-  for k in 0..lane_count {
-    invariant every j in 0..lane_count { @absolute[j] <= (@count + Int(j < k)) * small_error }
-
-    @absolute[k] += errors[k].abs()
-  }
-
-  for k in 0..lane_count {
-    invariant every j in 0..lane_count {
-      -(@count + Int(j < k)) * small_error <= @bias[j] <= (@count + Int(j < k)) * small_error
-    }
-
-    @bias[k] += errors[k]
-  }
-
-  for k in 0..lane_count {
-    invariant every j in 0..lane_count {
-      @squared[j] <= (@count + Int(j < k)) * (small_error * small_error)
-    }
-
-    @squared[k] += u64(Int(errors[k]) * Int(errors[k]))
-  }
-
+  for k in 0..lane_count { @absolute[k] += errors[k].abs() }
+  for k in 0..lane_count { @bias[k] += errors[k] }
+  for k in 0..lane_count { @squared[k] += u64(Int(errors[k]) * Int(errors[k])) }
   @count += 1
 }
 
