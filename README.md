@@ -71,7 +71,8 @@ output was lost.
 
 ## Speed
 It's quickest if every forecast file is in order of `issued`, `product` and `date`, and ends its rows
-with `units`, or with `units` and `override`. Such files are scored as they're read, side by side.
+with `units`, or with `units` and `override`. Such files are scored as they're read, side by side. A
+row takes several times as long if it has over 60 bytes before its `units`, or a number of over 8.
 These times are for 26 million predictions of 10,000 products (1.2 GB, already in the system's cache)
 on four cores. The findings are the same in every case.
 
