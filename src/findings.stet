@@ -50,21 +50,23 @@ pub fn of(
   }
 
   if results.repeat is some(repeat) { fail Stop { exit_code: 1, message: repeat.message(sold) } }
-  Findings {
-    cards: results.all_cards(sold),
-    review: overrides.review(results.on_leads, results.on_products, rules.top, sold),
-    left: LeftOut {
-      late: results.late,
-      without_sales: results.without_sales,
-      excluded: results.excluded,
-      superseded: results.superseded,
-    },
+  cards = results.all_cards(sold)
+  left = LeftOut {
+    rows: results.rows,
+    late: results.late,
+    without_sales: results.without_sales,
+    excluded: results.excluded,
+    superseded: results.superseded,
   }
+
+  if not left.adds_up(cards) { panic("a prediction was lost, or counted twice") }
+  review = overrides.review(results.on_leads, results.on_products, rules.top, sold)
+  Findings { cards, review, left }
 }
 
 // Scores any files, or says what's wrong with the first one that has a mistake.
 fn score_any(paths: [Path], sold: Sales, rules: Rules, sizes: Sizes) -> Results {
-  var all = Forecasts(sizes.band), late = List<LateFile>()
+  var all = Forecasts(sizes.band), late = List<LateFile>(), rows = 0
   for path in paths {
     late_before = all.late
     read = read_table(
@@ -72,6 +74,7 @@ fn score_any(paths: [Path], sold: Sales, rules: Rules, sizes: Sizes) -> Results 
       (take table) => pile.read(table, replace(edit all, Forecasts(sizes.band)), sold),
     )
     all = take read.forecasts
+    rows += read.rows
     if read.first_late_line is some(first_line) {
       late.push(LateFile { name: "{path}", count: all.late - late_before, first_line })
     }
@@ -79,6 +82,6 @@ fn score_any(paths: [Path], sold: Sales, rules: Rules, sizes: Sizes) -> Results 
 
   var results = pile.score(all, rules, sold)
   results.add_rows(all)
-  results.late = late
+  (results.late, results.rows) = (late, rows)
   results
 }

@@ -204,6 +204,9 @@ fn Plan.run(self) -> Results {
       whole.add(progress.get((number, job.number)) else Progress {})
     }
 
+    // The jobs can only leave a gap if the file changed while it was read.
+    if whole.bytes < file.source.end - file.source.start { fail Declined {} }
+    all.rows += whole.rows
     if whole.first_late is some(line) {
       all.late.push(LateFile {
         name: file.source.name,

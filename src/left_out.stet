@@ -4,12 +4,19 @@ import ./scorecard { GroupCard }
 
 pub data LateFile { name: Text, count: Int, first_line: Int }
 
-// The predictions that were dropped before any group was scored.
+// How many rows the files have, and the predictions that were dropped before any group was scored.
 pub data LeftOut {
+  rows: Int = 0,
   late: List<LateFile> = [],
   without_sales: Int = 0,
   excluded: Int = 0,
   superseded: Int = 0,
+}
+
+// Whether each row was either compared or left out for one reason.
+pub fn LeftOut.adds_up(self, cards: [GroupCard]) -> Bool {
+  in_groups = cards.sum(card => card.compared() + card.unmatched + card.without_baseline)
+  @rows == in_groups + @late.sum(file => file.count) + @without_sales + @excluded + @superseded
 }
 
 pub fn LeftOut.text(self, cards: [GroupCard]) -> Text {
@@ -21,12 +28,11 @@ pub fn LeftOut.text(self, cards: [GroupCard]) -> Text {
   reasons.push((@without_sales, "with no sales for the product and date"))
   reasons.push((@excluded, "from an excluded method"))
   reasons.push((@superseded, "replaced by a later one at the same lead time"))
-  reasons.push((cards.sum(card => card.unmatched()), "not matched by every method in the group"))
+  reasons.push((cards.sum(card => card.unmatched), "not matched by every method in the group"))
   reasons.push((cards.sum(card => card.without_baseline), "with no sales from last season"))
 
   compared = cards.sum(card => card.compared())
-  total = compared + reasons.sum(reason => reason.0)
-  var text = "Compared {compared.with_commas()} of {total.with_noun("prediction")}.\n"
+  var text = "Compared {compared.with_commas()} of {@rows.with_noun("prediction")}.\n"
   for (count, reason) in reasons {
     if count > 0 { text.add("  {count.with_commas()} {reason}\n") }
   }

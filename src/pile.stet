@@ -11,8 +11,9 @@ import ./settings { BandSize, Rules }
 import ./split { margin }
 import ./tally { Tally }
 
-// The predictions in some files, or in a piece of one. `first_late_line` is in the last of them.
-pub data Pile { forecasts: Forecasts, first_late_line: Int? = none }
+// The predictions in some files, or in a piece of one. `rows` and `first_late_line` are about the
+// last of them.
+pub data Pile { forecasts: Forecasts, rows: Int = 0, first_late_line: Int? = none }
 
 fn read_piece(piece: Piece, columns: Columns, band_size: BandSize, sales: Sales) -> Pile {
   var forecasts = Forecasts(band_size), scanner = Scanner(columns, sales)
@@ -29,6 +30,7 @@ fn read_piece(piece: Piece, columns: Columns, band_size: BandSize, sales: Sales)
 
   Pile {
     forecasts,
+    rows: scanner.progress.rows,
     first_late_line: scanner.progress.first_late.map(line => piece.first_line + line),
   }
 }
@@ -36,6 +38,7 @@ fn read_piece(piece: Piece, columns: Columns, band_size: BandSize, sales: Sales)
 fn read_by_library(piece: Piece, columns: Columns, band_size: BandSize, sales: Sales) -> Pile {
   var pile = Pile { forecasts: Forecasts(band_size) }
   piece.each_row((line, cells) => {
+    pile.rows += 1
     entry = columns.checked_entry(Row(line, cells, columns.width), sales.calendar)
     pile.forecasts.add(entry, sales.find_product(entry.product), sales)
     if pile.forecasts.late > 0 and pile.first_late_line is none { pile.first_late_line = line }
@@ -56,6 +59,7 @@ pub fn read(take table: Table, take earlier: Forecasts, sales: Sales) -> Pile {
     piece => read_piece(piece, columns, band_size, sales),
     (edit whole, take part) => {
       whole.first_late_line = whole.first_late_line else part.first_late_line
+      whole.rows += part.rows
       whole.forecasts.merge(part.forecasts)
     },
   )

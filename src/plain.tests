@@ -98,6 +98,7 @@ fn Pile.read(edit self, take table: Table, name: Str, sales: Sales) {
       entry = columns.entry(row)
       row.check_start(entry.date, sales.calendar)
       @methods.add(entry.method)
+      @left.rows += 1
       lead = sales.calendar.lead(entry.issued, entry.date) else {
         late.push(line)
         return
@@ -153,11 +154,15 @@ fn latest(predictions: [Prediction], sales: Sales) -> List<Prediction> {
 
 fn card(name: Str, predictions: [Prediction], rules: Rules, sales: Sales) -> GroupCard {
   methods = Set.of(predictions.map(each => each.method)).keys().sorted()
-  var by_lead = List<AtLead>(), without_baseline = 0
+  var by_lead = List<AtLead>(), without_baseline = 0, unmatched = 0
   for at_lead in predictions.chunks_by(each => each.lead) {
     var scores = Scores.empty(methods.size)
     for (product, period), rivals in at_lead.group_by(each => (each.product, each.period)) {
-      if rivals.size < methods.size { continue }
+      if rivals.size < methods.size {
+        unmatched += rivals.size
+        continue
+      }
+
       repeated = sales.units.get(
         (product, last_season(period, at_lead[0].lead, rules.season))
       ) else {
@@ -176,7 +181,7 @@ fn card(name: Str, predictions: [Prediction], rules: Rules, sales: Sales) -> Gro
   }
 
   counts = methods.map(method => predictions.count(each => each.method == method))
-  GroupCard { name, methods, by_lead, predictions: counts, without_baseline }
+  GroupCard { name, methods, by_lead, predictions: counts, without_baseline, unmatched }
 }
 
 fn effect_of(overridden: [Prediction]) -> Effect {

@@ -43,7 +43,7 @@ fn notes(card: GroupCard) -> List<Text> {
   }
 
   // One sparse method can shrink the comparison until it says little about the others.
-  if card.unmatched() > card.compared() + card.without_baseline {
+  if card.unmatched > card.compared() + card.without_baseline {
     found.push("most predictions are unmatched, and {card.methods[sparsest]} has fewest")
   }
 

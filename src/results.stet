@@ -30,6 +30,7 @@ pub data Results {
   on_leads: Map<(u32, Text, Lead), Effect> = Map(),  // by group, method and lead time
   on_products: List<Effect> = [],                    // empty, or one for each product
   methods: Set<Text> = Set(),                        // all that any row named
+  rows: Int = 0,
   late: List<LateFile> = [],
   without_sales: Int = 0,
   excluded: Int = 0,
@@ -59,6 +60,7 @@ pub fn Results.merge(edit self, take other: Results) {
   for product, effect in other.on_products { @on_products[product].add(effect) }
 
   @methods.add_all(other.methods)
+  @rows += other.rows
   @late.extend(other.late)
   @without_sales += other.without_sales
   @excluded += other.excluded

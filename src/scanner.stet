@@ -10,13 +10,23 @@ import ./sales { Sales }
 import ./split { Cells, Declined }
 
 // What some of a file's lines came to. `first_late` counts from 0 at the first of them.
-pub data Progress { lines: Int = 0, late: Int = 0, first_late: Int? = none }
+pub data Progress {
+  lines: Int = 0,
+  late: Int = 0,
+  first_late: Int? = none,
+
+  // These are counted as the text is passed, and not from what was filed, so that a lost row shows.
+  bytes: Int = 0,
+  rows: Int = 0,
+}
 
 // Adds the lines that come next.
 pub fn Progress.add(edit self, next: Progress) {
   if @first_late is none and next.first_late is some(line) { @first_late = @lines + line }
   @lines += next.lines
   @late += next.late
+  @bytes += next.bytes
+  @rows += next.rows
 }
 
 pub type Scanner {
@@ -90,6 +100,7 @@ pub simd fn Scanner.scan(
       read = trail.read(entry, product, sales, edit @pending, edit forecasts)
       if read.rows > 0 {
         @progress.lines += read.rows
+        @progress.rows += read.rows
         (at, @last_product) = (read.end, read.last_product else @last_product)
         continue
       }
@@ -98,14 +109,15 @@ pub simd fn Scanner.scan(
     forecasts.add(entry, product, sales)
     @progress.add(
       if lead is none {
-        Progress { lines: 1, late: 1, first_late: 0 }
+        Progress { lines: 1, rows: 1, late: 1, first_late: 0 }
       } else {
-        Progress { lines: 1 }
+        Progress { lines: 1, rows: 1 }
       }
     )
     at = next
   }
 
+  @progress.bytes += at - start
   at
 }
 

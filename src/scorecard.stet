@@ -11,6 +11,7 @@ pub data GroupCard {
   by_lead: List<AtLead> = [],  // in order, and only where some case was compared
   predictions: List<Int> = [],  // how many each method has
   without_baseline: Int = 0,  // predictions that every rival matched, but that have no last season
+  unmatched: Int = 0,  // predictions that some rival didn't match
 }
 
 fn sum_over(by_lead: [AtLead], method_count: Size) -> Scores {
@@ -23,9 +24,6 @@ pub fn GroupCard.overall(self) -> Scores { sum_over(@by_lead, @methods.size) }
 
 pub fn GroupCard.compared(self) -> Int { @by_lead.sum(each => each.scores.cases) * @methods.size }
 
-// Counts the predictions that some rival didn't match.
-pub fn GroupCard.unmatched(self) -> Int { @predictions.sum() - @compared() - @without_baseline }
-
 pub fn GroupCard.losing_leads(self, method: Size) -> List<Lead> {
   @by_lead
     .filter(each => loses(each.scores.methods[method], each.scores.baseline))
@@ -37,10 +35,17 @@ pub fn GroupCard.losing_leads(self, method: Size) -> List<Lead> {
 pub fn GroupCard.merge(edit self, other: GroupCard) {
   methods = Set.of(@methods + other.methods).keys().sorted()
   predictions = methods.map(method => @predictions_of(method) + other.predictions_of(method))
-  if @methods != methods { (@by_lead, @without_baseline) = ([], 0) }
-  (@methods, @predictions) = (methods, predictions)
-  if other.methods != @methods { return }
+  if @methods != methods {
+    (@by_lead, @without_baseline, @unmatched) = ([], 0, @predictions.sum())
+  }
 
+  (@methods, @predictions) = (methods, predictions)
+  if other.methods != @methods {
+    @unmatched += other.predictions.sum()
+    return
+  }
+
+  @unmatched += other.unmatched
   @without_baseline += other.without_baseline
   both = (@by_lead + other.by_lead).sorted_by(each => each.lead)
   @by_lead = both

@@ -35,7 +35,7 @@ test "each group is scored among its own rivals" {
   expect drinks.overall().methods.map(each => each.absolute) == [10_000, 6000]
   expect drinks.overall().baseline.absolute == 8000 and drinks.overall().winner() == 1
   expect drinks.losing_leads(1) == [2]
-  expect (drinks.compared(), drinks.unmatched(), drinks.without_baseline) == (4, 1, 2)
+  expect (drinks.compared(), drinks.unmatched, drinks.without_baseline) == (4, 1, 2)
 }
 
 test "only groups with the same rivals are pooled" {

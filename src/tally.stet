@@ -28,12 +28,18 @@ type Sheet {
 }
 
 // The rivals are in order of number, and the sheets in order of block.
-type Group { rivals: List<Rival> = [], sheets: List<Sheet> = [], cases_without_baseline: Int = 0 }
+type Group {
+  rivals: List<Rival> = [],
+  sheets: List<Sheet> = [],
+  cases_without_baseline: Int = 0,
+  unmatched: Int = 0,
+}
 
 // The new rival has none of the cases so far, so they no longer count.
 fn Group.add_rival(edit self, at: Size, method: u32) {
   @rivals.insert(at, Rival { method })
   @cases_without_baseline = 0
+  @unmatched = @rivals.sum(rival => rival.predictions)
   for edit sheet in @sheets {
     sheet.columns.insert(at, Column {})
     (sheet.cases, sheet.baseline) = ([0; lane_count], LaneTotals())
@@ -150,7 +156,6 @@ inline fn Tally.add_usual(
   var shared = with_sales, without_sales = 0
   for i in 0..count {
     lanes = runs[i].run.lanes
-    group.rivals[i].predictions += (lanes & with_sales).count_ones()
     without_sales += (lanes & ~with_sales).count_ones()
     shared &= lanes
   }
@@ -158,7 +163,7 @@ inline fn Tally.add_usual(
   @results.without_sales += without_sales
   contest = Contest { place, product, runs, batch, sold, shared }
   group.add(contest, @season, edit @results.on_products, i => Standing {
-    lanes: with_sales,
+    lanes: runs[i].run.lanes & with_sales,
     rival: i,
   })
 
@@ -260,6 +265,8 @@ inline fn Group.add(
 
   for i, placed in runs {
     Standing { lanes, rival } = standing(i)
+    @rivals[rival].predictions += lanes.count_ones()
+    @unmatched += (lanes & ~shared).count_ones()
     edit column = sheet.columns[rival]
     column.totals.add(batch.units.tile(placed.tile_at()), sold, cases & lanes, lane => {
       (batch.figure(placed, lane), sales_in(product, place.period(lane)))
@@ -319,7 +326,6 @@ inline fn Tally.settle(
     }
 
     @standing[i] = Standing { lanes: lanes & ~covered, rival }
-    group.rivals[rival].predictions += (lanes & ~covered).count_ones()
     covered |= lanes
   }
 
@@ -393,5 +399,6 @@ fn Group.card(self, name: Str, names: [Text]) -> GroupCard {
     by_lead,
     predictions: order.map(rival => @rivals[rival].predictions),
     without_baseline: @cases_without_baseline * names.size,
+    unmatched: @unmatched,
   }
 }
