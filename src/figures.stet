@@ -8,9 +8,12 @@ pub type Lane = Int where 0 <= it < lane_count
 // A set of lanes, with a bit for each.
 pub type Lanes = u16
 
+pub spec fn has_lane(lanes: Lanes, lane: Int) -> Bool { has_bit(lanes, lane) }
+
 // The lanes `first..end`.
 pub inline fn lanes_between(first: Int, end: Int) -> Lanes {
   require 0 <= first <= end <= lane_count
+  claim every k in 0..lane_count { has_lane(result, k) == (first <= k < end) }
 
   u16((1 << end) - (1 << first))
 }
@@ -29,56 +32,117 @@ pub type Code = i32 where -(1 << 30) < it < 1 << 30
 pub const large: Code = (1 << 30) - 1
 pub const unknown: Code = -large
 
+pub spec fn code_for(units: Quantity?) -> Int {
+  known = units else return unknown
+  if -large < known < large { known } else { large }
+}
+
 // Consecutive figures, one in each lane.
 pub type Tile = [Code; lane_count]
 
-pub inline fn known_lanes(tile: Tile) -> Lanes { masks.bitmask_x16(k => tile[k] != unknown) }
+pub inline fn known_lanes(tile: Tile) -> Lanes {
+  claim every k in 0..lane_count { has_lane(result, k) == (tile[k] != unknown) }
+
+  masks.bitmask_x16(k => tile[k] != unknown)
+}
 
 // `exact` has the position and quantity of each figure whose code is `large`, in order.
-pub type Figures { pub readonly codes: List<Code> = [], exact: List<(Size, Quantity)> = [] }
+pub type Figures {
+  pub readonly codes: List<Code> = [],
+  exact: List<(Size, Quantity)> = [],
+  pub readonly values: ProofOnly<List<Quantity?>> = proof_only([]),  // what was put in
+}
+  claim @codes.size == @values.size
+  claim every i in 0..@codes.size { @codes[i] == code_for(@values[i]) }
+  claim every each in @exact {
+    each.0 < @codes.size and @values[each.0] == each.1 and @codes[each.0] == large
+  }
+  claim every j in 0..@exact.size {
+    every i in 0..j { @exact[i].0 < @exact[j].0 }
+  }
+  claim every i in 0..@codes.size {
+    @codes[i] != large or any each in @exact { each.0 == i }
+  }
+
+// The figure that was put at this position, if any.
+pub spec fn Figures.value(self, at: Int) -> Quantity? {
+  if 0 <= at < @values.size { @values[at] } else { none }
+}
 
 pub fn Figures.new() -> Figures { Figures {} }
 
 pub fn Figures.size(self) -> Size { @codes.size }
 
 pub inline fn Figures.push(edit self, units: Quantity) {
+  claim @values == old @values + [some(units)]
+
   if units.abs() < large {
     @codes.push(i32(units))
   } else {
     @exact.push((@codes.size, units))
     @codes.push(large)
   }
+
+  @values = proof_only(@values + [some(units)])
 }
 
-// Adds the tile's first `count` figures, none of which may be large.
+// Adds the tile's first `count` figures.
 pub inline fn Figures.push_tile(edit self, tile: Tile, count: Size) {
+  proved require count <= lane_count, every code in tile { unknown < code < large }
+  claim @values == old @values + tile[..count].map(code => Quantity.of(code))
+
   size = @codes.size
   @codes.extend(tile)
   @codes.truncate(size + count)
-}
-
-// Sets the figure that's this far from the end. Neither it nor any later one may be large yet.
-pub fn Figures.correct(edit self, from_end: Size, units: Quantity) {
-  at = @codes.size - from_end
-  @codes[at] = code_of(units)
-  if @codes[at] == large { @exact.push((at, units)) }
+  @values = proof_only(@values + tile[..count].map(code => Quantity.of(code)))
 }
 
 // Adds this many unknown figures.
-pub fn Figures.skip(edit self, count: Size) { @codes.grow_by(count, unknown) }
+pub fn Figures.skip(edit self, count: Size) {
+  claim @values.size == old @values.size + count
+  claim every at in 0..@values.size { @values[at] == (old self).value(at) }
+
+  @codes.grow_by(count, unknown)
+  @values = proof_only(
+    range_list(0, @values.size + count)
+      .map(at => if at < @values.size { @values[at] } else { none })
+  )
+}
 
 pub fn Figures.clear(edit self) {
+  claim @values.is_empty()
+
   @codes.clear()
   @exact.clear()
+  @values = proof_only([])
 }
 
 pub fn Figures.append(edit self, other: Figures) {
-  for (at, units) in other.exact { @exact.push((@codes.size + at, units)) }
+  claim @values == old @values + other.values
+
+  for done, (at, units) in other.exact {
+    invariant @exact.size == old @exact.size + done
+    invariant every i in 0..old @exact.size { @exact[i] == (old @exact)[i] }
+    invariant every i in old @exact.size..@exact.size {
+      @exact[i].0 == @codes.size + other.exact[i - old @exact.size].0
+        and @exact[i].1 == other.exact[i - old @exact.size].1
+    }
+
+    @exact.push((@codes.size + at, units))
+  }
+
+  prove every i in 0..other.exact.size {
+    @exact[old @exact.size + i].0 == @codes.size + other.exact[i].0
+  }
+
   @codes.extend(other.codes)
+  @values = proof_only(@values + other.values)
 }
 
 // Returns none for an unknown figure, or outside the list.
 pub inline fn Figures.get(self, at: Int) -> Quantity? {
+  claim result == @value(at)
+
   code = try @codes.get(at)
   if code == unknown { return none }
   if code != large { return Int(code) }
@@ -87,10 +151,18 @@ pub inline fn Figures.get(self, at: Int) -> Quantity? {
 }
 
 // Returns the figures from `at` on. Those outside the list are unknown.
-pub inline fn Figures.tile(self, at: Int) -> Tile { vector_at<Code>(@codes, at, unknown) }
+pub inline fn Figures.tile(self, at: Int) -> Tile {
+  claim every k in 0..lane_count { result[k] == code_for(@value(at + k)) }
+
+  vector_at<Code>(@codes, at, unknown)
+}
 
 // Returns the items from `at` on, with `outside` in each lane that has none.
 pub inline fn vector_at<T: Plain>(items: [T], at: Int, outside: T) -> [T; lane_count] {
+  claim every k in 0..lane_count {
+    identical(result[k], if 0 <= at + k < items.size { items[at + k] } else { outside })
+  }
+
   var vector = [outside; lane_count]
   if 0 <= at <= items.size - lane_count {
     for k in 0..lane_count { vector[k] = items[at + k] }
@@ -112,12 +184,18 @@ pub inline fn vector_at<T: Plain>(items: [T], at: Int, outside: T) -> [T; lane_c
 }
 
 fn short_vector_at<T: Plain>(items: [T], at: Int, outside: T) -> [T; lane_count] {
+  claim every k in 0..lane_count {
+    identical(result[k], if 0 <= at + k < items.size { items[at + k] } else { outside })
+  }
+
   var vector = [outside; lane_count]
   for k in max(-at, 0)..min(items.size - at, lane_count) { vector[k] = items[at + k] }
   vector
 }
 
 pub fn code_of(units: Quantity?) -> Code {
+  claim result == code_for(units)
+
   known = units else return unknown
   if known.abs() < large { i32(known) } else { large }
 }

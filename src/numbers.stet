@@ -1,6 +1,6 @@
 // Parses short numbers with vector instructions, sixteen at a time.
 import masks
-import ./figures { Figures, Lanes, Tile, each_lane, lane_count, lanes_between }
+import ./figures { Figures, Lanes, Tile, lane_count, lanes_between }
 import ./quantity { Quantity }
 import ./split { Declined }
 
@@ -134,13 +134,16 @@ pub simd fn Numbers.drain(edit self, edit figures: Figures) {
   while block * lane_count < count {
     size = min(count - block * lane_count, lane_count)
     (tile, odd) = @parse_block(block, size, parse_any)
-    figures.push_tile(tile, size)
-    each_lane(odd, lane => {
-      figures.correct(
-        size - lane,
-        parse_word(@words[block * lane_count + lane]) else fail Declined {},
-      )
-    })
+    if odd == 0 {
+      figures.push_tile(tile, size)
+    } else {
+      for lane in 0..size {
+        word = @words[block * lane_count + lane]
+        figures.push(
+          if tile[lane] >= 0 { Int(tile[lane]) } else { parse_word(word) else fail Declined {} }
+        )
+      }
+    }
 
     block += 1
   }
