@@ -1,5 +1,5 @@
 // One product's sales, by period.
-import ./figures { Code, Figures, Tile, lane_count, unknown, vector_at }
+import ./figures { Code, Figures, Tile, code_for, lane_count, unknown, vector_at }
 import ./quantity { Quantity, per_unit }
 
 // Most sales are whole units, and few enough for two bytes.
@@ -20,14 +20,68 @@ type Stretch { first: Int, figures: Figures = Figures() }
 // A longer gap starts a new stretch, so a tile never reaches into two.
 const max_gap = lane_count
 
+spec fn Stretch.end(self) -> Int { @first + @figures.values.size }
+spec fn Stretch.sale(self, period: Int) -> Quantity? { @figures.value(period - @first) }
+
+spec fn whole_sale(whole: [i16], at: Int) -> Quantity? {
+  if 0 <= at < whole.size and whole[at] != unknown_whole { Int(whole[at]) * per_unit } else { none }
+}
+
+// The sale that any of the stretches has for this period.
+spec fn sale_among(stretches: [Stretch], period: Int) -> Quantity? {
+  last = stretches.last() else return none
+  last.sale(period) else sale_among(stretches[..stretches.size - 1], period)
+}
+
 // The sales are in `whole`, from the period `first` on, as long as they're all whole and make one
 // stretch. Otherwise that's empty, and they're in `stretches`, in order.
 pub type History { first: Int = 0, whole: List<i16> = [], stretches: List<Stretch> = [] }
+  claim @whole.is_empty() or @stretches.is_empty()
+  claim every j in 0..@stretches.size {
+    every i in 0..j { @stretches[i].end() + max_gap < @stretches[j].first }
+  }
 
-pub fn History.new() -> History { History {} }
+// The sale that was entered for this period, if any.
+pub spec fn History.sale(self, period: Int) -> Quantity? {
+  if @stretches.is_empty() {
+    whole_sale(@whole, period - @first)
+  } else {
+    sale_among(@stretches, period)
+  }
+}
+
+// Only one stretch has to be asked, if the period is outside the others.
+proof fn only_stretch(stretches: [Stretch], at: Int, period: Int) {
+  require 0 <= at < stretches.size
+  require every i in 0..stretches.size {
+    i == at or period < stretches[i].first or period >= stretches[i].end()
+  }
+
+  claim sale_among(stretches, period) == stretches[at].sale(period)
+
+  rest = stretches[..stretches.size - 1]
+  if at < rest.size { only_stretch(rest, at, period) } else { no_stretch(rest, period) }
+}
+
+proof fn no_stretch(stretches: [Stretch], period: Int) {
+  require every each in stretches { period < each.first or period >= each.end() }
+  claim sale_among(stretches, period) is none
+}
+
+pub fn History.new() -> History {
+  claim every period: Int { result.sale(period) is none }
+
+  History {}
+}
 
 // The period after the last sale.
 pub inline fn History.end(self) -> Int? {
+  claim every period: Int {
+    if period >= (result else period) { @sale(period) is none }
+  } by {
+    no_stretch(@stretches, period)
+  }
+
   if @stretches.last() is some(last) { return last.first + last.figures.size() }
   if @whole.is_empty() { none } else { @first + @whole.size }
 }
@@ -37,6 +91,15 @@ pub inline fn History.is_before(self, period: Int) -> Bool { (@end() else period
 
 // Has `whole` reach up to this period, or returns false if it can't.
 inline fn History.reach_whole(edit self, period: Int) -> Bool {
+  proved require @whole.is_empty() or @first + @whole.size <= period
+  claim if result {
+    @stretches.is_empty() and @first + @whole.size == period
+  } else {
+    identical(self, old self)
+  }
+
+  claim every other: Int { @sale(other) == (old self).sale(other) }
+
   gap = period - (@end() else period)
   if not @stretches.is_empty() or gap > max_gap { return false }
   if @whole.is_empty() { @first = period }
@@ -44,24 +107,32 @@ inline fn History.reach_whole(edit self, period: Int) -> Bool {
   true
 }
 
-// Returns the last stretch's figures, which now reach up to this period.
-fn History.reach_any(edit self, period: Int) -> edit Figures {
+// Has the last stretch reach up to this period.
+fn History.reach_any(edit self, period: Int) {
+  claim @stretches.size > 0 and @stretches[@stretches.size - 1].end() == period
+  claim every other: Int { @sale(other) == (old self).sale(other) }
+
   if not @whole.is_empty() {
     @stretches.push(Stretch { first: @first, figures: figures_of(@whole.take()) })
   }
 
+  prove every other: Int { @sale(other) == (old self).sale(other) }
   if @end() is some(end) and period - end <= max_gap {
     @stretches[@stretches.size - 1].figures.skip(period - end)
   } else {
     @stretches.push(Stretch { first: period })
   }
-
-  @stretches[@stretches.size - 1].figures
 }
 
 fn figures_of(whole: [i16]) -> Figures {
+  claim result.values.size == whole.size
+  claim every at in 0..whole.size { result.values[at] == whole_sale(whole, at) }
+
   var figures = Figures()
-  for units in whole {
+  for done, units in whole {
+    invariant figures.values.size == done
+    invariant every at in 0..done { figures.values[at] == whole_sale(whole, at) }
+
     if units == unknown_whole { figures.skip(1) } else { figures.push(Int(units) * per_unit) }
   }
 
@@ -70,28 +141,50 @@ fn figures_of(whole: [i16]) -> Figures {
 
 pub inline fn History.push(edit self, period: Int, units: Quantity) {
   require @is_before(period)
+  claim @sale(period) == units
+  claim every other: Int { other == period or @sale(other) == (old self).sale(other) }
 
   if is_whole(units) and @reach_whole(period) {
     @whole.push(i16(units / per_unit))
   } else {
-    @reach_any(period).push(units)
+    @reach_any(period)
+    @stretches[@stretches.size - 1].figures.push(units)
   }
 }
 
 // Adds the sales of consecutive periods.
 pub simd fn History.add(edit self, first: Int, figures: Figures) {
   require @is_before(first)
+  claim every period: Int {
+    @sale(period) == (figures.value(period - first) else (old self).sale(period))
+  }
 
   if figures.codes.count(code => not is_whole(code)) == 0 and @reach_whole(first) {
     if @whole.is_empty() { @whole.reserve_exact(figures.size()) }
-    for code in figures.codes { @whole.push(i16(code / per_unit)) }
+    spec before = @whole
+    for done, code in figures.codes {
+      invariant @whole.size == before.size + done
+      invariant every at in 0..before.size { @whole[at] == before[at] }
+      invariant every at in before.size..@whole.size {
+        whole_sale(@whole, at) == figures.values[at - before.size]
+      }
+
+      @whole.push(i16(code / per_unit))
+    }
   } else {
-    @reach_any(first).append(figures)
+    @reach_any(first)
+    @stretches[@stretches.size - 1].figures.append(figures)
   }
 }
 
 // Adds the other's sales, or returns false if they aren't all later than these.
 pub fn History.append(edit self, later: History) -> Bool {
+  claim if result {
+    every period: Int {
+      @sale(period) == (later.sale(period) else (old self).sale(period))
+    }
+  }
+
   first = later.stretches.first()?.first else later.first
   if not @is_before(first) { return false }
 
@@ -101,31 +194,52 @@ pub fn History.append(edit self, later: History) -> Bool {
     } else {
       @add(first, figures_of(later.whole))
     }
+
+    return true
   }
 
-  for stretch in later.stretches { @add(stretch.first, stretch.figures) }
+  for done, stretch in later.stretches {
+    invariant every period: Int {
+      @sale(period) == (sale_among(later.stretches[..done], period) else (old self).sale(period))
+    }
+
+    @add(stretch.first, stretch.figures)
+  }
+
   true
 }
 
-// Returns the last stretch that starts before `end`, or else the first.
-fn History.stretch_before(self, end: Int) -> read Stretch {
-  @stretches[max(@stretches.partition_point(each => each.first < end) - 1, 0)]
+// Returns the position of the last stretch that starts before `end`, or else of the first.
+fn History.stretch_before(self, end: Int) -> Size {
+  proved require @stretches.size > 0
+  claim result < @stretches.size
+  claim every period in end - lane_count..end {
+    @sale(period) == @stretches[result].sale(period)
+  } by {
+    only_stretch(@stretches, result, period)
+  }
+
+  max(@stretches.partition_point(each => each.first < end) - 1, 0)
 }
 
 pub fn History.units(self, period: Int) -> Quantity? {
+  claim result == @sale(period)
+
   if @stretches.is_empty() {
     units = try @whole.get(period - @first)
     return if units == unknown_whole { none } else { Int(units) * per_unit }
   }
 
-  stretch = @stretch_before(period + 1)
+  stretch = @stretches[@stretch_before(period + 1)]
   stretch.figures.get(period - stretch.first)
 }
 
 // Returns the sales from the period `first` on.
 pub inline fn History.tile(self, first: Int) -> Tile {
+  claim every k in 0..lane_count { result[k] == code_for(@sale(first + k)) }
+
   if not @stretches.is_empty() {
-    stretch = @stretch_before(first + lane_count)
+    stretch = @stretches[@stretch_before(first + lane_count)]
     return stretch.figures.tile(first - stretch.first)
   }
 
