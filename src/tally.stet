@@ -260,7 +260,7 @@ inline fn Group.add(
   @cases_without_baseline += (shared & ~cases).count_ones()
   for k in 0..lane_count { sheet.cases[k] += Int((cases >> k) & 1) }
   sheet.baseline.add(baseline, sold, cases, lane => {
-    (sales_in(product, place.repeated(lane, season)), sales_in(product, place.period(lane)))
+    (product.history.units(place.repeated(lane, season)), product.history.units(place.period(lane)))
   })
 
   for i, placed in runs {
@@ -269,7 +269,7 @@ inline fn Group.add(
     @unmatched += (lanes & ~shared).count_ones()
     edit column = sheet.columns[rival]
     column.totals.add(batch.units.tile(placed.tile_at()), sold, cases & lanes, lane => {
-      (batch.figure(placed, lane), sales_in(product, place.period(lane)))
+      (batch.units.get(placed.tile_at() + lane), product.history.units(place.period(lane)))
     })
 
     overridden = lanes & placed.run.overridden
