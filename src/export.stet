@@ -17,7 +17,7 @@ pub fn csv_text(cards: [GroupCard]) -> Text {
       write_scores(edit out, card, "{each.lead}", each.scores, none)
     }
 
-    write_scores(edit out, card, "all", overall, overall.winner())
+    write_scores(edit out, card, "all", overall, card.winner())
   }
 
   out.take_text()

@@ -16,13 +16,19 @@ pub fn recommendations(cards: [GroupCard]) -> Text {
 }
 
 fn advice(card: GroupCard) -> List<Text> {
+  // The column "Use" never names a method that loses to the baseline.
+  claim result.size > 1 and result[0] == card.name
+  claim result[1] == "-"
+    or result[1] == baseline_name
+    or any m in 0..card.methods.size { result[1] == card.methods[m] and card.beats_baseline(m) }
+
   overall = card.overall()
   cases = overall.cases.with_commas()
   note = notes(card).join("; ")
   if overall.cases == 0 { return [card.name, "-", cases, "", "", note] }
 
   baseline = overall.baseline.absolute
-  winner = overall.winner()
+  winner = card.winner()
     else return [card.name, baseline_name, cases, mean(baseline, overall.cases), "", note]
   absolute = overall.methods[winner].absolute
   error = mean(absolute, overall.cases)
@@ -33,7 +39,7 @@ fn notes(card: GroupCard) -> List<Text> {
   sparsest = card.predictions.find_min_by(count => count) else return ["no predictions to score"]
 
   var found = List<Text>()
-  if card.overall().winner() is some(winner) {
+  if card.winner() is some(winner) {
     losing = card.losing_leads(winner)
     if not losing.is_empty() { found.push("loses at lead {lead_ranges(losing)}") }
   } else if card.compared() > 0 {

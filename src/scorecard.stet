@@ -1,6 +1,6 @@
 // The scores of a product group at each lead time, and of several groups together.
 import ./calendar { Lead }
-import ./scores { Scores, loses }
+import ./scores { Entry, Scores, loses }
 
 pub data AtLead { lead: Lead, scores: Scores }
 
@@ -14,15 +14,93 @@ pub data GroupCard {
   unmatched: Int = 0,  // predictions that some rival didn't match
 }
 
+// One of the numbers in the scores, added up over all lead times.
+pub spec fn total_of(by_lead: [AtLead], entry: Entry) -> Int {
+  by_lead.sum(each => each.scores.value(entry))
+}
+
+// The same, at one lead time.
+pub spec fn total_at(by_lead: [AtLead], lead: Int, entry: Entry) -> Int {
+  by_lead.sum(each => if each.lead == lead { each.scores.value(entry) } else { 0 })
+}
+
 fn sum_over(by_lead: [AtLead], method_count: Size) -> Scores {
+  claim result.methods.size == method_count
+  claim every entry: Entry { result.value(entry) == total_of(by_lead, entry) }
+
   var sum = Scores.empty(method_count)
-  for each in by_lead { sum.add(each.scores) }
+  for done, each in by_lead {
+    invariant sum.methods.size == method_count
+    invariant every entry: Entry { sum.value(entry) == total_of(by_lead[..done], entry) }
+
+    sum.add(each.scores)
+  }
+
   sum
+}
+
+// Adds scores to a list that's in order of lead time.
+fn add_by_lead(edit by_lead: List<AtLead>, more: [AtLead]) {
+  claim total_of(by_lead, :cases) == total_of(old by_lead, :cases) + total_of(more, :cases)
+  claim every lead: Lead {
+    every entry: Entry {
+      total_at(by_lead, lead, entry)
+        == total_at(old by_lead, lead, entry) + total_at(more, lead, entry)
+    }
+  }
+
+  for done, each in more {
+    invariant total_of(by_lead, :cases)
+      == total_of(old by_lead, :cases) + total_of(more[..done], :cases)
+    invariant every lead: Lead {
+      every entry: Entry {
+        total_at(by_lead, lead, entry)
+          == total_at(old by_lead, lead, entry) + total_at(more[..done], lead, entry)
+      }
+    }
+
+    at = by_lead.partition_point(known => known.lead < each.lead)
+    if at < by_lead.size and by_lead[at].lead == each.lead {
+      by_lead[at].scores.add(each.scores)
+    } else {
+      by_lead.insert(at, each)
+    }
+  }
 }
 
 pub fn GroupCard.overall(self) -> Scores { sum_over(@by_lead, @methods.size) }
 
-pub fn GroupCard.compared(self) -> Int { @by_lead.sum(each => each.scores.cases) * @methods.size }
+// Over all lead times, the method has less absolute error than the baseline and no more squared.
+pub spec fn GroupCard.beats_baseline(self, m: Size) -> Bool {
+  m < @methods.size
+    and total_of(@by_lead, :method(m, :absolute)) < total_of(@by_lead, :baseline(:absolute))
+    and total_of(@by_lead, :method(m, :squared)) <= total_of(@by_lead, :baseline(:squared))
+}
+
+// Returns the method to recommend for the group.
+pub fn GroupCard.winner(self) -> Size? {
+  claim if result is some(m) { @beats_baseline(m) }
+  claim every rival in 0..@methods.size {
+    if @beats_baseline(rival) {
+      result is some(m)
+        and total_of(@by_lead, :method(m, :absolute))
+          <= total_of(@by_lead, :method(rival, :absolute))
+    }
+  }
+
+  @overall().winner()
+}
+
+pub fn GroupCard.compared(self) -> Int {
+  claim result == total_of(@by_lead, :cases) * @methods.size
+
+  @by_lead.sum(each => each.scores.cases) * @methods.size
+}
+
+// How many predictions the card accounts for.
+pub spec fn GroupCard.accounted(self) -> Int {
+  total_of(@by_lead, :cases) * @methods.size + @without_baseline + @unmatched
+}
 
 pub fn GroupCard.losing_leads(self, method: Size) -> List<Lead> {
   @by_lead
@@ -30,27 +108,72 @@ pub fn GroupCard.losing_leads(self, method: Size) -> List<Lead> {
     .map(each => each.lead)
 }
 
+// What the card adds to a comparison of these methods.
+spec fn GroupCard.share(self, methods: [Text], lead: Lead, entry: Entry) -> Int {
+  if @methods == methods { total_at(@by_lead, lead, entry) } else { 0 }
+}
+
+pub spec fn is_rising(names: [Text]) -> Bool {
+  every j in 0..names.size {
+    every i in 0..j { names[i] < names[j] }
+  }
+}
+
 // Adds what came of the group's other cases. A case needs every rival, so a card's scores are
 // dropped if the other has a method that it lacks.
 pub fn GroupCard.merge(edit self, other: GroupCard) {
-  methods = Set.of(@methods + other.methods).keys().sorted()
+  claim every name: Text {
+    @methods.has(name) == ((old @methods).has(name) or other.methods.has(name))
+  }
+
+  claim every lead: Lead {
+    every entry: Entry {
+      total_at(@by_lead, lead, entry)
+        == (old self).share(@methods, lead, entry) + other.share(@methods, lead, entry)
+    }
+  }
+
+  // No scores are dropped without need, and the predictions behind any that are stay counted.
+  claim if is_rising(old @methods) and (every name in other.methods { (old @methods).has(name) }) {
+    @methods == old @methods
+  }
+
+  claim if is_rising(other.methods) and (every name in old @methods { other.methods.has(name) }) {
+    @methods == other.methods
+  }
+
+  claim @accounted() == (old self).accounted() + other.accounted()
+
+  methods = names_in_either(@methods, other.methods)
   predictions = methods.map(method => @predictions_of(method) + other.predictions_of(method))
   if @methods != methods {
-    (@by_lead, @without_baseline, @unmatched) = ([], 0, @predictions.sum())
+    @unmatched += @compared() + @without_baseline
+    (@by_lead, @without_baseline) = ([], 0)
   }
 
   (@methods, @predictions) = (methods, predictions)
+  @unmatched += other.unmatched
   if other.methods != @methods {
-    @unmatched += other.predictions.sum()
+    @unmatched += other.compared() + other.without_baseline
     return
   }
 
-  @unmatched += other.unmatched
   @without_baseline += other.without_baseline
-  both = (@by_lead + other.by_lead).sorted_by(each => each.lead)
-  @by_lead = both
-    .chunks_by(each => each.lead)
-    .map(same => AtLead { lead: same[0].lead, scores: sum_over(same, @methods.size) })
+  add_by_lead(edit @by_lead, other.by_lead)
+}
+
+fn names_in_either(a: [Text], b: [Text]) -> List<Text> {
+  claim is_rising(result)
+  claim every name: Text { result.has(name) == (a.has(name) or b.has(name)) }
+  claim if is_rising(a) and (every name in b { a.has(name) }) { result == a } by {
+    same_members_sorted(result, a, (x, y) => x < y)
+  }
+
+  claim if is_rising(b) and (every name in a { b.has(name) }) { result == b } by {
+    same_members_sorted(result, b, (x, y) => x < y)
+  }
+
+  Set.of(a + b).keys().sorted()
 }
 
 fn GroupCard.predictions_of(self, method: Str) -> Int {
@@ -68,14 +191,8 @@ pub fn Pool.overall(self) -> Scores { sum_over(@by_lead, @methods.size) }
 pub fn pools(cards: [GroupCard]) -> List<Pool> {
   var found = List<Pool>()
   for methods, alike in cards.filter(card => card.compared() > 0).group_by(card => card.methods) {
-    var sums = Map<Lead, Scores>()
-    for card in alike {
-      for each in card.by_lead {
-        sums.get_or_insert(each.lead, Scores.empty(methods.size)).add(each.scores)
-      }
-    }
-
-    by_lead = sums.map((lead, scores) => AtLead { lead, scores }).sorted_by(each => each.lead)
+    var by_lead = List<AtLead>()
+    for card in alike { add_by_lead(edit by_lead, card.by_lead) }
     found.push(Pool { groups: alike.map(card => card.name), methods, by_lead })
   }
 
