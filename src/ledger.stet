@@ -10,7 +10,7 @@ import ./numbers { Numbers }
 import ./pattern { DateCache, Layout, Pattern }
 import ./quantity
 import ./rows { BadInput }
-import ./sales { Columns, Product, Sales }
+import ./sales { Columns, Product, Sales, has_distinct_names }
 import ./settings { Sizes }
 import ./source { Chunks, Source }
 import ./split { Cells, Declined, margin }
@@ -28,15 +28,41 @@ type Ledger {
   // This only catches up with `products` when it's needed, which is never if they come in order.
   product_numbers: Map<Text, u32> = Map(),
 }
+  claim every name, number in @product_numbers {
+    number < @products.size and @products[number].name == name
+  }
+  claim @product_numbers.size <= @products.size
+  claim every i, product in @products {
+    @product_numbers.has(product.name) == (i < @product_numbers.size)
+  }
+  claim every product in @products {
+    @greatest < @products.size and product.name <= @products[@greatest].name
+  }
+  claim has_distinct_names(@products)
 
 inline fn Ledger.find(edit self, name: [u8]) -> Size? {
+  claim identical(@products, old @products)
+  claim if result is none {
+    every product in @products { product.name.bytes != name }
+  }
+
+  claim if result is some(found) {
+    found < @products.size and @products[found].name.bytes == name
+  }
+
   if @products.is_empty() { return none }
   if @products.get(@latest + 1) is some(next) and next.name.bytes == name { return @latest + 1 }
   if @products[@latest].name.bytes == name { return @latest }
   if @products[@greatest].name.bytes.less(name) { return none }
 
-  for product in @products[@product_numbers.size..] {
-    @product_numbers[product.name] = product.position
+  for next in @product_numbers.size..@products.size {
+    invariant @product_numbers.size == next
+    invariant every i, product in @products { @product_numbers.has(product.name) == (i < next) }
+    invariant every known, number in @product_numbers {
+      number < next and @products[number].name == known
+    }
+
+    @product_numbers[@products[next].name] = u32(next)
   }
 
   try @product_numbers.get(try name.utf8())
@@ -44,6 +70,11 @@ inline fn Ledger.find(edit self, name: [u8]) -> Size? {
 
 // Returns the product's number, and adds it if it's new.
 inline fn Ledger.enter(edit self, name: [u8], group: [u8]) -> Size {
+  // A sale is never entered under another product's name.
+  claim if succeeds {
+    result < @products.size and @products[result].name.bytes == name
+  }
+
   if @find(name) is some(known) {
     if @groups[@products[known].group].bytes != group { fail Declined {} }
     @latest = known
@@ -60,6 +91,8 @@ fn text_of(cell: [u8]) -> Str {
 }
 
 fn Ledger.add_product(edit self, take name: Text, group_name: Str, take history: History) {
+  proved require every product in @products { product.name != name }
+
   group = @group_numbers.get_or_insert(group_name, u32(@groups.size))
   if group == @groups.size { @groups.push(group_name) }
 

@@ -3,11 +3,18 @@ import ./calendar { Calendar, Period, Unit }
 import ./cells { Row }
 import ./history { History }
 import ./quantity { Quantity }
-import ./split { is_plain }
+import ./split { has_no_marks, is_plain }
 import ./rows { BadInput, Header, Table, bad_line }
 
 // `position` is its place in the order that the file first names the products.
 pub data Product { name: Text, group: u32, position: u32, history: History }
+
+// No product's sales are split between two entries.
+pub spec fn has_distinct_names(products: [Product]) -> Bool {
+  every j in 0..products.size {
+    every i in 0..j { products[i].name != products[j].name }
+  }
+}
 
 // The products are numbered in order of name, and the groups as the file first names them.
 pub type Sales {
@@ -18,42 +25,103 @@ pub type Sales {
   product_numbers: Map<Text, u32>,
   short_names: List<ShortName>,
 }
+  claim every name, number in @product_numbers {
+    number < @products.size and @products[number].name == name
+  }
+  claim every product in @products { @product_numbers.has(product.name) }
+  claim has_distinct_names(@products)
+  claim @short_names.size == @products.size
+  claim every i in 0..@products.size {
+    @short_names[i] == ShortName {}
+      or (@short_names[i].spells(@products[i].name) and has_no_marks(@products[i].name))
+  }
+
+pub spec fn Sales.is_named(self, product: Int, name: [u8]) -> Bool {
+  0 <= product < @products.size and @products[product].name.bytes == name
+}
 
 pub fn Sales.new(
   calendar: Calendar,
   take groups: List<Text>,
   take products: List<Product>,
 ) -> Sales {
+  proved require has_distinct_names(products)
+  claim is_permutation(result.products, products)
+
   if not products.is_sorted_by(product => product.name[..]) {
     products.sort_by(product => product.name[..])
   }
 
   var product_numbers = Map<Text, u32>()
   product_numbers.reserve(products.size)
-  for number, product in products { product_numbers[product.name] = u32(number) }
-  short_names = products.map(product => {
-    var padded = [u8(0); 16]
-    if product.name.size > max_short_name or not is_plain(product.name) { return ShortName {} }
-    padded[..product.name.size].copy_from(product.name.bytes)
-    ShortName.of(padded, 0, product.name.size)
-  })
+  for number, product in products {
+    invariant every name, known in product_numbers {
+      known < number and products[known].name == name
+    }
 
+    invariant every i in 0..number { product_numbers.has(products[i].name) }
+
+    product_numbers[product.name] = u32(number)
+  }
+
+  short_names = products.map(product => short_name(product.name))
   end = products.filter_map(product => product.history.end()).max() else 0
   Sales { calendar, groups, products, end, product_numbers, short_names }
 }
 
-pub fn Sales.find_product(self, name: Str) -> u32? { try @product_numbers.get(name) }
+pub fn Sales.find_product(self, name: Str) -> u32? {
+  claim if result is some(product) {
+    @is_named(product, name)
+  } else {
+    every each in @products { each.name != name }
+  }
+
+  try @product_numbers.get(name)
+}
 
 // A name and its size in two numbers. No name has the default.
 type ShortName { start: u64 = 0, rest: u64 = 0 }
 const max_short_name = 15
 
+spec fn ShortName.spells(self, name: [u8]) -> Bool {
+  name.size <= max_short_name and byte_of(@rest, 7) == name.size and every k in 0..name.size {
+    name[k] == if k < 8 { byte_of(@start, k) } else { byte_of(@rest, k - 8) }
+  }
+}
+
+spec fn byte_of(word: u64, k: Int) -> Int {
+  require 0 <= k < 8
+
+  Int((word >> (8 * k)) & 0xff)
+}
+
+fn short_name(name: Str) -> ShortName {
+  claim result == ShortName {} or (result.spells(name) and has_no_marks(name))
+
+  if name.size > max_short_name or not is_plain(name) { return ShortName {} }
+  var padded = [u8(0); 16]
+  padded[..name.size].copy_from(name.bytes)
+  ShortName.of(padded, 0, name.size)
+}
+
+// Returns the `count` bytes at `at`, with zeros above them.
+inline fn load_bytes(bytes: [u8], at: Size, count: Size) -> u64 {
+  require count <= 8
+  claim at + 8 <= bytes.size
+  claim every k in 0..8 {
+    byte_of(result, k) == if k < count { Int(bytes[at + k]) } else { 0 }
+  }
+
+  bytes.load_le64(at) & low_bytes[count]
+}
+
 inline fn ShortName.of(bytes: [u8], at: Size, size: Size) -> ShortName {
   require size <= max_short_name
+  claim at + size <= bytes.size and result.spells(bytes[at..at + size])
 
   ShortName {
-    start: bytes.load_le64(at) & low_bytes[min(size, 8)],
-    rest: (bytes.load_le64(at + 8) & low_bytes[max(size - 8, 0)]) | (u64(size) << 56),
+    start: load_bytes(bytes, at, min(size, 8)),
+    rest: load_bytes(bytes, at + 8, max(size - 8, 0)) | (u64(size) << 56),
   }
 }
 
@@ -62,7 +130,13 @@ const low_bytes: List<u64> = List.filled_by(9, count => u64((i128(1) << (8 * cou
 // Finds the product whose name has this size and is at `at`, if it's `first` or comes soon after,
 // and the name is short and needs no quotes. `bytes` has to have 16 more from there.
 pub inline fn Sales.guess_product(self, bytes: [u8], at: Size, size: Size, first: u32) -> u32? {
-  if size > max_short_name { return none }
+  claim if result is some(product) {
+    at + size <= bytes.size
+      and @is_named(product, bytes[at..at + size])
+      and has_no_marks(bytes[at..at + size])
+  }
+
+  if size == 0 or size > max_short_name { return none }
   name = ShortName.of(bytes, at, size)
   for guess in Int(first)..min(Int(first) + 5, @short_names.size) {
     if @short_names[guess] == name { return u32(guess) }
@@ -73,6 +147,8 @@ pub inline fn Sales.guess_product(self, bytes: [u8], at: Size, size: Size, first
 
 // Finds a product whose name needs no quotes.
 pub fn Sales.find_plain_product(self, name: [u8]) -> u32? {
+  claim if result is some(product) { @is_named(product, name) and has_no_marks(name) }
+
   text = try name.utf8()
   if is_plain(text) { @find_product(text) } else { none }
 }
@@ -122,7 +198,11 @@ pub fn read(take table: Table, unit: Unit) -> Sales {
 
 fn arrange(take by_product: Map<Text, Rows>, calendar: Calendar) -> Sales {
   var products = List<Product>(), group_numbers = Map<Text, u32>()
+  spec entries = by_product.entry_list()
   for name, its in take by_product {
+    invariant products.size <= entries.size,
+      every i, product in products { product.name == entries[i].key }
+
     var history = History()
     for entry in in_order(name, take its.entries) { history.push(entry.period, entry.units) }
 

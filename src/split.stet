@@ -95,7 +95,14 @@ const quote = ascii_set("\"")
 const quote_or_comma = ascii_set("\",")
 const needs_quotes = ascii_set("\",\r\n")
 
+// It has nothing that would end a cell or a row, or start a quotation.
+pub spec fn has_no_marks(cell: [u8]) -> Bool {
+  every byte in cell { byte is not '"' | ',' | '\r' | '\n' }
+}
+
 // Whether this text is read as itself in any column, with quotes or without.
 pub fn is_plain(cell: Str) -> Bool {
+  claim if result { has_no_marks(cell) }
+
   cell.find_in(needs_quotes) is none and not cell.starts_with(byte_order_mark)
 }
