@@ -14,6 +14,7 @@ pub spec fn has_lane(lanes: Lanes, lane: Int) -> Bool { has_bit(lanes, lane) }
 pub inline fn lanes_between(first: Int, end: Int) -> Lanes {
   require 0 <= first <= end <= lane_count
   claim every k in 0..lane_count { has_lane(result, k) == (first <= k < end) }
+  claim result.count_ones() == end - first and (first == end or result.trailing_zeros() == first)
 
   u16((1 << end) - (1 << first))
 }
@@ -67,6 +68,10 @@ pub type Figures {
 // The figure that was put at this position, if any.
 pub spec fn Figures.value(self, at: Int) -> Quantity? {
   if 0 <= at < @values.size { @values[at] } else { none }
+}
+
+pub spec fn Figures.are_all_known(self) -> Bool {
+  every value in @values { value is not none }
 }
 
 pub fn Figures.new() -> Figures { Figures {} }

@@ -1,5 +1,5 @@
 // Checks a row of forecasts, and files its prediction in a batch.
-import ./batches { Band, Batch, Prediction, Slot }
+import ./batches { Band, Batch, Label, Prediction, Slot }
 import ./calendar { Calendar, Day }
 import ./cells { Row }
 import ./quantity { Quantity }
@@ -18,6 +18,18 @@ pub type Forecasts {
   pub readonly late: Int = 0,
   pub readonly without_sales: Int = 0,
   spare: List<Batch> = [],  // empty ones, whose memory can be used again
+}
+  claim every _, batch in @filed { batch.is_complete() }
+  claim every batch in @spare { batch.runs.is_empty() and batch.units.values.is_empty() }
+
+// How many predictions it accounts for.
+pub spec fn Forecasts.accounted(self) -> Int {
+  @late + @without_sales + @filed.entry_list().sum(each => each.value.labels().size)
+}
+
+// Says which predictions are filed in a slot.
+pub spec fn Forecasts.labels_in(self, slot: Slot) -> [Label] {
+  if @filed.get(slot) is some(batch) { batch.labels() } else { [] }
 }
 
 pub fn Forecasts.new(band_size: BandSize) -> Forecasts { Forecasts { band_size } }
@@ -66,6 +78,7 @@ pub inline fn Forecasts.add(edit self, entry: Entry, known: u32?, sales: Sales) 
   spec is_late = entry.issued.number >= entry.date.number
   claim @late == old @late + if is_late { 1 } else { 0 }
   claim if is_late { identical(@filed, old @filed) }
+  claim @accounted() == (old self).accounted() + 1
 
   method = @method_number(entry.method)
   lead = sales.calendar.lead(entry.issued, entry.date) else {
@@ -86,6 +99,8 @@ pub inline fn Forecasts.add(edit self, entry: Entry, known: u32?, sales: Sales) 
 }
 
 pub fn Forecasts.merge(edit self, other: Forecasts) {
+  claim @accounted() == (old self).accounted() + other.accounted()
+
   renumbered = other.methods.keys().map(name => @method_number(name))
   @late += other.late
   @without_sales += other.without_sales

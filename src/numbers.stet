@@ -119,8 +119,18 @@ pub inline fn Numbers.push(edit self, word: Word) {
   @count += 1
 }
 
+// The figures are those from before, and then this many known ones.
+spec fn has_grown(figures: Figures, before: Figures, count: Int) -> Bool {
+  figures.values.size == before.values.size + count
+    and before.values.is_prefix_of(figures.values)
+    and every i in before.values.size..figures.values.size { figures.values[i] is not none }
+}
+
 // Moves the numbers to the end of `figures`. Fails if a word isn't a quantity.
 pub simd fn Numbers.drain(edit self, edit figures: Figures) {
+  claim @count == 0
+  claim if succeeds { has_grown(figures, old figures, old @count) }
+
   count = replace(edit @count, 0)
   if count == 0 { return }
 
@@ -132,6 +142,8 @@ pub simd fn Numbers.drain(edit self, edit figures: Figures) {
   }
 
   while block * lane_count < count {
+    invariant has_grown(figures, old figures, min(block * lane_count, count))
+
     size = min(count - block * lane_count, lane_count)
     (tile, odd) = @parse_block(block, size, parse_any)
     if odd == 0 {
@@ -156,8 +168,12 @@ inline fn Numbers.drain_while(
   edit figures: Figures,
   parse: fn(Word) -> i32,
 ) -> Size {
+  claim has_grown(figures, old figures, min(result * lane_count, count))
+
   blocks = count.ceil_div(lane_count)
   for block in 0..blocks {
+    invariant has_grown(figures, old figures, min(block * lane_count, count))
+
     size = min(count - block * lane_count, lane_count)
     (tile, odd) = @parse_block(block, size, parse)
     if odd != 0 { return block }

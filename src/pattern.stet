@@ -162,6 +162,7 @@ pub inline fn Pattern.follow(
   edit overrides: Numbers,
 ) -> Followed {
   require dates.size <= max_rows, units.has_room(max_rows), overrides.has_room(max_rows)
+  claim units.count == old units.count + result.count
 
   // A window that starts here or later is past the last row.
   end = bytes.size - margin - @ending.size

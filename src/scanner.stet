@@ -1,6 +1,6 @@
 // The quick reader of forecasts. It checks a row in full, and then follows its pattern through the
 // dates of that product and of the products after it.
-import ./batches { Band, Batch, Run, Slot, block_of, lane_of }
+import ./batches { Band, Batch, Run, Slot, block_of, is_unbroken, lane_of }
 import ./calendar { Lead }
 import ./cells { Row }
 import ./forecasts { Columns, Entry, Forecasts }
@@ -38,12 +38,30 @@ pub type Scanner {
   last_product: u32 = 0,
   pub readonly progress: Progress = Progress {},
 }
+  claim @pending.units.count == 0
 
 type Pending { units: Numbers = Numbers(), overrides: Numbers = Numbers() }
 
+// These are the figures that the batch's runs still lack.
+spec fn Pending.completes(self, batch: Batch) -> Bool {
+  (every run in batch.runs { is_unbroken(run.lanes) })
+    and batch.units.values.size + @units.count == batch.labels().size
+    and batch.units.are_all_known()
+}
+
+// If a number is wrong, the batch is emptied, so that no run is left without its figures.
 fn Pending.drain(edit self, edit batch: Batch) {
-  @units.drain(edit batch.units)
-  @overrides.drain(edit batch.overrides)
+  claim @units.count == 0
+  claim if (old self).completes(old batch) { batch.is_complete() }
+  claim if succeeds { batch.runs == old batch.runs }
+
+  {
+    @units.drain(edit batch.units)
+    @overrides.drain(edit batch.overrides)
+  } catch declined {
+    batch.clear()
+    fail declined
+  }
 }
 
 pub fn Scanner.new(columns: Columns, sales: Sales) -> Scanner {
@@ -66,8 +84,16 @@ pub simd fn Scanner.scan(
   sales: Sales,
   is_wanted: fn(Slot) -> Bool,
 ) -> Size {
+  // Each row that it counts is filed, or else counted as left out.
+  claim if succeeds {
+    forecasts.accounted() - (old forecasts).accounted() == @progress.rows - old @progress.rows
+  }
+
   var at = start
   while at < stop {
+    invariant forecasts.accounted() - (old forecasts).accounted()
+      == @progress.rows - old @progress.rows
+
     next = @cells.split(bytes, at)
     if @cells.spans.is_empty() {
       @progress.lines += 1
@@ -135,6 +161,12 @@ inline fn Trail.read(
   edit pending: Pending,
   edit forecasts: Forecasts,
 ) -> Read {
+  proved require pending.units.count == 0
+  claim pending.units.count == 0
+  claim if succeeds {
+    forecasts.accounted() == (old forecasts).accounted() + result.rows
+  }
+
   method = forecasts.method_number(entry.method)
   product = known else {
     followed = @pattern.follow(@bytes, @start, @dates, edit pending.units, edit pending.overrides)
@@ -160,9 +192,18 @@ simd fn Trail.read_products(
   edit pending: Pending,
   edit batch: Batch,
 ) -> Read {
+  proved require pending.units.count == 0 and batch.is_complete()
+  claim pending.units.count == 0 and batch.is_complete()
+  claim if succeeds {
+    batch.labels().size == (old batch).labels().size + result.rows
+  }
+
   lane = lane_of(@lead)
   var pattern = @pattern, product = first.product, at = @start, rows: Size = 0
   loop {
+    invariant pending.completes(batch)
+    invariant batch.labels().size == (old batch).labels().size + rows
+
     if not pending.units.has_room(max_rows) { pending.drain(edit batch) }
     followed = pattern.follow(@bytes, at, @dates, edit pending.units, edit pending.overrides)
     if followed.count == 0 { break }
