@@ -3,6 +3,8 @@
 // Predictions only replace or rival each other if they have the same product and period of issue.
 // So a batch, which has all those of one such period for a band of products, can be scored by
 // itself.
+part sorting
+
 import ./calendar { Lead, Period }
 import ./figures { Figures, Lane, Lanes, has_lane, lane_count, lanes_between }
 import ./quantity { Quantity }
@@ -198,6 +200,35 @@ pub data Placed { run: Run, units_at: u32, overrides_at: u32 }
 // Where the figure of lane 0 would be, if the run had one.
 pub inline fn Placed.tile_at(self) -> Int { Int(@units_at) - @run.lanes.trailing_zeros() }
 
+// Each of the run's lanes leads to the figure that has its label.
+pub spec fn Batch.locates(self, placed: Placed) -> Bool {
+  opaque
+  every lane in 0..lane_count {
+    if has_lane(placed.run.lanes, lane) {
+      at = placed.tile_at() + lane
+      0 <= at < @labels().size
+        and @labels()[at] == placed.run.label(lane)
+        and @units.value(at) is not none
+    }
+  }
+}
+
+proof fn labels_start_with(runs: [Run], count: Int) {
+  require 0 <= count <= runs.size
+  claim labels_of(runs[..count]).is_prefix_of(labels_of(runs))
+
+  if count < runs.size { labels_start_with(runs[..runs.size - 1], count) }
+}
+
+proof fn is_located(batch: Batch, at: Int, placed: Placed) {
+  require batch.is_complete(), 0 <= at < batch.runs.size, placed.run == batch.runs[at]
+  require placed.units_at == labels_of(batch.runs[..at]).size
+  claim batch.locates(placed)
+
+  labels_start_with(batch.runs, at + 1)
+  unfold batch.locates(placed)
+}
+
 pub inline fn Batch.figure(self, placed: Placed, lane: Lane) -> Quantity {
   @units.get(placed.tile_at() + lane) else panic("the run has this lane")
 }
@@ -205,25 +236,4 @@ pub inline fn Batch.figure(self, placed: Placed, lane: Lane) -> Quantity {
 pub inline fn Batch.override(self, placed: Placed, lane: Lane) -> Quantity {
   earlier = (placed.run.overridden & ((u16(1) << lane) - 1)).count_ones()
   @overrides.get(placed.overrides_at + earlier) else panic("this lane is overridden")
-}
-
-// Fills the start of `sorted` with the runs, in order of product.
-pub fn Batch.sort_into(self, band: Band, edit sorted: List<Placed>) {
-  low = band.first
-  var starts = List<u32>.filled(band.end - low + 1, 0)
-  for run in @runs { starts[run.product - low + 1] += 1 }
-  for i in 1..starts.size { starts[i] += starts[i - 1] }
-
-  if @runs.first() is some(run) {
-    sorted.grow_to(@runs.size, Placed { run, units_at: 0, overrides_at: 0 })
-  }
-
-  var units_at: u32 = 0, overrides_at: u32 = 0
-  for run in @runs {
-    edit start = starts[run.product - low]
-    sorted[start] = Placed { run, units_at, overrides_at }
-    start += 1
-    units_at += u32(run.lanes.count_ones())
-    overrides_at += u32(run.overridden.count_ones())
-  }
 }
