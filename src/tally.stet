@@ -1,13 +1,13 @@
 // Scores batches of predictions: settles which ones count, lines them up with the sales and the
 // baseline, and keeps running totals. It works on a product's block of lead times at once.
-import ./batches { Batch, Placed, Run, Slot, lead_at }
-import ./calendar { Period, Season, last_season }
-import ./figures { Lane, Lanes, Tile, code_of, each_lane, known_lanes, lane_count, large, unknown }
+import ./batches { Batch, Placed, Run, Slot, is_by_product, lead_at }
+import ./calendar { Period, Season }
+import ./contests { Contest, Place, are_runs_of, has_run }
+import ./figures { Lanes, each_lane, known_lanes, lane_count }
 import ./forecasts { Forecasts }
 import ./overrides { Effect }
-import ./quantity { Quantity }
 import ./results { Repeat, Results }
-import ./sales { Product, Sales }
+import ./sales { Sales }
 import ./scorecard { AtLead, GroupCard }
 import ./scores { Scores }
 import ./settings { Rules }
@@ -34,9 +34,16 @@ type Group {
   cases_without_baseline: Int = 0,
   unmatched: Int = 0,
 }
+  claim every j in 0..@rivals.size {
+    every i in 0..j { @rivals[i].method < @rivals[j].method }
+  }
 
 // The new rival has none of the cases so far, so they no longer count.
 fn Group.add_rival(edit self, at: Size, method: u32) {
+  proved require every i, rival in @rivals {
+    if i < at { rival.method < method } else { method < rival.method }
+  }
+
   @rivals.insert(at, Rival { method })
   @cases_without_baseline = 0
   @unmatched = @rivals.sum(rival => rival.predictions)
@@ -107,6 +114,35 @@ pub fn Tally.add(edit self, forecasts: Forecasts, slot: Slot, sales: Sales) {
   @sorted = sorted
 }
 
+// These are the batch's runs for the first one's product and all later products, in order.
+spec fn is_rest_of(rest: [Placed], batch: Batch) -> Bool {
+  is_by_product(rest)
+    and (every placed in rest { batch.locates(placed) })
+    and every run in batch.runs {
+      if rest.size > 0 and run.product >= rest[0].run.product { has_run(rest, run) }
+    }
+}
+
+// The first product has this many runs.
+spec fn first_product_has(rest: [Placed], count: Int) -> Bool {
+  0 < count <= rest.size
+    and every i in 0..rest.size { (rest[i].run.product == rest[0].run.product) == (i < count) }
+}
+
+proof fn splits_off_product(rest: [Placed], count: Int, batch: Batch) {
+  require is_rest_of(rest, batch), first_product_has(rest, count)
+  claim is_rest_of(rest[count..], batch)
+  claim is_product_in(rest[..count], rest[0].run.product, batch)
+}
+
+// These are all of the product's runs.
+spec fn is_product_in(runs: [Placed], product: u32, batch: Batch) -> Bool {
+  (every placed in runs { placed.run.product == product and batch.locates(placed) })
+    and every run in batch.runs {
+      if run.product == product { has_run(runs, run) }
+    }
+}
+
 simd fn Tally.add_sorted(
   edit self,
   edit sorted: [Placed],
@@ -114,8 +150,12 @@ simd fn Tally.add_sorted(
   issue: Period,
   sales: Sales,
 ) {
+  proved require is_rest_of(sorted, batch)
+
   var first: Size = 0
   while first < sorted.size {
+    invariant first <= sorted.size and is_rest_of(sorted[first..], batch)
+
     place = Place { product: sorted[first].run.product, issue, block: 0 }
     if sales.products.get(place.product + prefetch_distance) is some(later) {
       later.history.prefetch(place.period(0))
@@ -123,153 +163,132 @@ simd fn Tally.add_sorted(
       @results.on_products.prefetch(place.product + prefetch_distance)
     }
 
-    usual = @add_usual(place, sorted[first..], batch, sales)
-    first += if usual > 0 { usual } else { @add_any(issue, edit sorted[first..], batch, sales) }
+    spec rest = sorted[first..]
+    count = count_first_product(sorted[first..])
+    proof splits_off_product(rest, count, batch)
+    edit runs = sorted[first..first + count]
+    if not @add_usual(place, runs, batch, sales) {
+      sort_by_rank(edit runs)
+      @add_any(place, runs, batch, sales)
+    }
+
+    first += count
+    prove sorted[first..] == rest[count..]
   }
 }
 
 const prefetch_distance = 6
 
-// Scores the product that `rest` starts with, and returns how many runs it has. Returns 0 and does
-// nothing, unless it has just one run from each of its group's rivals, all in the place's block.
+inline fn count_first_product(rest: [Placed]) -> Size {
+  claim first_product_has(rest, result) or not is_by_product(rest)
+
+  product = rest[0].run.product
+  rest.find_where(placed => placed.run.product != product) else rest.size
+}
+
+spec fn is_by_rank(runs: [Placed]) -> Bool {
+  every j in 0..runs.size {
+    every i in 0..j { rank(runs[i].run) <= rank(runs[j].run) }
+  }
+}
+
+fn sort_by_rank(edit runs: [Placed]) {
+  claim is_by_rank(runs)
+  claim every placed in runs { (old runs).has(placed) }
+  claim every placed in old runs { has_run(runs, placed.run) }
+
+  runs.sort_by(placed => rank(placed.run))
+}
+
+// Scores a product's runs. Returns false and does nothing, unless there's just one from each of its
+// group's rivals, all in the place's block.
 inline fn Tally.add_usual(
   edit self,
   place: Place,
-  rest: [Placed],
+  runs: [Placed],
   batch: Batch,
   sales: Sales,
-) -> Size {
-  product = sales.products[place.product]
-  edit group = @groups[product.group]
-  count = group.rivals.size
-  if count == 0 or count > rest.size { return 0 }
-  if count < rest.size and rest[count].run.product == place.product { return 0 }
+) -> Bool {
+  proved require is_product_in(runs, place.product, batch)
 
-  runs = rest[..count]
-  if runs[count - 1].run.product != place.product { return 0 }
-  for i in 0..count {
-    if runs[i].run.method != group.rivals[i].method or runs[i].run.block != place.block { return 0 }
+  edit group = @groups[sales.products[place.product].group]
+  if runs.size != group.rivals.size { return false }
+  for i, placed in runs {
+    if placed.run.method != group.rivals[i].method or placed.run.block != place.block {
+      return false
+    }
   }
 
-  sold = product.history.tile(place.period(0))
-  with_sales = known_lanes(sold)
+  contest = Contest(place, @season, runs, batch, sales)
+  with_sales = known_lanes(contest.sold)
   var shared = with_sales, without_sales = 0
-  for i in 0..count {
-    lanes = runs[i].run.lanes
+  @standing.grow_to(runs.size, Standing {})
+  for i, placed in runs {
+    lanes = placed.run.lanes
+    @standing[i] = Standing { lanes: lanes & with_sales, rival: i }
     without_sales += (lanes & ~with_sales).count_ones()
     shared &= lanes
   }
 
   @results.without_sales += without_sales
-  contest = Contest { place, product, runs, batch, sold, shared }
-  group.add(contest, @season, edit @results.on_products, i => Standing {
-    lanes: runs[i].run.lanes & with_sales,
-    rival: i,
-  })
-
-  count
+  group.add(contest, shared, @standing, edit @results.on_products)
+  true
 }
 
-// Scores the product that `rest` starts with, and returns how many runs it has.
-simd fn Tally.add_any(
-  edit self,
-  issue: Period,
-  edit rest: [Placed],
-  batch: Batch,
-  sales: Sales,
-) -> Size {
-  number = rest[0].run.product
-  product = sales.products[number]
-  count = rest.find_where(placed => placed.run.product != number) else rest.size
-  rest[..count].sort_by(placed => rank(placed.run))
+// Scores the runs of `start`'s product, a block at a time.
+simd fn Tally.add_any(edit self, start: Place, runs: [Placed], batch: Batch, sales: Sales) {
+  proved require is_product_in(runs, start.product, batch) and is_by_rank(runs)
 
   var first: Size = 0
-  while first < count {
-    place = Place { product: number, issue, block: rest[first].run.block }
-    size = rest[first..count].partition_point(placed => placed.run.block == place.block)
-    runs = rest[first..first + size]
-    first += size
+  while first < runs.size {
+    invariant first == 0 or first >= runs.size or runs[first - 1].run.block < runs[first].run.block
 
-    sold = product.history.tile(place.period(0))
-    shared = @settle(place, runs, known_lanes(sold), product.group, sales) else continue
-    contest = Contest { place, product, runs, batch, sold, shared }
-    @groups[product.group].add(contest, @season, edit @results.on_products, i => @standing[i])
+    place = Place { ..start, block: runs[first].run.block }
+    end = runs.partition_point(placed => placed.run.block <= place.block)
+    proof splits_off_block(runs, first, end, place, batch)
+    contest = Contest(place, @season, runs[first..end], batch, sales)
+    first = end
+
+    group = contest.product.group
+    shared = @settle(place, contest.runs, known_lanes(contest.sold), group, sales) else continue
+    @groups[group].add(contest, shared, @standing, edit @results.on_products)
   }
-
-  count
 }
 
-// One product's block of lead times, in one period of issue. Each lane is a case.
-type Place { product: u32, issue: Period, block: i32 }
-
-inline fn Place.period(self, lane: Lane) -> Int { @issue + lead_at(@block, lane) }
-
-// The period whose sales the baseline repeats, which was over before the period of issue.
-inline fn Place.repeated(self, lane: Lane, season: Season) -> Int {
-  claim result < @issue
-
-  last_season(@period(lane), lead_at(@block, lane), season)
+proof fn splits_off_block(runs: [Placed], first: Int, end: Int, place: Place, batch: Batch) {
+  require is_product_in(runs, place.product, batch), is_by_rank(runs), 0 <= first < end <= runs.size
+  require every i in 0..runs.size { (runs[i].run.block == place.block) == (first <= i < end) }
+  claim are_runs_of(runs[first..end], place, batch)
 }
 
-// A place's runs and sales. `shared` is the lanes that have sales and a prediction from every
-// rival.
-type Contest {
-  place: Place,
-  product: read Product,
-  runs: [Placed],
-  batch: read Batch,
-  sold: Tile,
-  shared: Lanes,
-}
-
-inline fn Contest.baseline(self, season: Season) -> Tile {
-  // Unless the lead times reach a whole number of seasons, the periods are consecutive.
-  first = @place.repeated(0, season)
-  if first + lane_count <= @place.issue { return @product.history.tile(first) }
-
-  var tile: Tile = [unknown; lane_count]
-  for lane in 0..lane_count {
-    tile[lane] = code_of(@product.history.units(@place.repeated(lane, season)))
-  }
-
-  tile
-}
-
-fn sales_in(product: Product, period: Int) -> Quantity {
-  product.history.units(period) else panic("the lane is known")
-}
-
-inline fn Contest.sold_in(self, lane: Lane) -> Quantity {
-  if @sold[lane] != large { Int(@sold[lane]) } else { sales_in(@product, @place.period(lane)) }
-}
-
-// `standing` says where each run counts.
+// `standing` says where each run counts, and `shared` is the lanes that have sales and a prediction
+// from every rival.
 inline fn Group.add(
   edit self,
   contest: Contest,
-  season: Season,
+  shared: Lanes,
+  standing: [Standing],
   edit on_products: [Effect],
-  standing: fn(Size) -> Standing,
 ) {
-  Contest { place, product, runs, batch, sold, shared } = contest
+  Contest { place, runs, batch, sold, .. } = contest
   sheet_at = @sheet_at(place.block)
   edit sheet = @sheets[sheet_at]
 
-  baseline = contest.baseline(season)
+  baseline = contest.baseline()
   cases = shared & known_lanes(baseline)
   @cases_without_baseline += (shared & ~cases).count_ones()
   for k in 0..lane_count { sheet.cases[k] += Int((cases >> k) & 1) }
   sheet.baseline.add(baseline, sold, cases, lane => {
-    (product.history.units(place.repeated(lane, season)), product.history.units(place.period(lane)))
+    (contest.repeated_units(lane), contest.units_sold(lane))
   })
 
   for i, placed in runs {
-    Standing { lanes, rival } = standing(i)
+    Standing { lanes, rival } = standing[i]
     @rivals[rival].predictions += lanes.count_ones()
     @unmatched += (lanes & ~shared).count_ones()
     edit column = sheet.columns[rival]
     column.totals.add(batch.units.tile(placed.tile_at()), sold, cases & lanes, lane => {
-      (batch.units.get(placed.tile_at() + lane), product.history.units(place.period(lane)))
+      (batch.units.get(placed.tile_at() + lane), contest.units_sold(lane))
     })
 
     overridden = lanes & placed.run.overridden
@@ -280,7 +299,8 @@ inline fn Group.add(
       (original, override) = (batch.figure(placed, lane), batch.override(placed, lane))
       if override == original { return }
 
-      effect = Effect.of(original, override, contest.sold_in(lane))
+      effect =
+        Effect.of(original, override, contest.units_sold(lane) else panic("the lane has a sale"))
       column.effects[lane].add(effect)
       on_product.add(effect)
     })

@@ -1,6 +1,7 @@
 import system { FakeDisk }
 import ./helpers { findings_of }
 import ./findings { Stop }
+import ./quantity { Quantity }
 import ./totals { plain_errors }
 
 with Fs, Disk, FileInfo, FileControl = FakeDisk.new()
