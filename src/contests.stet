@@ -2,7 +2,9 @@
 // lane.
 import ./batches { Batch, Label, Placed, Run, lead_at }
 import ./calendar { Period, Season, last_season }
-import ./figures { Lane, Tile, code_for, code_of, has_lane, lane_count, large, unknown }
+import ./figures {
+  Lane, Lanes, Tile, code_for, code_of, has_lane, known_lanes, lane_count, large, unknown,
+}
 import ./quantity { Quantity }
 import ./sales { Product, Sales }
 
@@ -96,6 +98,12 @@ pub spec fn Contest.repeated_sale(self, lane: Lane) -> Quantity? {
   @product.history.sale(@place.season_before(lane, @season))
 }
 
+pub inline fn Contest.with_sales(self) -> Lanes {
+  claim every lane in 0..lane_count { has_lane(result, lane) == (@sale(lane) is not none) }
+
+  known_lanes(@sold)
+}
+
 pub inline fn Contest.baseline(self) -> Tile {
   claim every lane in 0..lane_count { result[lane] == code_for(@repeated_sale(lane)) }
 
@@ -149,6 +157,10 @@ pub spec fn first_run(runs: [Placed], method: u32, lane: Int) -> Int {
 
 // The figure that the method is scored on in this lane, if it has one.
 pub spec fn Contest.figure(self, method: u32, lane: Lane) -> Quantity? {
+  opaque
+
+  claim (result is not none) == (first_run(@runs, method, lane) < @runs.size)
+
   placed = @runs.get(first_run(@runs, method, lane)) else return none
   @batch.units.value(placed.tile_at() + lane)
 }
@@ -172,4 +184,32 @@ pub proof fn latest_prediction_counts(contest: Contest, run: Run, lane: Lane) {
   prove first < contest.runs.size
   unfold batch.locates(contest.runs[first])
   prove batch.labels()[contest.runs[first].tile_at() + lane] == contest.runs[first].run.label(lane)
+}
+
+// The lanes in which a run counts, and its method's position among the group's rivals.
+pub data Standing { lanes: Lanes = 0, rival: Size = 0 }
+
+// Run `i` stands for this rival just where there are sales and it's the method's latest.
+pub spec fn Contest.stands(self, i: Int, standing: Standing, rival: Int, method: u32) -> Bool {
+  every lane in 0..lane_count {
+    (standing.rival == rival and has_lane(standing.lanes, lane))
+      == (@sale(lane) is not none and first_run(@runs, method, lane) == i)
+  }
+}
+
+pub spec fn Contest.stands_as(self, methods: [u32], standing: [Standing]) -> Bool {
+  standing.size >= @runs.size and every rival, method in methods {
+    every i in 0..@runs.size { @stands(i, standing[i], rival, method) }
+  }
+}
+
+// The lane has sales, and a prediction from each of these methods.
+pub spec fn Contest.is_shared(self, methods: [u32], lane: Lane) -> Bool {
+  @sale(lane) is not none
+    and every method in methods { first_run(@runs, method, lane) < @runs.size }
+}
+
+pub spec fn Contest.is_settled(self, methods: [u32], standing: [Standing], shared: Lanes) -> Bool {
+  @stands_as(methods, standing)
+    and every lane in 0..lane_count { has_lane(shared, lane) == @is_shared(methods, lane) }
 }

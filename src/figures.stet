@@ -10,6 +10,10 @@ pub type Lanes = u16
 
 pub spec fn has_lane(lanes: Lanes, lane: Int) -> Bool { has_bit(lanes, lane) }
 
+pub proof fn is_empty_without_lanes(lanes: Lanes) {
+  claim (lanes == 0) == every k in 0..lane_count { not has_lane(lanes, k) }
+}
+
 // The lanes `first..end`.
 pub inline fn lanes_between(first: Int, end: Int) -> Lanes {
   require 0 <= first <= end <= lane_count

@@ -2,77 +2,14 @@
 // baseline, and keeps running totals. It works on a product's block of lead times at once.
 import ./batches { Batch, Placed, Run, Slot, is_by_product, lead_at }
 import ./calendar { Period, Season }
-import ./contests { Contest, Place, are_runs_of, has_run }
-import ./figures { Lanes, each_lane, known_lanes, lane_count }
+import ./contests { Contest, Place, Standing, are_runs_of, first_run, has_run }
+import ./figures { Lanes, has_lane, is_empty_without_lanes, lane_count }
 import ./forecasts { Forecasts }
+import ./groups { Group, Rival }
 import ./overrides { Effect }
 import ./results { Repeat, Results }
 import ./sales { Sales }
-import ./scorecard { AtLead, GroupCard }
-import ./scores { Scores }
 import ./settings { Rules }
-import ./totals { LaneTotals }
-
-// A method that has predicted one of a group's sales in time.
-type Rival { method: u32, predictions: Int = 0 }
-
-// `effects` is empty, or has one for each lane.
-type Column { totals: LaneTotals = LaneTotals(), effects: List<Effect> = [] }
-
-// A group's totals at one block of lead times, with a column for each rival.
-type Sheet {
-  block: i32,
-  cases: [Int; lane_count] = [0; lane_count],
-  baseline: LaneTotals = LaneTotals(),
-  columns: List<Column>,
-}
-
-// The rivals are in order of number, and the sheets in order of block.
-type Group {
-  rivals: List<Rival> = [],
-  sheets: List<Sheet> = [],
-  cases_without_baseline: Int = 0,
-  unmatched: Int = 0,
-}
-  claim every j in 0..@rivals.size {
-    every i in 0..j { @rivals[i].method < @rivals[j].method }
-  }
-
-// The new rival has none of the cases so far, so they no longer count.
-fn Group.add_rival(edit self, at: Size, method: u32) {
-  proved require every i, rival in @rivals {
-    if i < at { rival.method < method } else { method < rival.method }
-  }
-
-  @rivals.insert(at, Rival { method })
-  @cases_without_baseline = 0
-  @unmatched = @rivals.sum(rival => rival.predictions)
-  for edit sheet in @sheets {
-    sheet.columns.insert(at, Column {})
-    (sheet.cases, sheet.baseline) = ([0; lane_count], LaneTotals())
-    for edit column in sheet.columns { column.totals = LaneTotals() }
-  }
-}
-
-// Returns the method's position, which is `from` or later.
-inline fn Group.rival_at(edit self, method: u32, from: Size) -> Size {
-  if @rivals.get(from) is some(rival) and rival.method == method { return from }
-
-  at = @rivals.partition_point(each => each.method < method)
-  if at == @rivals.size or @rivals[at].method != method { @add_rival(at, method) }
-  at
-}
-
-inline fn Group.sheet_at(edit self, block: i32) -> Size {
-  if @sheets.first() is some(sheet) and sheet.block == block { return 0 }
-
-  at = @sheets.partition_point(each => each.block < block)
-  if at == @sheets.size or @sheets[at].block != block {
-    @sheets.insert(at, Sheet { block, columns: List.filled(@rivals.size, Column {}) })
-  }
-
-  at
-}
 
 pub type Tally {
   season: Season,
@@ -84,15 +21,18 @@ pub type Tally {
   sorted: List<Placed> = [],      // scratch space
   standing: List<Standing> = [],  // scratch space
 }
+  // An excluded method is never a rival.
+  claim every group in @groups { are_included(group.rivals, @is_excluded) }
 
-// The lanes in which a run counts, and its method's position among the group's rivals.
-type Standing { lanes: Lanes = 0, rival: Size = 0 }
+spec fn are_included(rivals: [Rival], is_excluded: [Bool]) -> Bool {
+  every rival in rivals { is_excluded.get(rival.method) == false }
+}
 
 pub fn Tally.new(rules: Rules, sales: Sales) -> Tally {
   Tally {
     season: rules.season,
     exclude: rules.exclude,
-    groups: List.filled(sales.groups.size, Group {}),
+    groups: List.filled(sales.groups.size, Group()),
   }
 }
 
@@ -103,7 +43,7 @@ inline fn rank(run: Run) -> (i32, u32, Int) { (run.block, run.method, -Int(run.i
 pub fn Tally.add(edit self, forecasts: Forecasts, slot: Slot, sales: Sales) {
   if forecasts.methods.size != @methods.size {
     @methods = forecasts.methods.keys()
-    @is_excluded = @methods.map(name => @exclude.has(name))
+    @is_excluded.append(@methods[@is_excluded.size..].map(name => @exclude.has(name)))
   }
 
   batch = forecasts.filed[slot]
@@ -220,16 +160,7 @@ inline fn Tally.add_usual(
   }
 
   contest = Contest(place, @season, runs, batch, sales)
-  with_sales = known_lanes(contest.sold)
-  var shared = with_sales, without_sales = 0
-  @standing.grow_to(runs.size, Standing {})
-  for i, placed in runs {
-    lanes = placed.run.lanes
-    @standing[i] = Standing { lanes: lanes & with_sales, rival: i }
-    without_sales += (lanes & ~with_sales).count_ones()
-    shared &= lanes
-  }
-
+  (shared, without_sales) = settle_usual(contest, proof_only(group.methods()), edit @standing)
   @results.without_sales += without_sales
   group.add(contest, shared, @standing, edit @results.on_products)
   true
@@ -250,7 +181,10 @@ simd fn Tally.add_any(edit self, start: Place, runs: [Placed], batch: Batch, sal
     first = end
 
     group = contest.product.group
-    shared = @settle(place, contest.runs, known_lanes(contest.sold), group, sales) else continue
+    add_rivals(edit @groups[group], contest, @is_excluded)
+    shared = settle(contest, @groups[group], edit @standing)
+    @count_left_out(contest, sales)
+    if @standing.all(each => each.lanes == 0) { continue }
     @groups[group].add(contest, shared, @standing, edit @results.on_products)
   }
 }
@@ -261,96 +195,199 @@ proof fn splits_off_block(runs: [Placed], first: Int, end: Int, place: Place, ba
   claim are_runs_of(runs[first..end], place, batch)
 }
 
-// `standing` says where each run counts, and `shared` is the lanes that have sales and a prediction
-// from every rival.
-inline fn Group.add(
-  edit self,
+// Has each rival's one run stand. Returns the shared lanes, and how many predictions have no sales.
+inline fn settle_usual(
   contest: Contest,
-  shared: Lanes,
-  standing: [Standing],
-  edit on_products: [Effect],
-) {
-  Contest { place, runs, batch, sold, .. } = contest
-  sheet_at = @sheet_at(place.block)
-  edit sheet = @sheets[sheet_at]
+  methods: ProofOnly<List<u32>>,
+  edit standing: List<Standing>,
+) -> (Lanes, Int) {
+  spec runs = contest.runs
+  proved require methods.size == runs.size,
+    every i in 0..runs.size { runs[i].run.method == methods[i] }
+  proved require every j in 0..methods.size {
+    every i in 0..j { methods[i] < methods[j] }
+  }
 
-  baseline = contest.baseline()
-  cases = shared & known_lanes(baseline)
-  @cases_without_baseline += (shared & ~cases).count_ones()
-  for k in 0..lane_count { sheet.cases[k] += Int((cases >> k) & 1) }
-  sheet.baseline.add(baseline, sold, cases, lane => {
-    (contest.repeated_units(lane), contest.units_sold(lane))
-  })
+  claim contest.is_settled(methods, standing, result.0)
 
-  for i, placed in runs {
-    Standing { lanes, rival } = standing[i]
-    @rivals[rival].predictions += lanes.count_ones()
-    @unmatched += (lanes & ~shared).count_ones()
-    edit column = sheet.columns[rival]
-    column.totals.add(batch.units.tile(placed.tile_at()), sold, cases & lanes, lane => {
-      (batch.units.get(placed.tile_at() + lane), contest.units_sold(lane))
-    })
+  with_sales = contest.with_sales()
+  var shared = with_sales, without_sales = 0
+  standing.grow_to(contest.runs.size, Standing {})
+  for i, placed in contest.runs {
+    invariant every j in 0..i {
+      standing[j] == Standing { lanes: runs[j].run.lanes & with_sales, rival: j }
+    }
 
-    overridden = lanes & placed.run.overridden
-    if overridden == 0 { continue }
-    column.effects.grow_to(lane_count, Effect {})
-    edit on_product = on_products[place.product]
-    each_lane(overridden, lane => {
-      (original, override) = (batch.figure(placed, lane), batch.override(placed, lane))
-      if override == original { return }
+    invariant every k in 0..lane_count {
+      has_lane(shared, k)
+        == (has_lane(with_sales, k) and every j in 0..i { has_lane(runs[j].run.lanes, k) })
+    }
 
-      effect =
-        Effect.of(original, override, contest.units_sold(lane) else panic("the lane has a sale"))
-      column.effects[lane].add(effect)
-      on_product.add(effect)
-    })
+    lanes = placed.run.lanes
+    standing[i] = Standing { lanes: lanes & with_sales, rival: i }
+    without_sales += (lanes & ~with_sales).count_ones()
+    shared &= lanes
+  }
+
+  prove every i, method in methods {
+    every k in 0..lane_count {
+      first_run(runs, method, k) == if has_lane(runs[i].run.lanes, k) { i } else { runs.size }
+    }
+  }
+
+  (shared, without_sales)
+}
+
+// The run has a prediction with sales, from a method that isn't excluded.
+spec fn competes(run: Run, contest: Contest, is_excluded: [Bool]) -> Bool {
+  is_excluded.get(run.method) == false
+    and any k in 0..lane_count { has_lane(run.lanes, k) and contest.sale(k) is not none }
+}
+
+spec fn has_rival(rivals: [Rival], method: u32) -> Bool {
+  any rival in rivals { rival.method == method }
+}
+
+// Makes a rival of each method that has a prediction with sales here, unless it's excluded.
+inline fn add_rivals(edit group: Group, contest: Contest, is_excluded: [Bool]) {
+  spec runs = contest.runs
+  claim every method: u32 {
+    has_rival(group.rivals, method)
+      == (has_rival(old group.rivals, method) or any placed in runs {
+        placed.run.method == method and competes(placed.run, contest, is_excluded)
+      })
+  }
+
+  // Scores are only dropped for a new rival.
+  claim identical(group, old group) or group.rivals.size > old group.rivals.size
+
+  with_sales = contest.with_sales()
+  var next: Size = 0
+  for i, placed in contest.runs {
+    invariant every method: u32 {
+      has_rival(group.rivals, method)
+        == (has_rival(old group.rivals, method) or any j in 0..i {
+          runs[j].run.method == method and competes(runs[j].run, contest, is_excluded)
+        })
+    }
+
+    invariant identical(group, old group) or group.rivals.size > old group.rivals.size
+
+    run = placed.run
+    proof is_empty_without_lanes(run.lanes & with_sales)
+    if run.lanes & with_sales != 0 and not is_excluded[run.method] {
+      next = group.rival_at(run.method, next) + 1
+    }
   }
 }
 
-// Works out where each run stands, and counts the predictions that are left out. Returns the lanes
-// that every rival in the group has predicted, or none if no prediction stands.
-inline fn Tally.settle(
-  edit self,
-  place: Place,
-  runs: [Placed],
-  with_sales: Lanes,
-  group_number: u32,
-  sales: Sales,
-) -> Lanes? {
-  @standing.grow_to(runs.size, Standing {})
-  edit group = @groups[group_number]
+// Works out where each run stands. Returns the lanes that have sales and a prediction from every
+// rival.
+inline fn settle(contest: Contest, group: Group, edit standing: List<Standing>) -> Lanes {
+  spec runs = contest.runs
+  spec methods = group.methods()
+  claim contest.is_settled(methods, standing, result)
 
-  // `covered` is the lanes that the latest method has predicted so far.
-  var shared = with_sales, covered = with_sales, method_count = 0, rival: Size = 0
-  for i, placed in runs {
-    run = placed.run
-    lanes = run.lanes & with_sales
-    @results.without_sales += (run.lanes & ~with_sales).count_ones()
-    if lanes == 0 or @is_excluded[run.method] {
-      @results.excluded += lanes.count_ones()
-      @standing[i] = Standing {}
+  standing.clear()
+  standing.grow_to(contest.runs.size, Standing {})
+  with_sales = contest.with_sales()
+  var shared = with_sales, next: Size = 0, rival: Size = 0
+  while rival < group.rivals.size {
+    invariant standing.size == runs.size and next <= runs.size and rival <= methods.size
+    invariant every i in 0..next { rival > 0 and runs[i].run.method <= methods[rival - 1] }
+    invariant every i in next..runs.size { standing[i].lanes == 0 }
+    invariant every i in 0..runs.size { standing[i].lanes == 0 or standing[i].rival < rival }
+    invariant every r in 0..rival {
+      every i in 0..runs.size { contest.stands(i, standing[i], r, methods[r]) }
+    }
+
+    invariant every k in 0..lane_count {
+      has_lane(shared, k)
+        == (has_lane(with_sales, k)
+          and every r in 0..rival { first_run(runs, methods[r], k) < runs.size })
+    }
+
+    (end, covered) = settle_rival(contest, rival, group.rivals[rival].method, next, edit standing)
+    (next, shared, rival) = (end, shared & covered, rival + 1)
+
+    // A group may have thousands of rivals, of which few have a run here.
+    if covered == 0 {
+      rival += group.rivals[rival..].partition_point(
+        each => next == contest.runs.size or each.method < contest.runs[next].run.method
+      )
+    }
+  }
+
+  shared
+}
+
+// Has the method's latest run stand in each lane. Its runs are at `start` or later. Returns where
+// they end, and the lanes with sales that they cover.
+inline fn settle_rival(
+  contest: Contest,
+  rival: Size,
+  method: u32,
+  start: Size,
+  edit standing: [Standing],
+) -> (Size, Lanes) {
+  spec runs = contest.runs
+  proved require standing.size == runs.size and start <= runs.size
+  proved require every i in 0..start { runs[i].run.method < method }
+  proved require every i in 0..runs.size { standing[i].lanes == 0 or standing[i].rival < rival }
+  claim start <= result.0 <= runs.size, every i in 0..result.0 { runs[i].run.method <= method }
+  claim every i in 0..runs.size {
+    standing[i] == (old standing)[i] or (start <= i < result.0 and standing[i].rival == rival)
+  }
+
+  claim every i in 0..runs.size { contest.stands(i, standing[i], rival, method) }
+  claim every k in 0..lane_count {
+    has_lane(result.1, k)
+      == (contest.sale(k) is not none and first_run(runs, method, k) < runs.size)
+  }
+
+  with_sales = contest.with_sales()
+  var at = start, covered: Lanes = 0
+  while at < contest.runs.size and contest.runs[at].run.method <= method {
+    invariant start <= at <= runs.size, every i in 0..at { runs[i].run.method <= method }
+    invariant every i in 0..runs.size {
+      standing[i] == (old standing)[i] or (start <= i < at and standing[i].rival == rival)
+    }
+
+    invariant every i in 0..at { contest.stands(i, standing[i], rival, method) }
+    invariant every k in 0..lane_count {
+      has_lane(covered, k) == (has_lane(with_sales, k) and first_run(runs, method, k) < at)
+    }
+
+    run = contest.runs[at].run
+    if run.method == method {
+      standing[at] = Standing { lanes: run.lanes & with_sales & ~covered, rival }
+      covered |= run.lanes & with_sales
+    }
+
+    at += 1
+  }
+
+  (at, covered)
+}
+
+// Counts the predictions that don't stand.
+inline fn Tally.count_left_out(edit self, contest: Contest, sales: Sales) {
+  with_sales = contest.with_sales()
+  for i, placed in contest.runs {
+    lanes = placed.run.lanes & with_sales
+    @results.without_sales += (placed.run.lanes & ~with_sales).count_ones()
+    left_out = lanes & ~@standing[i].lanes
+    if left_out == 0 { continue }
+    if @is_excluded[placed.run.method] {
+      @results.excluded += left_out.count_ones()
       continue
     }
 
-    if method_count == 0 or group.rivals[rival].method != run.method {
-      rival = group.rival_at(run.method, method_count)
-      (shared, covered) = (shared & covered, 0)
-      method_count += 1
+    @results.superseded += left_out.count_ones()
+    if find_repeat(contest.place, contest.runs[..i + 1], lanes, @methods, sales) is some(repeat) {
+      @results.add_repeat(repeat)
     }
-
-    if lanes & covered != 0 {
-      @results.superseded += (lanes & covered).count_ones()
-      if find_repeat(place, runs[..i + 1], lanes, @methods, sales) is some(repeat) {
-        @results.add_repeat(repeat)
-      }
-    }
-
-    @standing[i] = Standing { lanes: lanes & ~covered, rival }
-    covered |= lanes
   }
-
-  if method_count == 0 { return none }
-  if method_count == group.rivals.size { shared & covered } else { 0 }
 }
 
 // Looks for a run from the same method and day as the last one, with one of these lanes too.
@@ -398,27 +435,4 @@ pub fn Tally.into_results(take self, sales: Sales) -> Results {
   }
 
   results
-}
-
-// `names` has each rival's.
-fn Group.card(self, name: Str, names: [Text]) -> GroupCard {
-  order = names.sorted_indexes((a, b) => a < b)
-  var by_lead = List<AtLead>()
-  for sheet in @sheets {
-    for lane in 0..lane_count {
-      if sheet.cases[lane] == 0 { continue }
-      methods = order.map(rival => sheet.columns[rival].totals.total(lane))
-      scores = Scores { cases: sheet.cases[lane], baseline: sheet.baseline.total(lane), methods }
-      by_lead.push(AtLead { lead: lead_at(sheet.block, lane), scores })
-    }
-  }
-
-  GroupCard {
-    name,
-    methods: order.map(rival => names[rival]),
-    by_lead,
-    predictions: order.map(rival => @rivals[rival].predictions),
-    without_baseline: @cases_without_baseline * names.size,
-    unmatched: @unmatched,
-  }
 }

@@ -2,6 +2,7 @@ import system { FakeDisk }
 import ./helpers { findings_of }
 import ./findings { Stop }
 import ./quantity { Quantity }
+import ./scores { Scores }
 import ./totals { plain_errors }
 
 with Fs, Disk, FileInfo, FileControl = FakeDisk.new()

@@ -120,8 +120,12 @@ pub fn LaneTotals.total(self, lane: Lane) -> Totals {
   sum
 }
 
-// Adds the errors in the lanes of `cases`. `exact` gives a lane's forecast and sales, and is only
-// asked where they're too large for the vector.
+spec fn LaneTotals.has_gained(self, before: LaneTotals, lane: Lane, error: Int) -> Bool {
+  @sums(lane) == before.sums(lane).plus(sums_of_error(error))
+}
+
+// Adds the errors in the lanes of `cases`, where both tiles have to be known. `exact` gives a
+// lane's forecast and sales, and is only asked where they're too large for the vector.
 pub inline fn LaneTotals.add(
   edit self,
   forecast: Tile,
@@ -130,11 +134,12 @@ pub inline fn LaneTotals.add(
   exact: fn(Lane) -> (Quantity?, Quantity?),
 ) {
   claim every k in 0..lane_count {
-    if has_lane(cases, k)
-        and exact(k) is (some(predicted), some(actual))
-        and forecast[k] == code_for(predicted)
-        and sold[k] == code_for(actual) {
-      @sums(k) == (old self).sums(k).plus(sums_of_error(predicted - actual))
+    if has_lane(cases, k) {
+      (forecast[k] != large
+          and sold[k] != large
+          and @has_gained(old self, k, forecast[k] - sold[k]))
+        or (exact(k) is (some(predicted), some(actual))
+          and @has_gained(old self, k, predicted - actual))
     }
   }
 
@@ -149,10 +154,9 @@ pub inline fn LaneTotals.add(
     }
 
     invariant every k in 0..lane_count {
-      if has_lane(others, k)
-          and not has_bit(rest, k)
-          and exact(k) is (some(predicted), some(actual)) {
-        @sums(k) == small_added.sums(k).plus(sums_of_error(predicted - actual))
+      if has_lane(others, k) and not has_bit(rest, k) {
+        exact(k) is (some(predicted), some(actual))
+          and @has_gained(small_added, k, predicted - actual)
       } else {
         @sums(k) == small_added.sums(k)
       }
@@ -173,9 +177,7 @@ inline fn LaneTotals.add_small(edit self, forecast: Tile, sold: Tile, cases: Lan
 
   claim every k in 0..lane_count {
     if has_lane(cases, k) and not has_lane(result, k) {
-      forecast[k] != large
-        and sold[k] != large
-        and @sums(k) == (old self).sums(k).plus(sums_of_error(forecast[k] - sold[k]))
+      forecast[k] != large and sold[k] != large and @has_gained(old self, k, forecast[k] - sold[k])
     } else {
       @sums(k) == (old self).sums(k)
     }

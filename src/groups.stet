@@ -1,0 +1,170 @@
+// A product group's running totals, among the methods that have turned up so far.
+import ./batches { lead_at }
+import ./contests { Contest, Standing }
+import ./figures { Lane, Lanes, lane_count }
+import ./overrides { Effect }
+import ./scorecard { AtLead, GroupCard }
+import ./sheets { Case, Sheet, cases_in }
+
+// A method that has predicted one of a group's sales in time.
+pub data Rival { method: u32, predictions: Int = 0 }
+
+// The rivals are in order of number, and the sheets in order of block.
+pub type Group {
+  pub readonly rivals: List<Rival> = [],
+  pub readonly sheets: List<Sheet> = [],
+  cases_without_baseline: Int = 0,
+  unmatched: Int = 0,
+}
+  claim every j in 0..@rivals.size {
+    every i in 0..j { @rivals[i].method < @rivals[j].method }
+  }
+  claim every j in 0..@sheets.size {
+    every i in 0..j { @sheets[i].block < @sheets[j].block }
+  }
+  claim every sheet in @sheets { sheet.columns.size == @rivals.size }
+
+pub fn Group.new() -> Group { Group {} }
+
+pub spec fn Group.methods(self) -> [u32] { @rivals.map(rival => rival.method) }
+
+spec fn scored_in(sheets: [Sheet], block: i32, lane: Lane) -> [Case] {
+  opaque
+
+  claim if every sheet in sheets { sheet.block != block } {
+    result.is_empty()
+  } else {
+    any sheet in sheets { sheet.block == block and result == sheet.scored[lane] }
+  }
+
+  at = sheets.find_where(sheet => sheet.block == block) else return []
+  sheets[at].scored[lane]
+}
+
+// The cases that have been scored at one lead time.
+pub spec fn Group.scored(self, block: i32, lane: Lane) -> [Case] { scored_in(@sheets, block, lane) }
+
+// The new rival has none of the cases so far, so they no longer count.
+fn Group.add_rival(edit self, at: Size, method: u32) {
+  proved require every i, rival in @rivals {
+    if i < at { rival.method < method } else { method < rival.method }
+  }
+
+  claim at <= old @rivals.size
+    and @rivals == (old @rivals)[..at] + [Rival { method }] + (old @rivals)[at..]
+  claim every sheet in @sheets {
+    every cases in sheet.scored { cases.is_empty() }
+  }
+
+  @rivals.insert(at, Rival { method })
+  @cases_without_baseline = 0
+  @unmatched = @rivals.sum(rival => rival.predictions)
+  for done, edit sheet in @sheets {
+    invariant every i in 0..done {
+      @sheets[i].block == (old @sheets)[i].block
+        and @sheets[i].columns.size == @rivals.size
+        and every cases in @sheets[i].scored { cases.is_empty() }
+    }
+
+    invariant every i in done..@sheets.size { identical(@sheets[i], (old @sheets)[i]) }
+
+    sheet.add_rival(at)
+  }
+}
+
+// Returns the method's position, and adds it if it's new. `from` is a guess.
+pub inline fn Group.rival_at(edit self, method: u32, from: Size) -> Size {
+  claim result < @rivals.size and @rivals[result].method == method
+  claim identical(self, old self)
+    or (result <= old @rivals.size
+      and @rivals == (old @rivals)[..result] + [Rival { method }] + (old @rivals)[result..])
+
+  if @rivals.get(from) is some(rival) and rival.method == method { return from }
+
+  at = @rivals.partition_point(each => each.method < method)
+  if at == @rivals.size or @rivals[at].method != method { @add_rival(at, method) }
+  at
+}
+
+inline fn Group.sheet_at(edit self, block: i32) -> Size {
+  claim result < @sheets.size and @sheets[result].block == block
+  claim @rivals == old @rivals
+  claim every other: i32 {
+    every lane in 0..lane_count { @scored(other, lane) == (old self).scored(other, lane) }
+  }
+
+  if @sheets.first() is some(sheet) and sheet.block == block { return 0 }
+
+  at = @sheets.partition_point(each => each.block < block)
+  if at == @sheets.size or @sheets[at].block != block {
+    @sheets.insert(at, Sheet(block, @rivals.size))
+  }
+
+  at
+}
+
+// `standing` says where each run counts, and `shared` is the lanes that have sales and a prediction
+// from every rival.
+pub inline fn Group.add(
+  edit self,
+  contest: Contest,
+  shared: Lanes,
+  standing: [Standing],
+  edit on_products: [Effect],
+) {
+  proved require contest.is_settled(@methods(), standing, shared)
+  claim @methods() == (old self).methods()
+
+  // Each case that every rival and the baseline have is scored, at its lead time, and no other is.
+  claim every block: i32 {
+    every lane in 0..lane_count {
+      @scored(block, lane)
+        == (old self).scored(block, lane)
+          + if block == contest.place.block { cases_in(contest, @methods(), lane) } else { [] }
+    }
+  }
+
+  at = @sheet_at(contest.place.block)
+  spec methods = @methods()
+  edit sheet = @sheets[at]
+  cases = sheet.add(contest, shared, standing, proof_only(methods))
+  sheet.add_overrides(contest, standing, edit on_products)
+  @cases_without_baseline += (shared & ~cases).count_ones()
+  @unmatched += count_predictions(edit @rivals, standing[..contest.runs.size], shared)
+  prove @rivals.map(rival => rival.method) == methods
+}
+
+// Counts each rival's predictions, and returns how many of them all are outside the shared lanes.
+inline fn count_predictions(edit rivals: [Rival], standing: [Standing], shared: Lanes) -> Int {
+  claim every i, rival in rivals { rival.method == (old rivals)[i].method }
+
+  var unmatched = 0
+  for each in standing {
+    rivals[each.rival].predictions += each.lanes.count_ones()
+    unmatched += (each.lanes & ~shared).count_ones()
+  }
+
+  unmatched
+}
+
+// `names` has each rival's.
+pub fn Group.card(self, name: Str, names: [Text]) -> GroupCard {
+  order = names.sorted_indexes((a, b) => a < b)
+  var by_lead = List<AtLead>()
+  for sheet in @sheets {
+    for lane in 0..lane_count {
+      if sheet.cases[lane] == 0 { continue }
+      scores = sheet.scores(lane, order)
+      by_lead.push(AtLead { lead: lead_at(sheet.block, lane), scores })
+    }
+  }
+
+  GroupCard {
+    name,
+    methods: order.map(rival => names[rival]),
+    by_lead,
+    predictions: order.map(rival => @rivals[rival].predictions),
+    without_baseline: @cases_without_baseline * names.size,
+    unmatched: @unmatched,
+  }
+}

@@ -1,0 +1,328 @@
+// A group's running totals at one block of lead times, which are all over the same cases.
+import ./batches { Placed }
+import ./contests { Contest, Standing, first_run }
+import ./figures { Lane, Lanes, each_lane, has_lane, known_lanes, lane_count }
+import ./overrides { Effect }
+import ./quantity { Quantity }
+import ./scores { Scores }
+import ./totals { LaneTotals, Sums, sums_of, sums_of_error }
+
+// A case that was scored, with a figure from each rival.
+pub spec data Case { product: Int, period: Int, sold: Int, baseline: Int, figures: List<Int> }
+
+pub spec fn baseline_sums(cases: [Case]) -> Sums {
+  sums_of(cases.map(case => case.baseline - case.sold))
+}
+
+pub spec fn rival_sums(cases: [Case], rival: Int) -> Sums {
+  sums_of(cases.map(case => (case.figures.get(rival) else 0) - case.sold))
+}
+
+proof fn one_more_case(cases: [Case], case: Case) {
+  claim baseline_sums(cases + [case])
+    == baseline_sums(cases).plus(sums_of_error(case.baseline - case.sold))
+  claim every rival, figure in case.figures {
+    rival_sums(cases + [case], rival)
+      == rival_sums(cases, rival).plus(sums_of_error(figure - case.sold))
+  }
+}
+
+// The lane's one case, if it has sales, a baseline and a prediction from each of these methods.
+pub spec fn cases_in(contest: Contest, methods: [u32], lane: Lane) -> [Case] {
+  opaque
+  (some(sold), some(baseline)) = (contest.sale(lane), contest.repeated_sale(lane)) else return []
+  if any method in methods { contest.figure(method, lane) is none } { return [] }
+
+  figures = methods.map(method => Int(contest.figure(method, lane) else 0))
+  [
+    Case {
+      product: contest.place.product,
+      period: contest.place.period(lane),
+      sold,
+      baseline,
+      figures,
+    },
+  ]
+}
+
+// `effects` is empty, or has one for each lane.
+pub type Column { totals: LaneTotals = LaneTotals(), pub readonly effects: List<Effect> = [] }
+
+// There's a column for each rival. `scored` lists each lane's cases.
+pub type Sheet {
+  pub readonly block: i32,
+  pub readonly cases: [Int; lane_count] = [0; lane_count],
+  baseline: LaneTotals = LaneTotals(),
+  pub readonly columns: List<Column>,
+  pub readonly scored: ProofOnly<List<List<Case>>>,
+}
+  // The baseline and every rival are scored on one list of cases, each with its own figure.
+  claim @scored.size == lane_count
+  claim every lane in 0..lane_count { @cases[lane] == @scored[lane].size }
+  claim every cases in @scored {
+    every case in cases { case.figures.size == @columns.size }
+  }
+  claim every lane in 0..lane_count { @baseline.sums(lane) == baseline_sums(@scored[lane]) }
+  claim every rival, column in @columns {
+    every lane in 0..lane_count { column.totals.sums(lane) == rival_sums(@scored[lane], rival) }
+  }
+
+spec fn no_cases() -> List<List<Case>> { range_list(0, lane_count).map(_ => List<Case>()) }
+
+pub fn Sheet.new(block: i32, rival_count: Size) -> Sheet {
+  claim result.block == block and result.columns.size == rival_count
+  claim every cases in result.scored { cases.is_empty() }
+
+  Sheet { block, columns: List.filled(rival_count, Column {}), scored: proof_only(no_cases()) }
+}
+
+// The new rival has none of the cases so far, so they no longer count.
+pub fn Sheet.add_rival(edit self, at: Size) {
+  claim @block == old @block and @columns.size == old @columns.size + 1
+  claim every cases in @scored { cases.is_empty() }
+
+  @columns.insert(at, Column {})
+  (@cases, @baseline, @scored) = ([0; lane_count], LaneTotals(), proof_only(no_cases()))
+  for edit column in @columns { column.totals = LaneTotals() }
+}
+
+// Scores the contest's cases, and returns their lanes.
+pub inline fn Sheet.add(
+  edit self,
+  contest: Contest,
+  shared: Lanes,
+  standing: [Standing],
+  methods: ProofOnly<List<u32>>,
+) -> Lanes {
+  proved require methods.size == @columns.size and contest.is_settled(methods, standing, shared)
+  claim @block == old @block and @columns.size == old @columns.size
+  claim every lane in 0..lane_count {
+    @scored[lane] == (old @scored)[lane] + cases_in(contest, methods, lane)
+  }
+
+  claim every lane in 0..lane_count {
+    has_lane(result, lane) == (has_lane(shared, lane) and contest.repeated_sale(lane) is not none)
+  }
+
+  claim every lane in 0..lane_count {
+    @cases[lane] == (old @cases)[lane] + Int(has_lane(result, lane))
+  }
+
+  cases = add_baseline(edit @baseline, contest, shared)
+  count_lanes(edit @cases, cases)
+  add_rivals(edit @columns, contest, cases, standing, methods)
+  spec before = @scored
+  @scored = proof_only(
+    range_list(0, lane_count).map(lane => before[lane] + cases_in(contest, methods, lane))
+  )
+  prove every lane in 0..lane_count {
+    if has_lane(cases, lane) {
+      adds_case(before[lane], @scored[lane], contest, methods, lane)
+    } else {
+      @scored[lane] == before[lane]
+    }
+  } by {
+    case_is_added(before[lane], contest, methods, lane)
+  }
+
+  cases
+}
+
+spec fn error_in(contest: Contest, lane: Lane, figure: Quantity?) -> Sums {
+  sums_of_error((figure else 0) - (contest.sale(lane) else 0))
+}
+
+spec fn adds_case(
+  before: [Case],
+  after: [Case],
+  contest: Contest,
+  methods: [u32],
+  lane: Lane,
+) -> Bool {
+  after.size == before.size + 1
+    and after[before.size].figures.size == methods.size
+    and baseline_sums(after)
+      == baseline_sums(before).plus(error_in(contest, lane, contest.repeated_sale(lane)))
+    and every rival, method in methods {
+      rival_sums(after, rival)
+        == rival_sums(before, rival).plus(error_in(contest, lane, contest.figure(method, lane)))
+    }
+}
+
+proof fn case_is_added(before: [Case], contest: Contest, methods: [u32], lane: Lane) {
+  spec added = cases_in(contest, methods, lane)
+  claim if contest.is_shared(methods, lane) and contest.repeated_sale(lane) is not none {
+    adds_case(before, before + added, contest, methods, lane)
+  } else {
+    added.is_empty()
+  }
+
+  unfold cases_in(contest, methods, lane)
+  if added.size > 0 { one_more_case(before, added[0]) }
+}
+
+inline fn count_lanes(edit counts: [Int; lane_count], lanes: Lanes) {
+  claim every k in 0..lane_count { counts[k] == (old counts)[k] + Int(has_lane(lanes, k)) }
+
+  for k in 0..lane_count { counts[k] += Int((lanes >> k) & 1) }
+}
+
+// Adds the baseline's errors in those of the lanes where it's known, and returns them.
+inline fn add_baseline(edit totals: LaneTotals, contest: Contest, lanes: Lanes) -> Lanes {
+  proved require every k in 0..lane_count {
+    if has_lane(lanes, k) { contest.sale(k) is not none }
+  }
+
+  claim every k in 0..lane_count {
+    has_lane(result, k) == (has_lane(lanes, k) and contest.repeated_sale(k) is not none)
+  }
+
+  claim every k in 0..lane_count {
+    totals.sums(k)
+      == if has_lane(result, k) {
+        (old totals).sums(k).plus(error_in(contest, k, contest.repeated_sale(k)))
+      } else {
+        (old totals).sums(k)
+      }
+  }
+
+  baseline = contest.baseline()
+  cases = lanes & known_lanes(baseline)
+  totals.add(
+    baseline,
+    contest.sold,
+    cases,
+    lane => (contest.repeated_units(lane), contest.units_sold(lane)),
+  )
+  cases
+}
+
+// Each rival has gained its error in each case whose figure is in the first `done` runs.
+spec fn have_gained(
+  columns: [Column],
+  before: [Column],
+  contest: Contest,
+  cases: Lanes,
+  methods: [u32],
+  done: Int,
+) -> Bool {
+  columns.size == methods.size and before.size == methods.size and every rival, method in methods {
+    every k in 0..lane_count {
+      columns[rival].totals.sums(k)
+        == if has_lane(cases, k) and first_run(contest.runs, method, k) < done {
+          before[rival].totals.sums(k).plus(error_in(contest, k, contest.figure(method, k)))
+        } else {
+          before[rival].totals.sums(k)
+        }
+    }
+  }
+}
+
+inline fn add_rivals(
+  edit columns: [Column],
+  contest: Contest,
+  cases: Lanes,
+  standing: [Standing],
+  methods: ProofOnly<List<u32>>,
+) {
+  proved require methods.size == columns.size and contest.stands_as(methods, standing)
+  proved require every k in 0..lane_count {
+    if has_lane(cases, k) { contest.sale(k) is not none }
+  }
+
+  claim have_gained(columns, old columns, contest, cases, methods, contest.runs.size)
+
+  for i, placed in contest.runs {
+    invariant have_gained(columns, old columns, contest, cases, methods, i)
+
+    Standing { lanes, rival } = standing[i]
+    add_run(edit columns[rival].totals, contest, placed, cases & lanes)
+  }
+}
+
+inline fn add_run(edit totals: LaneTotals, contest: Contest, placed: Placed, lanes: Lanes) {
+  spec values = contest.batch.units
+  proved require contest.batch.locates(placed)
+  proved require every k in 0..lane_count {
+    if has_lane(lanes, k) {
+      has_lane(placed.run.lanes, k) and contest.sale(k) is not none
+    }
+  }
+
+  claim every k in 0..lane_count {
+    totals.sums(k)
+      == if has_lane(lanes, k) {
+        (old totals).sums(k).plus(error_in(contest, k, values.value(placed.tile_at() + k)))
+      } else {
+        (old totals).sums(k)
+      }
+  }
+
+  proof unfold contest.batch.locates(placed)
+  units = contest.batch.units
+  at = placed.tile_at()
+  totals.add(
+    units.tile(at),
+    contest.sold,
+    lanes,
+    lane => (units.get(at + lane), contest.units_sold(lane)),
+  )
+}
+
+// Sets each override in a lane where its run stands against the figure that it replaced.
+pub inline fn Sheet.add_overrides(
+  edit self,
+  contest: Contest,
+  standing: [Standing],
+  edit on_products: [Effect],
+) {
+  claim @block == old @block and @columns.size == old @columns.size
+  claim @cases == old @cases and @scored == old @scored
+
+  for i, placed in contest.runs {
+    invariant @columns.size == old @columns.size
+    invariant every rival, column in @columns {
+      identical(column.totals, (old @columns)[rival].totals)
+    }
+
+    overridden = standing[i].lanes & placed.run.overridden
+    if overridden == 0 { continue }
+    edit effects = @columns[standing[i].rival].effects
+    add_effects(contest, placed, overridden, edit effects, edit on_products[contest.place.product])
+  }
+}
+
+inline fn add_effects(
+  contest: Contest,
+  placed: Placed,
+  lanes: Lanes,
+  edit by_lane: List<Effect>,
+  edit on_product: Effect,
+) {
+  by_lane.grow_to(lane_count, Effect {})
+  each_lane(lanes, lane => {
+    (original, override) =
+      (contest.batch.figure(placed, lane), contest.batch.override(placed, lane))
+    if override == original { return }
+
+    sold = contest.units_sold(lane) else panic("a run only stands where there are sales")
+    effect = Effect.of(original, override, sold)
+    by_lane[lane].add(effect)
+    on_product.add(effect)
+  })
+}
+
+// These are the totals of just these cases. `order` has the rival for each of the methods.
+pub spec fn are_scores_of(scores: Scores, cases: [Case], order: [Int]) -> Bool {
+  scores.cases == cases.size
+    and scores.baseline.sums() == baseline_sums(cases)
+    and scores.methods.size == order.size
+    and every m, rival in order { scores.methods[m].sums() == rival_sums(cases, rival) }
+}
+
+pub fn Sheet.scores(self, lane: Lane, order: [Int]) -> Scores {
+  claim are_scores_of(result, @scored[lane], order)
+
+  methods = order.map(rival => @columns[rival].totals.total(lane))
+  Scores { cases: @cases[lane], baseline: @baseline.total(lane), methods }
+}
