@@ -2,14 +2,15 @@
 // baseline, and keeps running totals. It works on a product's block of lead times at once.
 import ./batches { Batch, Placed, Run, Slot, is_by_product, lead_at }
 import ./calendar { Period, Season }
-import ./contests { Contest, Place, Standing, are_runs_of, first_run, has_run }
-import ./figures { Lanes, has_lane, is_empty_without_lanes, lane_count }
+import ./contests { Contest, Place, Standing, are_runs_of, has_run }
+import ./figures { Lanes }
 import ./forecasts { Forecasts }
 import ./groups { Group, Rival }
 import ./overrides { Effect }
 import ./results { Repeat, Results }
 import ./sales { Sales }
 import ./settings { Rules }
+import ./standings { add_rivals, settle, settle_usual }
 
 pub type Tally {
   season: Season,
@@ -193,181 +194,6 @@ proof fn splits_off_block(runs: [Placed], first: Int, end: Int, place: Place, ba
   require is_product_in(runs, place.product, batch), is_by_rank(runs), 0 <= first < end <= runs.size
   require every i in 0..runs.size { (runs[i].run.block == place.block) == (first <= i < end) }
   claim are_runs_of(runs[first..end], place, batch)
-}
-
-// Has each rival's one run stand. Returns the shared lanes, and how many predictions have no sales.
-inline fn settle_usual(
-  contest: Contest,
-  methods: ProofOnly<List<u32>>,
-  edit standing: List<Standing>,
-) -> (Lanes, Int) {
-  spec runs = contest.runs
-  proved require methods.size == runs.size,
-    every i in 0..runs.size { runs[i].run.method == methods[i] }
-  proved require every j in 0..methods.size {
-    every i in 0..j { methods[i] < methods[j] }
-  }
-
-  claim contest.is_settled(methods, standing, result.0)
-
-  with_sales = contest.with_sales()
-  var shared = with_sales, without_sales = 0
-  standing.grow_to(contest.runs.size, Standing {})
-  for i, placed in contest.runs {
-    invariant every j in 0..i {
-      standing[j] == Standing { lanes: runs[j].run.lanes & with_sales, rival: j }
-    }
-
-    invariant every k in 0..lane_count {
-      has_lane(shared, k)
-        == (has_lane(with_sales, k) and every j in 0..i { has_lane(runs[j].run.lanes, k) })
-    }
-
-    lanes = placed.run.lanes
-    standing[i] = Standing { lanes: lanes & with_sales, rival: i }
-    without_sales += (lanes & ~with_sales).count_ones()
-    shared &= lanes
-  }
-
-  prove every i, method in methods {
-    every k in 0..lane_count {
-      first_run(runs, method, k) == if has_lane(runs[i].run.lanes, k) { i } else { runs.size }
-    }
-  }
-
-  (shared, without_sales)
-}
-
-// The run has a prediction with sales, from a method that isn't excluded.
-spec fn competes(run: Run, contest: Contest, is_excluded: [Bool]) -> Bool {
-  is_excluded.get(run.method) == false
-    and any k in 0..lane_count { has_lane(run.lanes, k) and contest.sale(k) is not none }
-}
-
-spec fn has_rival(rivals: [Rival], method: u32) -> Bool {
-  any rival in rivals { rival.method == method }
-}
-
-// Makes a rival of each method that has a prediction with sales here, unless it's excluded.
-inline fn add_rivals(edit group: Group, contest: Contest, is_excluded: [Bool]) {
-  spec runs = contest.runs
-  claim every method: u32 {
-    has_rival(group.rivals, method)
-      == (has_rival(old group.rivals, method) or any placed in runs {
-        placed.run.method == method and competes(placed.run, contest, is_excluded)
-      })
-  }
-
-  // Scores are only dropped for a new rival.
-  claim identical(group, old group) or group.rivals.size > old group.rivals.size
-
-  with_sales = contest.with_sales()
-  var next: Size = 0
-  for i, placed in contest.runs {
-    invariant every method: u32 {
-      has_rival(group.rivals, method)
-        == (has_rival(old group.rivals, method) or any j in 0..i {
-          runs[j].run.method == method and competes(runs[j].run, contest, is_excluded)
-        })
-    }
-
-    invariant identical(group, old group) or group.rivals.size > old group.rivals.size
-
-    run = placed.run
-    proof is_empty_without_lanes(run.lanes & with_sales)
-    if run.lanes & with_sales != 0 and not is_excluded[run.method] {
-      next = group.rival_at(run.method, next) + 1
-    }
-  }
-}
-
-// Works out where each run stands. Returns the lanes that have sales and a prediction from every
-// rival.
-inline fn settle(contest: Contest, group: Group, edit standing: List<Standing>) -> Lanes {
-  spec runs = contest.runs
-  spec methods = group.methods()
-  claim contest.is_settled(methods, standing, result)
-
-  standing.clear()
-  standing.grow_to(contest.runs.size, Standing {})
-  with_sales = contest.with_sales()
-  var shared = with_sales, next: Size = 0, rival: Size = 0
-  while rival < group.rivals.size {
-    invariant standing.size == runs.size and next <= runs.size and rival <= methods.size
-    invariant every i in 0..next { rival > 0 and runs[i].run.method <= methods[rival - 1] }
-    invariant every i in next..runs.size { standing[i].lanes == 0 }
-    invariant every i in 0..runs.size { standing[i].lanes == 0 or standing[i].rival < rival }
-    invariant every r in 0..rival {
-      every i in 0..runs.size { contest.stands(i, standing[i], r, methods[r]) }
-    }
-
-    invariant every k in 0..lane_count {
-      has_lane(shared, k)
-        == (has_lane(with_sales, k)
-          and every r in 0..rival { first_run(runs, methods[r], k) < runs.size })
-    }
-
-    (end, covered) = settle_rival(contest, rival, group.rivals[rival].method, next, edit standing)
-    (next, shared, rival) = (end, shared & covered, rival + 1)
-
-    // A group may have thousands of rivals, of which few have a run here.
-    if covered == 0 {
-      rival += group.rivals[rival..].partition_point(
-        each => next == contest.runs.size or each.method < contest.runs[next].run.method
-      )
-    }
-  }
-
-  shared
-}
-
-// Has the method's latest run stand in each lane. Its runs are at `start` or later. Returns where
-// they end, and the lanes with sales that they cover.
-inline fn settle_rival(
-  contest: Contest,
-  rival: Size,
-  method: u32,
-  start: Size,
-  edit standing: [Standing],
-) -> (Size, Lanes) {
-  spec runs = contest.runs
-  proved require standing.size == runs.size and start <= runs.size
-  proved require every i in 0..start { runs[i].run.method < method }
-  proved require every i in 0..runs.size { standing[i].lanes == 0 or standing[i].rival < rival }
-  claim start <= result.0 <= runs.size, every i in 0..result.0 { runs[i].run.method <= method }
-  claim every i in 0..runs.size {
-    standing[i] == (old standing)[i] or (start <= i < result.0 and standing[i].rival == rival)
-  }
-
-  claim every i in 0..runs.size { contest.stands(i, standing[i], rival, method) }
-  claim every k in 0..lane_count {
-    has_lane(result.1, k)
-      == (contest.sale(k) is not none and first_run(runs, method, k) < runs.size)
-  }
-
-  with_sales = contest.with_sales()
-  var at = start, covered: Lanes = 0
-  while at < contest.runs.size and contest.runs[at].run.method <= method {
-    invariant start <= at <= runs.size, every i in 0..at { runs[i].run.method <= method }
-    invariant every i in 0..runs.size {
-      standing[i] == (old standing)[i] or (start <= i < at and standing[i].rival == rival)
-    }
-
-    invariant every i in 0..at { contest.stands(i, standing[i], rival, method) }
-    invariant every k in 0..lane_count {
-      has_lane(covered, k) == (has_lane(with_sales, k) and first_run(runs, method, k) < at)
-    }
-
-    run = contest.runs[at].run
-    if run.method == method {
-      standing[at] = Standing { lanes: run.lanes & with_sales & ~covered, rival }
-      covered |= run.lanes & with_sales
-    }
-
-    at += 1
-  }
-
-  (at, covered)
 }
 
 // Counts the predictions that don't stand.
