@@ -197,6 +197,8 @@ pub fn Batch.append(edit self, other: Batch, methods: [u32]) {
 // A run, with where its figures and its overrides start.
 pub data Placed { run: Run, units_at: u32, overrides_at: u32 }
 
+pub spec fn size_of(runs: [Placed]) -> Int { runs.sum(placed => placed.run.lanes.count_ones()) }
+
 // Where the figure of lane 0 would be, if the run had one.
 pub inline fn Placed.tile_at(self) -> Int { Int(@units_at) - @run.lanes.trailing_zeros() }
 

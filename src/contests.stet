@@ -3,7 +3,8 @@
 import ./batches { Batch, Label, Placed, Run, lead_at }
 import ./calendar { Period, Season, last_season }
 import ./figures {
-  Lane, Lanes, Tile, code_for, code_of, has_lane, known_lanes, lane_count, large, unknown,
+  Lane, Lanes, Tile, code_for, code_of, has_lane, is_empty_without_lanes, known_lanes, lane_count,
+  lanes_split, lanes_within, large, unknown,
 }
 import ./quantity { Quantity }
 import ./sales { Product, Sales }
@@ -198,7 +199,7 @@ pub spec fn Contest.stands(self, i: Int, standing: Standing, rival: Int, method:
 }
 
 pub spec fn Contest.stands_as(self, methods: [u32], standing: [Standing]) -> Bool {
-  standing.size >= @runs.size and every rival, method in methods {
+  standing.size == @runs.size and every rival, method in methods {
     every i in 0..@runs.size { @stands(i, standing[i], rival, method) }
   }
 }
@@ -212,4 +213,99 @@ pub spec fn Contest.is_shared(self, methods: [u32], lane: Lane) -> Bool {
 pub spec fn Contest.is_settled(self, methods: [u32], standing: [Standing], shared: Lanes) -> Bool {
   @stands_as(methods, standing)
     and every lane in 0..lane_count { has_lane(shared, lane) == @is_shared(methods, lane) }
+}
+
+// No run stands where it has no prediction, or there are no sales.
+pub spec fn Contest.has_lanes_of(self, standing: [Standing]) -> Bool {
+  standing.size == @runs.size and every i, each in standing {
+    every k in 0..lane_count {
+      if has_lane(each.lanes, k) { has_lane(@runs[i].run.lanes, k) and @sale(k) is not none }
+    }
+  }
+}
+
+pub spec fn count_standing(standing: [Standing]) -> Int {
+  standing.sum(each => each.lanes.count_ones())
+}
+
+pub spec fn count_within(standing: [Standing], lanes: Lanes) -> Int {
+  standing.sum(each => (each.lanes & lanes).count_ones())
+}
+
+spec fn lanes_of(standing: [Standing], rival: Int) -> Lanes {
+  last = standing.last() else return 0
+  earlier = lanes_of(standing[..standing.size - 1], rival)
+  if last.rival == rival { earlier | last.lanes } else { earlier }
+}
+
+proof fn lanes_so_far(
+  contest: Contest,
+  methods: [u32],
+  standing: [Standing],
+  rival: Int,
+  done: Int,
+) {
+  require contest.stands_as(methods, standing),
+    0 <= rival < methods.size,
+    0 <= done <= contest.runs.size
+  decreases done
+  claim every k in 0..lane_count {
+    has_lane(lanes_of(standing[..done], rival), k)
+      == (contest.sale(k) is not none and first_run(contest.runs, methods[rival], k) < done)
+  }
+
+  if done > 0 { lanes_so_far(contest, methods, standing, rival, done - 1) }
+}
+
+spec fn count_for(standing: [Standing], rival: Int, lanes: Lanes) -> Int {
+  (lanes_of(standing, rival) & lanes).count_ones()
+}
+
+proof fn counts_by_rival(standing: [Standing], rival_count: Int, lanes: Lanes) {
+  require every i, each in standing {
+    each.rival < rival_count and lanes_of(standing[..i], each.rival) & each.lanes == 0
+  }
+
+  spec rivals = range_list(0, rival_count)
+  claim count_within(standing, lanes) == rivals.sum(rival => count_for(standing, rival, lanes))
+
+  if standing.last() is some(last) {
+    earlier = standing[..standing.size - 1]
+    counts_by_rival(earlier, rival_count, lanes)
+    lanes_join(lanes_of(earlier, last.rival), last.lanes, lanes)
+    sum_differs_at(
+      rivals,
+      last.rival,
+      rival => count_for(standing, rival, lanes),
+      rival => count_for(earlier, rival, lanes),
+    )
+  }
+}
+
+proof fn lanes_join(a: Lanes, b: Lanes, within: Lanes) {
+  require a & b == 0
+  claim ((a | b) & within).count_ones() == (a & within).count_ones() + (b & within).count_ones()
+
+  lanes_split((a | b) & within, a)
+  prove (a | b) & within & a == a & within and (a | b) & within & ~a == b & within by bits
+}
+
+// Each shared lane has just one standing prediction from each rival.
+pub proof fn counts_shared(contest: Contest, methods: [u32], standing: [Standing], shared: Lanes) {
+  require contest.is_settled(methods, standing, shared)
+  require every each in standing { each.rival < methods.size }
+  claim count_within(standing, shared) == shared.count_ones() * methods.size
+
+  prove every i, each in standing { lanes_of(standing[..i], each.rival) & each.lanes == 0 } by {
+    lanes_so_far(contest, methods, standing, each.rival, i)
+    is_empty_without_lanes(lanes_of(standing[..i], each.rival) & each.lanes)
+  }
+
+  counts_by_rival(standing, methods.size, shared)
+  prove every rival in 0..methods.size {
+    count_for(standing, rival, shared) == shared.count_ones()
+  } by {
+    lanes_so_far(contest, methods, standing, rival, standing.size)
+    lanes_within(shared, lanes_of(standing, rival))
+  }
 }

@@ -14,6 +14,20 @@ pub proof fn is_empty_without_lanes(lanes: Lanes) {
   claim (lanes == 0) == every k in 0..lane_count { not has_lane(lanes, k) }
 }
 
+pub proof fn lanes_split(lanes: Lanes, mask: Lanes) {
+  claim lanes.count_ones() == (lanes & mask).count_ones() + (lanes & ~mask).count_ones() by bits
+}
+
+pub proof fn lanes_within(part: Lanes, whole: Lanes) {
+  require every k in 0..lane_count {
+    if has_lane(part, k) { has_lane(whole, k) }
+  }
+
+  claim whole & part == part
+
+  is_empty_without_lanes(part & ~whole)
+}
+
 // The lanes `first..end`.
 pub inline fn lanes_between(first: Int, end: Int) -> Lanes {
   require 0 <= first <= end <= lane_count

@@ -1,10 +1,10 @@
 // A product group's running totals, among the methods that have turned up so far.
-import ./batches { lead_at }
-import ./contests { Contest, Standing }
-import ./figures { Lane, Lanes, lane_count }
+import ./batches { lane_of, lead_at }
+import ./contests { Contest, Standing, count_standing, count_within, counts_shared }
+import ./figures { Lane, Lanes, lane_count, lanes_split, lanes_within }
 import ./overrides { Effect }
-import ./scorecard { AtLead, GroupCard }
-import ./sheets { Case, Sheet, cases_in }
+import ./scorecard { AtLead, GroupCard, total_of }
+import ./sheets { Case, Sheet, are_scores_of, cases_in }
 
 // A method that has predicted one of a group's sales in time.
 pub data Rival { method: u32, predictions: Int = 0 }
@@ -23,6 +23,13 @@ pub type Group {
     every i in 0..j { @sheets[i].block < @sheets[j].block }
   }
   claim every sheet in @sheets { sheet.columns.size == @rivals.size }
+  // Each prediction is compared, or lacks a baseline, or is unmatched.
+  claim @rivals.sum(rival => rival.predictions)
+    == (count_cases(@sheets) + @cases_without_baseline) * @rivals.size + @unmatched
+
+spec fn count_cases(sheets: [Sheet]) -> Int { sheets.sum(sheet => sheet.cases.sum()) }
+
+pub spec fn Group.accounted(self) -> Int { @rivals.sum(rival => rival.predictions) }
 
 pub fn Group.new() -> Group { Group {} }
 
@@ -70,10 +77,13 @@ fn Group.add_rival(edit self, at: Size, method: u32) {
 
     sheet.add_rival(at)
   }
+
+  prove every sheet in @sheets { sheet.cases.sum() == 0 }
 }
 
 // Returns the method's position, and adds it if it's new. `from` is a guess.
 pub inline fn Group.rival_at(edit self, method: u32, from: Size) -> Size {
+  claim @accounted() == (old self).accounted()
   claim result < @rivals.size and @rivals[result].method == method
   claim identical(self, old self)
     or (result <= old @rivals.size
@@ -114,6 +124,7 @@ pub inline fn Group.add(
 ) {
   proved require contest.is_settled(@methods(), standing, shared)
   claim @methods() == (old self).methods()
+  claim @accounted() == (old self).accounted() + count_standing(standing)
 
   // Each case that every rival and the baseline have is scored, at its lead time, and no other is.
   claim every block: i32 {
@@ -130,16 +141,31 @@ pub inline fn Group.add(
   cases = sheet.add(contest, shared, standing, proof_only(methods))
   sheet.add_overrides(contest, standing, edit on_products)
   @cases_without_baseline += (shared & ~cases).count_ones()
-  @unmatched += count_predictions(edit @rivals, standing[..contest.runs.size], shared)
+  @unmatched += count_predictions(edit @rivals, standing, shared)
+  proof {
+    counts_shared(contest, methods, standing, shared)
+    lanes_within(cases, shared)
+    lanes_split(shared, cases)
+  }
+
   prove @rivals.map(rival => rival.method) == methods
 }
 
 // Counts each rival's predictions, and returns how many of them all are outside the shared lanes.
 inline fn count_predictions(edit rivals: [Rival], standing: [Standing], shared: Lanes) -> Int {
   claim every i, rival in rivals { rival.method == (old rivals)[i].method }
+  claim every each in standing { each.rival < rivals.size }
+  claim rivals.sum(rival => rival.predictions)
+    == (old rivals).sum(rival => rival.predictions) + count_standing(standing)
+  claim result == count_standing(standing) - count_within(standing, shared)
 
   var unmatched = 0
-  for each in standing {
+  for done, each in standing {
+    invariant rivals.sum(rival => rival.predictions)
+      == (old rivals).sum(rival => rival.predictions) + count_standing(standing[..done])
+    invariant unmatched == count_standing(standing[..done]) - count_within(standing[..done], shared)
+
+    proof lanes_split(each.lanes, shared)
     rivals[each.rival].predictions += each.lanes.count_ones()
     unmatched += (each.lanes & ~shared).count_ones()
   }
@@ -147,16 +173,59 @@ inline fn count_predictions(edit rivals: [Rival], standing: [Standing], shared: 
   unmatched
 }
 
-// `names` has each rival's.
-pub fn Group.card(self, name: Str, names: [Text]) -> GroupCard {
-  order = names.sorted_indexes((a, b) => a < b)
-  var by_lead = List<AtLead>()
-  for sheet in @sheets {
-    for lane in 0..lane_count {
-      if sheet.cases[lane] == 0 { continue }
-      scores = sheet.scores(lane, order)
-      by_lead.push(AtLead { lead: lead_at(sheet.block, lane), scores })
+// The totals of one lane's cases, under its lead time.
+spec fn reports(each: AtLead, sheet: Sheet, lane: Lane, order: [Int]) -> Bool {
+  opaque
+  each.lead == lead_at(sheet.block, lane) and are_scores_of(each.scores, sheet.scored[lane], order)
+}
+
+spec fn is_reported(by_lead: [AtLead], sheet: Sheet, lane: Lane, order: [Int]) -> Bool {
+  sheet.scored[lane].is_empty() or any each in by_lead { reports(each, sheet, lane, order) }
+}
+
+// The list has the totals of each lane that has a case, and nothing else.
+spec fn reports_all(by_lead: [AtLead], sheets: [Sheet], order: [Int]) -> Bool {
+  total_of(by_lead, :cases) == count_cases(sheets)
+    and (every sheet in sheets {
+      every lane in 0..lane_count { is_reported(by_lead, sheet, lane, order) }
+    })
+    and every each in by_lead {
+      any sheet in sheets { reports(each, sheet, lane_of(each.lead), order) }
     }
+}
+
+fn by_lead_of(sheet: Sheet, order: [Int]) -> List<AtLead> {
+  claim total_of(result, :cases) == sheet.cases.sum()
+  claim every lane in 0..lane_count { is_reported(result, sheet, lane, order) }
+  claim every each in result { reports(each, sheet, lane_of(each.lead), order) }
+
+  var by_lead = List<AtLead>()
+  for lane in 0..lane_count {
+    invariant total_of(by_lead, :cases) == sheet.cases[..lane].sum()
+    invariant every k in 0..lane { is_reported(by_lead, sheet, k, order) }
+    invariant every each in by_lead { reports(each, sheet, lane_of(each.lead), order) }
+
+    if sheet.cases[lane] == 0 { continue }
+    by_lead.push(AtLead { lead: lead_at(sheet.block, lane), scores: sheet.scores(lane, order) })
+    prove reports(by_lead[by_lead.size - 1], sheet, lane, order)
+  }
+
+  by_lead
+}
+
+// `names` has each rival's, and `order` lists the rivals as the card is to have them.
+pub fn Group.card(self, name: Str, names: [Text], order: [Int]) -> GroupCard {
+  require names.size == @rivals.size, order.size == @rivals.size
+  claim result.methods.size == order.size,
+    every m, rival in order { names.get(rival) == result.methods[m] }
+  claim reports_all(result.by_lead, @sheets, order)
+  claim result.accounted() == @accounted()
+
+  var by_lead = List<AtLead>()
+  for done, sheet in @sheets {
+    invariant reports_all(by_lead, @sheets[..done], order)
+
+    by_lead.append(by_lead_of(sheet, order))
   }
 
   GroupCard {

@@ -38,6 +38,15 @@ pub data Results {
   repeat: Repeat? = none,
 }
 
+// The predictions that were in time, but are in no group's card.
+pub spec fn Results.left_out(self) -> Int { @without_sales + @excluded + @superseded }
+
+pub spec fn Results.accounted(self) -> Int { @left_out() + count_in(@cards.entry_list()) }
+
+spec fn count_in(cards: [MapEntry<u32, GroupCard>]) -> Int {
+  cards.sum(each => each.value.accounted())
+}
+
 // Keeps the least one, so that the order of scoring doesn't show.
 pub fn Results.add_repeat(edit self, repeat: Repeat) {
   if @repeat is some(least) and least < repeat { return }
@@ -51,7 +60,15 @@ pub fn Results.add_rows(edit self, read: Forecasts) {
 }
 
 pub fn Results.merge(edit self, take other: Results) {
+  claim @accounted() == (old self).accounted() + other.accounted()
+
+  spec var done = 0
   for group, card in other.cards {
+    invariant 0 <= done <= other.cards.size
+    invariant count_in(@cards.entry_list())
+      == count_in((old @cards).entry_list()) + count_in(other.cards.entry_list()[..done])
+
+    spec done += 1
     if edit @cards.get(group) is some(known) { known.merge(card) } else { @cards[group] = card }
   }
 

@@ -108,6 +108,8 @@ pub inline fn Sheet.add(
     @cases[lane] == (old @cases)[lane] + Int(has_lane(result, lane))
   }
 
+  claim @cases.sum() == (old @cases).sum() + result.count_ones()
+
   cases = add_baseline(edit @baseline, contest, shared)
   count_lanes(edit @cases, cases)
   add_rivals(edit @columns, contest, cases, standing, methods)
@@ -164,7 +166,14 @@ proof fn case_is_added(before: [Case], contest: Contest, methods: [u32], lane: L
 inline fn count_lanes(edit counts: [Int; lane_count], lanes: Lanes) {
   claim every k in 0..lane_count { counts[k] == (old counts)[k] + Int(has_lane(lanes, k)) }
 
-  for k in 0..lane_count { counts[k] += Int((lanes >> k) & 1) }
+  claim counts.sum() == (old counts).sum() + lanes.count_ones()
+
+  for k in 0..lane_count {
+    invariant counts.sum() + (u32(lanes) >> k).count_ones()
+      == (old counts).sum() + lanes.count_ones()
+
+    counts[k] += Int((lanes >> k) & 1)
+  }
 }
 
 // Adds the baseline's errors in those of the lanes where it's known, and returns them.

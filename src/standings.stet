@@ -1,7 +1,7 @@
 // Settles which methods compete in a contest, and which of their predictions count.
-import ./batches { Run }
-import ./contests { Contest, Standing, first_run }
-import ./figures { Lanes, has_lane, is_empty_without_lanes, lane_count }
+import ./batches { Run, size_of }
+import ./contests { Contest, Standing, count_standing, first_run }
+import ./figures { Lanes, has_lane, is_empty_without_lanes, lane_count, lanes_split }
 import ./groups { Group, Rival }
 
 // Has each rival's one run stand. Returns the shared lanes, and how many predictions have no sales.
@@ -18,11 +18,13 @@ pub inline fn settle_usual(
   }
 
   claim contest.is_settled(methods, standing, result.0)
+  claim count_standing(standing) + result.1 == size_of(runs)
 
   with_sales = contest.with_sales()
   var shared = with_sales, without_sales = 0
-  standing.grow_to(contest.runs.size, Standing {})
+  standing.clear()
   for i, placed in contest.runs {
+    invariant standing.size == i and count_standing(standing) + without_sales == size_of(runs[..i])
     invariant every j in 0..i {
       standing[j] == Standing { lanes: runs[j].run.lanes & with_sales, rival: j }
     }
@@ -33,7 +35,8 @@ pub inline fn settle_usual(
     }
 
     lanes = placed.run.lanes
-    standing[i] = Standing { lanes: lanes & with_sales, rival: i }
+    proof lanes_split(lanes, with_sales)
+    standing.push(Standing { lanes: lanes & with_sales, rival: i })
     without_sales += (lanes & ~with_sales).count_ones()
     shared &= lanes
   }
@@ -67,6 +70,8 @@ pub inline fn add_rivals(edit group: Group, contest: Contest, is_excluded: [Bool
       })
   }
 
+  claim group.accounted() == (old group).accounted()
+
   // Scores are only dropped for a new rival.
   claim identical(group, old group) or group.rivals.size > old group.rivals.size
 
@@ -96,6 +101,7 @@ pub inline fn settle(contest: Contest, group: Group, edit standing: List<Standin
   spec runs = contest.runs
   spec methods = group.methods()
   claim contest.is_settled(methods, standing, result)
+  claim contest.has_lanes_of(standing)
 
   standing.clear()
   standing.grow_to(contest.runs.size, Standing {})

@@ -1,9 +1,9 @@
 // Scores batches of predictions: settles which ones count, lines them up with the sales and the
 // baseline, and keeps running totals. It works on a product's block of lead times at once.
-import ./batches { Batch, Placed, Run, Slot, is_by_product, lead_at }
+import ./batches { Batch, Placed, Run, Slot, is_by_product, lead_at, size_of }
 import ./calendar { Period, Season }
-import ./contests { Contest, Place, Standing, are_runs_of, has_run }
-import ./figures { Lanes }
+import ./contests { Contest, Place, Standing, are_runs_of, count_standing, has_run }
+import ./figures { Lanes, lanes_split, lanes_within }
 import ./forecasts { Forecasts }
 import ./groups { Group, Rival }
 import ./overrides { Effect }
@@ -24,6 +24,12 @@ pub type Tally {
 }
   // An excluded method is never a rival.
   claim every group in @groups { are_included(group.rivals, @is_excluded) }
+  claim @results.cards.is_empty()
+
+// How many predictions it has scored, or counted as left out.
+pub spec fn Tally.accounted(self) -> Int {
+  @results.left_out() + @groups.sum(group => group.accounted())
+}
 
 spec fn are_included(rivals: [Rival], is_excluded: [Bool]) -> Bool {
   every rival in rivals { is_excluded.get(rival.method) == false }
@@ -42,6 +48,8 @@ inline fn rank(run: Run) -> (i32, u32, Int) { (run.block, run.method, -Int(run.i
 
 // Scores a batch, which has to have every prediction of its slot.
 pub fn Tally.add(edit self, forecasts: Forecasts, slot: Slot, sales: Sales) {
+  claim @accounted() == (old self).accounted() + forecasts.labels_in(slot).size
+
   if forecasts.methods.size != @methods.size {
     @methods = forecasts.methods.keys()
     @is_excluded.append(@methods[@is_excluded.size..].map(name => @exclude.has(name)))
@@ -51,6 +59,11 @@ pub fn Tally.add(edit self, forecasts: Forecasts, slot: Slot, sales: Sales) {
   if batch.overrides.size() > 0 { @results.on_products.grow_to(sales.products.size, Effect {}) }
   var sorted = @sorted.take()
   batch.sort_into(forecasts.products_in(slot, sales), edit sorted)
+  proof permutation_sum(
+    sorted[..batch.runs.size].map(placed => placed.run),
+    batch.runs,
+    run => run.lanes.count_ones(),
+  )
   @add_sorted(edit sorted[..batch.runs.size], batch, slot.issue, sales)
   @sorted = sorted
 }
@@ -73,6 +86,7 @@ spec fn first_product_has(rest: [Placed], count: Int) -> Bool {
 proof fn splits_off_product(rest: [Placed], count: Int, batch: Batch) {
   require is_rest_of(rest, batch), first_product_has(rest, count)
   claim is_rest_of(rest[count..], batch)
+  claim size_of(rest) == size_of(rest[..count]) + size_of(rest[count..])
   claim is_product_in(rest[..count], rest[0].run.product, batch)
 }
 
@@ -92,10 +106,13 @@ simd fn Tally.add_sorted(
   sales: Sales,
 ) {
   proved require is_rest_of(sorted, batch)
+  claim @accounted() == (old self).accounted() + size_of(old sorted)
 
   var first: Size = 0
   while first < sorted.size {
     invariant first <= sorted.size and is_rest_of(sorted[first..], batch)
+    invariant @accounted() + size_of(sorted[first..])
+      == (old self).accounted() + size_of(old sorted)
 
     place = Place { product: sorted[first].run.product, issue, block: 0 }
     if sales.products.get(place.product + prefetch_distance) is some(later) {
@@ -134,7 +151,7 @@ spec fn is_by_rank(runs: [Placed]) -> Bool {
 }
 
 fn sort_by_rank(edit runs: [Placed]) {
-  claim is_by_rank(runs)
+  claim is_by_rank(runs) and size_of(runs) == size_of(old runs)
   claim every placed in runs { (old runs).has(placed) }
   claim every placed in old runs { has_run(runs, placed.run) }
 
@@ -151,6 +168,11 @@ inline fn Tally.add_usual(
   sales: Sales,
 ) -> Bool {
   proved require is_product_in(runs, place.product, batch)
+  claim if result {
+    @accounted() == (old self).accounted() + size_of(runs)
+  } else {
+    identical(self, old self)
+  }
 
   edit group = @groups[sales.products[place.product].group]
   if runs.size != group.rivals.size { return false }
@@ -170,24 +192,30 @@ inline fn Tally.add_usual(
 // Scores the runs of `start`'s product, a block at a time.
 simd fn Tally.add_any(edit self, start: Place, runs: [Placed], batch: Batch, sales: Sales) {
   proved require is_product_in(runs, start.product, batch) and is_by_rank(runs)
+  claim @accounted() == (old self).accounted() + size_of(runs)
 
   var first: Size = 0
   while first < runs.size {
     invariant first == 0 or first >= runs.size or runs[first - 1].run.block < runs[first].run.block
+    invariant first <= runs.size and @accounted() == (old self).accounted() + size_of(runs[..first])
 
     place = Place { ..start, block: runs[first].run.block }
     end = runs.partition_point(placed => placed.run.block <= place.block)
     proof splits_off_block(runs, first, end, place, batch)
-    contest = Contest(place, @season, runs[first..end], batch, sales)
+    @add_contest(Contest(place, @season, runs[first..end], batch, sales), sales)
     first = end
-
-    group = contest.product.group
-    add_rivals(edit @groups[group], contest, @is_excluded)
-    shared = settle(contest, @groups[group], edit @standing)
-    @count_left_out(contest, sales)
-    if @standing.all(each => each.lanes == 0) { continue }
-    @groups[group].add(contest, shared, @standing, edit @results.on_products)
   }
+}
+
+inline fn Tally.add_contest(edit self, contest: Contest, sales: Sales) {
+  claim @accounted() == (old self).accounted() + size_of(contest.runs)
+
+  group = contest.product.group
+  add_rivals(edit @groups[group], contest, @is_excluded)
+  shared = settle(contest, @groups[group], edit @standing)
+  @count_left_out(contest, sales)
+  if @standing.all(each => each.lanes == 0) { return }
+  @groups[group].add(contest, shared, @standing, edit @results.on_products)
 }
 
 proof fn splits_off_block(runs: [Placed], first: Int, end: Int, place: Place, batch: Batch) {
@@ -198,9 +226,22 @@ proof fn splits_off_block(runs: [Placed], first: Int, end: Int, place: Place, ba
 
 // Counts the predictions that don't stand.
 inline fn Tally.count_left_out(edit self, contest: Contest, sales: Sales) {
+  proved require contest.has_lanes_of(@standing)
+  claim @results.left_out()
+    == (old @results).left_out() + size_of(contest.runs) - count_standing(@standing)
+
   with_sales = contest.with_sales()
   for i, placed in contest.runs {
+    invariant @results.left_out()
+      == (old @results).left_out() + size_of(contest.runs[..i]) - count_standing(@standing[..i])
+
     lanes = placed.run.lanes & with_sales
+    proof {
+      lanes_split(placed.run.lanes, with_sales)
+      lanes_split(lanes, @standing[i].lanes)
+      lanes_within(@standing[i].lanes, lanes)
+    }
+
     @results.without_sales += (placed.run.lanes & ~with_sales).count_ones()
     left_out = lanes & ~@standing[i].lanes
     if left_out == 0 { continue }
@@ -245,11 +286,19 @@ fn find_repeat(
 }
 
 pub fn Tally.into_results(take self, sales: Sales) -> Results {
+  claim result.accounted() == @accounted()
+
+  spec groups = @groups
   var results = take @results
   for number, group in @groups {
+    invariant every known, _ in results.cards { known < number }
+    invariant results.accounted()
+      == results.left_out() + groups[..number].sum(each => each.accounted())
+
     if group.rivals.is_empty() { continue }
     names = group.rivals.map(rival => @methods[rival.method])
-    results.cards[u32(number)] = group.card(sales.groups[number], names)
+    order = names.sorted_indexes((a, b) => a < b)
+    results.cards[u32(number)] = group.card(sales.groups[number], names, order)
     for sheet in group.sheets {
       for rival, column in sheet.columns {
         for lane, effect in column.effects {
