@@ -21,7 +21,7 @@ pub inline fn Place.period(self, lane: Lane) -> Int {
 }
 
 // The latest period before that of issue that's a whole number of seasons before the lane's.
-spec fn Place.season_before(self, lane: Lane, season: Season) -> Int {
+pub spec fn Place.season_before(self, lane: Lane, season: Season) -> Int {
   claim @issue - season <= result < @issue and (@period(lane) - result) % season == 0
 
   @period(lane) - (lead_at(@block, lane).floor_div(season) + 1) * season

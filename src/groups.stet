@@ -113,6 +113,17 @@ inline fn Group.sheet_at(edit self, block: i32) -> Size {
   at
 }
 
+// Each case that every rival and the baseline have is scored, at its lead time, and no other is.
+pub spec fn Group.has_added(self, before: Group, contest: Contest) -> Bool {
+  every block: i32 {
+    every lane in 0..lane_count {
+      @scored(block, lane)
+        == before.scored(block, lane)
+          + if block == contest.place.block { cases_in(contest, @methods(), lane) } else { [] }
+    }
+  }
+}
+
 // `standing` says where each run counts, and `shared` is the lanes that have sales and a prediction
 // from every rival.
 pub inline fn Group.add(
@@ -125,15 +136,7 @@ pub inline fn Group.add(
   proved require contest.is_settled(@methods(), standing, shared)
   claim @methods() == (old self).methods()
   claim @accounted() == (old self).accounted() + count_standing(standing)
-
-  // Each case that every rival and the baseline have is scored, at its lead time, and no other is.
-  claim every block: i32 {
-    every lane in 0..lane_count {
-      @scored(block, lane)
-        == (old self).scored(block, lane)
-          + if block == contest.place.block { cases_in(contest, @methods(), lane) } else { [] }
-    }
-  }
+  claim @has_added(old self, contest)
 
   at = @sheet_at(contest.place.block)
   spec methods = @methods()

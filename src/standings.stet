@@ -1,6 +1,7 @@
 // Settles which methods compete in a contest, and which of their predictions count.
 import ./batches { Run, size_of }
 import ./contests { Contest, Standing, count_standing, first_run }
+import ./coverage { extends }
 import ./figures { Lanes, has_lane, is_empty_without_lanes, lane_count, lanes_split }
 import ./groups { Group, Rival }
 
@@ -51,12 +52,12 @@ pub inline fn settle_usual(
 }
 
 // The run has a prediction with sales, from a method that isn't excluded.
-spec fn competes(run: Run, contest: Contest, is_excluded: [Bool]) -> Bool {
+pub spec fn competes(run: Run, contest: Contest, is_excluded: [Bool]) -> Bool {
   is_excluded.get(run.method) == false
     and any k in 0..lane_count { has_lane(run.lanes, k) and contest.sale(k) is not none }
 }
 
-spec fn has_rival(rivals: [Rival], method: u32) -> Bool {
+pub spec fn has_rival(rivals: [Rival], method: u32) -> Bool {
   any rival in rivals { rival.method == method }
 }
 
@@ -74,6 +75,7 @@ pub inline fn add_rivals(edit group: Group, contest: Contest, is_excluded: [Bool
 
   // Scores are only dropped for a new rival.
   claim identical(group, old group) or group.rivals.size > old group.rivals.size
+  claim extends(group, old group)
 
   with_sales = contest.with_sales()
   var next: Size = 0
@@ -87,10 +89,14 @@ pub inline fn add_rivals(edit group: Group, contest: Contest, is_excluded: [Bool
 
     invariant identical(group, old group) or group.rivals.size > old group.rivals.size
 
+    invariant extends(group, old group)
+
     run = placed.run
     proof is_empty_without_lanes(run.lanes & with_sales)
     if run.lanes & with_sales != 0 and not is_excluded[run.method] {
+      spec before = group
       next = group.rival_at(run.method, next) + 1
+      prove extends(group, before) by { unfold extends(group, before) }
     }
   }
 }

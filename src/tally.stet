@@ -3,9 +3,12 @@
 import ./batches { Batch, Placed, Run, Slot, is_by_product, lead_at, size_of }
 import ./calendar { Period, Season }
 import ./contests { Contest, Place, Standing, are_runs_of, count_standing, has_run }
+import ./coverage {
+  Round, cover_all, cover_run, covers_contest, covers_without_cases, extend_all, has_none_excluded,
+}
 import ./figures { Lanes, lanes_split, lanes_within }
 import ./forecasts { Forecasts }
-import ./groups { Group, Rival }
+import ./groups { Group }
 import ./overrides { Effect }
 import ./results { Repeat, Results }
 import ./sales { Sales }
@@ -23,7 +26,7 @@ pub type Tally {
   standing: List<Standing> = [],  // scratch space
 }
   // An excluded method is never a rival.
-  claim every group in @groups { are_included(group.rivals, @is_excluded) }
+  claim every group in @groups { has_none_excluded(group, @is_excluded) }
   claim @results.cards.is_empty()
 
 // How many predictions it has scored, or counted as left out.
@@ -31,8 +34,24 @@ pub spec fn Tally.accounted(self) -> Int {
   @results.left_out() + @groups.sum(group => group.accounted())
 }
 
-spec fn are_included(rivals: [Rival], is_excluded: [Bool]) -> Bool {
-  every rival in rivals { is_excluded.get(rival.method) == false }
+spec fn Tally.round(self, batch: Batch, issue: Period) -> Round {
+  Round { batch, issue, season: @season, is_excluded: @is_excluded }
+}
+
+// Since `before`, these runs' predictions have been accounted for, and none of their cases missed.
+spec fn Tally.has_scored(
+  self,
+  before: Tally,
+  runs: [Placed],
+  batch: Batch,
+  issue: Period,
+  sales: Sales,
+) -> Bool {
+  @accounted() == before.accounted() + size_of(runs)
+    and @season == before.season
+    and @is_excluded == before.is_excluded
+    and extend_all(@groups, before.groups)
+    and cover_all(@groups, before.round(batch, issue), runs, sales)
 }
 
 pub fn Tally.new(rules: Rules, sales: Sales) -> Tally {
@@ -49,6 +68,11 @@ inline fn rank(run: Run) -> (i32, u32, Int) { (run.block, run.method, -Int(run.i
 // Scores a batch, which has to have every prediction of its slot.
 pub fn Tally.add(edit self, forecasts: Forecasts, slot: Slot, sales: Sales) {
   claim @accounted() == (old self).accounted() + forecasts.labels_in(slot).size
+
+  // None of the batch's shared cases is missed, and nor is any of an earlier batch lost.
+  claim forecasts.filed.get(slot) is some(filed)
+    and every run in filed.runs { cover_run(@groups, @round(filed, slot.issue), run, sales) }
+  claim extend_all(@groups, old @groups)
 
   if forecasts.methods.size != @methods.size {
     @methods = forecasts.methods.keys()
@@ -106,13 +130,13 @@ simd fn Tally.add_sorted(
   sales: Sales,
 ) {
   proved require is_rest_of(sorted, batch)
-  claim @accounted() == (old self).accounted() + size_of(old sorted)
+  claim @has_scored(old self, old sorted, batch, issue, sales)
 
   var first: Size = 0
   while first < sorted.size {
     invariant first <= sorted.size and is_rest_of(sorted[first..], batch)
-    invariant @accounted() + size_of(sorted[first..])
-      == (old self).accounted() + size_of(old sorted)
+    invariant sorted[first..] == (old sorted)[first..]
+    invariant @has_scored(old self, (old sorted)[..first], batch, issue, sales)
 
     place = Place { product: sorted[first].run.product, issue, block: 0 }
     if sales.products.get(place.product + prefetch_distance) is some(later) {
@@ -121,7 +145,7 @@ simd fn Tally.add_sorted(
       @results.on_products.prefetch(place.product + prefetch_distance)
     }
 
-    spec rest = sorted[first..]
+    spec (rest, before) = (sorted[first..], self)
     count = count_first_product(sorted[first..])
     proof splits_off_product(rest, count, batch)
     edit runs = sorted[first..first + count]
@@ -130,9 +154,29 @@ simd fn Tally.add_sorted(
       @add_any(place, runs, batch, sales)
     }
 
+    prove @has_scored(before, rest[..count], batch, issue, sales)
+    prove rest[..count] == (old sorted)[first..first + count]
+    proof scores_more(self, before, old self, old sorted, first, first + count, batch, issue, sales)
     first += count
     prove sorted[first..] == rest[count..]
   }
+}
+
+proof fn scores_more(
+  last: Tally,
+  middle: Tally,
+  first: Tally,
+  runs: [Placed],
+  start: Int,
+  end: Int,
+  batch: Batch,
+  issue: Period,
+  sales: Sales,
+) {
+  require 0 <= start <= end <= runs.size
+  require middle.has_scored(first, runs[..start], batch, issue, sales)
+  require last.has_scored(middle, runs[start..end], batch, issue, sales)
+  claim last.has_scored(first, runs[..end], batch, issue, sales)
 }
 
 const prefetch_distance = 6
@@ -169,7 +213,7 @@ inline fn Tally.add_usual(
 ) -> Bool {
   proved require is_product_in(runs, place.product, batch)
   claim if result {
-    @accounted() == (old self).accounted() + size_of(runs)
+    @has_scored(old self, runs, batch, place.issue, sales)
   } else {
     identical(self, old self)
   }
@@ -185,37 +229,59 @@ inline fn Tally.add_usual(
   contest = Contest(place, @season, runs, batch, sales)
   (shared, without_sales) = settle_usual(contest, proof_only(group.methods()), edit @standing)
   @results.without_sales += without_sales
+  spec before = group
   group.add(contest, shared, @standing, edit @results.on_products)
+  proof covers_contest(group, before, contest, (old self).round(batch, place.issue))
   true
 }
 
 // Scores the runs of `start`'s product, a block at a time.
 simd fn Tally.add_any(edit self, start: Place, runs: [Placed], batch: Batch, sales: Sales) {
   proved require is_product_in(runs, start.product, batch) and is_by_rank(runs)
-  claim @accounted() == (old self).accounted() + size_of(runs)
+  claim @has_scored(old self, runs, batch, start.issue, sales)
 
   var first: Size = 0
   while first < runs.size {
     invariant first == 0 or first >= runs.size or runs[first - 1].run.block < runs[first].run.block
-    invariant first <= runs.size and @accounted() == (old self).accounted() + size_of(runs[..first])
+    invariant first <= runs.size and @has_scored(old self, runs[..first], batch, start.issue, sales)
 
     place = Place { ..start, block: runs[first].run.block }
     end = runs.partition_point(placed => placed.run.block <= place.block)
     proof splits_off_block(runs, first, end, place, batch)
+    spec before = self
     @add_contest(Contest(place, @season, runs[first..end], batch, sales), sales)
+    proof scores_more(self, before, old self, runs, first, end, batch, start.issue, sales)
     first = end
   }
 }
 
 inline fn Tally.add_contest(edit self, contest: Contest, sales: Sales) {
-  claim @accounted() == (old self).accounted() + size_of(contest.runs)
+  proved require contest.season == @season
+  proved require contest.place.product < sales.products.size
+    and identical(contest.product, sales.products[contest.place.product])
+  claim @has_scored(old self, contest.runs, contest.batch, contest.place.issue, sales)
 
   group = contest.product.group
   add_rivals(edit @groups[group], contest, @is_excluded)
   shared = settle(contest, @groups[group], edit @standing)
   @count_left_out(contest, sales)
-  if @standing.all(each => each.lanes == 0) { return }
-  @groups[group].add(contest, shared, @standing, edit @results.on_products)
+  spec before = @groups[group]
+  if @standing.any(each => each.lanes != 0) {
+    @groups[group].add(contest, shared, @standing, edit @results.on_products)
+    proof covers_contest(
+      @groups[group],
+      before,
+      contest,
+      (old self).round(contest.batch, contest.place.issue),
+    )
+  } else {
+    proof covers_without_cases(
+      before,
+      contest,
+      @standing,
+      (old self).round(contest.batch, contest.place.issue),
+    )
+  }
 }
 
 proof fn splits_off_block(runs: [Placed], first: Int, end: Int, place: Place, batch: Batch) {
