@@ -4,10 +4,11 @@ import cores
 import time { Date }
 import ./calendar { Calendar, Day, Unit }
 import ./cells { Row }
+import ./dates { DateCache }
 import ./figures { Figures }
 import ./history { History }
 import ./numbers { Numbers }
-import ./pattern { DateCache, Layout, Pattern }
+import ./pattern { Layout, Pattern }
 import ./quantity
 import ./rows { BadInput }
 import ./sales { Columns, Product, Sales, has_distinct_names }

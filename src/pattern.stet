@@ -1,46 +1,9 @@
 // Most rows repeat the one before them, apart from the next date and a new number. Once a row has
 // been checked in full, each row like it only takes one vector comparison.
 import masks
-import time { Date }
-import ./calendar { Day, Unit }
+import ./dates { max_rows }
 import ./numbers { Numbers, word_of }
 import ./split { Cells, margin }
-
-// The most rows that are followed at once.
-pub const max_rows = 64
-
-// The dates of consecutive periods in one century, each as its last eight bytes.
-type Dates = List<u64>
-
-pub type DateCache { unit: Unit, known: Map<Int, Dates> = Map() }
-
-pub fn DateCache.new(unit: Unit) -> DateCache { DateCache { unit } }
-
-pub fn DateCache.starting(edit self, first: Day) -> edit [u64] {
-  unit = @unit
-  @known.get_or_insert_by(first.number, () => dates_from(first.date, unit))
-}
-
-fn dates_from(first: Date, unit: Unit) -> Dates {
-  var dates = List<u64>()
-  for ahead in 0..max_rows {
-    later = match unit {
-      :day => first.plus_days(ahead)
-      :week => first.plus_days(7 * ahead)
-      :month => first.plus_months(ahead)
-    }
-
-    date = later else break
-    if date.year / 100 != first.year / 100 { break }
-    digits =
-      two_digits(date.year % 100) | (two_digits(date.month) << 24) | (two_digits(date.day) << 48)
-    dates.push("00-00-00".bytes.load_le64(0) | digits)
-  }
-
-  dates
-}
-
-fn two_digits(n: Int) -> u64 { u64(n / 10 + 256 * (n % 10)) }
 
 // Where a pattern's cells are. `units` is the last column, or the last but the override.
 pub data Layout { product: Size, date: Size, units: Size, has_override: Bool }

@@ -2,6 +2,7 @@
 import ./calendar { Calendar, Period, Unit }
 import ./cells { Row }
 import ./history { History }
+import ./lines { byte_of }
 import ./quantity { Quantity }
 import ./split { has_no_marks, is_plain }
 import ./rows { BadInput, Header, Table, bad_line }
@@ -87,12 +88,6 @@ spec fn ShortName.spells(self, name: [u8]) -> Bool {
   name.size <= max_short_name and byte_of(@rest, 7) == name.size and every k in 0..name.size {
     name[k] == if k < 8 { byte_of(@start, k) } else { byte_of(@rest, k - 8) }
   }
-}
-
-spec fn byte_of(word: u64, k: Int) -> Int {
-  require 0 <= k < 8
-
-  Int((word >> (8 * k)) & 0xff)
 }
 
 fn short_name(name: Str) -> ShortName {

@@ -3,9 +3,10 @@
 import ./batches { Band, Batch, Run, Slot, block_of, is_unbroken, lane_of }
 import ./calendar { Lead }
 import ./cells { Row }
+import ./dates { DateCache, max_rows }
 import ./forecasts { Columns, Entry, Forecasts }
 import ./numbers { Numbers }
-import ./pattern { DateCache, Layout, Pattern, max_rows }
+import ./pattern { Layout, Pattern }
 import ./sales { Sales }
 import ./split { Cells, Declined }
 

@@ -1,6 +1,7 @@
 // Splits a row into cells. Ordinary rows are split here, which is quicker than the CSV library and
 // says where in the row each cell is.
 import masks
+import ./lines { is_within_line, line_ends, next_line }
 
 // The quick readers give up on anything that's wrong or out of the ordinary. The CSV library then
 // reads those rows, and any message comes from there.
@@ -39,10 +40,30 @@ pub fn Cells.set(edit self, cells: [Text]) {
   }
 }
 
+spec fn are_in_order(spans: [Span], end: Int) -> Bool {
+  (every span in spans { span.start <= span.end < end }) and every j in 0..spans.size {
+    every i in 0..j { spans[i].end < spans[j].start }
+  }
+}
+
+// The cells are parts of the line at `at`, one after another.
+pub spec fn Cells.are_at(self, bytes: [u8], at: Int) -> Bool {
+  is_within_line(bytes, at, at + @text.size)
+    and @text == bytes[at..at + @text.size]
+    and are_in_order(@spans, @text.size + 1)
+}
+
+pub spec fn is_blank_line(bytes: [u8], at: Int) -> Bool {
+  0 <= at < bytes.size
+    and (bytes[at] == '\n' or (at + 1 < bytes.size and bytes[at] == '\r' and bytes[at + 1] == '\n'))
+}
+
 // Splits the row that starts at `at`, and returns where the next one starts. It declines a cell
 // that has a quote or a line break in it, as well as anything that the library would refuse.
 pub inline fn Cells.split(edit self, bytes: [u8], at: Size) -> Size {
   require at + margin < bytes.size
+  claim if succeeds { @are_at(bytes, at) and result == next_line(bytes, at) }
+  claim if succeeds { @spans.is_empty() == is_blank_line(bytes, at) }
 
   @text.clear()
   @spans.clear()
@@ -52,12 +73,20 @@ pub inline fn Cells.split(edit self, bytes: [u8], at: Size) -> Size {
   size = special.trailing_zeros()
   next = at + size + if bytes[at + size] == '\r' { 2 } else { 1 }
   if bytes[next - 1] != '\n' { return @split_any(bytes, at) }
+  prove every k in 0..size { not has_bit(special, k) }
+  prove every i in at..at + size { bytes[i] != '\n' } by { prove not has_bit(special, i - at) }
+  proof line_ends(bytes, at, next - 1)
   if size == 0 { return next }
 
   @text.extend(bytes[at..at + size])
   var commas = masks.bitmask_x64(k => bytes[at + k] == ',') & (special ^ (special -% 1))
   var start: Size = 0
   while commas != 0 {
+    invariant start <= size and are_in_order(@spans, start)
+    invariant every k in 0..64 {
+      if has_bit(commas, k) { start <= k < size }
+    }
+
     end = masks.first_set_bit(commas)
     @spans.push(Span { start, end })
     (start, commas) = (end + 1, masks.clear_first_set_bit(commas))
@@ -71,6 +100,11 @@ pub inline fn Cells.split(edit self, bytes: [u8], at: Size) -> Size {
 const byte_order_mark = "\u{feff}"
 
 fn Cells.split_any(edit self, bytes: [u8], at: Size) -> Size {
+  proved require @text.is_empty() and @spans.is_empty()
+  claim if succeeds {
+    @are_at(bytes, at) and result == next_line(bytes, at) and @spans.size > 0
+  }
+
   whole = bytes[at..at + bytes[at..].find_or_end('\n')]
   line = whole.strip_suffix("\r") else whole
   if line.has('\r') or line.starts_with(byte_order_mark) or line.utf8() is none { fail Declined {} }
@@ -78,6 +112,10 @@ fn Cells.split_any(edit self, bytes: [u8], at: Size) -> Size {
   @text.extend(line)
   var start: Size = 0
   while start <= line.size {
+    invariant start <= line.size + 1
+      and are_in_order(@spans, start)
+      and (start == 0 or @spans.size > 0)
+
     is_quoted = line.get(start) is some('"')
     if is_quoted { start += 1 }
     end = start + line[start..].find_in_or_end(if is_quoted { quote } else { quote_or_comma })
@@ -88,6 +126,7 @@ fn Cells.split_any(edit self, bytes: [u8], at: Size) -> Size {
     start += 1
   }
 
+  proof line_ends(bytes, at, at + whole.size)
   at + whole.size + 1
 }
 
