@@ -139,3 +139,38 @@ test "sales that clash with those in another core's part of the file" {
     small,
   )
 }
+
+// Puts the columns of a file in the order that has this number.
+fn reordered(text: Str, order: Int) -> List<u8> {
+  var out = ""
+  for line in text.lines() {
+    var cells = line.split(',').list(), rest = order
+    for i in 1..cells.size {
+      cells.swap(i, rest % (i + 1))
+      rest /= i + 1
+    }
+
+    out.add("{cells.join(",")}\n")
+  }
+
+  out.into_bytes()
+}
+
+test "the columns may be in any order" {
+  var sales = "product,group,date,units\n", forecasts = "method,product,issued,date,units\n"
+  for product in ["a", "b"] {
+    for day in 10..17 { sales.add("{product},g,2026-01-{day},{day}\n") }
+    for day in 13..17 {
+      forecasts.add("m,{product},2026-01-13,2026-01-{day},{day + 1}\n")
+    }
+  }
+
+  order = each(0..120)
+  files = Sample {
+    rules: Rules { unit: :day, season: 4 },
+    sales: reordered(sales, order),
+    forecasts: [reordered(forecasts, order)],
+  }
+
+  expect_plain_outcome(files, Sizes {})
+}

@@ -138,6 +138,7 @@ type Reader {
   streak: Streak = Streak {},
   ledger: Ledger = Ledger {},
 }
+  claim @date_text.size == 10
 
 fn Reader.set_date(edit self) {
   row = Row(0, @cells, @columns.width)
@@ -150,7 +151,11 @@ fn Reader.set_date(edit self) {
 // Reads the rows from `first` on, and returns where they end.
 simd fn Reader.scan(edit self, bytes: [u8], first: Size) -> Size {
   Columns { width, product: product_at, group, date: date_at, units } = @columns
-  layout = Layout { product: product_at, date: date_at, units, has_override: false }
+  usual: Layout? = if units == width - 1 {
+    Layout { product: product_at, date: date_at, units, has_override: false }
+  } else {
+    none
+  }
 
   var at = first
   while at < bytes.size - margin {
@@ -166,7 +171,7 @@ simd fn Reader.scan(edit self, bytes: [u8], first: Size) -> Size {
     if not is_in_streak { @streak.flush(edit @ledger) }
 
     // In a file that's in order of date, the next row is another product's.
-    if units == width - 1
+    if usual is some(layout)
         and @cells.is_repeated_at(bytes, at, product_at)
         and Pattern.of(bytes, start, @cells, layout) is some(pattern) {
       if not is_in_streak { (@streak.product, @streak.first) = (product, period) }

@@ -1,6 +1,7 @@
 // Parses short numbers with vector instructions, sixteen at a time.
 import masks
 import ./figures { Figures, Lanes, Tile, lane_count, lanes_between }
+import ./lines { byte_of }
 import ./quantity { Quantity }
 import ./split { Declined }
 
@@ -12,6 +13,9 @@ pub type Word = u64
 // some other bytes that no number has, or after eight. An empty cell gives a word that isn't a
 // number.
 pub inline fn word_of(bytes: u64) -> (Word, Size) {
+  claim result.1 <= 8
+  claim every k in 0..8 { k >= result.1 or byte_of(bytes, k) != 10 }
+
   // Only the bytes from '-' to 0xac have their top bit set by this sum.
   stops = ~(bytes +% 0x5353_5353_5353_5353) & 0x8080_8080_8080_8080
   size = stops.trailing_zeros() >> 3

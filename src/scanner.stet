@@ -3,7 +3,7 @@
 import ./batches { Band, Batch, Run, Slot, block_of, is_unbroken, lane_of }
 import ./calendar { Lead }
 import ./cells { Row }
-import ./dates { DateCache, max_rows }
+import ./dates { DateCache, has_no_line_feed, max_rows }
 import ./forecasts { Columns, Entry, Forecasts }
 import ./numbers { Numbers }
 import ./pattern { Layout, Pattern }
@@ -40,6 +40,9 @@ pub type Scanner {
   pub readonly progress: Progress = Progress {},
 }
   claim @pending.units.count == 0
+  claim if @layout is some(layout) {
+    layout.date == @columns.date and layout.product == @columns.product
+  }
 
 type Pending { units: Numbers = Numbers(), overrides: Numbers = Numbers() }
 
@@ -150,6 +153,8 @@ pub simd fn Scanner.scan(
 
 // The rows from `start` on that are like the one there, which has this lead time.
 type Trail { bytes: [u8], start: Size, stop: Size, pattern: Pattern, dates: [u64], lead: Lead }
+  claim @pattern.has_head(@bytes, @start)
+  claim every date in @dates { has_no_line_feed(date) }
 
 type Read { end: Size, rows: Size, last_product: u32? = none }
 
@@ -202,7 +207,7 @@ simd fn Trail.read_products(
   lane = lane_of(@lead)
   var pattern = @pattern, product = first.product, at = @start, rows: Size = 0
   loop {
-    invariant pending.completes(batch)
+    invariant pending.completes(batch) and pattern.has_head(@bytes, at)
     invariant batch.labels().size == (old batch).labels().size + rows
 
     if not pending.units.has_room(max_rows) { pending.drain(edit batch) }
