@@ -5,7 +5,7 @@ import ./quantity { Quantity }
 import ./rows { bad_line }
 import ./split { Cells }
 
-pub type Row { pub readonly line: Int, cells: read Cells }
+pub type Row { pub readonly line: Int, pub readonly cells: read Cells }
 
 pub inline fn Row.new(line: Int, cells: read Cells, width: Size) -> Row {
   count = cells.spans.size

@@ -100,6 +100,17 @@ fn spell(date: Date) -> u64 {
 fn tens(number: Int) -> u8 { '0' + u8(number / 10) }
 fn ones(number: Int) -> u8 { '0' + u8(number % 10) }
 
+pub proof fn reads_alike(bytes: [u8], at: Int, other: Int) {
+  require 0 <= at, at + 10 <= bytes.size, 0 <= other, other + 10 <= bytes.size
+  require every k in 0..10 { bytes[at + k] == bytes[other + k] }
+  claim date_at(bytes, at) == date_at(bytes, other)
+
+  prove bytes[at..at + 10] == bytes[other..other + 10]
+
+  unfold date_at(bytes, at)
+  unfold date_at(bytes, other)
+}
+
 // A date that has the first one's century and then one of these words is that many periods later.
 pub proof fn reads_as_later(
   bytes: [u8],

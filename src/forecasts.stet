@@ -1,4 +1,5 @@
 // Checks a row of forecasts, and files its prediction in a batch.
+import time
 import ./batches { Band, Batch, Label, Prediction, Slot }
 import ./calendar { Calendar, Day }
 import ./cells { Row }
@@ -6,6 +7,7 @@ import ./quantity { Quantity }
 import ./rows { Header, bad_line }
 import ./sales { Sales }
 import ./settings { BandSize }
+import ./split { Cells }
 
 // What the output calls the baseline, so no method can have this name.
 pub const baseline_name = "last-season"
@@ -20,6 +22,10 @@ pub type Forecasts {
   spare: List<Batch> = [],  // empty ones, whose memory can be used again
 }
   claim every _, batch in @filed { batch.is_complete() }
+  // A product's predictions from one period of issue are all in one batch.
+  claim every slot, batch in @filed {
+    every label in batch.labels() { label.product / @band_size == slot.band }
+  }
   claim every batch in @spare { batch.runs.is_empty() and batch.units.values.is_empty() }
 
 // How many predictions it accounts for.
@@ -75,10 +81,29 @@ pub fn Forecasts.count_without_sales(edit self, count: Size) { @without_sales +=
 // `known` is the entry's product, or none if the sales don't have it.
 pub inline fn Forecasts.add(edit self, entry: Entry, known: u32?, sales: Sales) {
   require sales.calendar.starts_period(entry.date)
+  proved require sales.is_product(known, entry.product)
   spec is_late = entry.issued.number >= entry.date.number
   claim @late == old @late + if is_late { 1 } else { 0 }
   claim if is_late { identical(@filed, old @filed) }
   claim @accounted() == (old self).accounted() + 1
+
+  // Any other that may have sales is filed under its own product, method, day of issue and lead
+  // time.
+  claim if not is_late
+      and known is some(number)
+      and sales.calendar.period_of(entry.date) < sales.end {
+    place = @slot_of(entry, number, sales)
+    @methods.get(entry.method) is some(its_method)
+      and @labels_in(place)
+        == (old self).labels_in(place) + [
+          Label {
+            product: number,
+            method: its_method,
+            issued: entry.issued.number,
+            lead: sales.calendar.period_of(entry.date) - place.issue,
+          },
+        ]
+  }
 
   method = @method_number(entry.method)
   lead = sales.calendar.lead(entry.issued, entry.date) else {
@@ -99,6 +124,7 @@ pub inline fn Forecasts.add(edit self, entry: Entry, known: u32?, sales: Sales) 
 }
 
 pub fn Forecasts.merge(edit self, other: Forecasts) {
+  require other.band_size == @band_size
   claim @accounted() == (old self).accounted() + other.accounted()
 
   renumbered = other.methods.keys().map(name => @method_number(name))
@@ -115,6 +141,15 @@ pub data Columns {
   date: Size,
   units: Size,
   override: Size?,
+} where issued < width, issued != product, issued != date, issued != units, override != issued
+
+// The entry has the names and dates that these cells spell.
+pub spec fn Columns.is_entry_of(self, entry: Entry, cells: Cells) -> Bool {
+  @product < cells.spans.size
+    and entry.method.bytes == cells.text_in(@method)
+    and entry.product.bytes == cells.text_in(@product)
+    and time.parsed_date(cells.text_in(@issued)) == entry.issued.date
+    and time.parsed_date(cells.text_in(@date)) == entry.date.date
 }
 
 pub fn Columns.of(header: Header) -> Columns {
@@ -145,7 +180,9 @@ pub inline fn Columns.entry(self, row: Row) -> Entry {
 
 pub inline fn Columns.checked_entry(self, row: Row, calendar: Calendar) -> Entry {
   from row
-  claim if succeeds { calendar.starts_period(result.date) }
+  claim if succeeds {
+    calendar.starts_period(result.date) and @is_entry_of(result, row.cells)
+  }
 
   entry = @entry(row)
   row.check_start(entry.date, calendar)

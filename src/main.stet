@@ -4,12 +4,15 @@
 import cli
 import io
 import system
+import ./batches
 import ./calendar { Season, Unit }
 import ./export
 import ./findings { Findings, Stop }
+import ./forecasts
 import ./report
 import ./scorecard
 import ./settings { Rules }
+import ./trails
 
 // Scores demand forecasts against what sold, by lead time, and recommends a method for each product
 // group if one beats repeating last season's figures.
@@ -33,6 +36,10 @@ Options is cli.Cli {
   season as "--season N",
   exclude as "--exclude METHOD"
 }
+
+// These only file predictions for the two readers that are proved to pass on no late one.
+claim never uses batches.Batch.add except [forecasts.Forecasts.add]
+claim never uses batches.Batch.add_runs except [trails.Trail.read]
 
 fn print(text: Str) {
   io.with_stdout(add => add(text)) catch e {

@@ -54,6 +54,14 @@ pub spec data Shape { size: Int, date_at: Int, product_at: Int, product_end: Int
 
 pub spec fn Shape.is_in_product(self, k: Int) -> Bool { @product_at <= k < @product_end }
 
+pub spec fn Shape.product_in(self, bytes: [u8], row: Int) -> [u8] {
+  if 0 <= row + @product_at <= row + @product_end <= bytes.size {
+    bytes[row + @product_at..row + @product_end]
+  } else {
+    []
+  }
+}
+
 // All of the head is compared, but for the date's last eight bytes.
 pub spec fn Shape.is_compared(self, k: Int) -> Bool {
   0 <= k < @size and not (@date_at + 2 <= k < @date_at + 10)
@@ -253,6 +261,25 @@ pub spec fn Pattern.has_head_but_for_product(self, bytes: [u8], at: Int) -> Bool
     @date_at <= k < @date_at + 8
       or @product_at <= k < @product_at + @product_size
       or bytes[start + k] == @window[k]
+  }
+}
+
+pub proof fn Pattern.heads_are_alike(self, bytes: [u8], first: Int, other: Int) {
+  require @has_head(bytes, first),
+    @has_head(bytes, other) or @has_head_but_for_product(bytes, other)
+  claim @shape().are_alike(bytes, first, other)
+  claim if @has_head(bytes, other) {
+    @shape().product_in(bytes, first) == @shape().product_in(bytes, other)
+  }
+
+  unfold @has_head(bytes, first)
+  unfold @has_head(bytes, other)
+  unfold @has_head_but_for_product(bytes, other)
+  prove every k in 0..@shape().size {
+    if @shape().is_compared(k) and (@has_head(bytes, other) or not @shape().is_in_product(k)) {
+      bytes[first + k] == @window[@ending.size + k]
+        and bytes[other + k] == @window[@ending.size + k]
+    }
   }
 }
 

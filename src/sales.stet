@@ -31,6 +31,9 @@ pub type Sales {
   }
   claim every product in @products { @product_numbers.has(product.name) }
   claim has_distinct_names(@products)
+  claim every product in @products {
+    every period: Int { period < @end or product.history.sale(period) is none }
+  }
   claim @short_names.size == @products.size
   claim every i in 0..@products.size {
     @short_names[i] == ShortName {}
@@ -39,6 +42,15 @@ pub type Sales {
 
 pub spec fn Sales.is_named(self, product: Int, name: [u8]) -> Bool {
   0 <= product < @products.size and @products[product].name.bytes == name
+}
+
+// It's the product with this name, or none if there's no such product.
+pub spec fn Sales.is_product(self, product: u32?, name: [u8]) -> Bool {
+  if product is some(known) {
+    @is_named(known, name)
+  } else {
+    every each in @products { each.name.bytes != name }
+  }
 }
 
 pub fn Sales.new(
@@ -71,11 +83,7 @@ pub fn Sales.new(
 }
 
 pub fn Sales.find_product(self, name: Str) -> u32? {
-  claim if result is some(product) {
-    @is_named(product, name)
-  } else {
-    every each in @products { each.name != name }
-  }
+  claim @is_product(result, name)
 
   try @product_numbers.get(name)
 }

@@ -1,14 +1,14 @@
 // The quick reader of forecasts. It checks a row in full, and then follows its pattern through the
 // dates of that product and of the products after it.
-import ./batches { Band, Batch, Run, Slot, block_of, is_unbroken, lane_of }
-import ./calendar { Lead }
+import ./batches { Slot }
 import ./cells { Row }
-import ./dates { DateCache, has_no_line_feed, max_rows }
+import ./dates { DateCache, date_at }
 import ./forecasts { Columns, Entry, Forecasts }
-import ./numbers { Numbers }
+import ./lines { line_after, lines_add_up }
 import ./pattern { Layout, Pattern }
 import ./sales { Sales }
 import ./split { Cells, Declined }
+import ./trails { FirstRow, Pending, Trail }
 
 // What some of a file's lines came to. `first_late` counts from 0 at the first of them.
 pub data Progress {
@@ -35,38 +35,16 @@ pub type Scanner {
   layout: Layout?,
   dates: DateCache,
   cells: Cells = Cells(),
-  pending: Pending = Pending {},
+  pending: Pending = Pending(),
   last_product: u32 = 0,
   pub readonly progress: Progress = Progress {},
 }
   claim @pending.units.count == 0
   claim if @layout is some(layout) {
-    layout.date == @columns.date and layout.product == @columns.product
+    layout.date == @columns.date
+      and layout.product == @columns.product
+      and @columns.issued < layout.units
   }
-
-type Pending { units: Numbers = Numbers(), overrides: Numbers = Numbers() }
-
-// These are the figures that the batch's runs still lack.
-spec fn Pending.completes(self, batch: Batch) -> Bool {
-  (every run in batch.runs { is_unbroken(run.lanes) })
-    and batch.units.values.size + @units.count == batch.labels().size
-    and batch.units.are_all_known()
-}
-
-// If a number is wrong, the batch is emptied, so that no run is left without its figures.
-fn Pending.drain(edit self, edit batch: Batch) {
-  claim @units.count == 0
-  claim if (old self).completes(old batch) { batch.is_complete() }
-  claim if succeeds { batch.runs == old batch.runs }
-
-  {
-    @units.drain(edit batch.units)
-    @overrides.drain(edit batch.overrides)
-  } catch declined {
-    batch.clear()
-    fail declined
-  }
-}
 
 pub fn Scanner.new(columns: Columns, sales: Sales) -> Scanner {
   Columns { width, product, date, units, override, .. } = columns
@@ -88,6 +66,13 @@ pub simd fn Scanner.scan(
   sales: Sales,
   is_wanted: fn(Slot) -> Bool,
 ) -> Size {
+  require @dates.unit == sales.calendar.unit
+
+  // It counts each line that it passes.
+  claim if succeeds {
+    result == line_after(bytes, start, @progress.lines - old @progress.lines)
+  }
+
   // Each row that it counts is filed, or else counted as left out.
   claim if succeeds {
     forecasts.accounted() - (old forecasts).accounted() == @progress.rows - old @progress.rows
@@ -95,6 +80,11 @@ pub simd fn Scanner.scan(
 
   var at = start
   while at < stop {
+    spec lines = @progress.lines - old @progress.lines
+
+    invariant lines >= 0
+      and at == line_after(bytes, start, lines)
+      and @dates.unit == sales.calendar.unit
     invariant forecasts.accounted() - (old forecasts).accounted()
       == @progress.rows - old @progress.rows
 
@@ -107,6 +97,8 @@ pub simd fn Scanner.scan(
 
     row = Row(0, @cells, @columns.width) catch _ { fail Declined {} }
     entry = @columns.checked_entry(row, sales.calendar) catch _ { fail Declined {} }
+    spec issued_at = @cells.spans[@columns.issued].start
+    proof is_written_at(entry, @cells, @columns, bytes, at)
     name_at = at + @cells.spans[@columns.product].start
     product = sales.guess_product(bytes, name_at, entry.product.size, @last_product)
       else sales.find_product(entry.product)
@@ -125,10 +117,12 @@ pub simd fn Scanner.scan(
         pattern,
         dates: @dates.starting(entry.date),
         lead: first_lead,
+        first_row: proof_only(FirstRow { issued: entry.issued, date: entry.date, issued_at }),
       }
 
       read = trail.read(entry, product, sales, edit @pending, edit forecasts)
       if read.rows > 0 {
+        proof lines_add_up(bytes, start, @progress.lines - old @progress.lines, read.rows)
         @progress.lines += read.rows
         @progress.rows += read.rows
         (at, @last_product) = (read.end, read.last_product else @last_product)
@@ -151,80 +145,17 @@ pub simd fn Scanner.scan(
   at
 }
 
-// The rows from `start` on that are like the one there, which has this lead time.
-type Trail { bytes: [u8], start: Size, stop: Size, pattern: Pattern, dates: [u64], lead: Lead }
-  claim @pattern.has_head(@bytes, @start)
-  claim every date in @dates { has_no_line_feed(date) }
+proof fn is_written_at(entry: Entry, cells: Cells, columns: Columns, bytes: [u8], at: Int) {
+  require cells.are_at(bytes, at), columns.is_entry_of(entry, cells)
 
-type Read { end: Size, rows: Size, last_product: u32? = none }
+  spec (issued, date, product) =
+    (cells.spans[columns.issued], cells.spans[columns.date], cells.spans[columns.product])
+  claim issued.end == issued.start + 10 and date_at(bytes, at + issued.start) == entry.issued.date
+  claim date.end == date.start + 10 and date_at(bytes, at + date.start) == entry.date.date
+  claim bytes[at + product.start..at + product.end] == entry.product.bytes
 
-// `entry` is the first row, and `known` is its product if the sales have it.
-inline fn Trail.read(
-  self,
-  entry: Entry,
-  known: u32?,
-  sales: Sales,
-  edit pending: Pending,
-  edit forecasts: Forecasts,
-) -> Read {
-  proved require pending.units.count == 0
-  claim pending.units.count == 0
-  claim if succeeds {
-    forecasts.accounted() == (old forecasts).accounted() + result.rows
-  }
-
-  method = forecasts.method_number(entry.method)
-  product = known else {
-    followed = @pattern.follow(@bytes, @start, @dates, edit pending.units, edit pending.overrides)
-    var unused = Batch {}
-    pending.drain(edit unused)  // The numbers still have to be checked.
-    forecasts.count_without_sales(followed.count)
-    return Read { end: followed.end, rows: followed.count }
-  }
-
-  (issued, block) = (i32(entry.issued.number), i32(block_of(@lead)))
-  first = Run { product, method, issued, block, lanes: 0, overridden: 0 }
-  slot = forecasts.slot_of(entry, product, sales)
-  band = forecasts.products_in(slot, sales)
-  @read_products(first, band, sales, edit pending, edit forecasts.batch_at(slot))
-}
-
-// Follows the rows of `first`'s product, and then those of any others in its band.
-simd fn Trail.read_products(
-  self,
-  first: Run,
-  band: Band,
-  sales: Sales,
-  edit pending: Pending,
-  edit batch: Batch,
-) -> Read {
-  proved require pending.units.count == 0 and batch.is_complete()
-  claim pending.units.count == 0 and batch.is_complete()
-  claim if succeeds {
-    batch.labels().size == (old batch).labels().size + result.rows
-  }
-
-  lane = lane_of(@lead)
-  var pattern = @pattern, product = first.product, at = @start, rows: Size = 0
-  loop {
-    invariant pending.completes(batch) and pattern.has_head(@bytes, at)
-    invariant batch.labels().size == (old batch).labels().size + rows
-
-    if not pending.units.has_room(max_rows) { pending.drain(edit batch) }
-    followed = pattern.follow(@bytes, at, @dates, edit pending.units, edit pending.overrides)
-    if followed.count == 0 { break }
-    batch.add_runs(Run { ..first, product }, lane, followed.count, followed.overridden)
-    (at, rows) = (followed.end, rows + followed.count)
-    if at >= @stop or not pattern.matches_but_for_product(@bytes, at) { break }
-
-    (name_at, size) = (pattern.product_start(at), pattern.product_size)
-    product = sales.guess_product(@bytes, name_at, size, product + 1)
-      else sales.find_plain_product(@bytes[name_at..name_at + size])
-      else break
-    if product < band.first or product >= band.end { break }
-    pattern.switch_product(@bytes, at)
-  }
-
-  pending.drain(edit batch)
-  Read { end: at, rows, last_product: product }
+  prove bytes[at + issued.start..at + issued.start + 10] == cells.text[issued.start..issued.end]
+  prove bytes[at + date.start..at + date.start + 10] == cells.text[date.start..date.end]
+  unfold date_at(bytes, at + issued.start)
+  unfold date_at(bytes, at + date.start)
 }

@@ -46,6 +46,14 @@ spec fn are_in_order(spans: [Span], end: Int) -> Bool {
   }
 }
 
+pub spec fn Cells.text_in(self, column: Size) -> [u8] {
+  if @spans.get(column) is some(span) and span.start <= span.end <= @text.size {
+    @text[span.start..span.end]
+  } else {
+    []
+  }
+}
+
 // The cells are parts of the line at `at`, one after another.
 pub spec fn Cells.are_at(self, bytes: [u8], at: Int) -> Bool {
   is_within_line(bytes, at, at + @text.size)
