@@ -6,6 +6,14 @@ import ./scores { Scores }
 import ./totals { Totals }
 
 pub fn csv_text(cards: [GroupCard]) -> Text {
+  // No row is marked as recommended unless its method beats the baseline in its group.
+  claim before row(group, _, method, _, _, is_winner) {
+    not is_winner or any card in cards {
+      card.name == group
+        and any m, name in card.methods { name == method and card.beats_baseline(m) }
+    }
+  }
+
   // `for_people` would put quotes on every row with a negative bias, so `inert` guards the names.
   var out = csv.Writer.for_programs(',', line_ending: :lf)
   out.write_row(["group", "lead", "method", "cases", "absolute", "squared", "bias", "recommended"])

@@ -40,6 +40,10 @@ pub inline fn lanes_between(first: Int, end: Int) -> Lanes {
 pub inline fn each_lane<E>(lanes: Lanes, visit: fn(Lane) fails E) {
   var rest = u64(lanes)
   while rest != 0 {
+    invariant every k in 0..64 {
+      if has_bit(rest, k) { has_lane(lanes, k) }
+    }
+
     visit(masks.first_set_bit(rest))
     rest = masks.clear_first_set_bit(rest)
   }

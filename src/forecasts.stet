@@ -21,6 +21,7 @@ pub type Forecasts {
   pub readonly without_sales: Int = 0,
   spare: List<Batch> = [],  // empty ones, whose memory can be used again
 }
+  claim every i, method in @methods.entry_list() { method.value == i }
   claim every _, batch in @filed { batch.is_complete() }
   // A product's predictions from one period of issue are all in one batch.
   claim every slot, batch in @filed {
@@ -55,6 +56,8 @@ pub fn Forecasts.method_number(edit self, name: Str) -> u32 {
 }
 
 pub inline fn Forecasts.slot_of(self, entry: Entry, product: u32, sales: Sales) -> Slot {
+  claim result.issue == sales.calendar.period_of(entry.issued)
+
   Slot { issue: sales.calendar.period_of(entry.issued), band: product / @band_size }
 }
 

@@ -4,7 +4,7 @@ import masks
 import ./dates { has_no_line_feed, max_rows }
 import ./lines { is_within_line, line_after, line_ends, loads_bytes, next_line }
 import ./numbers { Numbers, Word, word_of }
-import ./split { Cells, margin }
+import ./split { Cells, margin, rows_among }
 
 // Where a pattern's cells are. `units` is the last column, or the last but the override.
 pub data Layout { product: Size, date: Size, units: Size, has_override: Bool }
@@ -326,6 +326,19 @@ pub spec fn Pattern.has_rows(self, bytes: [u8], start: Int, dates: [u64], count:
     and every i in 0..count { @has_row(bytes, line_after(bytes, start, i), dates[i]) }
 }
 
+proof fn none_is_blank(pattern: Pattern, bytes: [u8], start: Int, dates: [u64], count: Int) {
+  require count >= 0,
+    pattern.has_rows(bytes, start, dates, count),
+    every date in dates { has_no_line_feed(date) }
+  decreases count
+  claim rows_among(bytes, start, count) == count
+
+  if count > 0 {
+    none_is_blank(pattern, bytes, start, dates, count - 1)
+    head_is_one_line(pattern, bytes, line_after(bytes, start, count - 1), dates[count - 1])
+  }
+}
+
 // Reads the rows from `start` on that have this head and these dates in turn, and whose numbers are
 // short. The first has to match. Whether its numbers are numbers is found out when they're drained.
 pub inline fn Pattern.follow(
@@ -343,6 +356,7 @@ pub inline fn Pattern.follow(
   // It passes as many lines as it counts, and each has this head and the next date.
   claim result.end == line_after(bytes, start, result.count)
   claim @has_rows(bytes, start, dates, result.count)
+  claim rows_among(bytes, start, result.count) == result.count
 
   // A window that starts here or later is past the last row.
   end = bytes.size - margin - @ending.size
@@ -391,6 +405,7 @@ pub inline fn Pattern.follow(
     prove @has_head(bytes, window + @ending.size)
   }
 
+  proof none_is_blank(self, bytes, start, dates, count)
   units.advance(count)
   Followed { end: window + @ending.size, count, overridden }
 }

@@ -16,6 +16,8 @@ import ./tally { Tally }
 pub data Pile { forecasts: Forecasts, rows: Int = 0, first_late_line: Int? = none }
 
 fn read_piece(piece: Piece, columns: Columns, band_size: BandSize, sales: Sales) -> Pile {
+  claim if succeeds { result.forecasts.accounted() == result.rows }
+
   var forecasts = Forecasts(band_size), scanner = Scanner(columns, sales)
   _ = scanner.scan(
     piece.bytes,
@@ -36,8 +38,12 @@ fn read_piece(piece: Piece, columns: Columns, band_size: BandSize, sales: Sales)
 }
 
 fn read_by_library(piece: Piece, columns: Columns, band_size: BandSize, sales: Sales) -> Pile {
+  claim if succeeds { result.forecasts.accounted() == result.rows }
+
   var pile = Pile { forecasts: Forecasts(band_size) }
   piece.each_row((line, cells) => {
+    invariant pile.forecasts.accounted() == pile.rows
+
     pile.rows += 1
     entry = columns.checked_entry(Row(line, cells, columns.width), sales.calendar)
     pile.forecasts.add(entry, sales.find_product(entry.product), sales)

@@ -7,7 +7,7 @@ import ./forecasts { Columns, Entry, Forecasts }
 import ./lines { line_after, lines_add_up }
 import ./pattern { Layout, Pattern }
 import ./sales { Sales }
-import ./split { Cells, Declined }
+import ./split { Cells, Declined, rows_add_up, rows_among }
 import ./trails { FirstRow, Pending, Trail }
 
 // What some of a file's lines came to. `first_late` counts from 0 at the first of them.
@@ -68,9 +68,18 @@ pub simd fn Scanner.scan(
 ) -> Size {
   require @dates.unit == sales.calendar.unit
 
-  // It counts each line that it passes.
+  // It counts each line that it passes, and as a row unless it's blank.
   claim if succeeds {
     result == line_after(bytes, start, @progress.lines - old @progress.lines)
+  }
+
+  claim if succeeds {
+    @progress.rows - old @progress.rows
+      == rows_among(bytes, start, @progress.lines - old @progress.lines)
+  }
+
+  claim if succeeds {
+    @progress.late - old @progress.late == forecasts.late - old forecasts.late
   }
 
   // Each row that it counts is filed, or else counted as left out.
@@ -85,6 +94,8 @@ pub simd fn Scanner.scan(
     invariant lines >= 0
       and at == line_after(bytes, start, lines)
       and @dates.unit == sales.calendar.unit
+    invariant @progress.rows - old @progress.rows == rows_among(bytes, start, lines)
+    invariant @progress.late - old @progress.late == forecasts.late - old forecasts.late
     invariant forecasts.accounted() - (old forecasts).accounted()
       == @progress.rows - old @progress.rows
 
@@ -123,6 +134,7 @@ pub simd fn Scanner.scan(
       read = trail.read(entry, product, sales, edit @pending, edit forecasts)
       if read.rows > 0 {
         proof lines_add_up(bytes, start, @progress.lines - old @progress.lines, read.rows)
+        proof rows_add_up(bytes, start, @progress.lines - old @progress.lines, read.rows)
         @progress.lines += read.rows
         @progress.rows += read.rows
         (at, @last_product) = (read.end, read.last_product else @last_product)

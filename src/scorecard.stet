@@ -189,12 +189,36 @@ pub fn Pool.overall(self) -> Scores { sum_over(@by_lead, @methods.size) }
 // Only groups with the same rivals are pooled, or methods would be compared on different products.
 // Groups with no cases are left out.
 pub fn pools(cards: [GroupCard]) -> List<Pool> {
-  var found = List<Pool>()
-  for methods, alike in cards.filter(card => card.compared() > 0).group_by(card => card.methods) {
-    var by_lead = List<AtLead>()
-    for card in alike { add_by_lead(edit by_lead, card.by_lead) }
-    found.push(Pool { groups: alike.map(card => card.name), methods, by_lead })
+  claim every pool in result {
+    pool.adds_up(
+      cards.filter(card => card.compared() > 0).filter(card => card.methods == pool.methods)
+    )
   }
 
-  found
+  cards
+    .filter(card => card.compared() > 0)
+    .group_by(card => card.methods)
+    .map((methods, alike) => pool_of(methods, alike))
+}
+
+spec fn Pool.adds_up(self, cards: [GroupCard]) -> Bool {
+  opaque
+  every lead: Lead {
+    every entry: Entry {
+      total_at(@by_lead, lead, entry) == cards.sum(card => total_at(card.by_lead, lead, entry))
+    }
+  }
+}
+
+fn pool_of(methods: [Text], cards: [GroupCard]) -> Pool {
+  claim result.methods == methods and result.adds_up(cards)
+
+  var pool = Pool { groups: cards.map(card => card.name), methods, by_lead: [] }
+  for done, card in cards {
+    invariant pool.adds_up(cards[..done])
+
+    add_by_lead(edit pool.by_lead, card.by_lead)
+  }
+
+  pool
 }

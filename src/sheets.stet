@@ -308,6 +308,15 @@ inline fn add_effects(
   edit by_lane: List<Effect>,
   edit on_product: Effect,
 ) {
+  // An override is set against its own lane's figure and sales.
+  claim before Effect.of(replaced, _, actual) {
+    any k in 0..lane_count {
+      has_lane(lanes, k)
+        and contest.sale(k) == actual
+        and contest.batch.units.value(placed.tile_at() + k) == replaced
+    }
+  }
+
   by_lane.grow_to(lane_count, Effect {})
   each_lane(lanes, lane => {
     (original, override) =

@@ -1,7 +1,7 @@
 // Splits a row into cells. Ordinary rows are split here, which is quicker than the CSV library and
 // says where in the row each cell is.
 import masks
-import ./lines { is_within_line, line_ends, next_line }
+import ./lines { is_within_line, line_after, line_ends, lines_add_up, next_line }
 
 // The quick readers give up on anything that's wrong or out of the ordinary. The CSV library then
 // reads those rows, and any message comes from there.
@@ -64,6 +64,25 @@ pub spec fn Cells.are_at(self, bytes: [u8], at: Int) -> Bool {
 pub spec fn is_blank_line(bytes: [u8], at: Int) -> Bool {
   0 <= at < bytes.size
     and (bytes[at] == '\n' or (at + 1 < bytes.size and bytes[at] == '\r' and bytes[at + 1] == '\n'))
+}
+
+// How many of these lines, from `start` on, aren't blank.
+pub spec fn rows_among(bytes: [u8], start: Int, count: Int) -> Int {
+  if count <= 0 { return 0 }
+  rows_among(bytes, start, count - 1)
+    + Int(not is_blank_line(bytes, line_after(bytes, start, count - 1)))
+}
+
+pub proof fn rows_add_up(bytes: [u8], start: Int, count: Int, more: Int) {
+  require count >= 0, more >= 0
+  decreases more
+  claim rows_among(bytes, start, count + more)
+    == rows_among(bytes, start, count) + rows_among(bytes, line_after(bytes, start, count), more)
+
+  if more > 0 {
+    rows_add_up(bytes, start, count, more - 1)
+    lines_add_up(bytes, start, count, more - 1)
+  }
 }
 
 // Splits the row that starts at `at`, and returns where the next one starts. It declines a cell

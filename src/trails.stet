@@ -8,6 +8,7 @@ import ./lines { line_after, lines_add_up }
 import ./numbers { Numbers }
 import ./pattern { Pattern }
 import ./sales { Sales }
+import ./split { rows_add_up, rows_among }
 
 pub type Pending { pub readonly units: Numbers = Numbers(), overrides: Numbers = Numbers() }
 
@@ -197,6 +198,9 @@ pub inline fn Trail.read(
     and sales.is_product(known, @pattern.shape().product_in(@bytes, @start))
   claim if succeeds { result.end == line_after(@bytes, @start, result.rows) }
 
+  claim if succeeds { rows_among(@bytes, @start, result.rows) == result.rows }
+  claim forecasts.late == old forecasts.late
+
   // Each row that's filed was issued before its date, and is filed as what it says.
   claim if succeeds and known is some(number) {
     place = forecasts.slot_of(entry, number, sales)
@@ -258,6 +262,7 @@ simd fn Trail.read_products(
   claim pending.units.count == 0 and batch.is_complete()
   claim if succeeds {
     result.end == line_after(@bytes, @start, result.rows)
+      and rows_among(@bytes, @start, result.rows) == result.rows
       and @is_filed(batch.labels(), (old batch).labels(), result.rows, first.method, sales)
   }
 
@@ -268,6 +273,7 @@ simd fn Trail.read_products(
       and band.first <= product < band.end
       and is_in_band(batch, old batch, band)
     invariant at == line_after(@bytes, @start, rows) and @is_at_product(pattern, at, product, sales)
+    invariant rows_among(@bytes, @start, rows) == rows
     invariant @is_filed(batch.labels(), (old batch).labels(), rows, first.method, sales)
 
     if not pending.units.has_room(max_rows) { pending.drain(edit batch) }
@@ -285,6 +291,7 @@ simd fn Trail.read_products(
         sales,
       )
       lines_add_up(@bytes, @start, rows, followed.count)
+      rows_add_up(@bytes, @start, rows, followed.count)
     }
 
     spec previous = at
