@@ -174,3 +174,60 @@ test "the columns may be in any order" {
 
   expect_plain_outcome(files, Sizes {})
 }
+
+// Nine products that sell the day of the month, all through January.
+fn january(forecasts: [Text]) -> Sample {
+  var sales = "product,group,date,units\n"
+  for product in 0..9 {
+    for day in 1..32 { sales.add("p{product},g,2026-01-{day.zero_pad(2)},{day}\n") }
+  }
+
+  Sample {
+    rules: Rules { unit: :day, season: 7 },
+    sales: copy sales.bytes,
+    forecasts: forecasts.map(rows => concat(["method,product,issued,date,units\n", rows])),
+  }
+}
+
+// A method's rows for those products from sixteen days of issue. Any that's in time is two units
+// too high, and any other is exactly right.
+fn january_rows(method: Str, leads: [Int]) -> Text {
+  var rows = ""
+  for day in 12..28 {
+    for product in 0..9 {
+      for lead in leads {
+        units = day + lead + if lead > 0 { 2 } else { 0 }
+        rows.add("{method},p{product},2026-01-{day},2026-01-{day + lead},{units}\n")
+      }
+    }
+  }
+
+  rows
+}
+
+test "a method that turns up at any point leaves just the case that it shares" {
+  (day, product) = (each(12, 20, 27), each(0, 8))
+  stray = "stray,p{product},2026-01-{day},2026-01-{day + 2},{day + 5}\n"
+  files = january([january_rows("usual", [1, 2]), stray])
+  card = of("sales.csv", files.save(), files.rules, each(small, Sizes {})).cards[0]
+  expect card.by_lead.map(each => each.lead) == [2] and card.overall().cases == 1
+  expect card.overall().methods.map(each => each.bias) == [3000, 2000]
+  expect card.overall().baseline.bias == -7000
+  expect card.unmatched == 16 * 9 * 2 - 1 and card.predictions == [1, 16 * 9 * 2]
+}
+
+test "hindsight gets no credit, wherever it stands among rows that follow a pattern" {
+  leads: List<Int> = each([-1, 0, 1, 2], [1, 2, -1, 0], [1, 0, 2, -1])
+  files = january([january_rows("m", leads)])
+  found = of("sales.csv", files.save(), files.rules, each(small, Sizes {}))
+  half = 16 * 9 * 2
+  expect found.left.rows == 2 * half and found.left.late[0].count == half
+  expect found.cards[0].overall().cases == half
+  expect found.cards[0].overall().methods[0].absolute == half * 2000
+}
+
+test "blank lines aren't counted as rows, by either reader" {
+  name = each("m", "\"a \"\"quoted\"\" name\"")
+  files = january(["\n" + january_rows(name, [1, 2]).replace("9\n", "9\n\r\n\n")])
+  expect of("sales.csv", files.save(), files.rules, small).left.rows == 16 * 9 * 2
+}

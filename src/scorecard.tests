@@ -45,3 +45,24 @@ test "only groups with the same rivals are pooled" {
   expect found[0].by_lead.size == 1 and found[0].overall().cases == 2
   expect found[0].overall().methods[0].absolute == 11_000
 }
+
+// Three cases, one more that has no baseline, and an unmatched prediction from each method.
+fn card_of(methods: [Text]) -> GroupCard {
+  GroupCard {
+    name: "g",
+    methods,
+    by_lead: [AtLead { lead: 1, scores: Scores { ..Scores.empty(methods.size), cases: 3 } }],
+    predictions: methods.map(_ => 5),
+    without_baseline: methods.size,
+    unmatched: methods.size,
+  }
+}
+
+test "merged cards keep the cases that had every method, in either order" {
+  (names, cases, unmatched) = each(("a b", 6, 4), ("a", 3, 7), ("b c", 0, 20))
+  var first = card_of(["a", "b"]), second = card_of(names.words().map(name => "{name}"))
+  if each(false, true) { swap(edit first, edit second) }
+  first.merge(second)
+  expect (first.overall().cases, first.unmatched) == (cases, unmatched)
+  expect first.predictions.sum() == first.compared() + first.without_baseline + first.unmatched
+}
