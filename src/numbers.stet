@@ -1,6 +1,8 @@
 // Parses short numbers with vector instructions, sixteen at a time.
 import masks
-import ./figures { Figures, Lanes, Tile, lane_count, lanes_between }
+import ./figures {
+  Figures, Lanes, Tile, code_of, each_lane, lane_count, lanes_between, large, unknown,
+}
 import ./lines { byte_of }
 import ./quantity { Quantity }
 import ./split { Declined }
@@ -153,16 +155,25 @@ pub simd fn Numbers.drain(edit self, edit figures: Figures) {
     if odd == 0 {
       figures.push_tile(tile, size)
     } else {
-      for lane in 0..size {
-        word = @words[block * lane_count + lane]
-        figures.push(
-          if tile[lane] >= 0 { Int(tile[lane]) } else { parse_word(word) else fail Declined {} }
-        )
-      }
+      push_with_odd(edit figures, tile, odd, @words[block * lane_count..][..size])
     }
 
     block += 1
   }
+}
+
+// Adds a block's numbers, of which the vector code has left those in the lanes of `odd`.
+inline fn push_with_odd(edit figures: Figures, take tile: Tile, odd: Lanes, words: [Word]) {
+  require words.size <= lane_count
+  claim if succeeds { has_grown(figures, old figures, words.size) }
+
+  each_lane(odd, lane => { tile[lane] = code_of(parse_word(words[lane])) })
+  if masks.bitmask_x16(k => (tile[k] == unknown) | (tile[k] == large)) == 0 {
+    figures.push_tile(tile, words.size)
+    return
+  }
+
+  for word in words { figures.push(parse_word(word) else fail Declined {}) }
 }
 
 // Returns the first block that `parse` can't do all of.
