@@ -228,7 +228,6 @@ proof fn is_located(batch: Batch, at: Int, placed: Placed) {
   claim batch.locates(placed)
 
   labels_start_with(batch.runs, at + 1)
-  unfold batch.locates(placed)
 }
 
 pub inline fn Batch.figure(self, placed: Placed, lane: Lane) -> Quantity {

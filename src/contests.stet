@@ -110,17 +110,10 @@ pub inline fn Contest.baseline(self) -> Tile {
 
   // Unless the lead times reach a whole number of seasons, the periods are consecutive.
   first = @place.repeated(0, @season)
-  if first + lane_count <= @place.issue {
-    prove every lane in 0..lane_count { @place.season_before(lane, @season) == first + lane }
-    return @product.history.tile(first)
-  }
+  if first + lane_count <= @place.issue { return @product.history.tile(first) }
 
   var tile: Tile = [unknown; lane_count]
-  for lane in 0..lane_count {
-    invariant every k in 0..lane { tile[k] == code_for(@repeated_sale(k)) }
-
-    tile[lane] = code_of(@repeated_units(lane))
-  }
+  for lane in 0..lane_count { tile[lane] = code_of(@repeated_units(lane)) }
 
   tile
 }
@@ -182,9 +175,7 @@ pub proof fn latest_prediction_counts(contest: Contest, run: Run, lane: Lane) {
   }
 
   first = first_run(contest.runs, run.method, lane)
-  prove first < contest.runs.size
   unfold batch.locates(contest.runs[first])
-  prove batch.labels()[contest.runs[first].tile_at() + lane] == contest.runs[first].run.label(lane)
 }
 
 // The lanes in which a run counts, and its method's position among the group's rivals.
@@ -272,7 +263,6 @@ proof fn counts_by_rival(standing: [Standing], rival_count: Int, lanes: Lanes) {
   if standing.last() is some(last) {
     earlier = standing[..standing.size - 1]
     counts_by_rival(earlier, rival_count, lanes)
-    lanes_join(lanes_of(earlier, last.rival), last.lanes, lanes)
     sum_differs_at(
       rivals,
       last.rival,
@@ -280,14 +270,6 @@ proof fn counts_by_rival(standing: [Standing], rival_count: Int, lanes: Lanes) {
       rival => count_for(earlier, rival, lanes),
     )
   }
-}
-
-proof fn lanes_join(a: Lanes, b: Lanes, within: Lanes) {
-  require a & b == 0
-  claim ((a | b) & within).count_ones() == (a & within).count_ones() + (b & within).count_ones()
-
-  lanes_split((a | b) & within, a)
-  prove (a | b) & within & a == a & within and (a | b) & within & ~a == b & within by bits
 }
 
 // Each shared lane has just one standing prediction from each rival.

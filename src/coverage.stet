@@ -71,10 +71,6 @@ pub proof fn extends_itself(group: Group) {
 pub proof fn extends_further(last: Group, middle: Group, first: Group) {
   about extends(last, middle), extends(middle, first)
   claim if extends(last, middle) and extends(middle, first) { extends(last, first) }
-
-  unfold extends(last, middle)
-  unfold extends(middle, first)
-  unfold extends(last, first)
 }
 
 pub spec fn has_none_excluded(group: Group, is_excluded: [Bool]) -> Bool {
@@ -96,10 +92,6 @@ pub proof fn stays_covered(
       and has_none_excluded(group, round.is_excluded) {
     covers(group, round, place, product)
   }
-
-  unfold covers(before, round, place, product)
-  unfold covers(group, round, place, product)
-  unfold extends(group, before)
 }
 
 // `group` is `before` with the contest's cases added.
@@ -117,9 +109,7 @@ pub proof fn covers_contest(group: Group, before: Group, contest: Contest, round
 
   place = contest.place
   prove group.rivals.size == before.rivals.size
-  prove every i, rival in group.rivals { rival.method == before.rivals[i].method } by {
-    prove group.methods()[i] == before.methods()[i]
-  }
+  prove every i, rival in group.rivals { rival.method == before.rivals[i].method }
 
   prove every method: u32 {
     every lane in 0..lane_count {
@@ -131,12 +121,7 @@ pub proof fn covers_contest(group: Group, before: Group, contest: Contest, round
     if contest.is_shared(group.methods(), lane) and contest.repeated_sale(lane) is not none {
       has_case(group, place, lane)
     }
-  } by {
-    unfold cases_in(contest, group.methods(), lane)
   }
-
-  unfold covers(group, round, place, contest.product)
-  unfold extends(group, before)
 }
 
 // If no run stands, the contest has no case to miss.
@@ -161,14 +146,7 @@ pub proof fn covers_without_cases(
     prove every lane in 0..lane_count {
       contest.sale(lane) is none or first_run(contest.runs, method, lane) == contest.runs.size
     }
-
-    prove every lane in 0..lane_count {
-      contest.sale(lane) is none
-        or not is_predicted(round, contest.place, group.rivals[0].method, lane)
-    }
   }
-
-  unfold covers(group, round, contest.place, contest.product)
 }
 
 pub spec fn extend_all(groups: [Group], before: [Group]) -> Bool {

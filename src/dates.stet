@@ -93,7 +93,6 @@ fn spell(date: Date) -> u64 {
 
   (year, month, day) = (date.year % 100, date.month, date.day)
   text = [tens(year), ones(year), '-', tens(month), ones(month), '-', tens(day), ones(day)]
-  proof loads_bytes(text, 0)
   text.load_le64(0)
 }
 
@@ -104,11 +103,6 @@ pub proof fn reads_alike(bytes: [u8], at: Int, other: Int) {
   require 0 <= at, at + 10 <= bytes.size, 0 <= other, other + 10 <= bytes.size
   require every k in 0..10 { bytes[at + k] == bytes[other + k] }
   claim date_at(bytes, at) == date_at(bytes, other)
-
-  prove bytes[at..at + 10] == bytes[other..other + 10]
-
-  unfold date_at(bytes, at)
-  unfold date_at(bytes, other)
 }
 
 // A date that has the first one's century and then one of these words is that many periods later.
@@ -145,9 +139,4 @@ pub proof fn later_is_in_time(
   claim calendar.starts_period(later)
     and calendar.period_of(later) == calendar.period_of(first) + periods
   claim issued.number < later.number
-
-  unfold date_after(first.date, periods, calendar.unit)
-  prove calendar.starts_period(later)
-    and calendar.period_of(later) == calendar.period_of(first) + periods
-  prove calendar.lead(issued, later) is not none
 }

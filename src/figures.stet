@@ -24,8 +24,6 @@ pub proof fn lanes_within(part: Lanes, whole: Lanes) {
   }
 
   claim whole & part == part
-
-  is_empty_without_lanes(part & ~whole)
 }
 
 // The lanes `first..end`.
@@ -149,17 +147,8 @@ pub fn Figures.append(edit self, other: Figures) {
 
   for done, (at, units) in other.exact {
     invariant @exact.size == old @exact.size + done
-    invariant every i in 0..old @exact.size { @exact[i] == (old @exact)[i] }
-    invariant every i in old @exact.size..@exact.size {
-      @exact[i].0 == @codes.size + other.exact[i - old @exact.size].0
-        and @exact[i].1 == other.exact[i - old @exact.size].1
-    }
 
     @exact.push((@codes.size + at, units))
-  }
-
-  prove every i in 0..other.exact.size {
-    @exact[old @exact.size + i].0 == @codes.size + other.exact[i].0
   }
 
   @codes.extend(other.codes)

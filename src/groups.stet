@@ -163,12 +163,7 @@ inline fn count_predictions(edit rivals: [Rival], standing: [Standing], shared: 
   claim result == count_standing(standing) - count_within(standing, shared)
 
   var unmatched = 0
-  for done, each in standing {
-    invariant rivals.sum(rival => rival.predictions)
-      == (old rivals).sum(rival => rival.predictions) + count_standing(standing[..done])
-    invariant unmatched == count_standing(standing[..done]) - count_within(standing[..done], shared)
-
-    proof lanes_split(each.lanes, shared)
+  for each in standing {
     rivals[each.rival].predictions += each.lanes.count_ones()
     unmatched += (each.lanes & ~shared).count_ones()
   }
@@ -205,12 +200,9 @@ fn by_lead_of(sheet: Sheet, order: [Int]) -> List<AtLead> {
   var by_lead = List<AtLead>()
   for lane in 0..lane_count {
     invariant total_of(by_lead, :cases) == sheet.cases[..lane].sum()
-    invariant every k in 0..lane { is_reported(by_lead, sheet, k, order) }
-    invariant every each in by_lead { reports(each, sheet, lane_of(each.lead), order) }
 
     if sheet.cases[lane] == 0 { continue }
     by_lead.push(AtLead { lead: lead_at(sheet.block, lane), scores: sheet.scores(lane, order) })
-    prove reports(by_lead[by_lead.size - 1], sheet, lane, order)
   }
 
   by_lead

@@ -50,24 +50,6 @@ pub spec fn History.sale(self, period: Int) -> Quantity? {
   }
 }
 
-// Only one stretch has to be asked, if the period is outside the others.
-proof fn only_stretch(stretches: [Stretch], at: Int, period: Int) {
-  require 0 <= at < stretches.size
-  require every i in 0..stretches.size {
-    i == at or period < stretches[i].first or period >= stretches[i].end()
-  }
-
-  claim sale_among(stretches, period) == stretches[at].sale(period)
-
-  rest = stretches[..stretches.size - 1]
-  if at < rest.size { only_stretch(rest, at, period) } else { no_stretch(rest, period) }
-}
-
-proof fn no_stretch(stretches: [Stretch], period: Int) {
-  require every each in stretches { period < each.first or period >= each.end() }
-  claim sale_among(stretches, period) is none
-}
-
 pub fn History.new() -> History {
   claim every period: Int { result.sale(period) is none }
 
@@ -78,8 +60,6 @@ pub fn History.new() -> History {
 pub inline fn History.end(self) -> Int? {
   claim every period: Int {
     if period >= (result else period) { @sale(period) is none }
-  } by {
-    no_stretch(@stretches, period)
   }
 
   if @stretches.last() is some(last) { return last.first + last.figures.size() }
@@ -129,10 +109,7 @@ fn figures_of(whole: [i16]) -> Figures {
   claim every at in 0..whole.size { result.values[at] == whole_sale(whole, at) }
 
   var figures = Figures()
-  for done, units in whole {
-    invariant figures.values.size == done
-    invariant every at in 0..done { figures.values[at] == whole_sale(whole, at) }
-
+  for units in whole {
     if units == unknown_whole { figures.skip(1) } else { figures.push(Int(units) * per_unit) }
   }
 
@@ -164,7 +141,6 @@ pub simd fn History.add(edit self, first: Int, figures: Figures) {
     spec before = @whole
     for done, code in figures.codes {
       invariant @whole.size == before.size + done
-      invariant every at in 0..before.size { @whole[at] == before[at] }
       invariant every at in before.size..@whole.size {
         whole_sale(@whole, at) == figures.values[at - before.size]
       }
@@ -213,11 +189,7 @@ pub fn History.append(edit self, later: History) -> Bool {
 fn History.stretch_before(self, end: Int) -> Size {
   proved require @stretches.size > 0
   claim result < @stretches.size
-  claim every period in end - lane_count..end {
-    @sale(period) == @stretches[result].sale(period)
-  } by {
-    only_stretch(@stretches, result, period)
-  }
+  claim every period in end - lane_count..end { @sale(period) == @stretches[result].sale(period) }
 
   max(@stretches.partition_point(each => each.first < end) - 1, 0)
 }

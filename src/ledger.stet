@@ -58,10 +58,6 @@ inline fn Ledger.find(edit self, name: [u8]) -> Size? {
 
   for next in @product_numbers.size..@products.size {
     invariant @product_numbers.size == next
-    invariant every i, product in @products { @product_numbers.has(product.name) == (i < next) }
-    invariant every known, number in @product_numbers {
-      number < next and @products[number].name == known
-    }
 
     @product_numbers[@products[next].name] = u32(next)
   }

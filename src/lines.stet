@@ -32,7 +32,6 @@ pub proof fn line_ends(bytes: [u8], start: Int, end: Int) {
   decreases end - start
   claim next_line(bytes, start) == end + 1
 
-  unfold next_line(bytes, start)
   if start < end { line_ends(bytes, start + 1, end) }
 }
 

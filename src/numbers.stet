@@ -187,8 +187,6 @@ inline fn Numbers.drain_while(
 
   blocks = count.ceil_div(lane_count)
   for block in 0..blocks {
-    invariant has_grown(figures, old figures, min(block * lane_count, count))
-
     size = min(count - block * lane_count, lane_count)
     (tile, odd) = @parse_block(block, size, parse)
     if odd != 0 { return block }

@@ -43,10 +43,6 @@ proof fn ends_line(ending: Ending, bytes: [u8], start: Int, at: Int) {
   claim if is_within_line(bytes, start, at) and ending.is_in(bytes, at) {
     next_line(bytes, start) == at + ending.size
   }
-
-  if is_within_line(bytes, start, at) and ending.is_in(bytes, at) {
-    line_ends(bytes, start, at + ending.size - 1)
-  }
 }
 
 // A row's head is all that comes before its units. These count from the row's start.
@@ -144,13 +140,6 @@ pub spec fn Pattern.has_row(self, bytes: [u8], at: Int, date: u64) -> Bool {
 proof fn head_is_one_line(pattern: Pattern, bytes: [u8], at: Int, date: u64) {
   require pattern.has_row(bytes, at, date), has_no_line_feed(date)
   claim is_within_line(bytes, at, at + pattern.shape().size)
-
-  unfold pattern.has_head(bytes, at)
-  start = at - pattern.ending.size
-  loads_bytes(bytes, start + pattern.date_at)
-  prove every i in at..start + pattern.size { bytes[i] != '\n' } by {
-    prove pattern.window[i - start] != '\n'
-  }
 }
 
 inline fn bits_between(start: Offset, end: Offset) -> u64 {
@@ -232,12 +221,7 @@ inline fn Pattern.agrees(self, bytes: [u8], start: Size, mask: u64) -> Bool {
     }
   }
 
-  differences = @differences(bytes, start)
-  prove every k in 0..window_size {
-    has_bit(differences & mask, k) == (has_bit(differences, k) and has_bit(mask, k))
-  }
-
-  differences & mask == 0
+  @differences(bytes, start) & mask == 0
 }
 
 inline fn Pattern.differences(self, bytes: [u8], start: Size) -> u64 {
@@ -271,16 +255,6 @@ pub proof fn Pattern.heads_are_alike(self, bytes: [u8], first: Int, other: Int) 
   claim if @has_head(bytes, other) {
     @shape().product_in(bytes, first) == @shape().product_in(bytes, other)
   }
-
-  unfold @has_head(bytes, first)
-  unfold @has_head(bytes, other)
-  unfold @has_head_but_for_product(bytes, other)
-  prove every k in 0..@shape().size {
-    if @shape().is_compared(k) and (@has_head(bytes, other) or not @shape().is_in_product(k)) {
-      bytes[first + k] == @window[@ending.size + k]
-        and bytes[other + k] == @window[@ending.size + k]
-    }
-  }
 }
 
 // Where the product is, if the row at `at` is like this one.
@@ -293,7 +267,6 @@ pub inline fn Pattern.switch_product(edit self, bytes: [u8], at: Size) {
   proved require is_within_line(bytes, at + shape.product_at, at + shape.product_end)
   claim @has_head(bytes, at) and @shape() == shape
 
-  proof unfold @has_head_but_for_product(bytes, at)
   blend(edit @window, bytes[at - @ending.size..][..window_size], @product_bytes)
 }
 
@@ -310,9 +283,7 @@ inline fn blend(edit window: [u8; window_size], row: [u8], mask: [u8; window_siz
 inline fn word_at(bytes: [u8], at: Size) -> (Word, Size) {
   claim is_within_line(bytes, at, at + result.1)
 
-  found = word_of(bytes.load_le64(at))
-  proof loads_bytes(bytes, at)
-  found
+  word_of(bytes.load_le64(at))
 }
 
 // A chunk is too large for the nearest cache, and a row can only be found from the one before it.
@@ -333,10 +304,7 @@ proof fn none_is_blank(pattern: Pattern, bytes: [u8], start: Int, dates: [u64], 
   decreases count
   claim rows_among(bytes, start, count) == count
 
-  if count > 0 {
-    none_is_blank(pattern, bytes, start, dates, count - 1)
-    head_is_one_line(pattern, bytes, line_after(bytes, start, count - 1), dates[count - 1])
-  }
+  if count > 0 { none_is_blank(pattern, bytes, start, dates, count - 1) }
 }
 
 // Reads the rows from `start` on that have this head and these dates in turn, and whose numbers are
@@ -379,7 +347,6 @@ pub inline fn Pattern.follow(
       units.put_ahead(count, found.0)
       size = found.1
       (window, count) = (cell + size, count + 1)
-      prove is_within_line(bytes, row, window)
       proof ends_line(@ending, bytes, row, window)
       if count >= dates.size or window >= end { break }
       if not @agrees(bytes, window, @fixed) { break }
@@ -397,7 +364,6 @@ pub inline fn Pattern.follow(
     }
 
     prove is_within_line(bytes, line_after(bytes, start, count - 1), line_end)
-    proof ends_line(@line_ending, bytes, line_after(bytes, start, count - 1), line_end)
     overrides.push(override)
     overridden |= u64(1) << (count - 1)
     window = line_end - 1

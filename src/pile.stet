@@ -42,8 +42,6 @@ fn read_by_library(piece: Piece, columns: Columns, band_size: BandSize, sales: S
 
   var pile = Pile { forecasts: Forecasts(band_size) }
   piece.each_row((line, cells) => {
-    invariant pile.forecasts.accounted() == pile.rows
-
     pile.rows += 1
     entry = columns.checked_entry(Row(line, cells, columns.width), sales.calendar)
     pile.forecasts.add(entry, sales.find_product(entry.product), sales)

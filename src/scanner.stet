@@ -166,8 +166,5 @@ proof fn is_written_at(entry: Entry, cells: Cells, columns: Columns, bytes: [u8]
   claim date.end == date.start + 10 and date_at(bytes, at + date.start) == entry.date.date
   claim bytes[at + product.start..at + product.end] == entry.product.bytes
 
-  prove bytes[at + issued.start..at + issued.start + 10] == cells.text[issued.start..issued.end]
   prove bytes[at + date.start..at + date.start + 10] == cells.text[date.start..date.end]
-  unfold date_at(bytes, at + issued.start)
-  unfold date_at(bytes, at + date.start)
 }

@@ -29,12 +29,7 @@ fn sum_over(by_lead: [AtLead], method_count: Size) -> Scores {
   claim every entry: Entry { result.value(entry) == total_of(by_lead, entry) }
 
   var sum = Scores.empty(method_count)
-  for done, each in by_lead {
-    invariant sum.methods.size == method_count
-    invariant every entry: Entry { sum.value(entry) == total_of(by_lead[..done], entry) }
-
-    sum.add(each.scores)
-  }
+  for each in by_lead { sum.add(each.scores) }
 
   sum
 }
@@ -50,8 +45,6 @@ fn add_by_lead(edit by_lead: List<AtLead>, more: [AtLead]) {
   }
 
   for done, each in more {
-    invariant total_of(by_lead, :cases)
-      == total_of(old by_lead, :cases) + total_of(more[..done], :cases)
     invariant every lead: Lead {
       every entry: Entry {
         total_at(by_lead, lead, entry)

@@ -41,15 +41,7 @@ pub fn Scores.add(edit self, other: Scores) {
 
   @cases += other.cases
   @baseline.add(other.baseline)
-  for m, edit each in @methods {
-    invariant every i in 0..m {
-      @methods[i].sums() == (old @methods)[i].sums().plus(other.methods[i].sums())
-    }
-
-    invariant every i in m..@methods.size { @methods[i] == (old @methods)[i] }
-
-    each.add(other.methods[m])
-  }
+  for m, edit each in @methods { each.add(other.methods[m]) }
 }
 
 pub fn loses(method: Totals, baseline: Totals) -> Bool {

@@ -159,7 +159,6 @@ proof fn case_is_added(before: [Case], contest: Contest, methods: [u32], lane: L
     added.is_empty()
   }
 
-  unfold cases_in(contest, methods, lane)
   if added.size > 0 { one_more_case(before, added[0]) }
 }
 
@@ -267,7 +266,6 @@ inline fn add_run(edit totals: LaneTotals, contest: Contest, placed: Placed, lan
       }
   }
 
-  proof unfold contest.batch.locates(placed)
   units = contest.batch.units
   at = placed.tile_at()
   totals.add(
@@ -289,11 +287,6 @@ pub inline fn Sheet.add_overrides(
   claim @cases == old @cases and @scored == old @scored
 
   for i, placed in contest.runs {
-    invariant @columns.size == old @columns.size
-    invariant every rival, column in @columns {
-      identical(column.totals, (old @columns)[rival].totals)
-    }
-
     overridden = standing[i].lanes & placed.run.overridden
     if overridden == 0 { continue }
     edit effects = @columns[standing[i].rival].effects

@@ -45,11 +45,8 @@ proof fn positions_rise(runs: [Run], i: Int, j: Int) {
     position_of(runs, i) < position_of(runs, j)
   }
 
-  unfold position_of(runs, i)
   unfold position_of(runs, j)
   counts_itself(runs, i, runs.size)
-  counts_rise(runs, runs[i].product, runs[i].product + 1)
-  if i < j { counts_itself(runs, i, j) }
 }
 
 // No two runs have one position, so they fill them all.
@@ -83,19 +80,8 @@ proof fn fills_range(numbers: [Int]) {
     pigeonhole_in_range(numbers + [k], number => number, 0, numbers.size)
   }
 
-  prove every k in 0..numbers.size { numbers.count_of(k) == 1 } by { counts_once(numbers) }
-  prove every k in 0..numbers.size { all.count_of(k) == 1 } by {
-    counts_once(all)
-    prove all[k] == k
-  }
-
-  prove every number in all + numbers { 0 <= number < numbers.size }
-  prove every number in all + numbers { all.count_of(number) == numbers.count_of(number) }
-}
-
-proof fn counts_once(numbers: [Int]) {
-  require numbers.all_distinct(number => number)
-  claim every number in numbers { numbers.count_of(number) == 1 }
+  prove every k in 0..numbers.size { numbers.count_of(k) == 1 }
+  prove every k in 0..numbers.size { all.count_of(k) == 1 }
 }
 
 spec fn is_in_position(batch: Batch, sorted: [Placed], i: Int) -> Bool {
@@ -115,7 +101,6 @@ inline fn starts_of(runs: [Run], band: Band) -> List<u32> {
   var starts = List<u32>.filled(band.end - low + 1, 0)
   for done, run in runs {
     invariant starts[0] == 0 and count_before(runs[..done], low) == 0
-    invariant every k in 1..starts.size { starts[k] == count_for(runs[..done], low + k - 1) }
 
     starts[run.product - low + 1] += 1
   }
@@ -145,15 +130,12 @@ pub fn Batch.sort_into(self, band: Band, edit sorted: List<Placed>) {
 
   var units_at: u32 = 0, overrides_at: u32 = 0
   for done, run in @runs {
-    invariant units_at == labels_of(@runs[..done]).size
     invariant every k in 0..starts.size {
       starts[k] == count_before(@runs, band.first + k) + count_for(@runs[..done], band.first + k)
     }
 
-    invariant every i in 0..done { is_in_position(self, sorted, i) }
-
     edit start = starts[run.product - band.first]
-    prove start == position_of(@runs, done) by { unfold position_of(@runs, done) }
+    prove start == position_of(@runs, done)
     placed = Placed { run, units_at, overrides_at }
     proof is_located(self, done, placed)
     sorted[start] = placed

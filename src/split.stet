@@ -153,7 +153,6 @@ fn Cells.split_any(edit self, bytes: [u8], at: Size) -> Size {
     start += 1
   }
 
-  proof line_ends(bytes, at, at + whole.size)
   at + whole.size + 1
 }
 

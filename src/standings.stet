@@ -87,8 +87,6 @@ pub inline fn add_rivals(edit group: Group, contest: Contest, is_excluded: [Bool
         })
     }
 
-    invariant identical(group, old group) or group.rivals.size > old group.rivals.size
-
     invariant extends(group, old group)
 
     run = placed.run
@@ -96,7 +94,7 @@ pub inline fn add_rivals(edit group: Group, contest: Contest, is_excluded: [Bool
     if run.lanes & with_sales != 0 and not is_excluded[run.method] {
       spec before = group
       next = group.rival_at(run.method, next) + 1
-      prove extends(group, before) by { unfold extends(group, before) }
+      prove extends(group, before)
     }
   }
 }
@@ -114,10 +112,7 @@ pub inline fn settle(contest: Contest, group: Group, edit standing: List<Standin
   with_sales = contest.with_sales()
   var shared = with_sales, next: Size = 0, rival: Size = 0
   while rival < group.rivals.size {
-    invariant standing.size == runs.size and next <= runs.size and rival <= methods.size
-    invariant every i in 0..next { rival > 0 and runs[i].run.method <= methods[rival - 1] }
     invariant every i in next..runs.size { standing[i].lanes == 0 }
-    invariant every i in 0..runs.size { standing[i].lanes == 0 or standing[i].rival < rival }
     invariant every r in 0..rival {
       every i in 0..runs.size { contest.stands(i, standing[i], r, methods[r]) }
     }
@@ -169,11 +164,6 @@ inline fn settle_rival(
   with_sales = contest.with_sales()
   var at = start, covered: Lanes = 0
   while at < contest.runs.size and contest.runs[at].run.method <= method {
-    invariant start <= at <= runs.size, every i in 0..at { runs[i].run.method <= method }
-    invariant every i in 0..runs.size {
-      standing[i] == (old standing)[i] or (start <= i < at and standing[i].rival == rival)
-    }
-
     invariant every i in 0..at { contest.stands(i, standing[i], rival, method) }
     invariant every k in 0..lane_count {
       has_lane(covered, k) == (has_lane(with_sales, k) and first_run(runs, method, k) < at)

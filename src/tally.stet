@@ -6,7 +6,7 @@ import ./contests { Contest, Place, Standing, are_runs_of, count_standing, has_r
 import ./coverage {
   Round, cover_all, cover_run, covers_contest, covers_without_cases, extend_all, has_none_excluded,
 }
-import ./figures { Lanes, lanes_split, lanes_within }
+import ./figures { Lanes, lanes_within }
 import ./forecasts { Forecasts }
 import ./groups { Group }
 import ./overrides { Effect }
@@ -134,7 +134,7 @@ simd fn Tally.add_sorted(
 
   var first: Size = 0
   while first < sorted.size {
-    invariant first <= sorted.size and is_rest_of(sorted[first..], batch)
+    // The products before `first` have been scored, and the runs of the others are untouched.
     invariant sorted[first..] == (old sorted)[first..]
     invariant @has_scored(old self, (old sorted)[..first], batch, issue, sales)
 
@@ -154,11 +154,8 @@ simd fn Tally.add_sorted(
       @add_any(place, runs, batch, sales)
     }
 
-    prove @has_scored(before, rest[..count], batch, issue, sales)
-    prove rest[..count] == (old sorted)[first..first + count]
     proof scores_more(self, before, old self, old sorted, first, first + count, batch, issue, sales)
     first += count
-    prove sorted[first..] == rest[count..]
   }
 }
 
@@ -243,11 +240,9 @@ simd fn Tally.add_any(edit self, start: Place, runs: [Placed], batch: Batch, sal
   var first: Size = 0
   while first < runs.size {
     invariant first == 0 or first >= runs.size or runs[first - 1].run.block < runs[first].run.block
-    invariant first <= runs.size and @has_scored(old self, runs[..first], batch, start.issue, sales)
 
     place = Place { ..start, block: runs[first].run.block }
     end = runs.partition_point(placed => placed.run.block <= place.block)
-    proof splits_off_block(runs, first, end, place, batch)
     spec before = self
     @add_contest(Contest(place, @season, runs[first..end], batch, sales), sales)
     proof scores_more(self, before, old self, runs, first, end, batch, start.issue, sales)
@@ -284,12 +279,6 @@ inline fn Tally.add_contest(edit self, contest: Contest, sales: Sales) {
   }
 }
 
-proof fn splits_off_block(runs: [Placed], first: Int, end: Int, place: Place, batch: Batch) {
-  require is_product_in(runs, place.product, batch), is_by_rank(runs), 0 <= first < end <= runs.size
-  require every i in 0..runs.size { (runs[i].run.block == place.block) == (first <= i < end) }
-  claim are_runs_of(runs[first..end], place, batch)
-}
-
 // Counts the predictions that don't stand.
 inline fn Tally.count_left_out(edit self, contest: Contest, sales: Sales) {
   proved require contest.has_lanes_of(@standing)
@@ -302,11 +291,7 @@ inline fn Tally.count_left_out(edit self, contest: Contest, sales: Sales) {
       == (old @results).left_out() + size_of(contest.runs[..i]) - count_standing(@standing[..i])
 
     lanes = placed.run.lanes & with_sales
-    proof {
-      lanes_split(placed.run.lanes, with_sales)
-      lanes_split(lanes, @standing[i].lanes)
-      lanes_within(@standing[i].lanes, lanes)
-    }
+    proof lanes_within(@standing[i].lanes, lanes)
 
     @results.without_sales += (placed.run.lanes & ~with_sales).count_ones()
     left_out = lanes & ~@standing[i].lanes

@@ -237,6 +237,7 @@ fn LaneTotals.carry(edit self) {
 
   @carried.grow_to(lane_count, Totals {})
   for lane in 0..lane_count {
+    // The lanes so far have their whole totals in `carried`, and the others are as they were.
     invariant every k in 0..lane { @carried[k].sums() == (old self).sums(k) }
     invariant every k in lane..lane_count { @sums(k) == (old self).sums(k) }
 

@@ -124,9 +124,7 @@ proof fn Trail.row_is_in_time(
   FirstRow { issued, date, issued_at } = @first_row
   pattern.heads_are_alike(@bytes, first, at)
   prove shape.are_alike(@bytes, @start, at)
-  prove every k in 0..10 { @bytes[@start + issued_at + k] == @bytes[at + issued_at + k] } by {
-    prove shape.is_compared(issued_at + k) and not shape.is_in_product(issued_at + k)
-  }
+  prove every k in 0..10 { @bytes[@start + issued_at + k] == @bytes[at + issued_at + k] }
 
   reads_alike(@bytes, @start + issued_at, at + issued_at)
   reads_as_later(
@@ -141,8 +139,6 @@ proof fn Trail.row_is_in_time(
   if date_at(@bytes, at + shape.date_at) is some(later) {
     later_is_in_time(sales.calendar, issued, date, i, Day(later))
   }
-
-  unfold @spells(at, label, sales)
 }
 
 proof fn Trail.files_more(
@@ -273,7 +269,6 @@ simd fn Trail.read_products(
       and band.first <= product < band.end
       and is_in_band(batch, old batch, band)
     invariant at == line_after(@bytes, @start, rows) and @is_at_product(pattern, at, product, sales)
-    invariant rows_among(@bytes, @start, rows) == rows
     invariant @is_filed(batch.labels(), (old batch).labels(), rows, first.method, sales)
 
     if not pending.units.has_room(max_rows) { pending.drain(edit batch) }
