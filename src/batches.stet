@@ -3,7 +3,7 @@
 // Predictions only replace or rival each other if they have the same product and period of issue.
 // So a batch, which has all those of one such period for a band of products, can be scored by
 // itself.
-part sorting
+part sorting, proofs/batches
 
 import ./calendar { Lead, Period }
 import ./figures { Figures, Lane, Lanes, has_lane, lane_count, lanes_between }
@@ -47,12 +47,6 @@ pub spec fn Label.series(self, count: Int) -> [Label] {
   }
 }
 
-proof fn series_join(first: Label, count: Int, more: Int) {
-  require count >= 0, more >= 0
-  claim first.series(count) + Label { ..first, lead: first.lead + count }.series(more)
-    == first.series(count + more)
-}
-
 spec fn Run.labels(self) -> [Label] { @label(@lanes.trailing_zeros()).series(@lanes.count_ones()) }
 
 pub spec fn labels_of(runs: [Run]) -> [Label] {
@@ -68,21 +62,6 @@ pub spec fn is_unbroken(lanes: Lanes) -> Bool {
   lanes != 0 and every k in 0..lane_count {
     has_lane(lanes, k) == (first <= k < first + lanes.count_ones())
   }
-}
-
-proof fn one_lane(lane: Lane) {
-  spec lanes = u16(1 << lane)
-  claim is_unbroken(lanes) and lanes.trailing_zeros() == lane and lanes.count_ones() == 1
-}
-
-proof fn one_more_lane(lanes: Lanes, lane: Lane) {
-  require is_unbroken(lanes), lanes.bit_width() == lane
-
-  spec more = lanes | u16(1 << lane)
-  claim lanes.trailing_zeros() + lanes.count_ones() == lane by bits
-  claim more.trailing_zeros() == lanes.trailing_zeros()
-    and more.count_ones() == lanes.count_ones() + 1 by bits
-  claim is_unbroken(more)
 }
 
 // The runs' figures follow each other in `units`, and their overrides in `overrides`.
@@ -213,21 +192,6 @@ pub spec fn Batch.locates(self, placed: Placed) -> Bool {
         and @units.value(at) is not none
     }
   }
-}
-
-proof fn labels_start_with(runs: [Run], count: Int) {
-  require 0 <= count <= runs.size
-  claim labels_of(runs[..count]).is_prefix_of(labels_of(runs))
-
-  if count < runs.size { labels_start_with(runs[..runs.size - 1], count) }
-}
-
-proof fn is_located(batch: Batch, at: Int, placed: Placed) {
-  require batch.is_complete(), 0 <= at < batch.runs.size, placed.run == batch.runs[at]
-  require placed.units_at == labels_of(batch.runs[..at]).size
-  claim batch.locates(placed)
-
-  labels_start_with(batch.runs, at + 1)
 }
 
 pub inline fn Batch.figure(self, placed: Placed, lane: Lane) -> Quantity {

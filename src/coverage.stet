@@ -3,10 +3,9 @@
 import ./batches { Batch, Placed, Run }
 import ./calendar { Period, Season }
 import ./contests { Contest, Place, Standing, first_run, predicts }
-import ./figures { Lane, has_lane, lane_count }
+import ./figures { Lane, lane_count }
 import ./groups { Group }
 import ./sales { Product, Sales }
-import ./sheets { cases_in }
 import ./standings { competes, has_rival }
 
 // What a batch is scored with.

@@ -11,7 +11,7 @@ import ./sales { Sales }
 import ./scanner { Progress, Scanner }
 import ./settings { Rules, Sizes }
 import ./source { Chunks, Source }
-import ./split { Cells, Declined, margin }
+import ./split { Cells, Declined }
 import ./tally { Tally }
 
 // Products are in order of name.

@@ -1,8 +1,10 @@
 // Most rows repeat the one before them, apart from the next date and a new number. Once a row has
 // been checked in full, each row like it only takes one vector comparison.
+part proofs/pattern
+
 import masks
 import ./dates { has_no_line_feed, max_rows }
-import ./lines { is_within_line, line_after, line_ends, loads_bytes, next_line }
+import ./lines { is_within_line, line_after, next_line }
 import ./numbers { Numbers, Word, word_of }
 import ./split { Cells, margin, rows_among }
 
@@ -37,12 +39,6 @@ inline fn Ending.after_comma(self) -> Ending {
   proved require @bytes is 0x0a | 0x0a0d
 
   Ending { bytes: (@bytes << 8) | ',', mask: (@mask << 8) | 0xff, size: @size + 1 }
-}
-
-proof fn ends_line(ending: Ending, bytes: [u8], start: Int, at: Int) {
-  claim if is_within_line(bytes, start, at) and ending.is_in(bytes, at) {
-    next_line(bytes, start) == at + ending.size
-  }
 }
 
 // A row's head is all that comes before its units. These count from the row's start.
@@ -135,11 +131,6 @@ pub spec fn Pattern.has_row(self, bytes: [u8], at: Int, date: u64) -> Bool {
     and 0 <= word_at
     and word_at + 8 <= bytes.size
     and bytes.load_le64(word_at) == date
-}
-
-proof fn head_is_one_line(pattern: Pattern, bytes: [u8], at: Int, date: u64) {
-  require pattern.has_row(bytes, at, date), has_no_line_feed(date)
-  claim is_within_line(bytes, at, at + pattern.shape().size)
 }
 
 inline fn bits_between(start: Offset, end: Offset) -> u64 {
@@ -295,16 +286,6 @@ pub data Followed { end: Size, count: Size, overridden: u64 }
 pub spec fn Pattern.has_rows(self, bytes: [u8], start: Int, dates: [u64], count: Int) -> Bool {
   count <= dates.size
     and every i in 0..count { @has_row(bytes, line_after(bytes, start, i), dates[i]) }
-}
-
-proof fn none_is_blank(pattern: Pattern, bytes: [u8], start: Int, dates: [u64], count: Int) {
-  require count >= 0,
-    pattern.has_rows(bytes, start, dates, count),
-    every date in dates { has_no_line_feed(date) }
-  decreases count
-  claim rows_among(bytes, start, count) == count
-
-  if count > 0 { none_is_blank(pattern, bytes, start, dates, count - 1) }
 }
 
 // Reads the rows from `start` on that have this head and these dates in turn, and whose numbers are

@@ -1,4 +1,6 @@
 // A group's running totals at one block of lead times, which are all over the same cases.
+part proofs/sheets
+
 import ./batches { Placed }
 import ./contests { Contest, Standing, first_run }
 import ./figures { Lane, Lanes, each_lane, has_lane, known_lanes, lane_count }
@@ -16,15 +18,6 @@ pub spec fn baseline_sums(cases: [Case]) -> Sums {
 
 pub spec fn rival_sums(cases: [Case], rival: Int) -> Sums {
   sums_of(cases.map(case => (case.figures.get(rival) else 0) - case.sold))
-}
-
-proof fn one_more_case(cases: [Case], case: Case) {
-  claim baseline_sums(cases + [case])
-    == baseline_sums(cases).plus(sums_of_error(case.baseline - case.sold))
-  claim every rival, figure in case.figures {
-    rival_sums(cases + [case], rival)
-      == rival_sums(cases, rival).plus(sums_of_error(figure - case.sold))
-  }
 }
 
 // The lane's one case, if it has sales, a baseline and a prediction from each of these methods.
@@ -132,34 +125,6 @@ pub inline fn Sheet.add(
 
 spec fn error_in(contest: Contest, lane: Lane, figure: Quantity?) -> Sums {
   sums_of_error((figure else 0) - (contest.sale(lane) else 0))
-}
-
-spec fn adds_case(
-  before: [Case],
-  after: [Case],
-  contest: Contest,
-  methods: [u32],
-  lane: Lane,
-) -> Bool {
-  after.size == before.size + 1
-    and after[before.size].figures.size == methods.size
-    and baseline_sums(after)
-      == baseline_sums(before).plus(error_in(contest, lane, contest.repeated_sale(lane)))
-    and every rival, method in methods {
-      rival_sums(after, rival)
-        == rival_sums(before, rival).plus(error_in(contest, lane, contest.figure(method, lane)))
-    }
-}
-
-proof fn case_is_added(before: [Case], contest: Contest, methods: [u32], lane: Lane) {
-  spec added = cases_in(contest, methods, lane)
-  claim if contest.is_shared(methods, lane) and contest.repeated_sale(lane) is not none {
-    adds_case(before, before + added, contest, methods, lane)
-  } else {
-    added.is_empty()
-  }
-
-  if added.size > 0 { one_more_case(before, added[0]) }
 }
 
 inline fn count_lanes(edit counts: [Int; lane_count], lanes: Lanes) {

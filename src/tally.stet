@@ -1,8 +1,10 @@
 // Scores batches of predictions: settles which ones count, lines them up with the sales and the
 // baseline, and keeps running totals. It works on a product's block of lead times at once.
+part proofs/tally
+
 import ./batches { Batch, Placed, Run, Slot, is_by_product, lead_at, size_of }
 import ./calendar { Period, Season }
-import ./contests { Contest, Place, Standing, are_runs_of, count_standing, has_run }
+import ./contests { Contest, Place, Standing, count_standing, has_run }
 import ./coverage {
   Round, cover_all, cover_run, covers_contest, covers_without_cases, extend_all, has_none_excluded,
 }
@@ -107,13 +109,6 @@ spec fn first_product_has(rest: [Placed], count: Int) -> Bool {
     and every i in 0..rest.size { (rest[i].run.product == rest[0].run.product) == (i < count) }
 }
 
-proof fn splits_off_product(rest: [Placed], count: Int, batch: Batch) {
-  require is_rest_of(rest, batch), first_product_has(rest, count)
-  claim is_rest_of(rest[count..], batch)
-  claim size_of(rest) == size_of(rest[..count]) + size_of(rest[count..])
-  claim is_product_in(rest[..count], rest[0].run.product, batch)
-}
-
 // These are all of the product's runs.
 spec fn is_product_in(runs: [Placed], product: u32, batch: Batch) -> Bool {
   (every placed in runs { placed.run.product == product and batch.locates(placed) })
@@ -157,23 +152,6 @@ simd fn Tally.add_sorted(
     proof scores_more(self, before, old self, old sorted, first, first + count, batch, issue, sales)
     first += count
   }
-}
-
-proof fn scores_more(
-  last: Tally,
-  middle: Tally,
-  first: Tally,
-  runs: [Placed],
-  start: Int,
-  end: Int,
-  batch: Batch,
-  issue: Period,
-  sales: Sales,
-) {
-  require 0 <= start <= end <= runs.size
-  require middle.has_scored(first, runs[..start], batch, issue, sales)
-  require last.has_scored(middle, runs[start..end], batch, issue, sales)
-  claim last.has_scored(first, runs[..end], batch, issue, sales)
 }
 
 const prefetch_distance = 6

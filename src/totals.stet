@@ -1,6 +1,6 @@
 // Totals a forecast's errors with vector instructions, exactly.
 import masks
-import ./figures { Lane, Lanes, Tile, code_for, has_lane, lane_count, large }
+import ./figures { Lane, Lanes, Tile, has_lane, lane_count, large }
 import ./quantity { Quantity }
 
 // An error is the forecast minus what sold, so a positive bias means that forecasts ran high.
