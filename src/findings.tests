@@ -231,3 +231,19 @@ test "blank lines aren't counted as rows, by either reader" {
   files = january(["\n" + january_rows(name, [1, 2]).replace("9\n", "9\n\r\n\n")])
   expect of("sales.csv", files.save(), files.rules, small).left.rows == 16 * 9 * 2
 }
+
+// Those rows steer the search for a job's part of the file, but their order isn't checked.
+test "rows of unknown products can't send a prediction to another job than its rivals'" {
+  stray = "stray,p0,2026-01-20,2026-01-22,25\n"
+  rows = each(
+    stray + "stray,gone,2026-01-12,2026-01-14,1\n".repeat(5),
+    "stray,gone,2026-01-27,2026-01-29,1\n".repeat(5) + stray,
+  )
+  files = january([january_rows("usual", [1, 2]), rows])
+  expect of("sales.csv", files.save(), files.rules, small).cards[0].overall().cases == 1
+}
+
+test "the same repeated prediction is reported, however the work is cut up" {
+  rows = january_rows("m", [1, 2])
+  expect_plain_outcome(january([rows, rows]), each(small, Sizes {}))
+}
