@@ -20,6 +20,8 @@
 5. An override is only blamed if it was further from the sales than the figure that it replaced.
 6. No prediction vanishes. It's compared, or the report counts it as left out, or the run stops and
    says what's wrong.
+7. A prediction is set against the sales of its own product and date, and every case that the
+   baseline and all of a group's methods share is scored.
 
 ## Other rules
 - Weeks begin on the weekday of the first date in the sales file. A `date` that doesn't begin a

@@ -90,25 +90,32 @@ Pipes, and files that are in no one order, are kept in memory as well.
 |-|-|
 | ledger, in_order | The quick readers of sales and of forecasts. They decline what's wrong or unusual |
 | sales, pile | The readers that take anything, and report mistakes |
-| scanner, pattern, numbers | Check one row in full, and match the rows after it by vector comparisons |
-| batches, tally, totals | Pack predictions, and score them with a lead time in each lane of a vector |
+| scanner, trails, pattern, dates, numbers | Check one row in full, and match the rows after it by vector comparisons |
+| batches, sorting | Pack predictions, and put them in order of product |
+| tally, contests, standings | Line a product's predictions up with its sales, and settle which count |
+| groups, sheets, totals | Keep the running totals, with a lead time in each lane of a vector |
+| coverage, lines, proofs/ | Definitions and lemmas for the proofs. None of this runs |
 
 ## What's proved, and what isn't
-Proved:
-- Given a vector of errors, each under about 16,000 units, the vector code adds exactly their sizes,
-  squares and signed values to its running sums. Any other error's three totals are the plain loop's.
-- Given a group's totals, the method that's picked has less absolute error than the baseline and no
-  more squared error. If any method has, one is picked, and none of them has less absolute error.
-- A prediction whose row is checked in full is rejected just when it was issued on its `date` or
-  later, and is then kept out of the scoring.
-- The period that's worked out for the baseline to repeat is before the period of issue.
-- An override counts as worse just when it's further from the sales than the figure it replaced.
+The proofs are about the code that the command runs, a stage at a time, and about runs that don't
+crash. No one claim goes all the way from the files to the report.
 
-Only tested: reading the files, that a row which matches the pattern of an earlier one is in time,
-matching a prediction with its sale, its lead time and its baseline's sales, choosing the latest
-prediction, that the methods and the baseline are scored on the same cases and none is missed, working
-out the vectors of errors and carrying their sums into the totals, adding up over cores, lead times,
-groups and overrides, the counts of what was left out, and all that's printed.
+| Proved | Where that stops, and is only tested |
+|-|-|
+| **The totals are exact.** A group's three totals at a lead time are what plain arithmetic gives on its cases, whatever the size or number of the errors. So are their sums over lead times, over groups with the same methods, and over two cores' cards. (`Sheet`, `Group.card`, `sum_over`, `pools`, `GroupCard.merge`) | Reading a number from its text, and that a pattern gives each row its own number. |
+| **Everyone is scored on the same cases.** The baseline and each of a group's methods are totaled over one list of cases, each with its own figure. If a method turns up late, or only on another core, the scores that lack it are dropped. (`Sheet`, `Group.add`, `GroupCard.merge`) | Putting the methods' names to their totals, in order, and looking them up for `--exclude`. Pairing the cores' cards by group. |
+| **No shared case is missed.** A *batch* has the predictions from one period of issue for some products. Each case in it that has sales, a baseline and all of its group's methods is scored, in that group. (`Tally.add`) | That a batch has all of its rows, from every file and core, before it's scored, and is scored once. |
+| **The latest prediction counts,** of those that a method has for a case in the batch. (`latest_prediction_counts`, `Group.add`) | Refusing two from the same day. |
+| **Hindsight is never scored.** A row that's checked in full is rejected just when it was issued on its `date` or later. A row that's filed by a pattern was issued before its date, going by its own text, and gets that text's lead time. (`Forecasts.add`, `Trail.read`) | Finding the columns, and where a row's cells begin and end. A pattern's rows are proved to differ from its first, before their units, only in the product and the date. |
+| **A prediction meets its own product's sales.** A name finds the product of that name, if there is one, and no two products share one. (`Sales`, `Trail.read`, `Contest.new`) | That each row of the sales file is entered, with its own period and number. |
+| **The right sale is fetched,** which is the one that was entered for that period. The baseline's is from the latest period that's a whole number of seasons back and before the period of issue. (`History.units`, `History.tile`, `Contest.baseline`) | Which day, week or month a date falls in, which the claims take from the code (`Calendar.period_of`). |
+| **A loser is never recommended.** The method in the report's "Use" column, or marked in the CSV, has less absolute error than the baseline over all lead times, and no more squared error. If any method has, one is picked, and none of them has less absolute error. (`advice`, `csv_text`, `GroupCard.winner`) | Ties, that a method which was picked is shown, and the layout and rounding of all that's printed. |
+| **No prediction vanishes within a stage.** The quick reader counts each line that it passes and that isn't blank. Both readers file each row that they count, or count it as left out. Scoring a batch and merging results keep the count. (`Scanner.scan`, `read_piece`, `Tally.add`, `Results.merge`) | Cutting the files into chunks, and which reason is given for one that's left out. |
+| **An override is judged fairly.** It's set against its own case's figure and sales, and is worse just when it's further from those sales. (`add_effects`, `Effect.of`) | Which override belongs to which prediction, and adding up their effects. |
+
+Checked on every run: the rows that were read equal the predictions that were compared plus those that
+were left out. Neither side is worked out from the other. If they differ, the command stops with a
+panic and prints no scores.
 
 The tests compare the findings with a plain version's on generated files of many orders and layouts,
 with mistakes (src/plain.tests), and the whole command with a model (src/model.tests). They check the
