@@ -104,7 +104,7 @@ crash. No one claim goes all the way from the files to the report.
 |-|-|
 | **The totals are exact.** A group's three totals at a lead time are what plain arithmetic gives on its cases, whatever the size or number of the errors. So are their sums over lead times, over groups with the same methods, and over two cores' cards. (`Sheet`, `Group.card`, `sum_over`, `pools`, `GroupCard.merge`) | Reading a number from its text, and that a pattern gives each row its own number. |
 | **Everyone is scored on the same cases.** The baseline and each of a group's methods are totaled over one list of cases, each with its own figure. If a method turns up late, or only on another core, the scores that lack it are dropped. (`Sheet`, `Group.add`, `GroupCard.merge`) | Putting the methods' names to their totals, in order, and looking them up for `--exclude`. Pairing the cores' cards by group. |
-| **No shared case is missed.** A *batch* has the predictions from one period of issue for some products. Each case in it that has sales, a baseline and all of its group's methods is scored, in that group. (`Tally.add`) | That a batch has all of its rows, from every file and core, before it's scored, and is scored once. |
+| **No shared case is missed.** A *batch* has the predictions from one period of issue for some products. Each case in it that has sales, a baseline and all of its group's methods is scored, in that group. (`Tally.add`) | That a batch has just its own rows, from every file and core, before it's scored, and is scored once. |
 | **The latest prediction counts,** of those that a method has for a case in the batch. (`latest_prediction_counts`, `Group.add`) | Refusing two from the same day. |
 | **Hindsight is never scored.** A row that's checked in full is rejected just when it was issued on its `date` or later. A row that's filed by a pattern was issued before its date, going by its own text, and gets that text's lead time. (`Forecasts.add`, `Trail.read`) | Finding the columns, and where a row's cells begin and end. A pattern's rows are proved to differ from its first, before their units, only in the product and the date. |
 | **A prediction meets its own product's sales.** A name finds the product of that name, if there is one, and no two products share one. (`Sales`, `Trail.read`, `Contest.new`) | That each row of the sales file is entered, with its own period and number. |

@@ -97,6 +97,8 @@ pub inline fn Forecasts.add(edit self, entry: Entry, known: u32?, sales: Sales) 
       and sales.calendar.period_of(entry.date) < sales.end {
     place = @slot_of(entry, number, sales)
     @methods.get(entry.method) is some(its_method)
+      and @filed.get(place) is some(batch)
+      and batch.units.value(batch.labels().size - 1) == entry.units
       and @labels_in(place)
         == (old self).labels_in(place) + [
           Label {
