@@ -247,3 +247,10 @@ test "the same repeated prediction is reported, however the work is cut up" {
   rows = january_rows("m", [1, 2])
   expect_plain_outcome(january([rows, rows]), each(small, Sizes {}))
 }
+
+test "exports that were joined with their byte-order marks are scored as one file" {
+  exports = ["a", "b"].map(method => "\u{feff}{january_rows(method, [1])}")
+  files = january([exports.join("")])
+  card = of("sales.csv", files.save(), files.rules).cards[0]
+  expect card.methods == ["a", "b"] and card.overall().cases == 16 * 9
+}
