@@ -18,6 +18,29 @@ test "rows and their line numbers are the same wherever the pieces end" {
     == [(1, ["a", "b"]), (3, ["c\n,\"", "d"]), (5, ["é", ""]), (6, ["last"])]
 }
 
+// Each is one row, or a blank line, with something that a reader might take for more than text.
+table Oddity    | line: Str {
+  ordinary      | "a,b"
+  blank         | ""
+  crlf          | "a,\r"
+  two_lines     | "\"a\n\"\"\",b"
+  marked        | "\u{feff}a,b"
+  marked_twice  | "\u{feff}\u{feff}a"
+  marked_blank  | "\u{feff}"
+  marked_quoted | "\u{feff}\"a,\",b"
+  mark_in_cell  | "a,\u{feff}b"
+  mark_in_quote | "\"a\n\u{feff}b\",c"
+}
+
+test "a row is read as it would be alone, wherever it is in a file" (
+  oddities: List<Oddity>,
+  piece_bytes: u8,
+) {
+  lines = oddities.map(oddity => "{oddity.line}\n")
+  expect rows_of(lines.join(""), piece_bytes).map(row => row.1)
+    == lines.flat_map(line => rows_of(line, 0)).map(row => row.1)
+}
+
 test "damage is reported with its line" {
   size = each(0, 5, 1000)
   expect rows_of("a\nb\n\"c\nd\n", size) fails BadInput { line: some(3), .. }
