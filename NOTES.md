@@ -38,6 +38,7 @@
   be compared, and isn't counted if it equals the method's figure.
 - Names of products, groups and methods have to match exactly. Column names may be in any case. No
   method may be named `last-season`.
+- A byte-order mark is skipped at the start of any row, so exports can be joined under one header.
 - A number with more than three places is rounded, with a half going away from zero.
 - `--exclude` has to name a method that's in the files.
 - With `--csv`, the count of what was left out goes to standard error, a group with no cases has no

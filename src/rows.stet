@@ -2,7 +2,7 @@
 // is never all in memory.
 import csv
 import io
-import ./split { Cells, margin }
+import ./split { Cells, byte_order_mark, margin }
 
 // A mistake in a file. `line` is none if no one line is to blame.
 pub data BadInput { line: Int?, message: Text }
@@ -97,7 +97,8 @@ fn Piece.each_record(self, visit: fn(Int, [Text]) fails BadInput) {
     fail bad_line(@first_line + occurrences(@bytes[..at], '\n'), "the text isn't UTF-8")
   }
 
-  var reader = csv.reader(text, ',')
+  unmarked = without_later_marks(text)
+  var reader = csv.reader(unmarked, ',')
   loop {
     has_row = reader.next() catch e {
       fail bad_line(@first_line + e.line - 1, "{e.kind.message()}")
@@ -106,4 +107,21 @@ fn Piece.each_record(self, visit: fn(Int, [Text]) fails BadInput) {
     if not has_row { return }
     visit(@first_line + reader.line - 1, reader.row)
   }
+}
+
+// Any row may start with a byte-order mark, if files were joined. The library only skips the first
+// row's.
+fn without_later_marks(text: Str) -> Text {
+  marked_line = "\n{byte_order_mark}"
+  var kept = "", quotes = 0
+  for i, part in text.split_text(marked_line) {
+    if i > 0 {
+      kept.add(if quotes % 2 == 0 { "\n" } else { marked_line })
+    }
+
+    kept.add(part)
+    quotes += occurrences(part, '"')
+  }
+
+  kept
 }

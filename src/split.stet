@@ -123,8 +123,8 @@ pub inline fn Cells.split(edit self, bytes: [u8], at: Size) -> Size {
   next
 }
 
-// The library skips this at the start of a piece, so only it may read a row that starts so.
-const byte_order_mark = "\u{feff}"
+// At the start of a row, this is no part of the first cell. The quick readers decline such a row.
+pub const byte_order_mark = "\u{feff}"
 
 fn Cells.split_any(edit self, bytes: [u8], at: Size) -> Size {
   proved require @text.is_empty() and @spans.is_empty()
