@@ -1,0 +1,26 @@
+#!/usr/bin/env python3
+# Runs $PROGRAM on files that would take minutes if its work grew much faster than its input. Each
+# takes about a second at most.
+import datetime, os, subprocess
+
+
+def day(number):
+    return datetime.date(1900, 1, 1) + datetime.timedelta(days=number)
+
+
+def report(sales, forecasts):
+    with open("sales.csv", "w") as file:
+        file.writelines(["product,group,date,units\n", *sales])
+    with open("forecasts.csv", "w") as file:
+        file.writelines(["method,product,issued,date,units,override\n", *forecasts])
+    command = [os.environ["PROGRAM"], "sales.csv", "forecasts.csv"]
+    return subprocess.run(command, check=True, capture_output=True, text=True, timeout=20).stdout
+
+
+# Each row has a method and a lead time of its own.
+dates = [day(16 * i + 1) for i in range(3000)]
+found = report(
+    [f"p,g,{date},1\n" for date in dates],
+    [f"run-{i},p,{day(0)},{date},1,2\n" for i, date in enumerate(dates)],
+)
+assert "3,000 not matched by every method" in found and "3,000 of 3,000 made matters worse" in found
