@@ -26,6 +26,8 @@ pub type Group {
   // Each prediction is compared, or lacks a baseline, or is unmatched.
   claim @rivals.sum(rival => rival.predictions)
     == (count_cases(@sheets) + @cases_without_baseline) * @rivals.size + @unmatched
+  // Each sheet has a prediction from every rival, so there are never more columns than predictions.
+  claim @sheets.size <= count_cases(@sheets) + @cases_without_baseline
 
 spec fn count_cases(sheets: [Sheet]) -> Int { sheets.sum(sheet => sheet.cases.sum()) }
 
