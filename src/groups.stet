@@ -2,7 +2,7 @@
 import ./batches { lane_of, lead_at }
 import ./contests { Contest, Standing, count_standing, count_within, counts_shared }
 import ./figures { Lane, Lanes, lane_count, lanes_split, lanes_within }
-import ./overrides { Effect }
+import ./overrides { BlockEffects, Effect, add_overrides }
 import ./scorecard { AtLead, GroupCard, total_of }
 import ./sheets { Case, Sheet, are_scores_of, cases_in }
 
@@ -13,21 +13,25 @@ pub data Rival { method: u32, predictions: Int = 0 }
 pub type Group {
   pub readonly rivals: List<Rival> = [],
   pub readonly sheets: List<Sheet> = [],
+  pub readonly effects: BlockEffects = Map(),
   cases_without_baseline: Int = 0,
   unmatched: Int = 0,
 }
   claim every j in 0..@rivals.size {
     every i in 0..j { @rivals[i].method < @rivals[j].method }
   }
-  claim every j in 0..@sheets.size {
-    every i in 0..j { @sheets[i].block < @sheets[j].block }
-  }
-  claim every sheet in @sheets { sheet.columns.size == @rivals.size }
+  claim are_sheets_for(@sheets, @rivals.size)
   // Each prediction is compared, or lacks a baseline, or is unmatched.
   claim @rivals.sum(rival => rival.predictions)
     == (count_cases(@sheets) + @cases_without_baseline) * @rivals.size + @unmatched
   // Each sheet has a prediction from every rival, so there are never more columns than predictions.
   claim @sheets.size <= count_cases(@sheets) + @cases_without_baseline
+
+spec fn are_sheets_for(sheets: [Sheet], rival_count: Int) -> Bool {
+  (every sheet in sheets { sheet.columns.size == rival_count }) and every j in 0..sheets.size {
+    every i in 0..j { sheets[i].block < sheets[j].block }
+  }
+}
 
 spec fn count_cases(sheets: [Sheet]) -> Int { sheets.sum(sheet => sheet.cases.sum()) }
 
@@ -61,26 +65,12 @@ fn Group.add_rival(edit self, at: Size, method: u32) {
 
   claim at <= old @rivals.size
     and @rivals == (old @rivals)[..at] + [Rival { method }] + (old @rivals)[at..]
-  claim every sheet in @sheets {
-    every cases in sheet.scored { cases.is_empty() }
-  }
+  claim @sheets.is_empty()
 
+  shared = @sheets.sum(sheet => sheet.cases.sum()) + @cases_without_baseline
+  @unmatched += shared * @rivals.size
+  (@sheets, @cases_without_baseline) = ([], 0)
   @rivals.insert(at, Rival { method })
-  @cases_without_baseline = 0
-  @unmatched = @rivals.sum(rival => rival.predictions)
-  for done, edit sheet in @sheets {
-    invariant every i in 0..done {
-      @sheets[i].block == (old @sheets)[i].block
-        and @sheets[i].columns.size == @rivals.size
-        and every cases in @sheets[i].scored { cases.is_empty() }
-    }
-
-    invariant every i in done..@sheets.size { identical(@sheets[i], (old @sheets)[i]) }
-
-    sheet.add_rival(at)
-  }
-
-  prove every sheet in @sheets { sheet.cases.sum() == 0 }
 }
 
 // Returns the method's position, and adds it if it's new. `from` is a guess.
@@ -98,19 +88,22 @@ pub inline fn Group.rival_at(edit self, method: u32, from: Size) -> Size {
   at
 }
 
-inline fn Group.sheet_at(edit self, block: i32) -> Size {
-  claim result < @sheets.size and @sheets[result].block == block
-  claim @rivals == old @rivals
+// Returns the position of the block's sheet, and adds one if there's none.
+inline fn sheet_at(edit sheets: List<Sheet>, block: i32, rival_count: Size) -> Size {
+  proved require are_sheets_for(sheets, rival_count)
+  claim are_sheets_for(sheets, rival_count)
+  claim result < sheets.size and sheets[result].block == block
+  claim sheets.size <= (old sheets).size + 1 and count_cases(sheets) == count_cases(old sheets)
   claim every other: i32 {
-    every lane in 0..lane_count { @scored(other, lane) == (old self).scored(other, lane) }
+    every lane in 0..lane_count {
+      scored_in(sheets, other, lane) == scored_in(old sheets, other, lane)
+    }
   }
 
-  if @sheets.first() is some(sheet) and sheet.block == block { return 0 }
+  if sheets.first() is some(sheet) and sheet.block == block { return 0 }
 
-  at = @sheets.partition_point(each => each.block < block)
-  if at == @sheets.size or @sheets[at].block != block {
-    @sheets.insert(at, Sheet(block, @rivals.size))
-  }
+  at = sheets.partition_point(each => each.block < block)
+  if at == sheets.size or sheets[at].block != block { sheets.insert(at, Sheet(block, rival_count)) }
 
   at
 }
@@ -140,11 +133,14 @@ pub inline fn Group.add(
   claim @accounted() == (old self).accounted() + count_standing(standing)
   claim @has_added(old self, contest)
 
-  at = @sheet_at(contest.place.block)
   spec methods = @methods()
-  edit sheet = @sheets[at]
-  cases = sheet.add(contest, shared, standing, proof_only(methods))
-  sheet.add_overrides(contest, standing, edit on_products)
+  var cases: Lanes = 0
+  if shared != 0 {
+    at = sheet_at(edit @sheets, contest.place.block, @rivals.size)
+    cases = @sheets[at].add(contest, shared, standing, proof_only(methods))
+  }
+
+  add_overrides(contest, standing, edit @effects, edit on_products)
   @cases_without_baseline += (shared & ~cases).count_ones()
   @unmatched += count_predictions(edit @rivals, standing, shared)
   proof {

@@ -1,6 +1,9 @@
 // Finds where planners' overrides took a forecast further from what sold. An override is only set
 // against the figure that it replaced, so it needs neither rival methods nor a last season.
+import ./batches { Placed }
 import ./calendar { Lead }
+import ./contests { Contest, Standing }
+import ./figures { Lanes, each_lane, has_lane, lane_count }
 import ./quantity { Quantity }
 import ./sales { Sales }
 
@@ -35,6 +38,53 @@ pub fn Effect.add(edit self, other: Effect) {
 }
 
 pub fn Effect.added_error(self) -> i128 { @after - @before }
+
+// For each method and block of lead times that has an override, the effect in each lane.
+pub type BlockEffects = Map<(u32, i32), List<Effect>>
+
+// Sets each override in a lane where its run stands against the figure that it replaced.
+pub inline fn add_overrides(
+  contest: Contest,
+  standing: [Standing],
+  edit on_blocks: BlockEffects,
+  edit on_products: [Effect],
+) {
+  for i, placed in contest.runs {
+    overridden = standing[i].lanes & placed.run.overridden
+    if overridden == 0 { continue }
+    edit effects = on_blocks.get_or_insert((placed.run.method, placed.run.block), [])
+    add_effects(contest, placed, overridden, edit effects, edit on_products[contest.place.product])
+  }
+}
+
+inline fn add_effects(
+  contest: Contest,
+  placed: Placed,
+  lanes: Lanes,
+  edit by_lane: List<Effect>,
+  edit on_product: Effect,
+) {
+  // An override is set against its own lane's figure and sales.
+  claim before Effect.of(replaced, _, actual) {
+    any k in 0..lane_count {
+      has_lane(lanes, k)
+        and contest.sale(k) == actual
+        and contest.batch.units.value(placed.tile_at() + k) == replaced
+    }
+  }
+
+  by_lane.grow_to(lane_count, Effect {})
+  each_lane(lanes, lane => {
+    (original, override) =
+      (contest.batch.figure(placed, lane), contest.batch.override(placed, lane))
+    if override == original { return }
+
+    sold = contest.units_sold(lane) else panic("a run only stands where there are sales")
+    effect = Effect.of(original, override, sold)
+    by_lane[lane].add(effect)
+    on_product.add(effect)
+  })
+}
 
 // `harmful_leads` are the lead times at which these overrides added error on balance.
 pub data OnMethod { group: Text, method: Text, effect: Effect, harmful_leads: List<Lead> }

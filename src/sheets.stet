@@ -3,8 +3,7 @@ part proofs/sheets
 
 import ./batches { Placed }
 import ./contests { Contest, Standing, first_run }
-import ./figures { Lane, Lanes, each_lane, has_lane, known_lanes, lane_count }
-import ./overrides { Effect }
+import ./figures { Lane, Lanes, has_lane, known_lanes, lane_count }
 import ./quantity { Quantity }
 import ./scores { Scores }
 import ./totals { LaneTotals, Sums, sums_of, sums_of_error }
@@ -38,15 +37,12 @@ pub spec fn cases_in(contest: Contest, methods: [u32], lane: Lane) -> [Case] {
   ]
 }
 
-// `effects` is empty, or has one for each lane.
-pub type Column { totals: LaneTotals = LaneTotals(), pub readonly effects: List<Effect> = [] }
-
 // There's a column for each rival. `scored` lists each lane's cases.
 pub type Sheet {
   pub readonly block: i32,
   pub readonly cases: [Int; lane_count] = [0; lane_count],
   baseline: LaneTotals = LaneTotals(),
-  pub readonly columns: List<Column>,
+  pub readonly columns: List<LaneTotals>,
   pub readonly scored: ProofOnly<List<List<Case>>>,
 }
   // The baseline and every rival are scored on one list of cases, each with its own figure.
@@ -57,7 +53,7 @@ pub type Sheet {
   }
   claim every lane in 0..lane_count { @baseline.sums(lane) == baseline_sums(@scored[lane]) }
   claim every rival, column in @columns {
-    every lane in 0..lane_count { column.totals.sums(lane) == rival_sums(@scored[lane], rival) }
+    every lane in 0..lane_count { column.sums(lane) == rival_sums(@scored[lane], rival) }
   }
 
 spec fn no_cases() -> List<List<Case>> { range_list(0, lane_count).map(_ => List<Case>()) }
@@ -66,17 +62,7 @@ pub fn Sheet.new(block: i32, rival_count: Size) -> Sheet {
   claim result.block == block and result.columns.size == rival_count
   claim every cases in result.scored { cases.is_empty() }
 
-  Sheet { block, columns: List.filled(rival_count, Column {}), scored: proof_only(no_cases()) }
-}
-
-// The new rival has none of the cases so far, so they no longer count.
-pub fn Sheet.add_rival(edit self, at: Size) {
-  claim @block == old @block and @columns.size == old @columns.size + 1
-  claim every cases in @scored { cases.is_empty() }
-
-  @columns.insert(at, Column {})
-  (@cases, @baseline, @scored) = ([0; lane_count], LaneTotals(), proof_only(no_cases()))
-  for edit column in @columns { column.totals = LaneTotals() }
+  Sheet { block, columns: List.filled(rival_count, LaneTotals()), scored: proof_only(no_cases()) }
 }
 
 // Scores the contest's cases, and returns their lanes.
@@ -172,8 +158,8 @@ inline fn add_baseline(edit totals: LaneTotals, contest: Contest, lanes: Lanes) 
 
 // Each rival has gained its error in each case whose figure is in the first `done` runs.
 spec fn have_gained(
-  columns: [Column],
-  before: [Column],
+  columns: [LaneTotals],
+  before: [LaneTotals],
   contest: Contest,
   cases: Lanes,
   methods: [u32],
@@ -181,18 +167,18 @@ spec fn have_gained(
 ) -> Bool {
   columns.size == methods.size and before.size == methods.size and every rival, method in methods {
     every k in 0..lane_count {
-      columns[rival].totals.sums(k)
+      columns[rival].sums(k)
         == if has_lane(cases, k) and first_run(contest.runs, method, k) < done {
-          before[rival].totals.sums(k).plus(error_in(contest, k, contest.figure(method, k)))
+          before[rival].sums(k).plus(error_in(contest, k, contest.figure(method, k)))
         } else {
-          before[rival].totals.sums(k)
+          before[rival].sums(k)
         }
     }
   }
 }
 
 inline fn add_rivals(
-  edit columns: [Column],
+  edit columns: [LaneTotals],
   contest: Contest,
   cases: Lanes,
   standing: [Standing],
@@ -209,7 +195,7 @@ inline fn add_rivals(
     invariant have_gained(columns, old columns, contest, cases, methods, i)
 
     Standing { lanes, rival } = standing[i]
-    add_run(edit columns[rival].totals, contest, placed, cases & lanes)
+    add_run(edit columns[rival], contest, placed, cases & lanes)
   }
 }
 
@@ -241,53 +227,6 @@ inline fn add_run(edit totals: LaneTotals, contest: Contest, placed: Placed, lan
   )
 }
 
-// Sets each override in a lane where its run stands against the figure that it replaced.
-pub inline fn Sheet.add_overrides(
-  edit self,
-  contest: Contest,
-  standing: [Standing],
-  edit on_products: [Effect],
-) {
-  claim @block == old @block and @columns.size == old @columns.size
-  claim @cases == old @cases and @scored == old @scored
-
-  for i, placed in contest.runs {
-    overridden = standing[i].lanes & placed.run.overridden
-    if overridden == 0 { continue }
-    edit effects = @columns[standing[i].rival].effects
-    add_effects(contest, placed, overridden, edit effects, edit on_products[contest.place.product])
-  }
-}
-
-inline fn add_effects(
-  contest: Contest,
-  placed: Placed,
-  lanes: Lanes,
-  edit by_lane: List<Effect>,
-  edit on_product: Effect,
-) {
-  // An override is set against its own lane's figure and sales.
-  claim before Effect.of(replaced, _, actual) {
-    any k in 0..lane_count {
-      has_lane(lanes, k)
-        and contest.sale(k) == actual
-        and contest.batch.units.value(placed.tile_at() + k) == replaced
-    }
-  }
-
-  by_lane.grow_to(lane_count, Effect {})
-  each_lane(lanes, lane => {
-    (original, override) =
-      (contest.batch.figure(placed, lane), contest.batch.override(placed, lane))
-    if override == original { return }
-
-    sold = contest.units_sold(lane) else panic("a run only stands where there are sales")
-    effect = Effect.of(original, override, sold)
-    by_lane[lane].add(effect)
-    on_product.add(effect)
-  })
-}
-
 // These are the totals of just these cases. `order` has the rival for each of the methods.
 pub spec fn are_scores_of(scores: Scores, cases: [Case], order: [Int]) -> Bool {
   scores.cases == cases.size
@@ -299,6 +238,6 @@ pub spec fn are_scores_of(scores: Scores, cases: [Case], order: [Int]) -> Bool {
 pub fn Sheet.scores(self, lane: Lane, order: [Int]) -> Scores {
   claim are_scores_of(result, @scored[lane], order)
 
-  methods = order.map(rival => @columns[rival].totals.total(lane))
+  methods = order.map(rival => @columns[rival].total(lane))
   Scores { cases: @cases[lane], baseline: @baseline.total(lane), methods }
 }

@@ -328,11 +328,11 @@ pub fn Tally.into_results(take self, sales: Sales) -> Results {
     names = group.rivals.map(rival => @methods[rival.method])
     order = names.sorted_indexes((a, b) => a < b)
     results.cards[u32(number)] = group.card(sales.groups[number], names, order)
-    for sheet in group.sheets {
-      for rival, column in sheet.columns {
-        for lane, effect in column.effects {
-          lead = lead_at(sheet.block, lane)
-          if effect.count > 0 { results.on_leads[(u32(number), names[rival], lead)] = effect }
+    for (method, block), effects in group.effects {
+      for lane, effect in effects {
+        lead = lead_at(block, lane)
+        if effect.count > 0 {
+          results.on_leads[(u32(number), @methods[method], lead)] = effect
         }
       }
     }
