@@ -24,3 +24,11 @@ found = report(
     [f"run-{i},p,{day(0)},{date},1,2\n" for i, date in enumerate(dates)],
 )
 assert "3,000 not matched by every method" in found and "3,000 of 3,000 made matters worse" in found
+
+# Each day of issue has a method of its own.
+days = range(100_000)
+found = report(
+    [f"p,g,{day(i + 1)},1\n" for i in days],
+    [f"run-{i},p,{day(i)},{day(i + 1)},1,\n" for i in days],
+)
+assert "100,000 not matched by every method" in found
