@@ -76,10 +76,11 @@ pub fn Tally.add(edit self, forecasts: Forecasts, slot: Slot, sales: Sales) {
     and every run in filed.runs { cover_run(@groups, @round(filed, slot.issue), run, sales) }
   claim extend_all(@groups, old @groups)
 
-  if forecasts.methods.size != @methods.size {
-    @methods = forecasts.methods.keys()
-    @is_excluded.append(@methods[@is_excluded.size..].map(name => @exclude.has(name)))
-  }
+  known = @methods.size
+  names =
+    List.filled_by(forecasts.methods.size - known, i => copy forecasts.methods.key_at(known + i))
+  @is_excluded.append(names.map(name => @exclude.has(name)))
+  @methods.append(names)
 
   batch = forecasts.filed[slot]
   if batch.overrides.size() > 0 { @results.on_products.grow_to(sales.products.size, Effect {}) }
