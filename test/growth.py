@@ -32,3 +32,7 @@ found = report(
     [f"run-{i},p,{day(i)},{day(i + 1)},1,\n" for i in days],
 )
 assert "100,000 not matched by every method" in found
+
+# The search for a job's part of the file keeps landing among the same blank lines.
+found = report([f"p,g,{day(0)},1\n"], ["\n" * 60_000_000, f"m,p,{day(0)},{day(0)},1,\n"])
+assert "(first on line 60000002)" in found
