@@ -254,3 +254,20 @@ test "exports that were joined with their byte-order marks are scored as one fil
   card = of("sales.csv", files.save(), files.rules).cards[0]
   expect card.methods == ["a", "b"] and card.overall().cases == 16 * 9
 }
+
+test "a file is only read a few times over, whatever stands between its rows" {
+  size = 1 << 15
+  filler = each(
+    "\n".repeat(size),
+    "\r\n".repeat(size / 2),
+    "m,{"x".repeat(size)},2026-01-12,2026-01-13,1\n",
+  )
+  rows = january_rows("m", [1])
+  files = january([each(filler + rows, rows + filler)])
+  found = of("sales.csv", files.save(), files.rules, Sizes { job_bytes: size / 32 })
+  expect found.cards[0].overall().cases == 16 * 9
+
+  bytes_read =
+    Disk.read_at_yielding.calls.sum(call => if call.result is :ok(count) { count } else { 0 })
+  expect size <= bytes_read <= 3 * size
+}
