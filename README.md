@@ -84,7 +84,8 @@ on four cores. The findings are the same in every case.
 | With `units` in another column, long numbers, or the methods' rows interleaved | 1 to 1.5 s | 16 MB |
 | Shuffled | 2.5 to 3 s | 720 MB |
 
-Pipes, and files that are in no one order, are kept in memory as well.
+Pipes, and files that are in no one order, are kept in memory as well. So may those be that have a
+row, or a stretch of blank lines, of over 16 KB.
 
 | In src/ | What it does |
 |-|-|

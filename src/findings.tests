@@ -264,7 +264,8 @@ test "a file is only read a few times over, whatever stands between its rows" {
   )
   rows = january_rows("m", [1])
   files = january([each(filler + rows, rows + filler)])
-  found = of("sales.csv", files.save(), files.rules, Sizes { job_bytes: size / 32 })
+  found =
+    of("sales.csv", files.save(), files.rules, Sizes { job_bytes: size / 32, reach: size / 64 })
   expect found.cards[0].overall().cases == 16 * 9
 
   bytes_read =

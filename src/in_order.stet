@@ -222,7 +222,7 @@ fn Plan.run(self) -> Results {
 // Declines unless the files are all regular files, in one order, with only ordinary rows.
 pub fn score(paths: [Path], sales: Sales, rules: Rules, sizes: Sizes) -> Results {
   files = paths.map(path => {
-    source = Source.open(path)
+    source = Source.open(path, sizes.reach)
     File { columns: Columns.of(source.header) catch _ { fail Declined {} }, source }
   })
 

@@ -221,7 +221,7 @@ fn columns_and_calendar(source: Source, unit: Unit) -> (Columns, Calendar) {
 }
 
 pub fn read(path: Path, unit: Unit, sizes: Sizes) -> Sales {
-  source = Source.open(path)
+  source = Source.open(path, sizes.reach)
   (columns, calendar) = columns_and_calendar(source, unit) catch BadInput(_) { fail Declined {} }
 
   size = source.end - source.start

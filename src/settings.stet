@@ -12,4 +12,5 @@ pub data Sizes {
   band: BandSize = 256,
   chunk_bytes: Size where it > 0 = 1 << 17,  // read at once, and small enough to stay in the cache
   job_bytes: Size where it > 0 = 1 << 20,    // the least that's worth another core's while
+  reach: Size = 1 << 16,                     // how many bytes a probe may read to find a row
 }

@@ -11,9 +11,10 @@ pub data Source {
   start: Size,
   end: Size,
   first_line: Int,
+  reach: Size,
 }
 
-pub fn Source.open(path: Path) -> Source {
+pub fn Source.open(path: Path, reach: Size) -> Source {
   {
     // A pipe can only be read once, so it mustn't even be opened.
     if io.stat(path)?.kind is not some(:file) { fail Declined {} }
@@ -23,7 +24,7 @@ pub fn Source.open(path: Path) -> Source {
     header = table.read_header()
     (start, end) = (table.position(), file.size())
     if start > end { fail Declined {} }
-    Source { name: "{path}", file, header, start, end, first_line: table.next_line }
+    Source { name: "{path}", file, header, start, end, first_line: table.next_line, reach }
   } catch _ {
     fail Declined {}
   }
@@ -37,6 +38,7 @@ const front = 8
 pub type Chunks {
   offset: Size,
   end: Size,
+  limit: Size,  // It declines to read past this.
   chunk_bytes: Size,
   buffer: List<u8> = [],
   size: Size = front,
@@ -52,7 +54,7 @@ pub type Chunks {
 pub fn Chunks.new(start: Size, end: Size, chunk_bytes: Size) -> Chunks {
   require chunk_bytes > 0
 
-  Chunks { offset: start, end, chunk_bytes }
+  Chunks { offset: start, end, limit: end, chunk_bytes }
 }
 
 // The chunk, which ends with the margin.
@@ -69,6 +71,7 @@ pub fn Chunks.fill(edit self, source: Source) -> Bool {
 
   loop {
     wanted = min(@chunk_bytes, @end - @offset)
+    if @offset + wanted > @limit { fail Declined {} }
     @buffer.grow_to(front + wanted + 1 + margin, 0)
     edit room = @buffer[front..]
     count = source.file.read_at(@offset, edit room[..wanted]) catch _ { fail Declined {} }
@@ -93,9 +96,11 @@ pub fn Chunks.fill(edit self, source: Source) -> Bool {
 const probe_bytes = 192
 
 // Goes through the lines that start at or after `at`. It may be wrong about one that starts inside
-// quotes, but whoever reads the line before that one declines it.
+// quotes, but whoever reads the line before that one declines it. It only reads so far, or
+// every probe would go through the same blank lines or the same huge row.
 fn Source.lines_from(self, at: Size) -> Chunks {
-  var chunks = Chunks(max(at, @start) - 1, @end, probe_bytes)
+  offset = max(at, @start) - 1
+  var chunks = Chunks { offset, end: @end, limit: offset + @reach, chunk_bytes: probe_bytes }
   if chunks.fill(self) { chunks.at += chunks.bytes()[front..].find_or_end('\n') + 1 }
   chunks
 }
