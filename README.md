@@ -56,7 +56,7 @@ ignored, and rows may be in any order.
 | `--csv` | Print the exact totals by group, lead time and method, in place of the report |
 
 It exits with 1 for a mistake in a file, 2 for a wrong option or an unreadable file, and 3 if its
-output was lost.
+output was lost. A closed pipe, as with `| head`, ends it quietly with 141.
 
 ## How it scores
 - **Lead time** is 1 for a prediction issued in the period before its own, 2 for the one before
@@ -84,8 +84,8 @@ on four cores. The findings are the same in every case.
 | With `units` in another column, long numbers, or the methods' rows interleaved | 1 to 1.5 s | 16 MB |
 | Shuffled | 2.5 to 3 s | 720 MB |
 
-Pipes, and files that are in no one order, are kept in memory as well. So may those be that have a
-row, or a stretch of blank lines, of over 16 KB.
+Pipes, and files that are in no one order, are kept in memory as well. A row or a stretch of blank
+lines of over 16 KB can have the same effect.
 
 | In src/ | What it does |
 |-|-|
@@ -103,14 +103,15 @@ crash. No one claim goes all the way from the files to the report.
 
 | Proved | Where that stops, and is only tested |
 |-|-|
-| **The totals are exact.** A group's three totals at a lead time are what plain arithmetic gives on its cases, whatever the size or number of the errors. So are their sums over lead times, over groups with the same methods, and over two cores' cards. (`Sheet`, `Group.card`, `sum_over`, `pools`, `GroupCard.merge`) | Reading a number from its text, and that a pattern gives each row its own number. |
+| **The totals are exact.** A group's three totals at a lead time are what plain arithmetic gives on its cases, whatever the size or number of the errors. So are their sums over lead times, over groups with the same methods, and over two cores' cards. (`Sheet`, `Group.card`, `sum_over`, `pools`, `GroupCard.merge`) | That a pattern gives each row its own number. |
+| **The vector code never misreads a number.** If it gives a value for a cell of one to eight bytes, the cell is a number, and has that value. (`word_of`, `parse_whole`, `parse_two_places`, `parse_any`) | Refusing an empty cell, and the plain parser, which reads every other number. |
 | **Everyone is scored on the same cases.** The baseline and each of a group's methods are totaled over one list of cases, each with its own figure. If a method turns up late, or only on another core, the scores that lack it are dropped. (`Sheet`, `Group.add`, `GroupCard.merge`) | Putting the methods' names to their totals, in order, and looking them up for `--exclude`. Pairing the cores' cards by group. |
 | **No shared case is missed.** A *batch* has the predictions from one period of issue for some products. Each case in it that has sales, a baseline and all of its group's methods is scored, in that group. (`Tally.add`) | That a batch has just its own rows, from every file and core, before it's scored, and is scored once. |
 | **The latest prediction counts,** of those that a method has for a case in the batch. (`latest_prediction_counts`, `Group.add`) | Refusing two from the same day. |
 | **Hindsight is never scored.** A row that's checked in full is rejected just when it was issued on its `date` or later. A row that's filed by a pattern was issued before its date, going by its own text, and gets that text's lead time. (`Forecasts.add`, `Trail.read`) | Finding the columns, and where a row's cells begin and end. A pattern's rows are proved to differ from its first, before their units, only in the product and the date. |
 | **A prediction meets its own product's sales.** A name finds the product of that name, if there is one, and no two products share one. (`Sales`, `Trail.read`, `Contest.new`) | That each row of the sales file is entered, with its own period and number. |
-| **The right sale is fetched,** which is the one that was entered for that period. The baseline's is from the latest period that's a whole number of seasons back and before the period of issue. (`History.units`, `History.tile`, `Contest.baseline`) | Which day, week or month a date falls in, which the claims take from the code (`Calendar.period_of`). |
-| **A loser is never recommended.** The method in the report's "Use" column, or marked in the CSV, has less absolute error than the baseline over all lead times, and no more squared error. If any method has, one is picked, and none of them has less absolute error. (`advice`, `csv_text`, `GroupCard.winner`) | Ties, that a method which was picked is shown, and the layout and rounding of all that's printed. |
+| **The right sale is fetched,** which is the one that was entered for that period. The baseline's is from the latest period that's a whole number of seasons back and before the period of issue. Periods are counted up by one at each day that starts one. (`History.units`, `History.tile`, `Contest.baseline`, `periods_follow_days`) | Which days start a week or a month, which the claims take from the code (`Calendar.starts_period`). |
+| **A loser is never recommended.** The method in the report's "Use" column, or marked in the CSV, has less absolute error than the baseline over all lead times, and no more squared error. If any method has, the report names one, and none of them has less absolute error. (`advice`, `csv_text`, `GroupCard.winner`) | Ties, that the CSV marks the method which was picked, and the layout and rounding of all that's printed. |
 | **No prediction vanishes within a stage.** The quick reader counts each line that it passes and that isn't blank. Both readers file each row that they count, or count it as left out. Scoring a batch and merging results keep the count. (`Scanner.scan`, `read_piece`, `Tally.add`, `Results.merge`) | Cutting the files into chunks, and which reason is given for one that's left out. |
 | **An override is judged fairly.** It's set against its own case's figure and sales, and is worse just when it's further from those sales. (`add_effects`, `Effect.of`) | Which override belongs to which prediction, and adding up their effects. |
 

@@ -41,6 +41,12 @@ pub fn Calendar.starts_period(self, day: Day) -> Bool {
   }
 }
 
+// From one day to the next, the period goes up by one if a new one starts, and else stays the same.
+pub proof fn periods_follow_days(calendar: Calendar, day: Day, next: Day) {
+  require next.number == day.number + 1
+  claim calendar.period_of(next) == calendar.period_of(day) + Int(calendar.starts_period(next))
+}
+
 // `period` has to be that of some date that starts one.
 pub fn Calendar.first_day(self, period: Period) -> Date {
   match @unit {

@@ -17,6 +17,9 @@ pub type Word = u64
 pub inline fn word_of(bytes: u64) -> (Word, Size) {
   claim result.1 <= 8
   claim every k in 0..8 { k >= result.1 or byte_of(bytes, k) != 10 }
+  claim result.1 == 0 or is_cell(result.0)
+  claim result.1 == 0
+    or every k in 0..8 { byte_of(result.0, k) == character(bytes, k + result.1 - 8) }
 
   // Only the bytes from '-' to 0xac have their top bit set by this sum.
   stops = ~(bytes +% 0x5353_5353_5353_5353) & 0x8080_8080_8080_8080
@@ -29,8 +32,66 @@ fn parse_word(word: Word) -> Quantity? {
   quantity.parse(word.le_bytes()[word.trailing_zeros() >> 3..])
 }
 
+// It ends in a character, and each byte is padding or one that can't end a cell.
+spec fn is_cell(word: Word) -> Bool {
+  byte_of(word, 7) != 0 and every k in 0..8 { is_in_cell(byte_of(word, k)) }
+}
+
+spec fn is_in_cell(byte: Int) -> Bool { byte == 0 or byte >= '-' }
+
+// The number that these four digits spell.
+spec fn value_of(four: u32) -> Int {
+  1000 * digit(four, 0) + 100 * digit(four, 1) + 10 * digit(four, 2) + digit(four, 3)
+}
+
+spec fn is_digit_or_padding(byte: Int) -> Bool { byte == 0 or '0' <= byte <= '9' }
+
+// The cell is digits, with a point before the last `places` of them if there are any, and comes to
+// this many thousandths.
+spec fn spells(word: Word, places: Places, thousandths: Int) -> Bool {
+  point = point_at(places)
+  (every k in 0..8 {
+    if k == point { byte_of(word, k) == '.' } else { is_digit_or_padding(byte_of(word, k)) }
+  })
+    and byte_of(word, point - 1) != 0
+    and (every k in 0..8 { k >= point - 5 or byte_of(word, k) == 0 })
+    and thousandths
+      == 10_000_000 * digit(word, point - 5)
+        + 1_000_000 * digit(word, point - 4)
+        + 100_000 * digit(word, point - 3)
+        + 10_000 * digit(word, point - 2)
+        + 1000 * digit(word, point - 1)
+        + 100 * digit(word, point + 1)
+        + 10 * digit(word, point + 2)
+        + digit(word, point + 3)
+}
+
+spec fn point_at(places: Places) -> Int {
+  if places == 0 { 8 } else { 7 - places }
+}
+
+spec fn places_in(word: Word) -> Places {
+  if byte_of(word, 4) == '.' { return 3 }
+  if byte_of(word, 5) == '.' { return 2 }
+  if byte_of(word, 6) == '.' { 1 } else { 0 }
+}
+
+spec fn character(word: Word, k: Int) -> Int {
+  if 0 <= k < 8 { byte_of(word, k) } else { 0 }
+}
+
+spec fn digit(word: Word, k: Int) -> Int { max(character(word, k) - '0', 0) }
+
 // The value of four digits, with one in each byte and the most significant first.
 inline fn four_digits(digits: u32) -> u32 {
+  claim if every k in 0..4 { byte_of(digits, k) < 10 } {
+    result
+      == 1000 * byte_of(digits, 0)
+        + 100 * byte_of(digits, 1)
+        + 10 * byte_of(digits, 2)
+        + byte_of(digits, 3)
+  }
+
   ((((digits *% (10 * 256 + 1)) >> 8) & 0x00ff_00ff) *% (100 * 65_536 + 1)) >> 16
 }
 
@@ -41,10 +102,22 @@ type Digits { first: u32, last: u32, lost: u32 = 0 }
 type Places = Int where 0 <= it <= 3
 
 inline fn has_point(word: Word, places: Places) -> Bool {
+  claim result == (byte_of(word, 7 - places) == '.')
+
   (u32.wrap(word >> 32) >> (8 * (3 - places))) & 0xff == '.'
 }
 
 inline fn line_up(word: Word, places: Places) -> Digits {
+  spec point = point_at(places)
+  claim every k in 0..4 { byte_of(result.first, k) == character(word, point - 5 + k) }
+  claim every k in 0..4 {
+    byte_of(result.last, k) == character(word, if k == 0 { point - 1 } else { point + k })
+  }
+
+  claim if result.lost == 0 {
+    every k in 0..8 { k >= point - 5 or byte_of(word, k) == 0 }
+  }
+
   (low, high) = (u32.wrap(word), u32.wrap(word >> 32))
   match places {
     0 => Digits { first: (low >> 24) | (high <<% 8), last: high >> 24, lost: low & 0x00ff_ffff }
@@ -59,13 +132,37 @@ inline fn line_up(word: Word, places: Places) -> Digits {
 }
 
 // A word has no byte from 1 to ',', so only a digit or the padding comes to less than 10 here.
-inline fn digit_values(characters: u32) -> u32 { characters & 0xcfcf_cfcf }
+inline fn digit_values(characters: u32) -> u32 {
+  claim every k in 0..4 {
+    if is_in_cell(byte_of(characters, k)) and byte_of(result, k) < 10 {
+      is_digit_or_padding(byte_of(characters, k)) and byte_of(result, k) == digit(characters, k)
+    }
+  }
+
+  characters & 0xcfcf_cfcf
+}
 
 // Returns 0 if every byte is under 10.
-inline fn over_nine(values: u32) -> u32 { (values | (values +% 0x0606_0606)) & 0xf0f0_f0f0 }
+inline fn over_nine(values: u32) -> u32 {
+  claim (result == 0) == every k in 0..4 { byte_of(values, k) < 10 }
+
+  (values | (values +% 0x0606_0606)) & 0xf0f0_f0f0
+}
 
 // Returns -1 unless they're all digits, with one at least before the point.
 inline fn Digits.thousandths(self) -> i32 {
+  claim if result >= 0
+      and (every k in 0..4 {
+        is_in_cell(byte_of(@first, k)) and is_in_cell(byte_of(@last, k))
+      }) {
+    result == 10_000 * value_of(@first) + value_of(@last)
+      and @lost == 0
+      and byte_of(@last, 0) != 0
+      and every k in 0..4 {
+        is_digit_or_padding(byte_of(@first, k)) and is_digit_or_padding(byte_of(@last, k))
+      }
+  }
+
   (first, last) = (digit_values(@first), digit_values(@last))
   is_number = (over_nine(first) | over_nine(last) | @lost | (~@last & 0x10)) == 0
   if is_number { i32.wrap(four_digits(first) *% 10_000 +% four_digits(last)) } else { -1 }
@@ -75,23 +172,35 @@ inline fn Digits.thousandths(self) -> i32 {
 
 // Up to four digits.
 inline fn parse_whole(word: Word) -> i32 {
+  claim if is_cell(word) and result >= 0 { spells(word, 0, result) }
+
   values = digit_values(u32.wrap(word >> 32))
   if over_nine(values) | u32.wrap(word) == 0 { i32.wrap(four_digits(values) *% 1000) } else { -1 }
 }
 
 // Up to five digits, and then two places.
 inline fn parse_two_places(word: Word) -> i32 {
+  claim if is_cell(word) and result >= 0 { spells(word, 2, result) }
+
   units = line_up(word, 2).thousandths()
   if has_point(word, 2) { units } else { -1 }
 }
 
 // Up to five digits, and up to three places.
 inline fn parse_any(word: Word) -> i32 {
+  claim if is_cell(word) and result >= 0 { spells(word, places_in(word), result) }
+
   var digits = line_up(word, 0)
   if has_point(word, 1) { digits = line_up(word, 1) }
   if has_point(word, 2) { digits = line_up(word, 2) }
   if has_point(word, 3) { digits = line_up(word, 3) }
-  digits.thousandths()
+  units = digits.thousandths()
+  spec is_number = is_cell(word) and units >= 0
+  prove if is_number and places_in(word) == 0 { spells(word, 0, units) }
+  prove if is_number and places_in(word) == 1 { spells(word, 1, units) }
+  prove if is_number and places_in(word) == 2 { spells(word, 2, units) }
+  prove if is_number and places_in(word) == 3 { spells(word, 3, units) }
+  units
 }
 
 // The most words that can be put in before a `drain`.

@@ -5,7 +5,7 @@ import ./calendar { Lead, Unit }
 import ./forecasts { baseline_name }
 import ./overrides { Effect, Review }
 import ./quantity { per_unit }
-import ./scorecard { GroupCard, Pool }
+import ./scorecard { GroupCard, Pool, total_of }
 import ./scores { Scores, beats, loses }
 import ./totals { Totals }
 
@@ -21,6 +21,18 @@ fn advice(card: GroupCard) -> List<Text> {
   claim result[1] == "-"
     or result[1] == baseline_name
     or any m in 0..card.methods.size { result[1] == card.methods[m] and card.beats_baseline(m) }
+
+  // If any method beats it, the column names one that has no more absolute error.
+  claim every rival in 0..card.methods.size {
+    if total_of(card.by_lead, :cases) > 0 and card.beats_baseline(rival) {
+      any m in 0..card.methods.size {
+        result[1] == card.methods[m]
+          and card.beats_baseline(m)
+          and total_of(card.by_lead, :method(m, :absolute))
+            <= total_of(card.by_lead, :method(rival, :absolute))
+      }
+    }
+  }
 
   overall = card.overall()
   cases = overall.cases.with_commas()

@@ -188,6 +188,12 @@ pub fn pools(cards: [GroupCard]) -> List<Pool> {
     )
   }
 
+  claim every card in cards {
+    if card.compared() > 0 {
+      any pool in result { pool.methods == card.methods }
+    }
+  }
+
   cards
     .filter(card => card.compared() > 0)
     .group_by(card => card.methods)
