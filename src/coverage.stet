@@ -3,7 +3,7 @@
 import ./batches { Batch, Placed, Run }
 import ./calendar { Period, Season }
 import ./contests { Contest, Place, Standing, first_run, predicts }
-import ./figures { Lane, lane_count }
+import ./figures { Lane, has_lane, lane_count }
 import ./groups { Group }
 import ./sales { Product, Sales }
 import ./standings { competes, has_rival }
@@ -144,6 +144,13 @@ pub proof fn covers_without_cases(
     method = group.methods()[0]
     prove every lane in 0..lane_count {
       contest.sale(lane) is none or first_run(contest.runs, method, lane) == contest.runs.size
+    } by {
+      // Such a run would have to stand. Without this hint, the search is near its limit.
+      first = first_run(contest.runs, method, lane)
+      if first < contest.runs.size {
+        prove contest.stands(first, standing[first], 0, method)
+        prove not has_lane(standing[first].lanes, lane)
+      }
     }
   }
 }
