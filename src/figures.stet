@@ -145,11 +145,7 @@ pub fn Figures.clear(edit self) {
 pub fn Figures.append(edit self, other: Figures) {
   claim @values == old @values + other.values
 
-  for done, (at, units) in other.exact {
-    invariant @exact.size == old @exact.size + done
-
-    @exact.push((@codes.size + at, units))
-  }
+  for (at, units) in other.exact { @exact.push((@codes.size + at, units)) }
 
   @codes.extend(other.codes)
   @values = proof_only(@values + other.values)

@@ -195,6 +195,8 @@ inline fn parse_any(word: Word) -> i32 {
   if has_point(word, 2) { digits = line_up(word, 2) }
   if has_point(word, 3) { digits = line_up(word, 3) }
   units = digits.thousandths()
+
+  // The proof takes each number of places in turn.
   spec is_number = is_cell(word) and units >= 0
   prove if is_number and places_in(word) == 0 { spells(word, 0, units) }
   prove if is_number and places_in(word) == 1 { spells(word, 1, units) }

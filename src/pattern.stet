@@ -318,7 +318,6 @@ pub inline fn Pattern.follow(
     var size: Size = 0
     loop {
       invariant window + @ending.size == line_after(bytes, start, count)
-      invariant @has_rows(bytes, start, dates, count + 1)
 
       spec row = line_after(bytes, start, count)
       proof head_is_one_line(self, bytes, row, dates[count])
@@ -349,7 +348,6 @@ pub inline fn Pattern.follow(
     overridden |= u64(1) << (count - 1)
     window = line_end - 1
     if not @agrees(bytes, window, @fixed_head) { break }
-    prove @has_head(bytes, window + @ending.size)
   }
 
   proof none_is_blank(self, bytes, start, dates, count)

@@ -106,6 +106,7 @@ inline fn starts_of(runs: [Run], band: Band) -> List<u32> {
   }
 
   for i in 1..starts.size {
+    // The counts so far have become starts, and the others are as they were.
     invariant every k in 0..i { starts[k] == count_before(runs, low + k) }
     invariant every k in i..starts.size { starts[k] == count_for(runs, low + k - 1) }
 

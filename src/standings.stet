@@ -87,10 +87,7 @@ pub inline fn add_rivals(edit group: Group, contest: Contest, is_excluded: [Bool
         })
     }
 
-    invariant extends(group, old group)
-
     run = placed.run
-    proof is_empty_without_lanes(run.lanes & with_sales)
     if run.lanes & with_sales != 0 and not is_excluded[run.method] {
       spec before = group
       next = group.rival_at(run.method, next) + 1

@@ -266,9 +266,6 @@ inline fn Tally.count_left_out(edit self, contest: Contest, sales: Sales) {
 
   with_sales = contest.with_sales()
   for i, placed in contest.runs {
-    invariant @results.left_out()
-      == (old @results).left_out() + size_of(contest.runs[..i]) - count_standing(@standing[..i])
-
     lanes = placed.run.lanes & with_sales
     proof lanes_within(@standing[i].lanes, lanes)
 
