@@ -38,3 +38,7 @@ test "the baseline goes back another season when the last one wasn't known yet" 
   expect last_season(100, 7, 7) == 86
   expect last_season(100, 1, 1) == 98
 }
+
+test "a season is a year by default, and repeats the same weekday" {
+  expect Unit.day.season == 52 * 7 and Unit.week.season == 52 and Unit.month.season == 12
+}

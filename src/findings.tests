@@ -272,3 +272,10 @@ test "a file is only read a few times over, whatever stands between its rows" {
     Disk.read_at_yielding.calls.sum(call => if call.result is :ok(count) { count } else { 0 })
   expect size <= bytes_read <= 3 * size
 }
+
+test "an excluded method is left out, however late it turns up" {
+  files = january([january_rows("usual", [1]), "stray,p8,2026-01-27,2026-01-28,1\n"])
+  rules = Rules { ..files.rules, exclude: ["stray"] }
+  found = of("sales.csv", files.save(), rules, each(small, Sizes {}))
+  expect found.left.excluded == 1 and found.cards[0].overall().cases == 16 * 9
+}

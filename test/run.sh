@@ -36,3 +36,8 @@ expect_text err 'no such file or folder'
 
 expect_exit 0 "$PROGRAM" --help
 expect_text out usage
+
+if [ -c /dev/full ]; then
+  expect_exit 3 sh -c '"$PROGRAM" sales.csv forecasts.csv --period month > /dev/full'
+  expect_text err 'the output is incomplete'
+fi
