@@ -5,11 +5,18 @@
   Here a method is judged on a group's totals over all lead times. It needs less absolute error than
   the baseline, and no more squared error. So a recommended method can still lose at a single lead
   time, and the report says at which.
+- **Should a method also have to beat the baseline on the cases that its rivals skipped?** Here only
+  shared cases count. One that's right on the four products that a rival covers, and far worse than
+  last season on six more, is recommended. Its group only gets a note if most predictions are
+  unmatched. The alternative is to refuse a method that loses over all of its own cases.
 - **Is a prediction that's issued on the day itself after the fact?** The files have no time of day,
   so it's rejected, as is one that's issued during its week or month.
 - **Does a date with no row of sales mean that nothing sold?** Here it means unknown, and it isn't
   scored. An export that leaves out its zeros has to have them put back.
 - **May a forecast be a fraction of a unit?** Here it may, and it's kept to a thousandth.
+- **Should a file that changes during a run stop it?** Here it needn't, so one that's overwritten in
+  place can be scored as a mix of its old and new rows. The alternative is to stop if a file's size
+  or time of change differs at the end.
 
 ## Rules that must always hold
 1. I'm never told to use a method that loses to repeating last season's figures.

@@ -123,3 +123,4 @@ The tests compare the findings with a plain version's on generated files of many
 with mistakes (src/plain.tests), and the whole command with a model (src/model.tests). They check the
 built tool's totals against Python's exact integers on 5,000 products (test/large.py) and on a yearly
 review (test/review.py). `PROGRAM=$PWD/tmp/scorecard slow/review.sh` runs that review at full size.
+test/growth.py checks that files with very many methods or blank lines finish in time.
