@@ -1,6 +1,8 @@
+import random
 import system { FakeDisk }
 import ./plain
 import ./samples { Sample, sample }
+import ./scores { loses }
 
 with Fs, Disk, FileInfo, FileControl = FakeDisk.new()
 
@@ -214,6 +216,35 @@ test "a method that turns up at any point leaves just the case that it shares" {
   expect card.overall().methods.map(each => each.bias) == [3000, 2000]
   expect card.overall().baseline.bias == -7000
   expect card.unmatched == 16 * 9 * 2 - 1 and card.predictions == [1, 16 * 9 * 2]
+}
+
+// Each method has the first case. It skips some of the others, and misses by more or less than the
+// baseline's 7 units.
+fn patchy_rows(seed: Int) -> List<Text> {
+  var rng = random.new(seed), rows = List<Text>()
+  for method in ["a", "b", "c"] {
+    for case in 0..8 {
+      if case > 0 and rng.below(2) == 0 { continue }
+      (product, day) = (case % 2 * 8, 12 + case / 4 * 9)
+      date = day + 1 + case / 2 % 2
+      units = date + rng.below(23) - 11
+      rows.push("{method},p{product},2026-01-{day},2026-01-{date},{units}\n")
+    }
+  }
+
+  if rng.below(2) == 0 { rng.shuffle(edit rows) }
+  rows
+}
+
+test "a recommended method never loses when it's scored without its rivals" (seed: u32) {
+  files = january([patchy_rows(seed).join("")])
+  (paths, sizes) = (files.save(), each(Sizes { ..small, job_bytes: 100 }, Sizes {}))
+  card = of("sales.csv", paths, files.rules, sizes).cards[0]
+  if card.winner() is some(winner) {
+    rivals = card.methods.filter(method => method != card.methods[winner])
+    alone = of("sales.csv", paths, Rules { ..files.rules, exclude: rivals }).cards[0].overall()
+    expect not loses(alone.methods[0], alone.baseline)
+  }
 }
 
 test "hindsight gets no credit, wherever it stands among rows that follow a pattern" {

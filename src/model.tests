@@ -111,7 +111,22 @@ fn World.baseline(self, g: Guess) -> Int? {
 fn absolute(errors: [Int]) -> Int { errors.sum(e => e.abs()) }
 fn squared(errors: [Int]) -> Int { errors.sum(e => e * e) }
 
-fn World.rows(self, group: Str, lead: Str, rivals: [Text], cases: [Guess]) -> Text {
+// `own` has one method's guesses that have a baseline, whether or not its rivals matched them.
+fn World.holds_up(self, own: [Guess]) -> Bool {
+  errors = own.map(g => @error(g, g.units))
+  base = own.map(g => @error(g, @baseline(g) else panic("it has a baseline")))
+  absolute(errors) <= absolute(base) and squared(errors) <= squared(base)
+}
+
+// Only a method in `eligible` can be recommended.
+fn World.rows(
+  self,
+  group: Str,
+  lead: Str,
+  rivals: [Text],
+  cases: [Guess],
+  eligible: [Text] = [],
+) -> Text {
   if cases.is_empty() { return "" }
 
   base = cases
@@ -123,11 +138,12 @@ fn World.rows(self, group: Str, lead: Str, rivals: [Text], cases: [Guess]) -> Te
 
   ranked = scored
     .filter(s => absolute(s.1) < absolute(base) and squared(s.1) <= squared(base))
+    .filter(s => eligible.has(s.0))
     .sorted_by(s => (absolute(s.1), squared(s.1), s.0[..]))
 
   var text = "{group},{lead},last-season,{totals(base)},\n"
   for (name, errors) in scored {
-    is_best = lead == "all" and ranked.size > 0 and ranked[0].0 == name
+    is_best = ranked.size > 0 and ranked[0].0 == name
     text.add("{group},{lead},{name},{totals(errors)},{if is_best { "yes" } else { "" }}\n")
   }
 
@@ -145,15 +161,15 @@ pub fn World.expected(self) -> (Text, Text) {
   for group in ["bakery", "drinks"] {
     here = standing.filter(g => products.any(p => p.0 == g.product and p.1 == group))
     rivals = methods.filter(name => here.any(g => g.method == name)).sorted()
-    cases = here.filter(g => {
-      @baseline(g) is not none and here.count(other => @is_rival_of(g, other)) == rivals.size
-    })
+    own = here.filter(g => @baseline(g) is not none)
+    cases = own.filter(g => here.count(other => @is_rival_of(g, other)) == rivals.size)
+    eligible = rivals.filter(name => @holds_up(own.filter(g => g.method == name)))
 
     for lead in 1..@starts.size {
       text.add(@rows(group, "{lead}", rivals, cases.filter(g => @lead(g) == lead)))
     }
 
-    text.add(@rows(group, "all", rivals, cases))
+    text.add(@rows(group, "all", rivals, cases, eligible))
     compared += cases.size
   }
 
