@@ -1,26 +1,14 @@
 # Notes
 
 ## Open questions about the spec
-- **What is it to lose to the baseline?** The spec names two measures of error, and many lead times.
-  Here a method is judged on a group's totals over all lead times. It needs less absolute error than
-  the baseline, and no more squared error. So a recommended method can still lose at a single lead
-  time, and the report says at which.
-- **Should a method also have to beat the baseline on the cases that its rivals skipped?** Here only
-  shared cases count. One that's right on the four products that a rival covers, and far worse than
-  last season on six more, is recommended. Its group only gets a note if most predictions are
-  unmatched. The alternative is to refuse a method that loses over all of its own cases.
-- **Is a prediction that's issued on the day itself after the fact?** The files have no time of day,
-  so it's rejected, as is one that's issued during its week or month.
-- **Does a date with no row of sales mean that nothing sold?** Here it means unknown, and it isn't
-  scored. An export that leaves out its zeros has to have them put back.
-- **May a forecast be a fraction of a unit?** Here it may, and it's kept to a thousandth.
 - **Should a file that changes during a run stop it?** Here it needn't, so one that's overwritten in
   place can be scored as a mix of its old and new rows. The alternative is to stop if a file's size
   or time of change differs at the end.
 
 ## Rules that must always hold
-1. I'm never told to use a method that loses to repeating last season's figures.
-2. Methods, and the baseline, are compared only on the same products, dates and lead times.
+1. I'm never told to use a method that loses to repeating last season's figures, on the shared cases
+   or on its own, whatever its rivals skipped and however the rows are ordered.
+2. Methods are ranked, and set against the baseline, only on the same products, dates and lead times.
 3. Nobody gets credit for hindsight. A prediction issued after the fact is never scored, and the
    baseline only repeats sales that were known when the prediction was made.
 4. The error totals are exactly what plain arithmetic gives.
@@ -31,6 +19,12 @@
    baseline and all of a group's methods share is scored.
 
 ## Other rules
+- Losing is judged over all lead times together. A recommended method can still lose at a single
+  lead time, and the report says at which.
+- A group's notes are in this order: "loses at lead", each method that "loses when its unmatched
+  predictions count" by name, and "most predictions are unmatched". A group with one of the second
+  kind doesn't say "no method beats it".
+- A date with no row of sales is unknown, and not zero, so it isn't scored.
 - Weeks begin on the weekday of the first date in the sales file. A `date` that doesn't begin a
   period is a mistake, in either kind of file.
 - A malformed row stops the run, and no scores are printed. So does a product in two groups, or with
@@ -39,8 +33,7 @@
   Two from the same day stop the run, unless they're left out as late, excluded or without sales.
 - A group's methods are those with at least one prediction in it that's in time and has sales. Only
   groups with the same methods share a table of lead times.
-- A tie with the baseline isn't a win. A tie between methods goes to the smaller squared error, and
-  then to the first name.
+- A tie between methods goes to the smaller squared error, and then to the first name.
 - An override counts as issued on its row's date of issue. It's scored even where the methods can't
   be compared, and isn't counted if it equals the method's figure.
 - Names of products, groups and methods have to match exactly. Column names may be in any case. No

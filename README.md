@@ -67,6 +67,9 @@ output was lost. A closed pipe, as with `| head`, ends it quietly with 141.
   methods. The report says how many predictions were left out, and why.
 - **The recommendation** is the method with the least absolute error over all lead times, of those
   that have less than the baseline and no more squared error.
+- **A method's own cases** are all those with sales, a baseline and its prediction, whether or not
+  its rivals matched them. It isn't recommended if it has more absolute or more squared error than
+  the baseline over those, and a note says so if it had beaten the baseline on the shared ones.
 - **An override** is set against the figure that it replaced. Methods are scored on their own figures.
 
 ## Speed
@@ -95,6 +98,7 @@ lines of over 16 KB can have the same effect.
 | batches, sorting | Pack predictions, and put them in order of product |
 | tally, contests, standings | Line a product's predictions up with its sales, and settle which count |
 | groups, sheets, totals | Keep the running totals, with a lead time in each lane of a vector |
+| excess | Set a method against the baseline on its own cases |
 | coverage, lines, proofs/ | Definitions and lemmas for the proofs. None of this runs |
 
 ## What's proved, and what isn't

@@ -6,11 +6,11 @@ import ./scores { Scores }
 import ./totals { Totals }
 
 pub fn csv_text(cards: [GroupCard]) -> Text {
-  // No row is marked as recommended unless its method beats the baseline in its group.
+  // No row is marked as recommended unless its method deserves trust in its group.
   claim before row(group, _, method, _, _, is_winner) {
     not is_winner or any card in cards {
       card.name == group
-        and any m, name in card.methods { name == method and card.beats_baseline(m) }
+        and any m, name in card.methods { name == method and card.deserves_trust(m) }
     }
   }
 

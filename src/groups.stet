@@ -1,6 +1,7 @@
 // A product group's running totals, among the methods that have turned up so far.
 import ./batches { lane_of, lead_at }
 import ./contests { Contest, Standing, count_standing, count_within, counts_shared }
+import ./excess { Excess, excess_of }
 import ./figures { Lane, Lanes, lane_count, lanes_split, lanes_within }
 import ./overrides { BlockEffects, Effect, add_overrides }
 import ./scorecard { AtLead, GroupCard, total_of }
@@ -16,7 +17,12 @@ pub type Group {
   pub readonly effects: BlockEffects = Map(),
   cases_without_baseline: Int = 0,
   unmatched: Int = 0,
+
+  // Each rival's excess over those of its own cases that the sheets don't have. Shared cases are
+  // the usual ones, so they're only totaled once.
+  unshared: List<Excess> = [],
 }
+  claim @unshared.size == @rivals.size
   claim every j in 0..@rivals.size {
     every i in 0..j { @rivals[i].method < @rivals[j].method }
   }
@@ -57,7 +63,14 @@ spec fn scored_in(sheets: [Sheet], block: i32, lane: Lane) -> [Case] {
 // The cases that have been scored at one lead time.
 pub spec fn Group.scored(self, block: i32, lane: Lane) -> [Case] { scored_in(@sheets, block, lane) }
 
-// The new rival has none of the cases so far, so they no longer count.
+// The rival's excess over all of its own cases.
+fn Group.own(self, rival: Size) -> Excess {
+  var total = @unshared[rival]
+  for sheet in @sheets { total = total.plus(sheet.excess(rival)) }
+  total
+}
+
+// The new rival has none of the cases so far, so they're no longer shared.
 fn Group.add_rival(edit self, at: Size, method: u32) {
   proved require every i, rival in @rivals {
     if i < at { rival.method < method } else { method < rival.method }
@@ -67,10 +80,15 @@ fn Group.add_rival(edit self, at: Size, method: u32) {
     and @rivals == (old @rivals)[..at] + [Rival { method }] + (old @rivals)[at..]
   claim @sheets.is_empty()
 
+  if not @sheets.is_empty() {
+    @unshared = List.filled_by(@rivals.size, rival => @own(rival))
+  }
+
   shared = @sheets.sum(sheet => sheet.cases.sum()) + @cases_without_baseline
   @unmatched += shared * @rivals.size
   (@sheets, @cases_without_baseline) = ([], 0)
   @rivals.insert(at, Rival { method })
+  @unshared.insert(at, Excess {})
 }
 
 // Returns the method's position, and adds it if it's new. `from` is a guess.
@@ -140,6 +158,7 @@ pub inline fn Group.add(
     cases = @sheets[at].add(contest, shared, standing, proof_only(methods))
   }
 
+  add_unshared(edit @unshared, contest, standing, shared)
   add_overrides(contest, standing, edit @effects, edit on_products)
   @cases_without_baseline += (shared & ~cases).count_ones()
   @unmatched += count_predictions(edit @rivals, standing, shared)
@@ -150,6 +169,19 @@ pub inline fn Group.add(
   }
 
   prove @rivals.map(rival => rival.method) == methods
+}
+
+inline fn add_unshared(
+  edit unshared: [Excess],
+  contest: Contest,
+  standing: [Standing],
+  shared: Lanes,
+) {
+  for i, placed in contest.runs {
+    Standing { lanes, rival } = standing[i]
+    if lanes & ~shared == 0 { continue }
+    unshared[rival] = unshared[rival].plus(excess_of(contest, placed, lanes & ~shared))
+  }
 }
 
 // Counts each rival's predictions, and returns how many of them all are outside the shared lanes.
@@ -226,6 +258,7 @@ pub fn Group.card(self, name: Str, names: [Text], order: [Int]) -> GroupCard {
     methods: order.map(rival => names[rival]),
     by_lead,
     predictions: order.map(rival => @rivals[rival].predictions),
+    own: order.map(rival => @own(rival)),
     without_baseline: @cases_without_baseline * names.size,
     unmatched: @unmatched,
   }

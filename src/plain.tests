@@ -3,6 +3,7 @@
 import time { Date }
 import ./calendar { Calendar, Lead, Period, Unit, last_season }
 import ./cells { Row }
+import ./excess { Excess }
 import ./findings { Findings, Stop, read_table }
 import ./forecasts { Columns }
 import ./left_out { LateFile, LeftOut }
@@ -181,7 +182,26 @@ fn card(name: Str, predictions: [Prediction], rules: Rules, sales: Sales) -> Gro
   }
 
   counts = methods.map(method => predictions.count(each => each.method == method))
-  GroupCard { name, methods, by_lead, predictions: counts, without_baseline, unmatched }
+  own = methods.map(
+    method => own_excess(predictions.filter(each => each.method == method), rules, sales)
+  )
+  GroupCard { name, methods, by_lead, predictions: counts, own, without_baseline, unmatched }
+}
+
+fn own_excess(predictions: [Prediction], rules: Rules, sales: Sales) -> Excess {
+  var forecast = List<Quantity>(), repeated = List<Quantity>(), sold = List<Quantity>()
+  for each in predictions {
+    period = last_season(each.period, each.lead, rules.season)
+    repeated.push(sales.units.get((each.product, period)) else continue)
+    forecast.push(each.units)
+    sold.push(each.sold)
+  }
+
+  (method, baseline) = (plain_errors(forecast, sold), plain_errors(repeated, sold))
+  Excess {
+    absolute: method.absolute - baseline.absolute,
+    squared: method.squared - baseline.squared,
+  }
 }
 
 fn effect_of(overridden: [Prediction]) -> Effect {

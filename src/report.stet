@@ -16,18 +16,18 @@ pub fn recommendations(cards: [GroupCard]) -> Text {
 }
 
 fn advice(card: GroupCard) -> List<Text> {
-  // The column "Use" never names a method that loses to the baseline.
+  // The column "Use" never names a method that loses to the baseline, on shared cases or its own.
   claim result.size > 1 and result[0] == card.name
   claim result[1] == "-"
     or result[1] == baseline_name
-    or any m in 0..card.methods.size { result[1] == card.methods[m] and card.beats_baseline(m) }
+    or any m in 0..card.methods.size { result[1] == card.methods[m] and card.deserves_trust(m) }
 
-  // If any method beats it, the column names one that has no more absolute error.
+  // If any method deserves trust, the column names one that has no more absolute error.
   claim every rival in 0..card.methods.size {
-    if total_of(card.by_lead, :cases) > 0 and card.beats_baseline(rival) {
+    if total_of(card.by_lead, :cases) > 0 and card.deserves_trust(rival) {
       any m in 0..card.methods.size {
         result[1] == card.methods[m]
-          and card.beats_baseline(m)
+          and card.deserves_trust(m)
           and total_of(card.by_lead, :method(m, :absolute))
             <= total_of(card.by_lead, :method(rival, :absolute))
       }
@@ -50,14 +50,19 @@ fn advice(card: GroupCard) -> List<Text> {
 fn notes(card: GroupCard) -> List<Text> {
   sparsest = card.predictions.find_min_by(count => count) else return ["no predictions to score"]
 
+  flattered = card.flattered()
   var found = List<Text>()
   if card.winner() is some(winner) {
     losing = card.losing_leads(winner)
     if not losing.is_empty() { found.push("loses at lead {lead_ranges(losing)}") }
   } else if card.compared() > 0 {
-    found.push("no method beats it")
+    if flattered.is_empty() { found.push("no method beats it") }
   } else if card.without_baseline > 0 {
     found.push("no sales from last season")
+  }
+
+  for method in flattered {
+    found.push("{method} loses when its unmatched predictions count")
   }
 
   // One sparse method can shrink the comparison until it says little about the others.

@@ -1,6 +1,7 @@
 // The scores of a product group at each lead time, and of several groups together.
 import ./calendar { Lead }
-import ./scores { Entry, Scores, loses }
+import ./excess { Excess }
+import ./scores { Entry, Scores, beats, loses }
 
 pub data AtLead { lead: Lead, scores: Scores }
 
@@ -10,6 +11,7 @@ pub data GroupCard {
   methods: List<Text> = [],
   by_lead: List<AtLead> = [],  // in order, and only where some case was compared
   predictions: List<Int> = [],  // how many each method has
+  own: List<Excess> = [],  // each method's, over its own cases
   without_baseline: Int = 0,  // predictions that every rival matched, but that have no last season
   unmatched: Int = 0,  // predictions that some rival didn't match
 }
@@ -70,18 +72,34 @@ pub spec fn GroupCard.beats_baseline(self, m: Size) -> Bool {
     and total_of(@by_lead, :method(m, :squared)) <= total_of(@by_lead, :baseline(:squared))
 }
 
+// It beats the baseline on the shared cases, and doesn't lose to it on its own.
+pub spec fn GroupCard.deserves_trust(self, m: Size) -> Bool {
+  @beats_baseline(m) and m < @own.size and @own[m].absolute <= 0 and @own[m].squared <= 0
+}
+
 // Returns the method to recommend for the group.
 pub fn GroupCard.winner(self) -> Size? {
-  claim if result is some(m) { @beats_baseline(m) }
+  claim if result is some(m) { @deserves_trust(m) }
   claim every rival in 0..@methods.size {
-    if @beats_baseline(rival) {
+    if @deserves_trust(rival) {
       result is some(m)
         and total_of(@by_lead, :method(m, :absolute))
           <= total_of(@by_lead, :method(rival, :absolute))
     }
   }
 
-  @overall().winner()
+  @overall().winner(@own)
+}
+
+// The methods that beat the baseline on the shared cases, but lose to it on their own.
+pub fn GroupCard.flattered(self) -> List<Text> {
+  overall = @overall()
+  var names = List<Text>()
+  for m, method in overall.methods {
+    if beats(method, overall.baseline) and not @own[m].holds_up() { names.push(@methods[m]) }
+  }
+
+  names
 }
 
 pub fn GroupCard.compared(self) -> Int {
@@ -113,7 +131,7 @@ pub spec fn is_rising(names: [Text]) -> Bool {
 }
 
 // Adds what came of the group's other cases. A case needs every rival, so a card's scores are
-// dropped if the other has a method that it lacks.
+// dropped if the other has a method that it lacks. A method's own cases are never dropped.
 pub fn GroupCard.merge(edit self, other: GroupCard) {
   claim every name: Text {
     @methods.has(name) == ((old @methods).has(name) or other.methods.has(name))
@@ -139,12 +157,13 @@ pub fn GroupCard.merge(edit self, other: GroupCard) {
 
   methods = names_in_either(@methods, other.methods)
   predictions = methods.map(method => @predictions_of(method) + other.predictions_of(method))
+  own = methods.map(method => @own_of(method).plus(other.own_of(method)))
   if @methods != methods {
     @unmatched += @compared() + @without_baseline
     (@by_lead, @without_baseline) = ([], 0)
   }
 
-  (@methods, @predictions) = (methods, predictions)
+  (@methods, @predictions, @own) = (methods, predictions, own)
   @unmatched += other.unmatched
   if other.methods != @methods {
     @unmatched += other.compared() + other.without_baseline
@@ -169,9 +188,17 @@ fn names_in_either(a: [Text], b: [Text]) -> List<Text> {
   Set.of(a + b).keys().sorted()
 }
 
-fn GroupCard.predictions_of(self, method: Str) -> Int {
+fn GroupCard.position_of(self, method: Str) -> Size? {
   at = @methods.partition_point(name => name < method)
-  if at < @methods.size and @methods[at] == method { @predictions[at] } else { 0 }
+  if at < @methods.size and @methods[at] == method { at } else { none }
+}
+
+fn GroupCard.predictions_of(self, method: Str) -> Int {
+  if @position_of(method) is some(at) { @predictions[at] } else { 0 }
+}
+
+fn GroupCard.own_of(self, method: Str) -> Excess {
+  if @position_of(method) is some(at) { @own[at] } else { Excess {} }
 }
 
 // The scores of some groups together.

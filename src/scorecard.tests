@@ -27,13 +27,13 @@ test "each group is scored among its own rivals" {
   cards = findings_of(sale_lines, forecast_lines, 3).cards
   [bakery, drinks, tools] = cards else panic("there are three groups")
 
-  expect bakery.methods == ["a"] and bakery.overall().winner() is none
+  expect bakery.methods == ["a"] and bakery.winner() is none
   expect tools.methods.is_empty() and tools.overall().cases == 0
 
   // Only a has a prediction at lead 3, so that one doesn't count for it.
   expect drinks.by_lead.map(each => each.lead) == [1, 2]
   expect drinks.overall().methods.map(each => each.absolute) == [10_000, 6000]
-  expect drinks.overall().baseline.absolute == 8000 and drinks.overall().winner() == 1
+  expect drinks.overall().baseline.absolute == 8000 and drinks.winner() == 1
   expect drinks.losing_leads(1) == [2]
   expect (drinks.compared(), drinks.unmatched, drinks.without_baseline) == (4, 1, 2)
 }
@@ -53,6 +53,7 @@ fn card_of(methods: [Text]) -> GroupCard {
     methods,
     by_lead: [AtLead { lead: 1, scores: Scores { ..Scores.empty(methods.size), cases: 3 } }],
     predictions: methods.map(_ => 5),
+    own: methods.map(_ => Excess { absolute: -1, squared: 2 }),
     without_baseline: methods.size,
     unmatched: methods.size,
   }
@@ -65,4 +66,8 @@ test "merged cards keep the cases that had every method, in either order" {
   first.merge(second)
   expect (first.overall().cases, first.unmatched) == (cases, unmatched)
   expect first.predictions.sum() == first.compared() + first.without_baseline + first.unmatched
+  for m, method in first.methods {
+    cards = Int(method != "c") + Int(names.contains(method))
+    expect first.own[m] == Excess { absolute: -cards, squared: 2 * cards }
+  }
 }

@@ -1,4 +1,5 @@
 // The error totals of rival methods and the baseline on the same cases, and who deserves trust.
+import ./excess { Excess }
 import ./totals { Totals }
 
 // `methods` is in order of name.
@@ -54,25 +55,33 @@ pub fn beats(method: Totals, baseline: Totals) -> Bool {
 }
 
 // Returns the method to recommend, or none if last season's figures are as good as any. Ties go to
-// the smaller squared error, and then to the first name.
-pub fn Scores.winner(self) -> Size? {
+// the smaller squared error, and then to the first name. `own` has each method's excess over its
+// own cases, which can rule it out but doesn't rank it.
+pub fn Scores.winner(self, own: [Excess]) -> Size? {
+  require own.size == @methods.size
+
   // Nobody who follows the advice does worse than the baseline, by either measure.
   claim if result is some(m) {
     m < @methods.size
       and @methods[m].absolute < @baseline.absolute
       and @methods[m].squared <= @baseline.squared
+      and own[m].absolute <= 0
+      and own[m].squared <= 0
   }
 
-  // No method that beats the baseline is passed over for a worse one, or for none.
-  claim every rival in @methods {
-    if rival.absolute < @baseline.absolute and rival.squared <= @baseline.squared {
+  // No such method is passed over for a worse one, or for none.
+  claim every r, rival in @methods {
+    if rival.absolute < @baseline.absolute
+        and rival.squared <= @baseline.squared
+        and own[r].absolute <= 0
+        and own[r].squared <= 0 {
       result is some(m) and @methods[m].absolute <= rival.absolute
     }
   }
 
   var best: Size? = none
   for m, method in @methods {
-    if not beats(method, @baseline) { continue }
+    if not beats(method, @baseline) or not own[m].holds_up() { continue }
     if best is some(b) and not is_closer(method, @methods[b]) { continue }
     best = m
   }

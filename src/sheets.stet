@@ -3,6 +3,7 @@ part proofs/sheets
 
 import ./batches { Placed }
 import ./contests { Contest, Standing, first_run }
+import ./excess { Excess }
 import ./figures { Lane, Lanes, has_lane, known_lanes, lane_count }
 import ./quantity { Quantity }
 import ./scores { Scores }
@@ -240,4 +241,14 @@ pub fn Sheet.scores(self, lane: Lane, order: [Int]) -> Scores {
 
   methods = order.map(rival => @columns[rival].total(lane))
   Scores { cases: @cases[lane], baseline: @baseline.total(lane), methods }
+}
+
+// The rival's excess over the cases in all the lanes.
+pub fn Sheet.excess(self, rival: Size) -> Excess {
+  var total = Excess {}
+  for lane in 0..lane_count {
+    total = total.plus(Excess.between(@columns[rival].total(lane), @baseline.total(lane)))
+  }
+
+  total
 }

@@ -223,7 +223,7 @@ fn LaneTotals.add_exactly(edit self, lane: Lane, forecast: Quantity, sold: Quant
   @carried[lane].add(one_error(forecast, sold))
 }
 
-fn one_error(forecast: Quantity, sold: Quantity) -> Totals {
+pub fn one_error(forecast: Quantity, sold: Quantity) -> Totals {
   claim if plain_errors([forecast], [sold]) returns exact { result == exact }
   claim result.sums() == sums_of_error(forecast - sold)
 
