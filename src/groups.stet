@@ -1,7 +1,9 @@
 // A product group's running totals, among the methods that have turned up so far.
 import ./batches { lane_of, lead_at }
 import ./contests { Contest, Standing, count_standing, count_within, counts_shared }
-import ./excess { Excess, excess_of }
+import ./excess {
+  Excess, Loss, excess_of, method_excess, one_more_run, own_cases_split, own_excess, run_excess,
+}
 import ./figures { Lane, Lanes, lane_count, lanes_split, lanes_within }
 import ./overrides { BlockEffects, Effect, add_overrides }
 import ./scorecard { AtLead, GroupCard, total_of }
@@ -63,10 +65,28 @@ spec fn scored_in(sheets: [Sheet], block: i32, lane: Lane) -> [Case] {
 // The cases that have been scored at one lead time.
 pub spec fn Group.scored(self, block: i32, lane: Lane) -> [Case] { scored_in(@sheets, block, lane) }
 
+spec fn shared_excess(sheets: [Sheet], rival: Int, loss: Loss) -> Int {
+  sheets.sum(sheet => sheet.excess_by(rival, loss))
+}
+
 // The rival's excess over all of its own cases.
+pub spec fn Group.own_by(self, rival: Int, loss: Loss) -> Int {
+  (@unshared.get(rival) else Excess {}).value(loss) + shared_excess(@sheets, rival, loss)
+}
+
 fn Group.own(self, rival: Size) -> Excess {
+  claim every loss: Loss { result.value(loss) == @own_by(rival, loss) }
+
   var total = @unshared[rival]
-  for sheet in @sheets { total = total.plus(sheet.excess(rival)) }
+  for done, sheet in @sheets {
+    invariant every loss: Loss {
+      total.value(loss)
+        == @unshared[rival].value(loss) + shared_excess(@sheets[..done], rival, loss)
+    }
+
+    total = total.plus(sheet.excess(rival))
+  }
+
   total
 }
 
@@ -79,6 +99,13 @@ fn Group.add_rival(edit self, at: Size, method: u32) {
   claim at <= old @rivals.size
     and @rivals == (old @rivals)[..at] + [Rival { method }] + (old @rivals)[at..]
   claim @sheets.is_empty()
+
+  // No rival's own cases are lost with them.
+  claim every loss: Loss {
+    @own_by(at, loss) == 0 and every r in 0..old @rivals.size {
+      @own_by(if r < at { r } else { r + 1 }, loss) == (old self).own_by(r, loss)
+    }
+  }
 
   if not @sheets.is_empty() {
     @unshared = List.filled_by(@rivals.size, rival => @own(rival))
@@ -112,6 +139,12 @@ inline fn sheet_at(edit sheets: List<Sheet>, block: i32, rival_count: Size) -> S
   claim are_sheets_for(sheets, rival_count)
   claim result < sheets.size and sheets[result].block == block
   claim sheets.size <= (old sheets).size + 1 and count_cases(sheets) == count_cases(old sheets)
+  claim every rival in 0..rival_count {
+    every loss: Loss {
+      shared_excess(sheets, rival, loss) == shared_excess(old sheets, rival, loss)
+    }
+  }
+
   claim every other: i32 {
     every lane in 0..lane_count {
       scored_in(sheets, other, lane) == scored_in(old sheets, other, lane)
@@ -151,17 +184,41 @@ pub inline fn Group.add(
   claim @accounted() == (old self).accounted() + count_standing(standing)
   claim @has_added(old self, contest)
 
+  // Each of a rival's own cases counts once, whatever the others skipped.
+  claim every rival, method in @methods() {
+    every loss: Loss {
+      @own_by(rival, loss) == (old self).own_by(rival, loss) + own_excess(contest, method, loss)
+    }
+  } by {
+    own_cases_split(contest, method, shared, loss)
+  }
+
   spec methods = @methods()
   var cases: Lanes = 0
   if shared != 0 {
     at = sheet_at(edit @sheets, contest.place.block, @rivals.size)
+    spec before = @sheets
     cases = @sheets[at].add(contest, shared, standing, proof_only(methods))
+    prove every rival in 0..methods.size {
+      every loss: Loss {
+        shared_excess(@sheets, rival, loss) - shared_excess(before, rival, loss)
+          == @sheets[at].excess_by(rival, loss) - before[at].excess_by(rival, loss)
+      }
+    }
   }
 
-  add_unshared(edit @unshared, contest, standing, shared)
+  prove every rival, method in methods {
+    every loss: Loss {
+      shared_excess(@sheets, rival, loss)
+        == shared_excess(old @sheets, rival, loss)
+          + method_excess(contest, method, shared, loss, contest.runs.size).sum()
+    }
+  }
+
   add_overrides(contest, standing, edit @effects, edit on_products)
   @cases_without_baseline += (shared & ~cases).count_ones()
   @unmatched += count_predictions(edit @rivals, standing, shared)
+  add_unshared(edit @unshared, contest, standing, shared, proof_only(methods))
   proof {
     counts_shared(contest, methods, standing, shared)
     lanes_within(cases, shared)
@@ -171,15 +228,54 @@ pub inline fn Group.add(
   prove @rivals.map(rival => rival.method) == methods
 }
 
+// Each rival has gained its excess in those of the lanes whose figure is in the first `done` runs.
+spec fn have_gained(
+  after: [Excess],
+  before: [Excess],
+  contest: Contest,
+  lanes: Lanes,
+  methods: [u32],
+  done: Int,
+) -> Bool {
+  after.size == methods.size and before.size == methods.size and every rival, method in methods {
+    every loss: Loss {
+      after[rival].value(loss)
+        == before[rival].value(loss) + method_excess(contest, method, lanes, loss, done).sum()
+    }
+  }
+}
+
 inline fn add_unshared(
   edit unshared: [Excess],
   contest: Contest,
   standing: [Standing],
   shared: Lanes,
+  methods: ProofOnly<List<u32>>,
 ) {
+  proved require methods.size == unshared.size and contest.stands_as(methods, standing)
+  proved require every each in standing { each.rival < methods.size }
+  claim have_gained(unshared, old unshared, contest, ~shared, methods, contest.runs.size)
+
   for i, placed in contest.runs {
+    invariant have_gained(unshared, old unshared, contest, ~shared, methods, i)
+
     Standing { lanes, rival } = standing[i]
+    prove every r, method in methods {
+      every loss: Loss {
+        method_excess(contest, method, ~shared, loss, i + 1).sum()
+          == method_excess(contest, method, ~shared, loss, i).sum()
+            + if rival == r and lanes & ~shared != 0 {
+              run_excess(contest, placed, lanes & ~shared, loss).sum()
+            } else {
+              0
+            }
+      }
+    } by {
+      one_more_run(contest, i, standing[i], r, method, ~shared, loss)
+    }
+
     if lanes & ~shared == 0 { continue }
+    prove contest.stands(i, standing[i], rival, methods[rival])
     unshared[rival] = unshared[rival].plus(excess_of(contest, placed, lanes & ~shared))
   }
 }
@@ -245,6 +341,10 @@ pub fn Group.card(self, name: Str, names: [Text], order: [Int]) -> GroupCard {
     every m, rival in order { names.get(rival) == result.methods[m] }
   claim reports_all(result.by_lead, @sheets, order)
   claim result.accounted() == @accounted()
+  claim result.own.size == order.size,
+    every m, rival in order {
+      every loss: Loss { result.own[m].value(loss) == @own_by(rival, loss) }
+    }
 
   var by_lead = List<AtLead>()
   for done, sheet in @sheets {

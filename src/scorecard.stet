@@ -1,6 +1,6 @@
 // The scores of a product group at each lead time, and of several groups together.
 import ./calendar { Lead }
-import ./excess { Excess }
+import ./excess { Excess, Loss }
 import ./scores { Entry, Scores, beats, loses }
 
 pub data AtLead { lead: Lead, scores: Scores }
@@ -124,6 +124,12 @@ spec fn GroupCard.share(self, methods: [Text], lead: Lead, entry: Entry) -> Int 
   if @methods == methods { total_at(@by_lead, lead, entry) } else { 0 }
 }
 
+// The excess of the method with this name, or 0 if the card doesn't have it.
+spec fn GroupCard.own_by(self, method: Str, loss: Loss) -> Int {
+  at = @methods.find_where(name => name == method) else return 0
+  (@own.get(at) else Excess {}).value(loss)
+}
+
 pub spec fn is_rising(names: [Text]) -> Bool {
   every j in 0..names.size {
     every i in 0..j { names[i] < names[j] }
@@ -154,6 +160,15 @@ pub fn GroupCard.merge(edit self, other: GroupCard) {
   }
 
   claim @accounted() == (old self).accounted() + other.accounted()
+
+  // Each method keeps its own cases from both cards.
+  claim if is_rising(old @methods) and is_rising(other.methods) {
+    @own.size == @methods.size and every m, name in @methods {
+      every loss: Loss {
+        @own[m].value(loss) == (old self).own_by(name, loss) + other.own_by(name, loss)
+      }
+    }
+  }
 
   methods = names_in_either(@methods, other.methods)
   predictions = methods.map(method => @predictions_of(method) + other.predictions_of(method))
@@ -198,6 +213,10 @@ fn GroupCard.predictions_of(self, method: Str) -> Int {
 }
 
 fn GroupCard.own_of(self, method: Str) -> Excess {
+  claim if is_rising(@methods) {
+    every loss: Loss { result.value(loss) == @own_by(method, loss) }
+  }
+
   if @position_of(method) is some(at) { @own[at] } else { Excess {} }
 }
 

@@ -3,7 +3,7 @@ part proofs/sheets
 
 import ./batches { Placed }
 import ./contests { Contest, Standing, first_run }
-import ./excess { Excess }
+import ./excess { Excess, Loss, difference, excess_at, method_excess, sums_add }
 import ./figures { Lane, Lanes, has_lane, known_lanes, lane_count }
 import ./quantity { Quantity }
 import ./scores { Scores }
@@ -62,6 +62,9 @@ spec fn no_cases() -> List<List<Case>> { range_list(0, lane_count).map(_ => List
 pub fn Sheet.new(block: i32, rival_count: Size) -> Sheet {
   claim result.block == block and result.columns.size == rival_count
   claim every cases in result.scored { cases.is_empty() }
+  claim every rival in 0..rival_count {
+    every loss: Loss { result.excess_by(rival, loss) == 0 }
+  }
 
   Sheet { block, columns: List.filled(rival_count, LaneTotals()), scored: proof_only(no_cases()) }
 }
@@ -89,6 +92,15 @@ pub inline fn Sheet.add(
   }
 
   claim @cases.sum() == (old @cases).sum() + result.count_ones()
+  claim every rival, method in methods {
+    every loss: Loss {
+      @excess_by(rival, loss)
+        == (old self).excess_by(rival, loss)
+          + method_excess(contest, method, shared, loss, contest.runs.size).sum()
+    }
+  } by {
+    adds_excess(self, old self, contest, methods, shared, rival, loss)
+  }
 
   cases = add_baseline(edit @baseline, contest, shared)
   count_lanes(edit @cases, cases)
@@ -243,10 +255,26 @@ pub fn Sheet.scores(self, lane: Lane, order: [Int]) -> Scores {
   Scores { cases: @cases[lane], baseline: @baseline.total(lane), methods }
 }
 
+spec fn lane_excess(cases: [Case], rival: Int, loss: Loss) -> Int {
+  opaque
+  difference(rival_sums(cases, rival), baseline_sums(cases), loss)
+}
+
+pub spec fn Sheet.excess_by(self, rival: Int, loss: Loss) -> Int {
+  opaque
+  @scored.map(cases => lane_excess(cases, rival, loss)).sum()
+}
+
 // The rival's excess over the cases in all the lanes.
 pub fn Sheet.excess(self, rival: Size) -> Excess {
+  claim every loss: Loss { result.value(loss) == @excess_by(rival, loss) }
+
   var total = Excess {}
   for lane in 0..lane_count {
+    invariant every loss: Loss {
+      total.value(loss) == @scored[..lane].map(cases => lane_excess(cases, rival, loss)).sum()
+    }
+
     total = total.plus(Excess.between(@columns[rival].total(lane), @baseline.total(lane)))
   }
 

@@ -37,3 +37,56 @@ proof fn case_is_added(before: [Case], contest: Contest, methods: [u32], lane: L
 
   if added.size > 0 { one_more_case(before, added[0]) }
 }
+
+// The cases that a contest adds to a sheet bring each rival's excess in the shared lanes.
+proof fn adds_excess(
+  after: Sheet,
+  before: Sheet,
+  contest: Contest,
+  methods: [u32],
+  shared: Lanes,
+  rival: Int,
+  loss: Loss,
+) {
+  require 0 <= rival < methods.size
+  require every k in 0..lane_count { has_lane(shared, k) == contest.is_shared(methods, k) }
+  require every k in 0..lane_count {
+    after.scored[k] == before.scored[k] + cases_in(contest, methods, k)
+  }
+
+  spec added = method_excess(contest, methods[rival], shared, loss, contest.runs.size)
+  claim after.excess_by(rival, loss) == before.excess_by(rival, loss) + added.sum()
+
+  prove every k in 0..lane_count {
+    lane_excess(after.scored[k], rival, loss)
+      == lane_excess(before.scored[k], rival, loss) + added[k]
+  } by {
+    case_adds_excess(before.scored[k], contest, methods, k, rival, loss)
+  }
+
+  sums_add(
+    after.scored.map(cases => lane_excess(cases, rival, loss)),
+    before.scored.map(cases => lane_excess(cases, rival, loss)),
+    added,
+  )
+}
+
+proof fn case_adds_excess(
+  before: [Case],
+  contest: Contest,
+  methods: [u32],
+  lane: Lane,
+  rival: Int,
+  loss: Loss,
+) {
+  require 0 <= rival < methods.size
+  claim lane_excess(before + cases_in(contest, methods, lane), rival, loss)
+    == lane_excess(before, rival, loss)
+      + if contest.is_shared(methods, lane) {
+        excess_at(contest, lane, contest.figure(methods[rival], lane), loss)
+      } else {
+        0
+      }
+
+  case_is_added(before, contest, methods, lane)
+}
