@@ -1,4 +1,5 @@
 // These tests run the real main on a simulated machine.
+import sim
 import server/scenarios { CommandResult, run_command, start_command, write_file }
 import ./model
 
@@ -403,6 +404,39 @@ test "each mistake has its message and exit code" with scenarios {
     expect run_command("sales.csv model.csv model.csv").stderr.contains("has two predictions for")
     expect run_command(each("sales.csv", "{monthly} --season 0")).exit_code == 2
     expect run_command("--help").stdout.contains("usage")
+  })
+}
+
+test "a file that's overwritten during a run is never scored as a mix" with scenarios {
+  rows = List.filled_by(200, i => "m{i},tea,2026-02-20,2026-03-01,11\n").join("")
+
+  // The quick reader declines the first row, so the file is read from start to end, in several
+  // pieces.
+  before = "method,product,issued,date,units\nm0,\"12\"\" pizza\",2026-02-20,2026-03-01,9\n{rows}"
+  after = before.replace(",11\n", ",22\n")
+  command = "sales.csv f.csv --period month --csv"
+  with_tool(() => {
+    var wholes = List<CommandResult>(), stops = 0
+    for version in [before, after] {
+      write_file("f.csv", version)
+      wholes.push(run_command(command))
+    }
+
+    for operation in 1..Int.max_value() {
+      write_file("f.csv", before)
+      (result, change) = sim.pause_at_file_operation(
+        operation,
+        1m,
+        () => run_command(command),
+        _ => write_file("f.csv", after),
+      )
+      if change is none { break }
+      if wholes.has(result) { continue }
+      expect result == stopped(2, "f.csv: changed while it was being read")
+      stops += 1
+    }
+
+    expect stops > 0
   })
 }
 
