@@ -1,9 +1,7 @@
 # Notes
 
 ## Open questions about the spec
-- **Should a file that changes during a run stop it?** Here it needn't, so one that's overwritten in
-  place can be scored as a mix of its old and new rows. The alternative is to stop if a file's size
-  or time of change differs at the end.
+None.
 
 ## Rules that must always hold
 1. I'm never told to use a method that loses to repeating last season's figures, on the shared cases
@@ -17,6 +15,7 @@
    says what's wrong.
 7. A prediction is set against the sales of its own product and date, and every case that the
    baseline and all of a group's methods share is scored.
+8. A file that visibly changed while it was read never gives me mixed scores.
 
 ## Other rules
 - Losing is judged over all lead times together. A recommended method can still lose at a single
@@ -29,6 +28,8 @@
   period is a mistake, in either kind of file.
 - A malformed row stops the run, and no scores are printed. So does a product in two groups, or with
   two rows of sales for one date. Rejected and unmatched predictions are only counted.
+- A file's time of change is that of its contents, so new permissions don't stop a run. If several
+  files changed, the first that was opened is named.
 - If a method has several predictions for a case, the latest issued counts, along with its override.
   Two from the same day stop the run, unless they're left out as late, excluded or without sales.
 - A group's methods are those with at least one prediction in it that's in time and has sales. Only

@@ -55,8 +55,18 @@ ignored, and rows may be in any order.
 | `--top N` | List this many of the products that overrides harmed, in place of 10 |
 | `--csv` | Print the exact totals by group, lead time and method, in place of the report |
 
-It exits with 1 for a mistake in a file, 2 for a wrong option or an unreadable file, and 3 if its
-output was lost. A closed pipe, as with `| head`, ends it quietly with 141.
+It exits with 1 for a mistake in a file, 2 for a wrong option or a file that's unreadable or changed,
+and 3 if its output was lost. A closed pipe, as with `| head`, ends it quietly with 141.
+
+If a file's size or time of change differs between its first opening and the end of all the reading,
+no scores are printed, and the message says that it `changed while it was being read`. The same goes
+for one that's removed, or replaced by renaming. These changes go unseen, and can give mixed scores:
+- One that keeps the size and puts the time back, as `touch -r` can.
+- One that keeps the size and comes within a tick of the disk's clock of the change before it. That's
+  a few milliseconds, or 2 seconds on FAT.
+- One that the system reports late, such as a write through a memory mapping or from another machine.
+- One that began before the run, and is still under way or paused. A half-written file looks whole.
+- Any change to what feeds a pipe.
 
 ## How it scores
 - **Lead time** is 1 for a prediction issued in the period before its own, 2 for the one before
@@ -94,6 +104,7 @@ lines of over 16 KB can have the same effect.
 |-|-|
 | ledger, in_order | The quick readers of sales and of forecasts. They decline what's wrong or unusual |
 | sales, pile | The readers that take anything, and report mistakes |
+| watch | Notice a file that changes during the reading |
 | scanner, trails, pattern, dates, numbers | Check one row in full, and match the rows after it by vector comparisons |
 | batches, sorting | Pack predictions, and put them in order of product |
 | tally, contests, standings | Line a product's predictions up with its sales, and settle which count |

@@ -11,6 +11,7 @@ import ./sales { Sales }
 import ./scorecard { GroupCard }
 import ./settings { Rules, Sizes }
 import ./in_order
+import ./watch { Watch }
 
 pub data Findings { cards: List<GroupCard>, review: Review, left: LeftOut }
 pub data Stop { exit_code: u8, message: Text }
@@ -20,11 +21,20 @@ fn located(problem: BadInput, file: Str) -> Stop {
   Stop { exit_code: 1, message: "{place}: {problem.message}" }
 }
 
-pub fn read_table<T>(path: Path, read: fn(take Table) -> T fails BadInput | io.Error) -> T {
-  read(Table.new(io.reader(path))) catch e {
+fn unreadable(error: io.Error) -> Stop { Stop { exit_code: 2, message: "{error.unquoted()}" } }
+
+pub fn read_table<T>(
+  path: Path,
+  edit watch: Watch,
+  read: fn(take Table) -> T fails BadInput | io.Error,
+) -> T {
+  {
+    _ = watch.add(path)
+    read(Table.new(io.reader(path)))
+  } catch e {
     match e {
       BadInput(problem) => fail located(problem, "{path}")
-      io.Error(reason) => fail Stop { exit_code: 2, message: "{reason.unquoted()}" }
+      io.Error(reason) => fail unreadable(reason)
     }
   }
 }
@@ -35,14 +45,14 @@ pub fn of(
   rules: Rules,
   sizes: Sizes = Sizes {},
 ) -> Findings {
-  sold = ledger.read(sales_file, rules.unit, sizes) catch _ {
-    read_table(sales_file, (take table) => sales.read(table, rules.unit))
+  var watch = Watch()
+  (sold, results) = read_all(sales_file, forecast_files, rules, sizes, edit watch) catch stop {
+    // What looks like a mistake may be a row that was half written.
+    check_unchanged(watch)
+    fail stop
   }
 
-  results = in_order.score(forecast_files, sold, rules, sizes) catch _ {
-    score_any(forecast_files, sold, rules, sizes)
-  }
-
+  check_unchanged(watch)
   for method in rules.exclude {
     if not results.methods.has(method) {
       fail Stop { exit_code: 2, message: "--exclude: no method is named \"{method}\"" }
@@ -64,13 +74,39 @@ pub fn of(
   Findings { cards, review, left }
 }
 
+fn check_unchanged(watch: Watch) {
+  changed = watch.changed_file() catch e { fail unreadable(e) }
+  if changed is some(path) {
+    fail Stop { exit_code: 2, message: "{path}: changed while it was being read" }
+  }
+}
+
+fn read_all(
+  sales_file: Path,
+  forecast_files: [Path],
+  rules: Rules,
+  sizes: Sizes,
+  edit watch: Watch,
+) -> (Sales, Results) {
+  sold = ledger.read(sales_file, rules.unit, sizes, edit watch) catch _ {
+    read_table(sales_file, edit watch, (take table) => sales.read(table, rules.unit))
+  }
+
+  results = in_order.score(forecast_files, sold, rules, sizes, edit watch) catch _ {
+    score_any(forecast_files, sold, rules, sizes, edit watch)
+  }
+
+  (sold, results)
+}
+
 // Scores any files, or says what's wrong with the first one that has a mistake.
-fn score_any(paths: [Path], sold: Sales, rules: Rules, sizes: Sizes) -> Results {
+fn score_any(paths: [Path], sold: Sales, rules: Rules, sizes: Sizes, edit watch: Watch) -> Results {
   var all = Forecasts(sizes.band), late = List<LateFile>(), rows = 0
   for path in paths {
     late_before = all.late
     read = read_table(
       path,
+      edit watch,
       (take table) => pile.read(table, replace(edit all, Forecasts(sizes.band)), sold),
     )
     all = take read.forecasts

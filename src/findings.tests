@@ -42,8 +42,10 @@ test "the example gives the plain version's findings" {
 test "the quick readers don't decline ordinary files" (seed: u32) {
   files = sample(seed, true)
   paths = files.save()
-  sold = ledger.read("sales.csv", files.rules.unit, small)
-  streamed = in_order.score(paths, sold, files.rules, Sizes { ..small, job_bytes: 1 << 14 })
+  var watch = Watch()
+  sold = ledger.read("sales.csv", files.rules.unit, small, edit watch)
+  streamed =
+    in_order.score(paths, sold, files.rules, Sizes { ..small, job_bytes: 1 << 14 }, edit watch)
   expect streamed.all_cards(sold) == plain.findings_of("sales.csv", paths, files.rules).cards
 }
 

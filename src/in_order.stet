@@ -13,6 +13,7 @@ import ./settings { Rules, Sizes }
 import ./source { Chunks, Source }
 import ./split { Cells, Declined }
 import ./tally { Tally }
+import ./watch { Watch }
 
 // Products are in order of name.
 type Order = issue_then_product | issue | product
@@ -220,9 +221,15 @@ fn Plan.run(self) -> Results {
 }
 
 // Declines unless the files are all regular files, in one order, with only ordinary rows.
-pub fn score(paths: [Path], sales: Sales, rules: Rules, sizes: Sizes) -> Results {
+pub fn score(
+  paths: [Path],
+  sales: Sales,
+  rules: Rules,
+  sizes: Sizes,
+  edit watch: Watch,
+) -> Results {
   files = paths.map(path => {
-    source = Source.open(path, sizes.reach)
+    source = Source.open(path, sizes.reach, edit watch)
     File { columns: Columns.of(source.header) catch _ { fail Declined {} }, source }
   })
 

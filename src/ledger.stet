@@ -15,6 +15,7 @@ import ./sales { Columns, Product, Sales, has_distinct_names }
 import ./settings { Sizes }
 import ./source { Chunks, Source }
 import ./split { Cells, Declined, margin }
+import ./watch { Watch }
 
 // Some rows of sales. Products and groups are numbered as the rows first name them.
 type Ledger {
@@ -220,8 +221,8 @@ fn columns_and_calendar(source: Source, unit: Unit) -> (Columns, Calendar) {
   (columns, Calendar { unit, anchor })
 }
 
-pub fn read(path: Path, unit: Unit, sizes: Sizes) -> Sales {
-  source = Source.open(path, sizes.reach)
+pub fn read(path: Path, unit: Unit, sizes: Sizes, edit watch: Watch) -> Sales {
+  source = Source.open(path, sizes.reach, edit watch)
   (columns, calendar) = columns_and_calendar(source, unit) catch BadInput(_) { fail Declined {} }
 
   size = source.end - source.start

@@ -13,6 +13,7 @@ import ./report
 import ./scorecard
 import ./settings { Rules }
 import ./trails
+import ./watch
 
 // Scores demand forecasts against what sold, by lead time, and recommends a method for each product
 // group if one beats repeating last season's figures.
@@ -40,6 +41,10 @@ Options is cli.Cli {
 // These only file predictions for the two readers that are proved to pass on no late one.
 claim never uses batches.Batch.add except [forecasts.Forecasts.add]
 claim never uses batches.Batch.add_runs except [trails.Trail.read]
+
+// No file is opened without a look at its size and time first.
+claim before io.open(opened) { watch.Watch.add(path: opened) returned _ }
+claim before io.reader(opened) { watch.Watch.add(path: opened) returned _ }
 
 fn print(text: Str) {
   io.with_stdout(add => add(text)) catch e {

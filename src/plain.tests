@@ -14,6 +14,7 @@ import ./scorecard { AtLead, GroupCard }
 import ./scores { Scores }
 import ./settings { Rules }
 import ./totals { plain_errors }
+import ./watch { Watch }
 
 // Products and groups are numbered in the order that the file first names them.
 data Sale { product: Size, period: Period, units: Quantity, line: Int }
@@ -238,10 +239,11 @@ fn review(overridden: [Prediction], top: Size, sales: Sales) -> Review {
 }
 
 pub fn findings_of(sales_file: Path, forecast_files: [Path], rules: Rules) -> Findings {
-  sales = read_table(sales_file, (take table) => read_sales(table, rules.unit))
+  var watch = Watch()
+  sales = read_table(sales_file, edit watch, (take table) => read_sales(table, rules.unit))
   var pile = Pile {}
   for path in forecast_files {
-    read_table(path, (take table) => pile.read(table, "{path}", sales))
+    read_table(path, edit watch, (take table) => pile.read(table, "{path}", sales))
   }
 
   for method in rules.exclude {

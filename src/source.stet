@@ -2,6 +2,7 @@
 import io
 import ./rows { Header, Table }
 import ./split { Cells, Declined, margin }
+import ./watch { Watch }
 
 // The rows are the bytes `start..end`, and the first of them is on `first_line`.
 pub data Source {
@@ -14,10 +15,10 @@ pub data Source {
   reach: Size,
 }
 
-pub fn Source.open(path: Path, reach: Size) -> Source {
+pub fn Source.open(path: Path, reach: Size, edit watch: Watch) -> Source {
   {
     // A pipe can only be read once, so it mustn't even be opened.
-    if io.stat(path)?.kind is not some(:file) { fail Declined {} }
+    if not watch.add(path) { fail Declined {} }
 
     file = io.open(path)
     var table = Table.new(file.reader())

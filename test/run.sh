@@ -37,6 +37,23 @@ expect_text err 'no such file or folder'
 expect_exit 0 "$PROGRAM" --help
 expect_text out usage
 
+# Runs a command once the tool has read the sales, and is waiting for its forecasts on a named pipe.
+score_during() {
+  rm -f pipe && mkfifo pipe
+  timeout 60 sh -c "exec > pipe; $1; cat forecasts.csv" &
+  "$PROGRAM" sales.csv pipe --period month
+}
+
+expect_exit 0 score_during 'chmod u+w sales.csv; touch pipe'
+expect_text out 'Compared 48 of 49 predictions.'
+
+expect_exit 2 score_during 'touch -t 202001010000 sales.csv'
+expect_text err 'sales.csv: changed while it was being read'
+[ ! -s out ]
+
+expect_exit 0 sh -c '"$PROGRAM" /dev/stdin /dev/fd/3 --period month < sales.csv 3< forecasts.csv'
+expect_text out 'Compared 48 of 49 predictions.'
+
 if [ -c /dev/full ]; then
   expect_exit 3 sh -c '"$PROGRAM" sales.csv forecasts.csv --period month > /dev/full'
   expect_text err 'the output is incomplete'
