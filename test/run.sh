@@ -57,4 +57,7 @@ expect_text out 'Compared 48 of 49 predictions.'
 if [ -c /dev/full ]; then
   expect_exit 3 sh -c '"$PROGRAM" sales.csv forecasts.csv --period month > /dev/full'
   expect_text err 'the output is incomplete'
+
+  expect_exit 3 sh -c '"$PROGRAM" sales.csv forecasts.csv --period month --csv 2> /dev/full'
+  expect_text out 'drinks,all,smoothing,16,187,'
 fi
