@@ -42,5 +42,5 @@ None.
 - A byte-order mark is skipped at the start of any row, so exports can be joined under one header.
 - A number with more than three places is rounded, with a half going away from zero.
 - `--exclude` has to name a method that's in the files.
-- With `--csv`, the count of what was left out goes to standard error, a group with no cases has no
-  rows, and a name that starts like a spreadsheet formula gets a `'` before it.
+- With `--csv`, a group with no cases has no rows, and a name that starts like a spreadsheet formula
+  gets a `'` before it.

@@ -56,7 +56,8 @@ ignored, and rows may be in any order.
 | `--csv` | Print the exact totals by group, lead time and method, in place of the report |
 
 It exits with 1 for a mistake in a file, 2 for a wrong option or a file that's unreadable or changed,
-and 3 if its output was lost. A closed pipe, as with `| head`, ends it quietly with 141.
+and 3 if its output was lost. That includes the count of what was left out, which `--csv` prints to
+standard error. A closed pipe, as with `| head`, ends it quietly with 141.
 
 If a file's size or time of change differs between its first opening and the end of all the reading,
 no scores are printed, and the message says that it `changed while it was being read`. The same goes

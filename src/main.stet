@@ -52,6 +52,16 @@ fn print(text: Str) {
   }
 }
 
+// Prints to standard error. Unlike `io.print_error`, it fails if the text is lost.
+fn print_aside(text: Str) {
+  if Stderr.write(text) is :failed(reason) {
+    fail Stop {
+      exit_code: if reason is :closed { 141 } else { 3 },
+      message: "the output is incomplete: standard error can't be written",
+    }
+  }
+}
+
 fn run(options: Options) {
   season = options.season else options.period.season
   rules = Rules { unit: options.period, season, exclude: options.exclude, top: options.top }
@@ -59,7 +69,7 @@ fn run(options: Options) {
     findings.of(options.sales.path(), options.forecasts.map(file => file.path()), rules)
   if options.csv {
     print(export.csv_text(cards))
-    io.print_error(left.text(cards).trim_end())
+    print_aside(left.text(cards))
     return
   }
 

@@ -54,6 +54,10 @@ expect_text err 'sales.csv: changed while it was being read'
 expect_exit 0 sh -c '"$PROGRAM" /dev/stdin /dev/fd/3 --period month < sales.csv 3< forecasts.csv'
 expect_text out 'Compared 48 of 49 predictions.'
 
+# Standard error is a pipe whose reader has gone.
+rm -f pipe && mkfifo pipe
+expect_exit 141 sh -c 'exec 3<> pipe 2> pipe 3<&-; "$PROGRAM" sales.csv forecasts.csv --period month --csv'
+
 if [ -c /dev/full ]; then
   expect_exit 3 sh -c '"$PROGRAM" sales.csv forecasts.csv --period month > /dev/full'
   expect_text err 'the output is incomplete'
