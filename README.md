@@ -133,7 +133,7 @@ crash. No one claim goes all the way from the files to the report.
 
 Checked on every run: the rows that were read equal the predictions that were compared plus those that
 were left out. Neither side is worked out from the other. If they differ, the command stops with a
-panic and prints no scores.
+panic and prints no scores. It's proved that no findings get past that check (`findings.of`).
 
 The tests compare the findings with a plain version's on generated files of many orders and layouts,
 with mistakes (src/plain.tests), and the whole command with a model (src/model.tests). They check the

@@ -45,6 +45,11 @@ pub fn of(
   rules: Rules,
   sizes: Sizes = Sizes {},
 ) -> Findings {
+  // No scores come of results that hold more rows, or fewer, than were compared or left out.
+  claim if succeeds {
+    result.left.rows == result.cards.sum(card => card.accounted()) + result.left.dropped()
+  }
+
   var watch = Watch()
   (sold, results) = read_all(sales_file, forecast_files, rules, sizes, edit watch) catch stop {
     // What looks like a mistake may be a row that was half written.

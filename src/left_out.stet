@@ -13,8 +13,14 @@ pub data LeftOut {
   superseded: Int = 0,
 }
 
+pub spec fn LeftOut.dropped(self) -> Int {
+  @late.sum(file => file.count) + @without_sales + @excluded + @superseded
+}
+
 // Whether each row was either compared or left out for one reason.
 pub fn LeftOut.adds_up(self, cards: [GroupCard]) -> Bool {
+  claim result == (@rows == cards.sum(card => card.accounted()) + @dropped())
+
   in_groups = cards.sum(card => card.compared() + card.unmatched + card.without_baseline)
   @rows == in_groups + @late.sum(file => file.count) + @without_sales + @excluded + @superseded
 }
