@@ -136,7 +136,8 @@ were left out. Neither side is worked out from the other. If they differ, the co
 panic and prints no scores. It's proved that no findings get past that check (`findings.of`).
 
 The tests compare the findings with a plain version's on generated files of many orders and layouts,
-with mistakes (src/plain.tests), and the whole command with a model (src/model.tests). They check the
+with mistakes (src/plain.tests), and the whole command with a model (src/model.tests). They rewrite a
+file before each of a run's file operations in turn (src/changes.tests). They check the
 built tool's totals against Python's exact integers on 5,000 products (test/large.py) and on a yearly
 review (test/review.py). `PROGRAM=$PWD/tmp/scorecard slow/review.sh` runs that review at full size.
 test/growth.py checks that files with very many methods or blank lines finish in time.

@@ -9,7 +9,7 @@ import ./settings { Rules, Sizes }
 
 with Fs, Disk, FileInfo, FileControl = FakeDisk.new()
 
-const sizes = Sizes { chunk_bytes: 200, job_bytes: 200 }
+const sizes = Sizes { chunk_bytes: 200, job_bytes: 100 }
 
 // Two products, and a file for each of two methods, with four days of issue.
 fn two_methods() -> Sample {
@@ -107,4 +107,23 @@ test "a change to any file stops the run, from its first opening until all are r
   (after, seconds) = changed(before)
   expect verdicts(paths, files.rules, Rewrite { path, before, after, seconds })
     == [:new_version, :refused]
+}
+
+// Blank lines move from the end of a file to between its rows, so a job can stop short of where the
+// next one begins. Neither the size nor the time shows it.
+test "no row is skipped if the rows move between two jobs' searches" {
+  // With no delays the jobs run in turn, so each is read before the next one searches. A move that
+  // comes after both searches is among the changes that README.md says go unseen.
+  sim.set_max_delay(0ms)
+
+  files = two_methods()
+  lines = files.forecasts[0].utf8_lossy().lines().map(line => "{line}\n")
+  (padding, at) = ("\n".repeat(lines[1].size), each(1..lines.size))
+  before = concat([lines.join(""), padding])
+  after = concat([lines[..at].join(""), padding, lines[at..].join("")])
+
+  // Both versions have the same findings.
+  paths = files.save()
+  expect verdicts(paths, files.rules, Rewrite { path: paths[0], before, after, seconds: 0 })
+    == [:old_version]
 }
