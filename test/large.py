@@ -14,6 +14,7 @@ monday = [datetime.date(2024, 1, 1) + datetime.timedelta(weeks=week) for week in
 start = [str(day) for day in monday]
 friday = [str(day + datetime.timedelta(days=4)) for day in monday]
 expected = collections.defaultdict(lambda: [0, 0, 0, 0])
+excess = collections.defaultdict(lambda: [0, 0])  # over each method's own cases
 
 
 def count(group, lead, method, error):
@@ -40,6 +41,9 @@ with open("sales.csv", "w") as sales, open("forecasts.csv", "w") as forecasts:
                 figures = {m: random.randint(low, high) for m in METHODS if random.random() < 0.98}
                 for method, units in figures.items():
                     forecasts.write(f"{method},{product},{friday[week - lead]},{start[week]},{units}\n")
+                    error, baseline = units - sold[week], sold[week - 52] - sold[week]
+                    excess[group, method][0] += abs(error) - abs(baseline)
+                    excess[group, method][1] += error * error - baseline * baseline
                 if len(figures) == len(METHODS):
                     for method, units in [*figures.items(), ("last-season", sold[week - 52])]:
                         count(group, lead, method, units - sold[week])
@@ -54,6 +58,7 @@ for group in {row[0] for row in rows}:
     _, absolute, squared, _ = expected[group, "all", "last-season"]
     ranked = sorted((*expected[group, "all", method][1:3], method) for method in METHODS)
     winners = [method for a, s, method in ranked if a < absolute and s <= squared]
+    winners = [method for method in winners if max(excess[group, method]) <= 0]
     assert [row[2] for row in rows if row[0] == group and row[7] == "yes"] == winners[:1]
 
 # Cores take the file's pieces in no fixed order, which mustn't show.
