@@ -127,8 +127,10 @@ crash. No one claim goes all the way from the files to the report.
 | **Hindsight is never scored.** A row that's checked in full is rejected just when it was issued on its `date` or later. A row that's filed by a pattern was issued before its date, going by its own text, and gets that text's lead time. (`Forecasts.add`, `Trail.read`) | Finding the columns, and where a row's cells begin and end. A pattern's rows are proved to differ from its first, before their units, only in the product and the date. |
 | **A prediction meets its own product's sales.** A name finds the product of that name, if there is one, and no two products share one. (`Sales`, `Trail.read`, `Contest.new`) | That each row of the sales file is entered, with its own period and number. |
 | **The right sale is fetched,** which is the one that was entered for that period. The baseline's is from the latest period that's a whole number of seasons back and before the period of issue. Periods are counted up by one at each day that starts one. (`History.units`, `History.tile`, `Contest.baseline`, `periods_follow_days`) | Which days start a week or a month, which the claims take from the code (`Calendar.starts_period`). |
-| **A loser is never recommended.** The method in the report's "Use" column, or marked in the CSV, has less absolute error than the baseline over all lead times, and no more squared error. If any method has, the report names one, and none of them has less absolute error. (`advice`, `csv_text`, `GroupCard.winner`) | Ties, that the CSV marks the method which was picked, and the layout and rounding of all that's printed. |
+| **A loser is never recommended.** The method in the report's "Use" column, or marked in the CSV, has less absolute error than the baseline on the shared cases over all lead times, and no more squared error. By the totals of its own cases, it has no more of either. If any method is like that, the report names one, and none of them has less absolute error on the shared cases. (`advice`, `csv_text`, `GroupCard.winner`) | Ties, that the CSV marks the method which was picked, the notes, and the layout and rounding of all that's printed. |
+| **A method's own cases are totaled exactly.** When a product's predictions are added to its group, each case with sales, a baseline and a method's prediction counts once for that method, whatever its rivals skipped. None is lost if a rival turns up late, or when two cores' cards are merged. (`Group.add`, `Group.add_rival`, `Group.card`, `GroupCard.merge`) | That each product's predictions are added once, and that a card's methods are in order of name. |
 | **No prediction vanishes within a stage.** The quick reader counts each line that it passes and that isn't blank. Both readers file each row that they count, or count it as left out. Scoring a batch and merging results keep the count. (`Scanner.scan`, `read_piece`, `Tally.add`, `Results.merge`) | Cutting the files into chunks, and which reason is given for one that's left out. |
+| **No file is opened unwatched.** `Watch.add` is called for a file before it's opened. (src/main.stet) | That this notes its size and time, and that a change then stops the run. |
 | **An override is judged fairly.** It's set against its own case's figure and sales, and is worse just when it's further from those sales. (`add_effects`, `Effect.of`) | Which override belongs to which prediction, and adding up their effects. |
 
 Checked on every run: the rows that were read equal the predictions that were compared plus those that
@@ -137,7 +139,7 @@ panic and prints no scores. It's proved that no findings get past that check (`f
 
 The tests compare the findings with a plain version's on generated files of many orders and layouts,
 with mistakes (src/plain.tests), and the whole command with a model (src/model.tests). They rewrite a
-file before each of a run's file operations in turn (src/changes.tests). They check the
-built tool's totals against Python's exact integers on 5,000 products (test/large.py) and on a yearly
-review (test/review.py). `PROGRAM=$PWD/tmp/scorecard slow/review.sh` runs that review at full size.
+file before each of a run's file operations in turn (src/changes.tests). They check the built tool's
+totals against Python's exact integers on 5,000 products (test/large.py) and on a yearly review
+(test/review.py). `PROGRAM=$PWD/tmp/scorecard slow/review.sh` runs that review at full size.
 test/growth.py checks that files with very many methods or blank lines finish in time.
