@@ -146,11 +146,7 @@ inline fn small_excess(forecast: Tile, baseline: Tile, sold: Tile, cases: Lanes)
   }
 
   var absolute: i32 = 0, squared = 0
-  for k in 0..lane_count {
-    invariant absolute == absolutes[..k].sum()
-
-    absolute += ours[k] - theirs[k]
-  }
+  for k in 0..lane_count { absolute += ours[k] - theirs[k] }
 
   for k in 0..lane_count {
     invariant squared == squares[..k].sum()

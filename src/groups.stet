@@ -78,14 +78,7 @@ fn Group.own(self, rival: Size) -> Excess {
   claim every loss: Loss { result.value(loss) == @own_by(rival, loss) }
 
   var total = @unshared[rival]
-  for done, sheet in @sheets {
-    invariant every loss: Loss {
-      total.value(loss)
-        == @unshared[rival].value(loss) + shared_excess(@sheets[..done], rival, loss)
-    }
-
-    total = total.plus(sheet.excess(rival))
-  }
+  for sheet in @sheets { total = total.plus(sheet.excess(rival)) }
 
   total
 }

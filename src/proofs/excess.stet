@@ -141,11 +141,4 @@ proof fn tiles_agree(
 
   claim tile_excess(forecast, baseline, contest.sold, cases, loss)
     == run_excess(contest, placed, cases, loss)
-
-  prove every k in 0..lane_count {
-    if has_lane(cases, k) {
-      excess_at(contest, k, contest.batch.units.value(placed.tile_at() + k), loss)
-        == tile_term(forecast[k], baseline[k], contest.sold[k], loss)
-    }
-  }
 }

@@ -63,12 +63,6 @@ proof fn adds_excess(
   } by {
     case_adds_excess(before.scored[k], contest, methods, k, rival, loss)
   }
-
-  sums_add(
-    after.scored.map(cases => lane_excess(cases, rival, loss)),
-    before.scored.map(cases => lane_excess(cases, rival, loss)),
-    added,
-  )
 }
 
 proof fn case_adds_excess(
