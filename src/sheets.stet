@@ -275,6 +275,7 @@ pub fn Sheet.excess(self, rival: Size) -> Excess {
       total.value(loss) == @scored[..lane].map(cases => lane_excess(cases, rival, loss)).sum()
     }
 
+    if @cases[lane] == 0 { continue }
     total = total.plus(Excess.between(@columns[rival].total(lane), @baseline.total(lane)))
   }
 
