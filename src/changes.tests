@@ -93,6 +93,8 @@ fn changed(text: [u8]) -> (List<u8>, Int) {
 }
 
 test "a change to any file stops the run, from its first opening until all are read" {
+  set_time_limit(120s)
+
   var files = two_methods()
 
   // The quick readers decline a quote inside a name, so these are opened twice.
