@@ -1,7 +1,9 @@
 # Notes
 
 ## Open questions about the spec
-None.
+- **Should a rewrite that puts the file's time back stop the run too?** Here it goes unseen if the
+  size is the same, and can give mixed scores or skip a row. The system keeps a second time that
+  would show it, but a new permission or hard link would then stop a run as well.
 
 ## Rules that must always hold
 1. I'm never told to use a method that loses to repeating last season's figures, on the shared cases

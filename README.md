@@ -130,7 +130,7 @@ crash. No one claim goes all the way from the files to the report.
 | **A loser is never recommended.** The method in the report's "Use" column, or marked in the CSV, has less absolute error than the baseline on the shared cases over all lead times, and no more squared error. By the totals of its own cases, it has no more of either. If any method is like that, the report names one, and none of them has less absolute error on the shared cases. (`advice`, `csv_text`, `GroupCard.winner`) | Ties, that the CSV marks the method which was picked, the notes, and the layout and rounding of all that's printed. |
 | **A method's own cases are totaled exactly.** When a product's predictions are added to its group, each case with sales, a baseline and a method's prediction counts once for that method, whatever its rivals skipped. None is lost if a rival turns up late, or when two cores' cards are merged. (`Group.add`, `Group.add_rival`, `Group.card`, `GroupCard.merge`) | That each product's predictions are added once, and that a card's methods are in order of name. |
 | **No prediction vanishes within a stage.** The quick reader counts each line that it passes and that isn't blank. Both readers file each row that they count, or count it as left out. Scoring a batch and merging results keep the count. (`Scanner.scan`, `read_piece`, `Tally.add`, `Results.merge`) | Cutting the files into chunks, and which reason is given for one that's left out. |
-| **No file is opened unwatched.** `Watch.add` is called for a file before it's opened. (src/main.stet) | That this notes its size and time, and that a change then stops the run. |
+| **The readers' files are watched.** Before `io.open` or `io.reader` opens a file, `Watch.add` has been called for it. (src/main.stet) | That this notes its size and time, and that a change then stops the run. |
 | **An override is judged fairly.** It's set against its own case's figure and sales, and is worse just when it's further from those sales. (`add_effects`, `Effect.of`) | Which override belongs to which prediction, and adding up their effects. |
 
 Checked on every run: the rows that were read equal the predictions that were compared plus those that
