@@ -1,27 +1,29 @@
 # Notes
 
 ## Open questions about the spec
-- **Should a rewrite that puts the file's time back stop the run too?** Here it goes unseen if the
-  size is the same, and can give mixed scores or skip a row. The system keeps a second time that
-  would show it, but a new permission or hard link would then stop a run as well.
+None.
 
 ## Rules that must always hold
 1. I'm never told to use a method that loses to repeating last season's figures, on the shared cases
-   or on its own, whatever its rivals skipped and however the rows are ordered.
+   or on its own, whatever its rivals skipped and however the rows are ordered. With `--horizons`,
+   that goes for each horizon, on its cases.
 2. Methods are ranked, and set against the baseline, only on the same products, dates and lead times.
 3. Nobody gets credit for hindsight. A prediction issued after the fact is never scored, and the
    baseline only repeats sales that were known when the prediction was made.
 4. The error totals are exactly what plain arithmetic gives.
 5. An override is only blamed if it was further from the sales than the figure that it replaced.
-6. No prediction vanishes. It's compared, or the report counts it as left out, or the run stops and
+6. No prediction vanishes. It's compared or counted as left out, exactly once, or the run stops and
    says what's wrong.
 7. A prediction is set against the sales of its own product and date, and every case that the
-   baseline and all of a group's methods share is scored.
-8. A file that visibly changed while it was read never gives me mixed scores.
+   baseline and all of a group's methods share is scored, unless it's outside the horizons.
+8. A file that visibly changed while it was read never gives me mixed scores. A rewrite that puts
+   the file's time back may stay unseen.
+9. A horizon's advice and totals are just what I'd get from files holding only its lead times,
+   whatever is predicted at other leads and however the rows are ordered.
 
 ## Other rules
-- Losing is judged over all lead times together. A recommended method can still lose at a single
-  lead time, and the report says at which.
+- Losing is judged over all lead times together, or all of a horizon's. A recommended method can
+  still lose at a single lead time, and the report says at which.
 - A group's notes are in this order: "loses at lead", each method that "loses when its unmatched
   predictions count" by name, and "most predictions are unmatched". A group with one of the second
   kind doesn't say "no method beats it".
@@ -33,16 +35,18 @@
 - A file's time of change is that of its contents, so new permissions don't stop a run. If several
   files changed, the first that was opened is named.
 - If a method has several predictions for a case, the latest issued counts, along with its override.
-  Two from the same day stop the run, unless they're left out as late, excluded or without sales.
+  Two from the same day stop the run, unless they're left out as late, without sales, excluded or
+  outside the horizons. A prediction is counted under the first of those reasons that applies.
 - A group's methods are those with at least one prediction in it that's in time and has sales. Only
-  groups with the same methods share a table of lead times.
+  groups with the same methods share a table of lead times. Both are settled for each horizon.
 - A tie between methods goes to the smaller squared error, and then to the first name.
 - An override counts as issued on its row's date of issue. It's scored even where the methods can't
-  be compared, and isn't counted if it equals the method's figure.
+  be compared, but not outside the horizons, and isn't counted if it equals the method's figure.
 - Names of products, groups and methods have to match exactly. Column names may be in any case. No
   method may be named `last-season`.
 - A byte-order mark is skipped at the start of any row, so exports can be joined under one header.
 - A number with more than three places is rounded, with a half going away from zero.
-- `--exclude` has to name a method that's in the files.
-- With `--csv`, a group with no cases has no rows, and a name that starts like a spreadsheet formula
-  gets a `'` before it.
+- `--exclude` has to name a method that's in the files, even if only outside the horizons.
+- A number in `--horizons` may have leading zeros, which aren't printed. Spaces aren't allowed.
+- With `--csv`, a group or a horizon with no cases has no rows, and a name that starts like a
+  spreadsheet formula gets a `'` before it.
