@@ -178,6 +178,11 @@ pub data Placed { run: Run, units_at: u32, overrides_at: u32 }
 
 pub spec fn size_of(runs: [Placed]) -> Int { runs.sum(placed => placed.run.lanes.count_ones()) }
 
+// How many of their predictions are in these lanes.
+pub spec fn size_within(runs: [Placed], lanes: Lanes) -> Int {
+  runs.sum(placed => (placed.run.lanes & lanes).count_ones())
+}
+
 // Where the figure of lane 0 would be, if the run had one.
 pub inline fn Placed.tile_at(self) -> Int { Int(@units_at) - @run.lanes.trailing_zeros() }
 

@@ -5,8 +5,8 @@ part proofs/contests
 import ./batches { Batch, Label, Placed, Run, lead_at }
 import ./calendar { Period, Season, last_season }
 import ./figures {
-  Lane, Lanes, Tile, code_for, code_of, has_lane, is_empty_without_lanes, known_lanes, lane_count,
-  lanes_within, large, unknown,
+  Lane, Lanes, Tile, all_lanes, code_for, code_of, has_lane, is_empty_without_lanes, known_lanes,
+  lane_count, lanes_within, large, unknown,
 }
 import ./quantity { Quantity }
 import ./sales { Product, Sales }
@@ -60,18 +60,25 @@ spec fn may_precede(run: Run, next: Run) -> Bool {
   run.method < next.method or (run.method == next.method and run.issued >= next.issued)
 }
 
-// A place's runs and sales.
+// A place's runs and sales. It only knows the sales in `scope`, so no other lane can have a case,
+// or make a method a rival.
 pub type Contest {
   pub readonly place: Place,
   pub readonly season: Season,
   pub readonly product: read Product,
   pub readonly runs: [Placed],
   pub readonly batch: read Batch,
+  pub readonly scope: Lanes,
   pub readonly sold: Tile,
 }
   claim are_runs_of(@runs, @place, @batch)
   claim every lane in 0..lane_count {
-    @sold[lane] == code_for(@product.history.sale(@place.period(lane)))
+    @sold[lane]
+      == if has_lane(@scope, lane) {
+        code_for(@product.history.sale(@place.period(lane)))
+      } else {
+        unknown
+      }
   }
 
 pub inline fn Contest.new(
@@ -83,18 +90,33 @@ pub inline fn Contest.new(
 ) -> Contest {
   proved require are_runs_of(runs, place, batch)
   claim result.place == place and result.season == season and result.runs == runs
-  claim identical(result.batch, batch)
+  claim identical(result.batch, batch) and result.scope == all_lanes
 
   // The predictions meet the sales of their own product.
   claim place.product < sales.products.size
     and identical(result.product, sales.products[place.product])
 
   product = sales.products[place.product]
-  Contest { place, season, product, runs, batch, sold: product.history.tile(place.period(0)) }
+  sold = product.history.tile(place.period(0))
+  Contest { place, season, product, runs, batch, scope: all_lanes, sold }
+}
+
+// The same contest, in just these of its lanes.
+pub inline fn Contest.within(self, lanes: Lanes) -> Contest {
+  claim result.place == @place and result.season == @season and result.runs == @runs
+  claim identical(result.batch, @batch) and identical(result.product, @product)
+  claim result.scope == @scope & lanes
+
+  var sold: Tile = [unknown; lane_count]
+  for k in 0..lane_count {
+    sold[k] = if (lanes >> k) & 1 == 1 { @sold[k] } else { unknown }
+  }
+
+  Contest { ..self, scope: @scope & lanes, sold }
 }
 
 pub spec fn Contest.sale(self, lane: Lane) -> Quantity? {
-  @product.history.sale(@place.period(lane))
+  if has_lane(@scope, lane) { @product.history.sale(@place.period(lane)) } else { none }
 }
 
 pub spec fn Contest.repeated_sale(self, lane: Lane) -> Quantity? {
@@ -131,6 +153,8 @@ pub inline fn Contest.units_sold(self, lane: Lane) -> Quantity? {
 
   if unknown < @sold[lane] < large {
     Int(@sold[lane])
+  } else if @sold[lane] == unknown {
+    none
   } else {
     @product.history.units(@place.period(lane))
   }

@@ -1,20 +1,35 @@
 // Says, for proofs, what it is for a group to have missed none of a batch's cases. That's stated in
 // terms of the batch and the sales, and not of how they're sorted and settled.
-import ./batches { Batch, Placed, Run }
+import ./batches { Batch, Placed, Run, lead_at }
 import ./calendar { Period, Season }
 import ./contests { Contest, Place, Standing, first_run, predicts }
 import ./figures { Lane, has_lane, lane_count }
 import ./groups { Group }
+import ./horizons { Horizon }
 import ./sales { Product, Sales }
 import ./standings { competes, has_rival }
 
-// What a batch is scored with.
-pub spec data Round { batch: Batch, issue: Period, season: Season, is_excluded: List<Bool> }
+// What a batch is scored with, in one horizon.
+pub spec data Round {
+  batch: Batch,
+  issue: Period,
+  season: Season,
+  is_excluded: List<Bool>,
+  horizon: Horizon,
+}
+
+// The contest has the horizon's lead times, and no others.
+pub spec fn is_scoped_to(contest: Contest, horizon: Horizon) -> Bool {
+  every k in 0..lane_count {
+    has_lane(contest.scope, k) == horizon.has(lead_at(contest.place.block, k))
+  }
+}
 
 pub spec fn is_contest_in(contest: Contest, round: Round) -> Bool {
   identical(contest.batch, round.batch)
     and contest.place.issue == round.issue
     and contest.season == round.season
+    and is_scoped_to(contest, round.horizon)
 }
 
 spec fn is_predicted(round: Round, place: Place, method: u32, lane: Lane) -> Bool {
@@ -29,12 +44,14 @@ spec fn has_case(group: Group, place: Place, lane: Lane) -> Bool {
   }
 }
 
-// Wherever the place has sales, each method that predicted them is a rival, unless it's excluded.
-// And if there's a baseline, and all the rivals predicted them, that case has been scored.
+// Wherever the place has sales in the horizon, each method that predicted them is a rival, unless
+// it's excluded. And if there's a baseline, and all the rivals predicted them, that case has been
+// scored.
 pub spec fn covers(group: Group, round: Round, place: Place, product: Product) -> Bool {
   opaque
   every lane in 0..lane_count {
-    if product.history.sale(place.period(lane)) is not none {
+    if round.horizon.has(lead_at(place.block, lane))
+        and product.history.sale(place.period(lane)) is not none {
       (every method: u32 {
         if is_predicted(round, place, method, lane) and round.is_excluded.get(method) == false {
           has_rival(group.rivals, method)

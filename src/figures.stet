@@ -7,6 +7,7 @@ pub type Lane = Int where 0 <= it < lane_count
 
 // A set of lanes, with a bit for each.
 pub type Lanes = u16
+pub const all_lanes: Lanes = 0xffff
 
 pub spec fn has_lane(lanes: Lanes, lane: Int) -> Bool { has_bit(lanes, lane) }
 

@@ -65,12 +65,13 @@ pub fn of(
   }
 
   if results.repeat is some(repeat) { fail Stop { exit_code: 1, message: repeat.message(sold) } }
-  cards = results.all_cards(sold)
+  cards = results.all_cards(sold, rules.horizons)
   left = LeftOut {
     rows: results.rows,
     late: results.late,
     without_sales: results.without_sales,
     excluded: results.excluded,
+    outside_horizons: results.outside_horizons,
     superseded: results.superseded,
   }
 

@@ -1,12 +1,15 @@
 import random
 import system { FakeDisk }
+import ./horizons { Horizons }
 import ./plain
-import ./samples { Sample, sample }
+import ./samples { Sample, any_horizons, sample }
 import ./scores { loses }
 
 with Fs, Disk, FileInfo, FileControl = FakeDisk.new()
 
 const small = Sizes { band: 2, chunk_bytes: 700, job_bytes: 1500 }
+
+fn horizons_of(text: Str) -> Horizons { Horizons.read(text) else panic("those are horizons") }
 
 type Outcome = found(Findings) | stopped(Stop)
 
@@ -28,6 +31,17 @@ test "generated files give the plain version's findings, or its message" (
   expect_plain_outcome(sample(seed, is_tidy), if is_cut_small { small } else { Sizes {} })
 }
 
+test "generated files give the plain version's findings in any horizons" (
+  seed: u32,
+  cuts: u32,
+  is_tidy: Bool,
+  is_cut_small: Bool,
+) {
+  var files = sample(seed, is_tidy)
+  files.rules.horizons = any_horizons(cuts)
+  expect_plain_outcome(files, if is_cut_small { small } else { Sizes {} })
+}
+
 const example_sales: [u8] = embed "../example/sales.csv"
 const example_forecasts: [u8] = embed "../example/forecasts.csv"
 
@@ -46,11 +60,13 @@ test "the quick readers don't decline ordinary files" (seed: u32) {
   sold = ledger.read("sales.csv", files.rules.unit, small, edit watch)
   streamed =
     in_order.score(paths, sold, files.rules, Sizes { ..small, job_bytes: 1 << 14 }, edit watch)
-  expect streamed.all_cards(sold) == plain.findings_of("sales.csv", paths, files.rules).cards
+  expect streamed.all_cards(sold, files.rules.horizons)
+    == plain.findings_of("sales.csv", paths, files.rules).cards
 }
 
 test "cores that take jobs at the same time find what one would" {
-  files = sample(each(1..4), true)
+  var files = sample(each(1..4), true)
+  if each(false, true) { files.rules.horizons = horizons_of("1-2,4-17,18-") }
   paths = files.save()
   expected = plain.findings_of("sales.csv", paths, files.rules)
   simulate(() => {
@@ -246,6 +262,67 @@ test "a recommended method never loses when it's scored without its rivals" (see
     rivals = card.methods.filter(method => method != card.methods[winner])
     alone = of("sales.csv", paths, Rules { ..files.rules, exclude: rivals }).cards[0].overall()
     expect not loses(alone.methods[0], alone.baseline)
+  }
+}
+
+// Rows with their lead times. Each method reaches over a range of its own, and skips some cases. It
+// misses by more or less than the baseline does.
+fn uneven_rows(seed: Int) -> List<(Int, Text)> {
+  var rng = random.new(seed), rows = List<(Int, Text)>()
+  reaches = ["a", "b", "c"].map(method => {
+    (method, [0, 1, 1, 3, 17][rng.below(5)], [2, 4, 17, 20, 20][rng.below(5)])
+  })
+
+  for day in [10, 11] {
+    for product in [0, 8] {
+      for (method, nearest, furthest) in reaches {
+        for lead in nearest..=furthest {
+          if rng.below(6) == 0 { continue }
+          units = day + lead + rng.below(23) - 11
+          rows.push((lead, "{method},p{product},2026-01-{day},2026-01-{day + lead},{units}\n"))
+        }
+      }
+    }
+  }
+
+  rows
+}
+
+test "a horizon is scored as if the files had only its lead times, in any order" (
+  seed: u32,
+  cuts: u32,
+  is_shuffled: Bool,
+) {
+  (rows, horizons) = (uneven_rows(seed), any_horizons(cuts))
+  var lines = rows.map(row => row.1), rng = random.new(seed)
+  if is_shuffled { rng.shuffle(edit lines) }
+  files = january([lines.join("")])
+  found = of("sales.csv", files.save(), Rules { ..files.rules, horizons }, small)
+
+  var outside = rows.count(row => row.0 > 0)
+  for h, horizon in horizons.list {
+    kept = rows.filter(row => horizon.first <= row.0 <= (horizon.last else row.0))
+    alone = of("sales.csv", january([kept.map(row => row.1).join("")]).save(), files.rules)
+    expect found.cards[h] == GroupCard { ..alone.cards[0], horizon }
+    outside -= kept.size
+  }
+
+  expect found.left.outside_horizons == outside and found.left.rows == rows.size
+}
+
+test "a horizon's pick never loses there when it's scored without its rivals" (
+  seed: u32,
+  cuts: u32,
+) {
+  files = january([uneven_rows(seed).map(row => row.1).join("")])
+  (paths, rules) = (files.save(), Rules { ..files.rules, horizons: any_horizons(cuts) })
+  for card in of("sales.csv", paths, rules).cards {
+    winner = card.winner() else continue
+    rivals = card.methods.filter(method => method != card.methods[winner])
+    alone = of("sales.csv", paths, Rules { ..rules, exclude: rivals }).cards
+        .first_where(each => each.horizon == card.horizon)
+      else panic("it has every horizon")
+    expect not loses(alone.overall().methods[0], alone.overall().baseline)
   }
 }
 

@@ -1,10 +1,11 @@
-// A product group's running totals, among the methods that have turned up so far.
+// A product group's running totals in one horizon, among the methods that have turned up so far.
 import ./batches { lane_of, lead_at }
 import ./contests { Contest, Standing, count_standing, count_within, counts_shared }
 import ./excess {
   Excess, Loss, excess_of, method_excess, one_more_run, own_cases_split, own_excess, run_excess,
 }
 import ./figures { Lane, Lanes, lane_count, lanes_split, lanes_within }
+import ./horizons { Horizon }
 import ./overrides { BlockEffects, Effect, add_overrides }
 import ./scorecard { AtLead, GroupCard, total_of }
 import ./sheets { Case, Sheet, are_scores_of, cases_in }
@@ -328,7 +329,7 @@ fn by_lead_of(sheet: Sheet, order: [Int]) -> List<AtLead> {
 }
 
 // `names` has each rival's, and `order` lists the rivals as the card is to have them.
-pub fn Group.card(self, name: Str, names: [Text], order: [Int]) -> GroupCard {
+pub fn Group.card(self, name: Str, horizon: Horizon, names: [Text], order: [Int]) -> GroupCard {
   require names.size == @rivals.size, order.size == @rivals.size
   claim result.methods.size == order.size,
     every m, rival in order { names.get(rival) == result.methods[m] }
@@ -348,6 +349,7 @@ pub fn Group.card(self, name: Str, names: [Text], order: [Int]) -> GroupCard {
 
   GroupCard {
     name,
+    horizon,
     methods: order.map(rival => names[rival]),
     by_lead,
     predictions: order.map(rival => @rivals[rival].predictions),

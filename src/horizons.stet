@@ -1,5 +1,7 @@
 // Planning horizons, which are ranges of lead time that each get their own advice.
+import ./batches { lead_at }
 import ./calendar { Lead }
+import ./figures { Lanes, has_lane, lane_count, lanes_between }
 
 // The lead times `first` to `last`, or from `first` on if there's no last.
 pub data Horizon { first: Lead = 1, last: Lead? = none }
@@ -7,6 +9,16 @@ pub data Horizon { first: Lead = 1, last: Lead? = none }
 pub spec fn Horizon.has(self, lead: Int) -> Bool { @first <= lead <= (@last else lead) }
 
 fn Horizon.ends_before(self, lead: Int) -> Bool { @last is some(last) and last < lead }
+
+// The lanes of the block whose lead times it has.
+pub inline fn Horizon.lanes_in(self, block: i32) -> Lanes {
+  claim every k in 0..lane_count { has_lane(result, k) == @has(lead_at(block, k)) }
+
+  start = lead_at(block, 0)
+  first = max(@first - start, 0)
+  end = if @last is some(last) { min(last + 1 - start, lane_count) } else { lane_count }
+  if first < end { lanes_between(first, end) } else { 0 }
+}
 
 pub Horizon is Shown {
   fn text(self) -> Text {
@@ -27,6 +39,14 @@ spec fn are_in_order(horizons: [Horizon]) -> Bool {
 
 // Without --horizons, there's one that has every lead time.
 pub fn Horizons.undivided() -> Horizons { Horizons { list: [Horizon {}] } }
+
+// Returns the position of the first horizon that has this lead time or a later one.
+pub inline fn Horizons.first_from(self, lead: Int) -> Size {
+  claim result <= @list.size
+  claim every h in 0..@list.size { @list[h].ends_before(lead) == (h < result) }
+
+  @list.partition_point(horizon => horizon.ends_before(lead))
+}
 
 pub Horizons is Shown {
   fn text(self) -> Text { @list.map(horizon => "{horizon}").join(",") }

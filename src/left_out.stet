@@ -10,11 +10,12 @@ pub data LeftOut {
   late: List<LateFile> = [],
   without_sales: Int = 0,
   excluded: Int = 0,
+  outside_horizons: Int = 0,
   superseded: Int = 0,
 }
 
 pub spec fn LeftOut.dropped(self) -> Int {
-  @late.sum(file => file.count) + @without_sales + @excluded + @superseded
+  @late.sum(file => file.count) + @without_sales + @excluded + @outside_horizons + @superseded
 }
 
 // Whether each row was either compared or left out for one reason.
@@ -22,7 +23,8 @@ pub fn LeftOut.adds_up(self, cards: [GroupCard]) -> Bool {
   claim result == (@rows == cards.sum(card => card.accounted()) + @dropped())
 
   in_groups = cards.sum(card => card.compared() + card.unmatched + card.without_baseline)
-  @rows == in_groups + @late.sum(file => file.count) + @without_sales + @excluded + @superseded
+  late = @late.sum(file => file.count)
+  @rows == in_groups + late + @without_sales + @excluded + @outside_horizons + @superseded
 }
 
 pub fn LeftOut.text(self, cards: [GroupCard]) -> Text {
@@ -33,6 +35,7 @@ pub fn LeftOut.text(self, cards: [GroupCard]) -> Text {
 
   reasons.push((@without_sales, "with no sales for the product and date"))
   reasons.push((@excluded, "from an excluded method"))
+  reasons.push((@outside_horizons, "at a lead time outside the horizons"))
   reasons.push((@superseded, "replaced by a later one at the same lead time"))
   reasons.push((cards.sum(card => card.unmatched), "not matched by every method in the group"))
   reasons.push((cards.sum(card => card.without_baseline), "with no sales from last season"))

@@ -1,8 +1,16 @@
 test "the total is the rows that were read, so one that's lost or counted twice shows" {
   cards = [GroupCard { name: "g", unmatched: 1, without_baseline: 2 }]
   late: List<LateFile> = [LateFile { name: "f.csv", count: 4, first_line: 2 }]
-  rows = each(62, 63, 64)
-  left = LeftOut { rows, late, without_sales: 8, excluded: 16, superseded: 32 }
-  expect left.adds_up(cards) == (rows == 63)
+  rows = each(126, 127, 128)
+  left = LeftOut {
+    rows,
+    late,
+    without_sales: 8,
+    excluded: 16,
+    outside_horizons: 32,
+    superseded: 64,
+  }
+
+  expect left.adds_up(cards) == (rows == 127)
   expect left.text(cards).starts_with("Compared 0 of {rows} predictions.")
 }

@@ -6,6 +6,7 @@ import ./cells { Row }
 import ./excess { Excess }
 import ./findings { Findings, Stop, read_table }
 import ./forecasts { Columns }
+import ./horizons { Horizon }
 import ./left_out { LateFile, LeftOut }
 import ./overrides { Effect, OnMethod, OnProduct, Review }
 import ./quantity { Quantity }
@@ -154,7 +155,17 @@ fn latest(predictions: [Prediction], sales: Sales) -> List<Prediction> {
   kept
 }
 
-fn card(name: Str, predictions: [Prediction], rules: Rules, sales: Sales) -> GroupCard {
+fn is_in(horizon: Horizon, each: Prediction) -> Bool {
+  horizon.first <= each.lead and each.lead <= (horizon.last else each.lead)
+}
+
+fn card(
+  name: Str,
+  horizon: Horizon,
+  predictions: [Prediction],
+  rules: Rules,
+  sales: Sales,
+) -> GroupCard {
   methods = Set.of(predictions.map(each => each.method)).keys().sorted()
   var by_lead = List<AtLead>(), without_baseline = 0, unmatched = 0
   for at_lead in predictions.chunks_by(each => each.lead) {
@@ -186,7 +197,16 @@ fn card(name: Str, predictions: [Prediction], rules: Rules, sales: Sales) -> Gro
   own = methods.map(
     method => own_excess(predictions.filter(each => each.method == method), rules, sales)
   )
-  GroupCard { name, methods, by_lead, predictions: counts, own, without_baseline, unmatched }
+  GroupCard {
+    name,
+    horizon,
+    methods,
+    by_lead,
+    predictions: counts,
+    own,
+    without_baseline,
+    unmatched,
+  }
 }
 
 fn own_excess(predictions: [Prediction], rules: Rules, sales: Sales) -> Excess {
@@ -253,15 +273,24 @@ pub fn findings_of(sales_file: Path, forecast_files: [Path], rules: Rules) -> Fi
   }
 
   included = pile.predictions.filter(each => not rules.exclude.has(each.method))
-  standing = latest(included, sales)
-  excluded = pile.predictions.size - included.size
-  cards = List.filled_by(sales.groups.size, group => {
-    card(sales.groups[group], standing.filter(each => each.group == group), rules, sales)
-  })
+  inside = included.filter(each => rules.horizons.list.any(horizon => is_in(horizon, each)))
+  standing = latest(inside, sales)
+  var cards = List<GroupCard>()
+  for group, name in sales.groups {
+    for horizon in rules.horizons.list {
+      here = standing.filter(each => each.group == group and is_in(horizon, each))
+      cards.push(card(name, horizon, here, rules, sales))
+    }
+  }
 
   Findings {
     cards: cards.sorted_by(each => each.name[..]),
     review: review(standing.filter(each => each.final != each.units), rules.top, sales),
-    left: LeftOut { ..pile.left, excluded, superseded: included.size - standing.size },
+    left: LeftOut {
+      ..pile.left,
+      excluded: pile.predictions.size - included.size,
+      outside_horizons: included.size - inside.size,
+      superseded: inside.size - standing.size,
+    },
   }
 }

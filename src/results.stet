@@ -2,6 +2,7 @@
 import time { Date }
 import ./calendar { Lead, Period }
 import ./forecasts { Forecasts }
+import ./horizons { Horizons }
 import ./left_out { LateFile }
 import ./overrides { Effect }
 import ./sales { Sales }
@@ -26,7 +27,7 @@ pub fn Repeat.message(self, sales: Sales) -> Text {
 }
 
 pub data Results {
-  cards: Map<u32, GroupCard> = Map(),                // for each group that has a rival
+  cards: Map<(Size, u32), GroupCard> = Map(),        // by horizon and group, if there's a rival
   on_leads: Map<(u32, Text, Lead), Effect> = Map(),  // by group, method and lead time
   on_products: List<Effect> = [],                    // empty, or one for each product
   methods: Set<Text> = Set(),                        // all that any row named
@@ -34,16 +35,19 @@ pub data Results {
   late: List<LateFile> = [],
   without_sales: Int = 0,
   excluded: Int = 0,
+  outside_horizons: Int = 0,
   superseded: Int = 0,
   repeat: Repeat? = none,
 }
 
 // The predictions that were in time, but are in no group's card.
-pub spec fn Results.left_out(self) -> Int { @without_sales + @excluded + @superseded }
+pub spec fn Results.left_out(self) -> Int {
+  @without_sales + @excluded + @outside_horizons + @superseded
+}
 
 pub spec fn Results.accounted(self) -> Int { @left_out() + count_in(@cards.entry_list()) }
 
-spec fn count_in(cards: [MapEntry<u32, GroupCard>]) -> Int {
+spec fn count_in(cards: [MapEntry<(Size, u32), GroupCard>]) -> Int {
   cards.sum(each => each.value.accounted())
 }
 
@@ -63,13 +67,13 @@ pub fn Results.merge(edit self, take other: Results) {
   claim @accounted() == (old self).accounted() + other.accounted()
 
   spec var done = 0
-  for group, card in other.cards {
+  for key, card in other.cards {
     invariant 0 <= done <= other.cards.size
     invariant count_in(@cards.entry_list())
       == count_in((old @cards).entry_list()) + count_in(other.cards.entry_list()[..done])
 
     spec done += 1
-    if edit @cards.get(group) is some(known) { known.merge(card) } else { @cards[group] = card }
+    if edit @cards.get(key) is some(known) { known.merge(card) } else { @cards[key] = card }
   }
 
   for key, effect in other.on_leads { @on_leads.get_or_insert(key, Effect {}).add(effect) }
@@ -81,15 +85,19 @@ pub fn Results.merge(edit self, take other: Results) {
   @late.extend(other.late)
   @without_sales += other.without_sales
   @excluded += other.excluded
+  @outside_horizons += other.outside_horizons
   @superseded += other.superseded
   if other.repeat is some(repeat) { @add_repeat(repeat) }
 }
 
-// Returns a card for every group in the sales, in order of name.
-pub fn Results.all_cards(self, sales: Sales) -> List<GroupCard> {
-  var all = List.filled_by(sales.groups.size, group => {
-    @cards.get(u32(group)) else GroupCard { name: sales.groups[group] }
-  })
+// Returns a card for every group in the sales and every horizon, in order of name and then horizon.
+pub fn Results.all_cards(self, sales: Sales, horizons: Horizons) -> List<GroupCard> {
+  var all = List<GroupCard>()
+  for group, name in sales.groups {
+    for h, horizon in horizons.list {
+      all.push(@cards.get((h, u32(group))) else GroupCard { name, horizon })
+    }
+  }
 
   all.sort_by(card => card.name[..])
   all

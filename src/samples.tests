@@ -4,6 +4,7 @@ import io
 import random { Rng }
 import time { Date }
 import ./calendar { Unit }
+import ./horizons { Horizons }
 import ./settings { Rules }
 
 pub data Sample { rules: Rules, sales: List<u8>, forecasts: List<List<u8>> }
@@ -196,6 +197,19 @@ pub fn sample(seed: Int, is_tidy: Bool) -> Sample {
 
   products = maker.products()
   Sample { rules, sales: maker.sales(products), forecasts: maker.forecasts(products) }
+}
+
+// Up to six horizons, with gaps, that often begin or end at the edge of a block of lead times.
+pub fn any_horizons(seed: Int) -> Horizons {
+  var rng = random.new(seed), ranges = List<Text>(), next = 1
+  for _ in 0..1 + rng.below(6) {
+    first = next + [0, 0, 0, 1, 2, 15][rng.below(6)]
+    next = first + [1, 1, 2, 3, 7, 15, 16, 33][rng.below(8)]
+    ranges.push("{first}-{next - 1}")
+  }
+
+  if rng.below(2) == 0 { ranges.push("{next + rng.below(2)}-") }
+  Horizons.read(ranges.join(",")) else panic("they're in order")
 }
 
 // Saves the sales as sales.csv, and returns the paths of the forecasts. The test has to provide a

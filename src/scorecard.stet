@@ -1,13 +1,16 @@
 // The scores of a product group at each lead time, and of several groups together.
 import ./calendar { Lead }
 import ./excess { Excess, Loss }
+import ./horizons { Horizon }
 import ./scores { Entry, Scores, beats, loses }
 
 pub data AtLead { lead: Lead, scores: Scores }
 
-// A group's rivals are the methods that predicted any of its sales in time, in order of name.
+// A group's scores in one horizon. Its rivals are the methods that predicted any of its sales in
+// time there, in order of name.
 pub data GroupCard {
   name: Text,
+  horizon: Horizon = Horizon {},
   methods: List<Text> = [],
   by_lead: List<AtLead> = [],  // in order, and only where some case was compared
   predictions: List<Int> = [],  // how many each method has

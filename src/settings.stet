@@ -1,8 +1,15 @@
 // What a run is asked to do, and how it goes about it.
 import ./calendar { Season, Unit }
+import ./horizons { Horizons }
 
 // `top` is how many of the products that overrides harmed are listed.
-pub data Rules { unit: Unit, season: Season, exclude: List<Text> = [], top: Size = 10 }
+pub data Rules {
+  unit: Unit,
+  season: Season,
+  exclude: List<Text> = [],
+  top: Size = 10,
+  horizons: Horizons = Horizons.undivided(),
+}
 
 // How many products share a batch.
 pub type BandSize = u32 where it > 0

@@ -2,15 +2,17 @@
 // baseline, and keeps running totals. It works on a product's block of lead times at once.
 part proofs/tally
 
-import ./batches { Batch, Placed, Run, Slot, is_by_product, lead_at, size_of }
+import ./batches { Batch, Placed, Run, Slot, is_by_product, lead_at, size_of, size_within }
 import ./calendar { Period, Season }
 import ./contests { Contest, Place, Standing, count_standing, has_run }
 import ./coverage {
   Round, cover_all, cover_run, covers_contest, covers_without_cases, extend_all, has_none_excluded,
+  is_scoped_to,
 }
-import ./figures { Lanes, lanes_within }
+import ./figures { Lanes, all_lanes, has_lane, lane_count, lanes_within }
 import ./forecasts { Forecasts }
 import ./groups { Group }
+import ./horizons { Horizon, Horizons }
 import ./overrides { Effect }
 import ./results { Repeat, Results }
 import ./sales { Sales }
@@ -20,24 +22,51 @@ import ./standings { add_rivals, settle, settle_usual }
 pub type Tally {
   season: Season,
   exclude: List<Text>,
+  horizons: Horizons,
   methods: List<Text> = [],
   is_excluded: List<Bool> = [],
-  groups: List<Group>,
+  groups: List<List<Group>>,      // each horizon has its own
   results: Results = Results {},  // all but what's in `groups`
   sorted: List<Placed> = [],      // scratch space
   standing: List<Standing> = [],  // scratch space
 }
+  claim @groups.size == @horizons.list.size
   // An excluded method is never a rival.
-  claim every group in @groups { has_none_excluded(group, @is_excluded) }
+  claim every groups in @groups {
+    every group in groups { has_none_excluded(group, @is_excluded) }
+  }
   claim @results.cards.is_empty()
 
 // How many predictions it has scored, or counted as left out.
 pub spec fn Tally.accounted(self) -> Int {
-  @results.left_out() + @groups.sum(group => group.accounted())
+  @results.left_out() + @groups.sum(groups => accounted_by(groups))
 }
 
-spec fn Tally.round(self, batch: Batch, issue: Period) -> Round {
-  Round { batch, issue, season: @season, is_excluded: @is_excluded }
+spec fn accounted_by(groups: [Group]) -> Int { groups.sum(group => group.accounted()) }
+
+spec fn Tally.round(self, horizon: Horizon, batch: Batch, issue: Period) -> Round {
+  Round { batch, issue, season: @season, is_excluded: @is_excluded, horizon }
+}
+
+// It has the same rules as `before`, and has lost none of its cases.
+spec fn Tally.follows(self, before: Tally) -> Bool {
+  @season == before.season
+    and @is_excluded == before.is_excluded
+    and @horizons == before.horizons
+    and every h, groups in @groups { extend_all(groups, before.groups[h]) }
+}
+
+// The horizon at `h` has missed none of these runs' cases.
+spec fn Tally.covers(
+  self,
+  h: Int,
+  runs: [Placed],
+  batch: Batch,
+  issue: Period,
+  sales: Sales,
+) -> Bool {
+  0 <= h < @groups.size
+    and cover_all(@groups[h], @round(@horizons.list[h], batch, issue), runs, sales)
 }
 
 // Since `before`, these runs' predictions have been accounted for, and none of their cases missed.
@@ -50,17 +79,16 @@ spec fn Tally.has_scored(
   sales: Sales,
 ) -> Bool {
   @accounted() == before.accounted() + size_of(runs)
-    and @season == before.season
-    and @is_excluded == before.is_excluded
-    and extend_all(@groups, before.groups)
-    and cover_all(@groups, before.round(batch, issue), runs, sales)
+    and @follows(before)
+    and every h in 0..@groups.size { @covers(h, runs, batch, issue, sales) }
 }
 
 pub fn Tally.new(rules: Rules, sales: Sales) -> Tally {
   Tally {
     season: rules.season,
     exclude: rules.exclude,
-    groups: List.filled(sales.groups.size, Group()),
+    horizons: rules.horizons,
+    groups: rules.horizons.list.map(_ => List.filled(sales.groups.size, Group())),
   }
 }
 
@@ -71,10 +99,15 @@ inline fn rank(run: Run) -> (i32, u32, Int) { (run.block, run.method, -Int(run.i
 pub fn Tally.add(edit self, forecasts: Forecasts, slot: Slot, sales: Sales) {
   claim @accounted() == (old self).accounted() + forecasts.labels_in(slot).size
 
-  // None of the batch's shared cases is missed, and nor is any of an earlier batch lost.
-  claim forecasts.filed.get(slot) is some(filed)
-    and every run in filed.runs { cover_run(@groups, @round(filed, slot.issue), run, sales) }
-  claim extend_all(@groups, old @groups)
+  // No horizon misses any of the batch's shared cases, or loses any of an earlier batch.
+  claim @horizons == old @horizons
+  claim forecasts.filed.get(slot) is some(filed) and every h, horizon in @horizons.list {
+    every run in filed.runs {
+      cover_run(@groups[h], @round(horizon, filed, slot.issue), run, sales)
+    }
+  }
+
+  claim every h, groups in @groups { extend_all(groups, (old @groups)[h]) }
 
   known = @methods.size
   names =
@@ -179,7 +212,7 @@ fn sort_by_rank(edit runs: [Placed]) {
 }
 
 // Scores a product's runs. Returns false and does nothing, unless there's just one from each of its
-// group's rivals, all in the place's block.
+// group's rivals, all in the place's block, and that's all in the first horizon.
 inline fn Tally.add_usual(
   edit self,
   place: Place,
@@ -194,7 +227,8 @@ inline fn Tally.add_usual(
     identical(self, old self)
   }
 
-  edit group = @groups[sales.products[place.product].group]
+  if @horizons.list[0].lanes_in(place.block) != all_lanes { return false }
+  edit group = @groups[0][sales.products[place.product].group]
   if runs.size != group.rivals.size { return false }
   for i, placed in runs {
     if placed.run.method != group.rivals[i].method or placed.run.block != place.block {
@@ -207,7 +241,12 @@ inline fn Tally.add_usual(
   @results.without_sales += without_sales
   spec before = group
   group.add(contest, shared, @standing, edit @results.on_products)
-  proof covers_contest(group, before, contest, (old self).round(batch, place.issue))
+  proof covers_contest(
+    group,
+    before,
+    contest,
+    (old self).round(@horizons.list[0], batch, place.issue),
+  )
   true
 }
 
@@ -223,53 +262,84 @@ simd fn Tally.add_any(edit self, start: Place, runs: [Placed], batch: Batch, sal
     place = Place { ..start, block: runs[first].run.block }
     end = runs.partition_point(placed => placed.run.block <= place.block)
     spec before = self
-    @add_contest(Contest(place, @season, runs[first..end], batch, sales), sales)
+    @add_block(Contest(place, @season, runs[first..end], batch, sales), sales)
     proof scores_more(self, before, old self, runs, first, end, batch, start.issue, sales)
     first = end
   }
 }
 
-inline fn Tally.add_contest(edit self, contest: Contest, sales: Sales) {
+// Has each horizon score its own part of the block, and counts what's in none of them.
+inline fn Tally.add_block(edit self, whole: Contest, sales: Sales) {
+  proved require whole.season == @season and whole.scope == all_lanes
+  proved require whole.place.product < sales.products.size
+    and identical(whole.product, sales.products[whole.place.product])
+  claim @has_scored(old self, whole.runs, whole.batch, whole.place.issue, sales)
+
+  block = whole.place.block
+  var outside = all_lanes
+  for h in @horizons.first_from(lead_at(block, 0))..@groups.size {
+    lanes = @horizons.list[h].lanes_in(block)
+    if lanes == 0 { break }
+    @add_contest(h, whole.within(lanes), sales)
+    outside &= ~lanes
+  }
+
+  if outside != 0 { @count_outside(whole.within(outside)) }
+}
+
+// Scores the contest in the horizon at `h`.
+inline fn Tally.add_contest(edit self, h: Size, contest: Contest, sales: Sales) {
   proved require contest.season == @season
+  proved require h < @groups.size and is_scoped_to(contest, @horizons.list[h])
   proved require contest.place.product < sales.products.size
     and identical(contest.product, sales.products[contest.place.product])
-  claim @has_scored(old self, contest.runs, contest.batch, contest.place.issue, sales)
+  claim @accounted() == (old self).accounted() + size_within(contest.runs, contest.scope)
+  claim @follows(old self) and @covers(h, contest.runs, contest.batch, contest.place.issue, sales)
 
+  spec round = @round(@horizons.list[h], contest.batch, contest.place.issue)
   group = contest.product.group
-  add_rivals(edit @groups[group], contest, @is_excluded)
-  shared = settle(contest, @groups[group], edit @standing)
+  add_rivals(edit @groups[h][group], contest, @is_excluded)
+  shared = settle(contest, @groups[h][group], edit @standing)
   @count_left_out(contest, sales)
-  spec before = @groups[group]
+  spec before = @groups[h][group]
   if @standing.any(each => each.lanes != 0) {
-    @groups[group].add(contest, shared, @standing, edit @results.on_products)
-    proof covers_contest(
-      @groups[group],
-      before,
-      contest,
-      (old self).round(contest.batch, contest.place.issue),
-    )
+    @groups[h][group].add(contest, shared, @standing, edit @results.on_products)
+    proof covers_contest(@groups[h][group], before, contest, round)
   } else {
-    proof covers_without_cases(
-      before,
-      contest,
-      @standing,
-      (old self).round(contest.batch, contest.place.issue),
-    )
+    proof covers_without_cases(before, contest, @standing, round)
   }
 }
 
-// Counts the predictions that don't stand.
+// Counts the predictions of a contest that's in no horizon.
+inline fn Tally.count_outside(edit self, contest: Contest) {
+  claim @results.left_out() == (old @results).left_out() + size_within(contest.runs, contest.scope)
+
+  with_sales = contest.with_sales()
+  for placed in contest.runs {
+    lanes = placed.run.lanes & contest.scope
+    @results.without_sales += (lanes & ~with_sales).count_ones()
+    if @is_excluded[placed.run.method] {
+      @results.excluded += (lanes & with_sales).count_ones()
+    } else {
+      @results.outside_horizons += (lanes & with_sales).count_ones()
+    }
+  }
+}
+
+// Counts the predictions in the contest's scope that don't stand.
 inline fn Tally.count_left_out(edit self, contest: Contest, sales: Sales) {
   proved require contest.has_lanes_of(@standing)
   claim @results.left_out()
-    == (old @results).left_out() + size_of(contest.runs) - count_standing(@standing)
+    == (old @results).left_out()
+      + size_within(contest.runs, contest.scope)
+      - count_standing(@standing)
 
   with_sales = contest.with_sales()
   for i, placed in contest.runs {
     lanes = placed.run.lanes & with_sales
     proof lanes_within(@standing[i].lanes, lanes)
 
-    @results.without_sales += (placed.run.lanes & ~with_sales).count_ones()
+    @results.without_sales += (placed.run.lanes & contest.scope & ~with_sales).count_ones()
     left_out = lanes & ~@standing[i].lanes
     if left_out == 0 { continue }
     if @is_excluded[placed.run.method] {
@@ -315,22 +385,20 @@ fn find_repeat(
 pub fn Tally.into_results(take self, sales: Sales) -> Results {
   claim result.accounted() == @accounted()
 
-  spec groups = @groups
   var results = take @results
-  for number, group in @groups {
-    invariant every known, _ in results.cards { known < number }
-    invariant results.accounted()
-      == results.left_out() + groups[..number].sum(each => each.accounted())
-
-    if group.rivals.is_empty() { continue }
-    names = group.rivals.map(rival => @methods[rival.method])
-    order = names.sorted_indexes((a, b) => a < b)
-    results.cards[u32(number)] = group.card(sales.groups[number], names, order)
-    for (method, block), effects in group.effects {
-      for lane, effect in effects {
-        lead = lead_at(block, lane)
-        if effect.count > 0 {
-          results.on_leads[(u32(number), @methods[method], lead)] = effect
+  for h, groups in @groups {
+    for number, group in groups {
+      if group.rivals.is_empty() { continue }
+      names = group.rivals.map(rival => @methods[rival.method])
+      order = names.sorted_indexes((a, b) => a < b)
+      results.cards[(h, u32(number))] =
+        group.card(sales.groups[number], @horizons.list[h], names, order)
+      for (method, block), effects in group.effects {
+        for lane, effect in effects {
+          lead = lead_at(block, lane)
+          if effect.count > 0 {
+            results.on_leads[(u32(number), @methods[method], lead)] = effect
+          }
         }
       }
     }
