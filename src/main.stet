@@ -9,8 +9,9 @@ import ./calendar { Season, Unit }
 import ./export
 import ./findings { Findings, Stop }
 import ./forecasts
+import ./horizons { Horizon, Horizons }
 import ./report
-import ./scorecard
+import ./scorecard { GroupCard }
 import ./settings { Rules }
 import ./trails
 import ./watch
@@ -22,6 +23,7 @@ data Options {
   forecasts: Files,     // CSV files with method, product, issued, date, units and perhaps override
   period: Unit = :day,  // what one row of sales covers, starting on its date
   season: Season?,      // periods in a season, if not 364 days, 52 weeks or 12 months
+  horizons: Horizons?,  // advise on each of these ranges of lead time, as in 1-2,3,7-
   exclude: List<Text>,  // leave this method out
   by_group: Bool,       // give each group a table of lead times of its own
   top: Size = 10,       // list this many of the products that overrides harmed
@@ -35,6 +37,7 @@ Options is cli.Cli {
   forecasts as "FORECASTS",
   period as "--period",
   season as "--season N",
+  horizons as "--horizons LIST",
   exclude as "--exclude METHOD"
 }
 
@@ -62,9 +65,28 @@ fn print_aside(text: Str) {
   }
 }
 
+// `cards` has one for each group. The titles name `horizon`, if there is one.
+fn lead_tables(cards: [GroupCard], horizon: Horizon?, options: Options) -> List<Text> {
+  var tables = List<Text>()
+  for together in cards.chunks(if options.by_group { 1 } else { cards.size }) {
+    for pool in scorecard.pools(together) {
+      tables.push(report.lead_table(pool, options.period, cards.size, horizon))
+    }
+  }
+
+  tables
+}
+
 fn run(options: Options) {
   season = options.season else options.period.season
-  rules = Rules { unit: options.period, season, exclude: options.exclude, top: options.top }
+  rules = Rules {
+    unit: options.period,
+    season,
+    exclude: options.exclude,
+    top: options.top,
+    horizons: options.horizons else Horizons.undivided(),
+  }
+
   Findings { cards, review, left } =
     findings.of(options.sales.path(), options.forecasts.map(file => file.path()), rules)
   if options.csv {
@@ -75,10 +97,14 @@ fn run(options: Options) {
 
   baseline =
     "The baseline is last season's sales. A season is {season.with_noun(options.period.name)}.\n"
-  var sections: List<Text> = [baseline + left.text(cards), report.recommendations(cards)]
-  for together in cards.chunks(if options.by_group { 1 } else { cards.size }) {
-    for pool in scorecard.pools(together) {
-      sections.push(report.lead_table(pool, options.period, cards.size))
+  var sections: List<Text> = [baseline + left.text(cards)]
+  if options.horizons is none {
+    sections.push(report.recommendations(cards))
+    sections.append(lead_tables(cards, none, options))
+  } else {
+    sections.push(report.recommendations_by_horizon(cards))
+    for horizon, its_cards in cards.group_by(card => card.horizon) {
+      sections.append(lead_tables(its_cards, horizon, options))
     }
   }
 

@@ -3,9 +3,10 @@ import printf { replace_control_chars }
 import unicode { Align, format_table }
 import ./calendar { Lead, Unit }
 import ./forecasts { baseline_name }
+import ./horizons { Horizon }
 import ./overrides { Effect, Review }
 import ./quantity { per_unit }
-import ./scorecard { GroupCard, Pool, total_of }
+import ./scorecard { Followed, GroupCard, Pool, follow_advice, total_of }
 import ./scores { Scores, beats, loses }
 import ./totals { Totals }
 
@@ -13,6 +14,28 @@ pub fn recommendations(cards: [GroupCard]) -> Text {
   var rows: List<List<Text>> = [["Group", "Use", "Cases", "MAE", "vs baseline", "Note"]]
   for card in cards { rows.push(advice(card)) }
   "Recommendations\n{format_table(rows, [:left, :left, :right, :right, :right])}"
+}
+
+// A group's cards have to be together.
+pub fn recommendations_by_horizon(cards: [GroupCard]) -> Text {
+  var rows: List<List<Text>> = [["Group", "Leads", "Use", "Cases", "MAE", "vs baseline", "Note"]]
+  for of_group in cards.chunks_by(card => card.name) {
+    for card in of_group {
+      var row = advice(card)
+      row.insert(1, "{card.horizon}")
+      rows.push(row)
+    }
+
+    if of_group.count(card => card.compared() > 0) > 1 { rows.push(advice_followed(of_group)) }
+  }
+
+  "Recommendations\n{format_table(rows, [:left, :left, :left, :right, :right, :right])}"
+}
+
+fn advice_followed(of_group: [GroupCard]) -> List<Text> {
+  Followed { cases, baseline, advised } = follow_advice(of_group)
+  error = mean(advised, cases)
+  [of_group[0].name, "all", "as above", cases.with_commas(), error, change(baseline, advised)]
 }
 
 fn advice(card: GroupCard) -> List<Text> {
@@ -73,7 +96,7 @@ fn notes(card: GroupCard) -> List<Text> {
   found
 }
 
-pub fn lead_table(pool: Pool, unit: Unit, group_count: Size) -> Text {
+pub fn lead_table(pool: Pool, unit: Unit, group_count: Size, horizon: Horizon?) -> Text {
   var rows: List<List<Text>> = [["Lead", "Cases", "Method", "MAE", "RMSE", "Bias", "vs baseline"]]
   for each in pool.by_lead {
     rows.append(score_rows("{each.lead}", each.scores, pool.methods))
@@ -84,7 +107,8 @@ pub fn lead_table(pool: Pool, unit: Unit, group_count: Size) -> Text {
   is_everything = pool.groups.size == group_count and group_count > 1
   groups = if is_everything { "all groups" } else { replace_control_chars(pool.groups.join(", ")) }
   alignments: List<Align> = [:right, :right, :left, :right, :right, :right, :right]
-  "By lead time in {unit.name}s, for {groups}\n{format_table(rows, alignments)}"
+  leads = if horizon is some(shown) { ", at lead {shown}" } else { "" }
+  "By lead time in {unit.name}s, for {groups}{leads}\n{format_table(rows, alignments)}"
 }
 
 fn score_rows(lead: Str, scores: Scores, methods: [Text]) -> List<List<Text>> {

@@ -94,6 +94,28 @@ pub fn GroupCard.winner(self) -> Size? {
   @overall().winner(@own)
 }
 
+// The absolute errors on some cards' shared cases, of the baseline and of what each card advises.
+pub data Followed { cases: Int = 0, baseline: i128 = 0, advised: i128 = 0 }
+
+pub fn follow_advice(cards: [GroupCard]) -> Followed {
+  claim result.cases == cards.sum(card => total_of(card.by_lead, :cases))
+  claim result.baseline == cards.sum(card => total_of(card.by_lead, :baseline(:absolute)))
+
+  // Following the advice never does worse than repeating last season's figures.
+  claim result.advised <= result.baseline
+
+  var total = Followed {}
+  for card in cards {
+    overall = card.overall()
+    advised = if card.winner() is some(m) { overall.methods[m] } else { overall.baseline }
+    total.cases += overall.cases
+    total.baseline += overall.baseline.absolute
+    total.advised += advised.absolute
+  }
+
+  total
+}
+
 // The methods that beat the baseline on the shared cases, but lose to it on their own.
 pub fn GroupCard.flattered(self) -> List<Text> {
   overall = @overall()
