@@ -1,47 +1,84 @@
 // Writes the exact totals as CSV.
 import csv
 import ./forecasts { baseline_name }
+import ./horizons { Horizon }
 import ./scorecard { GroupCard }
 import ./scores { Scores }
 import ./totals { Totals }
 
-pub fn csv_text(cards: [GroupCard]) -> Text {
-  // No row is marked as recommended unless its method deserves trust in its group.
-  claim before row(group, _, method, _, _, is_winner) {
+pub fn csv_text(cards: [GroupCard], shows_horizons: Bool) -> Text {
+  // No row is marked as recommended unless its method deserves trust in its group and horizon.
+  claim before row(group, _, method, _, _, is_winner, horizon) {
     not is_winner or any card in cards {
       card.name == group
+        and horizon == if shows_horizons { some(card.horizon) } else { none }
         and any m, name in card.methods { name == method and card.deserves_trust(m) }
     }
   }
 
   // `for_people` would put quotes on every row with a negative bias, so `inert` guards the names.
   var out = csv.Writer.for_programs(',', line_ending: :lf)
-  out.write_row(["group", "lead", "method", "cases", "absolute", "squared", "bias", "recommended"])
+  var titles: List<Text> = [
+    "group", "lead", "method", "cases", "absolute", "squared", "bias", "recommended",
+  ]
+  if shows_horizons { titles.append(["first_lead", "last_lead"]) }
+  out.write_row(titles)
   for card in cards {
     overall = card.overall()
     if overall.cases == 0 { continue }
 
+    horizon: Horizon? = if shows_horizons { card.horizon } else { none }
     for each in card.by_lead {
-      write_scores(edit out, card, "{each.lead}", each.scores, none)
+      write_scores(edit out, card, "{each.lead}", each.scores, none, horizon)
     }
 
-    write_scores(edit out, card, "all", overall, card.winner())
+    write_scores(edit out, card, "all", overall, card.winner(), horizon)
   }
 
   out.take_text()
 }
 
-fn write_scores(edit out: csv.Writer, card: GroupCard, lead: Str, scores: Scores, winner: Size?) {
-  out.write_row(row(card.name, lead, baseline_name, scores.cases, scores.baseline, false))
+fn write_scores(
+  edit out: csv.Writer,
+  card: GroupCard,
+  lead: Str,
+  scores: Scores,
+  winner: Size?,
+  horizon: Horizon?,
+) {
+  Scores { cases, baseline, .. } = scores
+  out.write_row(row(card.name, lead, baseline_name, cases, baseline, false, horizon))
   for m, method in card.methods {
-    out.write_row(row(card.name, lead, method, scores.cases, scores.methods[m], winner == m))
+    out.write_row(row(card.name, lead, method, cases, scores.methods[m], winner == m, horizon))
   }
 }
 
-fn row(group: Str, lead: Str, method: Str, cases: Int, sum: Totals, is_winner: Bool) -> List<Text> {
+fn row(
+  group: Str,
+  lead: Str,
+  method: Str,
+  cases: Int,
+  sum: Totals,
+  is_winner: Bool,
+  horizon: Horizon?,
+) -> List<Text> {
   (absolute, squared, bias) = (exact(sum.absolute, 3), exact(sum.squared, 6), exact(sum.bias, 3))
   recommended = if is_winner { "yes" } else { "" }
-  [inert(group), lead, inert(method), "{cases}", absolute, squared, bias, recommended]
+  var cells: List<Text> = [
+    inert(group),
+    lead,
+    inert(method),
+    "{cases}",
+    absolute,
+    squared,
+    bias,
+    recommended,
+  ]
+  if horizon is some(shown) {
+    cells.append(["{shown.first}", if shown.last is some(last) { "{last}" } else { "" }])
+  }
+
+  cells
 }
 
 // Marks a name that a spreadsheet would run as a formula.

@@ -590,6 +590,44 @@ test "a prediction outside the horizons is only counted, unless it has an earlie
   )
 }
 
+test "the totals go by group and then horizon, and each horizon has its own mark" with scenarios {
+  sales: List<Text> = [rising_sales("tea", "a", spring), rising_sales("wine", "b", spring)]
+  forecasts: List<Text> = [
+    ahead("ml", "b", "111 125 125"),
+    ahead("ml", "a", "112 113 114 115.5") + ahead("vendor", "a", "111 111"),
+  ]
+  totals = """
+    group,lead,method,cases,absolute,squared,bias,recommended,first_lead,last_lead
+    tea,1,last-season,1,10,100,-10,,1,1
+    tea,1,ml,1,2,4,2,,1,1
+    tea,1,vendor,1,1,1,1,,1,1
+    tea,all,last-season,1,10,100,-10,,1,1
+    tea,all,ml,1,2,4,2,,1,1
+    tea,all,vendor,1,1,1,1,yes,1,1
+    tea,2,last-season,1,10,100,-10,,2,3
+    tea,2,ml,1,3,9,3,,2,3
+    tea,2,vendor,1,1,1,1,,2,3
+    tea,all,last-season,1,10,100,-10,,2,3
+    tea,all,ml,1,3,9,3,,2,3
+    tea,all,vendor,1,1,1,1,yes,2,3
+    tea,4,last-season,1,10,100,-10,,4,
+    tea,4,ml,1,5.5,30.25,5.5,,4,
+    tea,all,last-season,1,10,100,-10,,4,
+    tea,all,ml,1,5.5,30.25,5.5,yes,4,
+    wine,1,last-season,1,10,100,-10,,1,1
+    wine,1,ml,1,1,1,1,,1,1
+    wine,all,last-season,1,10,100,-10,,1,1
+    wine,all,ml,1,1,1,1,yes,1,1
+    wine,2,last-season,1,10,100,-10,,2,3
+    wine,2,ml,1,15,225,15,,2,3
+    wine,3,last-season,1,10,100,-10,,2,3
+    wine,3,ml,1,15,225,15,,2,3
+    wine,all,last-season,2,20,200,-20,,2,3
+    wine,all,ml,2,30,450,30,,2,3
+    """
+  expect_output(sales, forecasts, "--horizons 1,2-3,4- --csv", totals)
+}
+
 test "wrong horizons are refused, and so is a mistake in a row outside them" with scenarios {
   with_tool(() => {
     for list in ["1-3,3-5", "", "0", "-3", "2-,3"] {
@@ -614,6 +652,21 @@ test "the command agrees with a plain model" (period: Unit) with scenarios {
     result = run_command("{command} --csv")
     expect result.stdout == totals and result.stderr.starts_with(summary)
     expect run_command(command).stdout.contains(world.expected_overrides())
+  })
+}
+
+test "the command agrees with a plain model in horizons" (period: Unit) with scenarios {
+  world = model.any_world(period.name)
+  horizons = sim.one_of(["1,2", "1,2-", "1-2", "1-", "1", "2-9", "1,3", "3-"])
+  (totals, summary, outside) = world.expected_in(horizons)
+  with_tool(() => {
+    write_file("s.csv", world.sales_file())
+    write_file("f.csv", world.forecast_file())
+    command = "s.csv f.csv --period {period.name} --season {world.season} --horizons {horizons}"
+    result = run_command("{command} --csv")
+    expect result.stdout == totals and result.stderr.starts_with(summary)
+    expect result.stderr.lines().filter(line => line.contains("outside")).join("") == outside
+    expect run_command(command).stdout.contains(world.within(horizons).expected_overrides())
   })
 }
 

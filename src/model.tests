@@ -87,9 +87,14 @@ fn World.is_rival_of(self, a: Guess, b: Guess) -> Bool {
   a.product == b.product and a.date == b.date and @lead(a) == @lead(b)
 }
 
-// The guesses that were in time, have a sale and weren't replaced.
+// The guesses that were in time and have a sale.
+fn World.valid(self) -> List<Guess> {
+  @guesses.filter(g => g.issued < g.date and @sale(g.product, g.date) is not none)
+}
+
+// Those of them that weren't replaced.
 fn World.standing(self) -> List<Guess> {
-  valid = @guesses.filter(g => g.issued < g.date and @sale(g.product, g.date) is not none)
+  valid = @valid()
   valid.filter(g => {
     not valid.any(other => {
       other.method == g.method and other.issued > g.issued and @is_rival_of(g, other)
@@ -154,26 +159,68 @@ fn totals(errors: [Int]) -> Text {
   "{errors.size},{absolute(errors)},{squared(errors)},{errors.sum()}"
 }
 
-// Returns what --csv prints, and the first line of its summary.
-pub fn World.expected(self) -> (Text, Text) {
-  var text = "group,lead,method,cases,absolute,squared,bias,recommended\n", compared = 0
-  standing = @standing()
-  for group in ["bakery", "drinks"] {
-    here = standing.filter(g => products.any(p => p.0 == g.product and p.1 == group))
-    rivals = methods.filter(name => here.any(g => g.method == name)).sorted()
-    own = here.filter(g => @baseline(g) is not none)
-    cases = own.filter(g => here.count(other => @is_rival_of(g, other)) == rivals.size)
-    eligible = rivals.filter(name => @holds_up(own.filter(g => g.method == name)))
+const groups: List<Text> = ["bakery", "drinks"]
+const header = "group,lead,method,cases,absolute,squared,bias,recommended"
 
-    for lead in 1..@starts.size {
-      text.add(@rows(group, "{lead}", rivals, cases.filter(g => @lead(g) == lead)))
-    }
+// Returns the group's rows of --csv, and how many of its predictions are compared.
+fn World.group_rows(self, group: Str) -> (Text, Int) {
+  here = @standing().filter(g => products.any(p => p.0 == g.product and p.1 == group))
+  rivals = methods.filter(name => here.any(g => g.method == name)).sorted()
+  own = here.filter(g => @baseline(g) is not none)
+  cases = own.filter(g => here.count(other => @is_rival_of(g, other)) == rivals.size)
+  eligible = rivals.filter(name => @holds_up(own.filter(g => g.method == name)))
 
-    text.add(@rows(group, "all", rivals, cases, eligible))
-    compared += cases.size
+  var text = ""
+  for lead in 1..@starts.size {
+    text.add(@rows(group, "{lead}", rivals, cases.filter(g => @lead(g) == lead)))
   }
 
-  (text, "Compared {compared} of {@guesses.size} prediction")
+  (text + @rows(group, "all", rivals, cases, eligible), cases.size)
+}
+
+fn World.summary(self, compared: Int) -> Text {
+  "Compared {compared} of {@guesses.size} prediction"
+}
+
+// Returns what --csv prints, and the first line of its summary.
+pub fn World.expected(self) -> (Text, Text) {
+  parts = groups.map(group => @group_rows(group))
+  ("{header}\n" + parts.map(part => part.0).join(""), @summary(parts.sum(part => part.1)))
+}
+
+// A horizon's first and last lead times, as --csv writes them.
+fn ends_of(horizon: Str) -> (Str, Str) {
+  (first, last) = horizon.cut('-')
+  (first, last else first)
+}
+
+// As if the file held only the predictions in these horizons.
+pub fn World.within(self, horizons: Str) -> World {
+  guesses = @guesses.filter(g => {
+    horizons.split(',').any(horizon => {
+      (first, last) = ends_of(horizon)
+      (first.to_int() else panic("it's a number")) <= @lead(g) <= (last.to_int() else @lead(g))
+    })
+  })
+
+  World { ..self, guesses }
+}
+
+// Like `expected`, with --horizons. It also returns the summary's line on what's outside them.
+pub fn World.expected_in(self, horizons: Str) -> (Text, Text, Text) {
+  var text = "{header},first_lead,last_lead\n", compared = 0
+  for group in groups {
+    for horizon in horizons.split(',') {
+      (rows, count) = @within(horizon).group_rows(group)
+      (first, last) = ends_of(horizon)
+      text.add(rows.replace("\n", ",{first},{last}\n"))
+      compared += count
+    }
+  }
+
+  outside = @valid().size - @within(horizons).valid().size
+  line = if outside > 0 { "  {outside} at a lead time outside the horizons" } else { "" }
+  (text, @summary(compared), line)
 }
 
 // Returns how the report's section on overrides begins.
