@@ -103,7 +103,7 @@ fn run(options: Options) {
     sections.append(lead_tables(cards, none, options))
   } else {
     sections.push(report.recommendations_by_horizon(cards))
-    for horizon, its_cards in cards.group_by(card => card.horizon) {
+    for horizon, its_cards in scorecard.by_horizon(take cards) {
       sections.append(lead_tables(its_cards, horizon, options))
     }
   }

@@ -245,6 +245,14 @@ fn GroupCard.own_of(self, method: Str) -> Excess {
   if @position_of(method) is some(at) { @own[at] } else { Excess {} }
 }
 
+// Unlike `group_by`, this doesn't copy the cards, of which there may be very many.
+pub fn by_horizon(take cards: List<GroupCard>) -> Map<Horizon, List<GroupCard>> {
+  var parts = Map<Horizon, List<GroupCard>>()
+  for card in take cards { parts.get_or_insert(copy card.horizon, []).push(card) }
+
+  parts
+}
+
 // The scores of some groups together.
 pub data Pool { groups: List<Text>, methods: List<Text>, by_lead: List<AtLead> }
 
