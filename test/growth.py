@@ -8,12 +8,12 @@ def day(number):
     return datetime.date(1900, 1, 1) + datetime.timedelta(days=number)
 
 
-def report(sales, forecasts):
+def report(sales, forecasts, *options):
     with open("sales.csv", "w") as file:
         file.writelines(["product,group,date,units\n", *sales])
     with open("forecasts.csv", "w") as file:
         file.writelines(["method,product,issued,date,units,override\n", *forecasts])
-    command = [os.environ["PROGRAM"], "sales.csv", "forecasts.csv"]
+    command = [os.environ["PROGRAM"], "sales.csv", "forecasts.csv", *options]
     return subprocess.run(command, check=True, capture_output=True, text=True, timeout=20).stdout
 
 
@@ -32,6 +32,15 @@ found = report(
     [f"run-{i},p,{day(i)},{day(i + 1)},1,\n" for i in days],
 )
 assert "100,000 not matched by every method" in found
+
+# Each prediction is in the last of nearly as many horizons as an argument can hold.
+horizons = ",".join(str(lead) for lead in range(1, 20_001))
+found = report(
+    [f"p,g,{day(i + 20_000)},1\n" for i in days],
+    [f"m,p,{day(i)},{day(i + 20_000)},1,\n" for i in days],
+    f"--horizons={horizons}",
+)
+assert found.count("no predictions to score") == 19_999 and "for g, at lead 20000\n" in found
 
 # The search for a job's part of the file keeps landing among the same blank lines.
 found = report([f"p,g,{day(0)},1\n"], ["\n" * 60_000_000, f"m,p,{day(0)},{day(0)},1,\n"])

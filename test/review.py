@@ -1,7 +1,8 @@
 #!/usr/bin/env python3
 # Runs $PROGRAM on a yearly review: a file for each method, in order of issue, product and date. Those
 # are scored as they're read. It checks the totals against Python's exact integers, and that the report
-# is the same when the files are kept whole. An argument sets the number of products.
+# is the same when the files are kept whole. Then it does so in three horizons, with a vendor who
+# forecasts only 4 weeks. An argument sets the number of products.
 import collections, csv, datetime, decimal, os, random, subprocess, sys
 
 PRODUCTS = int(sys.argv[1]) if len(sys.argv) > 1 else 600
@@ -36,6 +37,8 @@ def count(group, lead, method, error):
     totals[3] += error
 
 
+short = open("short.csv", "w")
+short.write("method,product,issued,date,units\n")
 for m, method in enumerate(METHODS):
     with open(f"{method}.csv", "w") as forecasts:
         forecasts.write(f"method,product,issued,date,units{',override' if m == 1 else ''}\n")
@@ -56,6 +59,8 @@ for m, method in enumerate(METHODS):
                     elif m == 1:
                         cells += ","
                     forecasts.write(f"{head}{start[week]},{cells}\n")
+                    if method == "vendor" and lead <= 4:
+                        short.write(f"{head}{start[week]},{cells}\n")
                     if week >= WEEKS:
                         continue
 
@@ -67,6 +72,7 @@ for m, method in enumerate(METHODS):
                         count(p % 40, lead, method, figure - actual)
                         if m == 0:
                             count(p % 40, lead, "last-season", sold[p][week - 52] * 100 - actual)
+short.close()
 
 
 def run(arguments, **environment):
@@ -75,16 +81,35 @@ def run(arguments, **environment):
     return subprocess.run(command, check=True, capture_output=True, text=True, env=environment).stdout
 
 
+def totals(arguments):
+    rows = [row for row in list(csv.reader(run(f"{arguments} --csv").splitlines()))[1:] if row[1] != "all"]
+    scales = [1, 100, 10_000, 100]
+    return {tuple(row[:3]): [decimal.Decimal(n) * s for n, s in zip(row[3:7], scales)] for row in rows}
+
+
+# Pipes can't be searched, so these go through the other readers.
+def piped(files):
+    return " ".join(f"<(cat {name})" for name in files.split())
+
+
 files = " ".join(f"{name}.csv" for name in ["sales", *METHODS])
-rows = [row for row in list(csv.reader(run(f"{files} --csv").splitlines()))[1:] if row[1] != "all"]
-scales = [1, 100, 10_000, 100]
-found = {tuple(row[:3]): [decimal.Decimal(n) * s for n, s in zip(row[3:7], scales)] for row in rows}
-assert found == expected
+assert totals(files) == expected
 
 report = run(files)
 assert f"{worse:,} of {overrides:,} made matters worse, and {better:,} better." in report
 assert run(files, STET_CORES="1") == report
 assert run(files, STET_CORES="3") == report
+assert run(piped(files)) == report
 
-# Pipes can't be searched, so these go through the other readers.
-assert run(" ".join(f"<(cat {name})" for name in files.split())) == report
+files = files.replace("vendor", "short")
+horizons = "--horizons 1-2,4,7-"
+assert totals(f"{files} {horizons}") == {
+    (group, lead, method): sums
+    for (group, lead, method), sums in expected.items()
+    if int(lead) in (1, 2, 4) or (int(lead) >= 7 and method != "vendor")
+}
+
+report = run(f"{files} {horizons}")
+assert "not matched" not in report
+assert run(f"{files} {horizons}", STET_CORES="1") == report
+assert run(f"{piped(files)} {horizons}") == report
