@@ -3,10 +3,12 @@
 import ./batches { Batch, Placed, Run, lead_at }
 import ./calendar { Period, Season }
 import ./contests { Contest, Place, Standing, first_run, predicts }
+import ./excess { Loss, excess_at }
 import ./figures { Lane, has_lane, lane_count }
 import ./groups { Group }
 import ./horizons { Horizon }
 import ./sales { Product, Sales }
+import ./sheets { cases_in }
 import ./standings { competes, has_rival }
 
 // What a batch is scored with, in one horizon.
@@ -93,6 +95,39 @@ pub spec fn has_none_excluded(group: Group, is_excluded: [Bool]) -> Bool {
   every rival in group.rivals { is_excluded.get(rival.method) == false }
 }
 
+pub spec fn keeps_to(group: Group, horizon: Horizon) -> Bool {
+  opaque
+  every block: i32 {
+    every lane in 0..lane_count {
+      horizon.has(lead_at(block, lane)) or group.scored(block, lane).is_empty()
+    }
+  }
+}
+
+// What's predicted at another lead time can't make a method a rival, or be a shared case, or count
+// for or against a method as one of its own.
+pub proof fn ignores_other_leads(contest: Contest, horizon: Horizon) {
+  require is_scoped_to(contest, horizon)
+
+  spec block = contest.place.block
+  claim every run: Run {
+    every is_excluded: List<Bool> {
+      if competes(run, contest, is_excluded) {
+        any k in 0..lane_count { has_lane(run.lanes, k) and horizon.has(lead_at(block, k)) }
+      }
+    }
+  }
+
+  claim every k in 0..lane_count {
+    if not horizon.has(lead_at(block, k)) {
+      (every methods: List<u32> { cases_in(contest, methods, k).is_empty() })
+        and every method: u32 {
+          every loss: Loss { excess_at(contest, k, contest.figure(method, k), loss) == 0 }
+        }
+    }
+  }
+}
+
 // A method that turns up late had no prediction for any earlier case, so dropping those misses
 // none.
 pub proof fn stays_covered(
@@ -122,6 +157,9 @@ pub proof fn covers_contest(group: Group, before: Group, contest: Contest, round
   require group.has_added(before, contest)
   claim covers(group, round, contest.place, contest.product)
   claim extends(group, before)
+  claim if keeps_to(before, round.horizon) { keeps_to(group, round.horizon) } by {
+    ignores_other_leads(contest, round.horizon)
+  }
 
   place = contest.place
   prove group.rivals.size == before.rivals.size
@@ -176,12 +214,13 @@ pub spec fn extend_all(groups: [Group], before: [Group]) -> Bool {
   groups.size == before.size and every i, group in groups { extends(group, before[i]) }
 }
 
-// The run's place is covered by its own product's group.
+// The run's place is covered by its own product's group, if the horizon has any of its lead times.
 pub spec fn cover_run(groups: [Group], round: Round, run: Run, sales: Sales) -> Bool {
   place = Place { product: run.product, issue: round.issue, block: run.block }
   sales.products.get(run.product) is some(product)
-    and product.group < groups.size
-    and covers(groups[product.group], round, place, product)
+    and if round.horizon.meets(run.block) {
+      product.group < groups.size and covers(groups[product.group], round, place, product)
+    }
 }
 
 pub spec fn cover_all(groups: [Group], round: Round, runs: [Placed], sales: Sales) -> Bool {

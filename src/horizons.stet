@@ -10,9 +10,18 @@ pub spec fn Horizon.has(self, lead: Int) -> Bool { @first <= lead <= (@last else
 
 fn Horizon.ends_before(self, lead: Int) -> Bool { @last is some(last) and last < lead }
 
+pub spec fn Horizon.meets(self, block: i32) -> Bool {
+  claim every k in 0..lane_count {
+    if @has(lead_at(block, k)) { result }
+  }
+
+  @has(max(@first, lead_at(block, 0))) and @first <= lead_at(block, lane_count - 1)
+}
+
 // The lanes of the block whose lead times it has.
 pub inline fn Horizon.lanes_in(self, block: i32) -> Lanes {
   claim every k in 0..lane_count { has_lane(result, k) == @has(lead_at(block, k)) }
+  claim (result != 0) == @meets(block)
 
   start = lead_at(block, 0)
   first = max(@first - start, 0)

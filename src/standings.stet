@@ -75,6 +75,7 @@ pub inline fn add_rivals(edit group: Group, contest: Contest, is_excluded: [Bool
 
   // Scores are only dropped for a new rival.
   claim identical(group, old group) or group.rivals.size > old group.rivals.size
+  claim identical(group, old group) or group.sheets.is_empty()
   claim extends(group, old group)
 
   with_sales = contest.with_sales()

@@ -7,9 +7,9 @@ import ./calendar { Period, Season }
 import ./contests { Contest, Place, Standing, count_standing, has_run }
 import ./coverage {
   Round, cover_all, cover_run, covers_contest, covers_without_cases, extend_all, has_none_excluded,
-  is_scoped_to,
+  is_scoped_to, keeps_to,
 }
-import ./figures { Lanes, all_lanes, has_lane, lane_count, lanes_within }
+import ./figures { Lanes, all_lanes, has_lane, lane_count, lanes_split, lanes_within }
 import ./forecasts { Forecasts }
 import ./groups { Group }
 import ./horizons { Horizon, Horizons }
@@ -34,6 +34,10 @@ pub type Tally {
   // An excluded method is never a rival.
   claim every groups in @groups {
     every group in groups { has_none_excluded(group, @is_excluded) }
+  }
+  // No horizon has a case at another lead time.
+  claim every h, groups in @groups {
+    every group in groups { keeps_to(group, @horizons.list[h]) }
   }
   claim @results.cards.is_empty()
 
@@ -278,8 +282,26 @@ inline fn Tally.add_block(edit self, whole: Contest, sales: Sales) {
   block = whole.place.block
   var outside = all_lanes
   for h in @horizons.first_from(lead_at(block, 0))..@groups.size {
+    // The horizons before `h` have been scored, and `outside` has the lanes that none of them has.
+    invariant @follows(old self)
+    invariant every i in 0..h {
+      @covers(i, whole.runs, whole.batch, whole.place.issue, sales)
+    }
+
+    invariant every k in 0..lane_count {
+      has_lane(outside, k) == every i in 0..h { not @horizons.list[i].has(lead_at(block, k)) }
+    }
+
+    invariant @accounted() + size_within(whole.runs, outside)
+      == (old self).accounted() + size_of(whole.runs)
+
     lanes = @horizons.list[h].lanes_in(block)
     if lanes == 0 { break }
+    proof {
+      lanes_within(lanes, outside)
+      sizes_split(whole.runs, outside, lanes)
+    }
+
     @add_contest(h, whole.within(lanes), sales)
     outside &= ~lanes
   }
@@ -295,6 +317,7 @@ inline fn Tally.add_contest(edit self, h: Size, contest: Contest, sales: Sales) 
     and identical(contest.product, sales.products[contest.place.product])
   claim @accounted() == (old self).accounted() + size_within(contest.runs, contest.scope)
   claim @follows(old self) and @covers(h, contest.runs, contest.batch, contest.place.issue, sales)
+  claim every other, groups in @groups { other == h or identical(groups, (old @groups)[other]) }
 
   spec round = @round(@horizons.list[h], contest.batch, contest.place.issue)
   group = contest.product.group
@@ -336,8 +359,24 @@ inline fn Tally.count_left_out(edit self, contest: Contest, sales: Sales) {
 
   with_sales = contest.with_sales()
   for i, placed in contest.runs {
+    invariant @results.left_out()
+      == (old @results).left_out()
+        + size_within(contest.runs[..i], contest.scope)
+        - count_standing(@standing[..i])
+
     lanes = placed.run.lanes & with_sales
-    proof lanes_within(@standing[i].lanes, lanes)
+    proof {
+      lanes_within(with_sales, contest.scope)
+      prove placed.run.lanes & contest.scope & with_sales == lanes
+      prove size_within(contest.runs[..i + 1], contest.scope)
+        == size_within(contest.runs[..i], contest.scope)
+          + (placed.run.lanes & contest.scope).count_ones()
+      prove count_standing(@standing[..i + 1])
+        == count_standing(@standing[..i]) + @standing[i].lanes.count_ones()
+      lanes_split(placed.run.lanes & contest.scope, with_sales)
+      lanes_within(@standing[i].lanes, lanes)
+      lanes_split(lanes, @standing[i].lanes)
+    }
 
     @results.without_sales += (placed.run.lanes & contest.scope & ~with_sales).count_ones()
     left_out = lanes & ~@standing[i].lanes
@@ -385,9 +424,22 @@ fn find_repeat(
 pub fn Tally.into_results(take self, sales: Sales) -> Results {
   claim result.accounted() == @accounted()
 
+  spec all = @groups
   var results = take @results
   for h, groups in @groups {
+    invariant every known, _ in results.cards { known.0 < h }
+    invariant results.accounted() == results.left_out() + all[..h].sum(each => accounted_by(each))
+
     for number, group in groups {
+      invariant every known, _ in results.cards {
+        known.0 < h or (known.0 == h and known.1 < number)
+      }
+
+      invariant results.accounted()
+        == results.left_out()
+          + all[..h].sum(each => accounted_by(each))
+          + accounted_by(groups[..number])
+
       if group.rivals.is_empty() { continue }
       names = group.rivals.map(rival => @methods[rival.method])
       order = names.sorted_indexes((a, b) => a < b)
