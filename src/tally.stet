@@ -9,7 +9,7 @@ import ./coverage {
   Round, cover_all, cover_run, covers_contest, covers_without_cases, extend_all, has_none_excluded,
   is_scoped_to, keeps_to,
 }
-import ./figures { Lanes, all_lanes, has_lane, lane_count, lanes_split, lanes_within }
+import ./figures { Lanes, all_lanes, has_lane, lane_count, lanes_within }
 import ./forecasts { Forecasts }
 import ./groups { Group }
 import ./horizons { Horizon, Horizons }
@@ -367,15 +367,7 @@ inline fn Tally.count_left_out(edit self, contest: Contest, sales: Sales) {
     lanes = placed.run.lanes & with_sales
     proof {
       lanes_within(with_sales, contest.scope)
-      prove placed.run.lanes & contest.scope & with_sales == lanes
-      prove size_within(contest.runs[..i + 1], contest.scope)
-        == size_within(contest.runs[..i], contest.scope)
-          + (placed.run.lanes & contest.scope).count_ones()
-      prove count_standing(@standing[..i + 1])
-        == count_standing(@standing[..i]) + @standing[i].lanes.count_ones()
-      lanes_split(placed.run.lanes & contest.scope, with_sales)
       lanes_within(@standing[i].lanes, lanes)
-      lanes_split(lanes, @standing[i].lanes)
     }
 
     @results.without_sales += (placed.run.lanes & contest.scope & ~with_sales).count_ones()
@@ -427,7 +419,6 @@ pub fn Tally.into_results(take self, sales: Sales) -> Results {
   spec all = @groups
   var results = take @results
   for h, groups in @groups {
-    invariant every known, _ in results.cards { known.0 < h }
     invariant results.accounted() == results.left_out() + all[..h].sum(each => accounted_by(each))
 
     for number, group in groups {

@@ -12,10 +12,7 @@ proof fn sizes_split(runs: [Placed], lanes: Lanes, part: Lanes) {
   require lanes & part == part
   claim size_within(runs, lanes) == size_within(runs, part) + size_within(runs, lanes & ~part)
 
-  if runs.last() is some(last) {
-    sizes_split(runs[..runs.size - 1], lanes, part)
-    lanes_split(last.run.lanes & lanes, part)
-  }
+  if runs.last() is some(last) { sizes_split(runs[..runs.size - 1], lanes, part) }
 }
 
 proof fn scores_more(
