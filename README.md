@@ -50,6 +50,7 @@ ignored, and rows may be in any order.
 |-|-|
 | `--period day`, `week` or `month` | What a row covers. The default is a day |
 | `--season N` | Periods in a season. The default is 364 days, 52 weeks or 12 months |
+| `--horizons LIST` | Advise on each of these ranges of lead time by itself, as in `1-2,3,7-` |
 | `--exclude METHOD` | Leave a method out, such as one that has too few predictions. May be repeated |
 | `--by-group` | Give each group its own table of lead times |
 | `--top N` | List this many of the products that overrides harmed, in place of 10 |
@@ -83,6 +84,32 @@ for one that's removed, or replaced by renaming. These changes go unseen, and ca
   the baseline over those, and a note says so if it had beaten the baseline on the shared ones.
 - **An override** is set against the figure that it replaced. Methods are scored on their own figures.
 
+## Planning horizons
+If you order a month ahead and buy further out, ask for advice on each:
+
+    tmp/scorecard example/sales.csv example/forecasts.csv --period month --horizons 1,2-
+
+    Recommendations
+    Group    Leads  Use          Cases    MAE  vs baseline  Note
+    clothes  1      last-season      4   6.50               no method beats it
+    clothes  2-     last-season      4   6.50               no method beats it
+    clothes  all    as above         8   6.50         same
+    drinks   1      smoothing        8   8.75       -78.6%
+    drinks   2-     smoothing        8  14.63       -64.2%
+    drinks   all    as above        16  11.69       -71.4%
+
+- **A horizon** is `N`, `N-M`, or `N-` for N and beyond, with numbers from 1 to 1000000. Each begins
+  after the one before ends, and there may be gaps.
+- **Each is judged as if the forecast files held only its lead times.** So it has its own methods,
+  cases, pick, notes and tables of lead times. A vendor who forecasts only 4 weeks no longer leaves
+  the later weeks unscored, if they're in a horizon of their own.
+- **`as above`** shows what following the advice gives, for a group with cases in two or more
+  horizons. It covers their shared cases, each with the errors of what's advised there.
+- **A prediction in no horizon** is counted as left out, and its override isn't scored. Its row is
+  still checked for mistakes. The counts, and the section on overrides, cover all horizons together.
+- **With `--csv`,** each row ends with its horizon's `first_lead` and `last_lead`, which is empty for
+  `N-`. Each horizon with cases has its own `all` rows and its own mark. There's no `as above`.
+
 ## Speed
 It's quickest if every forecast file is in order of `issued`, `product` and `date`, and ends its rows
 with `units`, or with `units` and `override`. Such files are scored as they're read, side by side. A
@@ -101,6 +128,9 @@ on four cores. The findings are the same in every case.
 Pipes, and files that are in no one order, are kept in memory as well. A row or a stretch of blank
 lines of over 16 KB can have the same effect.
 
+Three horizons take about 1.4 times as long as none on the first kind of file, and thirteen about 2.7
+times. Memory and the report's length grow with the number of groups times the number of horizons.
+
 | In src/ | What it does |
 |-|-|
 | ledger, in_order | The quick readers of sales and of forecasts. They decline what's wrong or unusual |
@@ -108,6 +138,7 @@ lines of over 16 KB can have the same effect.
 | watch | Notice a file that changes during the reading |
 | scanner, trails, pattern, dates, numbers | Check one row in full, and match the rows after it by vector comparisons |
 | batches, sorting | Pack predictions, and put them in order of product |
+| horizons | Read the ranges of lead time, and say which lanes each has |
 | tally, contests, standings | Line a product's predictions up with its sales, and settle which count |
 | groups, sheets, totals | Keep the running totals, with a lead time in each lane of a vector |
 | excess | Set a method against the baseline on its own cases |
@@ -115,19 +146,22 @@ lines of over 16 KB can have the same effect.
 
 ## What's proved, and what isn't
 The proofs are about the code that the command runs, a stage at a time, and about runs that don't
-crash. No one claim goes all the way from the files to the report.
+crash. No one claim goes all the way from the files to the report. With `--horizons`, what's said of a
+group goes for that group in each horizon, and "all lead times" are that horizon's.
 
 | Proved | Where that stops, and is only tested |
 |-|-|
 | **The totals are exact.** A group's three totals at a lead time are what plain arithmetic gives on its cases, whatever the size or number of the errors. So are their sums over lead times, over groups with the same methods, and over two cores' cards. (`Sheet`, `Group.card`, `sum_over`, `pools`, `GroupCard.merge`) | That a pattern gives each row its own number. |
 | **The vector code never misreads a number.** If it gives a value for a cell of one to eight bytes, the cell is a number, and has that value. (`word_of`, `parse_whole`, `parse_two_places`, `parse_any`) | Refusing an empty cell, and the plain parser, which reads every other number. |
-| **Everyone is scored on the same cases.** The baseline and each of a group's methods are totaled over one list of cases, each with its own figure. If a method turns up late, or only on another core, the scores that lack it are dropped. (`Sheet`, `Group.add`, `GroupCard.merge`) | Putting the methods' names to their totals, in order, and looking them up for `--exclude`. Pairing the cores' cards by group. |
+| **Everyone is scored on the same cases.** The baseline and each of a group's methods are totaled over one list of cases, each with its own figure. If a method turns up late, or only on another core, the scores that lack it are dropped. (`Sheet`, `Group.add`, `GroupCard.merge`) | Putting the methods' names to their totals, in order, and looking them up for `--exclude`. Pairing the cores' cards by group and horizon. |
 | **No shared case is missed.** A *batch* has the predictions from one period of issue for some products. Each case in it that has sales, a baseline and all of its group's methods is scored, in that group. (`Tally.add`) | That a batch has just its own rows, from every file and core, before it's scored, and is scored once. |
+| **A horizon keeps to its lead times.** No two horizons overlap, and none has a shared case at a lead time outside it. A product is scored in a horizon with the sales at other lead times hidden, so a prediction there can't bring a method into the comparison, or be one of its own cases. (`Horizons`, `Tally`, `Tally.add_contest`, `ignores_other_leads`) | That the findings as a whole equal those from files with only its lead times. Reading the numbers in `--horizons`, and labeling each card and row with its horizon. |
 | **The latest prediction counts,** of those that a method has for a case in the batch. (`latest_prediction_counts`, `Group.add`) | Refusing two from the same day. |
 | **Hindsight is never scored.** A row that's checked in full is rejected just when it was issued on its `date` or later. A row that's filed by a pattern was issued before its date, going by its own text, and gets that text's lead time. (`Forecasts.add`, `Trail.read`) | Finding the columns, and where a row's cells begin and end. A pattern's rows are proved to differ from its first, before their units, only in the product and the date. |
 | **A prediction meets its own product's sales.** A name finds the product of that name, if there is one, and no two products share one. (`Sales`, `Trail.read`, `Contest.new`) | That each row of the sales file is entered, with its own period and number. |
 | **The right sale is fetched,** which is the one that was entered for that period. The baseline's is from the latest period that's a whole number of seasons back and before the period of issue. Periods are counted up by one at each day that starts one. (`History.units`, `History.tile`, `Contest.baseline`, `periods_follow_days`) | Which days start a week or a month, which the claims take from the code (`Calendar.starts_period`). |
 | **A loser is never recommended.** The method in the report's "Use" column, or marked in the CSV, has less absolute error than the baseline on the shared cases over all lead times, and no more squared error. By the totals of its own cases, it has no more of either. If any method is like that, the report names one, and none of them has less absolute error on the shared cases. (`advice`, `csv_text`, `GroupCard.winner`) | Ties, that the CSV marks the method which was picked, the notes, and the layout and rounding of all that's printed. |
+| **Following the advice never has more absolute error than the baseline.** The `as above` row's cases and baseline are the sums of the horizons'. (`follow_advice`) | That its error is the sum of the picks' errors, and which groups get the row. |
 | **A method's own cases are totaled exactly.** When a product's predictions are added to its group, each case with sales, a baseline and a method's prediction counts once for that method, whatever its rivals skipped. None is lost if a rival turns up late, or when two cores' cards are merged. (`Group.add`, `Group.add_rival`, `Group.card`, `GroupCard.merge`) | That each product's predictions are added once, and that a card's methods are in order of name. |
 | **No prediction vanishes within a stage.** The quick reader counts each line that it passes and that isn't blank. Both readers file each row that they count, or count it as left out. Scoring a batch and merging results keep the count. (`Scanner.scan`, `read_piece`, `Tally.add`, `Results.merge`) | Cutting the files into chunks, and which reason is given for one that's left out. |
 | **The readers' files are watched.** Before `io.open` or `io.reader` opens a file, `Watch.add` has been called for it. (src/main.stet) | That this notes its size and time, and that a change then stops the run. |
@@ -138,8 +172,9 @@ were left out. Neither side is worked out from the other. If they differ, the co
 panic and prints no scores. It's proved that no findings get past that check (`findings.of`).
 
 The tests compare the findings with a plain version's on generated files of many orders and layouts,
-with mistakes (src/plain.tests), and the whole command with a model (src/model.tests). They rewrite a
+with mistakes (src/plain.tests), and the whole command with a model (src/model.tests), with and without
+horizons. They compare each horizon with a run on only its rows (src/findings.tests). They rewrite a
 file before each of a run's file operations in turn (src/changes.tests). They check the built tool's
 totals against Python's exact integers on 5,000 products (test/large.py) and on a yearly review
 (test/review.py). `PROGRAM=$PWD/tmp/scorecard slow/review.sh` runs that review at full size.
-test/growth.py checks that files with very many methods or blank lines finish in time.
+test/growth.py checks that runs with very many methods, horizons or blank lines finish in time.

@@ -18,7 +18,7 @@ expect_text() {
   grep -qF -- "$2" "$1" || { echo "expected '$2' in $1, but got: $(cat "$1")"; exit 1; }
 }
 
-# This is the example in README.md.
+# These are the examples in README.md.
 cp "$(dirname "$0")"/../example/*.csv .
 expect_exit 0 "$PROGRAM" sales.csv forecasts.csv --period month
 expect_text out 'Compared 48 of 49 predictions.'
@@ -27,6 +27,13 @@ expect_text out 'drinks   smoothing       16  11.69       -71.4%'
 
 expect_exit 0 "$PROGRAM" sales.csv forecasts.csv --period month --csv
 expect_text out 'drinks,all,smoothing,16,187,'
+
+expect_exit 0 "$PROGRAM" sales.csv forecasts.csv --period month --horizons 1,2-
+expect_text out 'drinks   2-     smoothing        8  14.63       -64.2%'
+expect_text out 'drinks   all    as above        16  11.69       -71.4%'
+
+expect_exit 2 "$PROGRAM" sales.csv forecasts.csv --period month --horizons ''
+expect_text err '--horizons'
 
 expect_exit 1 "$PROGRAM" forecasts.csv sales.csv
 expect_text err 'no column named group'
