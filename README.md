@@ -161,7 +161,7 @@ group goes for that group in each horizon, and "all lead times" are that horizon
 | **A prediction meets its own product's sales.** A name finds the product of that name, if there is one, and no two products share one. (`Sales`, `Trail.read`, `Contest.new`) | That each row of the sales file is entered, with its own period and number. |
 | **The right sale is fetched,** which is the one that was entered for that period. The baseline's is from the latest period that's a whole number of seasons back and before the period of issue. Periods are counted up by one at each day that starts one. (`History.units`, `History.tile`, `Contest.baseline`, `periods_follow_days`) | Which days start a week or a month, which the claims take from the code (`Calendar.starts_period`). |
 | **A loser is never recommended.** The method in the report's "Use" column, or marked in the CSV, has less absolute error than the baseline on the shared cases over all lead times, and no more squared error. By the totals of its own cases, it has no more of either. If any method is like that, the report names one, and none of them has less absolute error on the shared cases. (`advice`, `csv_text`, `GroupCard.winner`) | Ties, that the CSV marks the method which was picked, the notes, and the layout and rounding of all that's printed. |
-| **Following the advice never has more absolute error than the baseline.** The `as above` row's cases and baseline are the sums of the horizons'. (`follow_advice`) | That its error is the sum of the picks' errors, and which groups get the row. |
+| **Following the advice never has more absolute error than the baseline,** on the horizons' shared cases together. Their number and the baseline's error are exact sums. (`follow_advice`) | That the advice's error is the sum of the picks' errors, which groups get an `as above` row, and how it's printed. |
 | **A method's own cases are totaled exactly.** When a product's predictions are added to its group, each case with sales, a baseline and a method's prediction counts once for that method, whatever its rivals skipped. None is lost if a rival turns up late, or when two cores' cards are merged. (`Group.add`, `Group.add_rival`, `Group.card`, `GroupCard.merge`) | That each product's predictions are added once, and that a card's methods are in order of name. |
 | **No prediction vanishes within a stage.** The quick reader counts each line that it passes and that isn't blank. Both readers file each row that they count, or count it as left out. Scoring a batch and merging results keep the count. (`Scanner.scan`, `read_piece`, `Tally.add`, `Results.merge`) | Cutting the files into chunks, and which reason is given for one that's left out. |
 | **The readers' files are watched.** Before `io.open` or `io.reader` opens a file, `Watch.add` has been called for it. (src/main.stet) | That this notes its size and time, and that a change then stops the run. |
