@@ -1,12 +1,16 @@
 # Notes
 
 ## Open questions about the spec
-None.
+1. Should `--prefer` keep a method that's within 5% but loses to the baseline? The ticket makes no
+   exception for that, but rule 1 outranks it. So a method with more absolute or more squared error
+   than the baseline, on the shared cases or its own, isn't kept, and the row stays as it was.
+2. Should it keep one that only ties with the baseline? It does, since a tie isn't a loss. Without
+   the option, a method still has to beat the baseline.
 
 ## Rules that must always hold
 1. I'm never told to use a method that loses to repeating last season's figures, on the shared cases
    or on its own, whatever its rivals skipped and however the rows are ordered. With `--horizons`,
-   that goes for each horizon, on its cases.
+   that goes for each horizon, on its cases. It also goes for the method given to `--prefer`.
 2. Methods are ranked, and set against the baseline, only on the same products, dates and lead times.
 3. Nobody gets credit for hindsight. A prediction issued after the fact is never scored, and the
    baseline only repeats sales that were known when the prediction was made.
@@ -20,13 +24,16 @@ None.
    the file's time back may stay unseen.
 9. A horizon's advice and totals are just what I'd get from files holding only its lead times,
    whatever is predicted at other leads and however the rows are ordered.
+10. My preference never gets me advice with over 5% more absolute error than I'd have had without it.
+11. My preference changes only the advice, and never the counts, the tables of lead times, the CSV's
+    totals or the section on overrides.
 
 ## Other rules
 - Losing is judged over all lead times together, or all of a horizon's. A recommended method can
   still lose at a single lead time, and the report says at which.
-- A group's notes are in this order: "loses at lead", each method that "loses when its unmatched
-  predictions count" by name, and "most predictions are unmatched". A group with one of the second
-  kind doesn't say "no method beats it".
+- A group's notes are in this order: "preferred to", "loses at lead", each method that "loses when
+  its unmatched predictions count" by name, and "most predictions are unmatched". A group with one of
+  the third kind doesn't say "no method beats it".
 - A date with no row of sales is unknown, and not zero, so it isn't scored.
 - Weeks begin on the weekday of the first date in the sales file. A `date` that doesn't begin a
   period is a mistake, in either kind of file.
@@ -39,7 +46,8 @@ None.
   outside the horizons. A prediction is counted under the first of those reasons that applies.
 - A group's methods are those with at least one prediction in it that's in time and has sales. Only
   groups with the same methods share a table of lead times. Both are settled for each horizon.
-- A tie between methods goes to the smaller squared error, and then to the first name.
+- A tie between methods goes to the smaller squared error, and then to the first name. A preferred
+  method that would lose such a tie is kept, with the note "preferred to".
 - An override counts as issued on its row's date of issue. It's scored even where the methods can't
   be compared, but not outside the horizons, and isn't counted if it equals the method's figure.
 - Names of products, groups and methods have to match exactly. Column names may be in any case. No
@@ -47,6 +55,8 @@ None.
 - A byte-order mark is skipped at the start of any row, so exports can be joined under one header.
 - A number with more than three places is rounded, with a half going away from zero.
 - `--exclude` has to name a method that's in the files, even if only outside the horizons.
+- A method that's given to both `--prefer` and `--exclude` is refused before any file is read. Only
+  the last `--prefer` is checked.
 - A number in `--horizons` may have leading zeros, which aren't printed. Spaces aren't allowed.
 - With `--csv`, a group or a horizon with no cases has no rows, and a name that starts like a
   spreadsheet formula gets a `'` before it.
