@@ -80,7 +80,7 @@ pub spec fn GroupCard.deserves_trust(self, m: Size) -> Bool {
   @beats_baseline(m) and m < @own.size and @own[m].absolute <= 0 and @own[m].squared <= 0
 }
 
-// Returns the method to recommend for the group.
+// Returns the method to recommend for the group, if none is preferred.
 pub fn GroupCard.winner(self) -> Size? {
   claim if result is some(m) { @deserves_trust(m) }
   claim every rival in 0..@methods.size {
@@ -92,6 +92,22 @@ pub fn GroupCard.winner(self) -> Size? {
   }
 
   @overall().winner(@own)
+}
+
+// The method to advise. `instead_of` is the winner, if a preferred method was kept in its place.
+pub data Pick { method: Size, instead_of: Size? = none }
+
+// Returns none if there's no winner. `prefer` names the method that's in use.
+pub fn GroupCard.pick(self, prefer: Str?) -> Pick? {
+  winner = try @winner()
+  if prefer is some(name)
+      and @methods.find_where(method => method == name) is some(mine)
+      and mine != winner
+      and @overall().is_worth_keeping(mine, winner, @own) {
+    return Pick { method: mine, instead_of: winner }
+  }
+
+  Pick { method: winner }
 }
 
 // The absolute errors on some cards' shared cases, of the baseline and of what each card advises.

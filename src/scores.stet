@@ -89,4 +89,14 @@ pub fn Scores.winner(self, own: [Excess]) -> Size? {
   best
 }
 
+// How much more absolute error than the winner a method may have, and stay in use.
+const margin_percent = 5
+
+// Being close to the winner isn't enough for a method that loses to the baseline, though a tie is.
+pub fn Scores.is_worth_keeping(self, mine: Size, winner: Size, own: [Excess]) -> Bool {
+  100 * @methods[mine].absolute <= (100 + margin_percent) * @methods[winner].absolute
+    and not loses(@methods[mine], @baseline)
+    and own[mine].holds_up()
+}
+
 fn is_closer(a: Totals, b: Totals) -> Bool { (a.absolute, a.squared) < (b.absolute, b.squared) }
