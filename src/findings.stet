@@ -64,6 +64,10 @@ pub fn of(
     }
   }
 
+  if rules.prefer is some(method) and not results.methods.has(method) {
+    fail Stop { exit_code: 2, message: "--prefer: no method is named \"{method}\"" }
+  }
+
   if results.repeat is some(repeat) { fail Stop { exit_code: 1, message: repeat.message(sold) } }
   cards = results.all_cards(sold, rules.horizons)
   left = LeftOut {

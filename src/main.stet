@@ -25,6 +25,7 @@ data Options {
   season: Season?,      // periods in a season, if not 364 days, 52 weeks or 12 months
   horizons: Horizons?,  // advise on each of these ranges of lead time, as in 1-2,3,7-
   exclude: List<Text>,  // leave this method out
+  prefer: Text?,        // keep this method unless it has over 5% more error than the best
   by_group: Bool,       // give each group a table of lead times of its own
   top: Size = 10,       // list this many of the products that overrides harmed
   csv: Bool,            // print the exact totals as CSV, in place of the report
@@ -38,7 +39,8 @@ Options is cli.Cli {
   period as "--period",
   season as "--season N",
   horizons as "--horizons LIST",
-  exclude as "--exclude METHOD"
+  exclude as "--exclude METHOD",
+  prefer as "--prefer METHOD"
 }
 
 // These only file predictions for the two readers that are proved to pass on no late one.
@@ -78,11 +80,16 @@ fn lead_tables(cards: [GroupCard], horizon: Horizon?, options: Options) -> List<
 }
 
 fn run(options: Options) {
+  if options.prefer is some(method) and options.exclude.has(method) {
+    fail Stop { exit_code: 2, message: "--prefer: \"{method}\" is also given to --exclude" }
+  }
+
   season = options.season else options.period.season
   rules = Rules {
     unit: options.period,
     season,
     exclude: options.exclude,
+    prefer: options.prefer,
     top: options.top,
     horizons: options.horizons else Horizons.undivided(),
   }
@@ -99,10 +106,10 @@ fn run(options: Options) {
     "The baseline is last season's sales. A season is {season.with_noun(options.period.name)}.\n"
   var sections: List<Text> = [baseline + left.text(cards)]
   if options.horizons is none {
-    sections.push(report.recommendations(cards))
+    sections.push(report.recommendations(cards, options.prefer))
     sections.append(lead_tables(cards, none, options))
   } else {
-    sections.push(report.recommendations_by_horizon(cards))
+    sections.push(report.recommendations_by_horizon(cards, options.prefer))
     for horizon, its_cards in scorecard.by_horizon(take cards) {
       sections.append(lead_tables(its_cards, horizon, options))
     }

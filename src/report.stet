@@ -6,77 +6,87 @@ import ./forecasts { baseline_name }
 import ./horizons { Horizon }
 import ./overrides { Effect, Review }
 import ./quantity { per_unit }
-import ./scorecard { Followed, GroupCard, Pool, follow_advice, total_of }
+import ./scorecard { Followed, GroupCard, Pick, Pool, follow_advice, total_of }
 import ./scores { Scores, beats, loses }
 import ./totals { Totals }
 
-pub fn recommendations(cards: [GroupCard]) -> Text {
+pub fn recommendations(cards: [GroupCard], prefer: Str?) -> Text {
   var rows: List<List<Text>> = [["Group", "Use", "Cases", "MAE", "vs baseline", "Note"]]
-  for card in cards { rows.push(advice(card)) }
+  for card in cards { rows.push(advice(card, prefer)) }
   "Recommendations\n{format_table(rows, [:left, :left, :right, :right, :right])}"
 }
 
 // A group's cards have to be together.
-pub fn recommendations_by_horizon(cards: [GroupCard]) -> Text {
+pub fn recommendations_by_horizon(cards: [GroupCard], prefer: Str?) -> Text {
   var rows: List<List<Text>> = [["Group", "Leads", "Use", "Cases", "MAE", "vs baseline", "Note"]]
   for of_group in cards.chunks_by(card => card.name) {
     for card in of_group {
-      var row = advice(card)
+      var row = advice(card, prefer)
       row.insert(1, "{card.horizon}")
       rows.push(row)
     }
 
-    if of_group.count(card => card.compared() > 0) > 1 { rows.push(advice_followed(of_group)) }
+    if of_group.count(card => card.compared() > 0) > 1 {
+      rows.push(advice_followed(of_group, prefer))
+    }
   }
 
   "Recommendations\n{format_table(rows, [:left, :left, :left, :right, :right, :right])}"
 }
 
-fn advice_followed(of_group: [GroupCard]) -> List<Text> {
-  Followed { cases, baseline, advised } = follow_advice(of_group)
+fn advice_followed(of_group: [GroupCard], prefer: Str?) -> List<Text> {
+  Followed { cases, baseline, advised } = follow_advice(of_group, prefer)
   error = mean(advised, cases)
   [of_group[0].name, "all", "as above", cases.with_commas(), error, change(baseline, advised)]
 }
 
-fn advice(card: GroupCard) -> List<Text> {
+fn advice(card: GroupCard, prefer: Str?) -> List<Text> {
   // The column "Use" never names a method that loses to the baseline, on shared cases or its own.
   claim result.size > 1 and result[0] == card.name
-  claim result[1] == "-"
-    or result[1] == baseline_name
-    or any m in 0..card.methods.size { result[1] == card.methods[m] and card.deserves_trust(m) }
+  claim result[1] == "-" or result[1] == baseline_name or any m in 0..card.methods.size {
+    result[1] == card.methods[m] and (card.deserves_trust(m) or card.may_stay(m, prefer))
+  }
 
-  // If any method deserves trust, the column names one that has no more absolute error.
+  // If any method deserves trust, the column names one that has no more absolute error, or else the
+  // preferred one, with at most 5% more.
   claim every rival in 0..card.methods.size {
     if total_of(card.by_lead, :cases) > 0 and card.deserves_trust(rival) {
       any m in 0..card.methods.size {
         result[1] == card.methods[m]
-          and card.deserves_trust(m)
-          and total_of(card.by_lead, :method(m, :absolute))
-            <= total_of(card.by_lead, :method(rival, :absolute))
+          and (card.may_stay(m, prefer)
+            or (card.deserves_trust(m)
+              and total_of(card.by_lead, :method(m, :absolute))
+                <= total_of(card.by_lead, :method(rival, :absolute))))
       }
     }
   }
 
   overall = card.overall()
   cases = overall.cases.with_commas()
-  note = notes(card).join("; ")
+  pick = card.pick(prefer)
+  note = notes(card, overall, pick).join("; ")
   if overall.cases == 0 { return [card.name, "-", cases, "", "", note] }
 
   baseline = overall.baseline.absolute
-  winner = card.winner()
+  method = pick?.method
     else return [card.name, baseline_name, cases, mean(baseline, overall.cases), "", note]
-  absolute = overall.methods[winner].absolute
+  absolute = overall.methods[method].absolute
   error = mean(absolute, overall.cases)
-  [card.name, card.methods[winner], cases, error, change(baseline, absolute), note]
+  [card.name, card.methods[method], cases, error, change(baseline, absolute), note]
 }
 
-fn notes(card: GroupCard) -> List<Text> {
+fn notes(card: GroupCard, overall: Scores, pick: Pick?) -> List<Text> {
   sparsest = card.predictions.find_min_by(count => count) else return ["no predictions to score"]
 
   flattered = card.flattered()
   var found = List<Text>()
-  if card.winner() is some(winner) {
-    losing = card.losing_leads(winner)
+  if pick is some(picked) {
+    if picked.instead_of is some(winner) {
+      error = mean(overall.methods[winner].absolute, overall.cases)
+      found.push("preferred to {card.methods[winner]} (MAE {error})")
+    }
+
+    losing = card.losing_leads(picked.method)
     if not losing.is_empty() { found.push("loses at lead {lead_ranges(losing)}") }
   } else if card.compared() > 0 {
     if flattered.is_empty() { found.push("no method beats it") }

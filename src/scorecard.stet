@@ -80,6 +80,31 @@ pub spec fn GroupCard.deserves_trust(self, m: Size) -> Bool {
   @beats_baseline(m) and m < @own.size and @own[m].absolute <= 0 and @own[m].squared <= 0
 }
 
+// It has no more error than the baseline by either measure, on the shared cases or on its own.
+pub spec fn GroupCard.never_loses(self, m: Size) -> Bool {
+  m < @methods.size
+    and total_of(@by_lead, :method(m, :absolute)) <= total_of(@by_lead, :baseline(:absolute))
+    and total_of(@by_lead, :method(m, :squared)) <= total_of(@by_lead, :baseline(:squared))
+    and m < @own.size
+    and @own[m].absolute <= 0
+    and @own[m].squared <= 0
+}
+
+// It's the preferred method, and doesn't lose. Some method deserves trust, but this has at most 5%
+// more absolute error than any that does.
+pub spec fn GroupCard.may_stay(self, m: Size, prefer: Str?) -> Bool {
+  @never_loses(m)
+    and prefer is some(name)
+    and @methods[m] == name
+    and (any rival in 0..@methods.size { @deserves_trust(rival) })
+    and every rival in 0..@methods.size {
+      if @deserves_trust(rival) {
+        100 * total_of(@by_lead, :method(m, :absolute))
+          <= 105 * total_of(@by_lead, :method(rival, :absolute))
+      }
+    }
+}
+
 // Returns the method to recommend for the group, if none is preferred.
 pub fn GroupCard.winner(self) -> Size? {
   claim if result is some(m) { @deserves_trust(m) }
@@ -113,7 +138,7 @@ pub fn GroupCard.pick(self, prefer: Str?) -> Pick? {
 // The absolute errors on some cards' shared cases, of the baseline and of what each card advises.
 pub data Followed { cases: Int = 0, baseline: i128 = 0, advised: i128 = 0 }
 
-pub fn follow_advice(cards: [GroupCard]) -> Followed {
+pub fn follow_advice(cards: [GroupCard], prefer: Str?) -> Followed {
   claim result.cases == cards.sum(card => total_of(card.by_lead, :cases))
   claim result.baseline == cards.sum(card => total_of(card.by_lead, :baseline(:absolute)))
 
@@ -123,7 +148,12 @@ pub fn follow_advice(cards: [GroupCard]) -> Followed {
   var total = Followed {}
   for card in cards {
     overall = card.overall()
-    advised = if card.winner() is some(m) { overall.methods[m] } else { overall.baseline }
+    advised = if card.pick(prefer) is some(pick) {
+      overall.methods[pick.method]
+    } else {
+      overall.baseline
+    }
+
     total.cases += overall.cases
     total.baseline += overall.baseline.absolute
     total.advised += advised.absolute

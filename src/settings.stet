@@ -7,6 +7,7 @@ pub data Rules {
   unit: Unit,
   season: Season,
   exclude: List<Text> = [],
+  prefer: Text? = none,
   top: Size = 10,
   horizons: Horizons = Horizons.undivided(),
 }
