@@ -6,13 +6,16 @@ import ./scorecard { GroupCard }
 import ./scores { Scores }
 import ./totals { Totals }
 
-pub fn csv_text(cards: [GroupCard], shows_horizons: Bool) -> Text {
-  // No row is marked as recommended unless its method deserves trust in its group and horizon.
-  claim before row(group, _, method, _, _, is_winner, horizon) {
-    not is_winner or any card in cards {
+pub fn csv_text(cards: [GroupCard], prefer: Str?, shows_horizons: Bool) -> Text {
+  // No row is marked as recommended unless its method deserves trust in its group and horizon, or
+  // is the preferred one and may stay there.
+  claim before row(group, _, method, _, _, is_picked, horizon) {
+    not is_picked or any card in cards {
       card.name == group
         and horizon == if shows_horizons { some(card.horizon) } else { none }
-        and any m, name in card.methods { name == method and card.deserves_trust(m) }
+        and any m, name in card.methods {
+          name == method and (card.deserves_trust(m) or card.may_stay(m, prefer))
+        }
     }
   }
 
@@ -32,7 +35,7 @@ pub fn csv_text(cards: [GroupCard], shows_horizons: Bool) -> Text {
       write_scores(edit out, card, "{each.lead}", each.scores, none, horizon)
     }
 
-    write_scores(edit out, card, "all", overall, card.winner(), horizon)
+    write_scores(edit out, card, "all", overall, card.pick(prefer)?.method, horizon)
   }
 
   out.take_text()
@@ -43,13 +46,13 @@ fn write_scores(
   card: GroupCard,
   lead: Str,
   scores: Scores,
-  winner: Size?,
+  picked: Size?,
   horizon: Horizon?,
 ) {
   Scores { cases, baseline, .. } = scores
   out.write_row(row(card.name, lead, baseline_name, cases, baseline, false, horizon))
   for m, method in card.methods {
-    out.write_row(row(card.name, lead, method, cases, scores.methods[m], winner == m, horizon))
+    out.write_row(row(card.name, lead, method, cases, scores.methods[m], picked == m, horizon))
   }
 }
 
@@ -59,11 +62,11 @@ fn row(
   method: Str,
   cases: Int,
   sum: Totals,
-  is_winner: Bool,
+  is_picked: Bool,
   horizon: Horizon?,
 ) -> List<Text> {
   (absolute, squared, bias) = (exact(sum.absolute, 3), exact(sum.squared, 6), exact(sum.bias, 3))
-  recommended = if is_winner { "yes" } else { "" }
+  recommended = if is_picked { "yes" } else { "" }
   var cells: List<Text> = [
     inert(group),
     lead,

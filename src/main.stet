@@ -97,7 +97,7 @@ fn run(options: Options) {
   Findings { cards, review, left } =
     findings.of(options.sales.path(), options.forecasts.map(file => file.path()), rules)
   if options.csv {
-    print(export.csv_text(cards, shows_horizons: options.horizons is not none))
+    print(export.csv_text(cards, options.prefer, shows_horizons: options.horizons is not none))
     print_aside(left.text(cards))
     return
   }

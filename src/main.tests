@@ -813,6 +813,32 @@ test "a preference is settled by horizon, and the notes and last row follow it" 
   expect_report([soaring_sales("tea", "a", spring)], close_at_first(), report, options)
 }
 
+test "the CSV's mark moves to the method that was preferred last" with scenarios {
+  totals = """
+    group,lead,method,cases,absolute,squared,bias,recommended,first_lead,last_lead
+    tea,1,last-season,1,50,2500,-50,,1,2
+    tea,1,ets,1,10,100,10,,1,2
+    tea,1,ml,1,30,900,30,,1,2
+    tea,2,last-season,1,50,2500,-50,,1,2
+    tea,2,ets,1,52,2704,52,,1,2
+    tea,2,ml,1,30,900,-30,,1,2
+    tea,all,last-season,2,100,5000,-100,,1,2
+    tea,all,ets,2,62,2804,62,yes,1,2
+    tea,all,ml,2,60,1800,0,,1,2
+    tea,3,last-season,1,50,2500,-50,,3,
+    tea,3,ets,1,30,900,30,,3,
+    tea,3,ml,1,10,100,10,,3,
+    tea,4,last-season,1,50,2500,-50,,3,
+    tea,4,ets,1,20,400,20,,3,
+    tea,4,ml,1,10,100,-10,,3,
+    tea,all,last-season,2,100,5000,-100,,3,
+    tea,all,ets,2,50,1300,50,,3,
+    tea,all,ml,2,20,200,0,yes,3,
+    """
+  options = "--horizons 1-2,3- --prefer ml --prefer ets --csv"
+  expect_output([soaring_sales("tea", "a", spring)], close_at_first(), options, totals)
+}
+
 test "a method may be preferred even if its predictions are all left out" with scenarios {
   forecasts: List<Text> = [
     ahead("ets", "a", "171 129") + ahead("ml", "a", "170 130"),
@@ -915,6 +941,35 @@ test "the command agrees with a plain model in horizons" (period: Unit) with sce
     expect result.stdout == totals and result.stderr.starts_with(summary)
     expect result.stderr.lines().filter(line => line.contains("outside")).join("") == outside
     expect run_command(command).stdout.contains(world.within(horizons).expected_overrides())
+  })
+}
+
+// The report's sections, apart from the recommendations.
+fn without_advice(report: Str) -> List<Text> {
+  report.split_text("\n\n")
+    .filter(part => not part.starts_with("Recommendations\n"))
+    .map(part => "{part}")
+}
+
+test "a preference agrees with the model, and changes only the advice" (
+  period: Unit,
+  has_horizons: Bool,
+) with scenarios {
+  world = model.any_close_race(period.name)
+  horizons = sim.one_of(["1,2-", "1-2", "2"])
+  totals = if has_horizons { world.expected_in(horizons).0 } else { world.expected().0 }
+  prefer = if world.prefer is some(method) { " --prefer {method}" } else { "" }
+  with_tool(() => {
+    write_file("s.csv", world.sales_file())
+    write_file("f.csv", world.forecast_file())
+    var command = "s.csv f.csv --period {period.name} --season {world.season}"
+    if has_horizons { command.add(" --horizons {horizons}") }
+
+    (before, after) = (run_command("{command} --csv"), run_command("{command}{prefer} --csv"))
+    expect after == CommandResult { stdout: totals, stderr: before.stderr }
+    expect after.stdout.replace(",yes", ",") == before.stdout.replace(",yes", ",")
+    expect without_advice(run_command("{command}{prefer}").stdout)
+      == without_advice(run_command(command).stdout)
   })
 }
 

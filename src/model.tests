@@ -6,8 +6,14 @@ import time { Date }
 pub data Sold { product: Text, group: Text, date: Date, units: Int }
 pub data Guess { method: Text, product: Text, issued: Date, date: Date, units: Int, override: Int? }
 
-// `starts` has the first day of each period.
-pub data World { starts: List<Date>, season: Int, sales: List<Sold>, guesses: List<Guess> }
+// `starts` has the first day of each period, and `prefer` is the method that's in use.
+pub data World {
+  starts: List<Date>,
+  season: Int,
+  sales: List<Sold>,
+  guesses: List<Guess>,
+  prefer: Text? = none,
+}
 
 const products: List<(Text, Text)> = [("tea", "drinks"), ("bun", "bakery"), ("cola", "drinks")]
 const methods: List<Text> = ["ets", "arima", "vendor"]
@@ -40,6 +46,21 @@ pub fn any_world(period: Str) -> World {
     }
   }
 
+  world
+}
+
+// In a world of chance, the methods are seldom within 5% of each other. Here the preferred one
+// makes another's predictions, with a few of them changed.
+pub fn any_close_race(period: Str) -> World {
+  var world = any_world(period)
+  (mine, rival) = sim.one_of([("ets", "arima"), ("ets", "vendor"), ("vendor", "ets")])
+  world.guesses.retain(g => g.method != mine)
+  for g in world.guesses.filter(g => g.method == rival) {
+    units = g.units + if Sim.below(8) == 7 { sim.one_of([-1, 1, 2]) } else { 0 }
+    world.guesses.push(Guess { ..g, method: mine, units })
+  }
+
+  if world.guesses.any(g => g.method == mine) { world.prefer = mine }
   world
 }
 
@@ -146,10 +167,17 @@ fn World.rows(
     .filter(s => eligible.has(s.0))
     .sorted_by(s => (absolute(s.1), squared(s.1), s.0[..]))
 
+  kept = scored
+    .filter(s => @prefer == s.0 and eligible.has(s.0))
+    .filter(s => absolute(s.1) <= absolute(base) and squared(s.1) <= squared(base))
+    .filter(
+      s => ranked.size > 0 and 20 * (absolute(s.1) - absolute(ranked[0].1)) <= absolute(ranked[0].1)
+    )
+  advised = (kept + ranked).first().map(s => s.0)
+
   var text = "{group},{lead},last-season,{totals(base)},\n"
   for (name, errors) in scored {
-    is_best = ranked.size > 0 and ranked[0].0 == name
-    text.add("{group},{lead},{name},{totals(errors)},{if is_best { "yes" } else { "" }}\n")
+    text.add("{group},{lead},{name},{totals(errors)},{if advised == name { "yes" } else { "" }}\n")
   }
 
   text
