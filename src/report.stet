@@ -6,7 +6,7 @@ import ./forecasts { baseline_name }
 import ./horizons { Horizon }
 import ./overrides { Effect, Review }
 import ./quantity { per_unit }
-import ./scorecard { Followed, GroupCard, Pick, Pool, follow_advice, total_of }
+import ./scorecard { Followed, GroupCard, Pick, Pool, follow_advice, is_rising, total_of }
 import ./scores { Scores, beats, loses }
 import ./totals { Totals }
 
@@ -58,6 +58,13 @@ fn advice(card: GroupCard, prefer: Str?) -> List<Text> {
               and total_of(card.by_lead, :method(m, :absolute))
                 <= total_of(card.by_lead, :method(rival, :absolute))))
       }
+    }
+  }
+
+  // If the preferred method may stay, the column names it.
+  claim every m in 0..card.methods.size {
+    if total_of(card.by_lead, :cases) > 0 and is_rising(card.methods) and card.may_stay(m, prefer) {
+      result[1] == card.methods[m]
     }
   }
 

@@ -124,6 +124,27 @@ pub data Pick { method: Size, instead_of: Size? = none }
 
 // Returns none if there's no winner. `prefer` names the method that's in use.
 pub fn GroupCard.pick(self, prefer: Str?) -> Pick? {
+  // The winner is advised, unless the preferred method may stay. Then that one always is.
+  claim (result is none) == (@winner() is none)
+  claim if result is some(pick) {
+    if pick.instead_of is some(winner) {
+      @winner() == winner and pick.method != winner and @may_stay(pick.method, prefer)
+    } else {
+      @winner() == pick.method
+    }
+  }
+
+  claim every m in 0..@methods.size {
+    if is_rising(@methods) and @may_stay(m, prefer) { result is some(pick) and pick.method == m }
+  }
+
+  // No preference gets a loser advised, or costs over 5% more absolute error.
+  claim if result is some(pick) { @never_loses(pick.method) }
+  claim if result is some(pick) and @winner() is some(usual) and pick.method != usual {
+    100 * total_of(@by_lead, :method(pick.method, :absolute))
+      <= 105 * total_of(@by_lead, :method(usual, :absolute))
+  }
+
   winner = try @winner()
   if prefer is some(name)
       and @methods.find_where(method => method == name) is some(mine)
@@ -135,6 +156,28 @@ pub fn GroupCard.pick(self, prefer: Str?) -> Pick? {
   Pick { method: winner }
 }
 
+// The least absolute error of the baseline, and of those of the first `count` methods that deserve
+// trust.
+spec fn GroupCard.least_error(self, count: Size) -> Int {
+  spec baseline = total_of(@by_lead, :baseline(:absolute))
+  claim result <= baseline
+  claim every m in 0..count {
+    if @deserves_trust(m) { result <= total_of(@by_lead, :method(m, :absolute)) }
+  }
+
+  claim result == baseline or any m in 0..count {
+    @deserves_trust(m) and result == total_of(@by_lead, :method(m, :absolute))
+  }
+
+  if count == 0 { return total_of(@by_lead, :baseline(:absolute)) }
+  (last, others) = (count - 1, @least_error(count - 1))
+  if @deserves_trust(last) {
+    min(others, total_of(@by_lead, :method(last, :absolute)))
+  } else {
+    others
+  }
+}
+
 // The absolute errors on some cards' shared cases, of the baseline and of what each card advises.
 pub data Followed { cases: Int = 0, baseline: i128 = 0, advised: i128 = 0 }
 
@@ -144,6 +187,13 @@ pub fn follow_advice(cards: [GroupCard], prefer: Str?) -> Followed {
 
   // Following the advice never does worse than repeating last season's figures.
   claim result.advised <= result.baseline
+
+  // It has the least error that trusted methods allow, or at most 5% more with a preference.
+  spec least = cards.sum(card => card.least_error(card.methods.size))
+  claim if prefer is none { result.advised == least }
+  claim if every card in cards { card.least_error(card.methods.size) >= 0 } {
+    100 * result.advised <= 105 * least
+  }
 
   var total = Followed {}
   for card in cards {
