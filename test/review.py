@@ -1,8 +1,8 @@
 #!/usr/bin/env python3
 # Runs $PROGRAM on a yearly review: a file for each method, in order of issue, product and date. Those
 # are scored as they're read. It checks the totals against Python's exact integers, and that the report
-# is the same when the files are kept whole. Then it does so in three horizons, with a vendor who
-# forecasts only 4 weeks. An argument sets the number of products.
+# is the same when the files are kept whole. Then it prefers each method in turn, and last it scores in
+# three horizons, with a vendor who forecasts only 4 weeks. An argument sets the number of products.
 import collections, csv, datetime, decimal, os, random, subprocess, sys
 
 PRODUCTS = int(sys.argv[1]) if len(sys.argv) > 1 else 600
@@ -100,6 +100,29 @@ assert f"{worse:,} of {overrides:,} made matters worse, and {better:,} better." 
 assert run(files, STET_CORES="1") == report
 assert run(files, STET_CORES="3") == report
 assert run(piped(files)) == report
+
+
+# Every method has every case, so its own cases are the shared ones.
+def advised(group, prefer):
+    absolute, squared = (
+        {name: sum(expected[group, str(lead), name][i] for lead in LEADS) for name in ["last-season", *METHODS]}
+        for i in (1, 2)
+    )
+    safe = [m for m in METHODS if absolute[m] <= absolute["last-season"] and squared[m] <= squared["last-season"]]
+    best = min(safe, key=lambda m: (absolute[m], squared[m]), default="last-season")
+    if absolute[best] == absolute["last-season"]:
+        return "last-season"
+    return prefer if prefer in safe and 100 * absolute[prefer] <= 105 * absolute[best] else best
+
+
+kept = 0
+for method in METHODS:
+    counts, advice, tables = run(f"{files} --prefer {method}").split("\n\n", 2)
+    assert [counts, tables] == report.split("\n\n", 2)[::2]
+    uses = dict(row.split()[:2] for row in advice.splitlines()[2:])
+    assert uses == {group: advised(group, method) for group in {key[0] for key in expected}}
+    kept += advice.count("preferred to")
+assert kept > 0
 
 files = files.replace("vendor", "short")
 horizons = "--horizons 1-2,4,7-"
