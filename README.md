@@ -52,6 +52,7 @@ ignored, and rows may be in any order.
 | `--season N` | Periods in a season. The default is 364 days, 52 weeks or 12 months |
 | `--horizons LIST` | Advise on each of these ranges of lead time by itself, as in `1-2,3,7-` |
 | `--exclude METHOD` | Leave a method out, such as one that has too few predictions. May be repeated |
+| `--prefer METHOD` | Keep advising the method that you use now, unless a rival is clearly better |
 | `--by-group` | Give each group its own table of lead times |
 | `--top N` | List this many of the products that overrides harmed, in place of 10 |
 | `--csv` | Print the exact totals by group, lead time and method, in place of the report |
@@ -78,7 +79,7 @@ for one that's removed, or replaced by renaming. These changes go unseen, and ca
 - **A case counts** only if it has sales, a baseline, and a prediction from each of its group's
   methods. The report says how many predictions were left out, and why.
 - **The recommendation** is the method with the least absolute error over all lead times, of those
-  that have less than the baseline and no more squared error.
+  that have less than the baseline and no more squared error. `--prefer` can keep yours in its place.
 - **A method's own cases** are all those with sales, a baseline and its prediction, whether or not
   its rivals matched them. It isn't recommended if it has more absolute or more squared error than
   the baseline over those, and a note says so if it had beaten the baseline on the shared ones.
@@ -109,6 +110,25 @@ If you order a month ahead and buy further out, ask for advice on each:
   still checked for mistakes. The counts, and the section on overrides, cover all horizons together.
 - **With `--csv`,** each row ends with its horizon's `first_lead` and `last_lead`, which is empty for
   `N-`. Each horizon with cases has its own `all` rows and its own mark. There's no `as above`.
+
+## Keeping the method in use
+If a change of method isn't worth a sliver, name yours, as in `--prefer ets`:
+
+    Group  Use  Cases    MAE  vs baseline  Note
+    tea    ets      2  21.00       -58.0%  preferred to ml (MAE 20.00)
+    wine   ml       2  20.00       -60.0%
+
+- **Yours is kept** where another method would be advised, if its absolute error on the shared cases
+  is at most 5% more than that method's. The exact totals count, so against 40, 42 stays and 42.001
+  doesn't. This is settled for each group, and with `--horizons` for each horizon.
+- **It isn't kept if it loses to the baseline,** however close it is. That means more absolute or
+  more squared error, on the shared cases or on its own. A tie with the baseline is enough.
+- **Where it's kept,** the row is about your method, and the notes begin with the one that would have
+  been advised. `as above` uses your method's errors, and with `--csv` it gets the mark.
+- **Nothing else changes,** including a row that says `last-season` or `-`, or where yours isn't one
+  of the methods.
+- **METHOD has to be in the forecast files,** even if only in predictions that are left out, and
+  can't also be given to `--exclude`. If the option is given twice, the last one counts.
 
 ## Speed
 It's quickest if every forecast file is in order of `issued`, `product` and `date`, and ends its rows
@@ -160,8 +180,9 @@ group goes for that group in each horizon, and "all lead times" are that horizon
 | **Hindsight is never scored.** A row that's checked in full is rejected just when it was issued on its `date` or later. A row that's filed by a pattern was issued before its date, going by its own text, and gets that text's lead time. (`Forecasts.add`, `Trail.read`) | Finding the columns, and where a row's cells begin and end. A pattern's rows are proved to differ from its first, before their units, only in the product and the date. |
 | **A prediction meets its own product's sales.** A name finds the product of that name, if there is one, and no two products share one. (`Sales`, `Trail.read`, `Contest.new`) | That each row of the sales file is entered, with its own period and number. |
 | **The right sale is fetched,** which is the one that was entered for that period. The baseline's is from the latest period that's a whole number of seasons back and before the period of issue. Periods are counted up by one at each day that starts one. (`History.units`, `History.tile`, `Contest.baseline`, `periods_follow_days`) | Which days start a week or a month, which the claims take from the code (`Calendar.starts_period`). |
-| **A loser is never recommended.** The method in the report's "Use" column, or marked in the CSV, has less absolute error than the baseline on the shared cases over all lead times, and no more squared error. By the totals of its own cases, it has no more of either. If any method is like that, the report names one, and none of them has less absolute error on the shared cases. (`advice`, `csv_text`, `GroupCard.winner`) | Ties, that the CSV marks the method which was picked, the notes, and the layout and rounding of all that's printed. |
-| **Following the advice never has more absolute error than the baseline,** on the horizons' shared cases together. Their number and the baseline's error are exact sums. (`follow_advice`) | That the advice's error is the sum of the picks' errors, which groups get an `as above` row, and how it's printed. |
+| **A loser is never recommended.** The method in the report's "Use" column, or marked in the CSV, has no more absolute or squared error than the baseline, on the shared cases over all lead times or by the totals of its own cases. Unless it's the preferred one, it's also *trusted*, which means that it has less absolute error on the shared cases as well. If any method is trusted, the report names the preferred one, or else a trusted one with the least absolute error on the shared cases. (`advice`, `csv_text`, `GroupCard.winner`) | Ties, that the CSV marks the method which was picked, the notes, and the layout and rounding of all that's printed. |
+| **A preference never costs over 5%.** The report only keeps the preferred method if some method is trusted, and it has at most 5% more absolute error on the shared cases than any that is. It always does then, unless it loses to the baseline. (`advice`, `GroupCard.pick`) | That a card's methods are in order of name, which "always" assumes. Reading and checking `--prefer`, and that it changes nothing but the advice. |
+| **Following the advice never has more absolute error than the baseline,** on the horizons' shared cases together. Their number and the baseline's error are exact sums. With no preference, its error is the sum of each horizon's least, among the baseline and the trusted methods. With one, it's at most 5% more than that. (`follow_advice`) | That with a preference the advice's error is the sum of the picks' errors, which groups get an `as above` row, and how it's printed. The 5% assumes that no total of absolute errors is negative. |
 | **A method's own cases are totaled exactly.** When a product's predictions are added to its group, each case with sales, a baseline and a method's prediction counts once for that method, whatever its rivals skipped. None is lost if a rival turns up late, or when two cores' cards are merged. (`Group.add`, `Group.add_rival`, `Group.card`, `GroupCard.merge`) | That each product's predictions are added once, and that a card's methods are in order of name. |
 | **No prediction vanishes within a stage.** The quick reader counts each line that it passes and that isn't blank. Both readers file each row that they count, or count it as left out. Scoring a batch and merging results keep the count. (`Scanner.scan`, `read_piece`, `Tally.add`, `Results.merge`) | Cutting the files into chunks, and which reason is given for one that's left out. |
 | **The readers' files are watched.** Before `io.open` or `io.reader` opens a file, `Watch.add` has been called for it. (src/main.stet) | That this notes its size and time, and that a change then stops the run. |
@@ -173,8 +194,8 @@ panic and prints no scores. It's proved that no findings get past that check (`f
 
 The tests compare the findings with a plain version's on generated files of many orders and layouts,
 with mistakes (src/plain.tests), and the whole command with a model (src/model.tests), with and without
-horizons. They compare each horizon with a run on only its rows (src/findings.tests). They rewrite a
-file before each of a run's file operations in turn (src/changes.tests). They check the built tool's
-totals against Python's exact integers on 5,000 products (test/large.py) and on a yearly review
-(test/review.py). `PROGRAM=$PWD/tmp/scorecard slow/review.sh` runs that review at full size.
+horizons and a preference. They compare each horizon with a run on only its rows (src/findings.tests).
+They rewrite a file before each of a run's file operations in turn (src/changes.tests). They check the
+built tool's totals against Python's exact integers on 5,000 products (test/large.py) and on a yearly
+review (test/review.py). `PROGRAM=$PWD/tmp/scorecard slow/review.sh` runs that review at full size.
 test/growth.py checks that runs with very many methods, horizons or blank lines finish in time.
