@@ -169,28 +169,46 @@ The proofs are about the code that the command runs, a stage at a time, and abou
 crash. No one claim goes all the way from the files to the report. With `--horizons`, what's said of a
 group goes for that group in each horizon, and "all lead times" are that horizon's.
 
-| Proved | Where that stops, and is only tested |
+These words are used below:
+- The *shared cases* are those with sales, a baseline and a prediction from all of a group's methods.
+- A method *loses* if it has more absolute or more squared error than the baseline over all lead
+  times, on the shared cases or on its own.
+- A method is *trusted* if it doesn't lose, and has less absolute error than the baseline on the shared
+  cases.
+- A *batch* is the predictions from one period of issue for some products, which are scored together.
+
+Several rules rest on these jobs, which are only tested:
+- Reading and checking the options.
+- Finding the columns and cells, and keeping each number with its own row.
+- Gathering each batch from all the files and cores, and scoring each of its products once.
+- Labeling totals with their method, group and horizon, keeping the methods in order of name, and
+  pairing up the totals from different cores.
+- The notes, and the layout and rounding of all that's printed.
+
+| Proved | What else is only tested |
 |-|-|
-| **The totals are exact.** A group's three totals at a lead time are what plain arithmetic gives on its cases, whatever the size or number of the errors. So are their sums over lead times, over groups with the same methods, and over two cores' cards. (`Sheet`, `Group.card`, `sum_over`, `pools`, `GroupCard.merge`) | That a pattern gives each row its own number. |
-| **The vector code never misreads a number.** If it gives a value for a cell of one to eight bytes, the cell is a number, and has that value. (`word_of`, `parse_whole`, `parse_two_places`, `parse_any`) | Refusing an empty cell, and the plain parser, which reads every other number. |
-| **Everyone is scored on the same cases.** The baseline and each of a group's methods are totaled over one list of cases, each with its own figure. If a method turns up late, or only on another core, the scores that lack it are dropped. (`Sheet`, `Group.add`, `GroupCard.merge`) | Putting the methods' names to their totals, in order, and looking them up for `--exclude`. Pairing the cores' cards by group and horizon. |
-| **No shared case is missed.** A *batch* has the predictions from one period of issue for some products. Each case in it that has sales, a baseline and all of its group's methods is scored, in that group. (`Tally.add`) | That a batch has just its own rows, from every file and core, before it's scored, and is scored once. |
-| **A horizon keeps to its lead times.** No two horizons overlap, and none has a shared case at a lead time outside it. A product is scored in a horizon with the sales at other lead times hidden, so a prediction there can't bring a method into the comparison, or be one of its own cases. (`Horizons`, `Tally`, `Tally.add_contest`, `ignores_other_leads`) | That the findings as a whole equal those from files with only its lead times. Reading the numbers in `--horizons`, and labeling each card and row with its horizon. |
+| **A loser is never recommended,** in the report's "Use" column or by the CSV's mark. If any method is trusted, the report names a trusted one with the least absolute error on the shared cases, unless it keeps your preferred one. (`advice`, `csv_text`, `GroupCard.winner`) | How ties are broken, and that the CSV marks the same method as the report. |
+| **A preference never costs over 5% on the shared cases.** The report keeps your method just when it doesn't lose, some method is trusted, and yours has at most 5% more absolute error than the best trusted one. On other cases it may cost more. (`advice`, `GroupCard.pick`) | The same limit for the CSV's mark, and that a preference changes nothing but the advice. |
+| **The `as above` row never has more absolute error than the baseline.** Its cases and the baseline's error are exact sums over the horizons. With no preference, its error is the sum of each horizon's least, among the baseline and the trusted methods. With one, it's at most 5% more than that. (`follow_advice`) | Which groups get the row, and that with a preference its error is the sum of the advised methods' errors. The 5% assumes that no total of absolute errors is negative. |
+| **The totals are exact.** A group's three totals at a lead time are what plain arithmetic gives on its cases, whatever the size or number of the errors. So are their sums over lead times, over groups with the same methods, and over cores. (`Sheet`, `Group.card`, `sum_over`, `pools`, `GroupCard.merge`) | |
+| **Everyone is scored on the same cases.** The baseline and each of a group's methods are totaled over one list of cases, each with its own figure. If a method first appears later in the files, the cases that lack it are taken out of the comparison. (`Sheet`, `Group.add`, `GroupCard.merge`) | |
+| **No shared case is missed.** Each one in a batch is scored, in its product's group. (`Tally.add`) | Finding the methods that `--exclude` names. |
+| **A method's own cases are totaled exactly.** Each case with sales, a baseline and the method's prediction counts once for it, whatever its rivals skipped. None is lost when a rival first appears, or when cores' totals are added. (`Group.add`, `Group.add_rival`, `Group.card`, `GroupCard.merge`) | |
+| **A horizon keeps to its lead times.** No two horizons overlap. A prediction at another lead time can't be one of a horizon's shared cases or of a method's own cases there, or bring a method into its comparison. (`Horizons`, `Tally`, `Tally.add_contest`, `ignores_other_leads`) | That a horizon's findings as a whole equal those from files with only its lead times. |
 | **The latest prediction counts,** of those that a method has for a case in the batch. (`latest_prediction_counts`, `Group.add`) | Refusing two from the same day. |
-| **Hindsight is never scored.** A row that's checked in full is rejected just when it was issued on its `date` or later. A row that's filed by a pattern was issued before its date, going by its own text, and gets that text's lead time. (`Forecasts.add`, `Trail.read`) | Finding the columns, and where a row's cells begin and end. A pattern's rows are proved to differ from its first, before their units, only in the product and the date. |
-| **A prediction meets its own product's sales.** A name finds the product of that name, if there is one, and no two products share one. (`Sales`, `Trail.read`, `Contest.new`) | That each row of the sales file is entered, with its own period and number. |
-| **The right sale is fetched,** which is the one that was entered for that period. The baseline's is from the latest period that's a whole number of seasons back and before the period of issue. Periods are counted up by one at each day that starts one. (`History.units`, `History.tile`, `Contest.baseline`, `periods_follow_days`) | Which days start a week or a month, which the claims take from the code (`Calendar.starts_period`). |
-| **A loser is never recommended.** The method in the report's "Use" column, or marked in the CSV, has no more absolute or squared error than the baseline, on the shared cases over all lead times or by the totals of its own cases. Unless it's the preferred one, it's also *trusted*, which means that it has less absolute error on the shared cases as well. If any method is trusted, the report names the preferred one, or else a trusted one with the least absolute error on the shared cases. (`advice`, `csv_text`, `GroupCard.winner`) | Ties, that the CSV marks the method which was picked, the notes, and the layout and rounding of all that's printed. |
-| **A preference never costs over 5%.** The report only keeps the preferred method if some method is trusted, and it has at most 5% more absolute error on the shared cases than any that is. It always does then, unless it loses to the baseline. (`advice`, `GroupCard.pick`) | That a card's methods are in order of name, which "always" assumes. Reading and checking `--prefer`, and that it changes nothing but the advice. |
-| **Following the advice never has more absolute error than the baseline,** on the horizons' shared cases together. Their number and the baseline's error are exact sums. With no preference, its error is the sum of each horizon's least, among the baseline and the trusted methods. With one, it's at most 5% more than that. (`follow_advice`) | That with a preference the advice's error is the sum of the picks' errors, which groups get an `as above` row, and how it's printed. The 5% assumes that no total of absolute errors is negative. |
-| **A method's own cases are totaled exactly.** When a product's predictions are added to its group, each case with sales, a baseline and a method's prediction counts once for that method, whatever its rivals skipped. None is lost if a rival turns up late, or when two cores' cards are merged. (`Group.add`, `Group.add_rival`, `Group.card`, `GroupCard.merge`) | That each product's predictions are added once, and that a card's methods are in order of name. |
-| **No prediction vanishes within a stage.** The quick reader counts each line that it passes and that isn't blank. Both readers file each row that they count, or count it as left out. Scoring a batch and merging results keep the count. (`Scanner.scan`, `read_piece`, `Tally.add`, `Results.merge`) | Cutting the files into chunks, and which reason is given for one that's left out. |
-| **The readers' files are watched.** Before `io.open` or `io.reader` opens a file, `Watch.add` has been called for it. (src/main.stet) | That this notes its size and time, and that a change then stops the run. |
-| **An override is judged fairly.** It's set against its own case's figure and sales, and is worse just when it's further from those sales. (`add_effects`, `Effect.of`) | Which override belongs to which prediction, and adding up their effects. |
+| **Hindsight is never scored.** A prediction that's kept for scoring was issued before its `date`, and has the lead time that its dates give. None that was in time is rejected as late. (`Forecasts.add`, `Trail.read`) | |
+| **A prediction meets its own product's sales.** A name finds the product of that name, if there is one, and no two products share one. (`Sales`, `Trail.read`, `Contest.new`) | That each row of the sales file is entered, under its own period. |
+| **The right period's sales are used.** The baseline's are from the latest period that's a whole number of seasons back and before the period of issue. Periods are numbered without gaps. (`History.units`, `History.tile`, `Contest.baseline`, `periods_follow_days`) | Which days start a week or a month, which the claims take from the code (`Calendar.starts_period`). |
+| **The vector code never misreads a number.** If it gives a value for a cell of one to eight bytes, the cell is a number, and has that value. (`word_of`, `parse_whole`, `parse_two_places`, `parse_any`) | Refusing an empty cell, and the plain parser, which reads every other number. |
+| **No prediction vanishes within a stage.** The quick reader counts each line that it passes and that isn't blank. Each row that a reader counts is kept for scoring, or counted as left out. Scoring and adding up keep that count. (`Scanner.scan`, `read_piece`, `Tally.add`, `Results.merge`) | Cutting the files into chunks, and which reason is given for a row that's left out. |
+| **An override is only blamed if it's further from the sales** than the figure that it's set against. That figure and those sales come from one and the same case. (`add_effects`, `Effect.of`) | That this is the override's own case, that no override is missed, and adding up their effects. |
+
+That a changed file stops the run is only tested. All that's proved is that each file is put on the
+list to be watched before it's opened (src/main.stet).
 
 Checked on every run: the rows that were read equal the predictions that were compared plus those that
 were left out. Neither side is worked out from the other. If they differ, the command stops with a
-panic and prints no scores. It's proved that no findings get past that check (`findings.of`).
+panic. It's proved that there are then no scores to print (`findings.of`).
 
 The tests compare the findings with a plain version's on generated files of many orders and layouts,
 with mistakes (src/plain.tests), and the whole command with a model (src/model.tests), with and without
