@@ -45,3 +45,59 @@ Each is as README.md or NOTES.md says. I ran them all. The small ones use `--per
 - 5,000 forecast files, 3,000 lead times, a million repeated rows, 100,000 methods and 100,000 groups.
   All took under 6 s, except 100,000 groups in 52 horizons, at 12 s and 4.9 GB. The slowest with
   100,000 methods took 3.7 s, when each product had its own and the rows were shuffled.
+
+## 2027-01-07, at 0f75161 (a second look)
+This one looked at which files are refused, the printed tables, and the gaps not listed above. I found
+one bug that can give wrong advice, and one in a last digit. Lost help text still exits with 101.
+
+### Bugs
+1. **Monthly sales can be scored though their first date doesn't begin a month.** Run these with
+   `--period month`. The sales are an export that began on 25 January, so it has a week of that month.
+
+       product,group,date,units        method,product,issued,date,units
+       a,g,2025-01-25,20               ml,a,2025-12-15,2026-01-01,150
+       a,g,2026-01-01,100
+
+   The right answer is exit code 1 and "line 2: date 2025-01-25 isn't the first day of a month".
+   NOTES.md calls such a date a mistake in either kind of file, and the same bytes get that answer
+   through a pipe, as `<(cat sales.csv)`. From the file, it takes the 20 for all of January, advises
+   `ml` at -37.5% and exits with 0, with no warning. If the whole month sold 95, `ml` loses, 50 to 5.
+
+   It also accepted 5,000 products in order of date that all began on the 25th, and 100 products in
+   order of product whose 24 months were all dated the 15th, or all the month's last day. With 5,000
+   products, those last two were refused.
+2. **The RMSE can be printed below the MAE.** A product sold 120 and then 100, and a method says
+   110.555. With one case the two are equal, so both should read 10.56. It prints an MAE of 10.56 and
+   an RMSE of 10.55. Some percentages that end in a half go down too. No advice or CSV total is affected.
+
+### Gaps that could hurt, for the owner to decide
+Each is as README.md or NOTES.md says, and I ran them all. In 2 and 3, product a sold 120 in January
+2025 and 100 in January 2026, with `--period month`.
+1. **A feed that dies between rows is scored as if whole.** Put the `vendor` rows of
+   example/forecasts.csv first, and pipe in only the first 25 lines. It says "Compared 24 of 24", and
+   advises `vendor` for drinks, where the whole file gives `smoothing`.
+2. **A method can drop out without being named.** `ml` says 115 for `a`, and `ets` says 100 for `A`.
+   The advice is `ml`, and `ets` appears nowhere. The only sign is "1 with no sales for the product and
+   date", which is also where every ordinary prediction of the future is counted.
+3. **A reissue hides a harmful override.** On 1 December `ml` says 105, overridden to 500. On the 20th
+   it says 105 again, with no override. The section on overrides says "There are none to score."
+4. **A missing `--period` isn't noticed.** Weekly files get lead times in days, so with
+   `--horizons 1-4,5-` a prediction from one week ahead is scored under `5-`. And with daily sales of
+   10, a perfect monthly forecast of 310 is set against the 1st alone, and gets "no method beats it".
+
+### What else I tried
+- About 55,000 small runs and 370 with 600 to 3,000 products, on one to four cores, against a new
+  Python model that also says whether a file must be refused. Half had a mistake, often in the first or
+  last row. They had files split by method, issue, product or date, each with its own order and
+  columns, a few rows out of place, unknown products, and notes with a row inside their quotes. The
+  exit code, totals, mark, counts and list of harmed products differed only by bug 1. Another 200
+  agreed under valgrind, which has no AVX-512.
+- Every MAE, RMSE, bias, percentage and verdict in the tables of lead times of 7,500 reports, pooled
+  and `--by-group`, against exact arithmetic. They differed only by bug 2.
+- 21.6 million daily predictions, as a file for each of 10,000 products (4.6 s and 1.6 GB), and as
+  7,200 files by day and group (1.7 s). With the sales newest first, or `ulimit -n 256`, the totals
+  were the same. The low limit prints a needless "Raise ulimit -n" to standard error.
+- During a run, a chmod or a new hard link didn't stop it. A touch did, as did renaming over the file
+  a copy with the same size and time.
+- CR line ends, UTF-16, an unquoted inch mark, a folder, an empty file and the files in the wrong
+  order were each refused with a message.
