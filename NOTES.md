@@ -1,11 +1,7 @@
 # Notes
 
 ## Open questions about the spec
-1. Should `--prefer` keep a method that's within 5% but loses to the baseline? The ticket makes no
-   exception for that, but rule 1 outranks it. So a method with more absolute or more squared error
-   than the baseline, on the shared cases or its own, isn't kept, and the row stays as it was.
-2. Should it keep one that only ties with the baseline? It does, since a tie isn't a loss. Without
-   the option, a method still has to beat the baseline.
+None.
 
 ## Rules that must always hold
 1. I'm never told to use a method that loses to repeating last season's figures, on the shared cases

@@ -916,6 +916,40 @@ test "a preferred method that's close isn't kept if it loses to last season" wit
   expect output_of(sales, forecasts, "--prefer ets").contains("\n{advice}\n\n")
 }
 
+test "a preferred method goes if it loses by squared error alone, and stays if it ties"
+    with scenarios {
+  sales = """
+    a,tea,2025-03-01,130
+    a,tea,2026-03-01,100
+    b,tea,2025-03-01,130
+    b,tea,2026-03-01,100
+    c,wine,2025-03-01,141
+    c,wine,2026-03-01,100
+    """
+  forecasts: List<Text> = [
+    says("ml", "121", "a b") + says("ml", "140", "c"),
+    says("ets", "143", "a") + says("ets", "100", "b") + says("ets", "59", "c"),
+  ]
+  report = """
+    Compared 6 of 6 predictions.
+
+    Recommendations
+    Group  Use  Cases    MAE  vs baseline  Note
+    tea    ml       2  21.00       -30.0%
+    wine   ets      1  41.00         same  preferred to ml (MAE 40.00)
+
+    By lead time in months, for all groups
+    Lead  Cases  Method         MAE   RMSE    Bias  vs baseline
+       1      3  last-season  33.67  34.06  +33.67
+                 ets          28.00  34.30   +0.67       -16.8%  loses
+                 ml           27.33  28.76  +27.33       -18.8%  beats
+     all      3  last-season  33.67  34.06  +33.67
+                 ets          28.00  34.30   +0.67       -16.8%  loses
+                 ml           27.33  28.76  +27.33       -18.8%  beats
+    """
+  expect_report([sales], forecasts, report, "--prefer ets")
+}
+
 test "the command agrees with a plain model" (period: Unit) with scenarios {
   world = model.any_world(period.name)
   (totals, summary) = world.expected()
