@@ -1039,6 +1039,20 @@ test "each mistake has its message and exit code" with scenarios {
   })
 }
 
+test "monthly sales that begin in the middle of a month are refused" with scenarios {
+  mid_months = List.filled_by(12, i => "a,g,2025-{(i + 1).zero_pad(2)}-15,100\n").join("")
+  (first_date, rows) = each(
+    ("2025-01-25", "a,g,2025-01-25,20\na,g,2026-01-01,100\n"),
+    ("2025-01-15", "{mid_months}a,g,2026-01-15,100\n"),
+  )
+  with_tool(() => {
+    write_file("s.csv", "product,group,date,units\n{rows}")
+    write_file("f.csv", "method,product,issued,date,units\nml,a,2025-12-15,2026-01-01,150\n")
+    expect run_command("s.csv f.csv --period month")
+      == stopped(1, "s.csv: line 2: date {first_date} isn't the first day of a month")
+  })
+}
+
 test "a file that's overwritten during a run is never scored as a mix" with scenarios {
   rows = List.filled_by(200, i => "m{i},tea,2026-02-20,2026-03-01,11\n").join("")
 

@@ -38,6 +38,14 @@ expect_text err '--horizons'
 expect_exit 1 "$PROGRAM" forecasts.csv sales.csv
 expect_text err 'no column named group'
 
+# A part month is refused, from a file and from a pipe.
+printf 'product,group,date,units\na,g,2025-01-25,20\na,g,2026-01-01,100\n' > part.csv
+for command in '"$PROGRAM" part.csv' 'cat part.csv | "$PROGRAM" /dev/stdin'; do
+  expect_exit 1 sh -c "$command forecasts.csv --period month"
+  expect_text err "line 2: date 2025-01-25 isn't the first day of a month"
+  [ ! -s out ]
+done
+
 expect_exit 2 "$PROGRAM" sales.csv missing
 expect_text err 'no such file or folder'
 
