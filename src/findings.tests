@@ -1,5 +1,7 @@
 import random
+import sim
 import system { FakeDisk }
+import time { Date }
 import ./horizons { Horizons }
 import ./plain
 import ./samples { Sample, any_horizons, sample }
@@ -158,6 +160,56 @@ test "sales that clash with those in another core's part of the file" {
     Sample { rules, sales: copy sales.bytes, forecasts: [copy forecasts.bytes] },
     small,
   )
+}
+
+// Which of a file's rows get a wrong date.
+type Slip = first_row | last_row | any_row | one_date | all_rows
+
+// Moves some dates of a tidy file a few days into their periods.
+fn slipped(file: [u8], slip: Slip, days: Int) -> List<u8> {
+  text = file.utf8() else panic("it's tidy")
+  var rows = text.lines().map(line => line.split(',').map(cell => "{cell}"))
+  column = rows[0].find_where(title => title == "date") else panic("it has dates")
+  chosen = match slip {
+    :first_row => 1
+    :last_row => rows.size - 1
+    else => 1 + Sim.below(rows.size - 1)
+  }
+
+  chosen_date = rows[chosen][column]
+  for i in 1..rows.size {
+    edit date = rows[i][column]
+    if i == chosen or slip is :all_rows or (slip is :one_date and date == chosen_date) {
+      date = "{Date.parse(date)?.plus_days(days) else panic("that's a date")}"
+    }
+  }
+
+  concat([rows.map(row => row.join(",")).join("\n")])
+}
+
+test "a date that doesn't begin its period stops the run, wherever it is" (
+  seed: u32,
+  slip: Slip,
+  is_in_sales: Bool,
+  is_cut_small: Bool,
+) {
+  var next = Int(seed), files = sample(next, true)
+  while files.rules.unit is :day { (next, files) = (next + 1, sample(next + 1, true)) }
+
+  days = 1 + Sim.below(if files.rules.unit is :week { 6 } else { 27 })
+  edit file = if is_in_sales {
+    files.sales
+  } else {
+    files.forecasts[Sim.below(files.forecasts.size)]
+  }
+
+  file = slipped(file, slip, days)
+
+  (paths, sizes) = (files.save(), if is_cut_small { small } else { Sizes {} })
+  expect outcome(() => of("sales.csv", paths, files.rules, sizes)) is :stopped(stop)
+    and stop.exit_code == 1
+    and stop.message.contains("isn't the first day of a {files.rules.unit.name}")
+  expect_plain_outcome(files, sizes)
 }
 
 // Puts the columns of a file in the order that has this number.

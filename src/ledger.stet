@@ -136,6 +136,8 @@ type Reader {
   ledger: Ledger = Ledger {},
 }
   claim @date_text.size == 10
+  // A row with this date isn't checked again, and the rows that follow its pattern never are.
+  claim @calendar.starts_period(@date)
 
 fn Reader.set_date(edit self) {
   row = Row(0, @cells, @columns.width)
