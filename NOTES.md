@@ -23,6 +23,8 @@ None.
 10. My preference never gets me advice with over 5% more absolute error than I'd have had without it.
 11. My preference changes only the advice, and never the counts, the tables of lead times, the CSV's
     totals or the section on overrides.
+12. A `date` that doesn't begin its period always stops the run, wherever it is in either kind of
+    file, and whether or not I pipe that file in.
 
 ## Other rules
 - Losing is judged over all lead times together, or all of a horizon's. A recommended method can
@@ -31,8 +33,7 @@ None.
   its unmatched predictions count" by name, and "most predictions are unmatched". A group with one of
   the third kind doesn't say "no method beats it".
 - A date with no row of sales is unknown, and not zero, so it isn't scored.
-- Weeks begin on the weekday of the first date in the sales file. A `date` that doesn't begin a
-  period is a mistake, in either kind of file.
+- Weeks begin on the weekday of the first date in the sales file.
 - A malformed row stops the run, and no scores are printed. So does a product in two groups, or with
   two rows of sales for one date. Rejected and unmatched predictions are only counted.
 - A file's time of change is that of its contents, so new permissions don't stop a run. If several

@@ -141,8 +141,9 @@ type Reader {
 
 fn Reader.set_date(edit self) {
   row = Row(0, @cells, @columns.width)
-  @date = row.day(@columns.date, "date")
-  row.check_start(@date, @calendar)
+  date = row.day(@columns.date, "date")
+  row.check_start(date, @calendar)
+  @date = date
   @date_text.clear()
   @date_text.extend(@cells.cell(@columns.date))
 }
@@ -198,6 +199,8 @@ simd fn Reader.scan(edit self, bytes: [u8], first: Size) -> Size {
 
 fn read_part(source: Source, take chunks: Chunks, columns: Columns, calendar: Calendar) -> Ledger {
   date = Day(Date.from_day_number(calendar.anchor))
+  if not calendar.starts_period(date) { fail Declined {} }
+
   var reader = Reader {
     columns,
     calendar,
