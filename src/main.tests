@@ -950,6 +950,49 @@ test "a preferred method goes if it loses by squared error alone, and stays if i
   expect_report([sales], forecasts, report, "--prefer ets")
 }
 
+test "predictions of the future are counted apart from those whose sales are missing"
+    with scenarios {
+  sales = """
+    a,g,2026-02-01,12
+    a,g,2025-01-01,20
+    a,g,2025-02-01,20
+    a,g,2026-01-01,10
+    b,g,2025-01-01,3
+    """
+  forecasts = """
+    ml,a,2025-12-15,2026-01-01,11,
+    ml,a,2025-12-15,2026-02-01,15,
+    ml,a,2025-12-15,2026-03-01,12,
+    ml,b,2025-12-15,2026-01-01,50,
+    ml,b,2025-12-15,2026-02-01,50,
+    ml,b,2025-12-15,2026-03-01,50,
+    ml,new,2025-12-15,2026-02-01,5,
+    ml,new,2025-12-15,2026-03-01,5,
+    ml,new,2025-12-15,2026-04-01,5,
+    ml,a,2026-03-01,2026-03-01,12,
+    """
+  report = """
+    Compared 2 of 10 predictions.
+      1 rejected as issued after the fact, in f.csv (first on line 11)
+      4 for dates after the last sales
+      3 with no sales for the product and date
+
+    Recommendations
+    Group  Use  Cases   MAE  vs baseline  Note
+    g      ml       2  2.00       -77.8%
+
+    By lead time in months, for g
+    Lead  Cases  Method         MAE   RMSE    Bias  vs baseline
+       1      1  last-season  10.00  10.00  +10.00
+                 ml            1.00   1.00   +1.00       -90.0%  beats
+       2      1  last-season   8.00   8.00   +8.00
+                 ml            3.00   3.00   +3.00       -62.5%  beats
+     all      2  last-season   9.00   9.06   +9.00
+                 ml            2.00   2.24   +2.00       -77.8%  beats
+    """
+  expect_report([sales], [forecasts], report)
+}
+
 test "the command agrees with a plain model" (period: Unit) with scenarios {
   world = model.any_world(period.name)
   (totals, summary) = world.expected()
