@@ -1021,6 +1021,25 @@ test "the command agrees with a plain model in horizons" (period: Unit) with sce
   })
 }
 
+test "the command agrees with the model on what's missing, whatever else is left out" (period: Unit)
+    with scenarios {
+  world = model.any_patchy_world(period.name)
+  horizons = sim.one_of(["1-", "1", "2-", "1,2", "3-"])
+  exclude = world.guesses.first_items(Sim.below(2)).map(g => g.method)
+  with_tool(() => {
+    write_file("s.csv", world.sales_file())
+    write_file("f.csv", world.forecast_file())
+    var command = "s.csv f.csv --period {period.name} --season {world.season}"
+    if horizons != "1-" { command.add(" --horizons {horizons}") }
+    for method in exclude { command.add(" --exclude {method}") }
+
+    counts = run_command("{command} --csv").stderr
+    unsold = counts.lines().filter(line => line.contains("last sales") or line.contains("product"))
+    expect unsold.join("\n") == world.expected_unsold().join("\n")
+    expect run_command(command).stdout.contains(".\n{counts}\nRecommendations\n")
+  })
+}
+
 // The report's sections, apart from the recommendations.
 fn without_advice(report: Str) -> List<Text> {
   report.split_text("\n\n")

@@ -64,6 +64,19 @@ pub fn any_close_race(period: Str) -> World {
   world
 }
 
+// Here the sales may end early or lack a product, and the rows may be in order.
+pub fn any_patchy_world(period: Str) -> World {
+  var world = any_world(period)
+  (last, gone) = (sim.one_of(world.starts[3..]), sim.one_of(["", "tea", "bun"]))
+  world.sales.retain(s => s.date <= last and s.product != gone)
+  if Sim.below(2) == 1 {
+    world.sales.sort_by(s => (s.product[..], s.date))
+    world.guesses.sort_by(g => (g.issued, g.method[..], g.product[..], g.date))
+  }
+
+  world
+}
+
 fn World.add_guesses(edit self, method: Str, product: Str) {
   for i in 4..@starts.size {
     for start in @starts[i - 2..i + 1] {
@@ -249,6 +262,19 @@ pub fn World.expected_in(self, horizons: Str) -> (Text, Text, Text) {
   outside = @valid().size - @within(horizons).valid().size
   line = if outside > 0 { "  {outside} at a lead time outside the horizons" } else { "" }
   (text, @summary(compared), line)
+}
+
+// Returns the summary's lines on predictions that were in time, but have no sale.
+pub fn World.expected_unsold(self) -> List<Text> {
+  unsold = @guesses.filter(g => g.issued < g.date and @sale(g.product, g.date) is none)
+  future = unsold.count(g => @sales.all(s => s.date < g.date))
+  var lines = List<Text>()
+  if future > 0 { lines.push("  {future} for dates after the last sales") }
+  if future < unsold.size {
+    lines.push("  {unsold.size - future} with no sales for the product and date")
+  }
+
+  lines
 }
 
 // Returns how the report's section on overrides begins.
