@@ -39,8 +39,9 @@ None.
 - A file's time of change is that of its contents, so new permissions don't stop a run. If several
   files changed, the first that was opened is named.
 - If a method has several predictions for a case, the latest issued counts, along with its override.
-  Two from the same day stop the run, unless they're left out as late, without sales, excluded or
-  outside the horizons. A prediction is counted under the first of those reasons that applies.
+  Two from the same day stop the run, unless they're left out as late, after the last sales,
+  without sales, excluded or outside the horizons. A prediction is counted under the first of those
+  reasons that applies.
 - A group's methods are those with at least one prediction in it that's in time and has sales. Only
   groups with the same methods share a table of lead times. Both are settled for each horizon.
 - A tie between methods goes to the smaller squared error, and then to the first name. A preferred

@@ -85,6 +85,20 @@ for one that's removed, or replaced by renaming. These changes go unseen, and ca
   the baseline over those, and a note says so if it had beaten the baseline on the shared ones.
 - **An override** is set against the figure that it replaced. Methods are scored on their own figures.
 
+## What's missing
+The report begins by counting the predictions that were left out, with a line for each reason that
+has any. `--csv` prints those lines to standard error.
+
+      182,000 for dates after the last sales
+      182,684 with no sales for the product and date
+
+- **`for dates after the last sales`** has each prediction that's in time, and is for a date after the
+  latest one anywhere in the sales file, whatever its product, method or lead time. These are
+  ordinary predictions of the future.
+- **`with no sales for the product and date`** has those for earlier dates, or the latest, that have
+  no row of sales. A missing row is unknown, and not zero. If this count is large, check that the
+  export kept its zeros, and that both files spell the products alike.
+
 ## Planning horizons
 If you order a month ahead and buy further out, ask for advice on each:
 

@@ -6,7 +6,7 @@ import ./batches { Batch, Label, Placed, Run, lead_at }
 import ./calendar { Period, Season, last_season }
 import ./figures {
   Lane, Lanes, Tile, all_lanes, code_for, code_of, has_lane, is_empty_without_lanes, known_lanes,
-  lane_count, lanes_within, large, unknown,
+  lane_count, lanes_between, lanes_within, large, unknown,
 }
 import ./quantity { Quantity }
 import ./sales { Product, Sales }
@@ -20,6 +20,13 @@ pub inline fn Place.period(self, lane: Lane) -> Int {
   }
 
   @issue + lead_at(@block, lane)
+}
+
+// The lanes that are about this period or a later one.
+pub inline fn Place.lanes_from(self, period: Int) -> Lanes {
+  claim every k in 0..lane_count { has_lane(result, k) == (@period(k) >= period) }
+
+  lanes_between((period - @period(0)).clamp(0, lane_count), lane_count)
 }
 
 // The latest period before that of issue that's a whole number of seasons before the lane's.

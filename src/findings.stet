@@ -73,6 +73,7 @@ pub fn of(
   left = LeftOut {
     rows: results.rows,
     late: results.late,
+    future: results.future,
     without_sales: results.without_sales,
     excluded: results.excluded,
     outside_horizons: results.outside_horizons,

@@ -405,6 +405,23 @@ test "rows of unknown products can't send a prediction to another job than its r
   expect of("sales.csv", files.save(), files.rules, small).cards[0].overall().cases == 1
 }
 
+test "rows that follow a pattern are the future from just past the last sales" {
+  (product, is_excluded) = (each("p0", "gone"), each(false, true))
+  dates = List.filled_by(
+    40,
+    i => Date.from_day_number(Date { year: 2026, month: 1, day: 13 }.day_number() + i),
+  )
+  files = january([dates.map(date => "m,{product},2026-01-12,{date},1\n").join("")])
+  rules = Rules {
+    ..files.rules,
+    exclude: if is_excluded { ["m"] } else { [] },
+    horizons: horizons_of(each("1-", "1-19", "1-18,21-")),
+  }
+
+  left = of("sales.csv", files.save(), rules).left
+  expect left.future == 21 and left.without_sales == if product == "gone" { 19 } else { 0 }
+}
+
 test "the same repeated prediction is reported, however the work is cut up" {
   rows = january_rows("m", [1, 2])
   expect_plain_outcome(january([rows, rows]), each(small, Sizes {}))

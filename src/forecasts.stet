@@ -1,7 +1,7 @@
 // Checks a row of forecasts, and files its prediction in a batch.
 import time
 import ./batches { Band, Batch, Label, Prediction, Slot }
-import ./calendar { Calendar, Day }
+import ./calendar { Calendar, Day, Period }
 import ./cells { Row }
 import ./quantity { Quantity }
 import ./rows { Header, bad_line }
@@ -12,12 +12,13 @@ import ./split { Cells }
 // What the output calls the baseline, so no method can have this name.
 pub const baseline_name = "last-season"
 
-// Each prediction is in `filed`, or else it's counted in `late` or `without_sales`.
+// Each prediction is in `filed`, or else it's counted in `late`, `future` or `without_sales`.
 pub type Forecasts {
   pub readonly band_size: BandSize,
   pub readonly methods: Map<Text, u32> = Map(),
   pub readonly filed: Map<Slot, Batch> = Map(),
   pub readonly late: Int = 0,
+  pub readonly future: Int = 0,  // for dates after the last sales
   pub readonly without_sales: Int = 0,
   spare: List<Batch> = [],  // empty ones, whose memory can be used again
 }
@@ -31,7 +32,7 @@ pub type Forecasts {
 
 // How many predictions it accounts for.
 pub spec fn Forecasts.accounted(self) -> Int {
-  @late + @without_sales + @filed.entry_list().sum(each => each.value.labels().size)
+  @late + @future + @without_sales + @filed.entry_list().sum(each => each.value.labels().size)
 }
 
 // Says which predictions are filed in a slot.
@@ -79,7 +80,12 @@ pub fn Forecasts.clear_batches(edit self) {
   }
 }
 
-pub fn Forecasts.count_without_sales(edit self, count: Size) { @without_sales += count }
+// Counts predictions that were in time but needn't be filed, for `count` periods from `first` on.
+pub inline fn Forecasts.count_unsold(edit self, first: Period, count: Size, sales: Sales) {
+  covered = (sales.end - first).clamp(0, count)
+  @without_sales += covered
+  @future += count - covered
+}
 
 // `known` is the entry's product, or none if the sales don't have it.
 pub inline fn Forecasts.add(edit self, entry: Entry, known: u32?, sales: Sales) {
@@ -88,6 +94,8 @@ pub inline fn Forecasts.add(edit self, entry: Entry, known: u32?, sales: Sales) 
   spec is_late = entry.issued.number >= entry.date.number
   claim @late == old @late + if is_late { 1 } else { 0 }
   claim if is_late { identical(@filed, old @filed) }
+  spec is_future = not is_late and sales.calendar.period_of(entry.date) >= sales.end
+  claim @future == old @future + if is_future { 1 } else { 0 }
   claim @accounted() == (old self).accounted() + 1
 
   // Any other that may have sales is filed under its own product, method, day of issue and lead
@@ -117,9 +125,9 @@ pub inline fn Forecasts.add(edit self, entry: Entry, known: u32?, sales: Sales) 
   }
 
   // The tally finds any others that have no sales, but these needn't be kept until then.
-  is_covered = sales.calendar.period_of(entry.date) < sales.end
-  (some(product), true) = (known, is_covered) else {
-    @without_sales += 1
+  period = sales.calendar.period_of(entry.date)
+  (some(product), true) = (known, period < sales.end) else {
+    @count_unsold(period, 1, sales)
     return
   }
 
@@ -134,6 +142,7 @@ pub fn Forecasts.merge(edit self, other: Forecasts) {
 
   renumbered = other.methods.keys().map(name => @method_number(name))
   @late += other.late
+  @future += other.future
   @without_sales += other.without_sales
   for slot, batch in other.filed { @batch_at(slot).append(batch, renumbered) }
 }

@@ -8,6 +8,7 @@ pub data LateFile { name: Text, count: Int, first_line: Int }
 pub data LeftOut {
   rows: Int = 0,
   late: List<LateFile> = [],
+  future: Int = 0,  // for dates after the last sales
   without_sales: Int = 0,
   excluded: Int = 0,
   outside_horizons: Int = 0,
@@ -15,7 +16,12 @@ pub data LeftOut {
 }
 
 pub spec fn LeftOut.dropped(self) -> Int {
-  @late.sum(file => file.count) + @without_sales + @excluded + @outside_horizons + @superseded
+  @late.sum(file => file.count)
+    + @future
+    + @without_sales
+    + @excluded
+    + @outside_horizons
+    + @superseded
 }
 
 // Whether each row was either compared or left out for one reason.
@@ -24,7 +30,7 @@ pub fn LeftOut.adds_up(self, cards: [GroupCard]) -> Bool {
 
   in_groups = cards.sum(card => card.compared() + card.unmatched + card.without_baseline)
   late = @late.sum(file => file.count)
-  @rows == in_groups + late + @without_sales + @excluded + @outside_horizons + @superseded
+  @rows == in_groups + late + @future + @without_sales + @excluded + @outside_horizons + @superseded
 }
 
 pub fn LeftOut.text(self, cards: [GroupCard]) -> Text {
@@ -33,6 +39,7 @@ pub fn LeftOut.text(self, cards: [GroupCard]) -> Text {
     (file.count, "rejected as issued after the fact, in {place}")
   })
 
+  reasons.push((@future, "for dates after the last sales"))
   reasons.push((@without_sales, "with no sales for the product and date"))
   reasons.push((@excluded, "from an excluded method"))
   reasons.push((@outside_horizons, "at a lead time outside the horizons"))

@@ -41,7 +41,7 @@ fn with_tool(scene: fn()) {
 const accounts = """
   Compared 5 of 11 predictions.
     1 rejected as issued after the fact, in vendor.csv (first on line 2)
-    1 with no sales for the product and date
+    1 for dates after the last sales
     1 replaced by a later one at the same lead time
     1 not matched by every method in the group
     2 with no sales from last season
@@ -555,7 +555,7 @@ test "a prediction outside the horizons is only counted, unless it has an earlie
     The baseline is last season's sales. A season is 12 months.
     Compared 2 of 10 predictions.
       1 rejected as issued after the fact, in f.csv (first on line 11)
-      1 with no sales for the product and date
+      1 for dates after the last sales
       1 from an excluded method
       4 at a lead time outside the horizons
       1 replaced by a later one at the same lead time

@@ -94,6 +94,7 @@ data Pile {
 
 fn Pile.read(edit self, take table: Table, name: Str, sales: Sales) {
   columns = Columns.of(table.read_header())
+  last_period = sales.units.keys().map(key => key.1).max() else panic("there are sales")
   var late = List<Int>()
   while table.next() is some(piece) {
     piece.each_row((line, cells) => {
@@ -123,6 +124,8 @@ fn Pile.read(edit self, take table: Table, name: Str, sales: Sales) {
           final,
           sold,
         })
+      } else if period > last_period {
+        @left.future += 1
       } else {
         @left.without_sales += 1
       }

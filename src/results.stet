@@ -33,6 +33,7 @@ pub data Results {
   methods: Set<Text> = Set(),                        // all that any row named
   rows: Int = 0,
   late: List<LateFile> = [],
+  future: Int = 0,
   without_sales: Int = 0,
   excluded: Int = 0,
   outside_horizons: Int = 0,
@@ -42,7 +43,7 @@ pub data Results {
 
 // The predictions that were in time, but are in no group's card.
 pub spec fn Results.left_out(self) -> Int {
-  @without_sales + @excluded + @outside_horizons + @superseded
+  @future + @without_sales + @excluded + @outside_horizons + @superseded
 }
 
 pub spec fn Results.accounted(self) -> Int { @left_out() + count_in(@cards.entry_list()) }
@@ -60,6 +61,7 @@ pub fn Results.add_repeat(edit self, repeat: Repeat) {
 // Accounts for what was read but isn't in any batch, apart from late predictions.
 pub fn Results.add_rows(edit self, read: Forecasts) {
   @methods.extend(read.methods.keys())
+  @future += read.future
   @without_sales += read.without_sales
 }
 
@@ -83,6 +85,7 @@ pub fn Results.merge(edit self, take other: Results) {
   @methods.add_all(other.methods)
   @rows += other.rows
   @late.extend(other.late)
+  @future += other.future
   @without_sales += other.without_sales
   @excluded += other.excluded
   @outside_horizons += other.outside_horizons

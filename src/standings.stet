@@ -1,16 +1,16 @@
 // Settles which methods compete in a contest, and which of their predictions count.
-import ./batches { Run, size_of }
+import ./batches { Run, size_within }
 import ./contests { Contest, Standing, count_standing, first_run }
 import ./coverage { extends }
-import ./figures { Lanes, has_lane, is_empty_without_lanes, lane_count, lanes_split }
+import ./figures { Lanes, has_lane, is_empty_without_lanes, lane_count }
 import ./groups { Group, Rival }
 
-// Has each rival's one run stand. Returns the shared lanes, and how many predictions have no sales.
+// Has each rival's one run stand. Returns the shared lanes.
 pub inline fn settle_usual(
   contest: Contest,
   methods: ProofOnly<List<u32>>,
   edit standing: List<Standing>,
-) -> (Lanes, Int) {
+) -> Lanes {
   spec runs = contest.runs
   proved require methods.size == runs.size,
     every i in 0..runs.size { runs[i].run.method == methods[i] }
@@ -18,14 +18,14 @@ pub inline fn settle_usual(
     every i in 0..j { methods[i] < methods[j] }
   }
 
-  claim contest.is_settled(methods, standing, result.0)
-  claim count_standing(standing) + result.1 == size_of(runs)
+  claim contest.is_settled(methods, standing, result)
+  claim count_standing(standing) == size_within(runs, contest.with_sales())
 
   with_sales = contest.with_sales()
-  var shared = with_sales, without_sales = 0
+  var shared = with_sales
   standing.clear()
   for i, placed in contest.runs {
-    invariant standing.size == i and count_standing(standing) + without_sales == size_of(runs[..i])
+    invariant standing.size == i and count_standing(standing) == size_within(runs[..i], with_sales)
     invariant every j in 0..i {
       standing[j] == Standing { lanes: runs[j].run.lanes & with_sales, rival: j }
     }
@@ -36,9 +36,7 @@ pub inline fn settle_usual(
     }
 
     lanes = placed.run.lanes
-    proof lanes_split(lanes, with_sales)
     standing.push(Standing { lanes: lanes & with_sales, rival: i })
-    without_sales += (lanes & ~with_sales).count_ones()
     shared &= lanes
   }
 
@@ -48,7 +46,7 @@ pub inline fn settle_usual(
     }
   }
 
-  (shared, without_sales)
+  shared
 }
 
 // The run has a prediction with sales, from a method that isn't excluded.

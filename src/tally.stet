@@ -9,7 +9,7 @@ import ./coverage {
   Round, cover_all, cover_run, covers_contest, covers_without_cases, extend_all, has_none_excluded,
   is_scoped_to, keeps_to,
 }
-import ./figures { Lanes, all_lanes, has_lane, lane_count, lanes_within }
+import ./figures { Lanes, all_lanes, has_lane, lane_count, lanes_split, lanes_within }
 import ./forecasts { Forecasts }
 import ./groups { Group }
 import ./horizons { Horizon, Horizons }
@@ -241,8 +241,9 @@ inline fn Tally.add_usual(
   }
 
   contest = Contest(place, @season, runs, batch, sales)
-  (shared, without_sales) = settle_usual(contest, proof_only(group.methods()), edit @standing)
-  @results.without_sales += without_sales
+  count_unsold(contest, sales, edit @results)
+  prove size_within(runs, all_lanes) == size_of(runs)
+  shared = settle_usual(contest, proof_only(group.methods()), edit @standing)
   spec before = group
   group.add(contest, shared, @standing, edit @results.on_products)
   proof covers_contest(
@@ -306,7 +307,7 @@ inline fn Tally.add_block(edit self, whole: Contest, sales: Sales) {
     outside &= ~lanes
   }
 
-  if outside != 0 { @count_outside(whole.within(outside)) }
+  if outside != 0 { @count_outside(whole.within(outside), sales) }
 }
 
 // Scores the contest in the horizon at `h`.
@@ -334,18 +335,43 @@ inline fn Tally.add_contest(edit self, h: Size, contest: Contest, sales: Sales) 
 }
 
 // Counts the predictions of a contest that's in no horizon.
-inline fn Tally.count_outside(edit self, contest: Contest) {
+inline fn Tally.count_outside(edit self, contest: Contest, sales: Sales) {
   claim @results.left_out() == (old @results).left_out() + size_within(contest.runs, contest.scope)
 
+  count_unsold(contest, sales, edit @results)
   with_sales = contest.with_sales()
   for placed in contest.runs {
-    lanes = placed.run.lanes & contest.scope
-    @results.without_sales += (lanes & ~with_sales).count_ones()
+    count = (placed.run.lanes & with_sales).count_ones()
     if @is_excluded[placed.run.method] {
-      @results.excluded += (lanes & with_sales).count_ones()
+      @results.excluded += count
     } else {
-      @results.outside_horizons += (lanes & with_sales).count_ones()
+      @results.outside_horizons += count
     }
+  }
+}
+
+// Counts the predictions in the contest's scope that have no sales.
+inline fn count_unsold(contest: Contest, sales: Sales, edit results: Results) {
+  claim results.left_out() + size_within(contest.runs, contest.with_sales())
+    == (old results).left_out() + size_within(contest.runs, contest.scope)
+
+  with_sales = contest.with_sales()
+  proof {
+    lanes_within(with_sales, contest.scope)
+    sizes_split(contest.runs, contest.scope, with_sales)
+  }
+
+  unsold = contest.scope & ~with_sales
+  if unsold == 0 { return }
+  future = contest.place.lanes_from(sales.end)
+  for i, placed in contest.runs {
+    invariant results.left_out()
+      == (old results).left_out() + size_within(contest.runs[..i], unsold)
+
+    lanes = placed.run.lanes & unsold
+    proof lanes_split(lanes, future)
+    results.future += (lanes & future).count_ones()
+    results.without_sales += (lanes & ~future).count_ones()
   }
 }
 
@@ -357,20 +383,15 @@ inline fn Tally.count_left_out(edit self, contest: Contest, sales: Sales) {
       + size_within(contest.runs, contest.scope)
       - count_standing(@standing)
 
+  count_unsold(contest, sales, edit @results)
+  spec before = @results.left_out()
   with_sales = contest.with_sales()
   for i, placed in contest.runs {
     invariant @results.left_out()
-      == (old @results).left_out()
-        + size_within(contest.runs[..i], contest.scope)
-        - count_standing(@standing[..i])
+      == before + size_within(contest.runs[..i], with_sales) - count_standing(@standing[..i])
 
     lanes = placed.run.lanes & with_sales
-    proof {
-      lanes_within(with_sales, contest.scope)
-      lanes_within(@standing[i].lanes, lanes)
-    }
-
-    @results.without_sales += (placed.run.lanes & contest.scope & ~with_sales).count_ones()
+    proof lanes_within(@standing[i].lanes, lanes)
     left_out = lanes & ~@standing[i].lanes
     if left_out == 0 { continue }
     if @is_excluded[placed.run.method] {

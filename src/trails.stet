@@ -151,7 +151,7 @@ pub inline fn Trail.read(
     followed = @pattern.follow(@bytes, @start, @dates, edit pending.units, edit pending.overrides)
     var unused = Batch {}
     pending.drain(edit unused)  // The numbers still have to be checked.
-    forecasts.count_without_sales(followed.count)
+    forecasts.count_unsold(sales.calendar.period_of(entry.date), followed.count, sales)
     return Read { end: followed.end, rows: followed.count }
   }
 
