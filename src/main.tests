@@ -1121,6 +1121,8 @@ test "the command agrees with the model on what's missing, whatever else is left
     counts = run_command("{command} --csv").stderr
     unsold = counts.lines().filter(line => line.contains("last sales") or line.contains("product"))
     expect unsold.join("\n") == world.expected_unsold().join("\n")
+    expect counts.lines()[1..].filter(line => not line.starts_with("  ")).join("\n")
+      == world.expected_unscored(horizons, exclude)
     expect run_command(command).stdout.contains(".\n{counts}\nRecommendations\n")
   })
 }

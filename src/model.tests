@@ -64,11 +64,18 @@ pub fn any_close_race(period: Str) -> World {
   world
 }
 
-// Here the sales may end early or lack a product, and the rows may be in order.
+// Here the sales may end early or lack a product, a method may have just a few predictions, and the
+// rows may be in order.
 pub fn any_patchy_world(period: Str) -> World {
   var world = any_world(period)
   (last, gone) = (sim.one_of(world.starts[3..]), sim.one_of(["", "tea", "bun"]))
   world.sales.retain(s => s.date <= last and s.product != gone)
+  for method in methods {
+    if Sim.below(2) == 0 { continue }
+    kept = world.guesses.filter(g => g.method == method).first_items(2)
+    world.guesses.retain(g => g.method != method or kept.has(g))
+  }
+
   if Sim.below(2) == 1 {
     world.sales.sort_by(s => (s.product[..], s.date))
     world.guesses.sort_by(g => (g.issued, g.method[..], g.product[..], g.date))
@@ -275,6 +282,18 @@ pub fn World.expected_unsold(self) -> List<Text> {
   }
 
   lines
+}
+
+// Returns the line on methods that have nothing to score in these horizons, if there are any.
+pub fn World.expected_unscored(self, horizons: Str, exclude: [Text]) -> Text {
+  scored = @within(horizons).valid()
+  names = methods.sorted().filter(name => {
+    @guesses.any(g => g.method == name)
+      and not exclude.has(name)
+      and not scored.any(g => g.method == name)
+  })
+
+  if names.is_empty() { "" } else { "No predictions to score from {names.join(", ")}." }
 }
 
 // Returns how the report's section on overrides begins.
