@@ -25,6 +25,8 @@ None.
     totals or the section on overrides.
 12. A `date` that doesn't begin its period always stops the run, wherever it is in either kind of
     file, and whether or not I pipe that file in.
+13. Every method that I don't exclude is either one of some group's methods, or named as having
+    nothing to score.
 
 ## Other rules
 - Losing is judged over all lead times together, or all of a horizon's. A recommended method can
@@ -53,6 +55,7 @@ None.
 - A byte-order mark is skipped at the start of any row, so exports can be joined under one header.
 - A number with more than three places is rounded, with a half going away from zero.
 - `--exclude` has to name a method that's in the files, even if only outside the horizons.
+- In the line on methods with nothing to score, a control character in a name is shown as U+FFFD.
 - A method that's given to both `--prefer` and `--exclude` is refused before any file is read. Only
   the last `--prefer` is checked.
 - A number in `--horizons` may have leading zeros, which aren't printed. Spaces aren't allowed.

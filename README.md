@@ -91,6 +91,7 @@ has any. `--csv` prints those lines to standard error.
 
       182,000 for dates after the last sales
       182,684 with no sales for the product and date
+    No predictions to score from ets, old.
 
 - **`for dates after the last sales`** has each prediction that's in time, and is for a date after the
   latest one anywhere in the sales file, whatever its product, method or lead time. These are
@@ -98,6 +99,10 @@ has any. `--csv` prints those lines to standard error.
 - **`with no sales for the product and date`** has those for earlier dates, or the latest, that have
   no row of sales. A missing row is unknown, and not zero. If this count is large, check that the
   export kept its zeros, and that both files spell the products alike.
+- **`No predictions to score from`** names each method that isn't excluded, and has no prediction
+  that's in time, has sales and (with `--horizons`) is in a horizon. Such a method hasn't lost, since
+  it was never compared. Names have to match exactly, so a product `A` gets none of the sales of `a`.
+  With no such method, there's no line.
 
 ## Planning horizons
 If you order a month ahead and buy further out, ask for advice on each:

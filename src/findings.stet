@@ -2,7 +2,7 @@
 import io
 import ./forecasts { Forecasts }
 import ./ledger
-import ./left_out { LateFile, LeftOut }
+import ./left_out { LateFile, LeftOut, unscored_among }
 import ./overrides { Review }
 import ./pile
 import ./results { Results }
@@ -78,6 +78,7 @@ pub fn of(
     excluded: results.excluded,
     outside_horizons: results.outside_horizons,
     superseded: results.superseded,
+    unscored: unscored_among(results.methods, rules.exclude, cards),
   }
 
   if not left.adds_up(cards) { panic("a prediction was lost, or counted twice") }

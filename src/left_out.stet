@@ -1,4 +1,5 @@
 // Accounts for every prediction that was read: how many were compared, and why the rest weren't.
+// It also names the methods that had none to score.
 import printf { replace_control_chars }
 import ./scorecard { GroupCard }
 
@@ -13,6 +14,7 @@ pub data LeftOut {
   excluded: Int = 0,
   outside_horizons: Int = 0,
   superseded: Int = 0,
+  unscored: List<Text> = [],  // the methods that are in no group, and weren't excluded
 }
 
 pub spec fn LeftOut.dropped(self) -> Int {
@@ -33,6 +35,28 @@ pub fn LeftOut.adds_up(self, cards: [GroupCard]) -> Bool {
   @rows == in_groups + late + @future + @without_sales + @excluded + @outside_horizons + @superseded
 }
 
+// Returns those of the methods that aren't excluded and are in no card, in order of name.
+pub fn unscored_among(methods: Set<Text>, exclude: [Text], cards: [GroupCard]) -> List<Text> {
+  // No method drops out without being named, and none is named that was scored or excluded.
+  claim every name: Text {
+    result.has(name)
+      == (methods.has(name)
+        and not exclude.has(name)
+        and every card in cards { not card.methods.has(name) })
+  }
+
+  var known = Set.of(exclude)
+  for done, card in cards {
+    invariant every name: Text {
+      known.has(name) == (exclude.has(name) or any i in 0..done { cards[i].methods.has(name) })
+    }
+
+    known.extend(card.methods)
+  }
+
+  methods.difference(known).keys().sorted()
+}
+
 pub fn LeftOut.text(self, cards: [GroupCard]) -> Text {
   var reasons = @late.map(file => {
     place = "{replace_control_chars(file.name)} (first on line {file.first_line})"
@@ -51,6 +75,10 @@ pub fn LeftOut.text(self, cards: [GroupCard]) -> Text {
   var text = "Compared {compared.with_commas()} of {@rows.with_noun("prediction")}.\n"
   for (count, reason) in reasons {
     if count > 0 { text.add("  {count.with_commas()} {reason}\n") }
+  }
+
+  if not @unscored.is_empty() {
+    text.add("No predictions to score from {replace_control_chars(@unscored.join(", "))}.\n")
   }
 
   text

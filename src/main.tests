@@ -559,6 +559,7 @@ test "a prediction outside the horizons is only counted, unless it has an earlie
       1 from an excluded method
       4 at a lead time outside the horizons
       1 replaced by a later one at the same lead time
+    No predictions to score from vendor.
 
     Recommendations
     Group  Leads  Use       Cases   MAE  vs baseline  Note
@@ -847,6 +848,7 @@ test "a method may be preferred even if its predictions are all left out" with s
   report = """
     Compared 4 of 5 predictions.
       1 rejected as issued after the fact, in f.csv (first on line 6)
+    No predictions to score from old.
 
     Recommendations
     Group  Use  Cases    MAE  vs baseline  Note

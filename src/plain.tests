@@ -294,6 +294,9 @@ pub fn findings_of(sales_file: Path, forecast_files: [Path], rules: Rules) -> Fi
       excluded: pile.predictions.size - included.size,
       outside_horizons: included.size - inside.size,
       superseded: inside.size - standing.size,
+      unscored: pile.methods.keys().sorted().filter(method => {
+        not rules.exclude.has(method) and not inside.any(each => each.method == method)
+      }),
     },
   }
 }

@@ -33,6 +33,14 @@ found = report(
 )
 assert "100,000 not matched by every method" in found
 
+# None of those methods has anything to score.
+found = report(
+    [f"p,g,{day(0)},1\n"],
+    [f"run-{i},p,{day(i)},{day(i + 1)},1,\n" for i in days],
+)
+names = ", ".join(sorted(f"run-{i}" for i in days))
+assert f"100,000 for dates after the last sales\nNo predictions to score from {names}.\n" in found
+
 # Each prediction is in the last of nearly as many horizons as an argument can hold.
 horizons = ",".join(str(lead) for lead in range(1, 20_001))
 found = report(
