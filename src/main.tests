@@ -1080,6 +1080,56 @@ test "methods with nothing to score are named in order, unless they're excluded"
   expect_report(sales, [forecasts], report, "--horizons 1,3 --exclude arima")
 }
 
+test "an RMSE or a percentage that ends in a half is rounded away from zero" with scenarios {
+  sales: List<Text> = [
+    januaries,
+    "b,h,2025-01-01,2100\nb,h,2026-01-01,100\nc,i,2025-01-01,2100\nc,i,2026-01-01,100\n",
+  ]
+  forecasts = """
+    ml,a,2025-12-15,2026-01-01,110.555,
+    ml,b,2025-12-15,2026-01-01,149,
+    ml,c,2025-12-15,2026-01-01,2100,163
+    """
+  report = """
+    The baseline is last season's sales. A season is 12 months.
+    Compared 3 of 3 predictions.
+
+    Recommendations
+    Group  Use          Cases      MAE  vs baseline  Note
+    g      ml               1    10.56       -47.2%
+    h      ml               1    49.00       -97.6%
+    i      last-season      1  2000.00               no method beats it
+
+    By lead time in months, for g
+    Lead  Cases  Method         MAE   RMSE    Bias  vs baseline
+       1      1  last-season  20.00  20.00  +20.00
+                 ml           10.56  10.56  +10.56       -47.2%  beats
+     all      1  last-season  20.00  20.00  +20.00
+                 ml           10.56  10.56  +10.56       -47.2%  beats
+
+    By lead time in months, for h
+    Lead  Cases  Method           MAE     RMSE      Bias  vs baseline
+       1      1  last-season  2000.00  2000.00  +2000.00
+                 ml             49.00    49.00    +49.00       -97.6%  beats
+     all      1  last-season  2000.00  2000.00  +2000.00
+                 ml             49.00    49.00    +49.00       -97.6%  beats
+
+    By lead time in months, for i
+    Lead  Cases  Method           MAE     RMSE      Bias  vs baseline
+       1      1  last-season  2000.00  2000.00  +2000.00
+                 ml           2000.00  2000.00  +2000.00         same  ties
+     all      1  last-season  2000.00  2000.00  +2000.00
+                 ml           2000.00  2000.00  +2000.00         same  ties
+
+    Overrides
+    0 of 1 made matters worse, and 1 better. Their MAE is 63.00, against 2000.00 without them.
+
+    Group  Method  Overrides  Worse  Better  Added error  Change  Worse at lead
+    i      ml              1      0       1    -1,937.00  -96.9%
+    """
+  expect_output(sales, [forecasts], "--by-group", report)
+}
+
 test "the command agrees with a plain model" (period: Unit) with scenarios {
   world = model.any_world(period.name)
   (totals, summary) = world.expected()
