@@ -27,6 +27,7 @@ None.
     file, and whether or not I pipe that file in.
 13. Every method that I don't exclude is either one of some group's methods, or named as having
     nothing to score.
+14. Every printed error and percentage is the exact figure, rounded with a half going away from zero.
 
 ## Other rules
 - Losing is judged over all lead times together, or all of a horizon's. A recommended method can
@@ -54,6 +55,7 @@ None.
   method may be named `last-season`.
 - A byte-order mark is skipped at the start of any row, so exports can be joined under one header.
 - A number with more than three places is rounded, with a half going away from zero.
+- A figure that rounds to zero keeps its sign, as in `-0.00` or `+0.0%`.
 - `--exclude` has to name a method that's in the files, even if only outside the horizons.
 - In the line on methods with nothing to score, a control character in a name is shown as U+FFFD.
 - A method that's given to both `--prefer` and `--exclude` is refused before any file is read. Only

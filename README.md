@@ -28,7 +28,8 @@ Part of what that prints:
 
 A *case* is one product, date and lead time. MAE is the mean absolute error, RMSE is the root of the
 mean squared error, and a positive bias means that the forecasts ran high. All three are in units.
-The percentages are changes in absolute error, so minus is good.
+The percentages are changes in absolute error, so minus is good. Every error and percentage is the
+exact figure, rounded with a half going away from zero.
 
 ## The files
 Give it one CSV file of sales, and one or more of forecasts. Columns are found by name, others are
@@ -181,6 +182,7 @@ times. Memory and the report's length grow with the number of groups times the n
 | tally, contests, standings | Line a product's predictions up with its sales, and settle which count |
 | groups, sheets, totals | Keep the running totals, with a lead time in each lane of a vector |
 | excess | Set a method against the baseline on its own cases |
+| rounding | Round the exact totals to the report's figures, without floats |
 | coverage, lines, proofs/ | Definitions and lemmas for the proofs. None of this runs |
 
 ## What's proved, and what isn't

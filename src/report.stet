@@ -5,7 +5,7 @@ import ./calendar { Lead, Unit }
 import ./forecasts { baseline_name }
 import ./horizons { Horizon }
 import ./overrides { Effect, Review }
-import ./quantity { per_unit }
+import ./rounding { rounded_mean, rounded_percent, rounded_root }
 import ./scorecard { Followed, GroupCard, Pick, Pool, follow_advice, is_rising, total_of }
 import ./scores { Scores, beats, loses }
 import ./totals { Totals }
@@ -150,9 +150,8 @@ fn score_rows(lead: Str, scores: Scores, methods: [Text]) -> List<List<Text>> {
 }
 
 fn means(sum: Totals, cases: Int) -> List<Text> {
-  root_mean_square = (F64(sum.squared) / F64(cases)).sqrt() / F64(per_unit)
   bias = "{if sum.bias > 0 { "+" } else { "" }}{mean(sum.bias, cases)}"
-  [mean(sum.absolute, cases), root_mean_square.to_fixed(2), bias]
+  [mean(sum.absolute, cases), two_places(rounded_root(sum.squared, cases)), bias]
 }
 
 pub fn override_tables(review: Review) -> Text {
@@ -199,16 +198,17 @@ fn effect_cells(effect: Effect) -> List<Text> {
 
 // In units, to two places.
 fn mean(thousandths: i128, count: Int) -> Text {
-  hundredths = thousandths.abs().div_round(10 * count, :half_up) else panic("there's a case")
-  "{if thousandths < 0 { "-" } else { "" }}{hundredths / 100}.{Int(hundredths % 100).zero_pad(2)}"
+  "{if thousandths < 0 { "-" } else { "" }}{two_places(rounded_mean(thousandths.abs(), count))}"
 }
+
+fn two_places(hundredths: i128) -> Text { "{hundredths / 100}.{Int(hundredths % 100).zero_pad(2)}" }
 
 // How much more or less error `after` is. A rise from none at all has no percentage.
 fn change(before: i128, after: i128) -> Text {
   if after == before { return "same" }
   if before == 0 { return "more" }
-  percent = 100.0 * F64((after - before).abs()) / F64(before)
-  "{if after > before { "+" } else { "-" }}{percent.to_fixed(1)}%"
+  tenths = rounded_percent((after - before).abs(), before)
+  "{if after > before { "+" } else { "-" }}{tenths / 10}.{tenths % 10}%"
 }
 
 // Writes rising numbers as in "1-3, 7".
