@@ -77,6 +77,9 @@ if [ -c /dev/full ]; then
   expect_exit 3 sh -c '"$PROGRAM" sales.csv forecasts.csv --period month > /dev/full'
   expect_text err 'the output is incomplete'
 
+  expect_exit 3 sh -c '"$PROGRAM" --help > /dev/full'
+  expect_exit 3 sh -c '"$PROGRAM" --help >&-'
+
   expect_exit 3 sh -c '"$PROGRAM" sales.csv forecasts.csv --period month --csv 2> /dev/full'
   expect_text out 'drinks,all,smoothing,16,187,'
 fi
