@@ -73,13 +73,19 @@ expect_text out 'Compared 48 of 49 predictions.'
 rm -f pipe && mkfifo pipe
 expect_exit 141 sh -c 'exec 3<> pipe 2> pipe 3<&-; "$PROGRAM" sales.csv forecasts.csv --period month --csv'
 
+# Whatever is printed, its loss gives 3, and a reader that has gone gives 141.
+monthly='sales.csv forecasts.csv --period month'
+for arguments in "$monthly" "$monthly --csv" --help -h "$monthly --help"; do
+  for loss in '>&-' '> /dev/full'; do
+    [ "$loss" = '>&-' ] || [ -c /dev/full ] || continue
+    expect_exit 3 sh -c "\"\$PROGRAM\" $arguments $loss"
+    expect_text err 'the output is incomplete'
+  done
+
+  expect_exit 141 sh -c "exec 3<> pipe > pipe 3<&-; \"\$PROGRAM\" $arguments"
+done
+
 if [ -c /dev/full ]; then
-  expect_exit 3 sh -c '"$PROGRAM" sales.csv forecasts.csv --period month > /dev/full'
-  expect_text err 'the output is incomplete'
-
-  expect_exit 3 sh -c '"$PROGRAM" --help > /dev/full'
-  expect_exit 3 sh -c '"$PROGRAM" --help >&-'
-
   expect_exit 3 sh -c '"$PROGRAM" sales.csv forecasts.csv --period month --csv 2> /dev/full'
   expect_text out 'drinks,all,smoothing,16,187,'
 fi
