@@ -119,11 +119,18 @@ fn run(options: Options) {
   print(sections.join("\n"))
 }
 
+fn report_stop(stop: Stop) -> u8 {
+  io.report(stop.exit_code, "scorecard: {system.unquoted_line(stop.message)}")
+}
+
 fn main() -> u8 {
-  options = cli.read<Options>("scorecard") catch e { return cli.report(e) }
-  run(options) catch stop {
-    return io.report(stop.exit_code, "scorecard: {system.unquoted_line(stop.message)}")
+  // The help goes through `print` too, so that its loss has the same exit code as a report's.
+  options = cli.read<Options>("scorecard", prints_help: false) catch e {
+    if e.reason is not :help { return cli.report(e) }
+    print(e.help.map(line => "{line}\n").join("")) catch stop { return report_stop(stop) }
+    return 0
   }
 
+  run(options) catch stop { return report_stop(stop) }
   0
 }
