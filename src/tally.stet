@@ -356,11 +356,7 @@ inline fn count_unsold(contest: Contest, sales: Sales, edit results: Results) {
     == (old results).left_out() + size_within(contest.runs, contest.scope)
 
   with_sales = contest.with_sales()
-  proof {
-    lanes_within(with_sales, contest.scope)
-    sizes_split(contest.runs, contest.scope, with_sales)
-  }
-
+  proof sizes_split(contest.runs, contest.scope, with_sales)
   unsold = contest.scope & ~with_sales
   if unsold == 0 { return }
   future = contest.place.lanes_from(sales.end)
@@ -369,7 +365,7 @@ inline fn count_unsold(contest: Contest, sales: Sales, edit results: Results) {
       == (old results).left_out() + size_within(contest.runs[..i], unsold)
 
     lanes = placed.run.lanes & unsold
-    proof lanes_split(lanes, future)
+    proof lanes_split(lanes, future)  // Each of them goes into just one of the two counts.
     results.future += (lanes & future).count_ones()
     results.without_sales += (lanes & ~future).count_ones()
   }
