@@ -41,7 +41,7 @@ ignored, and rows may be in any order.
 | Forecasts | `method`, `product`, `issued`, `date`, `units`, and if you like `override` |
 
 - Dates are written as 2026-03-01. `date` is the **first** day of the day, week or month that the row
-  is about, and `issued` is the day on which the prediction was made.
+  is about, and any other day stops the run. `issued` is the day on which the prediction was made.
 - A forecast's `units` is the method's own figure. `override` is what a planner changed it to, or
   empty.
 - Numbers are written as 12, -3 or 0.25. They're kept to a thousandth, and are under a billion.
@@ -59,8 +59,8 @@ ignored, and rows may be in any order.
 | `--csv` | Print the exact totals by group, lead time and method, in place of the report |
 
 It exits with 1 for a mistake in a file, 2 for a wrong option or a file that's unreadable or changed,
-and 3 if its output was lost. That includes the count of what was left out, which `--csv` prints to
-standard error. A closed pipe, as with `| head`, ends it quietly with 141.
+and 3 if its output was lost. That includes the help, and the count of what was left out, which `--csv`
+prints to standard error. A closed pipe, as with `| head`, ends it quietly with 141.
 
 If a file's size or time of change differs between its first opening and the end of all the reading,
 no scores are printed, and the message says that it `changed while it was being read`. The same goes
@@ -204,7 +204,7 @@ Several rules rest on these jobs, which are only tested:
 - Gathering each batch from all the files and cores, and scoring each of its products once.
 - Labeling totals with their method, group and horizon, keeping the methods in order of name, and
   pairing up the totals from different cores.
-- The notes, and the layout and rounding of all that's printed.
+- The notes, and the layout of all that's printed.
 
 | Proved | What else is only tested |
 |-|-|
@@ -220,8 +220,11 @@ Several rules rest on these jobs, which are only tested:
 | **Hindsight is never scored.** A prediction that's kept for scoring was issued before its `date`, and has the lead time that its dates give. None that was in time is rejected as late. (`Forecasts.add`, `Trail.read`) | |
 | **A prediction meets its own product's sales.** A name finds the product of that name, if there is one, and no two products share one. (`Sales`, `Trail.read`, `Contest.new`) | That each row of the sales file is entered, under its own period. |
 | **The right period's sales are used.** The baseline's are from the latest period that's a whole number of seasons back and before the period of issue. Periods are numbered without gaps. (`History.units`, `History.tile`, `Contest.baseline`, `periods_follow_days`) | Which days start a week or a month, which the claims take from the code (`Calendar.starts_period`). |
+| **A date that doesn't begin its period is refused** in any row of forecasts that's checked in full. The date that the quick reader of sales has in hand always begins one. (`Row.check_start`, `Columns.checked_entry`, ledger's `Reader`) | That this stops the run for every row of either kind of file, through a pipe too. |
 | **The vector code never misreads a number.** If it gives a value for a cell of one to eight bytes, the cell is a number, and has that value. (`word_of`, `parse_whole`, `parse_two_places`, `parse_any`) | Refusing an empty cell, and the plain parser, which reads every other number. |
 | **No prediction vanishes within a stage.** The quick reader counts each line that it passes and that isn't blank. Each row that a reader counts is kept for scoring, or counted as left out. Scoring and adding up keep that count. (`Scanner.scan`, `read_piece`, `Tally.add`, `Results.merge`) | Cutting the files into chunks, and which reason is given for a row that's left out. |
+| **No method drops out unnamed.** Of the methods that were read, those listed as having nothing to score are just the ones that aren't excluded and aren't among any group's methods. (`unscored_among`) | That every row's method is noted as read, and the order of the names. |
+| **Rounding is exact.** From a total and a count, a mean or an RMSE is rounded to the nearest hundredth. From two totals, a percentage is rounded to the nearest tenth. A half goes away from zero. (`rounded_mean`, `rounded_root`, `rounded_percent`) | That each printed figure is worked out that way from the right totals, and writing its digits and sign. |
 | **An override is only blamed if it's further from the sales** than the figure that it's set against. That figure and those sales come from one and the same case. (`add_effects`, `Effect.of`) | That this is the override's own case, that no override is missed, and adding up their effects. |
 
 That a changed file stops the run is only tested. All that's proved is that each file is put on the
@@ -233,7 +236,8 @@ panic. It's proved that there are then no scores to print (`findings.of`).
 
 The tests compare the findings with a plain version's on generated files of many orders and layouts,
 with mistakes (src/plain.tests), and the whole command with a model (src/model.tests), with and without
-horizons and a preference. They compare each horizon with a run on only its rows (src/findings.tests).
+horizons and a preference. They compare each horizon with a run on only its rows, and move dates off
+the start of their periods (src/findings.tests). They draw totals on and beside a half (src/report.tests).
 They rewrite a file before each of a run's file operations in turn (src/changes.tests). They check the
 built tool's totals against Python's exact integers on 5,000 products (test/large.py) and on a yearly
 review (test/review.py). `PROGRAM=$PWD/tmp/scorecard slow/review.sh` runs that review at full size.
