@@ -1,41 +1,15 @@
 // These tests run the real main on a simulated machine.
 import sim
 import server/scenarios { CommandResult, run_command, start_command, write_file }
+import ./command/helpers {
+  ahead, expect_output, expect_report, expect_totals, januaries, model_file, monthly, output_of,
+  rising_sales, sales_file, says, soaring_sales, spring, stopped, with_worked_example,
+}
 import ./model
 
-const sales_file = """
-  product,group,date,units
-  tea,drinks,2025-03-01,10
-  tea,drinks,2026-03-01,14
-  tea,drinks,2026-04-01,9
-  bun,bakery,2025-03-01,3
-  bun,bakery,2026-03-01,5
-  """
-
-const model_file = """
-  method,product,issued,date,units,override
-  model,tea,2026-02-20,2026-03-01,12.5,20
-  model,tea,2026-02-10,2026-03-01,11,
-  model,tea,2026-01-20,2026-03-01,19,15
-  model,tea,2026-03-20,2026-04-01,9,
-  model,tea,2026-04-20,2026-05-01,9,
-  model,bun,2026-02-20,2026-03-01,8,9
-  """
-
-const vendor_file = """
-  units,date,issued,product,method
-  14,2026-03-01,2026-03-01,tea,vendor
-  20,2026-03-01,2026-02-01,tea,vendor
-  18,2026-03-01,2026-01-01,tea,vendor
-  14,2026-03-01,2025-12-01,tea,vendor
-  9,2026-04-01,2026-03-01,tea,vendor
-  """
-
-const monthly = "sales.csv model.csv vendor.csv --period month"
-
-fn with_tool(scene: fn()) {
-  files = [("sales.csv", sales_file), ("model.csv", model_file), ("vendor.csv", vendor_file)]
-  scenarios.run(main, autostart: false, files: files.map(x => (x.0, x.1.bytes)), scene)
+// Each file is a name and its text.
+pub fn with_files(files: [(Str, Str)], scene: fn()) {
+  scenarios.run(main, autostart: false, files: files.map(file => (file.0, file.1.bytes)), scene)
 }
 
 const accounts = """
@@ -66,7 +40,7 @@ test "the totals of a worked example" with scenarios {
     drinks,all,vendor,2,10,52,10,
 
     """
-  with_tool(() => {
+  with_worked_example(() => {
     expect run_command("{monthly} --csv") == CommandResult { stdout, stderr: accounts }
   })
 }
@@ -110,75 +84,26 @@ test "the report of a worked example" with scenarios {
 
     """
   stdout = "The baseline is last season's sales. A season is 12 months.\n{accounts}\n{rest}"
-  with_tool(() => {
+  with_worked_example(() => {
     expect run_command("{monthly} --top 1") == CommandResult { stdout }
   })
 }
 
 test "groups with the same rivals share a table, unless each is asked for" with scenarios {
-  with_tool(() => {
+  with_worked_example(() => {
     expect run_command("{monthly} --exclude vendor").stdout.contains("months, for all groups\n")
     expect run_command("{monthly} --exclude vendor --by-group").stdout.count("By lead time") == 2
   })
 }
 
 test "the report says why a group has nothing to compare" with scenarios {
-  with_tool(() => {
+  with_worked_example(() => {
     expect run_command("{monthly} --season 5").stdout.contains("no sales from last season\n")
     expect run_command("{monthly} --exclude model").stdout.contains("no predictions to score\n")
 
     write_file("stray.csv", "method,product,issued,date,units\nstray,tea,2025-03-01,2026-03-01,14")
     expect run_command("{monthly} stray.csv").stdout.contains("unmatched, and stray has fewest\n")
   })
-}
-
-// Each product sold 100 in these months of 2025, and 110 a year later.
-fn rising_sales(group: Str, products: Str, months: [Int] = [3]) -> Text {
-  var rows = ""
-  for product in products.words() {
-    for month in months {
-      rows.add("{product},{group},2025-0{month}-01,100\n{product},{group},2026-0{month}-01,110\n")
-    }
-  }
-
-  rows
-}
-
-// A method's predictions, made in February, of what each product will sell in a month of 2026.
-fn says(method: Str, units: Str, products: Str, month: Int = 3) -> Text {
-  products.words().map(each => "{method},{each},2026-02-10,2026-0{month}-01,{units},\n").join("")
-}
-
-fn output_of(sales: [Text], forecasts: [Text], options: Str) -> Text {
-  var output = ""
-  with_tool(() => {
-    write_file("s.csv", "product,group,date,units\n{sales.join("")}")
-    write_file("f.csv", "method,product,issued,date,units,override\n{forecasts.join("")}")
-    result = run_command("s.csv f.csv --period month {options}")
-    expect result.exit_code == 0
-    output = result.stdout
-  })
-
-  output
-}
-
-fn expect_output(sales: [Text], forecasts: [Text], options: Str, expected: Str) {
-  expect output_of(sales, forecasts, options) == "{expected}\n"
-}
-
-fn expect_report(sales: [Text], forecasts: [Text], middle: Str, options: Str = "") {
-  start = "The baseline is last season's sales. A season is 12 months."
-  expect_output(
-    sales,
-    forecasts,
-    options,
-    "{start}\n{middle}\n\nOverrides\nThere are none to score.",
-  )
-}
-
-fn expect_totals(sales: [Text], forecasts: [Text], rows: Str) {
-  header = "group,lead,method,cases,absolute,squared,bias,recommended"
-  expect_output(sales, forecasts, "--csv", "{header}\n{rows}")
 }
 
 test "a method isn't recommended because a rival skipped its bad cases" with scenarios {
@@ -374,14 +299,6 @@ test "own cases still count from before a rival turned up" with scenarios {
     """
   expect_totals(sales, forecasts, totals)
 }
-
-// A method's predictions, made in February, of what a product will sell at lead 1, 2 and so on.
-fn ahead(method: Str, product: Str, figures: Str) -> Text {
-  units = figures.words().list()
-  List.filled_by(units.size, i => says(method, units[i], product, 3 + i)).join("")
-}
-
-const spring: List<Int> = [3, 4, 5, 6]
 
 test "each horizon has its own pick, and a last row shows what following them gives"
     with scenarios {
@@ -638,7 +555,7 @@ test "the totals go by group and then horizon, and each horizon has its own mark
 }
 
 test "wrong horizons are refused, and so is a mistake in a row outside them" with scenarios {
-  with_tool(() => {
+  with_worked_example(() => {
     for list in ["1-3,3-5", "", "0", "-3", "2-,3"] {
       refused = run_command("{monthly} --horizons={list}")
       expect (refused.exit_code, refused.stdout) == (2, "")
@@ -649,11 +566,6 @@ test "wrong horizons are refused, and so is a mistake in a row outside them" wit
     result = run_command("{monthly} --horizons 1")
     expect (result.exit_code, result.stdout) == (1, "") and result.stderr.contains("lots")
   })
-}
-
-// Each product sold 100 in these months of 2025, and 150 a year later.
-fn soaring_sales(group: Str, products: Str, months: [Int] = [3, 4]) -> Text {
-  rising_sales(group, products, months).replace(",110\n", ",150\n")
 }
 
 test "a preferred method stays at 5% more error, and goes at a thousandth beyond" with scenarios {
@@ -870,7 +782,7 @@ test "a method may be preferred even if its predictions are all left out" with s
 }
 
 test "a preferred method has to be in the files, and can't be excluded" with scenarios {
-  with_tool(() => {
+  with_worked_example(() => {
     for name in ["arima", "Model", "last-season", ""] {
       expect run_command("{monthly} --prefer={name}")
         == stopped(2, "--prefer: no method is named \"{name}\"")
@@ -995,8 +907,6 @@ test "predictions of the future are counted apart from those whose sales are mis
   expect_report([sales], [forecasts], report)
 }
 
-const januaries = "a,g,2025-01-01,120\na,g,2026-01-01,100\n"
-
 test "a method whose products aren't in the sales is named" with scenarios {
   forecasts = "ml,a,2025-12-15,2026-01-01,115,\nets,A,2025-12-15,2026-01-01,100,\n"
   report = """
@@ -1034,7 +944,7 @@ test "with --csv, a method with nothing to score is named on standard error" wit
     No predictions to score from {shown}.
 
     """
-  with_tool(() => {
+  with_worked_example(() => {
     write_file("s.csv", "product,group,date,units\n{januaries}")
     write_file(
       "f.csv",
@@ -1133,7 +1043,7 @@ test "an RMSE or a percentage that ends in a half is rounded away from zero" wit
 test "the command agrees with a plain model" (period: Unit) with scenarios {
   world = model.any_world(period.name)
   (totals, summary) = world.expected()
-  with_tool(() => {
+  with_worked_example(() => {
     write_file("s.csv", world.sales_file())
     write_file("f.csv", world.forecast_file())
     command = "s.csv f.csv --period {period.name} --season {world.season}"
@@ -1147,7 +1057,7 @@ test "the command agrees with a plain model in horizons" (period: Unit) with sce
   world = model.any_world(period.name)
   horizons = sim.one_of(["1,2", "1,2-", "1-2", "1-", "1", "2-9", "1,3", "3-"])
   (totals, summary, outside) = world.expected_in(horizons)
-  with_tool(() => {
+  with_worked_example(() => {
     write_file("s.csv", world.sales_file())
     write_file("f.csv", world.forecast_file())
     command = "s.csv f.csv --period {period.name} --season {world.season} --horizons {horizons}"
@@ -1163,7 +1073,7 @@ test "the command agrees with the model on what's missing, whatever else is left
   world = model.any_patchy_world(period.name)
   horizons = sim.one_of(["1-", "1", "2-", "1,2", "3-"])
   exclude = world.guesses.first_items(Sim.below(2)).map(g => g.method)
-  with_tool(() => {
+  with_worked_example(() => {
     write_file("s.csv", world.sales_file())
     write_file("f.csv", world.forecast_file())
     var command = "s.csv f.csv --period {period.name} --season {world.season}"
@@ -1194,7 +1104,7 @@ test "a preference agrees with the model, and changes only the advice" (
   horizons = sim.one_of(["1,2-", "1-2", "2"])
   totals = if has_horizons { world.expected_in(horizons).0 } else { world.expected().0 }
   prefer = if world.prefer is some(method) { " --prefer {method}" } else { "" }
-  with_tool(() => {
+  with_worked_example(() => {
     write_file("s.csv", world.sales_file())
     write_file("f.csv", world.forecast_file())
     var command = "s.csv f.csv --period {period.name} --season {world.season}"
@@ -1209,7 +1119,7 @@ test "a preference agrees with the model, and changes only the advice" (
 }
 
 test "an excluded method no longer narrows the comparison" with scenarios {
-  with_tool(() => {
+  with_worked_example(() => {
     result = run_command("{monthly} --csv --exclude model")
     expect result.stdout.contains("drinks,all,vendor,3,10,52,10,")
     expect result.stderr.contains("5 from an excluded method")
@@ -1217,18 +1127,14 @@ test "an excluded method no longer narrows the comparison" with scenarios {
 }
 
 test "a name can't run as a formula in a spreadsheet" with scenarios {
-  with_tool(() => {
+  with_worked_example(() => {
     write_file("sales.csv", sales_file.replace("bakery", "=cmd()"))
     expect run_command("{monthly} --csv").stdout.contains("\n'=cmd(),all,model,1,3,9,3,\n")
   })
 }
 
-fn stopped(exit_code: u8, message: Str) -> CommandResult {
-  CommandResult { exit_code, stderr: "scorecard: {message}\n" }
-}
-
 test "each mistake has its message and exit code" with scenarios {
-  with_tool(() => {
+  with_worked_example(() => {
     expect run_command("sales.csv x") == stopped(2, "x: no such file or folder")
     expect run_command("model.csv sales.csv")
       == stopped(1, "model.csv: line 1: there's no column named group")
@@ -1246,7 +1152,7 @@ test "monthly sales that begin in the middle of a month are refused" with scenar
     ("2025-01-25", "a,g,2025-01-25,20\na,g,2026-01-01,100\n"),
     ("2025-01-15", "{mid_months}a,g,2026-01-15,100\n"),
   )
-  with_tool(() => {
+  with_worked_example(() => {
     write_file("s.csv", "product,group,date,units\n{rows}")
     write_file("f.csv", "method,product,issued,date,units\nml,a,2025-12-15,2026-01-01,150\n")
     expect run_command("s.csv f.csv --period month")
@@ -1262,7 +1168,7 @@ test "a file that's overwritten during a run is never scored as a mix" with scen
   before = "method,product,issued,date,units\nm0,\"12\"\" pizza\",2026-02-20,2026-03-01,9\n{rows}"
   after = before.replace(",11\n", ",22\n")
   command = "sales.csv f.csv --period month --csv"
-  with_tool(() => {
+  with_worked_example(() => {
     var wholes = List<CommandResult>(), stops = 0
     for version in [before, after] {
       write_file("f.csv", version)
@@ -1295,7 +1201,7 @@ test "damaged input gives a result or a message, and never a crash" (
   var input = copy (if is_in_sales { sales_file } else { model_file }).bytes
   index = Int(position) % input.size
   if new_byte is some(byte) { input[index] = byte } else { input.truncate(index) }
-  with_tool(() => {
+  with_worked_example(() => {
     write_file(if is_in_sales { "sales.csv" } else { "model.csv" }, input)
     result = run_command(monthly)
     expect result.exit_code == 0 or (result.exit_code == 1 and result.stdout.is_empty())
@@ -1303,7 +1209,7 @@ test "damaged input gives a result or a message, and never a crash" (
 }
 
 test "a reader that goes away ends the tool with 141" with scenarios {
-  with_tool(() => {
+  with_worked_example(() => {
     process = start_command(monthly)
     process.close_output()
     expect process.wait_for_exit(1m) == 141
