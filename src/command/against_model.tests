@@ -1,24 +1,21 @@
 // Compares the command with model.tests, on made-up files.
 import sim
-import server/scenarios { CommandResult, run_command, write_file }
+import server/scenarios { CommandResult, run_command }
 import ../calendar { Unit }
-import ../model
-import ./helpers { with_worked_example }
+import ../main { with_files }
+import ../model { World }
 
-// The report's sections, apart from the recommendations.
-fn without_advice(report: Str) -> List<Text> {
-  report.split_text("\n\n")
-    .filter(part => not part.starts_with("Recommendations\n"))
-    .map(part => "{part}")
+// Gives the scene a command line that scores the world's files, to which it can add options.
+fn with_world(world: World, period: Unit, scene: fn(Str)) {
+  with_files([("s.csv", world.sales_file()), ("f.csv", world.forecast_file())], () => {
+    scene("s.csv f.csv --period {period.name} --season {world.season}")
+  })
 }
 
 test "the command agrees with a plain model" (period: Unit) with scenarios {
   world = model.any_world(period.name)
   (totals, summary) = world.expected()
-  with_worked_example(() => {
-    write_file("s.csv", world.sales_file())
-    write_file("f.csv", world.forecast_file())
-    command = "s.csv f.csv --period {period.name} --season {world.season}"
+  with_world(world, period, command => {
     result = run_command("{command} --csv")
     expect result.stdout == totals and result.stderr.starts_with(summary)
     expect run_command(command).stdout.contains(world.expected_overrides())
@@ -29,10 +26,8 @@ test "the command agrees with a plain model in horizons" (period: Unit) with sce
   world = model.any_world(period.name)
   horizons = sim.one_of(["1,2", "1,2-", "1-2", "1-", "1", "2-9", "1,3", "3-"])
   (totals, summary, outside) = world.expected_in(horizons)
-  with_worked_example(() => {
-    write_file("s.csv", world.sales_file())
-    write_file("f.csv", world.forecast_file())
-    command = "s.csv f.csv --period {period.name} --season {world.season} --horizons {horizons}"
+  with_world(world, period, start => {
+    command = "{start} --horizons {horizons}"
     result = run_command("{command} --csv")
     expect result.stdout == totals and result.stderr.starts_with(summary)
     expect result.stderr.lines().filter(line => line.contains("outside")).join("") == outside
@@ -45,10 +40,8 @@ test "the command agrees with the model on what's missing, whatever else is left
   world = model.any_patchy_world(period.name)
   horizons = sim.one_of(["1-", "1", "2-", "1,2", "3-"])
   exclude = world.guesses.first_items(Sim.below(2)).map(g => g.method)
-  with_worked_example(() => {
-    write_file("s.csv", world.sales_file())
-    write_file("f.csv", world.forecast_file())
-    var command = "s.csv f.csv --period {period.name} --season {world.season}"
+  with_world(world, period, start => {
+    var command: Text = start
     if horizons != "1-" { command.add(" --horizons {horizons}") }
     for method in exclude { command.add(" --exclude {method}") }
 
@@ -61,6 +54,13 @@ test "the command agrees with the model on what's missing, whatever else is left
   })
 }
 
+// The report's sections, apart from the recommendations.
+fn without_advice(report: Str) -> List<Text> {
+  report.split_text("\n\n")
+    .filter(part => not part.starts_with("Recommendations\n"))
+    .map(part => "{part}")
+}
+
 test "a preference agrees with the model, and changes only the advice" (
   period: Unit,
   has_horizons: Bool,
@@ -69,10 +69,8 @@ test "a preference agrees with the model, and changes only the advice" (
   horizons = sim.one_of(["1,2-", "1-2", "2"])
   totals = if has_horizons { world.expected_in(horizons).0 } else { world.expected().0 }
   prefer = if world.prefer is some(method) { " --prefer {method}" } else { "" }
-  with_worked_example(() => {
-    write_file("s.csv", world.sales_file())
-    write_file("f.csv", world.forecast_file())
-    var command = "s.csv f.csv --period {period.name} --season {world.season}"
+  with_world(world, period, start => {
+    var command: Text = start
     if has_horizons { command.add(" --horizons {horizons}") }
 
     (before, after) = (run_command("{command} --csv"), run_command("{command}{prefer} --csv"))
