@@ -21,6 +21,29 @@ test "each mistake has its message and exit code" with scenarios {
   })
 }
 
+test "two predictions from one day are refused, even from different files" with scenarios {
+  files = [
+    ("sales.csv", "product,group,date,units\na,g,2025-01-01,120\na,g,2026-01-01,100\n"),
+    ("one.csv", "method,product,issued,date,units\nml,a,2025-12-15,2026-01-01,110\n"),
+    ("two.csv", "method,product,issued,date,units\nml,a,2025-12-15,2026-01-01,111\n"),
+  ]
+  with_files(files, () => {
+    expect run_command("sales.csv one.csv two.csv --period month")
+      == stopped(1, `"ml" has two predictions for "a" on 2026-01-01, issued 2025-12-15`)
+  })
+}
+
+test "a product that's in two groups is refused" with scenarios {
+  files = [
+    ("sales.csv", "product,group,date,units\na,tea,2025-01-01,120\na,wine,2026-01-01,100\n"),
+    ("forecasts.csv", "method,product,issued,date,units\nml,a,2025-12-15,2026-01-01,110\n"),
+  ]
+  with_files(files, () => {
+    expect run_command("sales.csv forecasts.csv --period month")
+      == stopped(1, `sales.csv: line 3: "a" is already in the group "tea"`)
+  })
+}
+
 test "monthly sales that begin in the middle of a month are refused" with scenarios {
   mid_months = List.filled_by(12, i => "a,g,2025-{(i + 1).zero_pad(2)}-15,100\n").join("")
   (first_date, rows) = each(

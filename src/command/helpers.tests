@@ -103,9 +103,9 @@ pub fn expect_report(sales: [Text], forecasts: [Text], middle: Str, options: Str
   )
 }
 
-pub fn expect_totals(sales: [Text], forecasts: [Text], rows: Str) {
+pub fn expect_totals(sales: [Text], forecasts: [Text], rows: Str, options: Str = "") {
   header = "group,lead,method,cases,absolute,squared,bias,recommended"
-  expect_output(sales, forecasts, "--csv", "{header}\n{rows}")
+  expect_output(sales, forecasts, "{options} --csv", "{header}\n{rows}")
 }
 
 pub fn stopped(exit_code: u8, message: Str) -> CommandResult {

@@ -1,5 +1,6 @@
 // The layout of the report and of the CSV.
 import server/scenarios { CommandResult, run_command, write_file }
+import ../main { with_files }
 import ./helpers { expect_output, januaries, monthly, sales_file, with_worked_example }
 
 const accounts = """
@@ -150,5 +151,70 @@ test "a name can't run as a formula in a spreadsheet" with scenarios {
   with_worked_example(() => {
     write_file("sales.csv", sales_file.replace("bakery", "=cmd()"))
     expect run_command("{monthly} --csv").stdout.contains("\n'=cmd(),all,model,1,3,9,3,\n")
+  })
+}
+
+test "--top lists the most harmed products, and a tie goes to the first name" with scenarios {
+  sales = """
+    d,g,2025-01-01,120
+    d,g,2026-01-01,100
+    c,g,2025-01-01,120
+    c,g,2026-01-01,100
+    b,g,2025-01-01,120
+    b,g,2026-01-01,100
+    a,g,2025-01-01,120
+    a,g,2026-01-01,100
+    """
+  forecasts = """
+    ml,d,2025-12-15,2026-01-01,105,120
+    ml,c,2025-12-15,2026-01-01,105,110
+    ml,b,2025-12-15,2026-01-01,95,90
+    ml,a,2025-12-15,2026-01-01,105,105
+    """
+  report = """
+    The baseline is last season's sales. A season is 12 months.
+    Compared 4 of 4 predictions.
+
+    Recommendations
+    Group  Use  Cases   MAE  vs baseline  Note
+    g      ml       4  5.00       -75.0%
+
+    By lead time in months, for g
+    Lead  Cases  Method         MAE   RMSE    Bias  vs baseline
+       1      4  last-season  20.00  20.00  +20.00
+                 ml            5.00   5.00   +2.50       -75.0%  beats
+     all      4  last-season  20.00  20.00  +20.00
+                 ml            5.00   5.00   +2.50       -75.0%  beats
+
+    Overrides
+    3 of 3 made matters worse, and 0 better. Their MAE is 13.33, against 5.00 without them.
+
+    Group  Method  Overrides  Worse  Better  Added error   Change  Worse at lead
+    g      ml              3      3       0        25.00  +166.7%  1
+
+    Products that overrides harmed most (2 of 3)
+    Product  Group  Overrides  Worse  Better  Added error   Change
+    d        g              1      1       0        15.00  +300.0%
+    b        g              1      1       0         5.00  +100.0%
+    """
+  expect_output([sales], [forecasts], "--top 2", report)
+}
+
+test "a spreadsheet's export is read as it is, and its totals are written exactly" with scenarios {
+  sales = "\u{feff}Date,Store,UNITS,Product,Group\r\n"
+    + "2025-01-01,north,12,\"nuts, salted\",=snacks\r\n\r\n"
+    + "2026-01-01,north,-2,\"nuts, salted\",=snacks\r\n"
+  forecasts = "Units,Date,Issued,Product,Method\n1.0005,2026-01-01,2025-12-15,\"nuts, salted\",ml"
+  stdout = """
+    group,lead,method,cases,absolute,squared,bias,recommended
+    '=snacks,1,last-season,1,14,196,14,
+    '=snacks,1,ml,1,3.001,9.006001,3.001,
+    '=snacks,all,last-season,1,14,196,14,
+    '=snacks,all,ml,1,3.001,9.006001,3.001,yes
+
+    """
+  with_files([("sales.csv", sales), ("forecasts.csv", forecasts)], () => {
+    expect run_command("sales.csv forecasts.csv --period month --csv")
+      == CommandResult { stdout, stderr: "Compared 1 of 1 prediction.\n" }
   })
 }
