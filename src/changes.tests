@@ -3,7 +3,8 @@ import file_details
 import io
 import sim
 import system { FakeDisk, FileTime }
-import ./findings { Findings, Stop }
+import ./findings { Stop }
+import ./helpers { Outcome, outcome }
 import ./samples { Sample }
 import ./settings { Rules, Sizes }
 
@@ -42,11 +43,10 @@ fn overwrite(path: Path, contents: [u8], seconds: Int) {
 // `seconds` is how much later the file's time of change becomes.
 data Rewrite { path: Path, before: List<u8>, after: List<u8>, seconds: Int }
 
-type Outcome = found(Findings) | stopped(Stop)
 type Verdict = old_version | new_version | refused | mixed
 
-fn outcome(paths: [Path], rules: Rules) -> Outcome {
-  :found(findings.of("sales.csv", paths, rules, sizes) catch stop { return :stopped(stop) })
+fn outcome_of(paths: [Path], rules: Rules) -> Outcome {
+  outcome(() => findings.of("sales.csv", paths, rules, sizes))
 }
 
 // What comes of the run for each moment of the rewrite, up to its last read. A verdict that's the
@@ -55,7 +55,7 @@ fn verdicts(paths: [Path], rules: Rules, rewrite: Rewrite) -> List<Verdict> {
   Rewrite { path, before, after, seconds } = rewrite
   wholes = [before, after].map(contents => {
     overwrite(path, contents, 0)
-    outcome(paths, rules)
+    outcome_of(paths, rules)
   })
 
   refusal = Stop { exit_code: 2, message: "{path}: changed while it was being read" }
@@ -66,7 +66,7 @@ fn verdicts(paths: [Path], rules: Rules, rewrite: Rewrite) -> List<Verdict> {
     (code, reads_by_then) = sim.pause_at_file_operation(
       operation,
       1m,
-      () => sim.process(() => u8(known.find(outcome(paths, rules)) else known.size)),
+      () => sim.process(() => u8(known.find(outcome_of(paths, rules)) else known.size)),
       _ => {
         overwrite(path, after, seconds) catch _ { panic("the fake disk works") }
         Disk.read_at_yielding.calls.size

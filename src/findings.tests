@@ -2,6 +2,8 @@ import random
 import sim
 import system { FakeDisk }
 import time { Date }
+import ./calendar { Season }
+import ./helpers { daily_sales, outcome }
 import ./horizons { Horizons }
 import ./plain
 import ./samples { Sample, any_horizons, sample }
@@ -12,12 +14,6 @@ with Fs, Disk, FileInfo, FileControl = FakeDisk.new()
 const small = Sizes { band: 2, chunk_bytes: 700, job_bytes: 1500 }
 
 fn horizons_of(text: Str) -> Horizons { Horizons.read(text) else panic("those are horizons") }
-
-type Outcome = found(Findings) | stopped(Stop)
-
-fn outcome(find: fn() -> Findings fails Stop) -> Outcome {
-  :found(find() catch stop { return :stopped(stop) })
-}
 
 fn expect_plain_outcome(files: Sample, sizes: Sizes) {
   paths = files.save()
@@ -80,23 +76,28 @@ test "cores that take jobs at the same time find what one would" {
   })
 }
 
+// These files, scored by the day.
+fn by_day(sales: Str, forecasts: [Text], season: Season = 7) -> Sample {
+  Sample {
+    rules: Rules { unit: :day, season },
+    sales: copy sales.bytes,
+    forecasts: forecasts.map(file => copy file.bytes),
+  }
+}
+
+const nine_products: List<Text> = List.filled_by(9, number => "p{number}")
+
 // Twenty days of sales, and rows that go on with the pattern of the ones before them.
 fn expect_plain_outcome_after_pattern(rows: Str) {
-  var sales = "product,group,date,units\n"
+  sales = daily_sales(["a-1", "a-2", "a-3", "\"a,4\""], 10, 29, "1999-12")
   var forecasts = "method,product,issued,date,units,override\n"
-  for product in ["a-1", "a-2", "a-3", "\"a,4\""] {
-    for day in 10..30 { sales.add("{product},g,1999-12-{day},{day}\n") }
-  }
-
   for product in ["a-1", "a-2"] {
     for day in 21..24 {
       forecasts.add("m,{product},1999-12-20,1999-12-{day},{day},\n")
     }
   }
 
-  rules = Rules { unit: :day, season: 7 }
-  files = Sample { rules, sales: copy sales.bytes, forecasts: [concat([forecasts, rows])] }
-  expect_plain_outcome(files, Sizes {})
+  expect_plain_outcome(by_day(sales, [forecasts + rows]), Sizes {})
 }
 
 test "a row that nearly fits the pattern is read as the plain version reads it" {
@@ -134,32 +135,22 @@ test "a row that nearly fits the pattern is read as the plain version reads it" 
 }
 
 test "many products in one chunk, and a row that's longer than a chunk" {
-  var sales = "product,group,date,units\n", forecasts = "method,product,issued,date,units\n"
-  for product in List.filled_by(50, i => "p{i.zero_pad(2)}") + ["z".repeat(1500)] {
-    for day in 10..30 { sales.add("{product},g,2026-01-{day},{day}\n") }
+  products = List.filled_by(50, i => "p{i.zero_pad(2)}") + ["z".repeat(1500)]
+  var forecasts = "method,product,issued,date,units\n"
+  for product in products {
     for day in 18..31 {
       forecasts.add("m,{product},2026-01-17,2026-01-{day},{product.size}.{day}\n")
     }
   }
 
-  rules = Rules { unit: :day, season: 7 }
-  files = Sample { rules, sales: copy sales.bytes, forecasts: [copy forecasts.bytes] }
-  expect_plain_outcome(files, each(small, Sizes {}))
+  expect_plain_outcome(by_day(daily_sales(products, 10, 29), [forecasts]), each(small, Sizes {}))
 }
 
 test "sales that clash with those in another core's part of the file" {
-  var sales = "product,group,date,units\n"
-  for product in 0..9 {
-    for day in 10..30 { sales.add("p{product},g,2026-01-{day},{day}\n") }
-  }
-
+  var sales = daily_sales(nine_products, 10, 29)
   sales.add(each("p0,g,2026-01-29,1", "p0,g,2026-01-09,1", "p0,h,2026-01-30,1", ",g,2026-01-30,1"))
   forecasts = "method,product,issued,date,units\nm,p0,2026-01-15,2026-01-16,4"
-  rules = Rules { unit: :day, season: 7 }
-  expect_plain_outcome(
-    Sample { rules, sales: copy sales.bytes, forecasts: [copy forecasts.bytes] },
-    small,
-  )
+  expect_plain_outcome(by_day(sales, [forecasts]), small)
 }
 
 // Which of a file's rows get a wrong date.
@@ -213,7 +204,7 @@ test "a date that doesn't begin its period stops the run, wherever it is" (
 }
 
 // Puts the columns of a file in the order that has this number.
-fn reordered(text: Str, order: Int) -> List<u8> {
+fn reordered(text: Str, order: Int) -> Text {
   var out = ""
   for line in text.lines() {
     var cells = line.split(',').list(), rest = order
@@ -225,40 +216,26 @@ fn reordered(text: Str, order: Int) -> List<u8> {
     out.add("{cells.join(",")}\n")
   }
 
-  out.into_bytes()
+  out
 }
 
 test "the columns may be in any order" {
-  var sales = "product,group,date,units\n", forecasts = "method,product,issued,date,units\n"
+  var forecasts = "method,product,issued,date,units\n"
   for product in ["a", "b"] {
-    for day in 10..17 { sales.add("{product},g,2026-01-{day},{day}\n") }
     for day in 13..17 {
       forecasts.add("m,{product},2026-01-13,2026-01-{day},{day + 1}\n")
     }
   }
 
   order = each(0..120)
-  files = Sample {
-    rules: Rules { unit: :day, season: 4 },
-    sales: reordered(sales, order),
-    forecasts: [reordered(forecasts, order)],
-  }
-
-  expect_plain_outcome(files, Sizes {})
+  sales = reordered(daily_sales(["a", "b"], 10, 16), order)
+  expect_plain_outcome(by_day(sales, [reordered(forecasts, order)], season: 4), Sizes {})
 }
 
 // Nine products that sell the day of the month, all through January.
 fn january(forecasts: [Text]) -> Sample {
-  var sales = "product,group,date,units\n"
-  for product in 0..9 {
-    for day in 1..32 { sales.add("p{product},g,2026-01-{day.zero_pad(2)},{day}\n") }
-  }
-
-  Sample {
-    rules: Rules { unit: :day, season: 7 },
-    sales: copy sales.bytes,
-    forecasts: forecasts.map(rows => concat(["method,product,issued,date,units\n", rows])),
-  }
+  files = forecasts.map(rows => "method,product,issued,date,units\n{rows}")
+  by_day(daily_sales(nine_products, 1, 31), files)
 }
 
 // A method's rows for those products from sixteen days of issue. Any that's in time is two units

@@ -1,6 +1,7 @@
+// Helpers that the tests of several modules share.
 import io
 import ./calendar { Season, Unit }
-import ./findings { Findings }
+import ./findings { Findings, Stop }
 import ./rows { Table }
 import ./settings { Rules }
 
@@ -20,4 +21,20 @@ pub fn findings_of(
   io.save("sales.csv", "product,group,date,units\n{sale_lines}")
   io.save("forecasts.csv", "method,product,issued,date,units,override\n{forecast_lines}")
   findings.of("sales.csv", ["forecasts.csv"], Rules { unit, season })
+}
+
+pub type Outcome = found(Findings) | stopped(Stop)
+
+pub fn outcome(find: fn() -> Findings fails Stop) -> Outcome {
+  :found(find() catch stop { return :stopped(stop) })
+}
+
+// A file in which each product sells the day of the month, from `first` to `last` of that month.
+pub fn daily_sales(products: [Text], first: Int, last: Int, month: Str = "2026-01") -> Text {
+  var sales = "product,group,date,units\n"
+  for product in products {
+    for day in first..=last { sales.add("{product},g,{month}-{day.zero_pad(2)},{day}\n") }
+  }
+
+  sales
 }
