@@ -3,10 +3,10 @@ import file_details
 import io
 import sim
 import system { FakeDisk, FileTime }
-import ./findings { Stop }
-import ./helpers { Outcome, outcome }
-import ./samples { Sample }
-import ./settings { Rules, Sizes }
+import ../findings { Stop }
+import ../helpers { Outcome, outcome }
+import ../samples { Sample }
+import ../settings { Rules, Sizes }
 
 with Fs, Disk, FileInfo, FileControl = FakeDisk.new()
 
