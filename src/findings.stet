@@ -6,7 +6,7 @@ import ./left_out { LateFile, LeftOut, unscored_among }
 import ./overrides { Review }
 import ./pile
 import ./results { Results }
-import ./rows { BadInput, Table }
+import ./tables { BadInput, Table }
 import ./sales { Sales }
 import ./scorecard { GroupCard }
 import ./settings { Rules, Sizes }

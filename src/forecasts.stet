@@ -2,12 +2,12 @@
 import time
 import ./batches { Band, Batch, Label, Prediction, Slot }
 import ./calendar { Calendar, Day, Period }
-import ./cells { Row }
+import ./rows { Row }
 import ./quantity { Quantity }
-import ./rows { Header, bad_line }
+import ./tables { Header, bad_line }
 import ./sales { Sales }
 import ./settings { BandSize }
-import ./split { Cells }
+import ./cells as split { Cells }
 
 // What the output calls the baseline, so no method can have this name.
 pub const baseline_name = "last-season"

@@ -2,7 +2,7 @@
 import io
 import ./calendar { Season, Unit }
 import ./findings { Findings, Stop }
-import ./rows { Table }
+import ./tables { Table }
 import ./settings { Rules }
 
 // The test has to provide a fake disk.

@@ -3,7 +3,7 @@
 // is checked at every row.
 import cores
 import ./batches { Slot }
-import ./cells { Row }
+import ./rows { Row }
 import ./forecasts { Columns, Forecasts }
 import ./left_out { LateFile }
 import ./results { Results }
@@ -11,7 +11,7 @@ import ./sales { Sales }
 import ./scanner { Progress, Scanner }
 import ./settings { Rules, Sizes }
 import ./source { Chunks, Source }
-import ./split { Cells, Declined }
+import ./cells as split { Cells, Declined }
 import ./tally { Tally }
 import ./watch { Watch }
 

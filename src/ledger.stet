@@ -3,18 +3,18 @@
 import cores
 import time { Date }
 import ./calendar { Calendar, Day, Unit }
-import ./cells { Row }
+import ./rows { Row }
 import ./dates { DateCache }
 import ./figures { Figures }
 import ./history { History }
 import ./numbers { Numbers }
 import ./pattern { Layout, Pattern }
 import ./quantity
-import ./rows { BadInput }
+import ./tables { BadInput }
 import ./sales { Columns, Product, Sales, has_distinct_names }
 import ./settings { Sizes }
 import ./source { Chunks, Source }
-import ./split { Cells, Declined, margin }
+import ./cells as split { Cells, Declined, margin }
 import ./watch { Watch }
 
 // Some rows of sales. Products and groups are numbered as the rows first name them.

@@ -5,7 +5,7 @@ import ./figures {
 }
 import ./lines { byte_of }
 import ./quantity { Quantity }
-import ./split { Declined }
+import ./cells as split { Declined }
 
 // A cell of up to eight bytes, none of them zero. It's little-endian and ends in the top byte, so
 // zeros come before it.

@@ -6,7 +6,7 @@ import masks
 import ./dates { has_no_line_feed, max_rows }
 import ./lines { is_within_line, line_after, next_line }
 import ./numbers { Numbers, Word, word_of }
-import ./split { Cells, margin, rows_among }
+import ./cells as split { Cells, margin, rows_among }
 
 // Where a pattern's cells are. `units` is the last column, or the last but the override.
 pub data Layout { product: Size, date: Size, units: Size, has_override: Bool }

@@ -1,14 +1,14 @@
 // Reads a file of forecasts from start to end, and keeps all of its predictions. This works for
 // rows in any order and for pipes, and it's what reports a mistake.
 import cores
-import ./cells { Row }
+import ./rows as cells { Row }
 import ./forecasts { Columns, Forecasts }
 import ./results { Results }
-import ./rows { Piece, Table }
+import ./tables { Piece, Table }
 import ./sales { Sales }
 import ./scanner { Scanner }
 import ./settings { BandSize, Rules }
-import ./split { margin }
+import ./cells as split { margin }
 import ./tally { Tally }
 
 // The predictions in some files, or in a piece of one. `rows` and `first_late_line` are about the

@@ -1,7 +1,7 @@
 import system { FakeDisk }
 import ./batches { Run, Slot }
 import ./helpers { table_of }
-import ./rows { BadInput }
+import ./tables { BadInput }
 import ./sales
 
 with Fs, Disk, FileInfo, FileControl = FakeDisk.new()

@@ -2,7 +2,7 @@
 // and scores one case at a time. Unlike model.tests it takes any files, including wrong ones.
 import time { Date }
 import ./calendar { Calendar, Lead, Period, Unit, last_season }
-import ./cells { Row }
+import ./rows { Row }
 import ./excess { Excess }
 import ./findings { Findings, Stop, read_table }
 import ./forecasts { Columns }
@@ -10,7 +10,7 @@ import ./horizons { Horizon }
 import ./left_out { LateFile, LeftOut }
 import ./overrides { Effect, OnMethod, OnProduct, Review }
 import ./quantity { Quantity }
-import ./rows { BadInput, Table, bad_line }
+import ./tables { BadInput, Table, bad_line }
 import ./scorecard { AtLead, GroupCard }
 import ./scores { Scores }
 import ./settings { Rules }

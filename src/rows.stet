@@ -1,127 +1,54 @@
-// Reads a CSV file in pieces of whole rows, so that each core can take its own piece and the file
-// is never all in memory.
-import csv
-import io
-import ./split { Cells, byte_order_mark, margin }
+// A row of either kind of file: reads its names, dates and numbers, and words what's wrong with
+// one.
+import time { Date }
+import ./calendar { Calendar, Day }
+import ./quantity { Quantity }
+import ./tables { bad_line }
+import ./cells as split { Cells }
 
-// A mistake in a file. `line` is none if no one line is to blame.
-pub data BadInput { line: Int?, message: Text }
+pub type Row { pub readonly line: Int, pub readonly cells: read Cells }
 
-pub fn bad_line(line: Int, message: Str) -> BadInput { BadInput { line, message } }
-
-pub type Header { names: List<Text>, line: Int }
-
-pub fn Header.width(self) -> Size { @names.size }
-
-pub fn Header.optional_column(self, name: Str) -> Size? {
-  if @names.count(each => each == name) > 1 {
-    fail bad_line(@line, "there are two columns named {name}")
+pub inline fn Row.new(line: Int, cells: read Cells, width: Size) -> Row {
+  count = cells.spans.size
+  if count != width {
+    fail bad_line(line, "the row has {count.with_noun("cell")}, but the header has {width}")
   }
 
-  @names.find_where(each => each == name)
+  Row { line, cells }
 }
 
-pub fn Header.column(self, name: Str) -> Size {
-  @optional_column(name) else fail bad_line(@line, "there's no column named {name}")
+pub inline fn Row.is_empty(self, column: Size) -> Bool { @cells.cell(column).is_empty() }
+
+inline fn Row.text(self, column: Size) -> Str {
+  from self
+
+  @cells.cell(column).utf8() else panic("the row was UTF-8")
 }
 
-// Whole rows, ending in a line feed, and then the quick readers' margin.
-pub data Piece { bytes: List<u8>, first_line: Int }
+pub inline fn Row.name(self, column: Size, title: Str) -> Str {
+  from self
 
-pub type Table { reader: io.Reader, piece_bytes: Size, pub readonly next_line: Int = 1 }
-
-pub fn Table.new(take reader: io.Reader, piece_bytes: Size = 1 << 20) -> Table {
-  Table { reader, piece_bytes }
+  if @is_empty(column) { fail bad_line(@line, "{title} is empty") }
+  @text(column)
 }
 
-// Call this once, before `next`.
-pub fn Table.read_header(edit self) -> Header {
-  while @read_piece(0) is some(piece) {
-    var header: Header? = none
-    piece.each_record((line, cells) => {
-      header = Header { names: cells.map(cell => cell.trim().lower_ascii()), line }
-    })
-
-    if header is some(found) { return found }
-  }
-
-  fail BadInput { line: none, message: "the file is empty" }
+pub fn Row.day(self, column: Size, title: Str) -> Day {
+  date = Date.parse(@cells.cell(column))
+    else fail bad_line(@line, "{title} \"{@text(column)}\" isn't a date such as 2026-01-31")
+  Day(date)
 }
 
-// How many bytes have been read.
-pub fn Table.position(self) -> Size { @reader.position() }
-
-pub fn Table.next(edit self) -> Piece? { @read_piece(@piece_bytes) }
-
-// Reads `size` bytes, and then on to the end of a row, which is a line end outside any quotes.
-fn Table.read_piece(edit self, size: Size) -> Piece? {
-  if @reader.fill(1) == 0 { return none }
-
-  var bytes = List<u8>()
-  bytes.reserve(size + size / 16)
-  while bytes.size < size and @reader.fill(1) > 0 {
-    count = min(@reader.buffered().size, size - bytes.size)
-    bytes.extend(@reader.buffered()[..count])
-    @reader.skip(count)
-  }
-
-  var quotes = occurrences(bytes, '"')
-  while @reader.read_until('\n') is some(rest) {
-    quotes += occurrences(rest, '"')
-    bytes.extend(rest)
-    bytes.push('\n')
-    if quotes % 2 == 0 { break }
-  }
-
-  if bytes.last() != '\n' { bytes.push('\n') }
-  first_line = @next_line
-  @next_line += occurrences(bytes, '\n')
-  bytes.grow_by(margin, 0)
-  Piece { bytes, first_line }
+pub fn Row.quantity(self, column: Size, title: Str) -> Quantity {
+  quantity.parse(@cells.cell(column)) else fail bad_line(
+    @line,
+    "{title} \"{@text(column)}\" isn't a number such as 12 or 0.25, between minus and plus a billion",
+  )
 }
 
-simd fn occurrences(bytes: [u8], wanted: u8) -> Int { bytes.count(byte => byte == wanted) }
+pub fn Row.check_start(self, day: Day, calendar: Calendar) {
+  claim succeeds == calendar.starts_period(day)
 
-// Calls `visit` with each row's line number and cells. Blank lines are skipped.
-pub fn Piece.each_row(self, visit: fn(Int, Cells) fails BadInput) {
-  var cells = Cells()
-  @each_record((line, texts) => {
-    cells.set(texts)
-    visit(line, cells)
-  })
-}
-
-fn Piece.each_record(self, visit: fn(Int, [Text]) fails BadInput) {
-  text = @bytes[..@bytes.size - margin].utf8() else {
-    at = @bytes.find_invalid_utf8() else panic("some byte is invalid")
-    fail bad_line(@first_line + occurrences(@bytes[..at], '\n'), "the text isn't UTF-8")
-  }
-
-  unmarked = without_later_marks(text)
-  var reader = csv.reader(unmarked, ',')
-  loop {
-    has_row = reader.next() catch e {
-      fail bad_line(@first_line + e.line - 1, "{e.kind.message()}")
-    }
-
-    if not has_row { return }
-    visit(@first_line + reader.line - 1, reader.row)
-  }
-}
-
-// Any row may start with a byte-order mark, if files were joined. The library only skips the first
-// row's.
-fn without_later_marks(text: Str) -> Text {
-  marked_line = "\n{byte_order_mark}"
-  var kept = "", quotes = 0
-  for i, part in text.split_text(marked_line) {
-    if i > 0 {
-      kept.add(if quotes % 2 == 0 { "\n" } else { marked_line })
-    }
-
-    kept.add(part)
-    quotes += occurrences(part, '"')
-  }
-
-  kept
+  if calendar.starts_period(day) { return }
+  hint = if calendar.unit is :week { ", going by the first date in the sales" } else { "" }
+  fail bad_line(@line, "date {day.date} isn't the first day of a {calendar.unit.name}{hint}")
 }

@@ -1,11 +1,11 @@
 // What actually sold, arranged so that a product's sales in a period are quick to find.
 import ./calendar { Calendar, Period, Unit }
-import ./cells { Row }
+import ./rows { Row }
 import ./history { History }
 import ./lines { byte_of }
 import ./quantity { Quantity }
-import ./split { has_no_marks, is_plain }
-import ./rows { BadInput, Header, Table, bad_line }
+import ./cells as split { has_no_marks, is_plain }
+import ./tables { BadInput, Header, Table, bad_line }
 
 // `position` is its place in the order that the file first names the products.
 pub data Product { name: Text, group: u32, position: u32, history: History }

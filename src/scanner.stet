@@ -1,13 +1,13 @@
 // The quick reader of forecasts. It checks a row in full, and then follows its pattern through the
 // dates of that product and of the products after it.
 import ./batches { Slot }
-import ./cells { Row }
+import ./rows { Row }
 import ./dates { DateCache, date_at }
 import ./forecasts { Columns, Entry, Forecasts }
 import ./lines { line_after, lines_add_up }
 import ./pattern { Layout, Pattern }
 import ./sales { Sales }
-import ./split { Cells, Declined, rows_add_up, rows_among }
+import ./cells as split { Cells, Declined, rows_add_up, rows_among }
 import ./trails { FirstRow, Pending, Trail }
 
 // What some of a file's lines came to. `first_late` counts from 0 at the first of them.

@@ -1,7 +1,7 @@
 // Reads any part of a regular CSV file, for the quick readers. They decline if it can't be read.
 import io
-import ./rows { Header, Table }
-import ./split { Cells, Declined, margin }
+import ./tables { Header, Table }
+import ./cells as split { Cells, Declined, margin }
 import ./watch { Watch }
 
 // The rows are the bytes `start..end`, and the first of them is on `first_line`.

@@ -10,7 +10,7 @@ import ./lines { line_after, lines_add_up }
 import ./numbers { Numbers }
 import ./pattern { Pattern }
 import ./sales { Sales }
-import ./split { rows_add_up, rows_among }
+import ./cells { rows_add_up, rows_among }
 
 pub type Pending { pub readonly units: Numbers = Numbers(), overrides: Numbers = Numbers() }
 
