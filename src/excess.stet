@@ -92,8 +92,9 @@ pub inline fn excess_of(contest: Contest, placed: Placed, lanes: Lanes) -> Exces
   total
 }
 
-// Errors under this size, which is about 130,000 units, can be added up across a vector.
-const small_error = 1 << 27
+// One tile's errors are added up across its 16 lanes, which fits in 32 bits if each is under this
+// size. That's about 130,000 units.
+const tile_error_limit = 1 << 27
 
 // Returns none if a case's figures are too large for the vector.
 inline fn small_excess(forecast: Tile, baseline: Tile, sold: Tile, cases: Lanes) -> Excess? {
@@ -108,8 +109,8 @@ inline fn small_excess(forecast: Tile, baseline: Tile, sold: Tile, cases: Lanes)
       }
   }
 
-  var ours: [SmallError; lane_count] = [0; lane_count], others: Lanes = 0
-  var theirs: [SmallError; lane_count] = [0; lane_count]
+  var ours: [TileError; lane_count] = [0; lane_count], others: Lanes = 0
+  var theirs: [TileError; lane_count] = [0; lane_count]
   for k in 0..lane_count {
     invariant every j in 0..lane_count {
       has_lane(others, j) == (j < k and not fits_vector(forecast[j], baseline[j], sold[j]))
@@ -126,7 +127,8 @@ inline fn small_excess(forecast: Tile, baseline: Tile, sold: Tile, cases: Lanes)
 
     (error, base) = ((forecast[k] - sold[k]).abs(), (baseline[k] - sold[k]).abs())
     is_case = (cases >> k) & 1 == 1
-    is_small = (error < small_error) & (base < small_error) & (sold[k] < large - small_error)
+    is_small =
+      (error < tile_error_limit) & (base < tile_error_limit) & (sold[k] < large - tile_error_limit)
     ours[k] = if is_case & is_small { i32(error) } else { 0 }
     theirs[k] = if is_case & is_small { i32(base) } else { 0 }
     others |= if is_small { 0 } else { u16(1) << k }
@@ -158,12 +160,12 @@ inline fn small_excess(forecast: Tile, baseline: Tile, sold: Tile, cases: Lanes)
 }
 
 spec fn fits_vector(forecast: Int, baseline: Int, sold: Int) -> Bool {
-  (forecast - sold).abs() < small_error
-    and (baseline - sold).abs() < small_error
-    and sold < large - small_error
+  (forecast - sold).abs() < tile_error_limit
+    and (baseline - sold).abs() < tile_error_limit
+    and sold < large - tile_error_limit
 }
 
-type SmallError = i32 where 0 <= it < small_error
+type TileError = i32 where 0 <= it < tile_error_limit
 
 fn exact_excess(contest: Contest, placed: Placed, cases: Lanes) -> Excess {
   claim every loss: Loss {

@@ -10,11 +10,11 @@ fn units(thousandths: Int) -> Text {
 
 test "a full vector of the largest errors is exact, on both sides of each limit" {
   (sold, miss) = each(
-    (0, small_error - 1),
-    (0, small_error),
-    (0, -small_error + 1),
-    (Int(large) - small_error - 1, small_error + 5),
-    (Int(large) - small_error, small_error + 5),
+    (0, tile_error_limit - 1),
+    (0, tile_error_limit),
+    (0, -tile_error_limit + 1),
+    (Int(large) - tile_error_limit - 1, tile_error_limit + 5),
+    (Int(large) - tile_error_limit, tile_error_limit + 5),
     (Int(large) + 5, 7),
     (-Int(large) + 1, -7),
     (-999_999_999_999, 2 * 999_999_999_999),

@@ -42,8 +42,8 @@ pub spec fn Forecasts.labels_in(self, slot: Slot) -> [Label] {
 
 pub fn Forecasts.new(band_size: BandSize) -> Forecasts { Forecasts { band_size } }
 
-// One row of a file.
-pub data Entry {
+// One row of a file of forecasts, with its names as they're written.
+pub data ForecastRow {
   method: Str,
   product: Str,
   issued: Day,
@@ -56,10 +56,10 @@ pub fn Forecasts.method_number(edit self, name: Str) -> u32 {
   @methods.get_or_insert(name, u32(@methods.size))
 }
 
-pub inline fn Forecasts.slot_of(self, entry: Entry, product: u32, sales: Sales) -> Slot {
-  claim result.issue == sales.calendar.period_of(entry.issued)
+pub inline fn Forecasts.slot_of(self, forecast: ForecastRow, product: u32, sales: Sales) -> Slot {
+  claim result.issue == sales.calendar.period_of(forecast.issued)
 
-  Slot { issue: sales.calendar.period_of(entry.issued), band: product / @band_size }
+  Slot { issue: sales.calendar.period_of(forecast.issued), band: product / @band_size }
 }
 
 pub fn Forecasts.products_in(self, slot: Slot, sales: Sales) -> Band {
@@ -87,14 +87,14 @@ pub inline fn Forecasts.count_unsold(edit self, first: Period, count: Size, sale
   @future += count - covered
 }
 
-// `known` is the entry's product, or none if the sales don't have it.
-pub inline fn Forecasts.add(edit self, entry: Entry, known: u32?, sales: Sales) {
-  require sales.calendar.starts_period(entry.date)
-  proved require sales.is_product(known, entry.product)
-  spec is_late = entry.issued.number >= entry.date.number
+// `known` is the forecast's product, or none if the sales don't have it.
+pub inline fn Forecasts.add(edit self, forecast: ForecastRow, known: u32?, sales: Sales) {
+  require sales.calendar.starts_period(forecast.date)
+  proved require sales.is_product(known, forecast.product)
+  spec is_late = forecast.issued.number >= forecast.date.number
   claim @late == old @late + if is_late { 1 } else { 0 }
   claim if is_late { identical(@filed, old @filed) }
-  spec is_future = not is_late and sales.calendar.period_of(entry.date) >= sales.end
+  spec is_future = not is_late and sales.calendar.period_of(forecast.date) >= sales.end
   claim @future == old @future + if is_future { 1 } else { 0 }
   claim @accounted() == (old self).accounted() + 1
 
@@ -102,37 +102,37 @@ pub inline fn Forecasts.add(edit self, entry: Entry, known: u32?, sales: Sales) 
   // time.
   claim if not is_late
       and known is some(number)
-      and sales.calendar.period_of(entry.date) < sales.end {
-    place = @slot_of(entry, number, sales)
-    @methods.get(entry.method) is some(its_method)
+      and sales.calendar.period_of(forecast.date) < sales.end {
+    place = @slot_of(forecast, number, sales)
+    @methods.get(forecast.method) is some(its_method)
       and @filed.get(place) is some(batch)
-      and batch.units.value(batch.labels().size - 1) == entry.units
+      and batch.units.value(batch.labels().size - 1) == forecast.units
       and @labels_in(place)
         == (old self).labels_in(place) + [
           Label {
             product: number,
             method: its_method,
-            issued: entry.issued.number,
-            lead: sales.calendar.period_of(entry.date) - place.issue,
+            issued: forecast.issued.number,
+            lead: sales.calendar.period_of(forecast.date) - place.issue,
           },
         ]
   }
 
-  method = @method_number(entry.method)
-  lead = sales.calendar.lead(entry.issued, entry.date) else {
+  method = @method_number(forecast.method)
+  lead = sales.calendar.lead(forecast.issued, forecast.date) else {
     @late += 1
     return
   }
 
   // The tally finds any others that have no sales, but these needn't be kept until then.
-  period = sales.calendar.period_of(entry.date)
+  period = sales.calendar.period_of(forecast.date)
   (some(product), true) = (known, period < sales.end) else {
     @count_unsold(period, 1, sales)
     return
   }
 
-  slot = @slot_of(entry, product, sales)
-  (issued, units, override) = (i32(entry.issued.number), entry.units, entry.override)
+  slot = @slot_of(forecast, product, sales)
+  (issued, units, override) = (i32(forecast.issued.number), forecast.units, forecast.override)
   @batch_at(slot).add(Prediction { product, method, issued, lead, units, override })
 }
 
@@ -157,13 +157,13 @@ pub data Columns {
   override: Size?,
 } where issued < width, issued != product, issued != date, issued != units, override != issued
 
-// The entry has the names and dates that these cells spell.
-pub spec fn Columns.is_entry_of(self, entry: Entry, cells: Cells) -> Bool {
+// The forecast has the names and dates that these cells spell.
+pub spec fn Columns.is_forecast_of(self, forecast: ForecastRow, cells: Cells) -> Bool {
   @product < cells.spans.size
-    and entry.method.bytes == cells.text_in(@method)
-    and entry.product.bytes == cells.text_in(@product)
-    and time.parsed_date(cells.text_in(@issued)) == entry.issued.date
-    and time.parsed_date(cells.text_in(@date)) == entry.date.date
+    and forecast.method.bytes == cells.text_in(@method)
+    and forecast.product.bytes == cells.text_in(@product)
+    and time.parsed_date(cells.text_in(@issued)) == forecast.issued.date
+    and time.parsed_date(cells.text_in(@date)) == forecast.date.date
 }
 
 pub fn Columns.of(header: Header) -> Columns {
@@ -178,7 +178,7 @@ pub fn Columns.of(header: Header) -> Columns {
   }
 }
 
-pub inline fn Columns.entry(self, row: Row) -> Entry {
+pub inline fn Columns.forecast(self, row: Row) -> ForecastRow {
   from row
 
   method = row.name(@method, "method")
@@ -189,16 +189,16 @@ pub inline fn Columns.entry(self, row: Row) -> Entry {
   units = row.quantity(@units, "units")
   var override: Quantity? = none
   if @override is some(at) and not row.is_empty(at) { override = row.quantity(at, "override") }
-  Entry { method, product, issued, date, units, override }
+  ForecastRow { method, product, issued, date, units, override }
 }
 
-pub inline fn Columns.checked_entry(self, row: Row, calendar: Calendar) -> Entry {
+pub inline fn Columns.checked_forecast(self, row: Row, calendar: Calendar) -> ForecastRow {
   from row
   claim if succeeds {
-    calendar.starts_period(result.date) and @is_entry_of(result, row.cells)
+    calendar.starts_period(result.date) and @is_forecast_of(result, row.cells)
   }
 
-  entry = @entry(row)
-  row.check_start(entry.date, calendar)
-  entry
+  forecast = @forecast(row)
+  row.check_start(forecast.date, calendar)
+  forecast
 }

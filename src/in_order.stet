@@ -36,10 +36,10 @@ type Plan { order: Order, files: [File], sales: read Sales, rules: read Rules, s
 // Returns the start and the key of the first row from `at` on.
 fn Plan.probe(self, file: File, at: Size, edit cells: Cells) -> (Size, Int) {
   start = file.source.row_from(at, edit cells) else return (file.source.end, past_all_keys)
-  entry = file.columns.entry(Row(0, cells, file.columns.width)) catch _ { fail Declined {} }
-  product = @sales.find_product(entry.product).map(known => Int(known))
-    else @sales.products.partition_point(each => each.name < entry.product)
-  slot = Slot { issue: @sales.calendar.period_of(entry.issued), band: product / @sizes.band }
+  forecast = file.columns.forecast(Row(0, cells, file.columns.width)) catch _ { fail Declined {} }
+  product = @sales.find_product(forecast.product).map(known => Int(known))
+    else @sales.products.partition_point(each => each.name < forecast.product)
+  slot = Slot { issue: @sales.calendar.period_of(forecast.issued), band: product / @sizes.band }
   (start, @order.key(slot))
 }
 

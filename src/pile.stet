@@ -43,8 +43,8 @@ fn read_by_library(piece: Piece, columns: Columns, band_size: BandSize, sales: S
   var pile = Pile { forecasts: Forecasts(band_size) }
   piece.each_row((line, cells) => {
     pile.rows += 1
-    entry = columns.checked_entry(Row(line, cells, columns.width), sales.calendar)
-    pile.forecasts.add(entry, sales.find_product(entry.product), sales)
+    forecast = columns.checked_forecast(Row(line, cells, columns.width), sales.calendar)
+    pile.forecasts.add(forecast, sales.find_product(forecast.product), sales)
     if pile.forecasts.late > 0 and pile.first_late_line is none { pile.first_late_line = line }
   })
 

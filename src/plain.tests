@@ -99,20 +99,21 @@ fn Pile.read(edit self, take table: Table, name: Str, sales: Sales) {
   while table.next() is some(piece) {
     piece.each_row((line, cells) => {
       row = Row(line, cells, columns.width)
-      entry = columns.entry(row)
-      row.check_start(entry.date, sales.calendar)
-      @methods.add(entry.method)
+      forecast = columns.forecast(row)
+      row.check_start(forecast.date, sales.calendar)
+      @methods.add(forecast.method)
       @left.rows += 1
-      lead = sales.calendar.lead(entry.issued, entry.date) else {
+      lead = sales.calendar.lead(forecast.issued, forecast.date) else {
         late.push(line)
         return
       }
 
-      period = sales.calendar.period_of(entry.date)
-      if sales.products.find_where(each => each.name == entry.product) is some(product)
+      period = sales.calendar.period_of(forecast.date)
+      if sales.products.find_where(each => each.name == forecast.product) is some(product)
           and sales.units.get((product, period)) is some(sold) {
-        (group, issued) = (sales.products[product].group, entry.issued.number)
-        (method, units, final) = (entry.method, entry.units, entry.override else entry.units)
+        (group, issued) = (sales.products[product].group, forecast.issued.number)
+        (method, units, final) =
+          (forecast.method, forecast.units, forecast.override else forecast.units)
         @predictions.push(Prediction {
           group,
           lead,

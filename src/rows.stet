@@ -1,5 +1,4 @@
-// A row of either kind of file: reads its names, dates and numbers, and words what's wrong with
-// one.
+// Reads the names, dates and numbers in a row of either kind of file, and words what's wrong.
 import time { Date }
 import ./calendar { Calendar, Day }
 import ./quantity { Quantity }

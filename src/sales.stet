@@ -157,8 +157,8 @@ pub fn Sales.find_plain_product(self, name: [u8]) -> u32? {
 }
 
 // One product's rows, in the file's order.
-type Rows { group: Text, entries: List<Entry> = [] }
-type Entry { period: Period, units: Quantity, line: Int }
+type ProductSales { group: Text, rows: List<Sale> = [] }
+type Sale { period: Period, units: Quantity, line: Int }
 
 pub data Columns { width: Size, product: Size, group: Size, date: Size, units: Size }
 
@@ -175,7 +175,7 @@ pub fn Columns.of(header: Header) -> Columns {
 // Reads any file of sales, or says what's wrong with it.
 pub fn read(take table: Table, unit: Unit) -> Sales {
   columns = Columns.of(table.read_header())
-  var by_product = Map<Text, Rows>(), first_calendar: Calendar? = none
+  var by_product = Map<Text, ProductSales>(), first_calendar: Calendar? = none
   while table.next() is some(piece) {
     piece.each_row((line, cells) => {
       row = Row(line, cells, columns.width)
@@ -185,13 +185,13 @@ pub fn read(take table: Table, unit: Unit) -> Sales {
       first_calendar = calendar
       row.check_start(date, calendar)
 
-      edit its = by_product.get_or_insert_by(product, () => Rows { group })
+      edit its = by_product.get_or_insert_by(product, () => ProductSales { group })
       if its.group != group {
         fail bad_line(line, "\"{product}\" is already in the group \"{its.group}\"")
       }
 
       units = row.quantity(columns.units, "units")
-      its.entries.push(Entry { period: calendar.period_of(date), units, line })
+      its.rows.push(Sale { period: calendar.period_of(date), units, line })
     })
   }
 
@@ -199,7 +199,7 @@ pub fn read(take table: Table, unit: Unit) -> Sales {
   arrange(by_product, calendar)
 }
 
-fn arrange(take by_product: Map<Text, Rows>, calendar: Calendar) -> Sales {
+fn arrange(take by_product: Map<Text, ProductSales>, calendar: Calendar) -> Sales {
   var products = List<Product>(), group_numbers = Map<Text, u32>()
   spec entries = by_product.entry_list()
   for name, its in take by_product {
@@ -207,7 +207,7 @@ fn arrange(take by_product: Map<Text, Rows>, calendar: Calendar) -> Sales {
       every i, product in products { product.name == entries[i].key }
 
     var history = History()
-    for entry in in_order(name, take its.entries) { history.push(entry.period, entry.units) }
+    for sale in in_order(name, take its.rows) { history.push(sale.period, sale.units) }
 
     group = group_numbers.get_or_insert(its.group, u32(group_numbers.size))
     products.push(Product { name, group, position: u32(products.size), history })
@@ -217,14 +217,14 @@ fn arrange(take by_product: Map<Text, Rows>, calendar: Calendar) -> Sales {
 }
 
 // Fails if a period has two rows, since they could be parts to add up or the same sale twice.
-fn in_order(product: Str, take entries: List<Entry>) -> List<Entry> {
-  entries.sort_by_int(entry => entry.period)
-  for i in 1..entries.size {
-    (earlier, later) = (entries[i - 1], entries[i])
+fn in_order(product: Str, take rows: List<Sale>) -> List<Sale> {
+  rows.sort_by_int(sale => sale.period)
+  for i in 1..rows.size {
+    (earlier, later) = (rows[i - 1], rows[i])
     if earlier.period == later.period {
       fail bad_line(later.line, "\"{product}\" has sales for this date on line {earlier.line} too")
     }
   }
 
-  entries
+  rows
 }

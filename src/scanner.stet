@@ -3,7 +3,7 @@
 import ./batches { Slot }
 import ./rows { Row }
 import ./dates { DateCache, date_at }
-import ./forecasts { Columns, Entry, Forecasts }
+import ./forecasts { Columns, ForecastRow, Forecasts }
 import ./lines { line_after, lines_add_up }
 import ./pattern { Layout, Pattern }
 import ./sales { Sales }
@@ -107,16 +107,16 @@ pub simd fn Scanner.scan(
     }
 
     row = Row(0, @cells, @columns.width) catch _ { fail Declined {} }
-    entry = @columns.checked_entry(row, sales.calendar) catch _ { fail Declined {} }
+    forecast = @columns.checked_forecast(row, sales.calendar) catch _ { fail Declined {} }
     spec issued_at = @cells.spans[@columns.issued].start
-    proof is_written_at(entry, @cells, @columns, bytes, at)
+    proof is_written_at(forecast, @cells, @columns, bytes, at)
     name_at = at + @cells.spans[@columns.product].start
-    product = sales.guess_product(bytes, name_at, entry.product.size, @last_product)
-      else sales.find_product(entry.product)
+    product = sales.guess_product(bytes, name_at, forecast.product.size, @last_product)
+      else sales.find_product(forecast.product)
     @last_product = product else @last_product
-    if product is some(known) and not is_wanted(forecasts.slot_of(entry, known, sales)) { break }
+    if product is some(known) and not is_wanted(forecasts.slot_of(forecast, known, sales)) { break }
 
-    lead = sales.calendar.lead(entry.issued, entry.date)
+    lead = sales.calendar.lead(forecast.issued, forecast.date)
     if lead is some(first_lead)
         and @layout is some(layout)
         and Pattern.of(bytes, at, @cells, layout) is some(pattern)
@@ -126,12 +126,12 @@ pub simd fn Scanner.scan(
         start: at,
         stop,
         pattern,
-        dates: @dates.starting(entry.date),
+        dates: @dates.starting(forecast.date),
         lead: first_lead,
-        first_row: proof_only(FirstRow { issued: entry.issued, date: entry.date, issued_at }),
+        first_row: proof_only(FirstRow { issued: forecast.issued, date: forecast.date, issued_at }),
       }
 
-      read = trail.read(entry, product, sales, edit @pending, edit forecasts)
+      read = trail.read(forecast, product, sales, edit @pending, edit forecasts)
       if read.rows > 0 {
         proof lines_add_up(bytes, start, @progress.lines - old @progress.lines, read.rows)
         proof rows_add_up(bytes, start, @progress.lines - old @progress.lines, read.rows)
@@ -142,7 +142,7 @@ pub simd fn Scanner.scan(
       }
     }
 
-    forecasts.add(entry, product, sales)
+    forecasts.add(forecast, product, sales)
     @progress.add(
       if lead is none {
         Progress { lines: 1, rows: 1, late: 1, first_late: 0 }
@@ -157,14 +157,21 @@ pub simd fn Scanner.scan(
   at
 }
 
-proof fn is_written_at(entry: Entry, cells: Cells, columns: Columns, bytes: [u8], at: Int) {
-  require cells.are_at(bytes, at), columns.is_entry_of(entry, cells)
+proof fn is_written_at(
+  forecast: ForecastRow,
+  cells: Cells,
+  columns: Columns,
+  bytes: [u8],
+  at: Int,
+) {
+  require cells.are_at(bytes, at), columns.is_forecast_of(forecast, cells)
 
   spec (issued, date, product) =
     (cells.spans[columns.issued], cells.spans[columns.date], cells.spans[columns.product])
-  claim issued.end == issued.start + 10 and date_at(bytes, at + issued.start) == entry.issued.date
-  claim date.end == date.start + 10 and date_at(bytes, at + date.start) == entry.date.date
-  claim bytes[at + product.start..at + product.end] == entry.product.bytes
+  claim issued.end == issued.start + 10
+    and date_at(bytes, at + issued.start) == forecast.issued.date
+  claim date.end == date.start + 10 and date_at(bytes, at + date.start) == forecast.date.date
+  claim bytes[at + product.start..at + product.end] == forecast.product.bytes
 
   prove bytes[at + date.start..at + date.start + 10] == cells.text[date.start..date.end]
 }

@@ -2,7 +2,7 @@
 import ./calendar { Lead }
 import ./excess { Excess, Loss }
 import ./horizons { Horizon }
-import ./scores { Entry, Scores, beats, loses }
+import ./scores { Statistic, Scores, beats, loses }
 
 pub data AtLead { lead: Lead, scores: Scores }
 
@@ -20,18 +20,18 @@ pub data GroupCard {
 }
 
 // One of the numbers in the scores, added up over all lead times.
-pub spec fn total_of(by_lead: [AtLead], entry: Entry) -> Int {
-  by_lead.sum(each => each.scores.value(entry))
+pub spec fn total_of(by_lead: [AtLead], statistic: Statistic) -> Int {
+  by_lead.sum(each => each.scores.value(statistic))
 }
 
 // The same, at one lead time.
-pub spec fn total_at(by_lead: [AtLead], lead: Int, entry: Entry) -> Int {
-  by_lead.sum(each => if each.lead == lead { each.scores.value(entry) } else { 0 })
+pub spec fn total_at(by_lead: [AtLead], lead: Int, statistic: Statistic) -> Int {
+  by_lead.sum(each => if each.lead == lead { each.scores.value(statistic) } else { 0 })
 }
 
 fn sum_over(by_lead: [AtLead], method_count: Size) -> Scores {
   claim result.methods.size == method_count
-  claim every entry: Entry { result.value(entry) == total_of(by_lead, entry) }
+  claim every statistic: Statistic { result.value(statistic) == total_of(by_lead, statistic) }
 
   var sum = Scores.empty(method_count)
   for each in by_lead { sum.add(each.scores) }
@@ -43,17 +43,17 @@ fn sum_over(by_lead: [AtLead], method_count: Size) -> Scores {
 fn add_by_lead(edit by_lead: List<AtLead>, more: [AtLead]) {
   claim total_of(by_lead, :cases) == total_of(old by_lead, :cases) + total_of(more, :cases)
   claim every lead: Lead {
-    every entry: Entry {
-      total_at(by_lead, lead, entry)
-        == total_at(old by_lead, lead, entry) + total_at(more, lead, entry)
+    every statistic: Statistic {
+      total_at(by_lead, lead, statistic)
+        == total_at(old by_lead, lead, statistic) + total_at(more, lead, statistic)
     }
   }
 
   for done, each in more {
     invariant every lead: Lead {
-      every entry: Entry {
-        total_at(by_lead, lead, entry)
-          == total_at(old by_lead, lead, entry) + total_at(more[..done], lead, entry)
+      every statistic: Statistic {
+        total_at(by_lead, lead, statistic)
+          == total_at(old by_lead, lead, statistic) + total_at(more[..done], lead, statistic)
       }
     }
 
@@ -241,8 +241,8 @@ pub fn GroupCard.losing_leads(self, method: Size) -> List<Lead> {
 }
 
 // What the card adds to a comparison of these methods.
-spec fn GroupCard.share(self, methods: [Text], lead: Lead, entry: Entry) -> Int {
-  if @methods == methods { total_at(@by_lead, lead, entry) } else { 0 }
+spec fn GroupCard.share(self, methods: [Text], lead: Lead, statistic: Statistic) -> Int {
+  if @methods == methods { total_at(@by_lead, lead, statistic) } else { 0 }
 }
 
 // The excess of the method with this name, or 0 if the card doesn't have it.
@@ -265,9 +265,9 @@ pub fn GroupCard.merge(edit self, other: GroupCard) {
   }
 
   claim every lead: Lead {
-    every entry: Entry {
-      total_at(@by_lead, lead, entry)
-        == (old self).share(@methods, lead, entry) + other.share(@methods, lead, entry)
+    every statistic: Statistic {
+      total_at(@by_lead, lead, statistic)
+        == (old self).share(@methods, lead, statistic) + other.share(@methods, lead, statistic)
     }
   }
 
@@ -378,8 +378,9 @@ pub fn pools(cards: [GroupCard]) -> List<Pool> {
 spec fn Pool.adds_up(self, cards: [GroupCard]) -> Bool {
   opaque
   every lead: Lead {
-    every entry: Entry {
-      total_at(@by_lead, lead, entry) == cards.sum(card => total_at(card.by_lead, lead, entry))
+    every statistic: Statistic {
+      total_at(@by_lead, lead, statistic)
+        == cards.sum(card => total_at(card.by_lead, lead, statistic))
     }
   }
 }

@@ -6,7 +6,7 @@ import ./totals { Totals }
 pub data Scores { cases: Int, baseline: Totals, methods: List<Totals> }
 
 // Names one of the numbers in a Scores, so that a claim can be about each of them.
-pub type Entry = cases | baseline(Measure) | method(Size, Measure)
+pub type Statistic = cases | baseline(Measure) | method(Size, Measure)
 pub type Measure = absolute | squared | bias
 
 spec fn measured(totals: Totals, measure: Measure) -> Int {
@@ -17,8 +17,8 @@ spec fn measured(totals: Totals, measure: Measure) -> Int {
   }
 }
 
-pub spec fn Scores.value(self, entry: Entry) -> Int {
-  match entry {
+pub spec fn Scores.value(self, statistic: Statistic) -> Int {
+  match statistic {
     :cases => @cases
     :baseline(measure) => measured(@baseline, measure)
     :method(m, measure) => if m < @methods.size { measured(@methods[m], measure) } else { 0 }
@@ -27,7 +27,7 @@ pub spec fn Scores.value(self, entry: Entry) -> Int {
 
 pub fn Scores.empty(method_count: Size) -> Scores {
   claim result.methods.size == method_count
-  claim every entry: Entry { result.value(entry) == 0 }
+  claim every statistic: Statistic { result.value(statistic) == 0 }
 
   Scores { cases: 0, baseline: Totals {}, methods: List.filled(method_count, Totals {}) }
 }
@@ -36,8 +36,8 @@ pub fn Scores.empty(method_count: Size) -> Scores {
 pub fn Scores.add(edit self, other: Scores) {
   require other.methods.size == @methods.size
   claim @methods.size == other.methods.size
-  claim every entry: Entry {
-    @value(entry) == (old self).value(entry) + other.value(entry)
+  claim every statistic: Statistic {
+    @value(statistic) == (old self).value(statistic) + other.value(statistic)
   }
 
   @cases += other.cases

@@ -102,9 +102,9 @@ pub inline fn Sheet.add(
     adds_excess(self, old self, contest, methods, shared, rival, loss)
   }
 
-  cases = add_baseline(edit @baseline, contest, shared)
+  cases = add_baseline_errors(edit @baseline, contest, shared)
   count_lanes(edit @cases, cases)
-  add_rivals(edit @columns, contest, cases, standing, methods)
+  add_rival_errors(edit @columns, contest, cases, standing, methods)
   spec before = @scored
   @scored = proof_only(
     range_list(0, lane_count).map(lane => before[lane] + cases_in(contest, methods, lane))
@@ -140,7 +140,7 @@ inline fn count_lanes(edit counts: [Int; lane_count], lanes: Lanes) {
 }
 
 // Adds the baseline's errors in those of the lanes where it's known, and returns them.
-inline fn add_baseline(edit totals: LaneTotals, contest: Contest, lanes: Lanes) -> Lanes {
+inline fn add_baseline_errors(edit totals: LaneTotals, contest: Contest, lanes: Lanes) -> Lanes {
   proved require every k in 0..lane_count {
     if has_lane(lanes, k) { contest.sale(k) is not none }
   }
@@ -190,7 +190,7 @@ spec fn have_gained(
   }
 }
 
-inline fn add_rivals(
+inline fn add_rival_errors(
   edit columns: [LaneTotals],
   contest: Contest,
   cases: Lanes,
@@ -208,11 +208,11 @@ inline fn add_rivals(
     invariant have_gained(columns, old columns, contest, cases, methods, i)
 
     Standing { lanes, rival } = standing[i]
-    add_run(edit columns[rival], contest, placed, cases & lanes)
+    add_run_errors(edit columns[rival], contest, placed, cases & lanes)
   }
 }
 
-inline fn add_run(edit totals: LaneTotals, contest: Contest, placed: Placed, lanes: Lanes) {
+inline fn add_run_errors(edit totals: LaneTotals, contest: Contest, placed: Placed, lanes: Lanes) {
   spec values = contest.batch.units
   proved require contest.batch.locates(placed)
   proved require every k in 0..lane_count {

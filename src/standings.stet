@@ -60,7 +60,7 @@ pub spec fn has_rival(rivals: [Rival], method: u32) -> Bool {
 }
 
 // Makes a rival of each method that has a prediction with sales here, unless it's excluded.
-pub inline fn add_rivals(edit group: Group, contest: Contest, is_excluded: [Bool]) {
+pub inline fn enroll_rivals(edit group: Group, contest: Contest, is_excluded: [Bool]) {
   spec runs = contest.runs
   claim every method: u32 {
     has_rival(group.rivals, method)

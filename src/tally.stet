@@ -17,7 +17,7 @@ import ./overrides { Effect }
 import ./results { Repeat, Results }
 import ./sales { Sales }
 import ./settings { Rules }
-import ./standings { add_rivals, settle, settle_usual }
+import ./standings { enroll_rivals, settle, settle_usual }
 
 pub type Tally {
   season: Season,
@@ -322,7 +322,7 @@ inline fn Tally.add_contest(edit self, h: Size, contest: Contest, sales: Sales) 
 
   spec round = @round(@horizons.list[h], contest.batch, contest.place.issue)
   group = contest.product.group
-  add_rivals(edit @groups[h][group], contest, @is_excluded)
+  enroll_rivals(edit @groups[h][group], contest, @is_excluded)
   shared = settle(contest, @groups[h][group], edit @standing)
   @count_left_out(contest, sales)
   spec before = @groups[h][group]

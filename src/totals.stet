@@ -58,11 +58,11 @@ pub fn plain_errors(forecast: [Quantity], sold: [Quantity]) -> Totals {
   Totals { absolute, squared, bias }
 }
 
-// A vector adds up errors that are under this size, which is about 16,000 units, and only so many
-// of them that a lane can't overflow.
-const small_error = 1 << 24
+// A lane's running totals take errors under this size, which is about 16,000 units. `max_count` of
+// those fit in its 32 bits, and then they're carried.
+const running_error_limit = 1 << 24
 const max_count = 127
-type SmallError = i32 where -small_error < it < small_error
+type RunningError = i32 where -running_error_limit < it < running_error_limit
 
 type SmallSums {
   absolute: [u32; lane_count] = [0; lane_count],
@@ -70,11 +70,15 @@ type SmallSums {
   squared: [u64; lane_count] = [0; lane_count],
   count: Int where 0 <= it <= max_count = 0,
 }
-  where every k in 0..lane_count { absolute[k] <= count * small_error },
-    every k in 0..lane_count { -count * small_error <= bias[k] <= count * small_error },
-    every k in 0..lane_count { squared[k] <= count * (small_error * small_error) }
+  where every k in 0..lane_count { absolute[k] <= count * running_error_limit },
+    every k in 0..lane_count {
+      -count * running_error_limit <= bias[k] <= count * running_error_limit
+    },
+    every k in 0..lane_count {
+      squared[k] <= count * (running_error_limit * running_error_limit)
+    }
 
-inline fn SmallSums.add(edit self, errors: [SmallError; lane_count]) {
+inline fn SmallSums.add(edit self, errors: [RunningError; lane_count]) {
   require @count < max_count
   claim every k in 0..lane_count { @absolute[k] == old @absolute[k] + errors[k].abs() }
   claim every k in 0..lane_count { @bias[k] == old @bias[k] + errors[k] }
@@ -185,7 +189,7 @@ inline fn LaneTotals.add_small(edit self, forecast: Tile, sold: Tile, cases: Lan
 
   if @small.count == max_count { @carry() }
 
-  var errors: [SmallError; lane_count] = [0; lane_count], others: Lanes = 0
+  var errors: [RunningError; lane_count] = [0; lane_count], others: Lanes = 0
   for k in 0..lane_count {
     invariant every j in 0..lane_count {
       has_lane(others, j) == (j < k and not fits_vector(forecast[j], sold[j]))
@@ -202,7 +206,7 @@ inline fn LaneTotals.add_small(edit self, forecast: Tile, sold: Tile, cases: Lan
 
     error = forecast[k] - sold[k]
     is_case = (cases >> k) & 1 == 1
-    is_small = (error.abs() < small_error) & (sold[k] < large - small_error)
+    is_small = (error.abs() < running_error_limit) & (sold[k] < large - running_error_limit)
     errors[k] = if is_case & is_small { error } else { 0 }
     others |= if is_small { 0 } else { u16(1) << k }
   }
@@ -212,7 +216,7 @@ inline fn LaneTotals.add_small(edit self, forecast: Tile, sold: Tile, cases: Lan
 }
 
 spec fn fits_vector(forecast: Int, sold: Int) -> Bool {
-  (forecast - sold).abs() < small_error and sold < large - small_error
+  (forecast - sold).abs() < running_error_limit and sold < large - running_error_limit
 }
 
 fn LaneTotals.add_exactly(edit self, lane: Lane, forecast: Quantity, sold: Quantity) {

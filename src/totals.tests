@@ -30,8 +30,8 @@ test "each lane's totals are the plain ones" (pairs: List<(Quantity, Quantity)>,
 test "a lane's largest errors are exact, across a carry" {
   count = each(max_count, max_count + 1, 2 * max_count + 3)
   (low, high) = each(
-    (0, small_error - 1),
-    (0, small_error),
+    (0, running_error_limit - 1),
+    (0, running_error_limit),
     (Int(large) - 1, Int(large) + 5),
     (-999_999_999_999, 999_999_999_999),
   )

@@ -5,7 +5,7 @@ import time
 import ./batches { Band, Batch, Label, Run, block_of, is_unbroken, lane_of }
 import ./calendar { Calendar, Day, Lead }
 import ./dates { are_dates_from, date_at, later_is_in_time, max_rows, reads_as_later, reads_alike }
-import ./forecasts { Entry, Forecasts }
+import ./forecasts { ForecastRow, Forecasts }
 import ./lines { line_after, lines_add_up }
 import ./numbers { Numbers }
 import ./pattern { Pattern }
@@ -110,17 +110,17 @@ spec fn Trail.is_at_product(self, pattern: Pattern, at: Int, product: Int, sales
 
 pub data Read { end: Size, rows: Size, last_product: u32? = none }
 
-// `entry` is the first row, and `known` is its product if the sales have it.
+// `forecast` is the first row, and `known` is its product if the sales have it.
 pub inline fn Trail.read(
   self,
-  entry: Entry,
+  forecast: ForecastRow,
   known: u32?,
   sales: Sales,
   edit pending: Pending,
   edit forecasts: Forecasts,
 ) -> Read {
   proved require pending.units.count == 0 and @starts_in_time(sales.calendar)
-  proved require entry.issued == @first_row.issued
+  proved require forecast.issued == @first_row.issued
     and sales.is_product(known, @pattern.shape().product_in(@bytes, @start))
   claim if succeeds { result.end == line_after(@bytes, @start, result.rows) }
 
@@ -129,8 +129,8 @@ pub inline fn Trail.read(
 
   // Each row that's filed was issued before its date, and is filed as what it says.
   claim if succeeds and known is some(number) {
-    place = forecasts.slot_of(entry, number, sales)
-    forecasts.methods.get(entry.method) is some(its_method)
+    place = forecasts.slot_of(forecast, number, sales)
+    forecasts.methods.get(forecast.method) is some(its_method)
       and @is_filed(
         forecasts.labels_in(place),
         (old forecasts).labels_in(place),
@@ -146,18 +146,18 @@ pub inline fn Trail.read(
     forecasts.accounted() == (old forecasts).accounted() + result.rows
   }
 
-  method = forecasts.method_number(entry.method)
+  method = forecasts.method_number(forecast.method)
   product = known else {
     followed = @pattern.follow(@bytes, @start, @dates, edit pending.units, edit pending.overrides)
     var unused = Batch {}
     pending.drain(edit unused)  // The numbers still have to be checked.
-    forecasts.count_unsold(sales.calendar.period_of(entry.date), followed.count, sales)
+    forecasts.count_unsold(sales.calendar.period_of(forecast.date), followed.count, sales)
     return Read { end: followed.end, rows: followed.count }
   }
 
-  (issued, block) = (i32(entry.issued.number), i32(block_of(@lead)))
+  (issued, block) = (i32(forecast.issued.number), i32(block_of(@lead)))
   first = Run { product, method, issued, block, lanes: 0, overridden: 0 }
-  slot = forecasts.slot_of(entry, product, sales)
+  slot = forecasts.slot_of(forecast, product, sales)
   band = forecasts.products_in(slot, sales)
   proof @pattern.heads_are_alike(@bytes, @start, @start)
   @read_products(first, band, sales, edit pending, edit forecasts.batch_at(slot))
