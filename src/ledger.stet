@@ -1,7 +1,6 @@
 // The quick reader of sales, which gives each core a part of the file. It declines unless each
 // product's rows are in order of date.
 import cores
-import time { Date }
 import ./calendar { Calendar, Day, Unit }
 import ./rows { Row }
 import ./dates { DateCache }
@@ -197,18 +196,22 @@ simd fn Reader.scan(edit self, bytes: [u8], first: Size) -> Size {
   at
 }
 
-fn read_part(source: Source, take chunks: Chunks, columns: Columns, calendar: Calendar) -> Ledger {
-  date = Day(Date.from_day_number(calendar.anchor))
-  if not calendar.starts_period(date) { fail Declined {} }
+// A reader only checks a date that differs from the previous row's. Its part has no previous row,
+// so it starts with the file's first date, which therefore has to be checked here. If that's inside
+// a month, it declines, and `sales.read` reports the mistake.
+fn Reader.new(columns: Columns, calendar: Calendar, first_date: Day) -> Reader {
+  if not calendar.starts_period(first_date) { fail Declined {} }
 
-  var reader = Reader {
+  Reader {
     columns,
     calendar,
     dates: DateCache(calendar.unit),
-    date,
-    date_text: copy "{date.date}".bytes,
+    date: first_date,
+    date_text: copy "{first_date.date}".bytes,
   }
+}
 
+fn read_part(source: Source, take chunks: Chunks, take reader: Reader) -> Ledger {
   while chunks.fill(source) {
     chunks.at = reader.scan(chunks.bytes(), chunks.at) catch _ { fail Declined {} }
   }
@@ -217,24 +220,24 @@ fn read_part(source: Source, take chunks: Chunks, columns: Columns, calendar: Ca
   take reader.ledger
 }
 
-// The file's columns, and the calendar that its first date sets.
-fn columns_and_calendar(source: Source, unit: Unit) -> (Columns, Calendar) {
+fn columns_and_first_date(source: Source) -> (Columns, Day) {
   columns = Columns.of(source.header)
   var cells = Cells()
   if source.row_from(source.start, edit cells) is none { fail Declined {} }
-  anchor = Row(0, cells, columns.width).day(columns.date, "date").number
-  (columns, Calendar { unit, anchor })
+  (columns, Row(0, cells, columns.width).day(columns.date, "date"))
 }
 
 pub fn read(path: Path, unit: Unit, sizes: Sizes, edit watch: Watch) -> Sales {
   source = Source.open(path, sizes.reach, edit watch)
-  (columns, calendar) = columns_and_calendar(source, unit) catch BadInput(_) { fail Declined {} }
+  (columns, first_date) = columns_and_first_date(source) catch BadInput(_) { fail Declined {} }
+  calendar = Calendar { unit, anchor: first_date.number }
 
   size = source.end - source.start
   count = min(size.ceil_div(sizes.job_bytes), max(cores.count(), 2))
   starts = List.filled_by(count + 1, i => source.line_start(source.start + size * i / count))
   parts = List.filled_by(count, i => Chunks(starts[i], starts[i + 1], sizes.chunk_bytes))
-  ledgers = cores.map(parts, chunks => read_part(source, chunks, columns, calendar))
+  ledgers =
+    cores.map(parts, chunks => read_part(source, chunks, Reader(columns, calendar, first_date)))
 
   var whole = Ledger {}
   whole.products.reserve_exact(ledgers.sum(each => each.products.size))

@@ -130,6 +130,11 @@ inline fn ShortName.of(bytes: [u8], at: Size, size: Size) -> ShortName {
 
 const low_bytes: List<u64> = List.filled_by(9, count => u64((i128(1) << (8 * count)) - 1))
 
+// In a file that's in order of product, the next one is seldom far ahead, even if a method skips
+// some. Trying a few is quicker than a lookup by name, and a miss only costs that lookup, so the
+// exact number doesn't matter.
+const guess_count = 5
+
 // Finds the product whose name has this size and is at `at`, if it's `first` or comes soon after,
 // and the name is short and needs no quotes. `bytes` has to have 16 more from there.
 pub inline fn Sales.guess_product(self, bytes: [u8], at: Size, size: Size, first: u32) -> u32? {
@@ -141,7 +146,7 @@ pub inline fn Sales.guess_product(self, bytes: [u8], at: Size, size: Size, first
 
   if size == 0 or size > max_short_name { return none }
   name = ShortName.of(bytes, at, size)
-  for guess in Int(first)..min(Int(first) + 5, @short_names.size) {
+  for guess in Int(first)..min(Int(first) + guess_count, @short_names.size) {
     if @short_names[guess] == name { return u32(guess) }
   }
 

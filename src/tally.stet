@@ -192,6 +192,9 @@ simd fn Tally.add_sorted(
   }
 }
 
+// Each product's sales are in an allocation of their own, which is seldom in the cache. They're
+// requested this many products ahead, so that they arrive while those between are scored. The
+// number only affects the speed.
 const prefetch_distance = 6
 
 inline fn count_first_product(rest: [Placed]) -> Size {
