@@ -2,7 +2,7 @@
 import io
 import ./forecasts { Forecasts }
 import ./ledger
-import ./left_out { LateFile, LeftOut, unscored_among }
+import ./left_out { Accounts, LateFile, unscored_among }
 import ./overrides { Review }
 import ./pile
 import ./results { Results }
@@ -13,7 +13,13 @@ import ./settings { Rules, Sizes }
 import ./in_order
 import ./watch { Watch }
 
-pub data Findings { cards: List<GroupCard>, review: Review, left: LeftOut }
+pub data Findings {
+  cards: List<GroupCard>,  // one for each group and horizon, in that order
+  review: Review,          // what the overrides did
+  accounts: Accounts,      // what became of the predictions that are in no card
+  unscored: List<Text>,    // the methods that are in no card, and weren't excluded
+}
+
 pub data Stop { exit_code: u8, message: Text }
 
 fn located(problem: BadInput, file: Str) -> Stop {
@@ -46,9 +52,7 @@ pub fn of(
   sizes: Sizes = Sizes {},
 ) -> Findings {
   // No scores come of results that hold more rows, or fewer, than were compared or left out.
-  claim if succeeds {
-    result.left.rows == result.cards.sum(card => card.accounted()) + result.left.dropped()
-  }
+  claim if succeeds { result.accounts.explains_all_rows(result.cards) }
 
   var watch = Watch()
   (sold, results) = read_all(sales_file, forecast_files, rules, sizes, edit watch) catch stop {
@@ -70,20 +74,11 @@ pub fn of(
 
   if results.repeat is some(repeat) { fail Stop { exit_code: 1, message: repeat.message(sold) } }
   cards = results.all_cards(sold, rules.horizons)
-  left = LeftOut {
-    rows: results.rows,
-    late: results.late,
-    future: results.future,
-    without_sales: results.without_sales,
-    excluded: results.excluded,
-    outside_horizons: results.outside_horizons,
-    superseded: results.superseded,
-    unscored: unscored_among(results.methods, rules.exclude, cards),
-  }
+  if not results.accounts.is_balanced(cards) { panic("a prediction was lost, or counted twice") }
 
-  if not left.adds_up(cards) { panic("a prediction was lost, or counted twice") }
   review = overrides.review(results.on_leads, results.on_products, rules.top, sold)
-  Findings { cards, review, left }
+  unscored = unscored_among(results.methods, rules.exclude, cards)
+  Findings { cards, review, accounts: results.accounts, unscored }
 }
 
 fn check_unchanged(watch: Watch) {
@@ -113,23 +108,24 @@ fn read_all(
 
 // Scores any files, or says what's wrong with the first one that has a mistake.
 fn score_any(paths: [Path], sold: Sales, rules: Rules, sizes: Sizes, edit watch: Watch) -> Results {
-  var all = Forecasts(sizes.band), late = List<LateFile>(), rows = 0
+  var all = Forecasts(sizes.band), in_files = Accounts {}
   for path in paths {
-    late_before = all.late
+    late_before = all.left_out.late
     read = read_table(
       path,
       edit watch,
       (take table) => pile.read(table, replace(edit all, Forecasts(sizes.band)), sold),
     )
     all = take read.forecasts
-    rows += read.rows
+    in_files.rows += read.rows
     if read.first_late_line is some(first_line) {
-      late.push(LateFile { name: "{path}", count: all.late - late_before, first_line })
+      count = all.left_out.late - late_before
+      in_files.late_files.push(LateFile { name: "{path}", count, first_line })
     }
   }
 
   var results = pile.score(all, rules, sold)
-  results.add_rows(all)
-  (results.late, results.rows) = (late, rows)
+  results.add_unfiled(all)
+  results.accounts.add(in_files)
   results
 }

@@ -3,6 +3,7 @@ import time
 import ./batches { Band, Batch, Label, Prediction, Slot }
 import ./calendar { Calendar, Day, Period }
 import ./rows { Row }
+import ./left_out { LeftOut }
 import ./quantity { Quantity }
 import ./tables { Header, bad_line }
 import ./sales { Sales }
@@ -12,14 +13,12 @@ import ./cells as split { Cells }
 // What the output calls the baseline, so no method can have this name.
 pub const baseline_name = "last-season"
 
-// Each prediction is in `filed`, or else it's counted in `late`, `future` or `without_sales`.
+// Each prediction is in `filed`, or else it's counted in `left_out`.
 pub type Forecasts {
   pub readonly band_size: BandSize,
   pub readonly methods: Map<Text, u32> = Map(),
   pub readonly filed: Map<Slot, Batch> = Map(),
-  pub readonly late: Int = 0,
-  pub readonly future: Int = 0,  // for dates after the last sales
-  pub readonly without_sales: Int = 0,
+  pub readonly left_out: LeftOut = LeftOut {},
   spare: List<Batch> = [],  // empty ones, whose memory can be used again
 }
   claim every i, method in @methods.entry_list() { method.value == i }
@@ -32,7 +31,7 @@ pub type Forecasts {
 
 // How many predictions it accounts for.
 pub spec fn Forecasts.accounted(self) -> Int {
-  @late + @future + @without_sales + @filed.entry_list().sum(each => each.value.labels().size)
+  @left_out.total() + @filed.entry_list().sum(each => each.value.labels().size)
 }
 
 // Says which predictions are filed in a slot.
@@ -83,8 +82,8 @@ pub fn Forecasts.clear_batches(edit self) {
 // Counts predictions that were in time but needn't be filed, for `count` periods from `first` on.
 pub inline fn Forecasts.count_unsold(edit self, first: Period, count: Size, sales: Sales) {
   covered = (sales.end - first).clamp(0, count)
-  @without_sales += covered
-  @future += count - covered
+  @left_out.without_sales += covered
+  @left_out.future += count - covered
 }
 
 // `known` is the forecast's product, or none if the sales don't have it.
@@ -92,10 +91,10 @@ pub inline fn Forecasts.add(edit self, forecast: ForecastRow, known: u32?, sales
   require sales.calendar.starts_period(forecast.date)
   proved require sales.is_product(known, forecast.product)
   spec is_late = forecast.issued.number >= forecast.date.number
-  claim @late == old @late + if is_late { 1 } else { 0 }
+  claim @left_out.late == old @left_out.late + if is_late { 1 } else { 0 }
   claim if is_late { identical(@filed, old @filed) }
   spec is_future = not is_late and sales.calendar.period_of(forecast.date) >= sales.end
-  claim @future == old @future + if is_future { 1 } else { 0 }
+  claim @left_out.future == old @left_out.future + if is_future { 1 } else { 0 }
   claim @accounted() == (old self).accounted() + 1
 
   // Any other that may have sales is filed under its own product, method, day of issue and lead
@@ -120,7 +119,7 @@ pub inline fn Forecasts.add(edit self, forecast: ForecastRow, known: u32?, sales
 
   method = @method_number(forecast.method)
   lead = sales.calendar.lead(forecast.issued, forecast.date) else {
-    @late += 1
+    @left_out.late += 1
     return
   }
 
@@ -141,9 +140,7 @@ pub fn Forecasts.merge(edit self, other: Forecasts) {
   claim @accounted() == (old self).accounted() + other.accounted()
 
   renumbered = other.methods.keys().map(name => @method_number(name))
-  @late += other.late
-  @future += other.future
-  @without_sales += other.without_sales
+  @left_out.add(other.left_out)
   for slot, batch in other.filed { @batch_at(slot).append(batch, renumbered) }
 }
 

@@ -178,7 +178,7 @@ fn Plan.work(self, jobs: [Job]) -> Done {
 
   Worker { forecasts, tally, progress } = take worker
   var results = tally.into_results(@sales)
-  results.add_rows(forecasts)
+  results.add_unfiled(forecasts)
   Done { results, progress }
 }
 
@@ -207,9 +207,9 @@ fn Plan.run(self) -> Results {
 
     // The jobs can only leave a gap if the file changed while it was read.
     if whole.bytes < file.source.end - file.source.start { fail Declined {} }
-    all.rows += whole.rows
+    all.accounts.rows += whole.rows
     if whole.first_late is some(line) {
-      all.late.push(LateFile {
+      all.accounts.late_files.push(LateFile {
         name: file.source.name,
         count: whole.late,
         first_line: file.source.first_line + line,

@@ -1,38 +1,60 @@
-// Accounts for every prediction that was read: how many were compared, and why the rest weren't.
-// It also names the methods that had none to score.
-import printf { replace_control_chars }
+// Accounts for every prediction that was read: it's in a group's card, or else it's counted here.
+// The same goes for every method, which is in a card or else named as having nothing to score.
 import ./scorecard { GroupCard }
+
+// How many predictions are in no group's card, each under the first of these reasons that applies.
+// The readers count the first three as far as a row alone can tell, and the tally counts the rest.
+pub data LeftOut {
+  late: Int = 0,              // issued after the fact
+  future: Int = 0,            // for dates after the last sales
+  without_sales: Int = 0,     // for earlier dates that have no row of sales
+  excluded: Int = 0,          // from a method that --exclude names
+  outside_horizons: Int = 0,  // at a lead time that no horizon has
+  superseded: Int = 0,        // replaced by a later one at the same lead time
+}
+
+pub spec fn LeftOut.total(self) -> Int {
+  @late + @future + @without_sales + @excluded + @outside_horizons + @superseded
+}
+
+pub fn LeftOut.add(edit self, other: LeftOut) {
+  claim @total() == (old self).total() + other.total()
+
+  @late += other.late
+  @future += other.future
+  @without_sales += other.without_sales
+  @excluded += other.excluded
+  @outside_horizons += other.outside_horizons
+  @superseded += other.superseded
+}
 
 pub data LateFile { name: Text, count: Int, first_line: Int }
 
-// How many rows the files have, and the predictions that were dropped before any group was scored.
-pub data LeftOut {
-  rows: Int = 0,
-  late: List<LateFile> = [],
-  future: Int = 0,  // for dates after the last sales
-  without_sales: Int = 0,
-  excluded: Int = 0,
-  outside_horizons: Int = 0,
-  superseded: Int = 0,
-  unscored: List<Text> = [],  // the methods that are in no group, and weren't excluded
+// `rows` is counted as the files are read, and not from what became of the predictions, so that a
+// lost one shows. `late_files` says where the late ones are.
+pub data Accounts { rows: Int = 0, left_out: LeftOut = LeftOut {}, late_files: List<LateFile> = [] }
+
+pub fn Accounts.add(edit self, other: Accounts) {
+  claim @left_out.total() == (old @left_out).total() + other.left_out.total()
+
+  @rows += other.rows
+  @left_out.add(other.left_out)
+  @late_files.extend(other.late_files)
 }
 
-pub spec fn LeftOut.dropped(self) -> Int {
-  @late.sum(file => file.count)
-    + @future
-    + @without_sales
-    + @excluded
-    + @outside_horizons
-    + @superseded
+// Each row is in a card or left out for one reason, and each late one is in some file's count.
+pub spec fn Accounts.explains_all_rows(self, cards: [GroupCard]) -> Bool {
+  @rows == cards.sum(card => card.accounted()) + @left_out.total()
+    and @left_out.late == @late_files.sum(file => file.count)
 }
 
-// Whether each row was either compared or left out for one reason.
-pub fn LeftOut.adds_up(self, cards: [GroupCard]) -> Bool {
-  claim result == (@rows == cards.sum(card => card.accounted()) + @dropped())
+pub fn Accounts.is_balanced(self, cards: [GroupCard]) -> Bool {
+  claim result == @explains_all_rows(cards)
 
-  in_groups = cards.sum(card => card.compared() + card.unmatched + card.without_baseline)
-  late = @late.sum(file => file.count)
-  @rows == in_groups + late + @future + @without_sales + @excluded + @outside_horizons + @superseded
+  LeftOut { late, future, without_sales, excluded, outside_horizons, superseded } = @left_out
+  in_cards = cards.sum(card => card.compared() + card.unmatched + card.without_baseline)
+  @rows == in_cards + late + future + without_sales + excluded + outside_horizons + superseded
+    and late == @late_files.sum(file => file.count)
 }
 
 // Returns those of the methods that aren't excluded and are in no card, in order of name.
@@ -55,31 +77,4 @@ pub fn unscored_among(methods: Set<Text>, exclude: [Text], cards: [GroupCard]) -
   }
 
   methods.difference(known).keys().sorted()
-}
-
-pub fn LeftOut.text(self, cards: [GroupCard]) -> Text {
-  var reasons = @late.map(file => {
-    place = "{replace_control_chars(file.name)} (first on line {file.first_line})"
-    (file.count, "rejected as issued after the fact, in {place}")
-  })
-
-  reasons.push((@future, "for dates after the last sales"))
-  reasons.push((@without_sales, "with no sales for the product and date"))
-  reasons.push((@excluded, "from an excluded method"))
-  reasons.push((@outside_horizons, "at a lead time outside the horizons"))
-  reasons.push((@superseded, "replaced by a later one at the same lead time"))
-  reasons.push((cards.sum(card => card.unmatched), "not matched by every method in the group"))
-  reasons.push((cards.sum(card => card.without_baseline), "with no sales from last season"))
-
-  compared = cards.sum(card => card.compared())
-  var text = "Compared {compared.with_commas()} of {@rows.with_noun("prediction")}.\n"
-  for (count, reason) in reasons {
-    if count > 0 { text.add("  {count.with_commas()} {reason}\n") }
-  }
-
-  if not @unscored.is_empty() {
-    text.add("No predictions to score from {replace_control_chars(@unscored.join(", "))}.\n")
-  }
-
-  text
 }

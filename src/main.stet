@@ -94,17 +94,18 @@ fn run(options: Options) {
     horizons: options.horizons else Horizons.undivided(),
   }
 
-  Findings { cards, review, left } =
-    findings.of(options.sales.path(), options.forecasts.map(file => file.path()), rules)
+  found = findings.of(options.sales.path(), options.forecasts.map(file => file.path()), rules)
+  summary = report.summary(found)
+  Findings { cards, review, .. } = take found
   if options.csv {
     print(export.csv_text(cards, options.prefer, shows_horizons: options.horizons is not none))
-    print_aside(left.text(cards))
+    print_aside(summary)
     return
   }
 
   baseline =
     "The baseline is last season's sales. A season is {season.with_noun(options.period.name)}.\n"
-  var sections: List<Text> = [baseline + left.text(cards)]
+  var sections: List<Text> = [baseline + summary]
   if options.horizons is none {
     sections.push(report.recommendations(cards, options.prefer))
     sections.append(lead_tables(cards, none, options))

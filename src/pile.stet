@@ -45,7 +45,9 @@ fn read_by_library(piece: Piece, columns: Columns, band_size: BandSize, sales: S
     pile.rows += 1
     forecast = columns.checked_forecast(Row(line, cells, columns.width), sales.calendar)
     pile.forecasts.add(forecast, sales.find_product(forecast.product), sales)
-    if pile.forecasts.late > 0 and pile.first_late_line is none { pile.first_late_line = line }
+    if pile.forecasts.left_out.late > 0 and pile.first_late_line is none {
+      pile.first_late_line = line
+    }
   })
 
   pile

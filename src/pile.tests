@@ -27,8 +27,8 @@ test "each prediction is filed or counted, wherever the pieces end" {
     """
   Pile { forecasts, rows, first_late_line } = pile_of(lines, each(0, 40, 1000))
   expect rows == 7
-  expect forecasts.late == 2 and first_late_line == 3
-  expect forecasts.future == 1 and forecasts.without_sales == 1
+  expect forecasts.left_out.late == 2 and first_late_line == 3
+  expect forecasts.left_out.future == 1 and forecasts.left_out.without_sales == 1
   expect forecasts.methods.keys() == ["b", "a"] and forecasts.filed.size == 2
   expect forecasts.filed[Slot { issue: -1, band: 0 }].runs.map(
     run => "{run.method} {run.issued} {run.lanes}"

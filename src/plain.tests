@@ -7,7 +7,7 @@ import ./excess { Excess }
 import ./findings { Findings, Stop, read_table }
 import ./forecasts { Columns }
 import ./horizons { Horizon }
-import ./left_out { LateFile, LeftOut }
+import ./left_out { Accounts, LateFile, LeftOut }
 import ./overrides { Effect, OnMethod, OnProduct, Review }
 import ./quantity { Quantity }
 import ./tables { BadInput, Table, bad_line }
@@ -89,7 +89,7 @@ fn Prediction.case(self) -> (Size, Int, Text, Size, Int) {
 data Pile {
   predictions: List<Prediction> = [],
   methods: Set<Text> = Set(),
-  left: LeftOut = LeftOut {},
+  accounts: Accounts = Accounts {},
 }
 
 fn Pile.read(edit self, take table: Table, name: Str, sales: Sales) {
@@ -102,7 +102,7 @@ fn Pile.read(edit self, take table: Table, name: Str, sales: Sales) {
       forecast = columns.forecast(row)
       row.check_start(forecast.date, sales.calendar)
       @methods.add(forecast.method)
-      @left.rows += 1
+      @accounts.rows += 1
       lead = sales.calendar.lead(forecast.issued, forecast.date) else {
         late.push(line)
         return
@@ -126,15 +126,16 @@ fn Pile.read(edit self, take table: Table, name: Str, sales: Sales) {
           sold,
         })
       } else if period > last_period {
-        @left.future += 1
+        @accounts.left_out.future += 1
       } else {
-        @left.without_sales += 1
+        @accounts.left_out.without_sales += 1
       }
     })
   }
 
+  @accounts.left_out.late += late.size
   if late.size > 0 {
-    @left.late.push(LateFile { name, count: late.size, first_line: late[0] })
+    @accounts.late_files.push(LateFile { name, count: late.size, first_line: late[0] })
   }
 }
 
@@ -287,17 +288,19 @@ pub fn findings_of(sales_file: Path, forecast_files: [Path], rules: Rules) -> Fi
     }
   }
 
+  left_out = LeftOut {
+    ..pile.accounts.left_out,
+    excluded: pile.predictions.size - included.size,
+    outside_horizons: included.size - inside.size,
+    superseded: inside.size - standing.size,
+  }
+
   Findings {
     cards: cards.sorted_by(each => each.name[..]),
     review: review(standing.filter(each => each.final != each.units), rules.top, sales),
-    left: LeftOut {
-      ..pile.left,
-      excluded: pile.predictions.size - included.size,
-      outside_horizons: included.size - inside.size,
-      superseded: inside.size - standing.size,
-      unscored: pile.methods.keys().sorted().filter(method => {
-        not rules.exclude.has(method) and not inside.any(each => each.method == method)
-      }),
-    },
+    accounts: Accounts { ..pile.accounts, left_out },
+    unscored: pile.methods.keys().sorted().filter(method => {
+      not rules.exclude.has(method) and not inside.any(each => each.method == method)
+    }),
   }
 }

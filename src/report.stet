@@ -2,13 +2,45 @@
 import printf { replace_control_chars }
 import unicode { Align, format_table }
 import ./calendar { Lead, Unit }
+import ./findings { Findings }
 import ./forecasts { baseline_name }
 import ./horizons { Horizon }
+import ./left_out { Accounts }
 import ./overrides { Effect, Review }
 import ./rounding { rounded_mean, rounded_percent, rounded_root }
 import ./scorecard { Followed, GroupCard, Pick, Pool, follow_advice, is_rising, total_of }
 import ./scores { Scores, beats, loses }
 import ./totals { Totals }
+
+// How many predictions were compared, why the others weren't, and which methods had none to score.
+pub fn summary(found: Findings) -> Text {
+  Findings { cards, accounts, unscored, .. } = found
+  Accounts { rows, left_out, late_files } = accounts
+  var reasons = late_files.map(file => {
+    place = "{replace_control_chars(file.name)} (first on line {file.first_line})"
+    (file.count, "rejected as issued after the fact, in {place}")
+  })
+
+  reasons.push((left_out.future, "for dates after the last sales"))
+  reasons.push((left_out.without_sales, "with no sales for the product and date"))
+  reasons.push((left_out.excluded, "from an excluded method"))
+  reasons.push((left_out.outside_horizons, "at a lead time outside the horizons"))
+  reasons.push((left_out.superseded, "replaced by a later one at the same lead time"))
+  reasons.push((cards.sum(card => card.unmatched), "not matched by every method in the group"))
+  reasons.push((cards.sum(card => card.without_baseline), "with no sales from last season"))
+
+  compared = cards.sum(card => card.compared())
+  var text = "Compared {compared.with_commas()} of {rows.with_noun("prediction")}.\n"
+  for (count, reason) in reasons {
+    if count > 0 { text.add("  {count.with_commas()} {reason}\n") }
+  }
+
+  if not unscored.is_empty() {
+    text.add("No predictions to score from {replace_control_chars(unscored.join(", "))}.\n")
+  }
+
+  text
+}
 
 pub fn recommendations(cards: [GroupCard], prefer: Str?) -> Text {
   var rows: List<List<Text>> = [["Group", "Use", "Cases", "MAE", "vs baseline", "Note"]]

@@ -3,7 +3,7 @@ import time { Date }
 import ./calendar { Lead, Period }
 import ./forecasts { Forecasts }
 import ./horizons { Horizons }
-import ./left_out { LateFile }
+import ./left_out { Accounts }
 import ./overrides { Effect }
 import ./sales { Sales }
 import ./scorecard { GroupCard }
@@ -31,22 +31,13 @@ pub data Results {
   on_leads: Map<(u32, Text, Lead), Effect> = Map(),  // by group, method and lead time
   on_products: List<Effect> = [],                    // empty, or one for each product
   methods: Set<Text> = Set(),                        // all that any row named
-  rows: Int = 0,
-  late: List<LateFile> = [],
-  future: Int = 0,
-  without_sales: Int = 0,
-  excluded: Int = 0,
-  outside_horizons: Int = 0,
-  superseded: Int = 0,
+  accounts: Accounts = Accounts {},
   repeat: Repeat? = none,
 }
 
-// The predictions that were in time, but are in no group's card.
-pub spec fn Results.left_out(self) -> Int {
-  @future + @without_sales + @excluded + @outside_horizons + @superseded
+pub spec fn Results.accounted(self) -> Int {
+  @accounts.left_out.total() + count_in(@cards.entry_list())
 }
-
-pub spec fn Results.accounted(self) -> Int { @left_out() + count_in(@cards.entry_list()) }
 
 spec fn count_in(cards: [MapEntry<(Size, u32), GroupCard>]) -> Int {
   cards.sum(each => each.value.accounted())
@@ -58,11 +49,11 @@ pub fn Results.add_repeat(edit self, repeat: Repeat) {
   @repeat = repeat
 }
 
-// Accounts for what was read but isn't in any batch, apart from late predictions.
-pub fn Results.add_rows(edit self, read: Forecasts) {
+// Adds what the tally never saw: the names of all the methods, and the predictions that were left
+// out as they were read.
+pub fn Results.add_unfiled(edit self, read: Forecasts) {
   @methods.extend(read.methods.keys())
-  @future += read.future
-  @without_sales += read.without_sales
+  @accounts.left_out.add(read.left_out)
 }
 
 pub fn Results.merge(edit self, take other: Results) {
@@ -83,13 +74,7 @@ pub fn Results.merge(edit self, take other: Results) {
   for product, effect in other.on_products { @on_products[product].add(effect) }
 
   @methods.add_all(other.methods)
-  @rows += other.rows
-  @late.extend(other.late)
-  @future += other.future
-  @without_sales += other.without_sales
-  @excluded += other.excluded
-  @outside_horizons += other.outside_horizons
-  @superseded += other.superseded
+  @accounts.add(other.accounts)
   if other.repeat is some(repeat) { @add_repeat(repeat) }
 }
 

@@ -79,7 +79,7 @@ pub simd fn Scanner.scan(
   }
 
   claim if succeeds {
-    @progress.late - old @progress.late == forecasts.late - old forecasts.late
+    @progress.late - old @progress.late == forecasts.left_out.late - old forecasts.left_out.late
   }
 
   // Each row that it counts is filed, or else counted as left out.
@@ -95,7 +95,8 @@ pub simd fn Scanner.scan(
       and at == line_after(bytes, start, lines)
       and @dates.unit == sales.calendar.unit
     invariant @progress.rows - old @progress.rows == rows_among(bytes, start, lines)
-    invariant @progress.late - old @progress.late == forecasts.late - old forecasts.late
+    invariant @progress.late - old @progress.late
+      == forecasts.left_out.late - old forecasts.left_out.late
     invariant forecasts.accounted() - (old forecasts).accounted()
       == @progress.rows - old @progress.rows
 

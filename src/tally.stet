@@ -43,7 +43,7 @@ pub type Tally {
 
 // How many predictions it has scored, or counted as left out.
 pub spec fn Tally.accounted(self) -> Int {
-  @results.left_out() + @groups.sum(groups => accounted_by(groups))
+  @results.accounts.left_out.total() + @groups.sum(groups => accounted_by(groups))
 }
 
 spec fn accounted_by(groups: [Group]) -> Int { groups.sum(group => group.accounted()) }
@@ -339,24 +339,25 @@ inline fn Tally.add_contest(edit self, h: Size, contest: Contest, sales: Sales) 
 
 // Counts the predictions of a contest that's in no horizon.
 inline fn Tally.count_outside(edit self, contest: Contest, sales: Sales) {
-  claim @results.left_out() == (old @results).left_out() + size_within(contest.runs, contest.scope)
+  claim @results.accounts.left_out.total()
+    == (old @results).accounts.left_out.total() + size_within(contest.runs, contest.scope)
 
   count_unsold(contest, sales, edit @results)
   with_sales = contest.with_sales()
   for placed in contest.runs {
     count = (placed.run.lanes & with_sales).count_ones()
     if @is_excluded[placed.run.method] {
-      @results.excluded += count
+      @results.accounts.left_out.excluded += count
     } else {
-      @results.outside_horizons += count
+      @results.accounts.left_out.outside_horizons += count
     }
   }
 }
 
 // Counts the predictions in the contest's scope that have no sales.
 inline fn count_unsold(contest: Contest, sales: Sales, edit results: Results) {
-  claim results.left_out() + size_within(contest.runs, contest.with_sales())
-    == (old results).left_out() + size_within(contest.runs, contest.scope)
+  claim results.accounts.left_out.total() + size_within(contest.runs, contest.with_sales())
+    == (old results).accounts.left_out.total() + size_within(contest.runs, contest.scope)
 
   with_sales = contest.with_sales()
   proof sizes_split(contest.runs, contest.scope, with_sales)
@@ -364,29 +365,29 @@ inline fn count_unsold(contest: Contest, sales: Sales, edit results: Results) {
   if unsold == 0 { return }
   future = contest.place.lanes_from(sales.end)
   for i, placed in contest.runs {
-    invariant results.left_out()
-      == (old results).left_out() + size_within(contest.runs[..i], unsold)
+    invariant results.accounts.left_out.total()
+      == (old results).accounts.left_out.total() + size_within(contest.runs[..i], unsold)
 
     lanes = placed.run.lanes & unsold
     proof lanes_split(lanes, future)  // Each of them goes into just one of the two counts.
-    results.future += (lanes & future).count_ones()
-    results.without_sales += (lanes & ~future).count_ones()
+    results.accounts.left_out.future += (lanes & future).count_ones()
+    results.accounts.left_out.without_sales += (lanes & ~future).count_ones()
   }
 }
 
 // Counts the predictions in the contest's scope that don't stand.
 inline fn Tally.count_left_out(edit self, contest: Contest, sales: Sales) {
   proved require contest.has_lanes_of(@standing)
-  claim @results.left_out()
-    == (old @results).left_out()
+  claim @results.accounts.left_out.total()
+    == (old @results).accounts.left_out.total()
       + size_within(contest.runs, contest.scope)
       - count_standing(@standing)
 
   count_unsold(contest, sales, edit @results)
-  spec before = @results.left_out()
+  spec before = @results.accounts.left_out.total()
   with_sales = contest.with_sales()
   for i, placed in contest.runs {
-    invariant @results.left_out()
+    invariant @results.accounts.left_out.total()
       == before + size_within(contest.runs[..i], with_sales) - count_standing(@standing[..i])
 
     lanes = placed.run.lanes & with_sales
@@ -394,11 +395,11 @@ inline fn Tally.count_left_out(edit self, contest: Contest, sales: Sales) {
     left_out = lanes & ~@standing[i].lanes
     if left_out == 0 { continue }
     if @is_excluded[placed.run.method] {
-      @results.excluded += left_out.count_ones()
+      @results.accounts.left_out.excluded += left_out.count_ones()
       continue
     }
 
-    @results.superseded += left_out.count_ones()
+    @results.accounts.left_out.superseded += left_out.count_ones()
     if find_repeat(contest.place, contest.runs[..i + 1], lanes, @methods, sales) is some(repeat) {
       @results.add_repeat(repeat)
     }
@@ -439,7 +440,8 @@ pub fn Tally.into_results(take self, sales: Sales) -> Results {
   spec all = @groups
   var results = take @results
   for h, groups in @groups {
-    invariant results.accounted() == results.left_out() + all[..h].sum(each => accounted_by(each))
+    invariant results.accounted()
+      == results.accounts.left_out.total() + all[..h].sum(each => accounted_by(each))
 
     for number, group in groups {
       invariant every known, _ in results.cards {
@@ -447,7 +449,7 @@ pub fn Tally.into_results(take self, sales: Sales) -> Results {
       }
 
       invariant results.accounted()
-        == results.left_out()
+        == results.accounts.left_out.total()
           + all[..h].sum(each => accounted_by(each))
           + accounted_by(groups[..number])
 

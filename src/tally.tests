@@ -56,7 +56,7 @@ test "the latest prediction at each lead time counts" {
     a,p,2026-10-01,2026-12-01,6,
     """
   found = findings_of(two_months, lines, 12, :month)
-  expect found.left.superseded == 2 and found.cards[0].predictions == [1, 3]
+  expect found.accounts.left_out.superseded == 2 and found.cards[0].predictions == [1, 3]
 
   // With b alone and a baseline, its totals show which figures stood: 2 and 3, and then 5.
   sale_lines = "p,g,2025-11-01,0\np,g,2025-12-01,0\n{two_months}"

@@ -125,7 +125,7 @@ pub inline fn Trail.read(
   claim if succeeds { result.end == line_after(@bytes, @start, result.rows) }
 
   claim if succeeds { rows_among(@bytes, @start, result.rows) == result.rows }
-  claim forecasts.late == old forecasts.late
+  claim forecasts.left_out.late == old forecasts.left_out.late
 
   // Each row that's filed was issued before its date, and is filed as what it says.
   claim if succeeds and known is some(number) {

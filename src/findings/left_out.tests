@@ -12,7 +12,7 @@ test "hindsight gets no credit, wherever it stands among rows that follow a patt
   files = january([january_rows("m", leads)])
   found = findings.of("sales.csv", files.save(), files.rules, each(small, Sizes {}))
   half = 16 * 9 * 2
-  expect found.left.rows == 2 * half and found.left.late[0].count == half
+  expect found.accounts.rows == 2 * half and found.accounts.late_files[0].count == half
   expect found.cards[0].overall().cases == half
   expect found.cards[0].overall().methods[0].absolute == half * 2000
 }
@@ -30,7 +30,7 @@ test "rows that follow a pattern are the future from just past the last sales" {
     horizons: horizons_of(each("1-", "1-19", "1-18,21-")),
   }
 
-  left = findings.of("sales.csv", files.save(), rules).left
+  left = findings.of("sales.csv", files.save(), rules).accounts.left_out
   expect left.future == 21 and left.without_sales == if product == "gone" { 19 } else { 0 }
 }
 

@@ -158,7 +158,7 @@ test "the columns may be in any order" {
 test "blank lines aren't counted as rows, by either reader" {
   name = each("m", "\"a \"\"quoted\"\" name\"")
   files = january(["\n" + january_rows(name, [1, 2]).replace("9\n", "9\n\r\n\n")])
-  expect findings.of("sales.csv", files.save(), files.rules, small).left.rows == 16 * 9 * 2
+  expect findings.of("sales.csv", files.save(), files.rules, small).accounts.rows == 16 * 9 * 2
 }
 
 // Those rows steer the search for a job's part of the file, but their order isn't checked.

@@ -25,7 +25,7 @@ test "an excluded method is left out, however late it turns up" {
   files = january([january_rows("usual", [1]), "stray,p8,2026-01-27,2026-01-28,1\n"])
   rules = Rules { ..files.rules, exclude: ["stray"] }
   found = findings.of("sales.csv", files.save(), rules, each(small, Sizes {}))
-  expect found.left.excluded == 1 and found.cards[0].overall().cases == 16 * 9
+  expect found.accounts.left_out.excluded == 1 and found.cards[0].overall().cases == 16 * 9
 }
 
 // Each method has the first case. It skips some of the others, and misses by more or less than the
@@ -100,7 +100,7 @@ test "a horizon is scored as if the files had only its lead times, in any order"
     outside -= kept.size
   }
 
-  expect found.left.outside_horizons == outside and found.left.rows == rows.size
+  expect found.accounts.left_out.outside_horizons == outside and found.accounts.rows == rows.size
 }
 
 test "a horizon's pick never loses there when it's scored without its rivals" (
