@@ -57,9 +57,6 @@ pub inline fn Excess.plus(self, other: Excess) -> Excess {
   Excess { absolute: @absolute + other.absolute, squared: @squared + other.squared }
 }
 
-// Whether the method has no more error than the baseline, by either measure.
-pub fn Excess.holds_up(self) -> Bool { @absolute <= 0 and @squared <= 0 }
-
 // The excess of a run's predictions in those of the lanes that have a baseline.
 pub inline fn excess_of(contest: Contest, placed: Placed, lanes: Lanes) -> Excess {
   proved require contest.batch.locates(placed)

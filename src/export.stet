@@ -1,5 +1,6 @@
 // Writes the exact totals as CSV.
 import csv
+import ./advice { is_kept, is_trusted, pick_for }
 import ./forecasts { baseline_name }
 import ./horizons { Horizon }
 import ./scorecard { GroupCard }
@@ -7,14 +8,13 @@ import ./scores { Scores }
 import ./totals { Totals }
 
 pub fn csv_text(cards: [GroupCard], prefer: Str?, shows_horizons: Bool) -> Text {
-  // No row is marked as recommended unless its method deserves trust in its group and horizon, or
-  // is the preferred one and may stay there.
+  // No row is marked as recommended unless its method is trusted or kept, in its group and horizon.
   claim before row(group, _, method, _, _, is_picked, horizon) {
     not is_picked or any card in cards {
       card.name == group
         and horizon == if shows_horizons { some(card.horizon) } else { none }
         and any m, name in card.methods {
-          name == method and (card.deserves_trust(m) or card.may_stay(m, prefer))
+          name == method and (is_trusted(card, m) or is_kept(card, m, prefer))
         }
     }
   }
@@ -35,7 +35,7 @@ pub fn csv_text(cards: [GroupCard], prefer: Str?, shows_horizons: Bool) -> Text 
       write_scores(edit out, card, "{each.lead}", each.scores, none, horizon)
     }
 
-    write_scores(edit out, card, "all", overall, card.pick(prefer)?.method, horizon)
+    write_scores(edit out, card, "all", overall, pick_for(card, prefer)?.method, horizon)
   }
 
   out.take_text()

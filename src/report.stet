@@ -1,6 +1,10 @@
 // The report that a planner reads. Its averages are rounded for show, and decide nothing.
 import printf { replace_control_chars }
 import unicode { Align, format_table }
+import ./advice {
+  Followed, Pick, beats, follow_advice, is_kept, is_trusted, loses, losers_on_own_cases,
+  losing_leads, pick_for,
+}
 import ./calendar { Lead, Unit }
 import ./findings { Findings }
 import ./forecasts { baseline_name }
@@ -8,8 +12,8 @@ import ./horizons { Horizon }
 import ./left_out { Accounts }
 import ./overrides { Effect, Review }
 import ./rounding { rounded_mean, rounded_percent, rounded_root }
-import ./scorecard { Followed, GroupCard, Pick, Pool, follow_advice, is_rising, total_of }
-import ./scores { Scores, beats, loses }
+import ./scorecard { GroupCard, Pool, is_rising, total_of }
+import ./scores { Scores }
 import ./totals { Totals }
 
 // How many predictions were compared, why the others weren't, and which methods had none to score.
@@ -44,7 +48,7 @@ pub fn summary(found: Findings) -> Text {
 
 pub fn recommendations(cards: [GroupCard], prefer: Str?) -> Text {
   var rows: List<List<Text>> = [["Group", "Use", "Cases", "MAE", "vs baseline", "Note"]]
-  for card in cards { rows.push(advice(card, prefer)) }
+  for card in cards { rows.push(advice_row(card, prefer)) }
   "Recommendations\n{format_table(rows, [:left, :left, :right, :right, :right])}"
 }
 
@@ -53,56 +57,54 @@ pub fn recommendations_by_horizon(cards: [GroupCard], prefer: Str?) -> Text {
   var rows: List<List<Text>> = [["Group", "Leads", "Use", "Cases", "MAE", "vs baseline", "Note"]]
   for of_group in cards.chunks_by(card => card.name) {
     for card in of_group {
-      var row = advice(card, prefer)
+      var row = advice_row(card, prefer)
       row.insert(1, "{card.horizon}")
       rows.push(row)
     }
 
-    if of_group.count(card => card.compared() > 0) > 1 {
-      rows.push(advice_followed(of_group, prefer))
-    }
+    if of_group.count(card => card.compared() > 0) > 1 { rows.push(followed_row(of_group, prefer)) }
   }
 
   "Recommendations\n{format_table(rows, [:left, :left, :left, :right, :right, :right])}"
 }
 
-fn advice_followed(of_group: [GroupCard], prefer: Str?) -> List<Text> {
+fn followed_row(of_group: [GroupCard], prefer: Str?) -> List<Text> {
   Followed { cases, baseline, advised } = follow_advice(of_group, prefer)
   error = mean(advised, cases)
   [of_group[0].name, "all", "as above", cases.with_commas(), error, change(baseline, advised)]
 }
 
-fn advice(card: GroupCard, prefer: Str?) -> List<Text> {
+fn advice_row(card: GroupCard, prefer: Str?) -> List<Text> {
   // The column "Use" never names a method that loses to the baseline, on shared cases or its own.
   claim result.size > 1 and result[0] == card.name
   claim result[1] == "-" or result[1] == baseline_name or any m in 0..card.methods.size {
-    result[1] == card.methods[m] and (card.deserves_trust(m) or card.may_stay(m, prefer))
+    result[1] == card.methods[m] and (is_trusted(card, m) or is_kept(card, m, prefer))
   }
 
-  // If any method deserves trust, the column names one that has no more absolute error, or else the
+  // If any method is trusted, the column names one that has no more absolute error, or else the
   // preferred one, with at most 5% more.
   claim every rival in 0..card.methods.size {
-    if total_of(card.by_lead, :cases) > 0 and card.deserves_trust(rival) {
+    if total_of(card.by_lead, :cases) > 0 and is_trusted(card, rival) {
       any m in 0..card.methods.size {
         result[1] == card.methods[m]
-          and (card.may_stay(m, prefer)
-            or (card.deserves_trust(m)
+          and (is_kept(card, m, prefer)
+            or (is_trusted(card, m)
               and total_of(card.by_lead, :method(m, :absolute))
                 <= total_of(card.by_lead, :method(rival, :absolute))))
       }
     }
   }
 
-  // If the preferred method may stay, the column names it.
+  // If the preferred method is kept, the column names it.
   claim every m in 0..card.methods.size {
-    if total_of(card.by_lead, :cases) > 0 and is_rising(card.methods) and card.may_stay(m, prefer) {
+    if total_of(card.by_lead, :cases) > 0 and is_rising(card.methods) and is_kept(card, m, prefer) {
       result[1] == card.methods[m]
     }
   }
 
   overall = card.overall()
   cases = overall.cases.with_commas()
-  pick = card.pick(prefer)
+  pick = pick_for(card, prefer)
   note = notes(card, overall, pick).join("; ")
   if overall.cases == 0 { return [card.name, "-", cases, "", "", note] }
 
@@ -117,7 +119,7 @@ fn advice(card: GroupCard, prefer: Str?) -> List<Text> {
 fn notes(card: GroupCard, overall: Scores, pick: Pick?) -> List<Text> {
   sparsest = card.predictions.find_min_by(count => count) else return ["no predictions to score"]
 
-  flattered = card.flattered()
+  own_losers = losers_on_own_cases(card)
   var found = List<Text>()
   if pick is some(picked) {
     if picked.instead_of is some(winner) {
@@ -125,15 +127,15 @@ fn notes(card: GroupCard, overall: Scores, pick: Pick?) -> List<Text> {
       found.push("preferred to {card.methods[winner]} (MAE {error})")
     }
 
-    losing = card.losing_leads(picked.method)
+    losing = losing_leads(card, picked.method)
     if not losing.is_empty() { found.push("loses at lead {lead_ranges(losing)}") }
   } else if card.compared() > 0 {
-    if flattered.is_empty() { found.push("no method beats it") }
+    if own_losers.is_empty() { found.push("no method beats it") }
   } else if card.without_baseline > 0 {
     found.push("no sales from last season")
   }
 
-  for method in flattered {
+  for method in own_losers {
     found.push("{method} loses when its unmatched predictions count")
   }
 

@@ -2,7 +2,7 @@
 import ./calendar { Lead }
 import ./excess { Excess, Loss }
 import ./horizons { Horizon }
-import ./scores { Statistic, Scores, beats, loses }
+import ./scores { Statistic, Scores }
 
 pub data AtLead { lead: Lead, scores: Scores }
 
@@ -68,161 +68,6 @@ fn add_by_lead(edit by_lead: List<AtLead>, more: [AtLead]) {
 
 pub fn GroupCard.overall(self) -> Scores { sum_over(@by_lead, @methods.size) }
 
-// Over all lead times, the method has less absolute error than the baseline and no more squared.
-pub spec fn GroupCard.beats_baseline(self, m: Size) -> Bool {
-  m < @methods.size
-    and total_of(@by_lead, :method(m, :absolute)) < total_of(@by_lead, :baseline(:absolute))
-    and total_of(@by_lead, :method(m, :squared)) <= total_of(@by_lead, :baseline(:squared))
-}
-
-// It beats the baseline on the shared cases, and doesn't lose to it on its own.
-pub spec fn GroupCard.deserves_trust(self, m: Size) -> Bool {
-  @beats_baseline(m) and m < @own.size and @own[m].absolute <= 0 and @own[m].squared <= 0
-}
-
-// It has no more error than the baseline by either measure, on the shared cases or on its own.
-pub spec fn GroupCard.never_loses(self, m: Size) -> Bool {
-  m < @methods.size
-    and total_of(@by_lead, :method(m, :absolute)) <= total_of(@by_lead, :baseline(:absolute))
-    and total_of(@by_lead, :method(m, :squared)) <= total_of(@by_lead, :baseline(:squared))
-    and m < @own.size
-    and @own[m].absolute <= 0
-    and @own[m].squared <= 0
-}
-
-// It's the preferred method, and doesn't lose. Some method deserves trust, but this has at most 5%
-// more absolute error than any that does.
-pub spec fn GroupCard.may_stay(self, m: Size, prefer: Str?) -> Bool {
-  @never_loses(m)
-    and prefer is some(name)
-    and @methods[m] == name
-    and (any rival in 0..@methods.size { @deserves_trust(rival) })
-    and every rival in 0..@methods.size {
-      if @deserves_trust(rival) {
-        100 * total_of(@by_lead, :method(m, :absolute))
-          <= 105 * total_of(@by_lead, :method(rival, :absolute))
-      }
-    }
-}
-
-// Returns the method to recommend for the group, if none is preferred.
-pub fn GroupCard.winner(self) -> Size? {
-  claim if result is some(m) { @deserves_trust(m) }
-  claim every rival in 0..@methods.size {
-    if @deserves_trust(rival) {
-      result is some(m)
-        and total_of(@by_lead, :method(m, :absolute))
-          <= total_of(@by_lead, :method(rival, :absolute))
-    }
-  }
-
-  @overall().winner(@own)
-}
-
-// The method to advise. `instead_of` is the winner, if a preferred method was kept in its place.
-pub data Pick { method: Size, instead_of: Size? = none }
-
-// Returns none if there's no winner. `prefer` names the method that's in use.
-pub fn GroupCard.pick(self, prefer: Str?) -> Pick? {
-  // The winner is advised, unless the preferred method may stay. Then that one always is.
-  claim (result is none) == (@winner() is none)
-  claim if result is some(pick) {
-    if pick.instead_of is some(winner) {
-      @winner() == winner and pick.method != winner and @may_stay(pick.method, prefer)
-    } else {
-      @winner() == pick.method
-    }
-  }
-
-  claim every m in 0..@methods.size {
-    if is_rising(@methods) and @may_stay(m, prefer) { result is some(pick) and pick.method == m }
-  }
-
-  // No preference gets a loser advised, or costs over 5% more absolute error.
-  claim if result is some(pick) { @never_loses(pick.method) }
-  claim if result is some(pick) and @winner() is some(usual) and pick.method != usual {
-    100 * total_of(@by_lead, :method(pick.method, :absolute))
-      <= 105 * total_of(@by_lead, :method(usual, :absolute))
-  }
-
-  winner = try @winner()
-  if prefer is some(name)
-      and @methods.find_where(method => method == name) is some(mine)
-      and mine != winner
-      and @overall().is_worth_keeping(mine, winner, @own) {
-    return Pick { method: mine, instead_of: winner }
-  }
-
-  Pick { method: winner }
-}
-
-// The least absolute error of the baseline, and of those of the first `count` methods that deserve
-// trust.
-spec fn GroupCard.least_error(self, count: Size) -> Int {
-  spec baseline = total_of(@by_lead, :baseline(:absolute))
-  claim result <= baseline
-  claim every m in 0..count {
-    if @deserves_trust(m) { result <= total_of(@by_lead, :method(m, :absolute)) }
-  }
-
-  claim result == baseline or any m in 0..count {
-    @deserves_trust(m) and result == total_of(@by_lead, :method(m, :absolute))
-  }
-
-  if count == 0 { return total_of(@by_lead, :baseline(:absolute)) }
-  (last, others) = (count - 1, @least_error(count - 1))
-  if @deserves_trust(last) {
-    min(others, total_of(@by_lead, :method(last, :absolute)))
-  } else {
-    others
-  }
-}
-
-// The absolute errors on some cards' shared cases, of the baseline and of what each card advises.
-pub data Followed { cases: Int = 0, baseline: i128 = 0, advised: i128 = 0 }
-
-pub fn follow_advice(cards: [GroupCard], prefer: Str?) -> Followed {
-  claim result.cases == cards.sum(card => total_of(card.by_lead, :cases))
-  claim result.baseline == cards.sum(card => total_of(card.by_lead, :baseline(:absolute)))
-
-  // Following the advice never does worse than repeating last season's figures.
-  claim result.advised <= result.baseline
-
-  // It has the least error that trusted methods allow, or at most 5% more with a preference.
-  spec least = cards.sum(card => card.least_error(card.methods.size))
-  claim if prefer is none { result.advised == least }
-  claim if every card in cards { card.least_error(card.methods.size) >= 0 } {
-    100 * result.advised <= 105 * least
-  }
-
-  var total = Followed {}
-  for card in cards {
-    overall = card.overall()
-    advised = if card.pick(prefer) is some(pick) {
-      overall.methods[pick.method]
-    } else {
-      overall.baseline
-    }
-
-    total.cases += overall.cases
-    total.baseline += overall.baseline.absolute
-    total.advised += advised.absolute
-  }
-
-  total
-}
-
-// The methods that beat the baseline on the shared cases, but lose to it on their own.
-pub fn GroupCard.flattered(self) -> List<Text> {
-  overall = @overall()
-  var names = List<Text>()
-  for m, method in overall.methods {
-    if beats(method, overall.baseline) and not @own[m].holds_up() { names.push(@methods[m]) }
-  }
-
-  names
-}
-
 pub fn GroupCard.compared(self) -> Int {
   claim result == total_of(@by_lead, :cases) * @methods.size
 
@@ -232,12 +77,6 @@ pub fn GroupCard.compared(self) -> Int {
 // How many predictions the card accounts for.
 pub spec fn GroupCard.accounted(self) -> Int {
   total_of(@by_lead, :cases) * @methods.size + @without_baseline + @unmatched
-}
-
-pub fn GroupCard.losing_leads(self, method: Size) -> List<Lead> {
-  @by_lead
-    .filter(each => loses(each.scores.methods[method], each.scores.baseline))
-    .map(each => each.lead)
 }
 
 // What the card adds to a comparison of these methods.

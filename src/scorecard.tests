@@ -1,6 +1,6 @@
 import system { FakeDisk }
+import ./advice { losing_leads, winner_of }
 import ./helpers { findings_of }
-import ./totals { Totals }
 
 with Fs, Disk, FileInfo, FileControl = FakeDisk.new()
 
@@ -28,14 +28,14 @@ test "each group is scored among its own rivals" {
   cards = findings_of(sale_lines, forecast_lines, 3).cards
   [bakery, drinks, tools] = cards else panic("there are three groups")
 
-  expect bakery.methods == ["a"] and bakery.winner() is none
+  expect bakery.methods == ["a"] and winner_of(bakery) is none
   expect tools.methods.is_empty() and tools.overall().cases == 0
 
   // Only a has a prediction at lead 3, so that one doesn't count for it.
   expect drinks.by_lead.map(each => each.lead) == [1, 2]
   expect drinks.overall().methods.map(each => each.absolute) == [10_000, 6000]
-  expect drinks.overall().baseline.absolute == 8000 and drinks.winner() == 1
-  expect drinks.losing_leads(1) == [2]
+  expect drinks.overall().baseline.absolute == 8000 and winner_of(drinks) == 1
+  expect losing_leads(drinks, 1) == [2]
   expect (drinks.compared(), drinks.unmatched, drinks.without_baseline) == (4, 1, 2)
 }
 
@@ -71,53 +71,4 @@ test "merged cards keep the cases that had every method, in either order" {
     cards = Int(method != "c") + Int(names.contains(method))
     expect first.own[m] == Excess { absolute: -cards, squared: 2 * cards }
   }
-}
-
-// The methods a, b and c have these absolute and squared errors. The baseline has 50,000 and 900.
-fn card_with(errors: [(Int, Int)]) -> GroupCard {
-  scores = Scores {
-    cases: 2,
-    baseline: Totals { absolute: 50_000, squared: 900 },
-    methods: errors.map(((absolute, squared)) => Totals { absolute, squared }),
-  }
-
-  GroupCard {
-    name: "g",
-    methods: ["a", "b", "c"].first_items(errors.size).map(name => "{name}"),
-    by_lead: [AtLead { lead: 1, scores }],
-    own: errors.map(_ => Excess {}),
-  }
-}
-
-const first_wins = Pick { method: 0 }
-const second_is_kept = Pick { method: 1, instead_of: 0 }
-
-test "a preferred method is kept up to 5% more error, and not a thousandth beyond" {
-  expect card_with([(40_000, 800), (42_000, 850)]).pick("b") == second_is_kept
-  expect card_with([(40_000, 800), (42_001, 700)]).pick("b") == first_wins
-  expect card_with([(0, 0), (0, 0)]).pick("b") == second_is_kept
-  expect card_with([(0, 0), (1, 1)]).pick("b") == first_wins
-}
-
-test "a preferred method is set against the winner, and not one that was ruled out" {
-  expect card_with([(40_000, 800), (42_000, 850), (30_000, 901)]).pick("b") == second_is_kept
-  expect card_with([(40_000, 800), (44_000, 850), (42_000, 850)]).pick("b") == first_wins
-}
-
-test "a preference for the winner, or for a method that isn't there, changes nothing" {
-  card = card_with([(40_000, 800), (41_000, 800)])
-  expect card.pick(none) == first_wins and card.pick(each("a", "c", "B", "")) == first_wins
-}
-
-test "a preferred method that loses to the baseline isn't kept, however close it is" {
-  expect card_with([(49_000, 800), each((50_001, 800), (49_001, 901))]).pick("b") == first_wins
-
-  var card = card_with([(40_000, 800), (40_001, 800)])
-  card.own[1] = each(Excess { absolute: 1 }, Excess { squared: 1 })
-  expect card.pick("b") == first_wins
-}
-
-test "a preferred method that ties with the baseline is kept, but only in place of a winner" {
-  expect card_with([(49_000, 800), (50_000, 900)]).pick("b") == second_is_kept
-  expect card_with([(50_000, 800), (50_000, 900)]).pick("b") is none
 }

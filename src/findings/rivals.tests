@@ -1,10 +1,10 @@
 // Methods that skip cases, turn up late or keep to some lead times.
 import random
 import system { FakeDisk }
+import ../advice { loses, winner_of }
 import ../findings
 import ../samples { any_horizons }
 import ../scorecard { GroupCard }
-import ../scores { loses }
 import ../settings { Rules, Sizes }
 import ./setup { january, january_rows, small }
 
@@ -50,7 +50,7 @@ test "a recommended method never loses when it's scored without its rivals" (see
   files = january([patchy_rows(seed).join("")])
   (paths, sizes) = (files.save(), each(Sizes { ..small, job_bytes: 100 }, Sizes {}))
   card = findings.of("sales.csv", paths, files.rules, sizes).cards[0]
-  if card.winner() is some(winner) {
+  if winner_of(card) is some(winner) {
     rivals = card.methods.filter(method => method != card.methods[winner])
     alone =
       findings.of("sales.csv", paths, Rules { ..files.rules, exclude: rivals }).cards[0].overall()
@@ -110,7 +110,7 @@ test "a horizon's pick never loses there when it's scored without its rivals" (
   files = january([uneven_rows(seed).map(row => row.1).join("")])
   (paths, rules) = (files.save(), Rules { ..files.rules, horizons: any_horizons(cuts) })
   for card in findings.of("sales.csv", paths, rules).cards {
-    winner = card.winner() else continue
+    winner = winner_of(card) else continue
     rivals = card.methods.filter(method => method != card.methods[winner])
     alone = findings.of("sales.csv", paths, Rules { ..rules, exclude: rivals }).cards
         .first_where(each => each.horizon == card.horizon)
