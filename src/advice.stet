@@ -6,9 +6,8 @@
 //    cases.
 // 3. The *winner* is the trusted method with the least absolute error on the shared cases. With no
 //    winner, the advice is to repeat last season's figures.
-// 4. The preferred method is *kept* if there's a winner, and it doesn't lose and has at most 5%
-//    more absolute error than the winner. It needn't be trusted, so a tie with the baseline is
-//    enough.
+// 4. The preferred method is *kept* if it doesn't lose, and has at most 5% more absolute error than
+//    the winner. It needn't be trusted, so a tie with the baseline is enough.
 // 5. The *pick* is the method that's kept, or else the winner.
 //
 // The spec functions state those rules for the claims. They're written apart from the code below

@@ -10,6 +10,7 @@ import ./export
 import ./findings { Findings, Stop }
 import ./forecasts
 import ./horizons { Horizon, Horizons }
+import ./pools { pools }
 import ./report
 import ./scorecard { GroupCard }
 import ./settings { Rules }
@@ -71,7 +72,7 @@ fn print_aside(text: Str) {
 fn lead_tables(cards: [GroupCard], horizon: Horizon?, options: Options) -> List<Text> {
   var tables = List<Text>()
   for together in cards.chunks(if options.by_group { 1 } else { cards.size }) {
-    for pool in scorecard.pools(together) {
+    for pool in pools(together) {
       tables.push(report.lead_table(pool, options.period, cards.size, horizon))
     }
   }

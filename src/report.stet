@@ -11,8 +11,9 @@ import ./forecasts { baseline_name }
 import ./horizons { Horizon }
 import ./left_out { Accounts }
 import ./overrides { Effect, Review }
+import ./pools { Pool }
 import ./rounding { rounded_mean, rounded_percent, rounded_root }
-import ./scorecard { GroupCard, Pool, is_rising, total_of }
+import ./scorecard { GroupCard, is_rising, total_of }
 import ./scores { Scores }
 import ./totals { Totals }
 

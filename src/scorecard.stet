@@ -1,4 +1,4 @@
-// The scores of a product group at each lead time, and of several groups together.
+// A card: the finished scores of one product group in one horizon, at each lead time.
 import ./calendar { Lead }
 import ./excess { Excess, Loss }
 import ./horizons { Horizon }
@@ -29,7 +29,7 @@ pub spec fn total_at(by_lead: [AtLead], lead: Int, statistic: Statistic) -> Int 
   by_lead.sum(each => if each.lead == lead { each.scores.value(statistic) } else { 0 })
 }
 
-fn sum_over(by_lead: [AtLead], method_count: Size) -> Scores {
+pub fn sum_over(by_lead: [AtLead], method_count: Size) -> Scores {
   claim result.methods.size == method_count
   claim every statistic: Statistic { result.value(statistic) == total_of(by_lead, statistic) }
 
@@ -40,7 +40,7 @@ fn sum_over(by_lead: [AtLead], method_count: Size) -> Scores {
 }
 
 // Adds scores to a list that's in order of lead time.
-fn add_by_lead(edit by_lead: List<AtLead>, more: [AtLead]) {
+pub fn add_by_lead(edit by_lead: List<AtLead>, more: [AtLead]) {
   claim total_of(by_lead, :cases) == total_of(old by_lead, :cases) + total_of(more, :cases)
   claim every lead: Lead {
     every statistic: Statistic {
@@ -186,53 +186,4 @@ pub fn by_horizon(take cards: List<GroupCard>) -> Map<Horizon, List<GroupCard>> 
   for card in take cards { parts.get_or_insert(copy card.horizon, []).push(card) }
 
   parts
-}
-
-// The scores of some groups together.
-pub data Pool { groups: List<Text>, methods: List<Text>, by_lead: List<AtLead> }
-
-pub fn Pool.overall(self) -> Scores { sum_over(@by_lead, @methods.size) }
-
-// Only groups with the same rivals are pooled, or methods would be compared on different products.
-// Groups with no cases are left out.
-pub fn pools(cards: [GroupCard]) -> List<Pool> {
-  claim every pool in result {
-    pool.adds_up(
-      cards.filter(card => card.compared() > 0).filter(card => card.methods == pool.methods)
-    )
-  }
-
-  claim every card in cards {
-    if card.compared() > 0 {
-      any pool in result { pool.methods == card.methods }
-    }
-  }
-
-  cards
-    .filter(card => card.compared() > 0)
-    .group_by(card => card.methods)
-    .map((methods, alike) => pool_of(methods, alike))
-}
-
-spec fn Pool.adds_up(self, cards: [GroupCard]) -> Bool {
-  opaque
-  every lead: Lead {
-    every statistic: Statistic {
-      total_at(@by_lead, lead, statistic)
-        == cards.sum(card => total_at(card.by_lead, lead, statistic))
-    }
-  }
-}
-
-fn pool_of(methods: [Text], cards: [GroupCard]) -> Pool {
-  claim result.methods == methods and result.adds_up(cards)
-
-  var pool = Pool { groups: cards.map(card => card.name), methods, by_lead: [] }
-  for done, card in cards {
-    invariant pool.adds_up(cards[..done])
-
-    add_by_lead(edit pool.by_lead, card.by_lead)
-  }
-
-  pool
 }

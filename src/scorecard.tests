@@ -1,6 +1,7 @@
 import system { FakeDisk }
 import ./advice { losing_leads, winner_of }
 import ./helpers { findings_of }
+import ./pools { pools }
 
 with Fs, Disk, FileInfo, FileControl = FakeDisk.new()
 
