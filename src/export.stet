@@ -5,16 +5,18 @@ import ./forecasts { baseline_name }
 import ./horizons { Horizon }
 import ./scorecard { GroupCard }
 import ./scores { Scores }
+import ./settings { Rules }
 import ./totals { Totals }
 
-pub fn csv_text(cards: [GroupCard], prefer: Str?, shows_horizons: Bool) -> Text {
+pub fn csv_text(cards: [GroupCard], rules: Rules) -> Text {
   // No row is marked as recommended unless its method is trusted or kept, in its group and horizon.
-  claim before row(group, _, method, _, _, is_picked, horizon) {
+  claim before row(group, _, method, _, _, is_picked, horizon, given) {
     not is_picked or any card in cards {
       card.name == group
-        and horizon == if shows_horizons { some(card.horizon) } else { none }
+        and card.horizon == horizon
+        and given.horizons.are_shown == rules.horizons.are_shown
         and any m, name in card.methods {
-          name == method and (is_trusted(card, m) or is_kept(card, m, prefer))
+          name == method and (is_trusted(card, m) or is_kept(card, m, rules.prefer))
         }
     }
   }
@@ -24,18 +26,17 @@ pub fn csv_text(cards: [GroupCard], prefer: Str?, shows_horizons: Bool) -> Text 
   var titles: List<Text> = [
     "group", "lead", "method", "cases", "absolute", "squared", "bias", "recommended",
   ]
-  if shows_horizons { titles.append(["first_lead", "last_lead"]) }
+  if rules.horizons.are_shown { titles.append(["first_lead", "last_lead"]) }
   out.write_row(titles)
   for card in cards {
     overall = card.overall()
     if overall.cases == 0 { continue }
 
-    horizon: Horizon? = if shows_horizons { card.horizon } else { none }
     for each in card.by_lead {
-      write_scores(edit out, card, "{each.lead}", each.scores, none, horizon)
+      write_scores(edit out, card, "{each.lead}", each.scores, none, rules)
     }
 
-    write_scores(edit out, card, "all", overall, pick_for(card, prefer)?.method, horizon)
+    write_scores(edit out, card, "all", overall, pick_for(card, rules.prefer)?.method, rules)
   }
 
   out.take_text()
@@ -47,12 +48,13 @@ fn write_scores(
   lead: Str,
   scores: Scores,
   picked: Size?,
-  horizon: Horizon?,
+  rules: Rules,
 ) {
   Scores { cases, baseline, .. } = scores
-  out.write_row(row(card.name, lead, baseline_name, cases, baseline, false, horizon))
+  GroupCard { name, horizon, .. } = card
+  out.write_row(row(name, lead, baseline_name, cases, baseline, false, horizon, rules))
   for m, method in card.methods {
-    out.write_row(row(card.name, lead, method, cases, scores.methods[m], picked == m, horizon))
+    out.write_row(row(name, lead, method, cases, scores.methods[m], picked == m, horizon, rules))
   }
 }
 
@@ -63,7 +65,8 @@ fn row(
   cases: Int,
   sum: Totals,
   is_picked: Bool,
-  horizon: Horizon?,
+  horizon: Horizon,
+  rules: Rules,
 ) -> List<Text> {
   (absolute, squared, bias) = (exact(sum.absolute, 3), exact(sum.squared, 6), exact(sum.bias, 3))
   recommended = if is_picked { "yes" } else { "" }
@@ -77,8 +80,8 @@ fn row(
     bias,
     recommended,
   ]
-  if horizon is some(shown) {
-    cells.append(["{shown.first}", if shown.last is some(last) { "{last}" } else { "" }])
+  if rules.horizons.are_shown {
+    cells.append(["{horizon.first}", if horizon.last is some(last) { "{last}" } else { "" }])
   }
 
   cells

@@ -36,7 +36,9 @@ pub Horizon is Shown {
   }
 }
 
-pub type Horizons { pub readonly list: List<Horizon> }
+// The output only names the horizons if they were asked for, even if that was as the one range
+// `1-`.
+pub type Horizons { pub readonly list: List<Horizon>, pub readonly are_shown: Bool }
   claim @list.size > 0 and are_in_order(@list)
 
 // None is empty, and each begins after those before it end.
@@ -47,7 +49,7 @@ spec fn are_in_order(horizons: [Horizon]) -> Bool {
 }
 
 // Without --horizons, there's one that has every lead time.
-pub fn Horizons.undivided() -> Horizons { Horizons { list: [Horizon {}] } }
+pub fn Horizons.undivided() -> Horizons { Horizons { list: [Horizon {}], are_shown: false } }
 
 // Returns the position of the first horizon that has this lead time or a later one.
 pub inline fn Horizons.first_from(self, lead: Int) -> Size {
@@ -73,7 +75,7 @@ pub Horizons is FromText {
       list.push(horizon)
     }
 
-    if list.is_empty() { none } else { Horizons { list } }
+    if list.is_empty() { none } else { Horizons { list, are_shown: true } }
   }
 }
 

@@ -7,12 +7,10 @@ import system
 import ./batches
 import ./calendar { Season, Unit }
 import ./export
-import ./findings { Findings, Stop }
+import ./findings { Stop }
 import ./forecasts
-import ./horizons { Horizon, Horizons }
-import ./pools { pools }
+import ./horizons { Horizons }
 import ./report
-import ./scorecard { GroupCard }
 import ./settings { Rules }
 import ./trails
 import ./watch
@@ -44,6 +42,24 @@ Options is cli.Cli {
   prefer as "--prefer METHOD"
 }
 
+// Fails if the options contradict each other. `findings.of` checks the methods' names against the
+// files.
+fn Options.rules(self) -> Rules {
+  if @prefer is some(method) and @exclude.has(method) {
+    fail Stop { exit_code: 2, message: "--prefer: \"{method}\" is also given to --exclude" }
+  }
+
+  Rules {
+    unit: @period,
+    season: @season else @period.season,
+    exclude: @exclude,
+    prefer: @prefer,
+    horizons: @horizons else Horizons.undivided(),
+    by_group: @by_group,
+    top: @top,
+  }
+}
+
 // These only file predictions for the two readers that are proved to pass on no late one.
 claim never uses batches.Batch.add except [forecasts.Forecasts.add]
 claim never uses batches.Batch.add_runs except [trails.Trail.read]
@@ -68,57 +84,15 @@ fn print_aside(text: Str) {
   }
 }
 
-// `cards` has one for each group. The titles name `horizon`, if there is one.
-fn lead_tables(cards: [GroupCard], horizon: Horizon?, options: Options) -> List<Text> {
-  var tables = List<Text>()
-  for together in cards.chunks(if options.by_group { 1 } else { cards.size }) {
-    for pool in pools(together) {
-      tables.push(report.lead_table(pool, options.period, cards.size, horizon))
-    }
-  }
-
-  tables
-}
-
 fn run(options: Options) {
-  if options.prefer is some(method) and options.exclude.has(method) {
-    fail Stop { exit_code: 2, message: "--prefer: \"{method}\" is also given to --exclude" }
-  }
-
-  season = options.season else options.period.season
-  rules = Rules {
-    unit: options.period,
-    season,
-    exclude: options.exclude,
-    prefer: options.prefer,
-    top: options.top,
-    horizons: options.horizons else Horizons.undivided(),
-  }
-
+  rules = options.rules()
   found = findings.of(options.sales.path(), options.forecasts.map(file => file.path()), rules)
-  summary = report.summary(found)
-  Findings { cards, review, .. } = take found
   if options.csv {
-    print(export.csv_text(cards, options.prefer, shows_horizons: options.horizons is not none))
-    print_aside(summary)
-    return
-  }
-
-  baseline =
-    "The baseline is last season's sales. A season is {season.with_noun(options.period.name)}.\n"
-  var sections: List<Text> = [baseline + summary]
-  if options.horizons is none {
-    sections.push(report.recommendations(cards, options.prefer))
-    sections.append(lead_tables(cards, none, options))
+    print(export.csv_text(found.cards, rules))
+    print_aside(report.summary(found))
   } else {
-    sections.push(report.recommendations_by_horizon(cards, options.prefer))
-    for horizon, its_cards in scorecard.by_horizon(take cards) {
-      sections.append(lead_tables(its_cards, horizon, options))
-    }
+    print(report.text(found, rules))
   }
-
-  sections.push(report.override_tables(review))
-  print(sections.join("\n"))
 }
 
 fn report_stop(stop: Stop) -> u8 {

@@ -5,19 +5,39 @@ import ./advice {
   Followed, Pick, beats, follow_advice, is_kept, is_trusted, loses, losers_on_own_cases,
   losing_leads, pick_for,
 }
-import ./calendar { Lead, Unit }
+import ./calendar { Lead }
 import ./findings { Findings }
 import ./forecasts { baseline_name }
 import ./horizons { Horizon }
 import ./left_out { Accounts }
 import ./overrides { Effect, Review }
-import ./pools { Pool }
+import ./pools { Pool, pools }
 import ./rounding { rounded_mean, rounded_percent, rounded_root }
-import ./scorecard { GroupCard, is_rising, total_of }
+import ./scorecard { GroupCard, by_horizon, is_rising, total_of }
 import ./scores { Scores }
+import ./settings { Rules }
 import ./totals { Totals }
 
+// The whole report, from top to bottom. It takes the findings so as not to copy the cards.
+pub fn text(take found: Findings, rules: Rules) -> Text {
+  var sections: List<Text> = [
+    baseline_sentence(rules) + summary(found),
+    recommendations(found.cards, rules),
+  ]
+  for horizon, cards in by_horizon(take found.cards) {
+    sections.append(lead_tables(cards, horizon, rules))
+  }
+
+  sections.push(override_tables(found.review))
+  sections.join("\n")
+}
+
+fn baseline_sentence(rules: Rules) -> Text {
+  "The baseline is last season's sales. A season is {rules.season.with_noun(rules.unit.name)}.\n"
+}
+
 // How many predictions were compared, why the others weren't, and which methods had none to score.
+// With --csv, this is printed by itself.
 pub fn summary(found: Findings) -> Text {
   Findings { cards, accounts, unscored, .. } = found
   Accounts { rows, left_out, late_files } = accounts
@@ -47,39 +67,38 @@ pub fn summary(found: Findings) -> Text {
   text
 }
 
-pub fn recommendations(cards: [GroupCard], prefer: Str?) -> Text {
-  var rows: List<List<Text>> = [["Group", "Use", "Cases", "MAE", "vs baseline", "Note"]]
-  for card in cards { rows.push(advice_row(card, prefer)) }
-  "Recommendations\n{format_table(rows, [:left, :left, :right, :right, :right])}"
-}
-
-// A group's cards have to be together.
-pub fn recommendations_by_horizon(cards: [GroupCard], prefer: Str?) -> Text {
-  var rows: List<List<Text>> = [["Group", "Leads", "Use", "Cases", "MAE", "vs baseline", "Note"]]
+// A group has a row for each horizon, and a last one if it has cases in several. Its cards have to
+// be together.
+fn recommendations(cards: [GroupCard], rules: Rules) -> Text {
+  first_titles = row_start("Group", "Leads", rules)
+  var rows: List<List<Text>> = [first_titles + ["Use", "Cases", "MAE", "vs baseline", "Note"]]
   for of_group in cards.chunks_by(card => card.name) {
-    for card in of_group {
-      var row = advice_row(card, prefer)
-      row.insert(1, "{card.horizon}")
-      rows.push(row)
-    }
-
-    if of_group.count(card => card.compared() > 0) > 1 { rows.push(followed_row(of_group, prefer)) }
+    for card in of_group { rows.push(advice_row(card, rules)) }
+    if of_group.count(card => card.compared() > 0) > 1 { rows.push(followed_row(of_group, rules)) }
   }
 
-  "Recommendations\n{format_table(rows, [:left, :left, :left, :right, :right, :right])}"
+  alignments = first_titles.map(_ => Align.left) + [:left, :right, :right, :right]
+  "Recommendations\n{format_table(rows, alignments)}"
 }
 
-fn followed_row(of_group: [GroupCard], prefer: Str?) -> List<Text> {
-  Followed { cases, baseline, advised } = follow_advice(of_group, prefer)
-  error = mean(advised, cases)
-  [of_group[0].name, "all", "as above", cases.with_commas(), error, change(baseline, advised)]
+// The cells that come before the column "Use".
+fn row_start(group: Str, leads: Str, rules: Rules) -> List<Text> {
+  if rules.horizons.are_shown { [group, leads] } else { [group] }
 }
 
-fn advice_row(card: GroupCard, prefer: Str?) -> List<Text> {
+fn followed_row(of_group: [GroupCard], rules: Rules) -> List<Text> {
+  Followed { cases, baseline, advised } = follow_advice(of_group, rules.prefer)
+  row_start(of_group[0].name, "all", rules)
+    + ["as above", cases.with_commas(), mean(advised, cases), change(baseline, advised)]
+}
+
+fn advice_row(card: GroupCard, rules: Rules) -> List<Text> {
+  spec use = if rules.horizons.are_shown { 2 } else { 1 }
+
   // The column "Use" never names a method that loses to the baseline, on shared cases or its own.
-  claim result.size > 1 and result[0] == card.name
-  claim result[1] == "-" or result[1] == baseline_name or any m in 0..card.methods.size {
-    result[1] == card.methods[m] and (is_trusted(card, m) or is_kept(card, m, prefer))
+  claim result.size > use and result[0] == card.name
+  claim result[use] == "-" or result[use] == baseline_name or any m in 0..card.methods.size {
+    result[use] == card.methods[m] and (is_trusted(card, m) or is_kept(card, m, rules.prefer))
   }
 
   // If any method is trusted, the column names one that has no more absolute error, or else the
@@ -87,8 +106,8 @@ fn advice_row(card: GroupCard, prefer: Str?) -> List<Text> {
   claim every rival in 0..card.methods.size {
     if total_of(card.by_lead, :cases) > 0 and is_trusted(card, rival) {
       any m in 0..card.methods.size {
-        result[1] == card.methods[m]
-          and (is_kept(card, m, prefer)
+        result[use] == card.methods[m]
+          and (is_kept(card, m, rules.prefer)
             or (is_trusted(card, m)
               and total_of(card.by_lead, :method(m, :absolute))
                 <= total_of(card.by_lead, :method(rival, :absolute))))
@@ -98,23 +117,26 @@ fn advice_row(card: GroupCard, prefer: Str?) -> List<Text> {
 
   // If the preferred method is kept, the column names it.
   claim every m in 0..card.methods.size {
-    if total_of(card.by_lead, :cases) > 0 and is_rising(card.methods) and is_kept(card, m, prefer) {
-      result[1] == card.methods[m]
+    if total_of(card.by_lead, :cases) > 0
+        and is_rising(card.methods)
+        and is_kept(card, m, rules.prefer) {
+      result[use] == card.methods[m]
     }
   }
 
+  start = row_start(card.name, "{card.horizon}", rules)
   overall = card.overall()
   cases = overall.cases.with_commas()
-  pick = pick_for(card, prefer)
+  pick = pick_for(card, rules.prefer)
   note = notes(card, overall, pick).join("; ")
-  if overall.cases == 0 { return [card.name, "-", cases, "", "", note] }
+  if overall.cases == 0 { return start + ["-", cases, "", "", note] }
 
   baseline = overall.baseline.absolute
-  method = pick?.method
-    else return [card.name, baseline_name, cases, mean(baseline, overall.cases), "", note]
+  method =
+    pick?.method else return start + [baseline_name, cases, mean(baseline, overall.cases), "", note]
   absolute = overall.methods[method].absolute
   error = mean(absolute, overall.cases)
-  [card.name, card.methods[method], cases, error, change(baseline, absolute), note]
+  start + [card.methods[method], cases, error, change(baseline, absolute), note]
 }
 
 fn notes(card: GroupCard, overall: Scores, pick: Pick?) -> List<Text> {
@@ -148,7 +170,17 @@ fn notes(card: GroupCard, overall: Scores, pick: Pick?) -> List<Text> {
   found
 }
 
-pub fn lead_table(pool: Pool, unit: Unit, group_count: Size, horizon: Horizon?) -> Text {
+// `cards` has each group's card in this horizon.
+fn lead_tables(cards: [GroupCard], horizon: Horizon, rules: Rules) -> List<Text> {
+  var tables = List<Text>()
+  for together in cards.chunks(if rules.by_group { 1 } else { cards.size }) {
+    for pool in pools(together) { tables.push(lead_table(pool, cards.size, horizon, rules)) }
+  }
+
+  tables
+}
+
+fn lead_table(pool: Pool, group_count: Size, horizon: Horizon, rules: Rules) -> Text {
   var rows: List<List<Text>> = [["Lead", "Cases", "Method", "MAE", "RMSE", "Bias", "vs baseline"]]
   for each in pool.by_lead {
     rows.append(score_rows("{each.lead}", each.scores, pool.methods))
@@ -159,8 +191,8 @@ pub fn lead_table(pool: Pool, unit: Unit, group_count: Size, horizon: Horizon?) 
   is_everything = pool.groups.size == group_count and group_count > 1
   groups = if is_everything { "all groups" } else { replace_control_chars(pool.groups.join(", ")) }
   alignments: List<Align> = [:right, :right, :left, :right, :right, :right, :right]
-  leads = if horizon is some(shown) { ", at lead {shown}" } else { "" }
-  "By lead time in {unit.name}s, for {groups}{leads}\n{format_table(rows, alignments)}"
+  leads = if rules.horizons.are_shown { ", at lead {horizon}" } else { "" }
+  "By lead time in {rules.unit.name}s, for {groups}{leads}\n{format_table(rows, alignments)}"
 }
 
 fn score_rows(lead: Str, scores: Scores, methods: [Text]) -> List<List<Text>> {
@@ -189,7 +221,7 @@ fn means(sum: Totals, cases: Int) -> List<Text> {
   [mean(sum.absolute, cases), two_places(rounded_root(sum.squared, cases)), bias]
 }
 
-pub fn override_tables(review: Review) -> Text {
+fn override_tables(review: Review) -> Text {
   total = review.total
   if total.count == 0 { return "Overrides\nThere are none to score.\n" }
 

@@ -2,14 +2,15 @@
 import ./calendar { Season, Unit }
 import ./horizons { Horizons }
 
-// `top` is how many of the products that overrides harmed are listed.
+// The command's options, with their defaults filled in.
 pub data Rules {
   unit: Unit,
   season: Season,
   exclude: List<Text> = [],
   prefer: Text? = none,
-  top: Size = 10,
   horizons: Horizons = Horizons.undivided(),
+  by_group: Bool = false,  // whether each group has its own table of lead times
+  top: Size = 10,          // how many of the products that overrides harmed are listed
 }
 
 // How many products share a batch.
