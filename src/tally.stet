@@ -2,9 +2,9 @@
 // baseline, and keeps running totals. It works on a product's block of lead times at once.
 part proofs/tally
 
-import ./batches { Batch, Placed, Run, Slot, is_by_product, lead_at, size_of, size_within }
+import ./batches { Batch, Placed, Slot, lead_at, size_of, size_within }
 import ./calendar { Period, Season }
-import ./contests { Contest, Place, Standing, count_standing, has_run }
+import ./contests { Contest, Place, Standing, count_standing }
 import ./coverage {
   Round, cover_all, cover_run, covers_contest, covers_without_cases, extend_all, has_none_excluded,
   is_scoped_to, keeps_to,
@@ -14,6 +14,10 @@ import ./forecasts { Forecasts }
 import ./groups { Group }
 import ./horizons { Horizon, Horizons }
 import ./overrides { Effect }
+import ./product_runs {
+  count_first_product, is_by_rank, is_product_in, is_rest_of, rank, sort_by_rank,
+  splits_off_product,
+}
 import ./results { Repeat, Results }
 import ./sales { Sales }
 import ./settings { Rules }
@@ -52,41 +56,6 @@ spec fn Tally.round(self, horizon: Horizon, batch: Batch, issue: Period) -> Roun
   Round { batch, issue, season: @season, is_excluded: @is_excluded, horizon }
 }
 
-// It has the same rules as `before`, and has lost none of its cases.
-spec fn Tally.follows(self, before: Tally) -> Bool {
-  @season == before.season
-    and @is_excluded == before.is_excluded
-    and @horizons == before.horizons
-    and every h, groups in @groups { extend_all(groups, before.groups[h]) }
-}
-
-// The horizon at `h` has missed none of these runs' cases.
-spec fn Tally.covers(
-  self,
-  h: Int,
-  runs: [Placed],
-  batch: Batch,
-  issue: Period,
-  sales: Sales,
-) -> Bool {
-  0 <= h < @groups.size
-    and cover_all(@groups[h], @round(@horizons.list[h], batch, issue), runs, sales)
-}
-
-// Since `before`, these runs' predictions have been accounted for, and none of their cases missed.
-spec fn Tally.has_scored(
-  self,
-  before: Tally,
-  runs: [Placed],
-  batch: Batch,
-  issue: Period,
-  sales: Sales,
-) -> Bool {
-  @accounted() == before.accounted() + size_of(runs)
-    and @follows(before)
-    and every h in 0..@groups.size { @covers(h, runs, batch, issue, sales) }
-}
-
 pub fn Tally.new(rules: Rules, sales: Sales) -> Tally {
   Tally {
     season: rules.season,
@@ -95,9 +64,6 @@ pub fn Tally.new(rules: Rules, sales: Sales) -> Tally {
     groups: rules.horizons.list.map(_ => List.filled(sales.groups.size, Group())),
   }
 }
-
-// A product's runs are scored by block and then by method, starting with the latest.
-inline fn rank(run: Run) -> (i32, u32, Int) { (run.block, run.method, -Int(run.issued)) }
 
 // Scores a batch, which has to have every prediction of its slot.
 pub fn Tally.add(edit self, forecasts: Forecasts, slot: Slot, sales: Sales) {
@@ -130,29 +96,6 @@ pub fn Tally.add(edit self, forecasts: Forecasts, slot: Slot, sales: Sales) {
   )
   @add_sorted(edit sorted[..batch.runs.size], batch, slot.issue, sales)
   @sorted = sorted
-}
-
-// These are the batch's runs for the first one's product and all later products, in order.
-spec fn is_rest_of(rest: [Placed], batch: Batch) -> Bool {
-  is_by_product(rest)
-    and (every placed in rest { batch.locates(placed) })
-    and every run in batch.runs {
-      if rest.size > 0 and run.product >= rest[0].run.product { has_run(rest, run) }
-    }
-}
-
-// The first product has this many runs.
-spec fn first_product_has(rest: [Placed], count: Int) -> Bool {
-  0 < count <= rest.size
-    and every i in 0..rest.size { (rest[i].run.product == rest[0].run.product) == (i < count) }
-}
-
-// These are all of the product's runs.
-spec fn is_product_in(runs: [Placed], product: u32, batch: Batch) -> Bool {
-  (every placed in runs { placed.run.product == product and batch.locates(placed) })
-    and every run in batch.runs {
-      if run.product == product { has_run(runs, run) }
-    }
 }
 
 simd fn Tally.add_sorted(
@@ -196,27 +139,6 @@ simd fn Tally.add_sorted(
 // requested this many products ahead, so that they arrive while those between are scored. The
 // number only affects the speed.
 const prefetch_distance = 6
-
-inline fn count_first_product(rest: [Placed]) -> Size {
-  claim first_product_has(rest, result) or not is_by_product(rest)
-
-  product = rest[0].run.product
-  rest.find_where(placed => placed.run.product != product) else rest.size
-}
-
-spec fn is_by_rank(runs: [Placed]) -> Bool {
-  every j in 0..runs.size {
-    every i in 0..j { rank(runs[i].run) <= rank(runs[j].run) }
-  }
-}
-
-fn sort_by_rank(edit runs: [Placed]) {
-  claim is_by_rank(runs) and size_of(runs) == size_of(old runs)
-  claim every placed in runs { (old runs).has(placed) }
-  claim every placed in old runs { has_run(runs, placed.run) }
-
-  runs.sort_by(placed => rank(placed.run))
-}
 
 // Scores a product's runs. Returns false and does nothing, unless there's just one from each of its
 // group's rivals, all in the place's block, and that's all in the first horizon.

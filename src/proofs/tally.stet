@@ -1,11 +1,39 @@
-// The lemmas behind the claims in tally.stet.
+// The definitions and lemmas behind the claims in tally.stet.
 part of tally
 
-proof fn splits_off_product(rest: [Placed], count: Int, batch: Batch) {
-  require is_rest_of(rest, batch), first_product_has(rest, count)
-  claim is_rest_of(rest[count..], batch)
-  claim size_of(rest) == size_of(rest[..count]) + size_of(rest[count..])
-  claim is_product_in(rest[..count], rest[0].run.product, batch)
+// It has the same rules as `before`, and has lost none of its cases.
+spec fn Tally.follows(self, before: Tally) -> Bool {
+  @season == before.season
+    and @is_excluded == before.is_excluded
+    and @horizons == before.horizons
+    and every h, groups in @groups { extend_all(groups, before.groups[h]) }
+}
+
+// The horizon at `h` has missed none of these runs' cases.
+spec fn Tally.covers(
+  self,
+  h: Int,
+  runs: [Placed],
+  batch: Batch,
+  issue: Period,
+  sales: Sales,
+) -> Bool {
+  0 <= h < @groups.size
+    and cover_all(@groups[h], @round(@horizons.list[h], batch, issue), runs, sales)
+}
+
+// Since `before`, these runs' predictions have been accounted for, and none of their cases missed.
+spec fn Tally.has_scored(
+  self,
+  before: Tally,
+  runs: [Placed],
+  batch: Batch,
+  issue: Period,
+  sales: Sales,
+) -> Bool {
+  @accounted() == before.accounted() + size_of(runs)
+    and @follows(before)
+    and every h in 0..@groups.size { @covers(h, runs, batch, issue, sales) }
 }
 
 proof fn sizes_split(runs: [Placed], lanes: Lanes, part: Lanes) {
