@@ -1,30 +1,12 @@
 // What came of scoring some batches, in a form that adds up with what came of others.
-import time { Date }
-import ./calendar { Lead, Period }
+import ./calendar { Lead }
 import ./forecasts { Forecasts }
 import ./horizons { Horizons }
 import ./left_out { Accounts }
 import ./overrides { Effect }
+import ./repeats { Repeat, keep_least }
 import ./sales { Sales }
 import ./scorecard { GroupCard }
-
-// A second prediction for a case, from the same method and day. `position` is the product's.
-pub data Repeat {
-  group: u32,
-  lead: Lead,
-  method: Text,
-  position: u32,
-  product: u32,
-  period: Period,
-  issued: i32,
-}
-
-Repeat is Ordered
-
-pub fn Repeat.message(self, sales: Sales) -> Text {
-  what = "\"{sales.products[@product].name}\" on {sales.calendar.first_day(@period)}"
-  "\"{@method}\" has two predictions for {what}, issued {Date.from_day_number(@issued)}"
-}
 
 pub data Results {
   cards: Map<(Size, u32), GroupCard> = Map(),        // by horizon and group, if there's a rival
@@ -41,12 +23,6 @@ pub spec fn Results.accounted(self) -> Int {
 
 spec fn count_in(cards: [MapEntry<(Size, u32), GroupCard>]) -> Int {
   cards.sum(each => each.value.accounted())
-}
-
-// Keeps the least one, so that the order of scoring doesn't show.
-pub fn Results.add_repeat(edit self, repeat: Repeat) {
-  if @repeat is some(least) and least < repeat { return }
-  @repeat = repeat
 }
 
 // Adds what the tally never saw: the names of all the methods, and the predictions that were left
@@ -75,7 +51,7 @@ pub fn Results.merge(edit self, take other: Results) {
 
   @methods.add_all(other.methods)
   @accounts.add(other.accounts)
-  if other.repeat is some(repeat) { @add_repeat(repeat) }
+  if other.repeat is some(repeat) { keep_least(edit @repeat, repeat) }
 }
 
 // Returns a card for every group in the sales and every horizon, in order of name and then horizon.

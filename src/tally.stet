@@ -15,10 +15,10 @@ import ./groups { Group }
 import ./horizons { Horizon, Horizons }
 import ./overrides { Effect }
 import ./product_runs {
-  count_first_product, is_by_rank, is_product_in, is_rest_of, rank, sort_by_rank,
-  splits_off_product,
+  count_first_product, is_by_rank, is_product_in, is_rest_of, sort_by_rank, splits_off_product,
 }
-import ./results { Repeat, Results }
+import ./repeats { find_repeats }
+import ./results { Results }
 import ./sales { Sales }
 import ./settings { Rules }
 import ./standings { enroll_rivals, settle, settle_usual }
@@ -249,7 +249,15 @@ inline fn Tally.add_contest(edit self, h: Size, contest: Contest, sales: Sales) 
   group = contest.product.group
   enroll_rivals(edit @groups[h][group], contest, @is_excluded)
   shared = settle(contest, @groups[h][group], edit @standing)
+  superseded_before = @results.accounts.left_out.superseded
   @count_left_out(contest, sales)
+
+  // One of two predictions from the same day always looks superseded, so the search can usually be
+  // skipped.
+  if @results.accounts.left_out.superseded > superseded_before {
+    find_repeats(contest, @methods, @is_excluded, edit @results.repeat)
+  }
+
   spec before = @groups[h][group]
   if @standing.any(each => each.lanes != 0) {
     @groups[h][group].add(contest, shared, @standing, edit @results.on_products)
@@ -322,37 +330,6 @@ inline fn Tally.count_left_out(edit self, contest: Contest, sales: Sales) {
     }
 
     @results.accounts.left_out.superseded += left_out.count_ones()
-    if find_repeat(contest.place, contest.runs[..i + 1], lanes, @methods, sales) is some(repeat) {
-      @results.add_repeat(repeat)
-    }
-  }
-}
-
-// Looks for a run from the same method and day as the last one, with one of these lanes too.
-fn find_repeat(
-  place: Place,
-  runs: [Placed],
-  lanes: Lanes,
-  methods: [Text],
-  sales: Sales,
-) -> Repeat? {
-  run = runs[runs.size - 1].run
-  var repeated: Lanes = 0
-  for earlier in reverse runs[..runs.size - 1] {
-    if rank(earlier.run) != rank(run) or repeated & lanes == lanes { break }
-    repeated |= earlier.run.lanes
-  }
-
-  if repeated & lanes == 0 { return none }
-  lane = (repeated & lanes).trailing_zeros()
-  Repeat {
-    group: sales.products[place.product].group,
-    lead: lead_at(place.block, lane),
-    method: methods[run.method],
-    position: sales.products[place.product].position,
-    product: place.product,
-    period: place.period(lane),
-    issued: run.issued,
   }
 }
 
