@@ -46,6 +46,8 @@ spec fn count_cases(sheets: [Sheet]) -> Int { sheets.sum(sheet => sheet.cases.su
 
 pub spec fn Group.accounted(self) -> Int { @rivals.sum(rival => rival.predictions) }
 
+pub spec fn accounted_by(groups: [Group]) -> Int { groups.sum(group => group.accounted()) }
+
 pub fn Group.new() -> Group { Group {} }
 
 pub spec fn Group.methods(self) -> [u32] { @rivals.map(rival => rival.method) }

@@ -1,7 +1,9 @@
 // What came of scoring some batches, in a form that adds up with what came of others.
+import ./batches { lead_at }
 import ./calendar { Lead }
 import ./forecasts { Forecasts }
-import ./horizons { Horizons }
+import ./groups { Group, accounted_by }
+import ./horizons { Horizon, Horizons }
 import ./left_out { Accounts }
 import ./overrides { Effect }
 import ./repeats { Repeat, keep_least }
@@ -23,6 +25,37 @@ pub spec fn Results.accounted(self) -> Int {
 
 spec fn count_in(cards: [MapEntry<(Size, u32), GroupCard>]) -> Int {
   cards.sum(each => each.value.accounted())
+}
+
+// Turns a tally's running totals in the horizon at `h` into cards. `methods` has the name for each
+// of the tally's numbers.
+pub fn Results.add_horizon(
+  edit self,
+  h: Size,
+  horizon: Horizon,
+  groups: [Group],
+  methods: [Text],
+  sales: Sales,
+) {
+  proved require every known, _ in @cards { known.0 < h }
+  claim every known, _ in @cards { known.0 <= h }
+  claim @accounted() == (old self).accounted() + accounted_by(groups)
+
+  for number, group in groups {
+    invariant every known, _ in @cards { known.0 < h or (known.0 == h and known.1 < number) }
+    invariant @accounted() == (old self).accounted() + accounted_by(groups[..number])
+
+    if group.rivals.is_empty() { continue }
+    names = group.rivals.map(rival => methods[rival.method])
+    order = names.sorted_indexes((a, b) => a < b)
+    @cards[(h, u32(number))] = group.card(sales.groups[number], horizon, names, order)
+    for (method, block), effects in group.effects {
+      for lane, effect in effects {
+        lead = lead_at(block, lane)
+        if effect.count > 0 { @on_leads[(u32(number), methods[method], lead)] = effect }
+      }
+    }
+  }
 }
 
 // Adds what the tally never saw: the names of all the methods, and the predictions that were left

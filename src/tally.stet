@@ -11,13 +11,14 @@ import ./coverage {
 }
 import ./figures { Lanes, all_lanes, has_lane, lane_count, lanes_split, lanes_within }
 import ./forecasts { Forecasts }
-import ./groups { Group }
+import ./groups { Group, accounted_by }
 import ./horizons { Horizon, Horizons }
+import ./left_out { Accounts, LeftOut }
 import ./overrides { Effect }
 import ./product_runs {
   count_first_product, is_by_rank, is_product_in, is_rest_of, sort_by_rank, splits_off_product,
 }
-import ./repeats { find_repeats }
+import ./repeats { Repeat, find_repeats }
 import ./results { Results }
 import ./sales { Sales }
 import ./settings { Rules }
@@ -29,8 +30,11 @@ pub type Tally {
   horizons: Horizons,
   methods: List<Text> = [],
   is_excluded: List<Bool> = [],
-  groups: List<List<Group>>,      // each horizon has its own
-  results: Results = Results {},  // all but what's in `groups`
+  groups: List<List<Group>>,  // each horizon has its own
+  left_out: LeftOut = LeftOut {},
+  // what overrides did to each product, or empty if there were none
+  on_products: List<Effect> = [],
+  repeat: Repeat? = none,
   sorted: List<Placed> = [],      // scratch space
   standing: List<Standing> = [],  // scratch space
 }
@@ -43,14 +47,11 @@ pub type Tally {
   claim every h, groups in @groups {
     every group in groups { keeps_to(group, @horizons.list[h]) }
   }
-  claim @results.cards.is_empty()
 
 // How many predictions it has scored, or counted as left out.
 pub spec fn Tally.accounted(self) -> Int {
-  @results.accounts.left_out.total() + @groups.sum(groups => accounted_by(groups))
+  @left_out.total() + @groups.sum(groups => accounted_by(groups))
 }
-
-spec fn accounted_by(groups: [Group]) -> Int { groups.sum(group => group.accounted()) }
 
 spec fn Tally.round(self, horizon: Horizon, batch: Batch, issue: Period) -> Round {
   Round { batch, issue, season: @season, is_excluded: @is_excluded, horizon }
@@ -86,7 +87,7 @@ pub fn Tally.add(edit self, forecasts: Forecasts, slot: Slot, sales: Sales) {
   @methods.append(names)
 
   batch = forecasts.filed[slot]
-  if batch.overrides.size() > 0 { @results.on_products.grow_to(sales.products.size, Effect {}) }
+  if batch.overrides.size() > 0 { @on_products.grow_to(sales.products.size, Effect {}) }
   var sorted = @sorted.take()
   batch.sort_into(forecasts.products_in(slot, sales), edit sorted)
   proof permutation_sum(
@@ -118,7 +119,7 @@ simd fn Tally.add_sorted(
     if sales.products.get(place.product + prefetch_distance) is some(later) {
       later.history.prefetch(place.period(0))
       later.history.prefetch(place.period(0) - @season)
-      @results.on_products.prefetch(place.product + prefetch_distance)
+      @on_products.prefetch(place.product + prefetch_distance)
     }
 
     spec (rest, before) = (sorted[first..], self)
@@ -166,11 +167,11 @@ inline fn Tally.add_usual(
   }
 
   contest = Contest(place, @season, runs, batch, sales)
-  count_unsold(contest, sales, edit @results)
+  count_unsold(contest, sales, edit @left_out)
   prove size_within(runs, all_lanes) == size_of(runs)
   shared = settle_usual(contest, proof_only(group.methods()), edit @standing)
   spec before = group
-  group.add(contest, shared, @standing, edit @results.on_products)
+  group.add(contest, shared, @standing, edit @on_products)
   proof covers_contest(
     group,
     before,
@@ -249,18 +250,18 @@ inline fn Tally.add_contest(edit self, h: Size, contest: Contest, sales: Sales) 
   group = contest.product.group
   enroll_rivals(edit @groups[h][group], contest, @is_excluded)
   shared = settle(contest, @groups[h][group], edit @standing)
-  superseded_before = @results.accounts.left_out.superseded
+  superseded_before = @left_out.superseded
   @count_left_out(contest, sales)
 
   // One of two predictions from the same day always looks superseded, so the search can usually be
   // skipped.
-  if @results.accounts.left_out.superseded > superseded_before {
-    find_repeats(contest, @methods, @is_excluded, edit @results.repeat)
+  if @left_out.superseded > superseded_before {
+    find_repeats(contest, @methods, @is_excluded, edit @repeat)
   }
 
   spec before = @groups[h][group]
   if @standing.any(each => each.lanes != 0) {
-    @groups[h][group].add(contest, shared, @standing, edit @results.on_products)
+    @groups[h][group].add(contest, shared, @standing, edit @on_products)
     proof covers_contest(@groups[h][group], before, contest, round)
   } else {
     proof covers_without_cases(before, contest, @standing, round)
@@ -269,25 +270,24 @@ inline fn Tally.add_contest(edit self, h: Size, contest: Contest, sales: Sales) 
 
 // Counts the predictions of a contest that's in no horizon.
 inline fn Tally.count_outside(edit self, contest: Contest, sales: Sales) {
-  claim @results.accounts.left_out.total()
-    == (old @results).accounts.left_out.total() + size_within(contest.runs, contest.scope)
+  claim @left_out.total() == (old @left_out).total() + size_within(contest.runs, contest.scope)
 
-  count_unsold(contest, sales, edit @results)
+  count_unsold(contest, sales, edit @left_out)
   with_sales = contest.with_sales()
   for placed in contest.runs {
     count = (placed.run.lanes & with_sales).count_ones()
     if @is_excluded[placed.run.method] {
-      @results.accounts.left_out.excluded += count
+      @left_out.excluded += count
     } else {
-      @results.accounts.left_out.outside_horizons += count
+      @left_out.outside_horizons += count
     }
   }
 }
 
 // Counts the predictions in the contest's scope that have no sales.
-inline fn count_unsold(contest: Contest, sales: Sales, edit results: Results) {
-  claim results.accounts.left_out.total() + size_within(contest.runs, contest.with_sales())
-    == (old results).accounts.left_out.total() + size_within(contest.runs, contest.scope)
+inline fn count_unsold(contest: Contest, sales: Sales, edit left_out: LeftOut) {
+  claim left_out.total() + size_within(contest.runs, contest.with_sales())
+    == (old left_out).total() + size_within(contest.runs, contest.scope)
 
   with_sales = contest.with_sales()
   proof sizes_split(contest.runs, contest.scope, with_sales)
@@ -295,29 +295,28 @@ inline fn count_unsold(contest: Contest, sales: Sales, edit results: Results) {
   if unsold == 0 { return }
   future = contest.place.lanes_from(sales.end)
   for i, placed in contest.runs {
-    invariant results.accounts.left_out.total()
-      == (old results).accounts.left_out.total() + size_within(contest.runs[..i], unsold)
+    invariant left_out.total() == (old left_out).total() + size_within(contest.runs[..i], unsold)
 
     lanes = placed.run.lanes & unsold
     proof lanes_split(lanes, future)  // Each of them goes into just one of the two counts.
-    results.accounts.left_out.future += (lanes & future).count_ones()
-    results.accounts.left_out.without_sales += (lanes & ~future).count_ones()
+    left_out.future += (lanes & future).count_ones()
+    left_out.without_sales += (lanes & ~future).count_ones()
   }
 }
 
 // Counts the predictions in the contest's scope that don't stand.
 inline fn Tally.count_left_out(edit self, contest: Contest, sales: Sales) {
   proved require contest.has_lanes_of(@standing)
-  claim @results.accounts.left_out.total()
-    == (old @results).accounts.left_out.total()
+  claim @left_out.total()
+    == (old @left_out).total()
       + size_within(contest.runs, contest.scope)
       - count_standing(@standing)
 
-  count_unsold(contest, sales, edit @results)
-  spec before = @results.accounts.left_out.total()
+  count_unsold(contest, sales, edit @left_out)
+  spec before = @left_out.total()
   with_sales = contest.with_sales()
   for i, placed in contest.runs {
-    invariant @results.accounts.left_out.total()
+    invariant @left_out.total()
       == before + size_within(contest.runs[..i], with_sales) - count_standing(@standing[..i])
 
     lanes = placed.run.lanes & with_sales
@@ -325,47 +324,24 @@ inline fn Tally.count_left_out(edit self, contest: Contest, sales: Sales) {
     left_out = lanes & ~@standing[i].lanes
     if left_out == 0 { continue }
     if @is_excluded[placed.run.method] {
-      @results.accounts.left_out.excluded += left_out.count_ones()
+      @left_out.excluded += left_out.count_ones()
       continue
     }
 
-    @results.accounts.left_out.superseded += left_out.count_ones()
+    @left_out.superseded += left_out.count_ones()
   }
 }
 
 pub fn Tally.into_results(take self, sales: Sales) -> Results {
   claim result.accounted() == @accounted()
 
-  spec all = @groups
-  var results = take @results
-  for h, groups in @groups {
-    invariant results.accounted()
-      == results.accounts.left_out.total() + all[..h].sum(each => accounted_by(each))
+  Tally { horizons, methods, groups, left_out, on_products, repeat, .. } = take self
+  var results = Results { accounts: Accounts { left_out }, on_products, repeat }
+  for h, horizon in horizons.list {
+    invariant every known, _ in results.cards { known.0 < h }
+    invariant results.accounted() == left_out.total() + groups[..h].sum(each => accounted_by(each))
 
-    for number, group in groups {
-      invariant every known, _ in results.cards {
-        known.0 < h or (known.0 == h and known.1 < number)
-      }
-
-      invariant results.accounted()
-        == results.accounts.left_out.total()
-          + all[..h].sum(each => accounted_by(each))
-          + accounted_by(groups[..number])
-
-      if group.rivals.is_empty() { continue }
-      names = group.rivals.map(rival => @methods[rival.method])
-      order = names.sorted_indexes((a, b) => a < b)
-      results.cards[(h, u32(number))] =
-        group.card(sales.groups[number], @horizons.list[h], names, order)
-      for (method, block), effects in group.effects {
-        for lane, effect in effects {
-          lead = lead_at(block, lane)
-          if effect.count > 0 {
-            results.on_leads[(u32(number), @methods[method], lead)] = effect
-          }
-        }
-      }
-    }
+    results.add_horizon(h, horizon, groups[h], methods, sales)
   }
 
   results
