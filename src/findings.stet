@@ -55,13 +55,14 @@ pub fn of(
   claim if succeeds { result.accounts.explains_all_rows(result.cards) }
 
   var watch = Watch()
-  (sold, results) = read_all(sales_file, forecast_files, rules, sizes, edit watch) catch stop {
+  (sold, scored) = read_all(sales_file, forecast_files, rules, sizes, edit watch) catch stop {
     // What looks like a mistake may be a row that was half written.
     check_unchanged(watch)
     fail stop
   }
 
   check_unchanged(watch)
+  var results = scored
   for method in rules.exclude {
     if not results.methods.has(method) {
       fail Stop { exit_code: 2, message: "--exclude: no method is named \"{method}\"" }
@@ -73,7 +74,7 @@ pub fn of(
   }
 
   if results.repeat is some(repeat) { fail Stop { exit_code: 1, message: repeat.message(sold) } }
-  cards = results.all_cards(sold, rules.horizons)
+  cards = results.take_cards(sold, rules.horizons)
   if not results.accounts.is_balanced(cards) { panic("a prediction was lost, or counted twice") }
 
   review = overrides.review(results.on_leads, results.on_products, rules.top, sold)

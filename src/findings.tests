@@ -42,9 +42,9 @@ test "the quick readers don't decline ordinary files" (seed: u32) {
   paths = files.save()
   var watch = Watch()
   sold = ledger.read("sales.csv", files.rules.unit, small, edit watch)
-  streamed =
+  var streamed =
     in_order.score(paths, sold, files.rules, Sizes { ..small, job_bytes: 1 << 14 }, edit watch)
-  expect streamed.all_cards(sold, files.rules.horizons)
+  expect streamed.take_cards(sold, files.rules.horizons)
     == plain.findings_of("sales.csv", paths, files.rules).cards
 }
 

@@ -1,9 +1,14 @@
 // Accounts for every prediction that was read: it's in a group's card, or else it's counted here.
 // The same goes for every method, which is in a card or else named as having nothing to score.
+import hint
+import ./batches { size_within }
+import ./contests { Contest, Standing, count_standing }
+import ./figures { Lanes, lanes_split, lanes_within }
+import ./sales { Sales }
 import ./scorecard { GroupCard }
 
 // How many predictions are in no group's card, each under the first of these reasons that applies.
-// The readers count the first three as far as a row alone can tell, and the tally counts the rest.
+// `Forecasts` counts those that are plain from their row, and the tally counts the rest.
 pub data LeftOut {
   late: Int = 0,              // issued after the fact
   future: Int = 0,            // for dates after the last sales
@@ -26,6 +31,82 @@ pub fn LeftOut.add(edit self, other: LeftOut) {
   @excluded += other.excluded
   @outside_horizons += other.outside_horizons
   @superseded += other.superseded
+}
+
+// Counts these of a run's predictions, each under the first reason that applies.
+inline fn LeftOut.count_lanes(
+  edit self,
+  lanes: Lanes,
+  contest: Contest,
+  sales: Sales,
+  is_excluded: Bool,
+  is_in_horizon: Bool,
+) {
+  claim @total() == (old self).total() + lanes.count_ones()
+
+  with_sales = contest.with_sales()
+  proof lanes_split(lanes, with_sales)
+  unsold = lanes & ~with_sales
+  if unsold != 0 {
+    hint.cold_path()  // Otherwise `future` is worked out ahead, for every contest.
+    future = contest.place.lanes_from(sales.end)
+    proof lanes_split(unsold, future)
+    @future += (unsold & future).count_ones()
+    @without_sales += (unsold & ~future).count_ones()
+  }
+
+  sold = (lanes & with_sales).count_ones()
+  if is_excluded {
+    @excluded += sold
+  } else if not is_in_horizon {
+    @outside_horizons += sold
+  } else {
+    @superseded += sold
+  }
+}
+
+// Counts the predictions in the contest's scope that don't stand.
+pub inline fn LeftOut.count_not_standing(
+  edit self,
+  contest: Contest,
+  standing: [Standing],
+  is_excluded: [Bool],
+  sales: Sales,
+) {
+  proved require contest.has_lanes_of(standing)
+  claim @total() + count_standing(standing)
+    == (old self).total() + size_within(contest.runs, contest.scope)
+
+  for i, placed in contest.runs {
+    invariant @total() + count_standing(standing[..i])
+      == (old self).total() + size_within(contest.runs[..i], contest.scope)
+
+    predicted = placed.run.lanes & contest.scope
+    proof {
+      lanes_within(standing[i].lanes, predicted)
+      lanes_split(predicted, standing[i].lanes)
+    }
+
+    lanes = predicted & ~standing[i].lanes
+    if lanes == 0 { continue }
+    @count_lanes(lanes, contest, sales, is_excluded[placed.run.method], is_in_horizon: true)
+  }
+}
+
+// Counts all the predictions in these lanes, which are in no horizon.
+pub inline fn LeftOut.count_outside(
+  edit self,
+  contest: Contest,
+  outside: Lanes,
+  is_excluded: [Bool],
+  sales: Sales,
+) {
+  claim @total() == (old self).total() + size_within(contest.runs, outside)
+
+  for placed in contest.runs {
+    lanes = placed.run.lanes & outside
+    @count_lanes(lanes, contest, sales, is_excluded[placed.run.method], is_in_horizon: false)
+  }
 }
 
 pub data LateFile { name: Text, count: Int, first_line: Int }

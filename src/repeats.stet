@@ -33,7 +33,12 @@ pub fn keep_least(edit least: Repeat?, found: Repeat) {
 }
 
 // A repeat only counts where the contest has sales, and its method isn't excluded.
-pub fn find_repeats(contest: Contest, methods: [Text], is_excluded: [Bool], edit least: Repeat?) {
+pub inline fn find_repeats(
+  contest: Contest,
+  methods: [Text],
+  is_excluded: [Bool],
+  edit least: Repeat?,
+) {
   with_sales = contest.with_sales()
   var earlier: Lanes = 0  // those that the method has already predicted on this run's day
   for i, placed in contest.runs {

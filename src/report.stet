@@ -82,8 +82,8 @@ fn recommendations(cards: [GroupCard], rules: Rules) -> Text {
 }
 
 // The cells that come before the column "Use".
-fn row_start(group: Str, leads: Str, rules: Rules) -> List<Text> {
-  if rules.horizons.are_shown { [group, leads] } else { [group] }
+fn row_start(group: Str, leads: any Shown, rules: Rules) -> List<Text> {
+  if rules.horizons.are_shown { [group, "{leads}"] } else { [group] }
 }
 
 fn followed_row(of_group: [GroupCard], rules: Rules) -> List<Text> {
@@ -124,7 +124,7 @@ fn advice_row(card: GroupCard, rules: Rules) -> List<Text> {
     }
   }
 
-  start = row_start(card.name, "{card.horizon}", rules)
+  start = row_start(card.name, card.horizon, rules)
   overall = card.overall()
   cases = overall.cases.with_commas()
   pick = pick_for(card, rules.prefer)

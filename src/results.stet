@@ -87,12 +87,13 @@ pub fn Results.merge(edit self, take other: Results) {
   if other.repeat is some(repeat) { keep_least(edit @repeat, repeat) }
 }
 
-// Returns a card for every group in the sales and every horizon, in order of name and then horizon.
-pub fn Results.all_cards(self, sales: Sales, horizons: Horizons) -> List<GroupCard> {
+// Moves out a card for every group in the sales and every horizon, in order of name and then
+// horizon.
+pub fn Results.take_cards(edit self, sales: Sales, horizons: Horizons) -> List<GroupCard> {
   var all = List<GroupCard>()
   for group, name in sales.groups {
     for h, horizon in horizons.list {
-      all.push(@cards.get((h, u32(group))) else GroupCard { name, horizon })
+      all.push(@cards.swap_remove((h, u32(group))) else GroupCard { name, horizon })
     }
   }
 

@@ -19,6 +19,7 @@ pub inline fn settle_usual(
   }
 
   claim contest.is_settled(methods, standing, result)
+  claim contest.has_lanes_of(standing)
   claim count_standing(standing) == size_within(runs, contest.with_sales())
 
   with_sales = contest.with_sales()

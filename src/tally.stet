@@ -32,8 +32,7 @@ pub type Tally {
   is_excluded: List<Bool> = [],
   groups: List<List<Group>>,  // each horizon has its own
   left_out: LeftOut = LeftOut {},
-  // what overrides did to each product, or empty if there were none
-  on_products: List<Effect> = [],
+  on_products: List<Effect> = [],  // empty until there is an override
   repeat: Repeat? = none,
   sorted: List<Placed> = [],      // scratch space
   standing: List<Standing> = [],  // scratch space
@@ -167,9 +166,12 @@ inline fn Tally.add_usual(
   }
 
   contest = Contest(place, @season, runs, batch, sales)
-  count_unsold(contest, sales, edit @left_out)
   prove size_within(runs, all_lanes) == size_of(runs)
   shared = settle_usual(contest, proof_only(group.methods()), edit @standing)
+  if contest.with_sales() != all_lanes {
+    @left_out.count_not_standing(contest, @standing, @is_excluded, sales)
+  }
+
   spec before = group
   group.add(contest, shared, @standing, edit @on_products)
   proof covers_contest(
@@ -233,7 +235,7 @@ inline fn Tally.add_block(edit self, whole: Contest, sales: Sales) {
     outside &= ~lanes
   }
 
-  if outside != 0 { @count_outside(whole.within(outside), sales) }
+  if outside != 0 { @left_out.count_outside(whole, outside, @is_excluded, sales) }
 }
 
 // Scores the contest in the horizon at `h`.
@@ -251,7 +253,7 @@ inline fn Tally.add_contest(edit self, h: Size, contest: Contest, sales: Sales) 
   enroll_rivals(edit @groups[h][group], contest, @is_excluded)
   shared = settle(contest, @groups[h][group], edit @standing)
   superseded_before = @left_out.superseded
-  @count_left_out(contest, sales)
+  @left_out.count_not_standing(contest, @standing, @is_excluded, sales)
 
   // One of two predictions from the same day always looks superseded, so the search can usually be
   // skipped.
@@ -265,70 +267,6 @@ inline fn Tally.add_contest(edit self, h: Size, contest: Contest, sales: Sales) 
     proof covers_contest(@groups[h][group], before, contest, round)
   } else {
     proof covers_without_cases(before, contest, @standing, round)
-  }
-}
-
-// Counts the predictions of a contest that's in no horizon.
-inline fn Tally.count_outside(edit self, contest: Contest, sales: Sales) {
-  claim @left_out.total() == (old @left_out).total() + size_within(contest.runs, contest.scope)
-
-  count_unsold(contest, sales, edit @left_out)
-  with_sales = contest.with_sales()
-  for placed in contest.runs {
-    count = (placed.run.lanes & with_sales).count_ones()
-    if @is_excluded[placed.run.method] {
-      @left_out.excluded += count
-    } else {
-      @left_out.outside_horizons += count
-    }
-  }
-}
-
-// Counts the predictions in the contest's scope that have no sales.
-inline fn count_unsold(contest: Contest, sales: Sales, edit left_out: LeftOut) {
-  claim left_out.total() + size_within(contest.runs, contest.with_sales())
-    == (old left_out).total() + size_within(contest.runs, contest.scope)
-
-  with_sales = contest.with_sales()
-  proof sizes_split(contest.runs, contest.scope, with_sales)
-  unsold = contest.scope & ~with_sales
-  if unsold == 0 { return }
-  future = contest.place.lanes_from(sales.end)
-  for i, placed in contest.runs {
-    invariant left_out.total() == (old left_out).total() + size_within(contest.runs[..i], unsold)
-
-    lanes = placed.run.lanes & unsold
-    proof lanes_split(lanes, future)  // Each of them goes into just one of the two counts.
-    left_out.future += (lanes & future).count_ones()
-    left_out.without_sales += (lanes & ~future).count_ones()
-  }
-}
-
-// Counts the predictions in the contest's scope that don't stand.
-inline fn Tally.count_left_out(edit self, contest: Contest, sales: Sales) {
-  proved require contest.has_lanes_of(@standing)
-  claim @left_out.total()
-    == (old @left_out).total()
-      + size_within(contest.runs, contest.scope)
-      - count_standing(@standing)
-
-  count_unsold(contest, sales, edit @left_out)
-  spec before = @left_out.total()
-  with_sales = contest.with_sales()
-  for i, placed in contest.runs {
-    invariant @left_out.total()
-      == before + size_within(contest.runs[..i], with_sales) - count_standing(@standing[..i])
-
-    lanes = placed.run.lanes & with_sales
-    proof lanes_within(@standing[i].lanes, lanes)
-    left_out = lanes & ~@standing[i].lanes
-    if left_out == 0 { continue }
-    if @is_excluded[placed.run.method] {
-      @left_out.excluded += left_out.count_ones()
-      continue
-    }
-
-    @left_out.superseded += left_out.count_ones()
   }
 }
 
