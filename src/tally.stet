@@ -1,15 +1,16 @@
-// Scores batches of predictions: settles which ones count, lines them up with the sales and the
-// baseline, and keeps running totals. It works on a product's block of lead times at once.
+// Scores batches of predictions, and keeps each group's running totals in each horizon. It goes
+// through a batch by product, then by block of lead times, and then by horizon, which leaves one
+// contest.
 part proofs/tally
 
 import ./batches { Batch, Placed, Slot, lead_at, size_of, size_within }
 import ./calendar { Period, Season }
-import ./contests { Contest, Place, Standing, count_standing }
+import ./contests { Contest, Place, Standing }
 import ./coverage {
   Round, cover_all, cover_run, covers_contest, covers_without_cases, extend_all, has_none_excluded,
   is_scoped_to, keeps_to,
 }
-import ./figures { Lanes, all_lanes, has_lane, lane_count, lanes_split, lanes_within }
+import ./figures { Lanes, all_lanes, has_lane, lane_count, lanes_within }
 import ./forecasts { Forecasts }
 import ./groups { Group, accounted_by }
 import ./horizons { Horizon, Horizons }
@@ -140,8 +141,15 @@ simd fn Tally.add_sorted(
 // number only affects the speed.
 const prefetch_distance = 6
 
-// Scores a product's runs. Returns false and does nothing, unless there's just one from each of its
-// group's rivals, all in the place's block, and that's all in the first horizon.
+// A shortcut for the usual product, which has one run from each of its group's rivals, all in the
+// place's block. It gives the totals that `add_any` would, but has nothing to sort, no rival to
+// enroll and no prediction that could replace another. That saves about 7% of a whole run on tidy
+// files.
+//
+// It also needs one horizon to have the whole block. The place's block starts at lead 1, so that
+// can only be the first horizon, which is the only one if there's no --horizons.
+//
+// Returns false and does nothing if the product isn't like that.
 inline fn Tally.add_usual(
   edit self,
   place: Place,
@@ -183,7 +191,7 @@ inline fn Tally.add_usual(
   true
 }
 
-// Scores the runs of `start`'s product, a block at a time.
+// The general way to score the runs of `start`'s product, a block at a time.
 simd fn Tally.add_any(edit self, start: Place, runs: [Placed], batch: Batch, sales: Sales) {
   proved require is_product_in(runs, start.product, batch) and is_by_rank(runs)
   claim @has_scored(old self, runs, batch, start.issue, sales)
