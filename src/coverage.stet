@@ -157,6 +157,10 @@ pub proof fn covers_contest(group: Group, before: Group, contest: Contest, round
   require group.has_added(before, contest)
   claim covers(group, round, contest.place, contest.product)
   claim extends(group, before)
+  claim if has_none_excluded(before, round.is_excluded) {
+    has_none_excluded(group, round.is_excluded)
+  }
+
   claim if keeps_to(before, round.horizon) { keeps_to(group, round.horizon) } by {
     ignores_other_leads(contest, round.horizon)
   }

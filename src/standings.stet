@@ -1,7 +1,7 @@
 // Settles which methods compete in a contest, and which of their predictions count.
 import ./batches { Run, size_within }
 import ./contests { Contest, Standing, count_standing, first_run }
-import ./coverage { extends }
+import ./coverage { extends, has_none_excluded }
 import ./figures { Lanes, has_lane, is_empty_without_lanes, lane_count }
 import ./groups { Group, Rival }
 
@@ -70,6 +70,7 @@ pub inline fn enroll_rivals(edit group: Group, contest: Contest, is_excluded: [B
       })
   }
 
+  claim if has_none_excluded(old group, is_excluded) { has_none_excluded(group, is_excluded) }
   claim group.accounted() == (old group).accounted()
 
   // Scores are only dropped for a new rival.
