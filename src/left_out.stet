@@ -3,7 +3,7 @@
 import hint
 import ./batches { size_within }
 import ./contests { Contest, Standing, count_standing }
-import ./figures { Lanes, lanes_split, lanes_within }
+import ./figures { Lanes, lanes_within }
 import ./sales { Sales }
 import ./scorecard { GroupCard }
 
@@ -45,12 +45,10 @@ inline fn LeftOut.count_lanes(
   claim @total() == (old self).total() + lanes.count_ones()
 
   with_sales = contest.with_sales()
-  proof lanes_split(lanes, with_sales)
   unsold = lanes & ~with_sales
   if unsold != 0 {
     hint.cold_path()  // Otherwise `future` is worked out ahead, for every contest.
     future = contest.place.lanes_from(sales.end)
-    proof lanes_split(unsold, future)
     @future += (unsold & future).count_ones()
     @without_sales += (unsold & ~future).count_ones()
   }
@@ -78,14 +76,8 @@ pub inline fn LeftOut.count_not_standing(
     == (old self).total() + size_within(contest.runs, contest.scope)
 
   for i, placed in contest.runs {
-    invariant @total() + count_standing(standing[..i])
-      == (old self).total() + size_within(contest.runs[..i], contest.scope)
-
     predicted = placed.run.lanes & contest.scope
-    proof {
-      lanes_within(standing[i].lanes, predicted)
-      lanes_split(predicted, standing[i].lanes)
-    }
+    proof lanes_within(standing[i].lanes, predicted)
 
     lanes = predicted & ~standing[i].lanes
     if lanes == 0 { continue }

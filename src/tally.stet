@@ -283,12 +283,7 @@ pub fn Tally.into_results(take self, sales: Sales) -> Results {
 
   Tally { horizons, methods, groups, left_out, on_products, repeat, .. } = take self
   var results = Results { accounts: Accounts { left_out }, on_products, repeat }
-  for h, horizon in horizons.list {
-    invariant every known, _ in results.cards { known.0 < h }
-    invariant results.accounted() == left_out.total() + groups[..h].sum(each => accounted_by(each))
-
-    results.add_horizon(h, horizon, groups[h], methods, sales)
-  }
+  for h, horizon in horizons.list { results.add_horizon(h, horizon, groups[h], methods, sales) }
 
   results
 }
