@@ -1,14 +1,21 @@
 # Forecast Scorecard
 
-Scores competing demand forecasts against what sold, by lead time. It recommends a method for each
-product group, if one beats repeating last season's figures, and shows where manual overrides made
-matters worse.
+Forecast Scorecard is a command for planners who have several sales forecasts, and need to know which
+one to trust. You give it the predictions and what actually sold. It scores each forecasting method by
+*lead time*, which is how far ahead a prediction was made, and sets it against a *baseline* that just
+repeats last season's sales. For each product group it recommends a method, if any beats the baseline.
+It also shows where manual overrides made matters worse.
+
+## Try it
+With Stet installed, run these in the project's folder. The first builds the command, and the second
+scores two methods on three products.
 
     stet build -o tmp/scorecard
     tmp/scorecard example/sales.csv example/forecasts.csv --period month
 
-Part of what that prints:
+That prints:
 
+    The baseline is last season's sales. A season is 12 months.
     Compared 48 of 49 predictions.
       1 rejected as issued after the fact, in example/forecasts.csv (first on line 50)
 
@@ -22,9 +29,26 @@ Part of what that prints:
        1     12  last-season  29.42  40.26  -28.25
                  smoothing     8.67  11.01   -2.17       -70.5%  beats
                  vendor       17.92  24.23   -4.75       -39.1%  beats
+       2     12  last-season  29.42  40.26  -28.25
+                 smoothing    12.25  15.08   -0.08       -58.4%  beats
+                 vendor       38.75  50.81  +13.08       +31.7%  loses
+     all     24  last-season  29.42  40.26  -28.25
+                 smoothing    10.46  13.20   -1.13       -64.4%  beats
+                 vendor       28.33  39.80   +4.17        -3.7%  beats
+
+    Overrides
+    3 of 5 made matters worse, and 2 better. Their MAE is 35.60, against 13.80 without them.
 
     Group    Method     Overrides  Worse  Better  Added error   Change  Worse at lead
     drinks   smoothing          3      3       0       128.00  +278.3%  1
+    clothes  smoothing          2      0       2       -19.00   -82.6%
+
+    Products that overrides harmed most (1 of 1)
+    Product  Group   Overrides  Worse  Better  Added error   Change
+    cola     drinks          3      3       0       128.00  +278.3%
+
+So use `smoothing` for drinks, where it has 71.4% less error than the baseline, and stop overriding it
+there. For clothes, neither method is better than repeating last year.
 
 A *case* is one product, date and lead time. MAE is the mean absolute error, RMSE is the root of the
 mean squared error, and a positive bias means that the forecasts ran high. All three are in units.
@@ -46,8 +70,11 @@ ignored, and rows may be in any order.
   empty.
 - Numbers are written as 12, -3 or 0.25. They're kept to a thousandth, and are under a billion.
 - The sales have to reach a season further back than the forecasts, and to include their zeros.
+- Check that your exports are whole, and that `--period` is right. It can't notice a file that was
+  cut off after a row or inside its last number, or weekly rows that it's told are daily. A misspelled
+  `override` column is ignored like any other.
 
-| Option | |
+| Option | What it does |
 |-|-|
 | `--period day`, `week` or `month` | What a row covers. The default is a day |
 | `--season N` | Periods in a season. The default is 364 days, 52 weeks or 12 months |
@@ -88,7 +115,7 @@ for one that's removed, or replaced by renaming. These changes go unseen, and ca
 
 ## What's missing
 The report begins by counting the predictions that were left out, with a line for each reason that
-has any. `--csv` prints those lines to standard error.
+has any. `--csv` prints those lines to standard error. On large files, they might include these:
 
       182,000 for dates after the last sales
       182,684 with no sales for the product and date
@@ -132,8 +159,12 @@ If you order a month ahead and buy further out, ask for advice on each:
   `N-`. Each horizon with cases has its own `all` rows and its own mark. There's no `as above`.
 
 ## Keeping the method in use
-If a change of method isn't worth a sliver, name yours, as in `--prefer ets`:
+If you'd rather not change methods for a small gain, name the one that you use now. In these files,
+`ets` has 5% more error than `ml` for tea, and 10% more for wine:
 
+    tmp/scorecard example/close/sales.csv example/close/forecasts.csv --period month --prefer ets
+
+    Recommendations
     Group  Use  Cases    MAE  vs baseline  Note
     tea    ets      2  21.00       -58.0%  preferred to ml (MAE 20.00)
     wine   ml       2  20.00       -60.0%

@@ -32,6 +32,11 @@ expect_exit 0 "$PROGRAM" sales.csv forecasts.csv --period month --horizons 1,2-
 expect_text out 'drinks   2-     smoothing        8  14.63       -64.2%'
 expect_text out 'drinks   all    as above        16  11.69       -71.4%'
 
+close="$(dirname "$0")/../example/close"
+expect_exit 0 "$PROGRAM" "$close/sales.csv" "$close/forecasts.csv" --period month --prefer ets
+expect_text out 'tea    ets      2  21.00       -58.0%  preferred to ml (MAE 20.00)'
+expect_text out 'wine   ml       2  20.00       -60.0%'
+
 expect_exit 2 "$PROGRAM" sales.csv forecasts.csv --period month --horizons ''
 expect_text err '--horizons'
 
