@@ -202,74 +202,218 @@ lines of over 16 KB can have the same effect.
 Three horizons take about 1.4 times as long as none on the first kind of file, and thirteen about 2.7
 times. Memory and the report's length grow with the number of groups times the number of horizons.
 
-| In src/ | What it does |
-|-|-|
-| ledger, in_order | The quick readers of sales and of forecasts. They decline what's wrong or unusual |
-| sales, pile | The readers that take anything, and report mistakes |
-| watch | Notice a file that changes during the reading |
-| scanner, trails, pattern, dates, numbers | Check one row in full, and match the rows after it by vector comparisons |
-| batches, sorting | Pack predictions, and put them in order of product |
-| horizons | Read the ranges of lead time, and say which lanes each has |
-| tally, contests, standings | Line a product's predictions up with its sales, and settle which count |
-| groups, sheets, totals | Keep the running totals, with a lead time in each lane of a vector |
-| excess | Set a method against the baseline on its own cases |
-| rounding | Round the exact totals to the report's figures, without floats |
-| coverage, lines, proofs/ | Definitions and lemmas for the proofs. None of this runs |
-
 ## What's proved, and what isn't
-The proofs are about the code that the command runs, a stage at a time, and about runs that don't
-crash. No one claim goes all the way from the files to the report. With `--horizons`, what's said of a
-group goes for that group in each horizon, and "all lead times" are that horizon's.
+A rule that's *proved* has been checked by the compiler for every input. One that's *only tested* has
+held on the examples and generated files that were tried.
 
-These words are used below:
-- The *shared cases* are those with sales, a baseline and a prediction from all of a group's methods.
-- A method *loses* if it has more absolute or more squared error than the baseline over all lead
-  times, on the shared cases or on its own.
-- A method is *trusted* if it doesn't lose, and has less absolute error than the baseline on the shared
-  cases.
-- A *batch* is the predictions from one period of issue for some products, which are scored together.
+### What you can rely on
+- You're never told to use a method that loses to the baseline.
+- Naming your own method with `--prefer` never costs over 5% more absolute error on the shared cases.
+- The methods and the baseline are compared on the same cases, and their totals are exact.
+- A prediction that was issued after the fact is never scored.
+- An override is only blamed if it was further from the sales than the figure that it's set against.
 
-Several rules rest on these jobs, which are only tested:
+These are proved of the code that the command runs, but a stage at a time, and only of runs that don't
+crash. No one proof goes all the way from your files to the report. Several rules rest on these jobs,
+which are only tested:
 - Reading and checking the options.
 - Finding the columns and cells, and keeping each number with its own row.
-- Gathering each batch from all the files and cores, and scoring each of its products once.
+- Gathering each batch from all the files and cores, and scoring each of its products once. A *batch*
+  is the predictions from one period of issue for some products, which are scored together.
 - Labeling totals with their method, group and horizon, keeping the methods in order of name, and
   pairing up the totals from different cores.
-- The notes, and the layout of all that's printed.
+- Writing the notes, and laying out all that's printed.
 
-| Proved | What else is only tested |
+The next four sections give each proved rule in full, with its limits. With `--horizons`, what's said
+of a group goes for that group in each horizon, and "all lead times" are that horizon's.
+
+### The advice
+The *shared cases* are those with sales, a baseline and a prediction from all of a group's methods. A
+method *loses* if it has more absolute or more squared error than the baseline over all lead times, on
+the shared cases or on its own. It's *trusted* if it doesn't lose, and has less absolute error than the
+baseline on the shared cases.
+
+**A loser is never recommended,** in the report's "Use" column or by the CSV's mark. If any method is
+trusted, the report names a trusted one with the least absolute error on the shared cases, unless it
+keeps your preferred one. How ties are broken is only tested, and so is that the CSV marks the same
+method as the report.
+
+**A preference never costs over 5% on the shared cases.** The report keeps your method just when it
+doesn't lose, some method is trusted, and yours has at most 5% more absolute error than the best
+trusted one. On other cases it may cost more. The same limit for the CSV's mark is only tested, and so
+is that a preference changes nothing but the advice.
+
+**The `as above` row never has more absolute error than the baseline.** Its cases and the baseline's
+error are exact sums over the horizons. With no preference, its error is the sum of each horizon's
+least, among the baseline and the trusted methods. With one, it's at most 5% more than that, assuming
+that no total of absolute errors is negative. Which groups get the row is only tested, and so is that
+with a preference its error is the sum of the advised methods' errors.
+
+**An override is only blamed if it's further from the sales** than the figure that it's set against.
+That figure and those sales come from one and the same case. It's only tested that this is the
+override's own case, that no override is missed, and that their effects are added up correctly.
+
+### A fair comparison
+**Everyone is scored on the same cases.** The baseline and each of a group's methods are totaled over
+one list of cases, each with its own figure. If a method first appears later in the files, the cases
+that lack it are taken out of the comparison.
+
+**No shared case is missed.** Each one in a batch is scored, in its product's group. Finding the
+methods that `--exclude` names is only tested.
+
+**The latest prediction counts,** of those that a method has for a case in the batch. Refusing two from
+the same day is only tested.
+
+**Hindsight is never scored.** A prediction that's kept for scoring was issued before its `date`, and
+has the lead time that its dates give. None that was in time is rejected as late.
+
+**A prediction meets its own product's sales.** A name finds the product of that name, if there is one,
+and no two products share one. It's only tested that each row of the sales file is entered, under its
+own period.
+
+**The right period's sales are used.** The baseline's are from the latest period that's a whole number
+of seasons back and before the period of issue. Periods are numbered without gaps. Which days start a
+week or a month is only tested, since the proofs take that from the code.
+
+**A horizon keeps to its lead times.** No two horizons overlap. A prediction at another lead time can't
+be one of a horizon's shared cases or of a method's own cases there, or bring a method into its
+comparison. It's only tested that a horizon's findings as a whole equal those from files with only its
+lead times.
+
+### Exact figures
+**The totals are exact.** A group's three totals at a lead time are what plain arithmetic gives on its
+cases, whatever the size or number of the errors. So are their sums over lead times, over groups with
+the same methods, and over cores.
+
+**A method's own cases are totaled exactly.** Each case with sales, a baseline and the method's
+prediction counts once for it, whatever its rivals skipped. None is lost when a rival first appears, or
+when cores' totals are added.
+
+**Rounding is exact.** From a total and a count, a mean or an RMSE is rounded to the nearest hundredth.
+From two totals, a percentage is rounded to the nearest tenth. A half goes away from zero. It's only
+tested that each printed figure is worked out that way from the right totals, and that its digits and
+sign are written correctly.
+
+**The vector code never misreads a number.** If it gives a value for a cell of one to eight bytes, the
+cell is a number, and has that value. Refusing an empty cell is only tested, and so is the plain
+parser, which reads every other number.
+
+### Nothing goes unnoticed
+**No prediction vanishes within a stage.** The quick reader counts each line that it passes and that
+isn't blank. Each row that a reader counts is kept for scoring, or counted as left out. Scoring and
+adding up keep that count. Cutting the files into chunks is only tested, and so is which reason is
+given for a row that's left out.
+
+**That none vanishes between the stages is checked on every run.** The rows that were read have to
+equal the predictions that were compared plus those that were left out. Neither side is worked out from
+the other. If they differ, the command stops with a panic, and it's proved that there are then no
+scores to print.
+
+**No method drops out unnamed.** Of the methods that were read, those listed as having nothing to score
+are just the ones that aren't excluded and aren't among any group's methods. It's only tested that
+every row's method is noted as read, and that the names are in order.
+
+**A date that doesn't begin its period is refused** in any row of forecasts that's checked in full. The
+date that the quick reader of sales has in hand always begins one. It's only tested that this stops the
+run for every row of either kind of file, through a pipe too.
+
+**That a changed file stops the run is only tested.** All that's proved is that each file is put on the
+list to be watched before it's opened.
+
+## For programmers
+NOTES.md has the rules that must always hold. A change has to pass `stet prove --thorough`, and then
+`stet test --thorough --scripts`.
+
+### The words in the code
+The scoring works on 16 lead times at once, and most of these words come from that.
+
+- Lead times are cut into **blocks** of 16, and block 0 has leads 1 to 16. Each lead time in a block has
+  a **lane** of a vector, and a **tile** is a figure for each lane.
+- A **run** is what one method predicted on one day for one product, in consecutive lanes of one block.
+- Products are numbered in order of name, and cut into **bands** of 256. A **slot** is one period of
+  issue and one band, and its **batch** has all of its runs. A prediction can only replace or rival one
+  in the same batch, so each batch is scored by itself.
+- A **contest** is a batch's runs for one product and block, lined up with the sales and the baseline,
+  and narrowed to one horizon's lanes. A run **stands** in the lanes where it has sales and is a rival's
+  latest. A group's **rivals** are the methods that are compared in it.
+- A **sheet** has a group's running totals for one block in one horizon, with a column for each rival.
+  Each contest adds its shared cases to one sheet.
+- A **card** has a group's finished scores in one horizon, and is made from its sheets. The advice and
+  the report only see cards. A **pool** adds up the cards that share a table.
+
+### From a file to the report
+A prediction goes through these modules of src/, from top to bottom. Each kind of file has a quick
+reader, which declines anything that's wrong or unusual. A slower one then takes over, and reports any
+mistake.
+
+| Step | Module | What it does |
+|-|-|-|
+| 1. Start | main, settings | Turn the options into `Rules`, and later print |
+| | horizons | Reads the ranges of lead time, and says which lanes each has |
+| | findings | Runs steps 2 to 7, and checks what comes of them |
+| 2. Open the files | source, tables | Read a regular file in chunks for the quick readers, or any file in pieces |
+| | cells, rows | Split a row into cells, and read its names, dates and numbers |
+| | calendar, quantity | Number the periods, and keep amounts as whole thousandths |
+| | watch | Notices a file that changes during the reading |
+| 3. Read the sales | ledger, sales | Are the quick reader and the slower one. `Sales` finds a product by name |
+| | history, figures | Keep a product's sales, and give them out a tile at a time |
+| 4. Read a prediction | in_order, pile | Score files that are in order as they're read, or else keep every prediction first |
+| | scanner | Checks one row in full |
+| | trails, pattern, dates, numbers | Match the rows after it, and parse their numbers, with vectors |
+| | forecasts, batches | File the prediction in a run of its slot's batch |
+| 5. Score it | tally | Takes a batch apart into contests |
+| | sorting, product_runs | Put the runs in order of product, and then in the order of scoring |
+| | contests, standings | Line the runs up with the sales, and settle which of them stand |
+| | groups, sheets, totals | Add the errors on the shared cases to the running totals |
+| | excess | Sets a method against the baseline on its own cases |
+| | overrides | Sets an override against the figure that it replaced |
+| 6. Or leave it out | left_out | Counts it under its reason, and checks that the counts add up |
+| | repeats | Finds two predictions for a case from the same day |
+| 7. Add up | results, scorecard, scores | Turn each core's totals into cards, and merge those |
+| 8. Advise | advice | Chooses each card's method, and says how its words relate |
+| 9. Write it out | report, pools, rounding | Lay out the report, with its shared tables and rounded figures |
+| | export | Writes the CSV |
+
+coverage, lines and src/proofs/ have definitions and lemmas for the proofs, and none of that runs. The
+proofs/ folder at the top has the prover's saved searches.
+
+### Where each rule is proved
+| Rule | Its claims are on |
 |-|-|
-| **A loser is never recommended,** in the report's "Use" column or by the CSV's mark. If any method is trusted, the report names a trusted one with the least absolute error on the shared cases, unless it keeps your preferred one. (`advice`, `csv_text`, `GroupCard.winner`) | How ties are broken, and that the CSV marks the same method as the report. |
-| **A preference never costs over 5% on the shared cases.** The report keeps your method just when it doesn't lose, some method is trusted, and yours has at most 5% more absolute error than the best trusted one. On other cases it may cost more. (`advice`, `GroupCard.pick`) | The same limit for the CSV's mark, and that a preference changes nothing but the advice. |
-| **The `as above` row never has more absolute error than the baseline.** Its cases and the baseline's error are exact sums over the horizons. With no preference, its error is the sum of each horizon's least, among the baseline and the trusted methods. With one, it's at most 5% more than that. (`follow_advice`) | Which groups get the row, and that with a preference its error is the sum of the advised methods' errors. The 5% assumes that no total of absolute errors is negative. |
-| **The totals are exact.** A group's three totals at a lead time are what plain arithmetic gives on its cases, whatever the size or number of the errors. So are their sums over lead times, over groups with the same methods, and over cores. (`Sheet`, `Group.card`, `sum_over`, `pools`, `GroupCard.merge`) | |
-| **Everyone is scored on the same cases.** The baseline and each of a group's methods are totaled over one list of cases, each with its own figure. If a method first appears later in the files, the cases that lack it are taken out of the comparison. (`Sheet`, `Group.add`, `GroupCard.merge`) | |
-| **No shared case is missed.** Each one in a batch is scored, in its product's group. (`Tally.add`) | Finding the methods that `--exclude` names. |
-| **A method's own cases are totaled exactly.** Each case with sales, a baseline and the method's prediction counts once for it, whatever its rivals skipped. None is lost when a rival first appears, or when cores' totals are added. (`Group.add`, `Group.add_rival`, `Group.card`, `GroupCard.merge`) | |
-| **A horizon keeps to its lead times.** No two horizons overlap. A prediction at another lead time can't be one of a horizon's shared cases or of a method's own cases there, or bring a method into its comparison. (`Horizons`, `Tally`, `Tally.add_contest`, `ignores_other_leads`) | That a horizon's findings as a whole equal those from files with only its lead times. |
-| **The latest prediction counts,** of those that a method has for a case in the batch. (`latest_prediction_counts`, `Group.add`) | Refusing two from the same day. |
-| **Hindsight is never scored.** A prediction that's kept for scoring was issued before its `date`, and has the lead time that its dates give. None that was in time is rejected as late. (`Forecasts.add`, `Trail.read`) | |
-| **A prediction meets its own product's sales.** A name finds the product of that name, if there is one, and no two products share one. (`Sales`, `Trail.read`, `Contest.new`) | That each row of the sales file is entered, under its own period. |
-| **The right period's sales are used.** The baseline's are from the latest period that's a whole number of seasons back and before the period of issue. Periods are numbered without gaps. (`History.units`, `History.tile`, `Contest.baseline`, `periods_follow_days`) | Which days start a week or a month, which the claims take from the code (`Calendar.starts_period`). |
-| **A date that doesn't begin its period is refused** in any row of forecasts that's checked in full. The date that the quick reader of sales has in hand always begins one. (`Row.check_start`, `Columns.checked_entry`, ledger's `Reader`) | That this stops the run for every row of either kind of file, through a pipe too. |
-| **The vector code never misreads a number.** If it gives a value for a cell of one to eight bytes, the cell is a number, and has that value. (`word_of`, `parse_whole`, `parse_two_places`, `parse_any`) | Refusing an empty cell, and the plain parser, which reads every other number. |
-| **No prediction vanishes within a stage.** The quick reader counts each line that it passes and that isn't blank. Each row that a reader counts is kept for scoring, or counted as left out. Scoring and adding up keep that count. (`Scanner.scan`, `read_piece`, `Tally.add`, `Results.merge`) | Cutting the files into chunks, and which reason is given for a row that's left out. |
-| **No method drops out unnamed.** Of the methods that were read, those listed as having nothing to score are just the ones that aren't excluded and aren't among any group's methods. (`unscored_among`) | That every row's method is noted as read, and the order of the names. |
-| **Rounding is exact.** From a total and a count, a mean or an RMSE is rounded to the nearest hundredth. From two totals, a percentage is rounded to the nearest tenth. A half goes away from zero. (`rounded_mean`, `rounded_root`, `rounded_percent`) | That each printed figure is worked out that way from the right totals, and writing its digits and sign. |
-| **An override is only blamed if it's further from the sales** than the figure that it's set against. That figure and those sales come from one and the same case. (`add_effects`, `Effect.of`) | That this is the override's own case, that no override is missed, and adding up their effects. |
+| A loser is never recommended | `advice_row`, `csv_text`, `winner_of` |
+| A preference's 5% | `advice_row`, `pick_for` |
+| The `as above` row | `follow_advice` |
+| Blaming an override | `add_effects`, `Effect.of` |
+| The same cases | `Sheet`, `Group.add`, `GroupCard.merge` |
+| No shared case is missed | `Tally.add` |
+| The latest prediction | `latest_prediction_counts`, `Group.add` |
+| Hindsight | `Forecasts.add`, `Trail.read` |
+| Its own product's sales | `Sales`, `Trail.read`, `Contest.new` |
+| The right period | `History.units`, `History.tile`, `Contest.baseline`, `periods_follow_days`, which take `Calendar.starts_period` as given |
+| A horizon's lead times | `Horizons`, `Tally`, `Tally.add_contest`, `ignores_other_leads` |
+| Exact totals | `Sheet`, `Group.card`, `sum_over`, `pools`, `GroupCard.merge` |
+| Own cases | `Group.add`, `Group.add_rival`, `Group.card`, `GroupCard.merge` |
+| Rounding | `rounded_mean`, `rounded_root`, `rounded_percent` |
+| Reading a number | `word_of`, `parse_whole`, `parse_two_places`, `parse_any` |
+| No prediction vanishes | `Scanner.scan`, `read_piece`, `Tally.add`, `Results.merge`, `findings.of` |
+| No method drops out | `unscored_among` |
+| A date begins its period | `Row.check_start`, `Columns.checked_forecast`, ledger's `Reader` |
+| Each file is watched | The top of src/main.stet |
 
-That a changed file stops the run is only tested. All that's proved is that each file is put on the
-list to be watched before it's opened (src/main.stet).
+### The tests
+A module's own tests are beside it, in its .tests file. These cover more of the program:
 
-Checked on every run: the rows that were read equal the predictions that were compared plus those that
-were left out. Neither side is worked out from the other. If they differ, the command stops with a
-panic. It's proved that there are then no scores to print (`findings.of`).
+| Where | What it tests |
+|-|-|
+| src/command/, src/main.tests | The whole command, on a simulated machine, with a file for each subject |
+| src/command/against_model.tests | The command against a model (src/model.tests), with and without horizons and a preference |
+| src/findings.tests | The findings against a plain version's (src/plain.tests), on generated files of many orders and layouts, with mistakes (src/samples.tests) |
+| src/findings/ | Odd rows, dates inside their periods, each horizon against a run on only its rows, and a file that's rewritten before each of a run's file operations in turn |
+| src/report.tests | Totals on and beside a half |
+| test/run.sh | The built command on the examples above, and with pipes and lost output |
+| test/large.py, test/review.py | Its totals against Python's exact integers, on 5,000 products and on a yearly review |
+| test/growth.py | That runs with very many methods, horizons or blank lines finish in time |
 
-The tests compare the findings with a plain version's on generated files of many orders and layouts,
-with mistakes (src/plain.tests), and the whole command with a model (src/model.tests), with and without
-horizons and a preference. They compare each horizon with a run on only its rows, and move dates off
-the start of their periods (src/findings.tests). They draw totals on and beside a half (src/report.tests).
-They rewrite a file before each of a run's file operations in turn (src/changes.tests). They check the
-built tool's totals against Python's exact integers on 5,000 products (test/large.py) and on a yearly
-review (test/review.py). `PROGRAM=$PWD/tmp/scorecard slow/review.sh` runs that review at full size.
-test/growth.py checks that runs with very many methods, horizons or blank lines finish in time.
+`PROGRAM=$PWD/tmp/scorecard slow/review.sh` runs the yearly review at full size. The model, the plain
+version and the scripts each do their own scoring. Keep them apart from the code and from each other,
+so that one slip can't change both sides of a comparison.

@@ -2,7 +2,7 @@
 //
 // Predictions only replace or rival each other if they have the same product and period of issue.
 // So a batch, which has all those of one such period for a band of products, can be scored by
-// itself.
+// itself. README.md says how these words fit together, under "The words in the code".
 part sorting, proofs/batches
 
 import ./calendar { Lead, Period }
