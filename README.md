@@ -207,7 +207,7 @@ A rule that's *proved* has been checked by the compiler for every input. One tha
 held on the examples and generated files that were tried.
 
 ### What you can rely on
-- You're never told to use a method that loses to the baseline.
+- You're never told to use a method that has more error than the baseline over all lead times.
 - Naming your own method with `--prefer` never costs over 5% more absolute error on the shared cases.
 - The methods and the baseline are compared on the same cases, and their totals are exact.
 - A prediction that was issued after the fact is never scored.
@@ -327,15 +327,15 @@ NOTES.md has the rules that must always hold. A change has to pass `stet prove -
 ### The words in the code
 The scoring works on 16 lead times at once, and most of these words come from that.
 
-- Lead times are cut into **blocks** of 16, and block 0 has leads 1 to 16. Each lead time in a block has
-  a **lane** of a vector, and a **tile** is a figure for each lane.
+- Lead times are cut into **blocks** of 16, and block 0 has leads 1 to 16. Each lead time in a block
+  has a **lane** of a vector, and a **tile** is a figure for each lane.
 - A **run** is what one method predicted on one day for one product, in consecutive lanes of one block.
 - Products are numbered in order of name, and cut into **bands** of 256. A **slot** is one period of
   issue and one band, and its **batch** has all of its runs. A prediction can only replace or rival one
   in the same batch, so each batch is scored by itself.
 - A **contest** is a batch's runs for one product and block, lined up with the sales and the baseline,
-  and narrowed to one horizon's lanes. A run **stands** in the lanes where it has sales and is a rival's
-  latest. A group's **rivals** are the methods that are compared in it.
+  and narrowed to one horizon's lanes. A run **stands** in the lanes where it has sales and is a
+  rival's latest. A group's **rivals** are the methods that are compared in it.
 - A **sheet** has a group's running totals for one block in one horizon, with a column for each rival.
   Each contest adds its shared cases to one sheet.
 - A **card** has a group's finished scores in one horizon, and is made from its sheets. The advice and
