@@ -1,6 +1,5 @@
 // Accounts for every prediction that was read: it's in a group's card, or else it's counted here.
 // The same goes for every method, which is in a card or else named as having nothing to score.
-import hint
 import ./batches { size_within }
 import ./contests { Contest, Standing, count_standing }
 import ./figures { Lanes, lanes_within }
@@ -47,7 +46,6 @@ inline fn LeftOut.count_lanes(
   with_sales = contest.with_sales()
   unsold = lanes & ~with_sales
   if unsold != 0 {
-    hint.cold_path()  // Otherwise `future` is worked out ahead, for every contest.
     future = contest.place.lanes_from(sales.end)
     @future += (unsold & future).count_ones()
     @without_sales += (unsold & ~future).count_ones()
@@ -75,6 +73,7 @@ pub inline fn LeftOut.count_not_standing(
   claim @total() + count_standing(standing)
     == (old self).total() + size_within(contest.runs, contest.scope)
 
+  if do_all_stand(contest, standing) { return }
   for i, placed in contest.runs {
     predicted = placed.run.lanes & contest.scope
     proof lanes_within(standing[i].lanes, predicted)
@@ -83,6 +82,22 @@ pub inline fn LeftOut.count_not_standing(
     if lanes == 0 { continue }
     @count_lanes(lanes, contest, sales, is_excluded[placed.run.method], is_in_horizon: true)
   }
+}
+
+// They usually do, and asking first is quicker than getting ready to count.
+inline fn do_all_stand(contest: Contest, standing: [Standing]) -> Bool {
+  proved require standing.size == contest.runs.size
+  claim if result {
+    count_standing(standing) == size_within(contest.runs, contest.scope)
+  }
+
+  for i, placed in contest.runs {
+    invariant count_standing(standing[..i]) == size_within(contest.runs[..i], contest.scope)
+
+    if placed.run.lanes & contest.scope != standing[i].lanes { return false }
+  }
+
+  true
 }
 
 // Counts all the predictions in these lanes, which are in no horizon.
