@@ -92,8 +92,6 @@ inline fn do_all_stand(contest: Contest, standing: [Standing]) -> Bool {
   }
 
   for i, placed in contest.runs {
-    invariant count_standing(standing[..i]) == size_within(contest.runs[..i], contest.scope)
-
     if placed.run.lanes & contest.scope != standing[i].lanes { return false }
   }
 
